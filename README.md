@@ -1,0 +1,3 @@
+# nestcheck
+
+A memory checker for allocators inside allocators. SPEC.md describes it, and NOTES.md has its rules.
