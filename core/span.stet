@@ -1,0 +1,42 @@
+// Runs of bytes. Callers can pass any numbers at all, so nothing here may overflow.
+
+must not panic
+
+pub data Span { start: u64, size: u64 }
+
+// Whether all of `inner` is in this span. An empty one may be at either end.
+pub fn Span.holds(self, inner: Span) -> Bool {
+  claim result == (@start <= inner.start and inner.start + inner.size <= @start + @size)
+
+  // No byte of what's held sticks out.
+  claim if result {
+    every byte: u64 {
+      if inner.has_byte(byte) { @has_byte(byte) }
+    }
+  }
+
+  inner.start >= @start and inner.size <= @size and inner.start - @start <= @size - inner.size
+}
+
+// Whether `address` is one of this span's bytes.
+pub fn Span.has(self, address: u64) -> Bool {
+  claim result == @has_byte(address)
+
+  address >= @start and address - @start < @size
+}
+
+// The bytes that a piece keeps from its siblings. As with malloc(0), an empty piece still has an
+// address of its own, since a free by address couldn't otherwise say which piece it means.
+pub fn Span.footprint(self) -> Span {
+  claim result.start == @start and result.size == max(@size, 1)
+
+  Span { start: @start, size: max(@size, 1) }
+}
+
+Span is Shown {
+  fn text(self) -> Text {
+    "{@size} {if @size == 1 { "byte" } else { "bytes" }} at 0x{@start.hex(1)}"
+  }
+}
+
+pub spec fn Span.has_byte(self, byte: Int) -> Bool { @start <= byte < @start + @size }
