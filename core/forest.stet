@@ -1,0 +1,129 @@
+// Sorted maps from offsets to slots, one for each allocator. They're B+ trees that share one list
+// of nodes, so that a whole tree can be thrown away without visiting it, as a SortedMap can't.
+
+const width = 32
+
+// Fills the unused keys of a node, so that a search needn't look at the node's count.
+const no_key = u64.max_value()
+
+pub type Key = u64 where it < no_key
+pub data Entry { key: u64, value: u32 }
+
+// Node 0 is never used, so a root of 0 means an empty tree.
+pub type Tree { root: u32 }
+
+// In an inner node each value is a child, and its key is exactly the least key under that child.
+// So a search never has to back up.
+type Node {
+  count: Int where 0 <= it <= width = 0,
+  is_leaf: Bool,
+  keys: [u64; width] = [no_key; width],
+  values: [u32; width] = [0; width],
+}
+
+pub type Forest { nodes: List<Node> }
+
+pub fn Tree.new() -> Tree { Tree { root: 0 } }
+
+pub fn Tree.is_empty(self) -> Bool { @root == 0 }
+
+pub fn Forest.new() -> Forest { Forest { nodes: [Node { is_leaf: true }] } }
+
+// Returns the entry with the greatest key that's less than `limit`.
+pub fn Forest.last_below(self, tree: Tree, limit: u64) -> Entry? {
+  var id = tree.root
+  loop {
+    node = @nodes[id]
+    at = node.count_below(limit) - 1
+    if at < 0 { return none }
+    if node.is_leaf { return Entry { key: node.keys[at], value: node.values[at] } }
+    id = node.values[at]
+  }
+}
+
+// Adds a key that isn't in the tree yet, and returns the tree that replaces it.
+pub fn Forest.insert(edit self, tree: Tree, key: Key, value: u32) -> Tree {
+  root = @root_with_room(tree)
+  var id = root, is_right_edge = true
+
+  // Each full node is split on the way down, so its parent always has room for the new half.
+  while not @nodes[id].is_leaf {
+    var at = max(@nodes[id].count_below(key) - 1, 0)
+    is_right_edge = is_right_edge and at == @nodes[id].count - 1
+    child = @nodes[id].values[at]
+    if @nodes[child].count == width {
+      // An arena carves upward, and would never come back to fill a node that was split in half.
+      is_append = is_right_edge and key > @nodes[child].keys[width - 1]
+      @split_child(id, at, kept: if is_append { width - 1 } else { width / 2 })
+      if key > @nodes[id].keys[at + 1] { at += 1 } else { is_right_edge = false }
+    }
+
+    edit node = @nodes[id]
+    node.keys[at] = min(node.keys[at], key)
+    id = node.values[at]
+  }
+
+  edit leaf = @nodes[id]
+  leaf.insert(leaf.count_below(key), key, value)
+  Tree { root }
+}
+
+fn Forest.root_with_room(edit self, tree: Tree) -> u32 {
+  if tree.is_empty() { return @add_node(is_leaf: true) }
+  if @nodes[tree.root].count < width { return tree.root }
+
+  least = @nodes[tree.root].keys[0]
+  root = @add_node(is_leaf: false)
+  @nodes[root].insert(0, least, tree.root)
+  root
+}
+
+fn Forest.split_child(edit self, parent: u32, at: Int, kept: Int) {
+  left = @nodes[parent].values[at]
+  right = @add_node(@nodes[left].is_leaf)
+  @nodes.edit_two(left, right, (edit from, edit to) => from.move_tail(kept, edit to))
+  least = @nodes[right].keys[0]
+  @nodes[parent].insert(at + 1, least, right)
+}
+
+fn Forest.add_node(edit self, is_leaf: Bool) -> u32 {
+  id = u32.of(@nodes.size) else panic("the checker has run out of 32-bit node numbers")
+  @nodes.push(Node { is_leaf })
+  id
+}
+
+// This picks a group of eight keys and then counts within it. It has no branches to mispredict,
+// and the cache misses of its first step overlap, as those of a binary search don't.
+inline fn Node.count_below(self, limit: u64) -> Int {
+  tested claim result == @keys.count(key => key < limit) or not @keys.is_sorted()
+
+  first = 8 * (Int(@keys[7] < limit) + Int(@keys[15] < limit) + Int(@keys[23] < limit))
+  var count = first
+  for k in 0..8 { count += Int(@keys[first + k] < limit) }
+  count
+}
+
+fn Node.insert(edit self, at: Int, key: u64, value: u32) {
+  require 0 <= at <= @count < width
+
+  if at < @count {
+    @keys.copy_items(at, at + 1, @count - at)
+    @values.copy_items(at, at + 1, @count - at)
+  }
+
+  @keys[at] = key
+  @values[at] = value
+  @count += 1
+}
+
+// Moves all but the first `kept` entries to the end of `next`.
+fn Node.move_tail(edit self, kept: Int, edit next: Node) {
+  require 0 <= kept <= @count, next.count + @count - kept <= width
+
+  end = next.count + @count - kept
+  next.keys[next.count..end].copy_from(@keys[kept..@count])
+  next.values[next.count..end].copy_from(@values[kept..@count])
+  next.count = end
+  @keys[kept..@count].fill(no_key)
+  @count = kept
+}

@@ -1,0 +1,75 @@
+import random
+
+// Returns the entries under a node in order, and checks the shape that searches rely on.
+fn Forest.entries(self, id: u32) -> List<Entry> {
+  node = @nodes[id]
+  expect (node.count > 0) == (id != 0)
+  expect node.keys[node.count..].all(key => key == no_key)
+  var entries = List<Entry>()
+  for at in 0..node.count {
+    if node.is_leaf {
+      entries.push(Entry { key: node.keys[at], value: node.values[at] })
+    } else {
+      below = @entries(node.values[at])
+      expect below[0].key == node.keys[at]
+      entries.append(below)
+    }
+  }
+
+  entries
+}
+
+fn entry_for(key: u64) -> Entry { Entry { key, value: u32(key) + 7 } }
+
+fn Forest.expect_keys(self, tree: Tree, keys: [u64]) {
+  entries = keys.sorted().map(key => entry_for(key))
+  expect @entries(tree.root) == entries
+  for at, entry in entries {
+    expect @last_below(tree, entry.key) == entries.get(at - 1)
+    expect @last_below(tree, entry.key + 1) == entry
+  }
+
+  expect @last_below(tree, no_key) == entries.last()
+}
+
+fn Forest.grow(edit self, keys: [u64]) -> Tree {
+  var tree = Tree.new()
+  for key in keys { tree = @insert(tree, key, entry_for(key).value) }
+  tree
+}
+
+type Order = rising | falling | shuffled | rising_then_falling
+
+fn keys_in(order: Order, count: Size) -> List<u64> {
+  var keys = List.filled_by(count, i => u64(3 * i)), rng = random.new(1)
+  match order {
+    :rising => {}
+    :falling => keys.reverse()
+    :shuffled => rng.shuffle(edit keys)
+    :rising_then_falling => keys[min(width, count)..].reverse()
+  }
+
+  keys
+}
+
+test "keys are found, and fill their nodes, in whatever order they came" {
+  keys = keys_in(each(Order.all), each(0, 1, width, width + 1, 3000))
+  var forest = Forest.new()
+  tree = forest.grow(keys)
+  forest.expect_keys(tree, keys)
+  expect forest.nodes.size <= 4 + keys.size / 14
+}
+
+test "rising keys leave their nodes nearly full" {
+  var forest = Forest.new()
+  _ = forest.grow(keys_in(:rising, 3000))
+  expect forest.nodes.size <= 3000 / 29
+}
+
+test "trees in one forest don't disturb each other" {
+  var forest = Forest.new()
+  first = forest.grow(keys_in(:shuffled, 200))
+  second = forest.grow(keys_in(:falling, 100))
+  forest.expect_keys(first, keys_in(:rising, 200))
+  forest.expect_keys(second, keys_in(:rising, 100))
+}
