@@ -21,7 +21,7 @@ type Node {
   values: [u32; width] = [0; width],
 }
 
-pub type Forest { nodes: List<Node> }
+pub type Forest { nodes: List<Node>, vacant: List<u32> = [] }
 
 pub fn Tree.new() -> Tree { Tree { root: 0 } }
 
@@ -68,6 +68,54 @@ pub fn Forest.insert(edit self, tree: Tree, key: Key, value: u32) -> Tree {
   Tree { root }
 }
 
+// Removes a key that's in the tree, and returns the tree that replaces it.
+pub fn Forest.remove(edit self, tree: Tree, key: Key) -> Tree {
+  var root = tree.root
+  @remove_under(root, key)
+  while not @nodes[root].is_leaf and @nodes[root].count == 1 {
+    @vacant.push(root)
+    root = @nodes[root].values[0]
+  }
+
+  if @nodes[root].count > 0 { return Tree { root } }
+  @vacant.push(root)
+  Tree.new()
+}
+
+fn Forest.remove_under(edit self, id: u32, key: Key) {
+  at = @nodes[id].count_below(key + 1) - 1
+  if @nodes[id].is_leaf {
+    if @nodes[id].keys[at] != key { panic("only a key that's in the tree is removed") }
+    return @nodes[id].remove(at)
+  }
+
+  child = @nodes[id].values[at]
+  @remove_under(child, key)
+  if @nodes[child].count == 0 {
+    @nodes[id].remove(at)
+    @vacant.push(child)
+    return
+  }
+
+  @nodes[id].keys[at] = @nodes[child].keys[0]
+  if @nodes[child].count <= width / 4 {
+    @merge_if_sparse(id, at)
+    @merge_if_sparse(id, at - 1)
+  }
+}
+
+// Merges the children at `at` and `at + 1`, if both exist and the result wouldn't soon split again.
+fn Forest.merge_if_sparse(edit self, parent: u32, at: Int) {
+  if not 0 <= at < @nodes[parent].count - 1 { return }
+  left = @nodes[parent].values[at]
+  right = @nodes[parent].values[at + 1]
+  if @nodes[left].count + @nodes[right].count > width * 3 / 4 { return }
+
+  @nodes.edit_two(right, left, (edit from, edit to) => from.move_tail(0, edit to))
+  @nodes[parent].remove(at + 1)
+  @vacant.push(right)
+}
+
 fn Forest.root_with_room(edit self, tree: Tree) -> u32 {
   if tree.is_empty() { return @add_node(is_leaf: true) }
   if @nodes[tree.root].count < width { return tree.root }
@@ -87,6 +135,11 @@ fn Forest.split_child(edit self, parent: u32, at: Int, kept: Int) {
 }
 
 fn Forest.add_node(edit self, is_leaf: Bool) -> u32 {
+  if @vacant.pop() is some(reused) {
+    @nodes[reused] = Node { is_leaf }
+    return reused
+  }
+
   id = u32.of(@nodes.size) else panic("the checker has run out of 32-bit node numbers")
   @nodes.push(Node { is_leaf })
   id
@@ -114,6 +167,18 @@ fn Node.insert(edit self, at: Int, key: u64, value: u32) {
   @keys[at] = key
   @values[at] = value
   @count += 1
+}
+
+fn Node.remove(edit self, at: Int) {
+  require 0 <= at < @count
+
+  @count -= 1
+  if at < @count {
+    @keys.copy_items(at + 1, at, @count - at)
+    @values.copy_items(at + 1, at, @count - at)
+  }
+
+  @keys[@count] = no_key
 }
 
 // Moves all but the first `kept` entries to the end of `next`.

@@ -73,3 +73,40 @@ test "trees in one forest don't disturb each other" {
   forest.expect_keys(first, keys_in(:rising, 200))
   forest.expect_keys(second, keys_in(:rising, 100))
 }
+
+fn Forest.nodes_in_use(self) -> Int { @nodes.size - 1 - @vacant.size }
+
+test "keys can be removed in any order, and every node is given back" {
+  var forest = Forest.new(), tree = forest.grow(keys_in(each(Order.all), 1500))
+  keys = keys_in(each(Order.all), 1500)
+  for at, key in keys {
+    tree = forest.remove(tree, key)
+    if at % 250 == 249 { forest.expect_keys(tree, keys[at + 1..]) }
+  }
+
+  expect tree.is_empty() and forest.nodes_in_use() == 0
+}
+
+test "scattered survivors don't keep a node each" {
+  keys = keys_in(:rising, 3000)
+  var forest = Forest.new(), tree = forest.grow(keys)
+  for key in keys.filter(key => key % 100 != 0) { tree = forest.remove(tree, key) }
+  forest.expect_keys(tree, keys.filter(key => key % 100 == 0))
+  expect forest.nodes_in_use() <= 5
+}
+
+test "a tree that grows and shrinks agrees with a Set" (seed: u64) {
+  var rng = random.new(seed), forest = Forest.new(), tree = Tree.new(), model = Set<u64>()
+  for chance_to_add in [0.9, 0.05, 0.6] {
+    for _ in 0..3000 {
+      key = u64(rng.below(1500))
+      if rng.chance(chance_to_add) {
+        if model.add(key) { tree = forest.insert(tree, key, entry_for(key).value) }
+      } else if model.swap_remove(key) {
+        tree = forest.remove(tree, key)
+      }
+    }
+
+    forest.expect_keys(tree, model.keys())
+  }
+}
