@@ -1,0 +1,129 @@
+// The record of which piece is inside which. It makes whatever change it's told to: deciding what's
+// allowed is nestcheck.stet's job.
+
+import ./forest { Forest, Tree }
+import ./span { Span }
+
+// Stands for one piece. Pieces are numbered from 1 as they're carved, and no number is used twice.
+// Nothing ties a handle to its Checker, so use it only with the one that it came from.
+pub type Piece { slot: u32, pub readonly number: Int }
+
+// Stands for a piece that others can be carved from.
+pub type Allocator { pub readonly piece: Piece }
+
+Piece is Equal
+Allocator is Equal
+
+// One link in a chain of owners. Only an allocator has a name.
+pub data Owner { piece: Piece, name: Text?, size: u64, start: u64 }
+
+// A live piece and its bytes, as they are until the ledger next changes.
+pub data Place { slot: u32, span: Span }
+
+type Record {
+  number: Int,
+  offset: u64,  // From the parent's start, so that a piece takes its contents along when it moves.
+  size: u64,
+  parent: u32,
+  children: Tree = Tree.new(),
+  is_allocator: Bool = false,
+}
+
+pub type Ledger {
+  records: List<Record>,
+  names: Map<u32, Text> = Map(),
+  forest: Forest = Forest.new(),
+  last_number: Int = 0,
+}
+
+// The outermost allocator, which heaps are carved from.
+pub const address_space = Allocator { piece: Piece { slot: root, number: 0 } }
+
+const root: u32 = 0
+const everywhere = Place { slot: root, span: Span { start: 0, size: u64.max_value() } }
+
+pub fn Ledger.new() -> Ledger {
+  record = Record { number: 0, offset: 0, size: everywhere.span.size, parent: root }
+  Ledger { records: [Record { ..record, is_allocator: true }] }
+}
+
+pub fn Ledger.piece(self, slot: u32) -> Piece { Piece { slot, number: @records[slot].number } }
+
+pub fn Ledger.is_allocator(self, slot: u32) -> Bool { @records[slot].is_allocator }
+
+// Returns none unless the piece is live.
+pub fn Ledger.locate(self, piece: Piece) -> Place? {
+  if not @remembers(piece) { return none }
+  var slot = piece.slot, start: u64 = 0
+  while slot != root {
+    record = @records[slot]
+    start += record.offset
+    slot = record.parent
+  }
+
+  Place { slot: piece.slot, span: Span { start, size: @records[piece.slot].size } }
+}
+
+fn Ledger.remembers(self, piece: Piece) -> Bool { @records.get(piece.slot)?.number == piece.number }
+
+// Returns the innermost live piece at an address, which is the address space if no heap is there.
+pub fn Ledger.innermost(self, address: u64) -> Place {
+  var place = everywhere
+  if not place.span.has(address) { return place }
+  while @last_child_in(place, Span { start: address, size: 1 }) is some(child) { place = child }
+  place
+}
+
+// Returns the highest of the children that take up some of `span`, which has to be in `parent`.
+pub fn Ledger.last_child_in(self, parent: Place, span: Span) -> Place? {
+  children = @records[parent.slot].children
+  if children.is_empty() or span.size == 0 { return none }
+
+  // Siblings don't overlap, so if the last one to start before the span's end is clear of it, then
+  // so are those before.
+  offset = span.start - parent.span.start
+  entry = try @forest.last_below(children, offset + span.size)
+  found = Span { start: parent.span.start + entry.key, size: @records[entry.value].size }
+  if found.start < span.start and not found.footprint().has(span.start) { return none }
+  Place { slot: entry.value, span: found }
+}
+
+// Returns a piece and all that it's inside, innermost first, without the address space.
+pub fn Ledger.chain(self, piece: Piece) -> List<Owner> {
+  var chain = List<Owner>(), slot = piece.slot
+  var start = @locate(piece)?.span.start else return chain
+  while slot != root {
+    record = @records[slot]
+    chain.push(Owner { piece: @piece(slot), name: @names.get(slot), size: record.size, start })
+    start -= record.offset
+    slot = record.parent
+  }
+
+  chain
+}
+
+pub fn Ledger.add(edit self, parent: Place, span: Span) -> Piece {
+  @last_number += 1
+  offset = span.start - parent.span.start
+  slot = @store(Record { number: @last_number, offset, size: span.size, parent: parent.slot })
+  @link(slot)
+  Piece { slot, number: @last_number }
+}
+
+pub fn Ledger.make_allocator(edit self, slot: u32, name: Str) -> Allocator {
+  @records[slot].is_allocator = true
+  @names[slot] = name
+  Allocator { piece: @piece(slot) }
+}
+
+fn Ledger.store(edit self, record: Record) -> u32 {
+  slot = u32.of(@records.size) else panic("the checker has run out of 32-bit slot numbers")
+  @records.push(record)
+  slot
+}
+
+fn Ledger.link(edit self, slot: u32) {
+  offset = @records[slot].offset
+  edit parent = @records[@records[slot].parent]
+  parent.children = @forest.insert(parent.children, offset, slot)
+}

@@ -1,0 +1,62 @@
+// What the checker says when it rejects a call.
+
+import ./ledger { Owner }
+import ./span { Span }
+
+// The call that was rejected.
+pub type Action = carve(Span) | make_allocator
+
+pub type Problem =
+  | outside  // The bytes aren't all inside the piece.
+  | overlap  // Some of the bytes belong to a sibling.
+  | already_allocator
+  | forgotten  // The checker has no record of the piece.
+
+// Each chain starts at a piece and goes out to its heap. One that's empty is the address space.
+pub data Report {
+  action: Action,
+  problem: Problem,
+  owners: List<Owner>,       // The chain of the piece that the problem is about.
+  others: List<Owner> = [],  // The chain of a second party, such as the sibling in an overlap.
+}
+
+Report is Shown {
+  fn text(self) -> Text {
+    var text = "bad {action_text(@action)}: {@problem_text()}"
+    add_chain(edit text, "owners", @owners)
+    add_chain(edit text, "those bytes belong to", @others)
+    text
+  }
+}
+
+fn action_text(action: Action) -> Text {
+  match action {
+    :carve(span) => "carve of {span}"
+    :make_allocator => "new allocator"
+  }
+}
+
+fn Report.problem_text(self) -> Text {
+  subject = label(@owners.first())
+  match @problem {
+    :outside => "it isn't wholly inside {subject}"
+    :overlap => "it overlaps {label(@others.first())}"
+    :already_allocator => "{subject} is one already"
+    :forgotten => "the checker has no record of the piece"
+  }
+}
+
+fn add_chain(edit text: Text, heading: Str, chain: [Owner]) {
+  if chain.is_empty() { return }
+  text.add("\n  {heading}:")
+  for depth, owner in chain {
+    text.add("\n    {if depth > 0 { "in " } else { "" }}{label(owner)}")
+    text.add(", {Span { start: owner.start, size: owner.size }}")
+  }
+}
+
+fn label(owner: read Owner?) -> Text {
+  known = owner else return "the address space"
+  name = known.name else return "block #{known.piece.number}"
+  "\"{name}\" #{known.piece.number}"
+}
