@@ -51,6 +51,28 @@ pub fn Checker.carve_allocator(
   @make_allocator(@carve(from, start, size), name)
 }
 
+// Checks a read or a write through a pointer that came from `piece`. The piece has to be the
+// innermost live owner of every byte, so an allocator may touch only what it hasn't handed out.
+pub fn Checker.check(self, piece: Piece, start: u64, size: u64) fails Report {
+  bytes = Span { start, size }
+  place = @live(piece, :access(bytes))
+  if size == 0 { return }
+  if not place.span.holds(bytes) { fail @outside(:access(bytes), place, bytes) }
+  if @ledger.last_child_in(place, bytes) is some(child) {
+    fail @report(:access(bytes), :handed_out, place, @owners(max(start, child.span.start)))
+  }
+}
+
+// Checks a read or a write of which only the address is known. All of its bytes have to be in one
+// live block. It can't tell a stale pointer from a good one once the address is in a new block.
+pub fn Checker.check_at(self, start: u64, size: u64) fails Report {
+  if size == 0 { return }
+  bytes = Span { start, size }
+  place = @ledger.innermost(start)
+  if @ledger.is_allocator(place.slot) { fail @report(:access(bytes), :not_carved, place) }
+  if not place.span.holds(bytes) { fail @outside(:access(bytes), place, bytes) }
+}
+
 // Returns the live pieces that own a byte, from the innermost out to its heap.
 pub fn Checker.owners(self, address: u64) -> List<Owner> { @chain(@ledger.innermost(address)) }
 
@@ -63,10 +85,16 @@ fn Checker.live(self, piece: Piece, action: Action) -> Place fails Report {
 
 fn Checker.check_room(self, parent: Place, bytes: Span, action: Action) fails Report {
   wanted = bytes.footprint()
-  if not parent.span.holds(wanted) { fail @report(action, :outside, parent) }
+  if not parent.span.holds(wanted) { fail @outside(action, parent, wanted) }
   if @ledger.last_child_in(parent, wanted) is some(sibling) {
     fail @report(action, :overlap, parent, @chain(sibling))
   }
+}
+
+// The report also says who owns the first byte that sticks out.
+fn Checker.outside(self, action: Action, place: Place, bytes: Span) -> Report {
+  stray = if place.span.has(bytes.start) { place.span.start + place.span.size } else { bytes.start }
+  @report(action, :outside, place, @owners(stray))
 }
 
 fn Checker.report(

@@ -4,11 +4,13 @@ import ./ledger { Owner }
 import ./span { Span }
 
 // The call that was rejected.
-pub type Action = carve(Span) | make_allocator
+pub type Action = carve(Span) | make_allocator | access(Span)
 
 pub type Problem =
-  | outside  // The bytes aren't all inside the piece.
-  | overlap  // Some of the bytes belong to a sibling.
+  | outside     // The bytes aren't all inside the piece.
+  | overlap     // Some of the bytes belong to a sibling.
+  | handed_out  // An allocator touched bytes that belong to a piece inside it.
+  | not_carved  // The address is in an allocator's free space, or in no heap.
   | already_allocator
   | forgotten  // The checker has no record of the piece.
 
@@ -24,7 +26,7 @@ Report is Shown {
   fn text(self) -> Text {
     var text = "bad {action_text(@action)}: {@problem_text()}"
     add_chain(edit text, "owners", @owners)
-    add_chain(edit text, "those bytes belong to", @others)
+    add_chain(edit text, "runs into", @others)
     text
   }
 }
@@ -33,6 +35,7 @@ fn action_text(action: Action) -> Text {
   match action {
     :carve(span) => "carve of {span}"
     :make_allocator => "new allocator"
+    :access(span) => "access to {span}"
   }
 }
 
@@ -41,6 +44,8 @@ fn Report.problem_text(self) -> Text {
   match @problem {
     :outside => "it isn't wholly inside {subject}"
     :overlap => "it overlaps {label(@others.first())}"
+    :handed_out => "{subject} has handed out some of those bytes"
+    :not_carved => "{subject} has no live piece there"
     :already_allocator => "{subject} is one already"
     :forgotten => "the checker has no record of the piece"
   }

@@ -1,5 +1,5 @@
 import nestcheck { Checker, Report, Span, address_space }
-import ./game { Game, names, new_game, top }
+import ./game { Game, names, new_game, report_of, top }
 
 test "each byte has its own chain of owners" {
   checker = new_game().checker
@@ -55,19 +55,15 @@ test "a piece becomes an allocator only once" {
 
 test "a report of an overlap gives both chains" {
   var game = new_game()
-  _ = game.checker.carve(game.arena, 0x11ff, 2) catch report {
-    expect "{report}" == """
-      bad carve of 2 bytes at 0x11ff: it overlaps "pool" #3
-        owners:
-          "arena" #2, 1024 bytes at 0x1100
-          in "heap" #1, 4096 bytes at 0x1000
-        those bytes belong to:
-          "pool" #3, 256 bytes at 0x1100
-          in "arena" #2, 1024 bytes at 0x1100
-          in "heap" #1, 4096 bytes at 0x1000
-      """
-    return
-  }
-
-  expect false
+  report = report_of(() => { _ = game.checker.carve(game.arena, 0x11ff, 2) })
+  expect "{report}" == """
+    bad carve of 2 bytes at 0x11ff: it overlaps "pool" #3
+      owners:
+        "arena" #2, 1024 bytes at 0x1100
+        in "heap" #1, 4096 bytes at 0x1000
+      runs into:
+        "pool" #3, 256 bytes at 0x1100
+        in "arena" #2, 1024 bytes at 0x1100
+        in "heap" #1, 4096 bytes at 0x1000
+    """
 }

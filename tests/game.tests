@@ -1,6 +1,6 @@
 // The layout that most tests start from.
 
-import nestcheck { Allocator, Checker, Owner, Piece, address_space }
+import nestcheck { Allocator, Checker, Owner, Piece, Report, address_space }
 
 pub const top = u64.max_value()
 
@@ -17,3 +17,8 @@ pub fn new_game() -> Game {
 }
 
 pub fn names(chain: [Owner]) -> Text { chain.map(owner => owner.name else "block").join(" ") }
+
+pub fn report_of(call: fn() fails Report) -> Report {
+  call() catch report { return report }
+  panic("the call should have been rejected")
+}

@@ -1,0 +1,57 @@
+import nestcheck { Report }
+import ./game { names, new_game, report_of, top }
+
+test "an access inside a block passes" {
+  game = new_game()
+  (start, size): (u64, u64) = each((0x1100, 0x10), (0x110f, 1), (0x1104, 4), (0x1110, 0))
+  expect game.checker.check(game.block, start, size) succeeds
+  expect game.checker.check_at(start, size) succeeds
+}
+
+test "an overrun into the next block is caught, though the pool owns both" {
+  var game = new_game()
+  next = game.checker.carve(game.pool, 0x1110, 0x10)
+  report = report_of(() => game.checker.check(game.block, 0x110e, 4))
+  expect report.problem == :outside
+  expect report.owners[0].piece == game.block and names(report.owners) == "block pool arena heap"
+  expect report.others[0].piece == next and names(report.others) == "block pool arena heap"
+  expect report_of(() => game.checker.check_at(0x110e, 4)) == report
+}
+
+test "a pointer that has strayed wholly into another block is caught by its handle" {
+  var game = new_game()
+  next = game.checker.carve(game.pool, 0x1110, 0x10)
+  expect game.checker.check(game.block, 0x1110, 4) fails Report { problem: :outside, .. }
+  expect game.checker.check(next, 0x110c, 4) fails Report { problem: :outside, .. }
+}
+
+test "an allocator's free space is only for the allocator" {
+  game = new_game()
+  expect game.checker.check(game.pool.piece, 0x1110, 8) succeeds
+  expect game.checker.check(game.arena.piece, 0x1110, 8) fails Report { problem: :handed_out, .. }
+  report = report_of(() => game.checker.check_at(0x1110, 8))
+  expect report.problem == :not_carved and names(report.owners) == "pool arena heap"
+}
+
+test "an outer allocator that writes over an inner block is told whose it is" {
+  game = new_game()
+  report = report_of(() => game.checker.check(game.heap.piece, 0x10fc, 8))
+  expect report.problem == :handed_out and names(report.others) == "block pool arena heap"
+}
+
+test "wild addresses and sizes are reported" {
+  game = new_game()
+  expect game.checker.check_at(each(0, top), each(1, top)) fails Report { problem: :not_carved, .. }
+  expect game.checker.check(game.block, each(0, 0x1101, top), top) fails Report {
+    problem: :outside,
+    ..,
+  }
+}
+
+test "no byte of an empty piece may be touched" {
+  var game = new_game()
+  empty = game.checker.carve(game.pool, 0x1120, 0)
+  expect game.checker.check(empty, 0x1120, 0) succeeds
+  expect game.checker.check(empty, 0x1120, 1) fails Report { problem: :outside, .. }
+  expect game.checker.check_at(0x1120, 1) fails Report { problem: :outside, .. }
+}
