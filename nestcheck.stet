@@ -13,6 +13,7 @@ import ./core/span
 pub type Piece = ledger.Piece
 pub type Allocator = ledger.Allocator
 pub type Owner = ledger.Owner
+pub type Ending = ledger.Ending
 pub type Span = span.Span
 pub type Report = report.Report
 pub type Action = report.Action
@@ -51,6 +52,16 @@ pub fn Checker.carve_allocator(
   @make_allocator(@carve(from, start, size), name)
 }
 
+// Records that an allocator has taken back a piece, which ends everything inside that piece too.
+pub fn Checker.free(edit self, by: Allocator, piece: Piece) fails Report {
+  @ledger.free(@owned_by(by, piece, :free).slot)
+}
+
+// Records that an allocator has taken back all of its pieces. It visits none of them.
+pub fn Checker.reset(edit self, allocator: Allocator) fails Report {
+  @ledger.reset(@live(allocator.piece, :reset).slot)
+}
+
 // Checks a read or a write through a pointer that came from `piece`. The piece has to be the
 // innermost live owner of every byte, so an allocator may touch only what it hasn't handed out.
 pub fn Checker.check(self, piece: Piece, start: u64, size: u64) fails Report {
@@ -80,7 +91,18 @@ pub fn Checker.owners(self, address: u64) -> List<Owner> { @chain(@ledger.innerm
 pub fn Checker.span_of(self, piece: Piece) -> Span? { @ledger.locate(piece)?.span }
 
 fn Checker.live(self, piece: Piece, action: Action) -> Place fails Report {
-  @ledger.locate(piece) else fail Report { action, problem: :forgotten, owners: [] }
+  @ledger.locate(piece) else fail @gone(piece, action)
+}
+
+// A live piece's parent is live, so `by` needs no check of its own.
+fn Checker.owned_by(self, by: Allocator, piece: Piece, action: Action) -> Place fails Report {
+  place = @live(piece, action)
+  parent = @ledger.parent(place.slot) else fail @report(action, :permanent, place)
+  if parent != by {
+    fail @report(action, :wrong_allocator(parent), place, @ledger.chain(by.piece))
+  }
+
+  place
 }
 
 fn Checker.check_room(self, parent: Place, bytes: Span, action: Action) fails Report {
@@ -88,6 +110,16 @@ fn Checker.check_room(self, parent: Place, bytes: Span, action: Action) fails Re
   if not parent.span.holds(wanted) { fail @outside(action, parent, wanted) }
   if @ledger.last_child_in(parent, wanted) is some(sibling) {
     fail @report(action, :overlap, parent, @chain(sibling))
+  }
+}
+
+// The report of a stale access also says who has those bytes now.
+fn Checker.gone(self, piece: Piece, action: Action) -> Report {
+  Report {
+    action,
+    problem: :gone(@ledger.ending(piece)),
+    owners: @ledger.chain(piece),
+    others: if action is :access(bytes) { @owners(bytes.start) } else { [] },
   }
 }
 

@@ -1,5 +1,9 @@
 // The record of which piece is inside which. It makes whatever change it's told to: deciding what's
 // allowed is nestcheck.stet's job.
+//
+// A free or a reset cuts only the links to the pieces that it names, and visits nothing inside
+// them. A piece is live if no link is cut between it and the address space, and a cut is never
+// mended.
 
 import ./forest { Forest, Tree }
 import ./span { Span }
@@ -14,8 +18,14 @@ pub type Allocator { pub readonly piece: Piece }
 Piece is Equal
 Allocator is Equal
 
-// One link in a chain of owners. Only an allocator has a name.
-pub data Owner { piece: Piece, name: Text?, size: u64, start: u64 }
+// One link in a chain of owners. Only an allocator has a name, and only a live piece has a start.
+pub data Owner { piece: Piece, name: Text?, size: u64, start: u64? }
+
+// Why a piece isn't live.
+pub type Ending =
+  | freed(Piece)  // This is the piece itself, or one that it was inside.
+  | reset(Allocator)
+  | forgotten  // The checker has no record of the piece.
 
 // A live piece and its bytes, as they are until the ledger next changes.
 pub data Place { slot: u32, span: Span }
@@ -26,6 +36,8 @@ type Record {
   size: u64,
   parent: u32,
   children: Tree = Tree.new(),
+  reset_at: Int = 0,  // Children with numbers up to this one have been reset away.
+  is_freed: Bool = false,
   is_allocator: Bool = false,
 }
 
@@ -49,6 +61,10 @@ pub fn Ledger.new() -> Ledger {
 
 pub fn Ledger.piece(self, slot: u32) -> Piece { Piece { slot, number: @records[slot].number } }
 
+pub fn Ledger.parent(self, slot: u32) -> Allocator? {
+  if slot == root { none } else { Allocator { piece: @piece(@records[slot].parent) } }
+}
+
 pub fn Ledger.is_allocator(self, slot: u32) -> Bool { @records[slot].is_allocator }
 
 // Returns none unless the piece is live.
@@ -57,11 +73,31 @@ pub fn Ledger.locate(self, piece: Piece) -> Place? {
   var slot = piece.slot, start: u64 = 0
   while slot != root {
     record = @records[slot]
+    if @is_cut(record) { return none }
     start += record.offset
     slot = record.parent
   }
 
   Place { slot: piece.slot, span: Span { start, size: @records[piece.slot].size } }
+}
+
+// Says why a piece that isn't live isn't. Only a live piece can be freed or reset, so the innermost
+// cut was the first.
+pub fn Ledger.ending(self, piece: Piece) -> Ending {
+  if not @remembers(piece) { return :forgotten }
+  var slot = piece.slot
+  while slot != root {
+    record = @records[slot]
+    if record.is_freed { return :freed(@piece(slot)) }
+    if @is_cut(record) { return :reset(Allocator { piece: @piece(record.parent) }) }
+    slot = record.parent
+  }
+
+  panic("a live piece has no ending")
+}
+
+fn Ledger.is_cut(self, record: Record) -> Bool {
+  record.is_freed or record.number <= @records[record.parent].reset_at
 }
 
 fn Ledger.remembers(self, piece: Piece) -> Bool { @records.get(piece.slot)?.number == piece.number }
@@ -88,17 +124,23 @@ pub fn Ledger.last_child_in(self, parent: Place, span: Span) -> Place? {
   Place { slot: entry.value, span: found }
 }
 
-// Returns a piece and all that it's inside, innermost first, without the address space.
+// Returns a piece and all that it is or was inside, innermost first, without the address space.
 pub fn Ledger.chain(self, piece: Piece) -> List<Owner> {
-  var chain = List<Owner>(), slot = piece.slot
-  var start = @locate(piece)?.span.start else return chain
-  while slot != root {
-    record = @records[slot]
-    chain.push(Owner { piece: @piece(slot), name: @names.get(slot), size: record.size, start })
-    start -= record.offset
-    slot = record.parent
+  if not @remembers(piece) { return [] }
+  var slots = List<u32>(), next = piece.slot
+  while next != root {
+    slots.push(next)
+    next = @records[next].parent
   }
 
+  var chain = List<Owner>(), start: u64? = 0
+  for slot in reverse slots {
+    record = @records[slot]
+    start = if @is_cut(record) { none } else { start.map(base => base + record.offset) }
+    chain.push(Owner { piece: @piece(slot), name: @names.get(slot), size: record.size, start })
+  }
+
+  chain.reverse()
   chain
 }
 
@@ -116,6 +158,17 @@ pub fn Ledger.make_allocator(edit self, slot: u32, name: Str) -> Allocator {
   Allocator { piece: @piece(slot) }
 }
 
+pub fn Ledger.free(edit self, slot: u32) {
+  @unlink(slot)
+  @records[slot].is_freed = true
+}
+
+pub fn Ledger.reset(edit self, slot: u32) {
+  edit record = @records[slot]
+  record.reset_at = @last_number
+  record.children = Tree.new()
+}
+
 fn Ledger.store(edit self, record: Record) -> u32 {
   slot = u32.of(@records.size) else panic("the checker has run out of 32-bit slot numbers")
   @records.push(record)
@@ -126,4 +179,10 @@ fn Ledger.link(edit self, slot: u32) {
   offset = @records[slot].offset
   edit parent = @records[@records[slot].parent]
   parent.children = @forest.insert(parent.children, offset, slot)
+}
+
+fn Ledger.unlink(edit self, slot: u32) {
+  offset = @records[slot].offset
+  edit parent = @records[@records[slot].parent]
+  parent.children = @forest.remove(parent.children, offset)
 }

@@ -1,18 +1,20 @@
 // What the checker says when it rejects a call.
 
-import ./ledger { Owner }
+import ./ledger { Allocator, Ending, Owner, Piece }
 import ./span { Span }
 
 // The call that was rejected.
-pub type Action = carve(Span) | make_allocator | access(Span)
+pub type Action = carve(Span) | make_allocator | free | reset | access(Span)
 
 pub type Problem =
-  | outside     // The bytes aren't all inside the piece.
-  | overlap     // Some of the bytes belong to a sibling.
-  | handed_out  // An allocator touched bytes that belong to a piece inside it.
-  | not_carved  // The address is in an allocator's free space, or in no heap.
+  | gone(Ending)                // The piece is no longer live.
+  | wrong_allocator(Allocator)  // This holds the right one.
+  | outside                     // The bytes aren't all inside the piece.
+  | overlap                     // Some of the bytes belong to a sibling.
+  | handed_out                  // An allocator touched bytes that belong to a piece inside it.
+  | not_carved                  // The address is in an allocator's free space, or in no heap.
   | already_allocator
-  | forgotten  // The checker has no record of the piece.
+  | permanent  // The address space belongs to no allocator.
 
 // Each chain starts at a piece and goes out to its heap. One that's empty is the address space.
 pub data Report {
@@ -26,7 +28,11 @@ Report is Shown {
   fn text(self) -> Text {
     var text = "bad {action_text(@action)}: {@problem_text()}"
     add_chain(edit text, "owners", @owners)
-    add_chain(edit text, "runs into", @others)
+    add_chain(
+      edit text,
+      if @problem is :wrong_allocator(_) { "sent to" } else { "runs into" },
+      @others,
+    )
     text
   }
 }
@@ -35,6 +41,8 @@ fn action_text(action: Action) -> Text {
   match action {
     :carve(span) => "carve of {span}"
     :make_allocator => "new allocator"
+    :free => "free"
+    :reset => "reset"
     :access(span) => "access to {span}"
   }
 }
@@ -42,13 +50,21 @@ fn action_text(action: Action) -> Text {
 fn Report.problem_text(self) -> Text {
   subject = label(@owners.first())
   match @problem {
+    :gone(:freed(piece)) => "{@label_of(piece)} was freed"
+    :gone(:reset(allocator)) => "{@label_of(allocator.piece)} was reset"
+    :gone(:forgotten) => "the checker has no record of the piece"
+    :wrong_allocator(right) => "{subject} belongs to {@label_of(right.piece)}"
     :outside => "it isn't wholly inside {subject}"
     :overlap => "it overlaps {label(@others.first())}"
     :handed_out => "{subject} has handed out some of those bytes"
     :not_carved => "{subject} has no live piece there"
     :already_allocator => "{subject} is one already"
-    :forgotten => "the checker has no record of the piece"
+    :permanent => "the address space belongs to no allocator"
   }
+}
+
+fn Report.label_of(self, piece: Piece) -> Text {
+  label(@owners.first_where(owner => owner.piece == piece))
 }
 
 fn add_chain(edit text: Text, heading: Str, chain: [Owner]) {
@@ -56,7 +72,10 @@ fn add_chain(edit text: Text, heading: Str, chain: [Owner]) {
   text.add("\n  {heading}:")
   for depth, owner in chain {
     text.add("\n    {if depth > 0 { "in " } else { "" }}{label(owner)}")
-    text.add(", {Span { start: owner.start, size: owner.size }}")
+    text.add(match owner.start {
+      some(start) => ", {Span { start, size: owner.size }}"
+      none => ", gone"
+    })
   }
 }
 
