@@ -30,7 +30,15 @@ pub fn Checker.new() -> Checker { Checker { ledger: Ledger.new() } }
 pub fn Checker.carve(edit self, from: Allocator, start: u64, size: u64) -> Piece fails Report {
   bytes = Span { start, size }
   parent = @live(from.piece, :carve(bytes))
-  @check_room(parent, bytes, :carve(bytes))
+  wanted = bytes.footprint()
+  if not parent.span.holds(wanted) {
+    fail @report(:carve(bytes), :outside, parent, @first_stray(parent, wanted))
+  }
+
+  if @ledger.last_child_in(parent, wanted) is some(sibling) {
+    fail @report(:carve(bytes), :overlap, parent, @chain(sibling))
+  }
+
   @ledger.add(parent, bytes)
 }
 
@@ -52,6 +60,20 @@ pub fn Checker.carve_allocator(
   @make_allocator(@carve(from, start, size), name)
 }
 
+// Records that a piece has grown or shrunk where it is.
+pub fn Checker.resize(edit self, by: Allocator, piece: Piece, size: u64) fails Report {
+  place = @owned_by(by, piece, :resize(size))
+  @reshape(by, place, Span { start: place.span.start, size }, :resize(size))
+}
+
+// Records that a piece has moved within its allocator, along with everything inside it. Their
+// handles stay good. With a `size` it's resized in the same step, as by realloc.
+pub fn Checker.move(edit self, by: Allocator, piece: Piece, to: u64, size: u64? = none)
+    fails Report {
+  place = @owned_by(by, piece, :move(to, size))
+  @reshape(by, place, Span { start: to, size: size else place.span.size }, :move(to, size))
+}
+
 // Records that an allocator has taken back a piece, which ends everything inside that piece too.
 pub fn Checker.free(edit self, by: Allocator, piece: Piece) fails Report {
   @ledger.free(@owned_by(by, piece, :free).slot)
@@ -68,7 +90,10 @@ pub fn Checker.check(self, piece: Piece, start: u64, size: u64) fails Report {
   bytes = Span { start, size }
   place = @live(piece, :access(bytes))
   if size == 0 { return }
-  if not place.span.holds(bytes) { fail @outside(:access(bytes), place, bytes) }
+  if not place.span.holds(bytes) {
+    fail @report(:access(bytes), :outside, place, @first_stray(place, bytes))
+  }
+
   if @ledger.last_child_in(place, bytes) is some(child) {
     fail @report(:access(bytes), :handed_out, place, @owners(max(start, child.span.start)))
   }
@@ -81,7 +106,9 @@ pub fn Checker.check_at(self, start: u64, size: u64) fails Report {
   bytes = Span { start, size }
   place = @ledger.innermost(start)
   if @ledger.is_allocator(place.slot) { fail @report(:access(bytes), :not_carved, place) }
-  if not place.span.holds(bytes) { fail @outside(:access(bytes), place, bytes) }
+  if not place.span.holds(bytes) {
+    fail @report(:access(bytes), :outside, place, @first_stray(place, bytes))
+  }
 }
 
 // Returns the live pieces that own a byte, from the innermost out to its heap.
@@ -105,12 +132,25 @@ fn Checker.owned_by(self, by: Allocator, piece: Piece, action: Action) -> Place 
   place
 }
 
-fn Checker.check_room(self, parent: Place, bytes: Span, action: Action) fails Report {
-  wanted = bytes.footprint()
-  if not parent.span.holds(wanted) { fail @outside(action, parent, wanted) }
-  if @ledger.last_child_in(parent, wanted) is some(sibling) {
-    fail @report(action, :overlap, parent, @chain(sibling))
+fn Checker.reshape(edit self, by: Allocator, place: Place, to: Span, action: Action) fails Report {
+  parent = @live(by.piece, action)
+  wanted = to.footprint()
+  if not parent.span.holds(wanted) {
+    fail @report(action, :leaves_parent, place, @first_stray(parent, wanted))
   }
+
+  if @ledger.last_sibling_in(parent, place.slot, wanted) is some(sibling) {
+    fail @report(action, :overlap, place, @chain(sibling))
+  }
+
+  if to.size < place.span.size {
+    lost = Span { start: place.span.start + to.size, size: place.span.size - to.size }
+    if @ledger.last_child_in(place, lost) is some(child) {
+      fail @report(action, :cuts_off, place, @chain(child))
+    }
+  }
+
+  @ledger.move(place, to)
 }
 
 // The report of a stale access also says who has those bytes now.
@@ -123,10 +163,10 @@ fn Checker.gone(self, piece: Piece, action: Action) -> Report {
   }
 }
 
-// The report also says who owns the first byte that sticks out.
-fn Checker.outside(self, action: Action, place: Place, bytes: Span) -> Report {
+// Returns the owners of the first byte that sticks out of a piece.
+fn Checker.first_stray(self, place: Place, bytes: Span) -> List<Owner> {
   stray = if place.span.has(bytes.start) { place.span.start + place.span.size } else { bytes.start }
-  @report(action, :outside, place, @owners(stray))
+  @owners(stray)
 }
 
 fn Checker.report(

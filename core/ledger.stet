@@ -124,6 +124,15 @@ pub fn Ledger.last_child_in(self, parent: Place, span: Span) -> Place? {
   Place { slot: entry.value, span: found }
 }
 
+// Returns the highest of a piece's siblings that take up some of `span`, which has to be in
+// `parent`.
+pub fn Ledger.last_sibling_in(self, parent: Place, slot: u32, span: Span) -> Place? {
+  last = try @last_child_in(parent, span)
+  if last.slot != slot { return last }
+  if last.span.start <= span.start { return none }
+  @last_child_in(parent, Span { start: span.start, size: last.span.start - span.start })
+}
+
 // Returns a piece and all that it is or was inside, innermost first, without the address space.
 pub fn Ledger.chain(self, piece: Piece) -> List<Owner> {
   if not @remembers(piece) { return [] }
@@ -156,6 +165,17 @@ pub fn Ledger.make_allocator(edit self, slot: u32, name: Str) -> Allocator {
   @records[slot].is_allocator = true
   @names[slot] = name
   Allocator { piece: @piece(slot) }
+}
+
+// Gives a piece new bytes in the same parent.
+pub fn Ledger.move(edit self, place: Place, to: Span) {
+  @records[place.slot].size = to.size
+  if to.start == place.span.start { return }
+
+  parent_start = place.span.start - @records[place.slot].offset
+  @unlink(place.slot)
+  @records[place.slot].offset = to.start - parent_start
+  @link(place.slot)
 }
 
 pub fn Ledger.free(edit self, slot: u32) {

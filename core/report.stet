@@ -4,12 +4,21 @@ import ./ledger { Allocator, Ending, Owner, Piece }
 import ./span { Span }
 
 // The call that was rejected.
-pub type Action = carve(Span) | make_allocator | free | reset | access(Span)
+pub type Action =
+  | carve(Span)
+  | make_allocator
+  | resize(u64)
+  | move(u64, u64?)
+  | free
+  | reset
+  | access(Span)
 
 pub type Problem =
   | gone(Ending)                // The piece is no longer live.
   | wrong_allocator(Allocator)  // This holds the right one.
   | outside                     // The bytes aren't all inside the piece.
+  | leaves_parent               // A resized or moved piece wouldn't be wholly inside its parent.
+  | cuts_off                    // A smaller size would leave out a live piece that's inside.
   | overlap                     // Some of the bytes belong to a sibling.
   | handed_out                  // An allocator touched bytes that belong to a piece inside it.
   | not_carved                  // The address is in an allocator's free space, or in no heap.
@@ -41,6 +50,9 @@ fn action_text(action: Action) -> Text {
   match action {
     :carve(span) => "carve of {span}"
     :make_allocator => "new allocator"
+    :resize(size) => "resize to {size}"
+    :move(start, none) => "move to 0x{start.hex(1)}"
+    :move(start, some(size)) => "move to {Span { start, size }}"
     :free => "free"
     :reset => "reset"
     :access(span) => "access to {span}"
@@ -55,6 +67,8 @@ fn Report.problem_text(self) -> Text {
     :gone(:forgotten) => "the checker has no record of the piece"
     :wrong_allocator(right) => "{subject} belongs to {@label_of(right.piece)}"
     :outside => "it isn't wholly inside {subject}"
+    :leaves_parent => "{subject} wouldn't be wholly inside {label(@owners.get(1))}"
+    :cuts_off => "{subject} would cut off {label(@others.first())}"
     :overlap => "it overlaps {label(@others.first())}"
     :handed_out => "{subject} has handed out some of those bytes"
     :not_carved => "{subject} has no live piece there"

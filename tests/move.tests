@@ -1,0 +1,64 @@
+import nestcheck { Report, Span }
+import ./game { names, new_game, report_of, top }
+
+test "a block grows up to its sibling, and no further" {
+  var game = new_game()
+  next = game.checker.carve(game.pool, 0x1120, 8)
+  game.checker.resize(game.pool, game.block, 0x20)
+  expect game.checker.check(game.block, 0x111f, 1) succeeds
+  report = report_of(() => game.checker.resize(game.pool, game.block, 0x21))
+  expect report.problem == :overlap and report.others[0].piece == next
+  expect game.checker.span_of(game.block) == Span { start: 0x1100, size: 0x20 }
+}
+
+test "a piece can't grow or move out of its parent" {
+  var game = new_game()
+  expect game.checker.resize(game.pool, game.block, each(0x101, top)) fails Report {
+    problem: :leaves_parent,
+    ..,
+  }
+
+  expect game.checker.move(game.pool, game.block, each(0x10ff, 0x11f1, top)) fails Report {
+    problem: :leaves_parent,
+    ..,
+  }
+}
+
+test "an allocator shrinks only as far as its last live piece" {
+  var game = new_game()
+  report = report_of(() => game.checker.resize(game.arena, game.pool.piece, each(0, 0xf)))
+  expect report.problem == :cuts_off and report.others[0].piece == game.block
+  game.checker.resize(game.arena, game.pool.piece, 0x10)
+  expect names(game.checker.owners(0x1110)) == "arena heap"
+}
+
+test "an arena takes its contents along when it moves" {
+  var game = new_game()
+  game.checker.move(game.heap, game.arena.piece, 0x1800)
+  expect game.checker.check(game.block, 0x1800, 0x10) succeeds
+  expect game.checker.check(game.block, 0x1100, 1) fails Report { problem: :outside, .. }
+  expect names(game.checker.owners(0x1800)) == "block pool arena heap"
+  expect names(game.checker.owners(0x1100)) == "heap"
+}
+
+test "a piece may slide over its own bytes, but not over a sibling behind them" {
+  var game = new_game()
+  second = game.checker.carve(game.pool, 0x1118, 0x10)
+  expect game.checker.move(game.pool, second, 0x110f) fails Report { problem: :overlap, .. }
+  game.checker.move(game.pool, second, 0x1110)
+  game.checker.move(game.pool, second, 0x1114)
+  expect game.checker.span_of(second) == Span { start: 0x1114, size: 0x10 }
+}
+
+test "a move can change the size too" {
+  var game = new_game()
+  game.checker.move(game.pool, game.block, 0x11fc, size: 4)
+  expect game.checker.span_of(game.block) == Span { start: 0x11fc, size: 4 }
+}
+
+test "only a piece's own allocator resizes or moves it" {
+  var game = new_game()
+  resized = report_of(() => game.checker.resize(game.arena, game.block, 1))
+  moved = report_of(() => game.checker.move(game.arena, game.block, 0x1300))
+  expect resized.problem == :wrong_allocator(game.pool) and moved.problem == resized.problem
+}
