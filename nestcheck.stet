@@ -79,6 +79,23 @@ pub fn Checker.free(edit self, by: Allocator, piece: Piece) fails Report {
   @ledger.free(@owned_by(by, piece, :free).slot)
 }
 
+// Frees the innermost piece that starts at an address, for an allocator that keeps no handles. So
+// to free a pool this way while a block is live at its first byte, reset the pool first.
+pub fn Checker.free_at(edit self, by: Allocator, address: u64) fails Report {
+  place = @ledger.innermost(address)
+  piece = @ledger.piece(place.slot)
+  is_start = address == place.span.start
+
+  // An allocator's own first byte is free space to it, as after its first block has been freed.
+  is_free_space = not is_start or piece == by.piece or piece == address_space.piece
+  if @ledger.is_allocator(place.slot) and is_free_space {
+    fail @report(:free_at(address), :not_carved, place)
+  }
+
+  if not is_start { fail @report(:free_at(address), :not_start, place) }
+  @ledger.free(@owned_by(by, piece, :free_at(address)).slot)
+}
+
 // Records that an allocator has taken back all of its pieces. It visits none of them.
 pub fn Checker.reset(edit self, allocator: Allocator) fails Report {
   @ledger.reset(@live(allocator.piece, :reset).slot)
@@ -113,6 +130,13 @@ pub fn Checker.check_at(self, start: u64, size: u64) fails Report {
 
 // Returns the live pieces that own a byte, from the innermost out to its heap.
 pub fn Checker.owners(self, address: u64) -> List<Owner> { @chain(@ledger.innermost(address)) }
+
+// Returns the innermost live piece that starts at an address, if there is one.
+pub fn Checker.piece_at(self, address: u64) -> Piece? {
+  place = @ledger.innermost(address)
+  piece = @ledger.piece(place.slot)
+  if place.span.start == address and piece != address_space.piece { piece } else { none }
+}
 
 // Returns where a piece is now, or none if it's no longer live.
 pub fn Checker.span_of(self, piece: Piece) -> Span? { @ledger.locate(piece)?.span }

@@ -10,6 +10,7 @@ pub type Action =
   | resize(u64)
   | move(u64, u64?)
   | free
+  | free_at(u64)
   | reset
   | access(Span)
 
@@ -22,6 +23,7 @@ pub type Problem =
   | overlap                     // Some of the bytes belong to a sibling.
   | handed_out                  // An allocator touched bytes that belong to a piece inside it.
   | not_carved                  // The address is in an allocator's free space, or in no heap.
+  | not_start                   // The address is in the middle of a block.
   | already_allocator
   | permanent  // The address space belongs to no allocator.
 
@@ -54,6 +56,7 @@ fn action_text(action: Action) -> Text {
     :move(start, none) => "move to 0x{start.hex(1)}"
     :move(start, some(size)) => "move to {Span { start, size }}"
     :free => "free"
+    :free_at(address) => "free of 0x{address.hex(1)}"
     :reset => "reset"
     :access(span) => "access to {span}"
   }
@@ -72,6 +75,7 @@ fn Report.problem_text(self) -> Text {
     :overlap => "it overlaps {label(@others.first())}"
     :handed_out => "{subject} has handed out some of those bytes"
     :not_carved => "{subject} has no live piece there"
+    :not_start => "that isn't the start of {subject}"
     :already_allocator => "{subject} is one already"
     :permanent => "the address space belongs to no allocator"
   }
