@@ -18,6 +18,14 @@ pub type Allocator { pub readonly piece: Piece }
 Piece is Equal
 Allocator is Equal
 
+Piece is Shown {
+  fn text(self) -> Text { "#{@number}" }
+}
+
+Allocator is Shown {
+  fn text(self) -> Text { "{@piece}" }
+}
+
 // One link in a chain of owners. Only an allocator has a name, and only a live piece has a start.
 pub data Owner { piece: Piece, name: Text?, size: u64, start: u64? }
 

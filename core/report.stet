@@ -99,6 +99,6 @@ fn add_chain(edit text: Text, heading: Str, chain: [Owner]) {
 
 fn label(owner: read Owner?) -> Text {
   known = owner else return "the address space"
-  name = known.name else return "block #{known.piece.number}"
-  "\"{name}\" #{known.piece.number}"
+  name = known.name else return "block {known.piece}"
+  "\"{name}\" {known.piece}"
 }

@@ -1,0 +1,149 @@
+// Makes random calls on the real checker and the plain one, and compares all that they say.
+
+import nestcheck { Allocator, Checker, Piece, Report, Span, address_space }
+import random { Rng }
+import ./plain { Plain, Refusal }
+
+// The memory is small, so that calls collide and addresses are reused.
+const memory_size = 80
+
+type Kind = carve | make_allocator | resize | move | free | free_at | reset | check | check_at
+const weights = [10.0, 4.0, 2.0, 3.0, 1.5, 1.5, 0.4, 3.0, 2.0]
+
+data Call { kind: Kind, by: Int, piece: Int, start: Size, size: Size }
+
+// The handles are indexed by their numbers.
+type Real {
+  checker: Checker,
+  pieces: List<Piece> = [address_space.piece],
+  allocators: Map<Int, Allocator> = Map.of_pairs([(0, address_space)]),
+}
+
+// Most calls name a live piece, its own allocator and bytes near it, since few others get far.
+fn random_call(edit rng: Rng, plain: Plain) -> Call {
+  kind = Kind.all[rng.weighted(weights) else panic("the weights are positive")]
+  near = plain.innermost(rng.below(memory_size))
+  piece = if rng.chance(0.85) { near } else { rng.below(plain.plots.size) }
+  plot = plain.plots[piece]
+  var by = if kind is :carve | :reset or piece == 0 { piece } else { plot.parent }
+  if rng.chance(0.15) { by = rng.below(plain.plots.size) }
+  while not plain.plots[by].is_allocator { by = plain.plots[by].parent }
+
+  room = min(plot.size, memory_size)
+  start = if rng.chance(0.3) { plot.start } else { max(plot.start + rng.between(-3, room), 0) }
+  Call { kind, by, piece, start, size: rng.below(if rng.chance(0.5) { 5 } else { room + 3 }) }
+}
+
+fn Real.make(edit self, call: Call) {
+  by = @allocators.get(call.by) else panic("only an allocator is chosen")
+  piece = @pieces[call.piece]
+  (start, size) = (u64(call.start), u64(call.size))
+  match call.kind {
+    :carve => @pieces.push(@checker.carve(by, start, size))
+    :make_allocator => @allocators[call.piece] = @checker.make_allocator(piece, "a{call.piece}")
+    :resize => @checker.resize(by, piece, size)
+    :move => @checker.move(by, piece, start, size)
+    :free => @checker.free(by, piece)
+    :free_at => @checker.free_at(by, start)
+    :reset => @checker.reset(by)
+    :check => @checker.check(piece, start, size)
+    :check_at => @checker.check_at(start, size)
+  }
+}
+
+fn make_plain(edit plain: Plain, call: Call) {
+  match call.kind {
+    :carve => plain.carve(call.by, call.start, call.size)
+    :make_allocator => plain.make_allocator(call.piece)
+    :resize => plain.move(call.by, call.piece, plain.plots[call.piece].start, call.size)
+    :move => plain.move(call.by, call.piece, call.start, call.size)
+    :free => plain.free(call.by, call.piece)
+    :free_at => plain.free_at(call.by, call.start)
+    :reset => plain.reset(call.by)
+    :check => plain.check(call.piece, call.start, call.size)
+    :check_at => plain.check_at(call.start, call.size)
+  }
+}
+
+fn as_refusal(report: Report) -> Refusal {
+  problem = match report.problem {
+    :gone(:freed(piece)) => "freed {piece.number}"
+    :gone(:reset(allocator)) => "reset {allocator.piece.number}"
+    :gone(:forgotten) => "forgotten"
+    :wrong_allocator(right) => "belongs to {right.piece.number}"
+    else => "{report.problem}"
+  }
+
+  expect "{report}".starts_with("bad ")
+  Refusal { problem, chain: report.owners.map(owner => owner.piece.number) }
+}
+
+fn Real.expect_same_state(self, plain: Plain) {
+  for number, plot in plain.plots[1..] {
+    span = Span { start: u64(plot.start), size: u64(plot.size) }
+    expect @checker.span_of(@pieces[number + 1]) == if plot.ending is none { span } else { none }
+  }
+
+  for byte in 0..memory_size {
+    owners = @checker.owners(u64(byte))
+    expect owners.map(owner => owner.piece.number) == plain.chain(plain.innermost(byte))
+    for owner in owners {
+      plot = plain.plots[owner.piece.number]
+      expect owner.start == u64(plot.start) and owner.size == u64(plot.size)
+      expect owner.name == if plot.is_allocator { "a{owner.piece.number}" } else { none }
+    }
+  }
+}
+
+// Rule 1, from the real checker's own spans, so that it doesn't rest on the plain one's refusals.
+fn Real.expect_nested(self, plain: Plain) {
+  var taken = Set<(Int, u64)>()
+  for number in 1..@pieces.size {
+    span = @checker.span_of(@pieces[number]) else continue
+    parent = plain.plots[number].parent
+    outer = @checker.span_of(@pieces[parent]) else panic("a live piece has outlived its parent")
+    for byte in span.start..span.start + span.size {
+      expect outer.start <= byte < outer.start + outer.size
+      expect taken.add((parent, byte))
+    }
+  }
+}
+
+// Returns each kind of call and the first word of each outcome that it met.
+fn compare(seed: u64, steps: Size) -> Set<Text> {
+  var rng = random.new(seed), real = Real { checker: Checker.new() }, plain = Plain {}
+  var seen = Set<Text>()
+  for _ in 0..steps {
+    call = random_call(edit rng, plain)
+    var got: Refusal? = none, wanted: Refusal? = none
+    real.make(call) catch report { got = as_refusal(report) }
+    make_plain(edit plain, call) catch refusal { wanted = refusal }
+    expect got == wanted
+    real.expect_same_state(plain)
+    real.expect_nested(plain)
+    _ = seen.add("{call.kind} {(wanted?.problem else "ok").cut(' ').0}")
+  }
+
+  seen
+}
+
+test "the checker agrees with a plain one" (seed: u64) { _ = compare(seed, 250) }
+
+test "the random calls reach every outcome" {
+  var seen = Set<Text>()
+  for seed in 0..12 { seen.add_all(compare(u64(seed), 400)) }
+  outcomes = [
+    ("carve", "ok outside overlap freed reset"),
+    ("make_allocator", "ok already_allocator freed reset"),
+    ("resize", "ok leaves_parent overlap cuts_off belongs permanent freed reset"),
+    ("move", "ok leaves_parent overlap cuts_off belongs permanent freed reset"),
+    ("free", "ok belongs permanent freed reset"),
+    ("free_at", "ok belongs not_carved not_start"),
+    ("reset", "ok freed reset"),
+    ("check", "ok outside handed_out freed reset"),
+    ("check_at", "ok outside not_carved"),
+  ]
+
+  wanted = outcomes.flat_map(((kind, words)) => words.words().map(word => "{kind} {word}"))
+  expect wanted.filter(outcome => not seen.has(outcome)) == []
+}

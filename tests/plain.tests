@@ -1,0 +1,115 @@
+// A slow and obvious checker, written from the rules. It shares no code with the real one: it keeps
+// absolute addresses in one list, looks at each byte in turn, and ends every descendant at once.
+// A piece is known by its number, and piece 0 is the address space.
+
+pub data Plot {
+  parent: Int,
+  start: Int,
+  size: Int,
+  is_allocator: Bool = false,
+  ending: Text? = none,
+}
+
+pub data Plain {
+  plots: List<Plot> = [Plot { parent: -1, start: 0, size: 1 << 40, is_allocator: true }],
+}
+
+pub data Refusal { problem: Text, chain: List<Int> }
+
+pub fn Plain.chain(self, piece: Int) -> List<Int> {
+  if piece == 0 { [] } else { [piece] + @chain(@plots[piece].parent) }
+}
+
+// A piece is carved after its parent, so the last one that has a byte is the innermost.
+pub fn Plain.innermost(self, byte: Int) -> Int {
+  @plots.find_last_where(plot => plot.takes(byte)) else panic("the address space has every byte")
+}
+
+pub fn Plain.carve(edit self, from: Int, start: Int, size: Int) {
+  @check_live(from)
+  bytes = range(start, max(size, 1))
+  if not bytes.all(byte => @plots[from].has(byte)) { @refuse("outside", from) }
+  if bytes.any(byte => @innermost(byte) != from) { @refuse("overlap", from) }
+  @plots.push(Plot { parent: from, start, size })
+}
+
+pub fn Plain.make_allocator(edit self, piece: Int) {
+  @check_live(piece)
+  if @plots[piece].is_allocator { @refuse("already_allocator", piece) }
+  @plots[piece].is_allocator = true
+}
+
+pub fn Plain.move(edit self, by: Int, piece: Int, start: Int, size: Int) {
+  @check_owner(by, piece)
+  bytes = range(start, max(size, 1))
+  if not bytes.all(byte => @plots[by].has(byte)) { @refuse("leaves_parent", piece) }
+  if bytes.any(byte => @innermost(byte) != by and not @chain(@innermost(byte)).has(piece)) {
+    @refuse("overlap", piece)
+  }
+
+  before = @plots[piece]
+  if range(before.start + size, before.size - size).any(byte => @innermost(byte) != piece) {
+    @refuse("cuts_off", piece)
+  }
+
+  for each in @inside(piece) + [piece] { @plots[each].start += start - before.start }
+  @plots[piece].size = size
+}
+
+pub fn Plain.free(edit self, by: Int, piece: Int) {
+  @check_owner(by, piece)
+  for each in @inside(piece) + [piece] { @plots[each].ending = "freed {piece}" }
+}
+
+pub fn Plain.free_at(edit self, by: Int, address: Int) {
+  piece = @innermost(address)
+  if piece == 0 or piece == by { @refuse("not_carved", piece) }
+  if @plots[piece].start != address {
+    @refuse(if @plots[piece].is_allocator { "not_carved" } else { "not_start" }, piece)
+  }
+
+  @free(by, piece)
+}
+
+pub fn Plain.reset(edit self, allocator: Int) {
+  @check_live(allocator)
+  for each in @inside(allocator) { @plots[each].ending = "reset {allocator}" }
+}
+
+pub fn Plain.check(self, piece: Int, start: Int, size: Int) {
+  @check_live(piece)
+  if not range(start, size).all(byte => @plots[piece].has(byte)) { @refuse("outside", piece) }
+  if range(start, size).any(byte => @innermost(byte) != piece) { @refuse("handed_out", piece) }
+}
+
+pub fn Plain.check_at(self, start: Int, size: Int) {
+  piece = @innermost(start)
+  if size > 0 and @plots[piece].is_allocator { @refuse("not_carved", piece) }
+  @check(piece, start, size)
+}
+
+fn range(start: Int, size: Int) -> List<Int> { List.filled_by(max(size, 0), i => start + i) }
+
+fn Plot.has(self, byte: Int) -> Bool { @start <= byte < @start + @size }
+
+fn Plot.takes(self, byte: Int) -> Bool { @ending is none and (@has(byte) or byte == @start) }
+
+fn Plain.inside(self, outer: Int) -> List<Int> {
+  range(1, @plots.size - 1).filter(
+    each => each != outer
+      and @plots[each].ending is none
+      and (outer == 0 or @chain(each).has(outer))
+  )
+}
+
+fn Plain.check_live(self, piece: Int) {
+  if @plots[piece].ending is some(ending) { @refuse(ending, piece) }
+}
+
+fn Plain.check_owner(self, by: Int, piece: Int) {
+  @check_live(piece)
+  if piece == 0 { @refuse("permanent", piece) }
+  if @plots[piece].parent != by { @refuse("belongs to {@plots[piece].parent}", piece) }
+}
+
+fn Plain.refuse(self, problem: Str, piece: Int) { fail Refusal { problem, chain: @chain(piece) } }
