@@ -24,7 +24,9 @@ pub const address_space: Allocator = ledger.address_space
 
 pub type Checker { ledger: Ledger }
 
-pub fn Checker.new() -> Checker { Checker { ledger: Ledger.new() } }
+// For at least `history` carves after a piece has ended, reports can say how it ended and what it
+// was inside. After that its handle is still rejected, as `:gone(:forgotten)`.
+pub fn Checker.new(history: Size = 65_536) -> Checker { Checker { ledger: Ledger.new(history) } }
 
 // Records that an allocator has handed out `size` bytes at `start`.
 pub fn Checker.carve(edit self, from: Allocator, start: u64, size: u64) -> Piece fails Report {

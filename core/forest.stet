@@ -21,7 +21,7 @@ type Node {
   values: [u32; width] = [0; width],
 }
 
-pub type Forest { nodes: List<Node>, vacant: List<u32> = [] }
+pub type Forest { nodes: List<Node>, vacant: List<u32> = [], discarded: List<u32> = [] }
 
 pub fn Tree.new() -> Tree { Tree { root: 0 } }
 
@@ -80,6 +80,28 @@ pub fn Forest.remove(edit self, tree: Tree, key: Key) -> Tree {
   if @nodes[root].count > 0 { return Tree { root } }
   @vacant.push(root)
   Tree.new()
+}
+
+// Throws a tree away without visiting it. Its values come back later, through `reclaim`.
+pub fn Forest.discard(edit self, tree: Tree) {
+  if not tree.is_empty() { @discarded.push(tree.root) }
+}
+
+// Takes one value out of a discarded tree, in at most as many steps as that tree has levels.
+pub fn Forest.reclaim(edit self) -> u32? {
+  loop {
+    id = try @discarded.last()
+    edit node = @nodes[id]
+    value = node.values[node.count - 1]
+    node.remove(node.count - 1)
+    if node.count == 0 {
+      _ = @discarded.pop()
+      @vacant.push(id)
+    }
+
+    if node.is_leaf { return value }
+    @discarded.push(value)
+  }
 }
 
 fn Forest.remove_under(edit self, id: u32, key: Key) {

@@ -110,3 +110,15 @@ test "a tree that grows and shrinks agrees with a Set" (seed: u64) {
     forest.expect_keys(tree, model.keys())
   }
 }
+
+test "a discarded tree gives back each of its values once, and all of its nodes" {
+  keys = keys_in(:shuffled, each(0, 1, 3000))
+  var forest = Forest.new(), values = List<u32>()
+  kept = forest.grow([5])
+  discarded = forest.grow(keys)
+  forest.discard(discarded)
+  while forest.reclaim() is some(value) { values.push(value) }
+  expect values.sorted() == keys.sorted().map(key => entry_for(key).value)
+  expect forest.nodes_in_use() == 1
+  forest.expect_keys(kept, [5])
+}

@@ -4,6 +4,9 @@
 // A free or a reset cuts only the links to the pieces that it names, and visits nothing inside
 // them. A piece is live if no link is cut between it and the address space, and a cut is never
 // mended.
+//
+// Dead records are kept for a while, so that a report can say what became of a piece. It's the
+// later carves that find them and reuse their slots, one each.
 
 import ./forest { Forest, Tree }
 import ./span { Span }
@@ -33,7 +36,7 @@ pub data Owner { piece: Piece, name: Text?, size: u64, start: u64? }
 pub type Ending =
   | freed(Piece)  // This is the piece itself, or one that it was inside.
   | reset(Allocator)
-  | forgotten  // The checker has no record of the piece.
+  | forgotten  // The piece ended too long ago for the checker to say how.
 
 // A live piece and its bytes, as they are until the ledger next changes.
 pub data Place { slot: u32, span: Span }
@@ -45,6 +48,9 @@ type Record {
   parent: u32,
   children: Tree = Tree.new(),
   reset_at: Int = 0,  // Children with numbers up to this one have been reset away.
+  // One for being in its parent's tree, even a discarded one, and one for each record of a child.
+  // So a record outlasts those of its children, and a chain of owners never has a gap.
+  holds: u32 = 1,
   is_freed: Bool = false,
   is_allocator: Bool = false,
 }
@@ -54,6 +60,11 @@ pub type Ledger {
   names: Map<u32, Text> = Map(),
   forest: Forest = Forest.new(),
   last_number: Int = 0,
+  // Slots queue up to be reused, and a carve takes one only if `history` others are left waiting.
+  // The queue starts with that many blanks at its front, which take no memory until they're used.
+  history: Size,
+  blanks: Size,
+  retired: Deque<u32> = Deque(),
 }
 
 // The outermost allocator, which heaps are carved from.
@@ -62,9 +73,9 @@ pub const address_space = Allocator { piece: Piece { slot: root, number: 0 } }
 const root: u32 = 0
 const everywhere = Place { slot: root, span: Span { start: 0, size: u64.max_value() } }
 
-pub fn Ledger.new() -> Ledger {
+pub fn Ledger.new(history: Size) -> Ledger {
   record = Record { number: 0, offset: 0, size: everywhere.span.size, parent: root }
-  Ledger { records: [Record { ..record, is_allocator: true }] }
+  Ledger { records: [Record { ..record, is_allocator: true }], history, blanks: history }
 }
 
 pub fn Ledger.piece(self, slot: u32) -> Piece { Piece { slot, number: @records[slot].number } }
@@ -165,6 +176,7 @@ pub fn Ledger.add(edit self, parent: Place, span: Span) -> Piece {
   @last_number += 1
   offset = span.start - parent.span.start
   slot = @store(Record { number: @last_number, offset, size: span.size, parent: parent.slot })
+  @records[parent.slot].holds += 1
   @link(slot)
   Piece { slot, number: @last_number }
 }
@@ -189,15 +201,49 @@ pub fn Ledger.move(edit self, place: Place, to: Span) {
 pub fn Ledger.free(edit self, slot: u32) {
   @unlink(slot)
   @records[slot].is_freed = true
+  @detach(slot)
 }
 
 pub fn Ledger.reset(edit self, slot: u32) {
-  edit record = @records[slot]
-  record.reset_at = @last_number
-  record.children = Tree.new()
+  @records[slot].reset_at = @last_number
+  @discard_children(slot)
+}
+
+fn Ledger.discard_children(edit self, slot: u32) {
+  @forest.discard(replace(edit @records[slot].children, Tree.new()))
+}
+
+// Lets go of a dead piece that has just left its parent's tree.
+fn Ledger.detach(edit self, slot: u32) {
+  @discard_children(slot)
+  @release(slot)
+}
+
+fn Ledger.release(edit self, slot: u32) {
+  @records[slot].holds -= 1
+  if @records[slot].holds == 0 { @retired.push_back(slot) }
+}
+
+// Forgets the record at the front of the queue and returns its slot, unless a new slot is needed.
+fn Ledger.recycle(edit self) -> u32? {
+  while @blanks + @retired.size <= @history { @detach(try @forest.reclaim()) }
+  if @blanks > 0 {
+    @blanks -= 1
+    return none
+  }
+
+  slot = @retired.pop_front() else panic("the queue is longer than the history")
+  if @records[slot].is_allocator { _ = @names.swap_remove(slot) }
+  @release(@records[slot].parent)
+  slot
 }
 
 fn Ledger.store(edit self, record: Record) -> u32 {
+  if @recycle() is some(reused) {
+    @records[reused] = record
+    return reused
+  }
+
   slot = u32.of(@records.size) else panic("the checker has run out of 32-bit slot numbers")
   @records.push(record)
   slot

@@ -67,7 +67,7 @@ fn Report.problem_text(self) -> Text {
   match @problem {
     :gone(:freed(piece)) => "{@label_of(piece)} was freed"
     :gone(:reset(allocator)) => "{@label_of(allocator.piece)} was reset"
-    :gone(:forgotten) => "the checker has no record of the piece"
+    :gone(:forgotten) => "the piece is gone, and is older than the checker's `history`"
     :wrong_allocator(right) => "{subject} belongs to {@label_of(right.piece)}"
     :outside => "it isn't wholly inside {subject}"
     :leaves_parent => "{subject} wouldn't be wholly inside {label(@owners.get(1))}"

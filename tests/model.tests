@@ -110,15 +110,28 @@ fn Real.expect_nested(self, plain: Plain) {
 }
 
 // Returns each kind of call and the first word of each outcome that it met.
-fn compare(seed: u64, steps: Size) -> Set<Text> {
-  var rng = random.new(seed), real = Real { checker: Checker.new() }, plain = Plain {}
-  var seen = Set<Text>()
+fn compare(seed: u64, steps: Size, history: Size) -> Set<Text> {
+  var rng = random.new(seed), real = Real { checker: Checker.new(history) }, plain = Plain {}
+  var seen = Set<Text>(), last_live = List<Int>()
   for _ in 0..steps {
     call = random_call(edit rng, plain)
     var got: Refusal? = none, wanted: Refusal? = none
     real.make(call) catch report { got = as_refusal(report) }
     make_plain(edit plain, call) catch refusal { wanted = refusal }
-    expect got == wanted
+    if got?.problem == "forgotten" {
+      refusal = wanted else panic("a live piece was forgotten")
+      expect refusal.problem.starts_with("freed") or refusal.problem.starts_with("reset")
+      expect plain.plots.size - last_live[refusal.chain[0]] > history
+    } else {
+      expect got == wanted
+    }
+
+    // This has how many pieces had been carved when each was last seen alive.
+    last_live.grow_to(plain.plots.size, 0)
+    for number, plot in plain.plots {
+      if plot.ending is none { last_live[number] = plain.plots.size }
+    }
+
     real.expect_same_state(plain)
     real.expect_nested(plain)
     _ = seen.add("{call.kind} {(wanted?.problem else "ok").cut(' ').0}")
@@ -127,11 +140,15 @@ fn compare(seed: u64, steps: Size) -> Set<Text> {
   seen
 }
 
-test "the checker agrees with a plain one" (seed: u64) { _ = compare(seed, 250) }
+test "the checker agrees with a plain one" (seed: u64) { _ = compare(seed, 250, history: 250) }
+
+test "it still agrees when it reuses its records" (seed: u64) {
+  _ = compare(seed, 250, history: each(0, 3))
+}
 
 test "the random calls reach every outcome" {
   var seen = Set<Text>()
-  for seed in 0..12 { seen.add_all(compare(u64(seed), 400)) }
+  for seed in 0..12 { seen.add_all(compare(u64(seed), 400, history: 400)) }
   outcomes = [
     ("carve", "ok outside overlap freed reset"),
     ("make_allocator", "ok already_allocator freed reset"),
