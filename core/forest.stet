@@ -112,6 +112,8 @@ fn Forest.remove_under(edit self, id: u32, key: Key) {
   }
 
   child = @nodes[id].values[at]
+
+  // allow(may-not-terminate): each call goes one level down a tree, which has only a few.
   @remove_under(child, key)
   if @nodes[child].count == 0 {
     @nodes[id].remove(at)
@@ -167,15 +169,27 @@ fn Forest.add_node(edit self, is_leaf: Bool) -> u32 {
   id
 }
 
-// This picks a group of eight keys and then counts within it. It has no branches to mispredict,
-// and the cache misses of its first step overlap, as those of a binary search don't.
+// This narrows to eight keys and then to two, with comparisons that run side by side and don't
+// branch. A loop over the eight would be vectorized, and adding up its lanes is slower.
 inline fn Node.count_below(self, limit: u64) -> Int {
-  tested claim result == @keys.count(key => key < limit) or not @keys.is_sorted()
+  claim if @is_in_order() {
+    every at in 0..width { (at < result) == (@keys[at] < limit) }
+  }
 
-  first = 8 * (Int(@keys[7] < limit) + Int(@keys[15] < limit) + Int(@keys[23] < limit))
-  var count = first
-  for k in 0..8 { count += Int(@keys[first + k] < limit) }
-  count
+  // An arena always carves past its last piece, so this branch is easy to predict.
+  if @count > 0 and @keys[@count - 1] < limit { return @count }
+
+  eight = 8 * (@below(7, limit) + @below(15, limit) + @below(23, limit))
+  two = eight + 2 * (@below(eight + 1, limit) + @below(eight + 3, limit) + @below(eight + 5, limit))
+  two + @below(two, limit) + @below(two + 1, limit)
+}
+
+inline fn Node.below(self, at: Int, limit: u64) -> Int { Int(@keys[at] < limit) }
+
+spec fn Node.is_in_order(self) -> Bool {
+  every at in 0..width {
+    (at < @count or @keys[at] == no_key) and every before in 0..at { @keys[before] <= @keys[at] }
+  }
 }
 
 fn Node.insert(edit self, at: Int, key: u64, value: u32) {

@@ -41,15 +41,16 @@ fn time_blocks(title: Str, order: [Int]) {
     }
   })
 
+  // Each round reads other bytes, or the compiler would share the work of several rounds.
   _ = timed("  check", count, () => {
-    for _ in 0..rounds {
-      for at, i in order { checker.check(blocks[at], address(i) + 8, 8) }
+    for round in 0..rounds {
+      for at, i in order { checker.check(blocks[at], address(i) + u64(round % 8), 8) }
     }
   })
 
   _ = timed("  check_at", count, () => {
-    for _ in 0..rounds {
-      for i in order { checker.check_at(address(i) + 8, 8) }
+    for round in 0..rounds {
+      for i in order { checker.check_at(address(i) + u64(round % 8), 8) }
     }
   })
 
