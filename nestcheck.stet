@@ -30,6 +30,11 @@ pub fn Checker.new(history: Size = 65_536) -> Checker { Checker { ledger: Ledger
 
 // Records that an allocator has handed out `size` bytes at `start`.
 pub fn Checker.carve(edit self, from: Allocator, start: u64, size: u64) -> Piece fails Report {
+  claim if fails { identical(self, old self) }
+  claim if succeeds {
+    (old self).span_of(from.piece) is some(outer) and outer.holds(Span { start, size })
+  }
+
   bytes = Span { start, size }
   parent = @live(from.piece, :carve(bytes))
   wanted = bytes.footprint()
@@ -46,6 +51,8 @@ pub fn Checker.carve(edit self, from: Allocator, start: u64, size: u64) -> Piece
 
 // Lets other pieces be carved from this one. Reports call it by `name`.
 pub fn Checker.make_allocator(edit self, piece: Piece, name: Str) -> Allocator fails Report {
+  claim if fails { identical(self, old self) }
+
   place = @live(piece, :make_allocator)
   if @ledger.is_allocator(place.slot) { fail @report(:make_allocator, :already_allocator, place) }
   @ledger.make_allocator(place.slot, name)
@@ -64,6 +71,8 @@ pub fn Checker.carve_allocator(
 
 // Records that a piece has grown or shrunk where it is.
 pub fn Checker.resize(edit self, by: Allocator, piece: Piece, size: u64) fails Report {
+  claim if fails { identical(self, old self) }
+
   place = @owned_by(by, piece, :resize(size))
   @reshape(by, place, Span { start: place.span.start, size }, :resize(size))
 }
@@ -72,18 +81,29 @@ pub fn Checker.resize(edit self, by: Allocator, piece: Piece, size: u64) fails R
 // handles stay good. With a `size` it's resized in the same step, as by realloc.
 pub fn Checker.move(edit self, by: Allocator, piece: Piece, to: u64, size: u64? = none)
     fails Report {
+  claim if fails { identical(self, old self) }
+
   place = @owned_by(by, piece, :move(to, size))
   @reshape(by, place, Span { start: to, size: size else place.span.size }, :move(to, size))
 }
 
 // Records that an allocator has taken back a piece, which ends everything inside that piece too.
 pub fn Checker.free(edit self, by: Allocator, piece: Piece) fails Report {
+  claim if fails { identical(self, old self) }
+  claim succeeds == ((old self).allocator_of(piece) == by)
+  claim if succeeds { @span_of(piece) is none }
+  claim if (old self).allocator_of(piece) is some(right) and right != by {
+    fails Report { problem: :wrong_allocator(named), .. } and named == right
+  }
+
   @ledger.free(@owned_by(by, piece, :free).slot)
 }
 
 // Frees the innermost piece that starts at an address, for an allocator that keeps no handles. So
 // to free a pool this way while a block is live at its first byte, reset the pool first.
 pub fn Checker.free_at(edit self, by: Allocator, address: u64) fails Report {
+  claim if fails { identical(self, old self) }
+
   place = @ledger.innermost(address)
   piece = @ledger.piece(place.slot)
   is_start = address == place.span.start
@@ -100,12 +120,18 @@ pub fn Checker.free_at(edit self, by: Allocator, address: u64) fails Report {
 
 // Records that an allocator has taken back all of its pieces. It visits none of them.
 pub fn Checker.reset(edit self, allocator: Allocator) fails Report {
+  claim if fails { identical(self, old self) }
+
   @ledger.reset(@live(allocator.piece, :reset).slot)
 }
 
 // Checks a read or a write through a pointer that came from `piece`. The piece has to be the
 // innermost live owner of every byte, so an allocator may touch only what it hasn't handed out.
 pub fn Checker.check(self, piece: Piece, start: u64, size: u64) fails Report {
+  claim if succeeds {
+    @span_of(piece) is some(own) and (size == 0 or own.holds(Span { start, size }))
+  }
+
   bytes = Span { start, size }
   place = @live(piece, :access(bytes))
   if size == 0 { return }
@@ -142,6 +168,11 @@ pub fn Checker.piece_at(self, address: u64) -> Piece? {
 
 // Returns where a piece is now, or none if it's no longer live.
 pub fn Checker.span_of(self, piece: Piece) -> Span? { @ledger.locate(piece)?.span }
+
+// Returns the allocator that a live piece was carved from.
+pub fn Checker.allocator_of(self, piece: Piece) -> Allocator? {
+  @ledger.parent((try @ledger.locate(piece)).slot)
+}
 
 fn Checker.live(self, piece: Piece, action: Action) -> Place fails Report {
   @ledger.locate(piece) else fail @gone(piece, action)

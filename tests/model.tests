@@ -82,6 +82,8 @@ fn Real.expect_same_state(self, plain: Plain) {
   for number, plot in plain.plots[1..] {
     span = Span { start: u64(plot.start), size: u64(plot.size) }
     expect @checker.span_of(@pieces[number + 1]) == if plot.ending is none { span } else { none }
+    parent = @checker.allocator_of(@pieces[number + 1])?.piece.number
+    expect parent == if plot.ending is none { plot.parent } else { none }
   }
 
   for byte in 0..memory_size {
