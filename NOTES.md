@@ -20,3 +20,14 @@
 5. A report gives the whole chain of owners.
 6. A rejected call changes nothing.
 7. Resetting an arena takes the same time however many pieces it contains.
+
+## Other rules
+- The very last address, 2^64 - 1, can't be carved, so that one past a piece's end is an address.
+- An access of no bytes passes at any address, unless it's through a stale handle.
+- An empty piece is listed among the owners of its address.
+- A resize or a move that would cut off a live piece inside is rejected. It doesn't free that piece.
+- A resize or a move sent to the wrong allocator is rejected as a free is.
+- A piece can't move to another allocator. Carve a new one there, and free the old one.
+- An allocator stays one until it's freed, and so `check_at` rejects its bytes even after a reset.
+- If a piece was ended more than once, as by a free and then its arena's reset, reports blame the first.
+- A chain of owners leaves out the address space, and gives no address for a piece that's gone.
