@@ -68,7 +68,7 @@ chains, `owners` and `others` (core/report.stet).
 A reset or a free visits nothing inside the piece. A call takes a step for each level of nesting,
 and at most a few searches of a B+ tree (one at each level, if it's given only an address). Later
 carves reuse the records of dead pieces, so memory follows the most pieces that were live at once,
-plus the history: about 70 bytes a block and 500 an allocator.
+plus the history: about 70 bytes a block and 550 an allocator.
 
 These times are from test/scale.stet on one Xeon core, for blocks that are three allocators deep.
 
@@ -88,8 +88,9 @@ These are proved of every call that returns, taking the checker's records as the
 - `carve` accepts only bytes that are wholly inside a live parent. `check` accepts only a live piece,
   and only bytes that are inside it. No address or size gets past these by wrapping around.
 
-That the records themselves are right is only tested, by comparing random calls with a plain checker
-that looks at every byte (tests/plain.tests), and by examples. That covers siblings never overlapping,
-descendants ending with their parent, resizes and moves staying inside, the search for the innermost
-piece, the chains in reports, and good carves and accesses being accepted. The speed of a reset, the
-reuse of memory and the absence of panics are only tested too.
+Keeping the records, and working out from them where a piece is and whether it's live, are only
+tested: by examples, and by comparing random calls with a plain checker that looks at every byte
+(tests/plain.tests). That covers siblings never overlapping, descendants ending with their parent,
+resizes and moves staying inside, the search for the innermost piece, the chains in reports, and good
+carves and accesses being accepted. The speed of a reset, the reuse of memory and the absence of
+panics are only tested too.
