@@ -1,0 +1,72 @@
+// What reports need to know about pieces that were freed lately, so that a freed piece's own record
+// can be reused at once.
+
+import hint
+
+// `ended_at` is how many pieces had been carved by then, and `allocator` is 0 for a block.
+pub data Grave { number: Int, size: u64, ended_at: Int, allocator: u32 }
+
+// The graves in a bucket are chained from the newest to the oldest. `back` is how far it is to the
+// next, or 0 at the chain's end. The rest is a Grave, written out so that it needs no padding.
+type Plot { number: Int, size: u64, ended_at: Int, allocator: u32, back: u32 }
+
+// A position counts every grave that there has been, so dropping old ones changes no link.
+pub type Graveyard {
+  plots: Deque<Plot> = Deque(),
+  first: Int = 0,          // The position of the oldest that's left.
+  newest: List<Int> = [],  // The position at the head of each bucket.
+}
+
+// Graves are added far more often than they're looked up, so there are few buckets, which stay in
+// the processor's cache.
+const graves_per_bucket = 32
+
+pub fn Graveyard.new() -> Graveyard { Graveyard {} }
+
+// Graves have to be added in the order of their `ended_at`.
+pub inline fn Graveyard.add(edit self, grave: Grave) {
+  if @plots.size >= @newest.size * graves_per_bucket { @add_buckets() }
+  Grave { number, size, ended_at, allocator } = grave
+  back = @link(number, @first + @plots.size)
+  @plots.push_back(Plot { number, size, ended_at, allocator, back })
+}
+
+pub fn Graveyard.find(self, wanted: Int) -> Grave? {
+  var position = try @newest.get(@bucket(wanted))
+  loop {
+    Plot { number, size, ended_at, allocator, back } = try @plots.get(position - @first)
+    if number == wanted { return Grave { number, size, ended_at, allocator } }
+    if back == 0 { return none }
+    position -= back
+  }
+}
+
+// Drops up to `most` of the graves that ended before `time`.
+pub fn Graveyard.forget(edit self, time: Int, most: Int) {
+  for _ in 0..most {
+    if (@plots.first() else return).ended_at >= time { return }
+    @plots.pop_front()
+    @first += 1
+  }
+}
+
+// This is Fibonacci hashing, so the product is meant to wrap.
+fn Graveyard.bucket(self, number: Int) -> Int {
+  Int((u64(number) *% 0x9e37_79b9_7f4a_7c15).mul_high(u64(@newest.size)))
+}
+
+// Puts a position at the head of its bucket, and returns its `back`.
+inline fn Graveyard.link(edit self, number: Int, position: Int) -> u32 {
+  bucket = @bucket(number)
+  previous = replace(edit @newest[bucket], position)
+  if previous < @first { 0 } else { u32(position - previous) }
+}
+
+fn Graveyard.add_buckets(edit self) {
+  hint.no_inline()
+  @newest = List.filled(max(4 * @newest.size, 1), -1)
+  for at in 0..@plots.size {
+    back = @link(@plots[at].number, @first + at)
+    @plots[at].back = back
+  }
+}
