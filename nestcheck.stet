@@ -30,8 +30,8 @@ pub fn Checker.new(history: Size = 65_536) -> Checker { Checker { ledger: Ledger
 
 // Records that an allocator has handed out `size` bytes at `start`.
 pub fn Checker.carve(edit self, from: Allocator, start: u64, size: u64) -> Piece fails Report {
-  claim if fails { identical(self, old self) }
-  claim if succeeds {
+  tested claim if fails { identical(self, old self) }
+  tested claim if succeeds {
     (old self).span_of(from.piece) is some(outer) and outer.holds(Span { start, size })
   }
 
@@ -51,11 +51,11 @@ pub fn Checker.carve(edit self, from: Allocator, start: u64, size: u64) -> Piece
 
 // Lets other pieces be carved from this one. Reports call it by `name`.
 pub fn Checker.make_allocator(edit self, piece: Piece, name: Str) -> Allocator fails Report {
-  claim if fails { identical(self, old self) }
+  tested claim if fails { identical(self, old self) }
 
   place = @live(piece, :make_allocator)
-  if @ledger.is_allocator(place.slot) { fail @report(:make_allocator, :already_allocator, place) }
-  @ledger.make_allocator(place.slot, name)
+  if place.is_allocator() { fail @report(:make_allocator, :already_allocator, place) }
+  @ledger.make_allocator(place, name)
 }
 
 // Carves a piece and makes it an allocator.
@@ -71,7 +71,7 @@ pub fn Checker.carve_allocator(
 
 // Records that a piece has grown or shrunk where it is.
 pub fn Checker.resize(edit self, by: Allocator, piece: Piece, size: u64) fails Report {
-  claim if fails { identical(self, old self) }
+  tested claim if fails { identical(self, old self) }
 
   place = @owned_by(by, piece, :resize(size))
   @reshape(by, place, Span { start: place.span.start, size }, :resize(size))
@@ -81,7 +81,7 @@ pub fn Checker.resize(edit self, by: Allocator, piece: Piece, size: u64) fails R
 // handles stay good. With a `size` it's resized in the same step, as by realloc.
 pub fn Checker.move(edit self, by: Allocator, piece: Piece, to: u64, size: u64? = none)
     fails Report {
-  claim if fails { identical(self, old self) }
+  tested claim if fails { identical(self, old self) }
 
   place = @owned_by(by, piece, :move(to, size))
   @reshape(by, place, Span { start: to, size: size else place.span.size }, :move(to, size))
@@ -89,46 +89,44 @@ pub fn Checker.move(edit self, by: Allocator, piece: Piece, to: u64, size: u64? 
 
 // Records that an allocator has taken back a piece, which ends everything inside that piece too.
 pub fn Checker.free(edit self, by: Allocator, piece: Piece) fails Report {
-  claim if fails { identical(self, old self) }
-  claim succeeds == ((old self).allocator_of(piece) == by)
-  claim if succeeds { @span_of(piece) is none }
-  claim if (old self).allocator_of(piece) is some(right) and right != by {
+  tested claim if fails { identical(self, old self) }
+  tested claim succeeds == ((old self).allocator_of(piece) == by)
+  tested claim if succeeds { @span_of(piece) is none }
+  tested claim if (old self).allocator_of(piece) is some(right) and right != by {
     fails Report { problem: :wrong_allocator(named), .. } and named == right
   }
 
-  @ledger.free(@owned_by(by, piece, :free).slot)
+  @ledger.free(@owned_by(by, piece, :free))
 }
 
 // Frees the innermost piece that starts at an address, for an allocator that keeps no handles. So
 // to free a pool this way while a block is live at its first byte, reset the pool first.
 pub fn Checker.free_at(edit self, by: Allocator, address: u64) fails Report {
-  claim if fails { identical(self, old self) }
+  tested claim if fails { identical(self, old self) }
 
   place = @ledger.innermost(address)
-  piece = @ledger.piece(place.slot)
+  piece = @ledger.piece(place)
   is_start = address == place.span.start
 
   // An allocator's own first byte is free space to it, as after its first block has been freed.
   is_free_space = not is_start or piece == by.piece or piece == address_space.piece
-  if @ledger.is_allocator(place.slot) and is_free_space {
-    fail @report(:free_at(address), :not_carved, place)
-  }
+  if place.is_allocator() and is_free_space { fail @report(:free_at(address), :not_carved, place) }
 
   if not is_start { fail @report(:free_at(address), :not_start, place) }
-  @ledger.free(@owned_by(by, piece, :free_at(address)).slot)
+  @ledger.free(@owned_by(by, piece, :free_at(address)))
 }
 
 // Records that an allocator has taken back all of its pieces. It visits none of them.
 pub fn Checker.reset(edit self, allocator: Allocator) fails Report {
-  claim if fails { identical(self, old self) }
+  tested claim if fails { identical(self, old self) }
 
-  @ledger.reset(@live(allocator.piece, :reset).slot)
+  @ledger.reset(@live(allocator.piece, :reset))
 }
 
 // Checks a read or a write through a pointer that came from `piece`. The piece has to be the
 // innermost live owner of every byte, so an allocator may touch only what it hasn't handed out.
 pub fn Checker.check(self, piece: Piece, start: u64, size: u64) fails Report {
-  claim if succeeds {
+  tested claim if succeeds {
     @span_of(piece) is some(own) and (size == 0 or own.holds(Span { start, size }))
   }
 
@@ -150,7 +148,7 @@ pub fn Checker.check_at(self, start: u64, size: u64) fails Report {
   if size == 0 { return }
   bytes = Span { start, size }
   place = @ledger.innermost(start)
-  if @ledger.is_allocator(place.slot) { fail @report(:access(bytes), :not_carved, place) }
+  if place.is_allocator() { fail @report(:access(bytes), :not_carved, place) }
   if not place.span.holds(bytes) {
     fail @report(:access(bytes), :outside, place, @first_stray(place, bytes))
   }
@@ -162,7 +160,7 @@ pub fn Checker.owners(self, address: u64) -> List<Owner> { @chain(@ledger.innerm
 // Returns the innermost live piece that starts at an address, if there is one.
 pub fn Checker.piece_at(self, address: u64) -> Piece? {
   place = @ledger.innermost(address)
-  piece = @ledger.piece(place.slot)
+  piece = @ledger.piece(place)
   if place.span.start == address and piece != address_space.piece { piece } else { none }
 }
 
@@ -171,7 +169,7 @@ pub fn Checker.span_of(self, piece: Piece) -> Span? { @ledger.locate(piece)?.spa
 
 // Returns the allocator that a live piece was carved from.
 pub fn Checker.allocator_of(self, piece: Piece) -> Allocator? {
-  @ledger.parent((try @ledger.locate(piece)).slot)
+  @ledger.parent(try @ledger.locate(piece))
 }
 
 fn Checker.live(self, piece: Piece, action: Action) -> Place fails Report {
@@ -181,9 +179,9 @@ fn Checker.live(self, piece: Piece, action: Action) -> Place fails Report {
 // A live piece's parent is live, so `by` needs no check of its own.
 fn Checker.owned_by(self, by: Allocator, piece: Piece, action: Action) -> Place fails Report {
   place = @live(piece, action)
-  parent = @ledger.parent(place.slot) else fail @report(action, :permanent, place)
+  parent = @ledger.parent(place) else fail @report(action, :permanent, place)
   if parent != by {
-    fail @report(action, :wrong_allocator(parent), place, @ledger.chain(by.piece))
+    fail @report(action, :wrong_allocator(parent), place, @ledger.story(by.piece).chain)
   }
 
   place
@@ -196,7 +194,7 @@ fn Checker.reshape(edit self, by: Allocator, place: Place, to: Span, action: Act
     fail @report(action, :leaves_parent, place, @first_stray(parent, wanted))
   }
 
-  if @ledger.last_sibling_in(parent, place.slot, wanted) is some(sibling) {
+  if @ledger.last_sibling_in(parent, place, wanted) is some(sibling) {
     fail @report(action, :overlap, place, @chain(sibling))
   }
 
@@ -212,10 +210,11 @@ fn Checker.reshape(edit self, by: Allocator, place: Place, to: Span, action: Act
 
 // The report of a stale access also says who has those bytes now.
 fn Checker.gone(self, piece: Piece, action: Action) -> Report {
+  story = @ledger.story(piece)
   Report {
     action,
-    problem: :gone(@ledger.ending(piece)),
-    owners: @ledger.chain(piece),
+    problem: :gone(story.ending else panic("a piece that isn't live has an ending")),
+    owners: story.chain,
     others: if action is :access(bytes) { @owners(bytes.start) } else { [] },
   }
 }
@@ -236,4 +235,4 @@ fn Checker.report(
   Report { action, problem, owners: @chain(subject), others }
 }
 
-fn Checker.chain(self, place: Place) -> List<Owner> { @ledger.chain(@ledger.piece(place.slot)) }
+fn Checker.chain(self, place: Place) -> List<Owner> { @ledger.story(@ledger.piece(place)).chain }

@@ -1,59 +1,106 @@
-fn Ledger.carve(edit self, parent: Place, start: Int, size: Int) -> Place {
-  span = Span { start: u64(start), size: u64(size) }
-  Place { slot: @add(parent, span).slot, span }
+fn Ledger.place(self, piece: Piece) -> Place { @locate(piece) else panic("the piece is live") }
+
+fn Ledger.carve(edit self, parent: Piece, start: Int, size: Int) -> Piece {
+  @add(@place(parent), Span { start: u64(start), size: u64(size) })
+}
+
+fn Ledger.carve_allocator(edit self, parent: Piece, start: Int, size: Int) -> Piece {
+  piece = @carve(parent, start, size)
+  @make_allocator(@place(piece), "pool").piece
 }
 
 // Fills an arena with 20 pools of `blocks` blocks each.
-fn Ledger.fill(edit self, arena: Place, blocks: Int) {
+fn Ledger.fill(edit self, arena: Piece, blocks: Int) {
   for at in 0..20 {
-    pool = @carve(arena, at * 100, 100)
-    _ = @make_allocator(pool.slot, "pool")
-    for i in 0..blocks { _ = @carve(pool, at * 100 + i, 1) }
+    pool = @carve_allocator(arena, at * 100, 100)
+    for i in 0..blocks { _ = @carve(pool, at * 100 + 2 * i, 2) }
   }
 }
 
-test "a reset changes one record, however many pieces it ends" {
+test "a reset changes one room, however many pieces it ends" {
   var ledger = Ledger.new(0)
-  arena = ledger.carve(everywhere, 0, 2000)
-  ledger.fill(arena, 100)
-  before = ledger.records
-  ledger.reset(arena.slot)
-  expect (before.size, ledger.retired.size) == (2022, 0)
-  expect ledger.records[..1] == before[..1] and ledger.records[2..] == before[2..]
+  arena = ledger.carve_allocator(address_space.piece, 0, 2000)
+  ledger.fill(arena, 50)
+  before = ledger.rooms.map(room => (room.state, room.span, room.children.count()))
+  ledger.reset(ledger.place(arena))
+  after = ledger.rooms.map(room => (room.state, room.span, room.children.count()))
+  expect (before.size, after.size, ledger.retired.size) == (23, 24, 0)
+  expect after[..2] == before[..2] and after[3..23] == before[3..]
 }
 
 test "frame after frame needs no more memory" {
   (history, blocks) = (each(0, 50), each(0, 1, 40))
   var ledger = Ledger.new(history)
-  arena = ledger.carve(everywhere, 0, 2000)
+  arena = ledger.carve_allocator(address_space.piece, 0, 2000)
   for _ in 0..100 {
     ledger.fill(arena, blocks)
-    ledger.reset(arena.slot)
+    ledger.reset(ledger.place(arena))
   }
 
-  // Each block in the history can keep its pool's record too.
-  expect ledger.records.size <= 2 + 20 * (1 + blocks) + 2 * history
-  expect ledger.names.size == ledger.records.count(record => record.is_allocator) - 1
+  // This frame has its rooms, and so do the last one and those in the history.
+  frames = 2 + history.ceil_div(20 * (1 + blocks))
+  expect ledger.rooms.size <= 3 + 21 * frames and ledger.tenancies.size <= 3 + 20 * frames
 }
 
 test "nor do pools that are freed whole" {
   var ledger = Ledger.new(0)
   for _ in 0..100 {
-    arena = ledger.carve(everywhere, 0, 2000)
+    arena = ledger.carve_allocator(address_space.piece, 0, 2000)
     ledger.fill(arena, 3)
-    ledger.free(arena.slot)
+    ledger.free(ledger.place(arena))
   }
 
-  expect ledger.records.size == 2 + 20 * 4
+  expect ledger.rooms.size <= 2 + 2 * 21
 }
 
-test "a handle doesn't come back to life when its slot is reused" {
+test "a handle doesn't come back to life when its record is reused" {
   history = each(0, 1, 5)
   var ledger = Ledger.new(history)
-  first = ledger.piece(ledger.carve(everywhere, 0, 8).slot)
-  ledger.free(first.slot)
-  for _ in 0..history { ledger.free(ledger.carve(everywhere, 0, 8).slot) }
-  expect ledger.ending(first) == :freed(first)
-  expect ledger.carve(everywhere, 0, 8).slot == first.slot
-  expect ledger.locate(first) is none and ledger.ending(first) == :forgotten
+  first = ledger.carve(address_space.piece, 0, 8)
+  ledger.free(ledger.place(first))
+  for _ in 0..history {
+    ledger.free(ledger.place(ledger.carve(address_space.piece, 0, 8)))
+  }
+
+  expect ledger.story(first).ending == :freed(first)
+  expect ledger.carve(address_space.piece, 0, 8).index == first.index
+  expect ledger.locate(first) is none and ledger.story(first).ending == :forgotten
+}
+
+test "nor when its room is" {
+  var ledger = Ledger.new(0)
+  first = ledger.carve(address_space.piece, 0, 8)
+  var next = first
+  while next == first or next.room != first.room {
+    ledger.reset(everywhere)
+    next = ledger.carve(address_space.piece, 0, 8)
+  }
+
+  expect ledger.locate(first) is none and ledger.story(first).ending == :forgotten
+}
+
+test "a move or a reset holds for rooms that haven't been told of it yet" {
+  var ledger = Ledger.new(0), blocks = List<Piece>()
+  arena = ledger.carve_allocator(address_space.piece, 0, 5000)
+  for at in 0..500 {
+    blocks.push(ledger.carve(ledger.carve_allocator(arena, at * 10, 10), at * 10 + 1, 4))
+  }
+
+  for start in [10_000, 2, 20_000] {
+    ledger.move(ledger.place(arena), Span { start: u64(start), size: 5000 })
+    expect not ledger.to_settle.is_empty()
+    for at, block in blocks {
+      address = u64(start + at * 10 + 1)
+      expect ledger.place(block).span.start == address
+      expect ledger.piece(ledger.innermost(address)) == block
+    }
+  }
+
+  ledger.reset(ledger.place(arena))
+  for at in 0..20 {
+    expect blocks.all(block => ledger.locate(block) is none)
+    _ = ledger.carve(arena, 20_000 + at, 1)
+  }
+
+  expect ledger.to_settle.is_empty() and ledger.unsettled == nowhere
 }

@@ -33,6 +33,23 @@ pub fn Span.footprint(self) -> Span {
   Span { start: @start, size: max(@size, 1) }
 }
 
+// The address just past a span that's known to have one, such as any that has been carved.
+pub fn Span.end(self) -> u64 {
+  require @size <= u64.max_value() - @start
+
+  @start + @size
+}
+
+// The smallest span that has all the bytes of both. Each has to have an end.
+pub fn Span.hull(self, other: Span) -> Span {
+  require @size <= u64.max_value() - @start, other.size <= u64.max_value() - other.start
+
+  if @size == 0 { return other }
+  if other.size == 0 { return self }
+  start = min(@start, other.start)
+  Span { start, size: max(@end(), other.end()) - start }
+}
+
 Span is Shown {
   fn text(self) -> Text {
     "{@size} {if @size == 1 { "byte" } else { "bytes" }} at 0x{@start.hex(1)}"

@@ -1,5 +1,5 @@
-// Sorted maps from offsets to slots, one for each allocator. They're B+ trees that share one list
-// of nodes, so that a whole tree can be thrown away without visiting it, as a SortedMap can't.
+// A sorted map from offsets to indexes. It's a B+ tree whose nodes are in one list, so that a whole
+// tree can be thrown away without visiting it, as a SortedMap can't.
 
 const width = 32
 
@@ -8,9 +8,6 @@ const no_key = u64.max_value()
 
 pub type Key = u64 where it < no_key
 pub data Entry { key: u64, value: u32 }
-
-// Node 0 is never used, so a root of 0 means an empty tree.
-pub type Tree { root: u32 }
 
 // In an inner node each value is a child, and its key is exactly the least key under that child.
 // So a search never has to back up.
@@ -21,17 +18,15 @@ type Node {
   values: [u32; width] = [0; width],
 }
 
-pub type Forest { nodes: List<Node>, vacant: List<u32> = [], discarded: List<u32> = [] }
+pub type Tree { root: u32? = none, nodes: List<Node> = [], vacant: List<u32> = [] }
 
-pub fn Tree.new() -> Tree { Tree { root: 0 } }
+pub fn Tree.new() -> Tree { Tree {} }
 
-pub fn Tree.is_empty(self) -> Bool { @root == 0 }
-
-pub fn Forest.new() -> Forest { Forest { nodes: [Node { is_leaf: true }] } }
+pub fn Tree.is_empty(self) -> Bool { @root is none }
 
 // Returns the entry with the greatest key that's less than `limit`.
-pub fn Forest.last_below(self, tree: Tree, limit: u64) -> Entry? {
-  var id = tree.root
+pub fn Tree.last_below(self, limit: u64) -> Entry? {
+  var id = try @root
   loop {
     node = @nodes[id]
     at = node.count_below(limit) - 1
@@ -41,10 +36,9 @@ pub fn Forest.last_below(self, tree: Tree, limit: u64) -> Entry? {
   }
 }
 
-// Adds a key that isn't in the tree yet, and returns the tree that replaces it.
-pub fn Forest.insert(edit self, tree: Tree, key: Key, value: u32) -> Tree {
-  root = @root_with_room(tree)
-  var id = root, is_right_edge = true
+// Adds a key that isn't in the tree yet.
+pub fn Tree.insert(edit self, key: Key, value: u32) {
+  var id = @root_with_room(), is_right_edge = true
 
   // Each full node is split on the way down, so its parent always has room for the new half.
   while not @nodes[id].is_leaf {
@@ -65,46 +59,24 @@ pub fn Forest.insert(edit self, tree: Tree, key: Key, value: u32) -> Tree {
 
   edit leaf = @nodes[id]
   leaf.insert(leaf.count_below(key), key, value)
-  Tree { root }
 }
 
-// Removes a key that's in the tree, and returns the tree that replaces it.
-pub fn Forest.remove(edit self, tree: Tree, key: Key) -> Tree {
-  var root = tree.root
+// Removes a key that's in the tree.
+pub fn Tree.remove(edit self, key: Key) {
+  var root = @root else panic("only a key that's in the tree is removed")
   @remove_under(root, key)
   while not @nodes[root].is_leaf and @nodes[root].count == 1 {
     @vacant.push(root)
     root = @nodes[root].values[0]
   }
 
-  if @nodes[root].count > 0 { return Tree { root } }
+  @root = root
+  if @nodes[root].count > 0 { return }
   @vacant.push(root)
-  Tree.new()
+  @root = none
 }
 
-// Throws a tree away without visiting it. Its values come back later, through `reclaim`.
-pub fn Forest.discard(edit self, tree: Tree) {
-  if not tree.is_empty() { @discarded.push(tree.root) }
-}
-
-// Takes one value out of a discarded tree, in at most as many steps as that tree has levels.
-pub fn Forest.reclaim(edit self) -> u32? {
-  loop {
-    id = try @discarded.last()
-    edit node = @nodes[id]
-    value = node.values[node.count - 1]
-    node.remove(node.count - 1)
-    if node.count == 0 {
-      _ = @discarded.pop()
-      @vacant.push(id)
-    }
-
-    if node.is_leaf { return value }
-    @discarded.push(value)
-  }
-}
-
-fn Forest.remove_under(edit self, id: u32, key: Key) {
+fn Tree.remove_under(edit self, id: u32, key: Key) {
   at = @nodes[id].count_below(key + 1) - 1
   if @nodes[id].is_leaf {
     if @nodes[id].keys[at] != key { panic("only a key that's in the tree is removed") }
@@ -129,7 +101,7 @@ fn Forest.remove_under(edit self, id: u32, key: Key) {
 }
 
 // Merges the children at `at` and `at + 1`, if both exist and the result wouldn't soon split again.
-fn Forest.merge_if_sparse(edit self, parent: u32, at: Int) {
+fn Tree.merge_if_sparse(edit self, parent: u32, at: Int) {
   if not 0 <= at < @nodes[parent].count - 1 { return }
   left = @nodes[parent].values[at]
   right = @nodes[parent].values[at + 1]
@@ -140,17 +112,19 @@ fn Forest.merge_if_sparse(edit self, parent: u32, at: Int) {
   @vacant.push(right)
 }
 
-fn Forest.root_with_room(edit self, tree: Tree) -> u32 {
-  if tree.is_empty() { return @add_node(is_leaf: true) }
-  if @nodes[tree.root].count < width { return tree.root }
+fn Tree.root_with_room(edit self) -> u32 {
+  var root = @root else @add_node(is_leaf: true)
+  if @nodes[root].count == width {
+    (full, least) = (root, @nodes[root].keys[0])
+    root = @add_node(is_leaf: false)
+    @nodes[root].insert(0, least, full)
+  }
 
-  least = @nodes[tree.root].keys[0]
-  root = @add_node(is_leaf: false)
-  @nodes[root].insert(0, least, tree.root)
+  @root = root
   root
 }
 
-fn Forest.split_child(edit self, parent: u32, at: Int, kept: Int) {
+fn Tree.split_child(edit self, parent: u32, at: Int, kept: Int) {
   left = @nodes[parent].values[at]
   right = @add_node(@nodes[left].is_leaf)
   @nodes.edit_two(left, right, (edit from, edit to) => from.move_tail(kept, edit to))
@@ -158,13 +132,14 @@ fn Forest.split_child(edit self, parent: u32, at: Int, kept: Int) {
   @nodes[parent].insert(at + 1, least, right)
 }
 
-fn Forest.add_node(edit self, is_leaf: Bool) -> u32 {
+fn Tree.add_node(edit self, is_leaf: Bool) -> u32 {
   if @vacant.pop() is some(reused) {
     @nodes[reused] = Node { is_leaf }
     return reused
   }
 
   id = u32.of(@nodes.size) else panic("the checker has run out of 32-bit node numbers")
+  if id == 0 { @nodes.reserve_exact(1) }  // Most trees never need a second node.
   @nodes.push(Node { is_leaf })
   id
 }

@@ -1,0 +1,12 @@
+// A piece, as the allocator that it was carved from sees it.
+
+import ./span { Span }
+
+// The span is measured from the allocator's start, so that a piece takes its contents along when it
+// moves.
+pub data Child {
+  number: Int,
+  span: Span,
+  index: u32,          // Where its record is.
+  allocator: u32 = 0,  // Its own id as an allocator, or 0 if it's a block.
+}

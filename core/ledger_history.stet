@@ -1,0 +1,69 @@
+// Chains of owners, and what became of dead pieces. A closed room keeps its children, and a freed
+// piece has a grave, for `history` carves.
+
+part of ledger
+
+// One link in a chain of owners. Only an allocator has a name, and only a live piece has a start.
+pub data Owner { piece: Piece, name: Text?, size: u64, start: u64? }
+
+// Why a piece isn't live.
+pub type Ending =
+  | freed(Piece)  // This is the piece itself, or one that it was inside.
+  | reset(Allocator)
+  | forgotten  // The piece ended too long ago for the checker to say how.
+
+// The chain has a piece and all that it is or was inside, innermost first, without the address
+// space. A live piece has no ending.
+pub data Story { chain: List<Owner>, ending: Ending? }
+
+type Cut { ending: Ending, at: Int }
+
+pub fn Ledger.story(self, piece: Piece) -> Story {
+  @recall(piece) else Story { chain: [], ending: :forgotten }
+}
+
+// Only a live piece can be freed or reset, so the innermost cut was the first. If that's within the
+// history then so is the rest, and no room or tenancy on the way has been reused.
+fn Ledger.recall(self, piece: Piece) -> Story? {
+  var chain = List<Owner>(), first_cut: Cut? = none, dead_count = 0, next = piece
+  while next != address_space.piece {
+    room = try @rooms.get(next.room)
+    if next.number <= room.opened_at { return none }
+    var cut: Cut? = none
+    if room.find(next) is some(child) {
+      chain.push(@owner(next, child.allocator, child.span.size, child.span.start))
+      if room.state == :reset { cut = Cut { ending: :reset(room.owner), at: room.closed_at } }
+    } else {
+      grave = try @graveyard.find(next.number)
+      chain.push(@owner(next, grave.allocator, grave.size, none))
+      cut = Cut { ending: :freed(next), at: grave.ended_at }
+    }
+
+    if cut is not none { dead_count = chain.size }
+    first_cut = first_cut else cut
+    next = room.owner.piece
+  }
+
+  if first_cut is some(cut) and cut.at < @oldest_remembered() { return none }
+  place_in_memory(edit chain, dead_count)
+  Story { chain, ending: first_cut?.ending }
+}
+
+// Anything that ended before this time is forgotten.
+fn Ledger.oldest_remembered(self) -> Int { @last_number - @history }
+
+fn Ledger.owner(self, piece: Piece, allocator: u32, size: u64, offset: u64?) -> Owner {
+  name: Text? = if allocator == 0 { none } else { @tenancies[allocator].name }
+  Owner { piece, name, size, start: offset }
+}
+
+// Turns each live owner's offset into an address. The dead ones are at the front.
+fn place_in_memory(edit chain: [Owner], dead_count: Int) {
+  var start: u64 = 0
+  for depth in reverse dead_count..chain.size {
+    start += chain[depth].start else panic("a live piece has an offset")
+    chain[depth].start = start
+  }
+
+  for edit owner in chain[..dead_count] { owner.start = none }
+}

@@ -1,0 +1,67 @@
+// Some of an allocator's children, of any sizes and in any order. Each has a record, which stays at
+// the same index until it's removed, and a tree finds that by its offset.
+
+import ./child { Child }
+import ./span { Span }
+import ./tree { Tree }
+
+type Record { number: Int, span: Span, allocator: u32 }
+
+const no_number = -1
+
+pub type Loose {
+  records: List<Record> = [],
+  vacant: List<u32> = [],
+  tree: Tree = Tree.new(),
+  pub readonly allocator_count: Int = 0,
+}
+
+pub fn Loose.new() -> Loose { Loose {} }
+
+pub fn Loose.count(self) -> Int { @records.size - @vacant.size }
+
+// Every child's index is less than this.
+pub fn Loose.index_limit(self) -> Int { @records.size }
+
+pub fn Loose.get(self, index: u32) -> Child? {
+  Record { number, span, allocator } = try @records.get(index)
+  if number == no_number { none } else { Child { number, span, index, allocator } }
+}
+
+// Returns the highest child that takes up some of `span`, which mustn't be empty.
+pub fn Loose.last_in(self, span: Span) -> Child? {
+  // Siblings don't overlap, so if the last one to start before the span's end is clear of it, then
+  // so are those before.
+  entry = try @tree.last_below(span.end())
+  last = @get(entry.value) else panic("the tree has only live records")
+  if last.span.footprint().end() > span.start { last } else { none }
+}
+
+// Returns the new child's index.
+pub fn Loose.add(edit self, number: Int, span: Span) -> u32 {
+  record = Record { number, span, allocator: 0 }
+  index = @vacant.pop() else u32(@records.size)
+  if index == @records.size { @records.push(record) } else { @records[index] = record }
+  @tree.insert(span.start, index)
+  index
+}
+
+pub fn Loose.make_allocator(edit self, index: u32, id: u32) {
+  @records[index].allocator = id
+  @allocator_count += 1
+}
+
+pub fn Loose.move(edit self, index: u32, to: Span) {
+  from = replace(edit @records[index].span, to)
+  if to.start == from.start { return }
+  @tree.remove(from.start)
+  @tree.insert(to.start, index)
+}
+
+pub fn Loose.remove(edit self, index: u32) {
+  edit record = @records[index]
+  record.number = no_number
+  if record.allocator != 0 { @allocator_count -= 1 }
+  @tree.remove(record.span.start)
+  @vacant.push(index)
+}
