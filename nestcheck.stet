@@ -36,17 +36,7 @@ pub fn Checker.carve(edit self, from: Allocator, start: u64, size: u64) -> Piece
   }
 
   bytes = Span { start, size }
-  parent = @live(from.piece, :carve(bytes))
-  wanted = bytes.footprint()
-  if not parent.span.holds(wanted) {
-    fail @report(:carve(bytes), :outside, parent, @first_stray(parent, wanted))
-  }
-
-  if @ledger.last_child_in(parent, wanted) is some(sibling) {
-    fail @report(:carve(bytes), :overlap, parent, @chain(sibling))
-  }
-
-  @ledger.add(parent, bytes)
+  @ledger.add(@with_room_for(from, bytes), bytes)
 }
 
 // Lets other pieces be carved from this one. Reports call it by `name`.
@@ -66,7 +56,8 @@ pub fn Checker.carve_allocator(
   start: u64,
   size: u64,
 ) -> Allocator fails Report {
-  @make_allocator(@carve(from, start, size), name)
+  bytes = Span { start, size }
+  @make_allocator(@ledger.add(@with_room_for(from, bytes), bytes, for_allocator: true), name)
 }
 
 // Records that a piece has grown or shrunk where it is.
@@ -174,6 +165,21 @@ pub fn Checker.allocator_of(self, piece: Piece) -> Allocator? {
 
 fn Checker.live(self, piece: Piece, action: Action) -> Place fails Report {
   @ledger.locate(piece) else fail @gone(piece, action)
+}
+
+// Returns the allocator's place, if it may carve those bytes.
+fn Checker.with_room_for(self, from: Allocator, bytes: Span) -> Place fails Report {
+  parent = @live(from.piece, :carve(bytes))
+  wanted = bytes.footprint()
+  if not parent.span.holds(wanted) {
+    fail @report(:carve(bytes), :outside, parent, @first_stray(parent, wanted))
+  }
+
+  if @ledger.last_child_in(parent, wanted) is some(sibling) {
+    fail @report(:carve(bytes), :overlap, parent, @chain(sibling))
+  }
+
+  parent
 }
 
 // A live piece's parent is live, so `by` needs no check of its own.

@@ -7,6 +7,8 @@ import ./span { Span }
 pub data Child {
   number: Int,
   span: Span,
-  index: u32,          // Where its record is.
-  allocator: u32 = 0,  // Its own id as an allocator, or 0 if it's a block.
+  index: u32,  // Where its record is, among the slots or else the loose children.
+  is_loose: Bool = false,
+  has_moved: Bool = false,  // Whether its record has, so that its handle may have another index.
+  allocator: u32 = 0,       // Its own id as an allocator, or 0 if it's a block.
 }

@@ -11,8 +11,8 @@
 part ledger_history, ledger_upkeep
 
 import ./child { Child }
+import ./children { Children }
 import ./graveyard { Grave, Graveyard }
-import ./loose { Loose }
 import ./span { Span }
 
 // Stands for one piece. Pieces are numbered from 1 as they're carved, and no number is used twice.
@@ -43,7 +43,7 @@ type Room {
   span: Span,   // This can be out of date, and so can `open`, if it's in the ledger's `unsettled`.
   offset: u64,  // From the start of the room that its owner is in.
   state: State = :open,
-  children: Loose = Loose.new(),
+  children: Children = Children.new(),
   owner: Allocator,
   opened_at: Int,  // Its children have higher numbers than this, unlike those of an earlier room.
   closed_at: Int = 0,
@@ -82,7 +82,13 @@ const all_bytes = Span { start: 0, size: u64.max_value() }
 
 const everywhere = Place {
   room: outermost,
-  child: Child { number: 0, span: all_bytes, index: 0, allocator: address_space.id },
+  child: Child {
+    number: 0,
+    span: all_bytes,
+    index: 0,
+    is_loose: true,
+    allocator: address_space.id,
+  },
   span: all_bytes,
 }
 
@@ -97,7 +103,8 @@ pub fn Ledger.new(history: Size) -> Ledger {
 pub fn Place.is_allocator(self) -> Bool { @child.allocator != 0 }
 
 pub fn Ledger.piece(self, place: Place) -> Piece {
-  Piece { room: place.room, index: place.child.index, number: place.child.number }
+  index = @rooms[place.room].children.first_index(place.child)
+  Piece { room: place.room, index, number: place.child.number }
 }
 
 pub fn Ledger.parent(self, place: Place) -> Allocator? {
@@ -134,12 +141,19 @@ pub fn Ledger.last_sibling_in(self, parent: Place, piece: Place, span: Span) -> 
   @last_child_in(parent, Span { start: span.start, size: last.span.start - span.start })
 }
 
-pub fn Ledger.add(edit self, parent: Place, span: Span) -> Piece {
+pub fn Ledger.add(edit self, parent: Place, span: Span, for_allocator: Bool = false) -> Piece {
   if @last_number >= @next_upkeep { @do_upkeep() }
   @last_number += 1
   room = @room_of(parent)
-  index = @rooms[room].children.add(@last_number, parent.offsets(span))
-  Piece { room, index, number: @last_number }
+  (number, offsets) = (@last_number, parent.offsets(span))
+  edit children = @rooms[room].children
+  index = if for_allocator {
+    children.add_loose(number, offsets)
+  } else {
+    children.add(number, offsets)
+  }
+
+  Piece { room, index, number }
 }
 
 pub fn Ledger.make_allocator(edit self, place: Place, name: Str) -> Allocator {
@@ -147,14 +161,14 @@ pub fn Ledger.make_allocator(edit self, place: Place, name: Str) -> Allocator {
   allocator = Allocator { piece: @piece(place), id }
   tenancy = Tenancy { name, room: @open_room(allocator, place) }
   if id == @tenancies.size { @tenancies.push(tenancy) } else { @tenancies[id] = tenancy }
-  @rooms[place.room].children.make_allocator(place.child.index, id)
+  @rooms[place.room].children.make_allocator(place.child, id)
   allocator
 }
 
 // Gives a piece new bytes in the same parent.
 pub fn Ledger.move(edit self, place: Place, to: Span) {
   offset = to.start - (place.span.start - place.child.span.start)
-  @rooms[place.room].children.move(place.child.index, Span { start: offset, size: to.size })
+  @rooms[place.room].children.move(place.child, Span { start: offset, size: to.size })
   if not place.is_allocator() { return }
 
   room = @room_of(place)
@@ -166,8 +180,8 @@ pub fn Ledger.move(edit self, place: Place, to: Span) {
 }
 
 pub fn Ledger.free(edit self, place: Place) {
-  Child { number, span, index, allocator } = place.child
-  @rooms[place.room].children.remove(index)
+  Child { number, span, allocator, .. } = place.child
+  @rooms[place.room].children.remove(place.child)
   @graveyard.add(Grave { number, size: span.size, ended_at: @last_number, allocator })
   if place.is_allocator() { @close_room(@room_of(place), :ended, place.span) }
 }
@@ -196,10 +210,7 @@ fn Ledger.close_room(edit self, room: u32, state: State, span: Span) {
 }
 
 // Returns none if the piece was freed, or if the room has been reused since.
-fn Room.find(self, piece: Piece) -> Child? {
-  child = try @children.get(piece.index)
-  if child.number == piece.number { child } else { none }
-}
+fn Room.find(self, piece: Piece) -> Child? { @children.find(piece.number, piece.index) }
 
 fn Place.offsets(self, bytes: Span) -> Span { Span { ..bytes, start: bytes.start - @span.start } }
 

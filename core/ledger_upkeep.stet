@@ -26,7 +26,7 @@ fn Ledger.start_of(self, id: u32) -> u64? {
 // Notes that a room has closed or moved, and that it was at `span`.
 fn Ledger.unsettle(edit self, id: u32, span: Span) {
   edit room = @rooms[id]
-  if room.children.allocator_count == 0 and room.next_to_settle is none { return @finish(id) }
+  if room.children.loose.allocator_count == 0 and room.next_to_settle is none { return @finish(id) }
   if replace(edit room.next_to_settle, 0) is none { @to_settle.push(id) }
   @unsettled = @unsettled.hull(span)
   @next_upkeep = 0
@@ -38,13 +38,15 @@ fn Ledger.settle(edit self) {
     id = @to_settle.last() else break
     edit room = @rooms[id]
     next = room.next_to_settle else panic("a room that's waiting has a next child")
-    if next == room.children.index_limit() {
+    if next == room.children.loose.index_limit() {
       room.next_to_settle = none
       _ = @to_settle.pop()
       @finish(id)
     } else {
       room.next_to_settle = next + 1
-      if room.children.get(u32(next)) is some(child) and child.allocator != 0 { @tell(id, child) }
+      if room.children.loose.get(u32(next)) is some(child) and child.allocator != 0 {
+        @tell(id, child)
+      }
     }
   }
 
@@ -78,7 +80,7 @@ fn Ledger.do_upkeep(edit self) {
 
 fn Ledger.vacate(edit self, id: u32) {
   edit room = @rooms[id]
-  room.children = Loose.new()
+  room.children = Children.new()
   @vacant_rooms.push(id)
   if room.state == :reset { return }
   @tenancies[room.owner.id].name = ""

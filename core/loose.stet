@@ -1,11 +1,11 @@
-// Some of an allocator's children, of any sizes and in any order. Each has a record, which stays at
-// the same index until it's removed, and a tree finds that by its offset.
+// The children of an allocator that aren't in slots, of any sizes and in any order. Each has a
+// record, which stays at the same index until it's removed, and a tree finds that by its offset.
 
 import ./child { Child }
 import ./span { Span }
 import ./tree { Tree }
 
-type Record { number: Int, span: Span, allocator: u32 }
+type Record { number: Int, span: Span, allocator: u32, has_moved: Bool }
 
 const no_number = -1
 
@@ -24,8 +24,9 @@ pub fn Loose.count(self) -> Int { @records.size - @vacant.size }
 pub fn Loose.index_limit(self) -> Int { @records.size }
 
 pub fn Loose.get(self, index: u32) -> Child? {
-  Record { number, span, allocator } = try @records.get(index)
-  if number == no_number { none } else { Child { number, span, index, allocator } }
+  Record { number, span, allocator, has_moved } = try @records.get(index)
+  if number == no_number { return none }
+  Child { number, span, index, is_loose: true, has_moved, allocator }
 }
 
 // Returns the highest child that takes up some of `span`, which mustn't be empty.
@@ -38,8 +39,8 @@ pub fn Loose.last_in(self, span: Span) -> Child? {
 }
 
 // Returns the new child's index.
-pub fn Loose.add(edit self, number: Int, span: Span) -> u32 {
-  record = Record { number, span, allocator: 0 }
+pub fn Loose.add(edit self, number: Int, span: Span, has_moved: Bool = false) -> u32 {
+  record = Record { number, span, allocator: 0, has_moved }
   index = @vacant.pop() else u32(@records.size)
   if index == @records.size { @records.push(record) } else { @records[index] = record }
   @tree.insert(span.start, index)

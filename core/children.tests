@@ -1,0 +1,65 @@
+import ./slots { max_number }
+
+fn span(start: Int, size: Int) -> Span { Span { start: u64(start), size: u64(size) } }
+
+// The child in the pool's slot `i` is numbered `i + 1`.
+fn pool(count: Int, stride: Int, size: Int) -> Children {
+  var children = Children.new()
+  for i in 0..count {
+    expect children.add(i + 1, span(100 + i * stride, size)) == i
+  }
+
+  children
+}
+
+fn Children.child(self, number: Int) -> Child {
+  @find(number, u32(number - 1)) else panic("the child is there")
+}
+
+test "a pool's blocks go in slots, whether or not they fill them" {
+  (stride, size) = each((2, 1), (48, 48), (48, 20), (65_535, 65_535))
+  children = pool(300, stride, size)
+  expect children.loose.count() == 0
+  for i in 0..300 {
+    expect children.last_in(span(100 + i * stride + size - 1, 1))?.number == i + 1
+    expect size == stride or children.last_in(span(100 + i * stride + size, stride - size)) is none
+  }
+}
+
+test "a slot is used again after its block is removed" {
+  var children = pool(10, 32, 32)
+  children.remove(children.child(4))
+  expect children.find(4, 3) is none and children.last_in(span(100, 4 * 32))?.number == 3
+  expect children.add(11, span(100 + 3 * 32, 16)) == 3 and children.loose.count() == 0
+}
+
+test "what doesn't fit in a cell is loose" {
+  (number, size) = each((5, 0), (5, 65_536), (max_number + 1, 32))
+  var children = pool(4, 32, 32)
+  index = children.add(number, span(100 + 4 * 32, size))
+  expect children.find(number, index)?.span == span(100 + 4 * 32, size)
+  expect children.loose.count() == 1
+}
+
+test "a handle follows its child from record to record" {
+  var children = pool(4, 32, 32)
+  for to in [span(100 + 6 * 32, 32), span(100 + 5 * 32, 8), span(100 + 5 * 32, 33), span(7, 0)] {
+    children.move(children.child(2), to)
+    expect children.child(2).span == to and children.first_index(children.child(2)) == 1
+  }
+
+  children.remove(children.child(2))
+  expect children.find(2, 1) is none and children.moved.is_empty()
+}
+
+test "a few survivors don't keep a whole row" {
+  var children = pool(3000, 32, 32)
+  for number in 1..=3000 {
+    if number % 100 != 0 { children.remove(children.child(number)) }
+  }
+
+  expect children.slots == Slots.new() and children.count() == 30
+  for number in 100..=3000 by 100 {
+    expect children.child(number).span == span(68 + number * 32, 32)
+  }
+}

@@ -1,0 +1,159 @@
+// The small blocks that an allocator has handed out in a row, at eight bytes each.
+//
+// The row is made of slots in rising order, and each holds at most one block, which starts at the
+// slot's first byte and ends by the next slot's. So a block that fits a vacant slot overlaps no
+// other. The slots are evenly spaced, as a pool's are, and a division finds the one at an offset.
+
+import ./child { Child }
+import ./span { Span }
+
+// A block's number, whether it has moved, and its size, from the high bits to the low.
+pub type Cell { bits: u64 }
+
+const size_bits = 16
+const moved_bit: u64 = 1 << size_bits
+const number_shift = size_bits + 1
+const max_size = (1 << size_bits) - 1
+pub const max_number = (1 << (64 - number_shift)) - 1
+const vacant = Cell { bits: 0 }
+
+// Returns none for a piece that's empty, or that doesn't fit in a cell.
+pub inline fn Cell.of(number: Int, size: u64, has_moved: Bool = false) -> Cell? {
+  if not (1 <= size <= max_size and 1 <= number <= max_number) { return none }
+  Cell { bits: (u64(number) << number_shift) | (if has_moved { moved_bit } else { 0 }) | size }
+}
+
+pub inline fn Cell.number(self) -> Int { Int(@bits >> number_shift) }
+
+pub inline fn Cell.size(self) -> u64 { @bits & max_size }
+
+inline fn Cell.has_moved(self) -> Bool { @bits & moved_bit != 0 }
+
+// Slots start within this many bytes of the first, which keeps the division exact.
+const reach: u64 = 1 << 32
+
+// A row may have this many slots for each block, so that it can skip some.
+const slots_per_block = 8
+
+pub type Slots {
+  cells: List<Cell> = [],
+  origin: u64 = 0,  // Where the first slot starts.
+  stride: u16 = 2,
+  reciprocal: u64 = 1 << 63,  // 2^64 / stride, rounded up.
+  vacant_count: Int = 0,
+}
+
+pub fn Slots.new() -> Slots { Slots {} }
+
+pub fn Slots.count(self) -> Int { @cells.size - @vacant_count }
+
+pub inline fn Slots.get(self, index: Int) -> Child? {
+  cell = try @cells.get(index)
+  if cell == vacant { return none }
+  span = Span { start: @origin + @start_of(index), size: cell.size() }
+  Child { number: cell.number(), span, index: u32(index), has_moved: cell.has_moved() }
+}
+
+// Returns the highest block that has some of `span`, which mustn't be empty. It looks at each
+// vacant slot in the span that's above that block.
+pub fn Slots.last_in(self, span: Span) -> Child? {
+  if span.end() <= @origin or @count() == 0 { return none }
+  for index in reverse 0..=@last_from(span.end() - 1 - @origin) {
+    if @get(index) is some(block) {
+      return if block.span.end() > span.start { block } else { none }
+    }
+
+    if @origin + @start_of(index) <= span.start { break }
+  }
+
+  none
+}
+
+// Puts a block in a vacant slot that it fits, or in the very next one, and returns the slot's
+// index. Otherwise it changes nothing. The block doesn't have to be clear of the others.
+pub inline fn Slots.put(edit self, offset: u64, cell: Cell) -> u32? {
+  distance = try offset.checked_sub(@origin)
+  if distance >= reach or cell.size() > @stride { return none }
+  index = @quotient(distance)
+  if @start_of(index) != distance { return none }
+  if index == @cells.size {
+    @cells.push(cell)
+  } else {
+    if @cells.get(index) != vacant { return none }
+    @cells[index] = cell
+    @vacant_count -= 1
+  }
+
+  u32(index)
+}
+
+// Like `put`, but it reshapes the row if that makes a slot for the block.
+pub fn Slots.add(edit self, offset: u64, cell: Cell) -> u32? {
+  if @put(offset, cell) is some(index) { return index }
+  if @count() == 0 {
+    @restart(offset, cell.size())
+  } else {
+    distance = try offset.checked_sub(@origin)
+    if distance >= reach { return none }
+
+    // The first block may not have filled its slot, and the second shows how far apart they are.
+    if @cells.size == 1 and @stride < distance <= max_size { @set_stride(distance) }
+    if cell.size() <= @stride and distance % @stride == 0 { @skip_to(@quotient(distance)) }
+  }
+
+  @put(offset, cell)
+}
+
+// Changes a block's size and returns true, unless it would no longer fit its slot.
+pub fn Slots.resize(edit self, block: Child, size: u64) -> Bool {
+  cell = Cell.of(block.number, size, block.has_moved) else return false
+  if size > @stride { return false }
+  @cells[block.index] = cell
+  true
+}
+
+pub inline fn Slots.remove(edit self, index: u32) {
+  @cells[index] = vacant
+  @vacant_count += 1
+}
+
+// Whether so few blocks are left that they would take less memory as loose ones.
+pub inline fn Slots.is_sparse(self) -> Bool {
+  @cells.size > 256 and @count() < @cells.size / (4 * slots_per_block)
+}
+
+pub fn Slots.blocks(self) -> List<Child> {
+  var blocks = List<Child>()
+  for index in 0..@cells.size {
+    if @get(index) is some(block) { blocks.push(block) }
+  }
+
+  blocks
+}
+
+inline fn Slots.start_of(self, index: Int) -> u64 { u64(u32(index)) * @stride }
+
+// This is exact for a distance below 2^48, and is never too low.
+inline fn Slots.quotient(self, distance: u64) -> Int { Int(distance.mul_high(@reciprocal)) }
+
+// Returns the last slot that starts at or before a distance from the origin.
+fn Slots.last_from(self, distance: u64) -> Int { min(@quotient(distance), @cells.size - 1) }
+
+fn Slots.restart(edit self, origin: u64, size: u64) {
+  @cells.clear()
+  @vacant_count = 0
+  @origin = origin
+  @set_stride(max(size, 2))  // The reciprocal of 1 wouldn't fit.
+}
+
+fn Slots.set_stride(edit self, stride: u64) {
+  @stride = u16(stride)
+  @reciprocal = u64.max_value() / stride + 1
+}
+
+// Adds vacant slots up to an index, unless the row would be mostly empty.
+fn Slots.skip_to(edit self, index: Int) {
+  if not @cells.size < index <= slots_per_block * (@count() + 1) { return }
+  @vacant_count += index - @cells.size
+  @cells.grow_to(index, vacant)
+}
