@@ -6,6 +6,7 @@
 
 pub module
 
+import hint
 import ./core/ledger { Ledger, Place }
 import ./core/report
 import ./core/span
@@ -29,14 +30,15 @@ pub type Checker { ledger: Ledger }
 pub fn Checker.new(history: Size = 65_536) -> Checker { Checker { ledger: Ledger.new(history) } }
 
 // Records that an allocator has handed out `size` bytes at `start`.
-pub fn Checker.carve(edit self, from: Allocator, start: u64, size: u64) -> Piece fails Report {
+pub inline fn Checker.carve(edit self, from: Allocator, start: u64, size: u64) -> Piece
+    fails Report {
   tested claim if fails { identical(self, old self) }
   tested claim if succeeds {
     (old self).span_of(from.piece) is some(outer) and outer.holds(Span { start, size })
   }
 
   bytes = Span { start, size }
-  @ledger.add(@with_room_for(from, bytes), bytes)
+  @ledger.try_add(from, bytes) else @carve_in_full(from, bytes)
 }
 
 // Lets other pieces be carved from this one. Reports call it by `name`.
@@ -87,7 +89,7 @@ pub fn Checker.free(edit self, by: Allocator, piece: Piece) fails Report {
     fails Report { problem: :wrong_allocator(named), .. } and named == right
   }
 
-  @ledger.free(@owned_by(by, piece, :free))
+  if not @ledger.try_free(by, piece) { @ledger.free(@owned_by(by, piece, :free)) }
 }
 
 // Frees the innermost piece that starts at an address, for an allocator that keeps no handles. So
@@ -95,6 +97,7 @@ pub fn Checker.free(edit self, by: Allocator, piece: Piece) fails Report {
 pub fn Checker.free_at(edit self, by: Allocator, address: u64) fails Report {
   tested claim if fails { identical(self, old self) }
 
+  if @ledger.try_free_at(by, address) { return }
   place = @ledger.innermost(address)
   piece = @ledger.piece(place)
   is_start = address == place.span.start
@@ -116,33 +119,20 @@ pub fn Checker.reset(edit self, allocator: Allocator) fails Report {
 
 // Checks a read or a write through a pointer that came from `piece`. The piece has to be the
 // innermost live owner of every byte, so an allocator may touch only what it hasn't handed out.
-pub fn Checker.check(self, piece: Piece, start: u64, size: u64) fails Report {
+pub inline fn Checker.check(self, piece: Piece, start: u64, size: u64) fails Report {
   tested claim if succeeds {
     @span_of(piece) is some(own) and (size == 0 or own.holds(Span { start, size }))
   }
 
   bytes = Span { start, size }
-  place = @live(piece, :access(bytes))
-  if size == 0 { return }
-  if not place.span.holds(bytes) {
-    fail @report(:access(bytes), :outside, place, @first_stray(place, bytes))
-  }
-
-  if @ledger.last_child_in(place, bytes) is some(child) {
-    fail @report(:access(bytes), :handed_out, place, @owners(max(start, child.span.start)))
-  }
+  if not @ledger.is_surely_in(piece, bytes) { @check_in_full(piece, bytes) }
 }
 
 // Checks a read or a write of which only the address is known. All of its bytes have to be in one
 // live block. It can't tell a stale pointer from a good one once the address is in a new block.
-pub fn Checker.check_at(self, start: u64, size: u64) fails Report {
-  if size == 0 { return }
+pub inline fn Checker.check_at(self, start: u64, size: u64) fails Report {
   bytes = Span { start, size }
-  place = @ledger.innermost(start)
-  if place.is_allocator() { fail @report(:access(bytes), :not_carved, place) }
-  if not place.span.holds(bytes) {
-    fail @report(:access(bytes), :outside, place, @first_stray(place, bytes))
-  }
+  if not @ledger.is_surely_in_a_block(bytes) { @check_at_in_full(bytes) }
 }
 
 // Returns the live pieces that own a byte, from the innermost out to its heap.
@@ -161,6 +151,35 @@ pub fn Checker.span_of(self, piece: Piece) -> Span? { @ledger.locate(piece)?.spa
 // Returns the allocator that a live piece was carved from.
 pub fn Checker.allocator_of(self, piece: Piece) -> Allocator? {
   @ledger.parent(try @ledger.locate(piece))
+}
+
+// These three are kept out of line, since the shortcuts before them are copied into each caller.
+fn Checker.carve_in_full(edit self, from: Allocator, bytes: Span) -> Piece fails Report {
+  hint.no_inline()
+  @ledger.add(@with_room_for(from, bytes), bytes)
+}
+
+fn Checker.check_in_full(self, piece: Piece, bytes: Span) fails Report {
+  hint.no_inline()
+  place = @live(piece, :access(bytes))
+  if bytes.size == 0 { return }
+  if not place.span.holds(bytes) {
+    fail @report(:access(bytes), :outside, place, @first_stray(place, bytes))
+  }
+
+  if @ledger.last_child_in(place, bytes) is some(child) {
+    fail @report(:access(bytes), :handed_out, place, @owners(max(bytes.start, child.span.start)))
+  }
+}
+
+fn Checker.check_at_in_full(self, bytes: Span) fails Report {
+  hint.no_inline()
+  if bytes.size == 0 { return }
+  place = @ledger.innermost(bytes.start)
+  if place.is_allocator() { fail @report(:access(bytes), :not_carved, place) }
+  if not place.span.holds(bytes) {
+    fail @report(:access(bytes), :outside, place, @first_stray(place, bytes))
+  }
 }
 
 fn Checker.live(self, piece: Piece, action: Action) -> Place fails Report {

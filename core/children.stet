@@ -39,6 +39,13 @@ pub fn Children.last_in(self, span: Span) -> Child? {
   @slots.last_in(Span { start: above, size: span.end() - above }) else loose
 }
 
+// Adds a block only if there's a slot ready for it, and it's clear of the other children.
+pub inline fn Children.try_add(edit self, number: Int, span: Span) -> u32? {
+  cell = try Cell.of(number, span.size)
+  if @loose.may_overlap(span) and @loose.last_in(span) is not none { return none }
+  @slots.put(span.start, cell)
+}
+
 // Returns the new child's index. It has to be clear of the others.
 pub fn Children.add(edit self, number: Int, span: Span, has_moved: Bool = false) -> u32 {
   if Cell.of(number, span.size, has_moved) is some(cell) {

@@ -8,11 +8,13 @@
 // So that a call needn't climb through all of those rooms, each also says where it is in the
 // address space. ledger_upkeep.stet keeps that true, and ledger_history.stet explains dead pieces.
 
-part ledger_history, ledger_upkeep
+part ledger_history, ledger_shortcuts, ledger_upkeep
 
 import ./child { Child }
 import ./children { Children }
 import ./graveyard { Grave, Graveyard }
+import ./signposts { Signposts }
+import ./slots { Cell }
 import ./span { Span }
 
 // Stands for one piece. Pieces are numbered from 1 as they're carved, and no number is used twice.
@@ -59,6 +61,7 @@ type Retired { room: u32, at: Int }
 pub type Ledger {
   rooms: List<Room>,
   tenancies: List<Tenancy>,
+  signposts: Signposts = Signposts.new(),
   last_number: Int = 0,
   next_upkeep: Int = 0,
   unsettled: Span = nowhere,
@@ -119,10 +122,30 @@ pub fn Ledger.locate(self, piece: Piece) -> Place? {
 
 // Returns the innermost live piece at an address, which is the address space if no heap is there.
 pub fn Ledger.innermost(self, address: u64) -> Place {
-  var place = everywhere
-  if not place.span.has(address) { return place }
-  while @last_child_in(place, Span { start: address, size: 1 }) is some(child) { place = child }
-  place
+  if not all_bytes.has(address) { return everywhere }
+  var room = @room_around(address), start = @rooms[room].span.start, place: Place? = none
+  while @rooms[room].children.last_in(Span { start: address - start, size: 1 }) is some(child) {
+    inner = place_of(child, room, start)
+    if not inner.is_allocator() { return inner }
+    (place, room, start) = (inner, @room_of(inner), inner.span.start)
+  }
+
+  place else @locate(@rooms[room].owner.piece) else panic("an open room's owner is live")
+}
+
+// Returns an open room that has an address and a span that can be believed, as far in as it can.
+fn Ledger.room_around(self, address: u64) -> u32 {
+  if @unsettled.has(address) { return outermost }
+  var id = @signposts.guess(address) else outermost
+
+  // A wrong guess is usually a neighbor, so its parent or grandparent is worth a try.
+  for _ in 0..3 {
+    room = @rooms[id]
+    if room.state == :open and room.span.has(address) { return id }
+    id = room.owner.piece.room
+  }
+
+  outermost
 }
 
 // Returns the highest of the children that take up some of `span`, which has to be in `parent`.
@@ -145,6 +168,7 @@ pub fn Ledger.add(edit self, parent: Place, span: Span, for_allocator: Bool = fa
   if @last_number >= @next_upkeep { @do_upkeep() }
   @last_number += 1
   room = @room_of(parent)
+  if not for_allocator { @signposts.set(span.start, room) }
   (number, offsets) = (@last_number, parent.offsets(span))
   edit children = @rooms[room].children
   index = if for_allocator {
@@ -169,7 +193,7 @@ pub fn Ledger.make_allocator(edit self, place: Place, name: Str) -> Allocator {
 pub fn Ledger.move(edit self, place: Place, to: Span) {
   offset = to.start - (place.span.start - place.child.span.start)
   @rooms[place.room].children.move(place.child, Span { start: offset, size: to.size })
-  if not place.is_allocator() { return }
+  if not place.is_allocator() { return @signposts.set(to.start, place.room) }
 
   room = @room_of(place)
   @rooms[room].span = to
@@ -180,9 +204,7 @@ pub fn Ledger.move(edit self, place: Place, to: Span) {
 }
 
 pub fn Ledger.free(edit self, place: Place) {
-  Child { number, span, allocator, .. } = place.child
-  @rooms[place.room].children.remove(place.child)
-  @graveyard.add(Grave { number, size: span.size, ended_at: @last_number, allocator })
+  @remove(place.room, place.child)
   if place.is_allocator() { @close_room(@room_of(place), :ended, place.span) }
 }
 
@@ -192,6 +214,12 @@ pub fn Ledger.reset(edit self, place: Place) {
   @close_room(room, :reset, place.span)
   next = @open_room(@rooms[room].owner, place)
   @tenancies[place.child.allocator].room = next
+}
+
+inline fn Ledger.remove(edit self, room: u32, child: Child) {
+  Child { number, span, allocator, .. } = child
+  @rooms[room].children.remove(child)
+  @graveyard.add(Grave { number, size: span.size, ended_at: @last_number, allocator })
 }
 
 fn Ledger.room_of(self, allocator: Place) -> u32 { @tenancies[allocator.child.allocator].room }

@@ -61,8 +61,15 @@ fn Ledger.tell(edit self, parent: u32, child: Child) {
 }
 
 // No open room leads to a closed one once it has told its children, so it can wait to be reused.
+// One that has moved needs new signposts.
 fn Ledger.finish(edit self, id: u32) {
-  if @rooms[id].state != :open { @retired.push_back(Retired { room: id, at: @last_number }) }
+  room = @rooms[id]
+  if room.state != :open {
+    return @retired.push_back(Retired { room: id, at: @last_number })
+  }
+
+  (first, last) = room.children.slots.ends() else return
+  @signposts.set_range(room.span.start + first, room.span.start + last, id)
 }
 
 fn Ledger.do_upkeep(edit self) {

@@ -13,6 +13,8 @@ pub type Loose {
   records: List<Record> = [],
   vacant: List<u32> = [],
   tree: Tree = Tree.new(),
+  lowest: u64 = u64.max_value(),  // No child has ever been outside these two offsets.
+  highest: u64 = 0,
   pub readonly allocator_count: Int = 0,
 }
 
@@ -27,6 +29,10 @@ pub fn Loose.get(self, index: u32) -> Child? {
   Record { number, span, allocator, has_moved } = try @records.get(index)
   if number == no_number { return none }
   Child { number, span, index, is_loose: true, has_moved, allocator }
+}
+
+pub inline fn Loose.may_overlap(self, span: Span) -> Bool {
+  span.start < @highest and span.end() > @lowest
 }
 
 // Returns the highest child that takes up some of `span`, which mustn't be empty.
@@ -44,6 +50,7 @@ pub fn Loose.add(edit self, number: Int, span: Span, has_moved: Bool = false) ->
   index = @vacant.pop() else u32(@records.size)
   if index == @records.size { @records.push(record) } else { @records[index] = record }
   @tree.insert(span.start, index)
+  @cover(span)
   index
 }
 
@@ -54,6 +61,7 @@ pub fn Loose.make_allocator(edit self, index: u32, id: u32) {
 
 pub fn Loose.move(edit self, index: u32, to: Span) {
   from = replace(edit @records[index].span, to)
+  @cover(to)
   if to.start == from.start { return }
   @tree.remove(from.start)
   @tree.insert(to.start, index)
@@ -65,4 +73,9 @@ pub fn Loose.remove(edit self, index: u32) {
   if record.allocator != 0 { @allocator_count -= 1 }
   @tree.remove(record.span.start)
   @vacant.push(index)
+}
+
+fn Loose.cover(edit self, span: Span) {
+  @lowest = min(@lowest, span.start)
+  @highest = max(@highest, span.footprint().end())
 }

@@ -54,6 +54,25 @@ pub inline fn Slots.get(self, index: Int) -> Child? {
   Child { number: cell.number(), span, index: u32(index), has_moved: cell.has_moved() }
 }
 
+pub inline fn Slots.starting_at(self, offset: u64) -> Child? {
+  block = try @get(@quotient(try offset.checked_sub(@origin)))
+  if block.span.start == offset { block } else { none }
+}
+
+// Returns the cell of the block that has all of `span`. For an empty span it may be a vacant one.
+pub inline fn Slots.cell_around(self, span: Span) -> Cell? {
+  distance = try span.start.checked_sub(@origin)
+  index = @quotient(distance)
+  cell = try @cells.get(index)
+  skipped = distance - @start_of(index)
+  if span.size <= max_size and skipped + span.size <= cell.size() { cell } else { none }
+}
+
+// Returns where the row's first and last slots start, or none if it has no blocks.
+pub fn Slots.ends(self) -> (u64, u64)? {
+  if @count() == 0 { none } else { (@origin, @origin + @start_of(@cells.size - 1)) }
+}
+
 // Returns the highest block that has some of `span`, which mustn't be empty. It looks at each
 // vacant slot in the span that's above that block.
 pub fn Slots.last_in(self, span: Span) -> Child? {

@@ -1,0 +1,61 @@
+// Quick ways through the commonest calls, which are good ones on blocks that are in slots. A
+// shortcut never rejects a call. If it can't be sure, it changes nothing and leaves the call to the
+// full rules in nestcheck.stet.
+
+part of ledger
+
+// Returns true only if the piece is a live block that has all of the bytes.
+pub inline fn Ledger.is_surely_in(self, piece: Piece, bytes: Span) -> Bool {
+  @cell_around(piece.room, bytes) is some(cell) and cell.number() == piece.number
+}
+
+// Returns true only if the bytes are all in one live block, or there are none.
+pub inline fn Ledger.is_surely_in_a_block(self, bytes: Span) -> Bool {
+  @signposts.guess(bytes.start) is some(room) and @cell_around(room, bytes) is not none
+}
+
+// Adds a block only if it's wholly inside a live allocator, and overlaps no sibling.
+pub inline fn Ledger.try_add(edit self, from: Allocator, bytes: Span) -> Piece? {
+  // Upkeep is always due while anything is unsettled, so past this every room can be believed.
+  if @last_number >= @next_upkeep { return none }
+  id = (try @tenancies.get(from.id)).room
+  edit room = @rooms[id]
+  if room.owner.piece.number != from.piece.number or room.state != :open { return none }
+  if not room.span.holds(bytes) { return none }
+
+  number = @last_number + 1
+  index = try room.children.try_add(number, Span { ..bytes, start: bytes.start - room.span.start })
+  @last_number = number
+  @signposts.set(bytes.start, id)
+  Piece { room: id, index, number }
+}
+
+// Frees a block only if it's live, and was carved from `by`.
+pub inline fn Ledger.try_free(edit self, by: Allocator, piece: Piece) -> Bool {
+  room = @rooms.get(piece.room) else return false
+  if not @is_open_for(room, by) { return false }
+  block = room.children.slots.get(piece.index) else return false
+  if block.number != piece.number { return false }
+  @remove(piece.room, block)
+  true
+}
+
+// Frees a block only if it's live, starts at the address and was carved from `by`.
+pub inline fn Ledger.try_free_at(edit self, by: Allocator, address: u64) -> Bool {
+  id = (@tenancies.get(by.id) else return false).room
+  room = @rooms[id]
+  if not @is_open_for(room, by) or address < room.span.start { return false }
+  @remove(id, room.children.slots.starting_at(address - room.span.start) else return false)
+  true
+}
+
+inline fn Ledger.is_open_for(self, room: Room, by: Allocator) -> Bool {
+  room.owner == by and room.state == :open and not @unsettled.has(room.span.start)
+}
+
+inline fn Ledger.cell_around(self, id: u32, bytes: Span) -> Cell? {
+  room = try @rooms.get(id)
+  if room.state != :open or @unsettled.has(bytes.start) { return none }
+  offset = try bytes.start.checked_sub(room.span.start)
+  room.children.slots.cell_around(Span { ..bytes, start: offset })
+}
