@@ -49,7 +49,7 @@ pub inline fn Children.try_add(edit self, number: Int, span: Span) -> u32? {
 // Returns the new child's index. It has to be clear of the others.
 pub fn Children.add(edit self, number: Int, span: Span, has_moved: Bool = false) -> u32 {
   if Cell.of(number, span.size, has_moved) is some(cell) {
-    if @slots.add(span.start, cell) is some(index) { return index }
+    if @slots.add(span.start, cell, @loose.count()) is some(index) { return index }
   }
 
   @loose.add(number, span, has_moved)

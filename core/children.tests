@@ -41,6 +41,32 @@ test "what doesn't fit in a cell is loose" {
   expect children.loose.count() == 1
 }
 
+test "an arena's blocks go in slots too, and so do a stack's" {
+  var children = Children.new(), number = 0
+  for (count, size) in [(300, 7), (200, 90)] {
+    var start = children.last_in(span(0, 1 << 20))?.span.end() else 0, added = List<(Int, u32)>()
+    for i in 0..count {
+      number += 1
+      block = Span { start, size: u64(size + i % 13) }
+      added.push((number, children.add(number, block)))
+      expect children.last_in(Span { start, size: 1 })?.span == block
+      start = block.end()
+    }
+
+    for (gone, index) in reverse added[100..] {
+      children.remove(children.find(gone, index) else panic("it was added"))
+    }
+  }
+
+  expect children.slots.count() == 200 and children.loose.count() == 0
+}
+
+test "one odd block doesn't make a long row uneven" {
+  var children = pool(300, 32, 32)
+  _ = children.add(301, span(100 + 300 * 32 + 5, 70))
+  expect children.loose.count() == 1
+}
+
 test "a handle follows its child from record to record" {
   var children = pool(4, 32, 32)
   for to in [span(100 + 6 * 32, 32), span(100 + 5 * 32, 8), span(100 + 5 * 32, 33), span(7, 0)] {

@@ -6,12 +6,12 @@ part of ledger
 
 // Returns true only if the piece is a live block that has all of the bytes.
 pub inline fn Ledger.is_surely_in(self, piece: Piece, bytes: Span) -> Bool {
-  @cell_around(piece.room, bytes) is some(cell) and cell.number() == piece.number
+  @cell_around(piece.room, bytes, piece.index) is some(cell) and cell.number() == piece.number
 }
 
 // Returns true only if the bytes are all in one live block, or there are none.
 pub inline fn Ledger.is_surely_in_a_block(self, bytes: Span) -> Bool {
-  @signposts.guess(bytes.start) is some(room) and @cell_around(room, bytes) is not none
+  @signposts.guess(bytes.start) is some(room) and @cell_around(room, bytes, none) is not none
 }
 
 // Adds a block only if it's wholly inside a live allocator, and overlaps no sibling.
@@ -53,9 +53,9 @@ inline fn Ledger.is_open_for(self, room: Room, by: Allocator) -> Bool {
   room.owner == by and room.state == :open and not @unsettled.has(room.span.start)
 }
 
-inline fn Ledger.cell_around(self, id: u32, bytes: Span) -> Cell? {
+inline fn Ledger.cell_around(self, id: u32, bytes: Span, likely_index: u32?) -> Cell? {
   room = try @rooms.get(id)
   if room.state != :open or @unsettled.has(bytes.start) { return none }
   offset = try bytes.start.checked_sub(room.span.start)
-  room.children.slots.cell_around(Span { ..bytes, start: offset })
+  room.children.slots.cell_around(Span { ..bytes, start: offset }, likely_index)
 }

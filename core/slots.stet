@@ -2,10 +2,15 @@
 //
 // The row is made of slots in rising order, and each holds at most one block, which starts at the
 // slot's first byte and ends by the next slot's. So a block that fits a vacant slot overlaps no
-// other. The slots are evenly spaced, as a pool's are, and a division finds the one at an offset.
+// other.
+//
+// A row starts out even, as a pool's is, and a division finds the slot at an offset. If it turns
+// out to have blocks of mixed sizes end to end, as an arena does, it lists where each slot starts,
+// in about six bytes more. The last slot of an uneven row is never vacant.
 
 import ./child { Child }
 import ./span { Span }
+import ./starts { Starts }
 
 // A block's number, whether it has moved, and its size, from the high bits to the low.
 pub type Cell { bits: u64 }
@@ -37,10 +42,11 @@ const slots_per_block = 8
 
 pub type Slots {
   cells: List<Cell> = [],
-  origin: u64 = 0,  // Where the first slot starts.
-  stride: u16 = 2,
+  origin: u64 = 0,            // Where the first slot starts.
+  stride: u16 = 2,            // This is 0 in an uneven row.
   reciprocal: u64 = 1 << 63,  // 2^64 / stride, rounded up.
   vacant_count: Int = 0,
+  starts: Starts = Starts.new(),
 }
 
 pub fn Slots.new() -> Slots { Slots {} }
@@ -55,17 +61,26 @@ pub inline fn Slots.get(self, index: Int) -> Child? {
 }
 
 pub inline fn Slots.starting_at(self, offset: u64) -> Child? {
-  block = try @get(@quotient(try offset.checked_sub(@origin)))
+  block = try @get(@index_near(try offset.checked_sub(@origin)))
   if block.span.start == offset { block } else { none }
 }
 
-// Returns the cell of the block that has all of `span`. For an empty span it may be a vacant one.
-pub inline fn Slots.cell_around(self, span: Span) -> Cell? {
+// Returns the cell of the block that has all of `span`, or maybe a vacant one if the span is empty.
+// Given a likely index, it may give up if the block isn't there.
+pub inline fn Slots.cell_around(self, span: Span, likely_index: u32?) -> Cell? {
   distance = try span.start.checked_sub(@origin)
-  index = @quotient(distance)
+  var index = 0, start: u64 = 0
+  if @is_even() {
+    index = @quotient(distance)
+    start = u64(index) * @stride
+  } else {
+    index = likely_index else @starts.last_from(distance)
+    start = try @starts.get(index)
+  }
+
   cell = try @cells.get(index)
-  skipped = distance - @start_of(index)
-  if span.size <= max_size and skipped + span.size <= cell.size() { cell } else { none }
+  skipped = try distance.checked_sub(start)
+  if span.size <= cell.size() and skipped <= cell.size() - span.size { cell } else { none }
 }
 
 // Returns where the row's first and last slots start, or none if it has no blocks.
@@ -77,7 +92,7 @@ pub fn Slots.ends(self) -> (u64, u64)? {
 // vacant slot in the span that's above that block.
 pub fn Slots.last_in(self, span: Span) -> Child? {
   if span.end() <= @origin or @count() == 0 { return none }
-  for index in reverse 0..=@last_from(span.end() - 1 - @origin) {
+  for index in reverse 0..=min(@index_near(span.end() - 1 - @origin), @cells.size - 1) {
     if @get(index) is some(block) {
       return if block.span.end() > span.start { block } else { none }
     }
@@ -92,41 +107,40 @@ pub fn Slots.last_in(self, span: Span) -> Child? {
 // index. Otherwise it changes nothing. The block doesn't have to be clear of the others.
 pub inline fn Slots.put(edit self, offset: u64, cell: Cell) -> u32? {
   distance = try offset.checked_sub(@origin)
-  if distance >= reach or cell.size() > @stride { return none }
+  if distance >= reach { return none }
+  if not @is_even() { return @put_unevenly(distance, cell) }
   index = @quotient(distance)
-  if @start_of(index) != distance { return none }
-  if index == @cells.size {
-    @cells.push(cell)
-  } else {
-    if @cells.get(index) != vacant { return none }
-    @cells[index] = cell
-    @vacant_count -= 1
-  }
-
+  if cell.size() > @stride or u64(index) * @stride != distance { return none }
+  if index != @cells.size { return @refill(index, cell) }
+  @cells.push(cell)
   u32(index)
 }
 
-// Like `put`, but it reshapes the row if that makes a slot for the block.
-pub fn Slots.add(edit self, offset: u64, cell: Cell) -> u32? {
+// Like `put`, but it reshapes the row if that makes a slot for the block. An even row is quicker,
+// so a long one stays even until `loose_count` shows that many blocks don't suit it.
+pub fn Slots.add(edit self, offset: u64, cell: Cell, loose_count: Int) -> u32? {
   if @put(offset, cell) is some(index) { return index }
   if @count() == 0 {
     @restart(offset, cell.size())
-  } else {
-    distance = try offset.checked_sub(@origin)
-    if distance >= reach { return none }
-
-    // The first block may not have filled its slot, and the second shows how far apart they are.
-    if @cells.size == 1 and @stride < distance <= max_size { @set_stride(distance) }
-    if cell.size() <= @stride and distance % @stride == 0 { @skip_to(@quotient(distance)) }
+    return @put(offset, cell)
   }
 
+  distance = try offset.checked_sub(@origin)
+  if not @is_even() or distance >= reach or distance <= @start_of(@cells.size - 1) { return none }
+
+  // The first block may not have filled its slot, and the second shows how far apart they are.
+  if @cells.size == 1 and @stride < distance <= max_size { @set_stride(distance) }
+  if cell.size() <= @stride and distance % @stride == 0 { @skip_to(@quotient(distance)) }
+  if @put(offset, cell) is some(index) { return index }
+  if @cells.size > slots_per_block * (loose_count + 2) { return none }
+  @make_uneven()
   @put(offset, cell)
 }
 
 // Changes a block's size and returns true, unless it would no longer fit its slot.
 pub fn Slots.resize(edit self, block: Child, size: u64) -> Bool {
   cell = Cell.of(block.number, size, block.has_moved) else return false
-  if size > @stride { return false }
+  if not @fits(block.index, size) { return false }
   @cells[block.index] = cell
   true
 }
@@ -134,6 +148,7 @@ pub fn Slots.resize(edit self, block: Child, size: u64) -> Bool {
 pub inline fn Slots.remove(edit self, index: u32) {
   @cells[index] = vacant
   @vacant_count += 1
+  if not @is_even() and index == @cells.size - 1 { @trim() }
 }
 
 // Whether so few blocks are left that they would take less memory as loose ones.
@@ -150,16 +165,72 @@ pub fn Slots.blocks(self) -> List<Child> {
   blocks
 }
 
-inline fn Slots.start_of(self, index: Int) -> u64 { u64(u32(index)) * @stride }
+inline fn Slots.is_even(self) -> Bool { @stride != 0 }
+
+// Returns a slot's distance from the origin.
+inline fn Slots.start_of(self, index: Int) -> u64 {
+  if @is_even() {
+    u64(index) * @stride
+  } else {
+    @starts.get(index) else panic("each slot has a start")
+  }
+}
+
+fn Slots.fits(self, index: Int, size: u64) -> Bool {
+  if @is_even() { return size <= @stride }
+  index == @cells.size - 1 or size <= @start_of(index + 1) - @start_of(index)
+}
 
 // This is exact for a distance below 2^48, and is never too low.
 inline fn Slots.quotient(self, distance: u64) -> Int { Int(distance.mul_high(@reciprocal)) }
 
-// Returns the last slot that starts at or before a distance from the origin.
-fn Slots.last_from(self, distance: u64) -> Int { min(@quotient(distance), @cells.size - 1) }
+// Returns the last slot that starts at or before a distance from the origin. In an even row, that
+// may be one that isn't there yet.
+inline fn Slots.index_near(self, distance: u64) -> Int {
+  if @is_even() { @quotient(distance) } else { @starts.last_from(distance) }
+}
+
+inline fn Slots.refill(edit self, index: Int, cell: Cell) -> u32? {
+  if @cells.get(index) != vacant { return none }
+  @cells[index] = cell
+  @vacant_count -= 1
+  u32(index)
+}
+
+inline fn Slots.put_unevenly(edit self, distance: u64, cell: Cell) -> u32? {
+  last = @cells.size - 1
+  if distance < @start_of(last) + @cells[last].size() { return @refill_unevenly(distance, cell) }
+  @cells.push(cell)
+  @starts.push(u32(distance))
+  u32(last + 1)
+}
+
+fn Slots.refill_unevenly(edit self, distance: u64, cell: Cell) -> u32? {
+  index = @starts.last_from(distance)
+  if @start_of(index) == distance and @fits(index, cell.size()) {
+    @refill(index, cell)
+  } else {
+    none
+  }
+}
+
+fn Slots.make_uneven(edit self) {
+  for index in 0..@cells.size { @starts.push(u32(@start_of(index))) }
+  @stride = 0
+  @trim()
+}
+
+// Drops the vacant slots at the end of an uneven row, so that blocks of other sizes can go there.
+fn Slots.trim(edit self) {
+  size = (@cells.find_last_where(cell => cell != vacant) else return @restart(0, 0)) + 1
+  @vacant_count -= @cells.size - size
+  @cells.truncate(size)
+  @starts.truncate(size)
+}
 
 fn Slots.restart(edit self, origin: u64, size: u64) {
   @cells.clear()
+  @starts.truncate(0)
   @vacant_count = 0
   @origin = origin
   @set_stride(max(size, 2))  // The reciprocal of 1 wouldn't fit.
