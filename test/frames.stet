@@ -167,25 +167,33 @@ fn Game.reshape(edit self) {
 }
 
 // Visits 50 runs of 1,000 neighbors, a fifth of them in this frame's arena.
-fn Game.sweep(edit self, visit: fn(Checker, Block) fails Report) {
+fn Game.sweep(edit self, by_handle: Bool) {
   for run in 0..50 {
     blocks = if run % 5 == 0 { @frame_blocks[..] } else { @blocks[..] }
     first = @rng.below(blocks.size - 1000)
-    for block in blocks[first..first + 1000] { visit(@checker, block) }
+    for block in blocks[first..first + 1000] {
+      if by_handle {
+        @checker.check(block.piece, block.tail(), 8)
+      } else {
+        @checker.check_at(block.tail(), 8)
+      }
+    }
   }
 }
 
-fn Game.scatter(edit self, visit: fn(Checker, Block) fails Report) {
-  for _ in 0..50_000 { visit(@checker, @blocks[@rng.below(@blocks.size)]) }
+fn Game.scatter(edit self, by_handle: Bool) {
+  for _ in 0..50_000 {
+    block = @blocks[@rng.below(@blocks.size)]
+    if by_handle {
+      @checker.check(block.piece, block.tail(), 8)
+    } else {
+      @checker.check_at(block.tail(), 8)
+    }
+  }
 }
 
-fn read_by_handle(checker: Checker, block: Block) {
-  checker.check(block.piece, block.address + block.size - 8, 8)
-}
-
-fn read_by_address(checker: Checker, block: Block) {
-  checker.check_at(block.address + block.size - 8, 8)
-}
+// The address of a block's last eight bytes.
+fn Block.tail(self) -> u64 { @address + @size - 8 }
 
 fn print_report(call: fn() fails Report) {
   call() catch report { return Console.print("{report}") }
@@ -197,13 +205,13 @@ fn Game.make_mistakes(edit self, stale: Block?) {
   edit block = @blocks[@rng.below(@blocks.size)]
   pool = @pools[block.pool].id
   wrong_pool = @pools[(block.pool + 1) % @pools.size].id
-  print_report(() => @checker.check_at(block.address + block.size - 4, 8))
+  print_report(() => @checker.check_at(block.tail() + 4, 8))
   print_report(() => @checker.free(wrong_pool, block.piece))
 
   @checker.free(pool, block.piece)
   freed = replace(edit block.piece, @checker.carve(pool, block.address, block.size))
   print_report(() => @checker.check(freed, block.address, 8))
-  if stale is some(old) { print_report(() => read_by_handle(@checker, old)) }
+  if stale is some(old) { print_report(() => @checker.check(old.piece, old.tail(), 8)) }
 }
 
 fn Game.timed(edit self, title: Str, work: fn(edit Game) fails Report) {
@@ -220,10 +228,10 @@ fn Game.run(edit self, frames: Int) {
     @timed("fill the frame", (edit game) => game.fill_frame(arena))
     @timed("free and carve", (edit game) => game.churn())
     @timed("resize and move", (edit game) => game.reshape())
-    @timed("sweep by handle", (edit game) => game.sweep(read_by_handle))
-    @timed("sweep by address", (edit game) => game.sweep(read_by_address))
-    @timed("scatter by handle", (edit game) => game.scatter(read_by_handle))
-    @timed("scatter by address", (edit game) => game.scatter(read_by_address))
+    @timed("sweep by handle", (edit game) => game.sweep(by_handle: true))
+    @timed("sweep by address", (edit game) => game.sweep(by_handle: false))
+    @timed("scatter by handle", (edit game) => game.scatter(by_handle: true))
+    @timed("scatter by address", (edit game) => game.scatter(by_handle: false))
     stale = replace(edit samples[frame % 2], @rng.choice(@frame_blocks))
     @timed("bad calls", (edit game) => game.make_mistakes(stale))
   }
