@@ -120,10 +120,6 @@ pub fn Checker.reset(edit self, allocator: Allocator) fails Report {
 // Checks a read or a write through a pointer that came from `piece`. The piece has to be the
 // innermost live owner of every byte, so an allocator may touch only what it hasn't handed out.
 pub inline fn Checker.check(self, piece: Piece, start: u64, size: u64) fails Report {
-  tested claim if succeeds {
-    @span_of(piece) is some(own) and (size == 0 or own.holds(Span { start, size }))
-  }
-
   bytes = Span { start, size }
   if not @ledger.is_surely_in(piece, bytes) { @check_in_full(piece, bytes) }
 }
@@ -160,6 +156,10 @@ fn Checker.carve_in_full(edit self, from: Allocator, bytes: Span) -> Piece fails
 }
 
 fn Checker.check_in_full(self, piece: Piece, bytes: Span) fails Report {
+  tested claim if succeeds {
+    @span_of(piece) is some(own) and (bytes.size == 0 or own.holds(bytes))
+  }
+
   hint.no_inline()
   place = @live(piece, :access(bytes))
   if bytes.size == 0 { return }

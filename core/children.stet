@@ -21,6 +21,10 @@ pub fn Children.new() -> Children { Children {} }
 
 pub fn Children.count(self) -> Int { @slots.count() + @loose.count() }
 
+pub fn Children.pin(edit self, allocator_start: u64) { @slots.pin(allocator_start) }
+
+pub fn Children.unpin(edit self) { @slots.unpin() }
+
 // Finds a child by the two parts of its handle.
 pub inline fn Children.find(self, number: Int, first_index: u32) -> Child? {
   @at(number, first_index) else @follow(number)

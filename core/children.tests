@@ -67,6 +67,23 @@ test "one odd block doesn't make a long row uneven" {
   expect children.loose.count() == 1
 }
 
+test "a pinned row finds exactly the bytes of its blocks, and an unpinned one finds none" {
+  (stride, size) = each((2, 1), (48, 48), (48, 20), (65_535, 65_534))
+  var children = pool(300, stride, size)
+  children.pin(7000)
+  for i in 0..300 {
+    start = 7100 + i * stride
+    expect children.slots.pinned_cell_around(span(start, size))?.number() == i + 1
+    expect children.slots.pinned_cell_around(span(start + size - 1, 1))?.number() == i + 1
+    expect children.slots.pinned_cell_around(span(start + size - 1, 2)) is none
+  }
+
+  expect children.slots.pinned_cell_around(span(each(7099, 7100 + 300 * stride, 1 << 62), 1))
+    is none
+  children.unpin()
+  expect children.slots.pinned_cell_around(span(7100, 1)) is none
+}
+
 test "a handle follows its child from record to record" {
   var children = pool(4, 32, 32)
   for to in [span(100 + 6 * 32, 32), span(100 + 5 * 32, 8), span(100 + 5 * 32, 33), span(7, 0)] {

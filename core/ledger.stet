@@ -42,10 +42,10 @@ pub data Place { room: u32, child: Child, span: Span }
 type State = open | reset | ended
 
 type Room {
+  children: Children = Children.new(),
   span: Span,   // This can be out of date, and so can `open`, if it's in the ledger's `unsettled`.
   offset: u64,  // From the start of the room that its owner is in.
   state: State = :open,
-  children: Children = Children.new(),
   owner: Allocator,
   opened_at: Int,  // Its children have higher numbers than this, unlike those of an earlier room.
   closed_at: Int = 0,
@@ -177,6 +177,7 @@ pub fn Ledger.add(edit self, parent: Place, span: Span, for_allocator: Bool = fa
     children.add(number, offsets)
   }
 
+  children.pin(parent.span.start)
   Piece { room, index, number }
 }
 
@@ -193,6 +194,7 @@ pub fn Ledger.make_allocator(edit self, place: Place, name: Str) -> Allocator {
 pub fn Ledger.move(edit self, place: Place, to: Span) {
   offset = to.start - (place.span.start - place.child.span.start)
   @rooms[place.room].children.move(place.child, Span { start: offset, size: to.size })
+  @rooms[place.room].children.pin(to.start - offset)
   if not place.is_allocator() { return @signposts.set(to.start, place.room) }
 
   room = @room_of(place)
@@ -233,6 +235,7 @@ fn Ledger.open_room(edit self, owner: Allocator, place: Place) -> u32 {
 
 fn Ledger.close_room(edit self, room: u32, state: State, span: Span) {
   @rooms[room].state = state
+  @rooms[room].children.unpin()
   @rooms[room].closed_at = @last_number
   @unsettle(room, span)
 }

@@ -4,14 +4,18 @@
 
 part of ledger
 
+import hint
+
 // Returns true only if the piece is a live block that has all of the bytes.
 pub inline fn Ledger.is_surely_in(self, piece: Piece, bytes: Span) -> Bool {
-  @cell_around(piece.room, bytes, piece.index) is some(cell) and cell.number() == piece.number
+  (@pinned_cell_around(piece.room, bytes) is some(cell) and cell.number() == piece.number)
+    or @is_in_slot(piece, bytes)
 }
 
 // Returns true only if the bytes are all in one live block, or there are none.
 pub inline fn Ledger.is_surely_in_a_block(self, bytes: Span) -> Bool {
-  @signposts.guess(bytes.start) is some(room) and @cell_around(room, bytes, none) is not none
+  room = @signposts.guess(bytes.start) else return false
+  @pinned_cell_around(room, bytes) is not none or @is_in_a_slot(room, bytes)
 }
 
 // Adds a block only if it's wholly inside a live allocator, and overlaps no sibling.
@@ -51,6 +55,23 @@ pub inline fn Ledger.try_free_at(edit self, by: Allocator, address: u64) -> Bool
 
 inline fn Ledger.is_open_for(self, room: Room, by: Allocator) -> Bool {
   room.owner == by and room.state == :open and not @unsettled.has(room.span.start)
+}
+
+// A closed room is never pinned.
+inline fn Ledger.pinned_cell_around(self, id: u32, bytes: Span) -> Cell? {
+  if @unsettled.size > 0 { return none }
+  (try @rooms.get(id)).children.slots.pinned_cell_around(bytes)
+}
+
+// These two are the second try, which is mostly for uneven rows.
+fn Ledger.is_in_slot(self, piece: Piece, bytes: Span) -> Bool {
+  hint.no_inline()
+  @cell_around(piece.room, bytes, piece.index) is some(cell) and cell.number() == piece.number
+}
+
+fn Ledger.is_in_a_slot(self, room: u32, bytes: Span) -> Bool {
+  hint.no_inline()
+  @cell_around(room, bytes, none) is not none
 }
 
 inline fn Ledger.cell_around(self, id: u32, bytes: Span, likely_index: u32?) -> Cell? {

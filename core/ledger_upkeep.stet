@@ -26,6 +26,7 @@ fn Ledger.start_of(self, id: u32) -> u64? {
 // Notes that a room has closed or moved, and that it was at `span`.
 fn Ledger.unsettle(edit self, id: u32, span: Span) {
   edit room = @rooms[id]
+  if room.state == :open { room.children.pin(room.span.start) }
   if room.children.loose.allocator_count == 0 and room.next_to_settle is none { return @finish(id) }
   if replace(edit room.next_to_settle, 0) is none { @to_settle.push(id) }
   @unsettled = @unsettled.hull(span)

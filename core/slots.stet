@@ -40,11 +40,14 @@ const reach: u64 = 1 << 32
 // A row may have this many slots for each block, so that it can skip some.
 const slots_per_block = 8
 
+// The first five fields are all that `pinned_cell_around` reads, and they fit in one cache line.
 pub type Slots {
   cells: List<Cell> = [],
-  origin: u64 = 0,            // Where the first slot starts.
-  stride: u16 = 2,            // This is 0 in an uneven row.
+  address: u64 = 0,           // Where the first slot is in the address space, if the row is pinned.
   reciprocal: u64 = 1 << 63,  // 2^64 / stride, rounded up.
+  stride: u16 = 2,            // This is 0 in an uneven row.
+  size_mask: u16 = 0,         // Every block looks empty through this, unless the row is pinned.
+  origin: u64 = 0,            // The first slot's offset.
   vacant_count: Int = 0,
   starts: Starts = Starts.new(),
 }
@@ -63,6 +66,30 @@ pub inline fn Slots.get(self, index: Int) -> Child? {
 pub inline fn Slots.starting_at(self, offset: u64) -> Child? {
   block = try @get(@index_near(try offset.checked_sub(@origin)))
   if block.span.start == offset { block } else { none }
+}
+
+// Tells an even row where its allocator starts, until it's unpinned or reshaped.
+pub fn Slots.pin(edit self, allocator_start: u64) {
+  if not @is_even() or @count() == 0 { return @unpin() }
+  @address = allocator_start + @origin
+  @size_mask = max_size
+}
+
+pub fn Slots.unpin(edit self) { @size_mask = 0 }
+
+// Like `cell_around`, but it takes addresses, and finds nothing unless the row is pinned. The
+// processor overlaps the cache misses of as many checks as it has room for, so each instruction
+// that's saved here is worth several.
+pub inline fn Slots.pinned_cell_around(self, bytes: Span) -> Cell? {
+  if not 1 <= bytes.size <= max_size { return none }
+  distance = try bytes.start.checked_sub(@address)
+  index = distance.mul_high(@reciprocal)
+  if index >= u64(@cells.size) { return none }
+  cell = @cells[Int(index)]
+
+  // The low half of the same product is how far through the slot the bytes start, as a fraction.
+  skipped = (distance *% @reciprocal).mul_high(@stride)
+  if skipped + bytes.size <= cell.bits & @size_mask { cell } else { none }
 }
 
 // Returns the cell of the block that has all of `span`, or maybe a vacant one if the span is empty.
@@ -217,6 +244,8 @@ fn Slots.refill_unevenly(edit self, distance: u64, cell: Cell) -> u32? {
 fn Slots.make_uneven(edit self) {
   for index in 0..@cells.size { @starts.push(u32(@start_of(index))) }
   @stride = 0
+  @reciprocal = 0
+  @unpin()
   @trim()
 }
 
@@ -233,6 +262,7 @@ fn Slots.restart(edit self, origin: u64, size: u64) {
   @starts.truncate(0)
   @vacant_count = 0
   @origin = origin
+  @unpin()
   @set_stride(max(size, 2))  // The reciprocal of 1 wouldn't fit.
 }
 

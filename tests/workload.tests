@@ -114,7 +114,12 @@ fn Pair.bytes_near(edit self, number: Int) -> Span {
 
 fn Pair.look_around(edit self, number: Int) {
   bytes = @bytes_near(number)
-  _ = @make(:check(number, bytes))
+
+  // This is the harm that `check` exists to stop, without the reference's word for it.
+  if @make(:check(number, bytes)) {
+    expect @checker.span_of(@piece(number)) is some(own) and (bytes.size == 0 or own.holds(bytes))
+  }
+
   _ = @make(:check_at(bytes))
   is_live = @reference.ended_by(number) is none
   parent = @id(@reference.records[number].parent)
