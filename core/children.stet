@@ -15,7 +15,10 @@ pub type Children {
   pub readonly slots: Slots = Slots.new(),
   pub readonly loose: Loose = Loose.new(),  // Every allocator is one of these.
   moved: Map<Int, Forwarding> = Map(),
+  gather_at: Int = first_gathering,  // How many loose children it takes.
 }
+
+const first_gathering = 16
 
 pub fn Children.new() -> Children { Children {} }
 
@@ -52,6 +55,7 @@ pub inline fn Children.try_add(edit self, number: Int, span: Span) -> u32? {
 
 // Returns the new child's index. It has to be clear of the others.
 pub fn Children.add(edit self, number: Int, span: Span, has_moved: Bool = false) -> u32 {
+  if @loose.count() >= max(@gather_at, @slots.count()) { @gather() }
   if Cell.of(number, span.size, has_moved) is some(cell) {
     if @slots.add(span.start, cell, @loose.count()) is some(index) { return index }
   }
@@ -104,6 +108,20 @@ fn Children.loosen(edit self, block: Child) -> u32 {
 inline fn Children.vacate(edit self, index: u32) {
   @slots.remove(index)
   if @slots.is_sparse() { @abandon_slots() }
+}
+
+// A pool that doesn't hand out its slots in rising order starts with loose blocks. This puts them
+// all in a row once there are enough to show its shape. It waits twice as long after each miss.
+fn Children.gather(edit self) {
+  @gather_at = 2 * @loose.count()
+  if @loose.allocator_count > 0 { return }
+  blocks = @slots.blocks() + @loose.all()
+  @slots = Slots.to_suit(blocks) else return
+  @loose = Loose.new()
+  @gather_at = first_gathering
+  for block in blocks {
+    @forward(block, @add(block.number, block.span, has_moved: true))
+  }
 }
 
 // It took many frees to make the row sparse, and they pay for this.

@@ -1,3 +1,4 @@
+import random
 import ./slots { max_number }
 
 fn span(start: Int, size: Int) -> Span { Span { start: u64(start), size: u64(size) } }
@@ -59,6 +60,18 @@ test "an arena's blocks go in slots too, and so do a stack's" {
   }
 
   expect children.slots.count() == 200 and children.loose.count() == 0
+}
+
+test "a pool's blocks end up in slots in whatever order they came" {
+  var order = List.filled_by(1000, i => i).reversed(), rng = random.new(1)
+  if each(false, true) { rng.shuffle(edit order) }
+  var children = Children.new()
+  indexes = order.map(i => children.add(i + 1, span(100 + i * 48, 40)))
+  expect children.loose.count() == 0 and children.moved.size <= 130
+  for at, i in order {
+    child = children.find(i + 1, indexes[at]) else panic("it was added")
+    expect child.span == span(100 + i * 48, 40) and children.first_index(child) == indexes[at]
+  }
 }
 
 test "one odd block doesn't make a long row uneven" {

@@ -39,7 +39,7 @@ fn Ledger.settle(edit self) {
     id = @to_settle.last() else break
     edit room = @rooms[id]
     next = room.next_to_settle else panic("a room that's waiting has a next child")
-    if next == room.children.loose.index_limit() {
+    if next >= room.children.loose.index_limit() {
       room.next_to_settle = none
       _ = @to_settle.pop()
       @finish(id)

@@ -31,6 +31,15 @@ pub fn Loose.get(self, index: u32) -> Child? {
   Child { number, span, index, is_loose: true, has_moved, allocator }
 }
 
+pub fn Loose.all(self) -> List<Child> {
+  var all = List<Child>()
+  for index in 0..@records.size {
+    if @get(u32(index)) is some(child) { all.push(child) }
+  }
+
+  all
+}
+
 pub inline fn Loose.may_overlap(self, span: Span) -> Bool {
   span.start < @highest and span.end() > @lowest
 }

@@ -38,7 +38,10 @@ inline fn Cell.has_moved(self) -> Bool { @bits & moved_bit != 0 }
 const reach: u64 = 1 << 32
 
 // A row may have this many slots for each block, so that it can skip some.
-const slots_per_block = 8
+const slots_per_block = 16
+
+// An even row turns uneven only if it has at most this many slots for each loose child.
+const slots_per_misfit = 8
 
 // The first five fields are all that `pinned_cell_around` reads, and they fit in one cache line.
 pub type Slots {
@@ -53,6 +56,35 @@ pub type Slots {
 }
 
 pub fn Slots.new() -> Slots { Slots {} }
+
+// Returns an even row with a vacant slot for each of these blocks, or none if they aren't spaced as
+// a pool's are, or would leave it mostly empty. It reaches down as far as the allocator does.
+pub fn Slots.to_suit(blocks: [Child]) -> Slots? {
+  lowest = (try blocks.min_by(block => block.span.start)).span.start
+  var stride: u64 = 0, highest = lowest
+  for block in blocks {
+    stride = stride.gcd(block.span.start - lowest)
+    highest = max(highest, block.span.start)
+  }
+
+  if not 2 <= stride <= max_size or highest >= reach { return none }
+  size = Int(highest / stride) + 1
+  if size > slots_per_block * blocks.size { return none }
+  if blocks.any(
+    block => block.span.size > stride or Cell.of(block.number, block.span.size) is none
+  ) {
+    return none
+  }
+
+  var slots = Slots {
+    cells: List.filled(size, vacant),
+    origin: lowest % stride,
+    vacant_count: size,
+  }
+
+  slots.set_stride(stride)
+  slots
+}
 
 pub fn Slots.count(self) -> Int { @cells.size - @vacant_count }
 
@@ -159,7 +191,7 @@ pub fn Slots.add(edit self, offset: u64, cell: Cell, loose_count: Int) -> u32? {
   if @cells.size == 1 and @stride < distance <= max_size { @set_stride(distance) }
   if cell.size() <= @stride and distance % @stride == 0 { @skip_to(@quotient(distance)) }
   if @put(offset, cell) is some(index) { return index }
-  if @cells.size > slots_per_block * (loose_count + 2) { return none }
+  if @cells.size > slots_per_misfit * (loose_count + 2) { return none }
   @make_uneven()
   @put(offset, cell)
 }
@@ -180,7 +212,7 @@ pub inline fn Slots.remove(edit self, index: u32) {
 
 // Whether so few blocks are left that they would take less memory as loose ones.
 pub inline fn Slots.is_sparse(self) -> Bool {
-  @cells.size > 256 and @count() < @cells.size / (4 * slots_per_block)
+  @cells.size > 256 and @count() < @cells.size / (2 * slots_per_block)
 }
 
 pub fn Slots.blocks(self) -> List<Child> {
