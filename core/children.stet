@@ -56,6 +56,10 @@ pub inline fn Children.try_add(edit self, number: Int, span: Span) -> u32? {
 // Returns the new child's index. It has to be clear of the others.
 pub fn Children.add(edit self, number: Int, span: Span, has_moved: Bool = false) -> u32 {
   if @loose.count() >= max(@gather_at, @slots.count()) { @gather() }
+  @insert(number, span, has_moved)
+}
+
+fn Children.insert(edit self, number: Int, span: Span, has_moved: Bool) -> u32 {
   if Cell.of(number, span.size, has_moved) is some(cell) {
     if @slots.add(span.start, cell, @loose.count()) is some(index) { return index }
   }
@@ -120,7 +124,7 @@ fn Children.gather(edit self) {
   @loose = Loose.new()
   @gather_at = first_gathering
   for block in blocks {
-    @forward(block, @add(block.number, block.span, has_moved: true))
+    @forward(block, @insert(block.number, block.span, has_moved: true))
   }
 }
 

@@ -108,6 +108,18 @@ test "a handle follows its child from record to record" {
   expect children.find(2, 1) is none and children.moved.is_empty()
 }
 
+test "a search gets past a long stretch of vacant slots, and finds what's put back there" {
+  var children = pool(10_000, 32, 32)
+  for number in 71..=9000 { children.remove(children.child(number)) }
+  stretch = span(100, 9000 * 32)
+  expect children.last_in(stretch)?.number == 70
+  expect children.last_in(span(100 + 70 * 32, 8930 * 32)) is none
+  for slot in [127, 128, 4095, 4096, 8999] {
+    expect children.add(20_000 + slot, span(100 + slot * 32, 32)) == slot
+    expect children.last_in(stretch)?.number == 20_000 + slot
+  }
+}
+
 test "a few survivors don't keep a whole row" {
   var children = pool(3000, 32, 32)
   for number in 1..=3000 {

@@ -9,6 +9,7 @@
 // in about six bytes more. The last slot of an uneven row is never vacant.
 
 import ./child { Child }
+import ./gaps { Gaps }
 import ./span { Span }
 import ./starts { Starts }
 
@@ -43,6 +44,9 @@ const slots_per_block = 16
 // An even row turns uneven only if it has at most this many slots for each loose child.
 const slots_per_misfit = 8
 
+// A search skips a group of this many slots at once if all are vacant.
+const group_size = 64
+
 // The first five fields are all that `pinned_cell_around` reads, and they fit in one cache line.
 pub type Slots {
   cells: List<Cell> = [],
@@ -52,6 +56,7 @@ pub type Slots {
   size_mask: u16 = 0,         // Every block looks empty through this, unless the row is pinned.
   origin: u64 = 0,            // The first slot's offset.
   vacant_count: Int = 0,
+  gaps: Gaps = Gaps.new(),  // The groups that are wholly vacant.
   starts: Starts = Starts.new(),
 }
 
@@ -76,13 +81,9 @@ pub fn Slots.to_suit(blocks: [Child]) -> Slots? {
     return none
   }
 
-  var slots = Slots {
-    cells: List.filled(size, vacant),
-    origin: lowest % stride,
-    vacant_count: size,
-  }
-
+  var slots = Slots { origin: lowest % stride }
   slots.set_stride(stride)
+  slots.add_vacant(size)
   slots
 }
 
@@ -147,16 +148,21 @@ pub fn Slots.ends(self) -> (u64, u64)? {
   if @count() == 0 { none } else { (@origin, @origin + @start_of(@cells.size - 1)) }
 }
 
-// Returns the highest block that has some of `span`, which mustn't be empty. It looks at each
-// vacant slot in the span that's above that block.
+// Returns the highest block that has some of `span`, which mustn't be empty.
 pub fn Slots.last_in(self, span: Span) -> Child? {
   if span.end() <= @origin or @count() == 0 { return none }
-  for index in reverse 0..=min(@index_near(span.end() - 1 - @origin), @cells.size - 1) {
+  var index = min(@index_near(span.end() - 1 - @origin), @cells.size - 1)
+  while index >= 0 {
     if @get(index) is some(block) {
       return if block.span.end() > span.start { block } else { none }
     }
 
     if @origin + @start_of(index) <= span.start { break }
+    if index % group_size == 0 {
+      index = (@gaps.last_missing_below(index / group_size) + 1) * group_size
+    }
+
+    index -= 1
   }
 
   none
@@ -207,7 +213,12 @@ pub fn Slots.resize(edit self, block: Child, size: u64) -> Bool {
 pub inline fn Slots.remove(edit self, index: u32) {
   @cells[index] = vacant
   @vacant_count += 1
-  if not @is_even() and index == @cells.size - 1 { @trim() }
+  if not @is_even() and index == @cells.size - 1 { return @trim() }
+
+  // The neighbor is in the cache already, and it's usually enough to rule out a gap.
+  if @vacant_count >= group_size and @cells.get(index ^ 1) == vacant {
+    @look_for_gap(index / group_size)
+  }
 }
 
 // Whether so few blocks are left that they would take less memory as loose ones.
@@ -253,6 +264,7 @@ inline fn Slots.refill(edit self, index: Int, cell: Cell) -> u32? {
   if @cells.get(index) != vacant { return none }
   @cells[index] = cell
   @vacant_count -= 1
+  @gaps.remove(index / group_size)
   u32(index)
 }
 
@@ -287,11 +299,13 @@ fn Slots.trim(edit self) {
   @vacant_count -= @cells.size - size
   @cells.truncate(size)
   @starts.truncate(size)
+  @gaps.truncate(size / group_size)
 }
 
 fn Slots.restart(edit self, origin: u64, size: u64) {
   @cells.clear()
   @starts.truncate(0)
+  @gaps.truncate(0)
   @vacant_count = 0
   @origin = origin
   @unpin()
@@ -305,7 +319,20 @@ fn Slots.set_stride(edit self, stride: u64) {
 
 // Adds vacant slots up to an index, unless the row would be mostly empty.
 fn Slots.skip_to(edit self, index: Int) {
-  if not @cells.size < index <= slots_per_block * (@count() + 1) { return }
-  @vacant_count += index - @cells.size
-  @cells.grow_to(index, vacant)
+  if @cells.size < index <= slots_per_block * (@count() + 1) { @add_vacant(index - @cells.size) }
+}
+
+fn Slots.add_vacant(edit self, count: Int) {
+  first_group = @cells.size / group_size
+  @cells.grow_by(count, vacant)
+  @vacant_count += count
+  for group in first_group..@cells.size / group_size { @look_for_gap(group) }
+}
+
+// It tries the first slot before the rest, since a pool is often emptied from the top.
+fn Slots.look_for_gap(edit self, group: Int) {
+  cells = @cells.slice(group * group_size, (group + 1) * group_size) else return
+  if cells[0] == vacant and cells.find_last_where(cell => cell != vacant) is none {
+    @gaps.add(group)
+  }
 }
