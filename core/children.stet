@@ -46,10 +46,29 @@ pub fn Children.last_in(self, span: Span) -> Child? {
   @slots.last_in(Span { start: above, size: span.end() - above }) else loose
 }
 
+// Returns true only if the child with this handle is a block that has all of `span`. It doesn't
+// follow one that has moved.
+pub inline fn Children.block_has(self, number: Int, first_index: u32, span: Span) -> Bool {
+  (@slots.cell_around(span, first_index) is some(cell) and cell.number() == number)
+    or (@loose.get(first_index) is some(child)
+      and child.number == number
+      and child.is_block_with(span))
+}
+
+// Returns whether a block has all of `span`. If that's empty, it may give either answer.
+pub inline fn Children.any_block_has(self, span: Span) -> Bool {
+  @slots.cell_around(span, none) is not none
+    or (@loose.last_in(span) is some(child) and child.is_block_with(span))
+}
+
 // Adds a block only if there's a slot ready for it, and it's clear of the other children.
 pub inline fn Children.try_add(edit self, number: Int, span: Span) -> u32? {
   cell = try Cell.of(number, span.size)
-  if @loose.may_overlap(span) and @loose.last_in(span) is not none { return none }
+  if @loose.may_overlap(span) {
+    // Where most blocks are loose, this one is likely to be, and the search would be wasted.
+    if @loose.count() > @slots.count() or @loose.last_in(span) is not none { return none }
+  }
+
   @slots.put(span.start, cell)
 }
 

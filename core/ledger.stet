@@ -14,7 +14,7 @@ import ./child { Child }
 import ./children { Children }
 import ./graveyard { Grave, Graveyard }
 import ./signposts { Signposts }
-import ./slots { Cell }
+import ./slots { Cell, max_size }
 import ./span { Span }
 
 // Stands for one piece. Pieces are numbered from 1 as they're carved, and no number is used twice.
@@ -168,7 +168,7 @@ pub fn Ledger.add(edit self, parent: Place, span: Span, for_allocator: Bool = fa
   if @last_number >= @next_upkeep { @do_upkeep() }
   @last_number += 1
   room = @room_of(parent)
-  if not for_allocator { @signposts.set(span.start, room) }
+  if not for_allocator { @put_up_signpost(span, room) }
   (number, offsets) = (@last_number, parent.offsets(span))
   edit children = @rooms[room].children
   index = if for_allocator {
@@ -195,7 +195,7 @@ pub fn Ledger.move(edit self, place: Place, to: Span) {
   offset = to.start - (place.span.start - place.child.span.start)
   @rooms[place.room].children.move(place.child, Span { start: offset, size: to.size })
   @rooms[place.room].children.pin(to.start - offset)
-  if not place.is_allocator() { return @signposts.set(to.start, place.room) }
+  if not place.is_allocator() { return @put_up_signpost(to, place.room) }
 
   room = @room_of(place)
   @rooms[room].span = to
@@ -222,6 +222,11 @@ inline fn Ledger.remove(edit self, room: u32, child: Child) {
   Child { number, span, allocator, .. } = child
   @rooms[room].children.remove(child)
   @graveyard.add(Grave { number, size: span.size, ended_at: @last_number, allocator })
+}
+
+// A signpost would cover too little of a large block to be worth its memory.
+fn Ledger.put_up_signpost(edit self, block: Span, room: u32) {
+  if block.size <= max_size { @signposts.set(block.start, room) }
 }
 
 fn Ledger.room_of(self, allocator: Place) -> u32 { @tenancies[allocator.child.allocator].room }

@@ -1,4 +1,4 @@
-// Quick ways through the commonest calls, which are good ones on blocks that are in slots. A
+// Quick ways through the commonest calls, which are good ones on blocks. A
 // shortcut never rejects a call. If it can't be sure, it changes nothing and leaves the call to the
 // full rules in nestcheck.stet.
 
@@ -9,13 +9,13 @@ import hint
 // Returns true only if the piece is a live block that has all of the bytes.
 pub inline fn Ledger.is_surely_in(self, piece: Piece, bytes: Span) -> Bool {
   (@pinned_cell_around(piece.room, bytes) is some(cell) and cell.number() == piece.number)
-    or @is_in_slot(piece, bytes)
+    or @is_in_block(piece, bytes)
 }
 
 // Returns true only if the bytes are all in one live block, or there are none.
 pub inline fn Ledger.is_surely_in_a_block(self, bytes: Span) -> Bool {
   room = @signposts.guess(bytes.start) else return false
-  @pinned_cell_around(room, bytes) is not none or @is_in_a_slot(room, bytes)
+  @pinned_cell_around(room, bytes) is not none or @is_in_any_block(room, bytes)
 }
 
 // Adds a block only if it's wholly inside a live allocator, and overlaps no sibling.
@@ -63,20 +63,25 @@ inline fn Ledger.pinned_cell_around(self, id: u32, bytes: Span) -> Cell? {
   (try @rooms.get(id)).children.slots.pinned_cell_around(bytes)
 }
 
-// These two are the second try, which is mostly for uneven rows.
-fn Ledger.is_in_slot(self, piece: Piece, bytes: Span) -> Bool {
+// These two are the second try, for uneven rows and loose blocks.
+fn Ledger.is_in_block(self, piece: Piece, bytes: Span) -> Bool {
   hint.no_inline()
-  @cell_around(piece.room, bytes, piece.index) is some(cell) and cell.number() == piece.number
+  offsets = @offsets_in(piece.room, bytes) else return false
+  @rooms[piece.room].children.block_has(piece.number, piece.index, offsets)
 }
 
-fn Ledger.is_in_a_slot(self, room: u32, bytes: Span) -> Bool {
+fn Ledger.is_in_any_block(self, room: u32, bytes: Span) -> Bool {
   hint.no_inline()
-  @cell_around(room, bytes, none) is not none
+  offsets = @offsets_in(room, bytes) else return false
+  @rooms[room].children.any_block_has(offsets)
 }
 
-inline fn Ledger.cell_around(self, id: u32, bytes: Span, likely_index: u32?) -> Cell? {
+// Returns none unless the room is open and has the bytes, and that can be believed.
+inline fn Ledger.offsets_in(self, id: u32, bytes: Span) -> Span? {
   room = try @rooms.get(id)
-  if room.state != :open or @unsettled.has(bytes.start) { return none }
-  offset = try bytes.start.checked_sub(room.span.start)
-  room.children.slots.cell_around(Span { ..bytes, start: offset }, likely_index)
+  if room.state != :open or @unsettled.has(bytes.start) or not room.span.holds(bytes) {
+    return none
+  }
+
+  Span { ..bytes, start: bytes.start - room.span.start }
 }

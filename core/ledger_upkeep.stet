@@ -25,8 +25,8 @@ fn Ledger.start_of(self, id: u32) -> u64? {
 
 // Notes that a room has closed or moved, and that it was at `span`.
 fn Ledger.unsettle(edit self, id: u32, span: Span) {
+  if @rooms[id].state == :open { @redirect(id) }
   edit room = @rooms[id]
-  if room.state == :open { room.children.pin(room.span.start) }
   if room.children.loose.allocator_count == 0 and room.next_to_settle is none { return @finish(id) }
   if replace(edit room.next_to_settle, 0) is none { @to_settle.push(id) }
   @unsettled = @unsettled.hull(span)
@@ -62,15 +62,16 @@ fn Ledger.tell(edit self, parent: u32, child: Child) {
 }
 
 // No open room leads to a closed one once it has told its children, so it can wait to be reused.
-// One that has moved needs new signposts.
 fn Ledger.finish(edit self, id: u32) {
-  room = @rooms[id]
-  if room.state != :open {
-    return @retired.push_back(Retired { room: id, at: @last_number })
-  }
+  if @rooms[id].state != :open { @retired.push_back(Retired { room: id, at: @last_number }) }
+}
 
-  (first, last) = room.children.slots.ends() else return
-  @signposts.set_range(room.span.start + first, room.span.start + last, id)
+// Points the shortcuts at a room's new place. The rooms inside it put up their own signposts later.
+fn Ledger.redirect(edit self, id: u32) {
+  start = @rooms[id].span.start
+  @rooms[id].children.pin(start)
+  (first, last) = @rooms[id].children.slots.ends() else return
+  @signposts.set_range(start + first, start + last, id)
 }
 
 fn Ledger.do_upkeep(edit self) {

@@ -44,8 +44,10 @@ pub inline fn Loose.may_overlap(self, span: Span) -> Bool {
   span.start < @highest and span.end() > @lowest
 }
 
-// Returns the highest child that takes up some of `span`, which mustn't be empty.
+// Returns the highest child that takes up some of `span`.
 pub fn Loose.last_in(self, span: Span) -> Child? {
+  if not @may_overlap(span) { return none }
+
   // Siblings don't overlap, so if the last one to start before the span's end is clear of it, then
   // so are those before.
   entry = try @tree.last_below(span.end())

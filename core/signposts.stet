@@ -6,6 +6,7 @@ import hint
 
 const page_bits = 12
 const pages_per_sheet = 1 << 12
+const sheet_bytes: u64 = pages_per_sheet << page_bits
 const sheet_count = 1 << 10
 
 // Only the sheets that have been written to take any memory. The others start past the end of
@@ -26,13 +27,17 @@ pub inline fn Signposts.set(edit self, address: u64, room: u32) {
   if position < @rooms.size { @rooms[position] = room } else { @add_sheet(address, room) }
 }
 
-// Sets the pages that have `start` up to `end`, but no more than a sheet has.
-pub fn Signposts.set_range(edit self, start: u64, end: u64, room: u32) {
-  for page in 0..min(Int((end - start) >> page_bits), pages_per_sheet) {
-    @set(start + (u64(page) << page_bits), room)
+// Sets the pages from `first`'s to `last`'s. It stops after two sheets, to bound the time it takes.
+pub fn Signposts.set_range(edit self, first: u64, last: u64, room: u32) {
+  var address = first
+  for _ in 0..2 {
+    end = min(address | (sheet_bytes - 1), last)
+    @set(address, room)
+    (from, to) = (@position(address), @position(end))
+    @rooms[from..=to].fill(room)
+    if end == last { break }
+    address = end + 1
   }
-
-  @set(end, room)
 }
 
 inline fn Signposts.position(self, address: u64) -> Int {
@@ -45,6 +50,4 @@ fn Signposts.add_sheet(edit self, address: u64, room: u32) {
   @rooms.grow_by(pages_per_sheet, room)
 }
 
-inline fn sheet_of(address: u64) -> Int {
-  Int((address >> page_bits) / pages_per_sheet % sheet_count)
-}
+inline fn sheet_of(address: u64) -> Int { Int(address / sheet_bytes % sheet_count) }

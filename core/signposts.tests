@@ -17,3 +17,11 @@ test "a range is set to its last page, and no further" {
   expect [0, 1, 2, 4, 5].list().map(page => signposts.guess(base + u64(page << 12)))
     == [1, 2, 2, 2, 1]
 }
+
+test "a range may go on into a second sheet" {
+  var signposts = Signposts.new()
+  signposts.set(base, 1)
+  signposts.set_range(base + 0x1000, base + 3 * sheet_bytes, 2)
+  expect signposts.guess(base + 2 * sheet_bytes - 1) == 2 and signposts.guess(base) == 1
+  expect signposts.guess(base + 2 * sheet_bytes) is none
+}

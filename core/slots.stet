@@ -19,7 +19,7 @@ pub type Cell { bits: u64 }
 const size_bits = 16
 const moved_bit: u64 = 1 << size_bits
 const number_shift = size_bits + 1
-const max_size = (1 << size_bits) - 1
+pub const max_size = (1 << size_bits) - 1
 pub const max_number = (1 << (64 - number_shift)) - 1
 const vacant = Cell { bits: 0 }
 
