@@ -12,7 +12,3 @@ pub data Child {
   has_moved: Bool = false,  // Whether its record has, so that its handle may have another index.
   allocator: u32 = 0,       // Its own id as an allocator, or 0 if it's a block.
 }
-
-pub inline fn Child.is_block_with(self, span: Span) -> Bool {
-  @allocator == 0 and @span.holds(span)
-}

@@ -52,13 +52,8 @@ pub inline fn Children.block_has(self, number: Int, first_index: u32, span: Span
   (@slots.cell_around(span, first_index) is some(cell) and cell.number() == number)
     or (@loose.get(first_index) is some(child)
       and child.number == number
-      and child.is_block_with(span))
-}
-
-// Returns whether a block has all of `span`. If that's empty, it may give either answer.
-pub inline fn Children.any_block_has(self, span: Span) -> Bool {
-  @slots.cell_around(span, none) is not none
-    or (@loose.last_in(span) is some(child) and child.is_block_with(span))
+      and child.allocator == 0
+      and child.span.holds(span))
 }
 
 // Adds a block only if there's a slot ready for it, and it's clear of the other children.

@@ -123,7 +123,8 @@ pub fn Ledger.locate(self, piece: Piece) -> Place? {
 // Returns the innermost live piece at an address, which is the address space if no heap is there.
 pub fn Ledger.innermost(self, address: u64) -> Place {
   if not all_bytes.has(address) { return everywhere }
-  var room = @room_around(address), start = @rooms[room].span.start, place: Place? = none
+  var room = @room_around(address, @signposts.guess(address) else outermost)
+  var start = @rooms[room].span.start, place: Place? = none
   while @rooms[room].children.last_in(Span { start: address - start, size: 1 }) is some(child) {
     inner = place_of(child, room, start)
     if not inner.is_allocator() { return inner }
@@ -134,9 +135,9 @@ pub fn Ledger.innermost(self, address: u64) -> Place {
 }
 
 // Returns an open room that has an address and a span that can be believed, as far in as it can.
-fn Ledger.room_around(self, address: u64) -> u32 {
+inline fn Ledger.room_around(self, address: u64, guess: u32) -> u32 {
   if @unsettled.has(address) { return outermost }
-  var id = @signposts.guess(address) else outermost
+  var id = guess
 
   // A wrong guess is usually a neighbor, so its parent or grandparent is worth a try.
   for _ in 0..3 {

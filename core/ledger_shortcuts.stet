@@ -70,10 +70,18 @@ fn Ledger.is_in_block(self, piece: Piece, bytes: Span) -> Bool {
   @rooms[piece.room].children.block_has(piece.number, piece.index, offsets)
 }
 
-fn Ledger.is_in_any_block(self, room: u32, bytes: Span) -> Bool {
+// A page that has blocks of two allocators has a signpost to only one, so this goes up and down.
+fn Ledger.is_in_any_block(self, guess: u32, bytes: Span) -> Bool {
   hint.no_inline()
-  offsets = @offsets_in(room, bytes) else return false
-  @rooms[room].children.any_block_has(offsets)
+  var id = @room_around(bytes.start, guess)
+  loop {
+    offsets = @offsets_in(id, bytes) else return false
+    children = @rooms[id].children
+    if children.slots.cell_around(offsets, none) is not none { return true }
+    child = children.loose.last_in(offsets) else return false
+    if child.allocator == 0 { return child.span.holds(offsets) }
+    id = @tenancies[child.allocator].room
+  }
 }
 
 // Returns none unless the room is open and has the bytes, and that can be believed.
