@@ -24,7 +24,7 @@ pub fn Children.new() -> Children { Children {} }
 
 pub fn Children.count(self) -> Int { @slots.count() + @loose.count() }
 
-pub fn Children.pin(edit self, allocator_start: u64) { @slots.pin(allocator_start) }
+pub fn Children.pin(edit self, allocator: Span) { @slots.pin(allocator) }
 
 pub fn Children.unpin(edit self) { @slots.unpin() }
 

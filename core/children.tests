@@ -83,7 +83,7 @@ test "one odd block doesn't make a long row uneven" {
 test "a pinned row finds exactly the bytes of its blocks, and an unpinned one finds none" {
   (stride, size) = each((2, 1), (48, 48), (48, 20), (65_535, 65_534))
   var children = pool(300, stride, size)
-  children.pin(7000)
+  children.pin(span(7000, 1 << 30))
   for i in 0..300 {
     start = 7100 + i * stride
     expect children.slots.pinned_cell_around(span(start, size))?.number() == i + 1

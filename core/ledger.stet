@@ -178,7 +178,7 @@ pub fn Ledger.add(edit self, parent: Place, span: Span, for_allocator: Bool = fa
     children.add(number, offsets)
   }
 
-  children.pin(parent.span.start)
+  children.pin(parent.span)
   Piece { room, index, number }
 }
 
@@ -195,7 +195,8 @@ pub fn Ledger.make_allocator(edit self, place: Place, name: Str) -> Allocator {
 pub fn Ledger.move(edit self, place: Place, to: Span) {
   offset = to.start - (place.span.start - place.child.span.start)
   @rooms[place.room].children.move(place.child, Span { start: offset, size: to.size })
-  @rooms[place.room].children.pin(to.start - offset)
+  edit parent = @rooms[place.room]
+  parent.children.pin(Span { ..parent.span, start: to.start - offset })
   if not place.is_allocator() { return @put_up_signpost(to, place.room) }
 
   room = @room_of(place)

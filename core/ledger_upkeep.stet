@@ -68,10 +68,10 @@ fn Ledger.finish(edit self, id: u32) {
 
 // Points the shortcuts at a room's new place. The rooms inside it put up their own signposts later.
 fn Ledger.redirect(edit self, id: u32) {
-  start = @rooms[id].span.start
-  @rooms[id].children.pin(start)
+  span = @rooms[id].span
+  @rooms[id].children.pin(span)
   (first, last) = @rooms[id].children.slots.ends() else return
-  @signposts.set_range(start + first, start + last, id)
+  @signposts.set_range(span.start + first, span.start + last, id)
 }
 
 fn Ledger.do_upkeep(edit self) {

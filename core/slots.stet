@@ -8,6 +8,7 @@
 // out to have blocks of mixed sizes end to end, as an arena does, it lists where each slot starts,
 // in about six bytes more. The last slot of an uneven row is never vacant.
 
+import hint
 import ./child { Child }
 import ./gaps { Gaps }
 import ./span { Span }
@@ -56,6 +57,8 @@ pub type Slots {
   size_mask: u16 = 0,         // Every block looks empty through this, unless the row is pinned.
   origin: u64 = 0,            // The first slot's offset.
   vacant_count: Int = 0,
+  reserved: Int = 4,        // An even row's `cells` next has to grow at this size.
+  extent: u64 = 0,          // From the origin to the allocator's end, as of the last pin.
   gaps: Gaps = Gaps.new(),  // The groups that are wholly vacant.
   starts: Starts = Starts.new(),
 }
@@ -101,10 +104,11 @@ pub inline fn Slots.starting_at(self, offset: u64) -> Child? {
   if block.span.start == offset { block } else { none }
 }
 
-// Tells an even row where its allocator starts, until it's unpinned or reshaped.
-pub fn Slots.pin(edit self, allocator_start: u64) {
+// Tells an even row where its allocator is, until it's unpinned or reshaped.
+pub fn Slots.pin(edit self, allocator: Span) {
   if not @is_even() or @count() == 0 { return @unpin() }
-  @address = allocator_start + @origin
+  @address = allocator.start + @origin
+  @extent = allocator.size - @origin
   @size_mask = max_size
 }
 
@@ -177,6 +181,7 @@ pub inline fn Slots.put(edit self, offset: u64, cell: Cell) -> u32? {
   index = @quotient(distance)
   if cell.size() > @stride or u64(index) * @stride != distance { return none }
   if index != @cells.size { return @refill(index, cell) }
+  if index >= @reserved { @reserve() }
   @cells.push(cell)
   u32(index)
 }
@@ -310,6 +315,17 @@ fn Slots.restart(edit self, origin: u64, size: u64) {
   @origin = origin
   @unpin()
   @set_stride(max(size, 2))  // The reciprocal of 1 wouldn't fit.
+}
+
+// A list that only doubled would leave much of its memory unused. A pool's size says how many slots
+// it can have, so the row grows to just that.
+fn Slots.reserve(edit self) {
+  hint.no_inline()
+  size = @cells.size
+  @reserved = size * if size < 1024 { 4 } else { 2 }
+  most = @extent.ceil_div(@stride)
+  if size < most < @reserved { @reserved = Int(most) }
+  @cells.reserve_exact(@reserved - size)
 }
 
 fn Slots.set_stride(edit self, stride: u64) {
