@@ -12,6 +12,7 @@ type Plot { number: Int, size: u64, ended_at: Int, allocator: u32, back: u32 }
 
 // A position counts every grave that there has been, so dropping old ones changes no link.
 pub type Graveyard {
+  fresh: List<Grave> = [],  // These are newer than any plot.
   plots: Deque<Plot> = Deque(),
   first: Int = 0,          // The position of the oldest that's left.
   newest: List<Int> = [],  // The position at the head of each bucket.
@@ -21,17 +22,20 @@ pub type Graveyard {
 // the processor's cache.
 const graves_per_bucket = 32
 
+// A free usually waits for memory, and the less else it does, the more frees can wait together. So
+// graves are linked in batches.
+const batch_size = 64
+
 pub fn Graveyard.new() -> Graveyard { Graveyard {} }
 
 // Graves have to be added in the order of their `ended_at`.
 pub inline fn Graveyard.add(edit self, grave: Grave) {
-  if @plots.size >= @newest.size * graves_per_bucket { @add_buckets() }
-  Grave { number, size, ended_at, allocator } = grave
-  back = @link(number, @first + @plots.size)
-  @plots.push_back(Plot { number, size, ended_at, allocator, back })
+  @fresh.push(grave)
+  if @fresh.size == batch_size { @bury_fresh() }
 }
 
 pub fn Graveyard.find(self, wanted: Int) -> Grave? {
+  if @fresh.first_where(grave => grave.number == wanted) is some(grave) { return grave }
   var position = try @newest.get(@bucket(wanted))
   loop {
     Plot { number, size, ended_at, allocator, back } = try @plots.get(position - @first)
@@ -43,11 +47,25 @@ pub fn Graveyard.find(self, wanted: Int) -> Grave? {
 
 // Drops up to `most` of the graves that ended before `time`.
 pub fn Graveyard.forget(edit self, time: Int, most: Int) {
+  @bury_fresh()
   for _ in 0..most {
     if (@plots.first() else return).ended_at >= time { return }
     @plots.pop_front()
     @first += 1
   }
+}
+
+fn Graveyard.bury_fresh(edit self) {
+  hint.no_inline()
+  for at in 0..@fresh.size { @bury(@fresh[at]) }
+  @fresh.clear()
+}
+
+inline fn Graveyard.bury(edit self, grave: Grave) {
+  if @plots.size >= @newest.size * graves_per_bucket { @add_buckets() }
+  Grave { number, size, ended_at, allocator } = grave
+  back = @link(number, @first + @plots.size)
+  @plots.push_back(Plot { number, size, ended_at, allocator, back })
 }
 
 // This is Fibonacci hashing, so the product is meant to wrap.
