@@ -24,6 +24,9 @@ pub const max_size = (1 << size_bits) - 1
 pub const max_number = (1 << (64 - number_shift)) - 1
 const vacant = Cell { bits: 0 }
 
+// It's as wide as an address, so that a check can use it straight from memory.
+type BlockSize = u64 where it <= max_size
+
 // Returns none for a piece that's empty, or that doesn't fit in a cell.
 pub inline fn Cell.of(number: Int, size: u64, has_moved: Bool = false) -> Cell? {
   if not (1 <= size <= max_size and 1 <= number <= max_number) { return none }
@@ -48,13 +51,13 @@ const slots_per_misfit = 8
 // A search skips a group of this many slots at once if all are vacant.
 const group_size = 64
 
-// The first five fields are all that `pinned_cell_around` reads, and they fit in one cache line.
+// The first five fields are all that `pinned_cell_around` reads, so they stay together.
 pub type Slots {
   cells: List<Cell> = [],
   address: u64 = 0,           // Where the first slot is in the address space, if the row is pinned.
   reciprocal: u64 = 1 << 63,  // 2^64 / stride, rounded up.
-  stride: u16 = 2,            // This is 0 in an uneven row.
-  size_mask: u16 = 0,         // Every block looks empty through this, unless the row is pinned.
+  stride: BlockSize = 2,      // This is 0 in an uneven row.
+  size_mask: BlockSize = 0,   // Every block looks empty through this, unless the row is pinned.
   origin: u64 = 0,            // The first slot's offset.
   vacant_count: Int = 0,
   reserved: Int = 4,        // An even row's `cells` next has to grow at this size.
@@ -120,13 +123,11 @@ pub fn Slots.unpin(edit self) { @size_mask = 0 }
 pub inline fn Slots.pinned_cell_around(self, bytes: Span) -> Cell? {
   if not 1 <= bytes.size <= max_size { return none }
   distance = try bytes.start.checked_sub(@address)
-  index = distance.mul_high(@reciprocal)
-  if index >= u64(@cells.size) { return none }
-  cell = @cells[Int(index)]
-
-  // The low half of the same product is how far through the slot the bytes start, as a fraction.
-  skipped = (distance *% @reciprocal).mul_high(@stride)
-  if skipped + bytes.size <= cell.bits & @size_mask { cell } else { none }
+  if distance >= reach { return none }
+  index = @quotient(distance)
+  cell = try @cells.get(index)
+  needed = Int(distance) - index * Int(@stride) + Int(bytes.size)
+  if needed <= Int(cell.bits & @size_mask) { cell } else { none }
 }
 
 // Returns the cell of the block that has all of `span`, or maybe a vacant one if the span is empty.
@@ -329,7 +330,7 @@ fn Slots.reserve(edit self) {
 }
 
 fn Slots.set_stride(edit self, stride: u64) {
-  @stride = u16(stride)
+  @stride = stride
   @reciprocal = u64.max_value() / stride + 1
 }
 
