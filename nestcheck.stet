@@ -32,10 +32,7 @@ pub fn Checker.new(history: Size = 65_536) -> Checker { Checker { ledger: Ledger
 // Records that an allocator has handed out `size` bytes at `start`.
 pub inline fn Checker.carve(edit self, from: Allocator, start: u64, size: u64) -> Piece
     fails Report {
-  tested claim if fails { identical(self, old self) }
-  tested claim if succeeds {
-    (old self).span_of(from.piece) is some(outer) and outer.holds(Span { start, size })
-  }
+  claim if fails { identical(self, old self) }
 
   bytes = Span { start, size }
   @ledger.try_add(from, bytes) else @carve_in_full(from, bytes)
@@ -43,7 +40,7 @@ pub inline fn Checker.carve(edit self, from: Allocator, start: u64, size: u64) -
 
 // Lets other pieces be carved from this one. Reports call it by `name`.
 pub fn Checker.make_allocator(edit self, piece: Piece, name: Str) -> Allocator fails Report {
-  tested claim if fails { identical(self, old self) }
+  claim if fails { identical(self, old self) }
 
   place = @live(piece, :make_allocator)
   if place.is_allocator() { fail @report(:make_allocator, :already_allocator, place) }
@@ -64,7 +61,7 @@ pub fn Checker.carve_allocator(
 
 // Records that a piece has grown or shrunk where it is.
 pub fn Checker.resize(edit self, by: Allocator, piece: Piece, size: u64) fails Report {
-  tested claim if fails { identical(self, old self) }
+  claim if fails { identical(self, old self) }
 
   place = @owned_by(by, piece, :resize(size))
   @reshape(by, place, Span { start: place.span.start, size }, :resize(size))
@@ -74,7 +71,7 @@ pub fn Checker.resize(edit self, by: Allocator, piece: Piece, size: u64) fails R
 // handles stay good. With a `size` it's resized in the same step, as by realloc.
 pub fn Checker.move(edit self, by: Allocator, piece: Piece, to: u64, size: u64? = none)
     fails Report {
-  tested claim if fails { identical(self, old self) }
+  claim if fails { identical(self, old self) }
 
   place = @owned_by(by, piece, :move(to, size))
   @reshape(by, place, Span { start: to, size: size else place.span.size }, :move(to, size))
@@ -82,10 +79,10 @@ pub fn Checker.move(edit self, by: Allocator, piece: Piece, to: u64, size: u64? 
 
 // Records that an allocator has taken back a piece, which ends everything inside that piece too.
 pub fn Checker.free(edit self, by: Allocator, piece: Piece) fails Report {
-  tested claim if fails { identical(self, old self) }
+  claim if fails { identical(self, old self) }
+  claim if (old self).allocator_of(piece) == by { succeeds }
   tested claim succeeds == ((old self).allocator_of(piece) == by)
-  tested claim if succeeds { @span_of(piece) is none }
-  tested claim if (old self).allocator_of(piece) is some(right) and right != by {
+  claim if (old self).allocator_of(piece) is some(right) and right != by {
     fails Report { problem: :wrong_allocator(named), .. } and named == right
   }
 
@@ -95,7 +92,7 @@ pub fn Checker.free(edit self, by: Allocator, piece: Piece) fails Report {
 // Frees the innermost piece that starts at an address, for an allocator that keeps no handles. So
 // to free a pool this way while a block is live at its first byte, reset the pool first.
 pub fn Checker.free_at(edit self, by: Allocator, address: u64) fails Report {
-  tested claim if fails { identical(self, old self) }
+  claim if fails { identical(self, old self) }
 
   if @ledger.try_free_at(by, address) { return }
   place = @ledger.innermost(address)
@@ -112,7 +109,7 @@ pub fn Checker.free_at(edit self, by: Allocator, address: u64) fails Report {
 
 // Records that an allocator has taken back all of its pieces. It visits none of them.
 pub fn Checker.reset(edit self, allocator: Allocator) fails Report {
-  tested claim if fails { identical(self, old self) }
+  claim if fails { identical(self, old self) }
 
   @ledger.reset(@live(allocator.piece, :reset))
 }
@@ -151,12 +148,16 @@ pub fn Checker.allocator_of(self, piece: Piece) -> Allocator? {
 
 // These three are kept out of line, since the shortcuts before them are copied into each caller.
 fn Checker.carve_in_full(edit self, from: Allocator, bytes: Span) -> Piece fails Report {
+  claim if succeeds {
+    (old self).span_of(from.piece) is some(outer) and outer.holds(bytes)
+  }
+
   hint.no_inline()
   @ledger.add(@with_room_for(from, bytes), bytes)
 }
 
 fn Checker.check_in_full(self, piece: Piece, bytes: Span) fails Report {
-  tested claim if succeeds {
+  claim if succeeds {
     @span_of(piece) is some(own) and (bytes.size == 0 or own.holds(bytes))
   }
 

@@ -37,7 +37,7 @@ pub inline fn Ledger.try_add(edit self, from: Allocator, bytes: Span) -> Piece? 
 // Frees a block only if it's live, and was carved from `by`.
 pub inline fn Ledger.try_free(edit self, by: Allocator, piece: Piece) -> Bool {
   room = @rooms.get(piece.room) else return false
-  if not @is_open_for(room, by) { return false }
+  if piece.room == outermost or not @is_open_for(room, by) { return false }
   block = room.children.slots.get(piece.index) else return false
   if block.number != piece.number { return false }
   @remove(piece.room, block)

@@ -69,7 +69,23 @@ fn Pair.make(edit self, call: Call) -> Bool {
     expect got == wanted
   }
 
+  if got is none { @expect_no_harm(call) }
   got is none
+}
+
+// What has to be true once a call is accepted, without the reference's word for it. These were
+// claims until the shortcuts came, and can be again when the ledger's invariants are proved.
+fn Pair.expect_no_harm(self, call: Call) {
+  match call {
+    :carve(from, bytes) =>
+      expect @checker.span_of(@piece(from)) is some(outer) and outer.holds(bytes)
+    :free(_, number) => expect @checker.span_of(@piece(number)) is none
+    :check(number, bytes) => {
+      expect @checker.span_of(@piece(number)) is some(own) and (bytes.size == 0 or own.holds(bytes))
+    }
+
+    else => {}
+  }
 }
 
 // The one chain in a report that can be of a dead piece may be left out, if it's older than the
@@ -114,12 +130,7 @@ fn Pair.bytes_near(edit self, number: Int) -> Span {
 
 fn Pair.look_around(edit self, number: Int) {
   bytes = @bytes_near(number)
-
-  // This is the harm that `check` exists to stop, without the reference's word for it.
-  if @make(:check(number, bytes)) {
-    expect @checker.span_of(@piece(number)) is some(own) and (bytes.size == 0 or own.holds(bytes))
-  }
-
+  _ = @make(:check(number, bytes))
   _ = @make(:check_at(bytes))
   is_live = @reference.ended_by(number) is none
   parent = @id(@reference.records[number].parent)
