@@ -6,7 +6,6 @@
 
 pub module
 
-import hint
 import ./core/ledger { Ledger, Place }
 import ./core/report
 import ./core/span
@@ -102,7 +101,6 @@ pub fn Checker.free_at(edit self, by: Allocator, address: u64) fails Report {
   // An allocator's own first byte is free space to it, as after its first block has been freed.
   is_free_space = not is_start or piece == by.piece or piece == address_space.piece
   if place.is_allocator() and is_free_space { fail @report(:free_at(address), :not_carved, place) }
-
   if not is_start { fail @report(:free_at(address), :not_start, place) }
   @ledger.free(@owned_by(by, piece, :free_at(address)))
 }
@@ -146,13 +144,12 @@ pub fn Checker.allocator_of(self, piece: Piece) -> Allocator? {
   @ledger.parent(try @ledger.locate(piece))
 }
 
-// These three are kept out of line, since the shortcuts before them are copied into each caller.
+// These three have the full rules, for the calls that miss the ledger's shortcuts.
 fn Checker.carve_in_full(edit self, from: Allocator, bytes: Span) -> Piece fails Report {
   claim if succeeds {
     (old self).span_of(from.piece) is some(outer) and outer.holds(bytes)
   }
 
-  hint.no_inline()
   @ledger.add(@with_room_for(from, bytes), bytes)
 }
 
@@ -161,7 +158,6 @@ fn Checker.check_in_full(self, piece: Piece, bytes: Span) fails Report {
     @span_of(piece) is some(own) and (bytes.size == 0 or own.holds(bytes))
   }
 
-  hint.no_inline()
   place = @live(piece, :access(bytes))
   if bytes.size == 0 { return }
   if not place.span.holds(bytes) {
@@ -174,7 +170,6 @@ fn Checker.check_in_full(self, piece: Piece, bytes: Span) fails Report {
 }
 
 fn Checker.check_at_in_full(self, bytes: Span) fails Report {
-  hint.no_inline()
   if bytes.size == 0 { return }
   place = @ledger.innermost(bytes.start)
   if place.is_allocator() { fail @report(:access(bytes), :not_carved, place) }

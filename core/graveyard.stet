@@ -1,8 +1,6 @@
 // What reports need to know about pieces that were freed lately, so that a freed piece's own record
 // can be reused at once.
 
-import hint
-
 // `ended_at` is how many pieces had been carved by then, and `allocator` is 0 for a block.
 pub data Grave { number: Int, size: u64, ended_at: Int, allocator: u32 }
 
@@ -56,7 +54,6 @@ pub fn Graveyard.forget(edit self, time: Int, most: Int) {
 }
 
 fn Graveyard.bury_fresh(edit self) {
-  hint.no_inline()
   for at in 0..@fresh.size { @bury(@fresh[at]) }
   @fresh.clear()
 }
@@ -81,7 +78,6 @@ inline fn Graveyard.link(edit self, number: Int, position: Int) -> u32 {
 }
 
 fn Graveyard.add_buckets(edit self) {
-  hint.no_inline()
   @newest = List.filled(max(4 * @newest.size, 1), -1)
   for at in 0..@plots.size {
     back = @link(@plots[at].number, @first + at)

@@ -4,8 +4,6 @@
 
 part of ledger
 
-import hint
-
 // Returns true only if the piece is a live block that has all of the bytes.
 pub inline fn Ledger.is_surely_in(self, piece: Piece, bytes: Span) -> Bool {
   (@pinned_cell_around(piece.room, bytes) is some(cell) and cell.number() == piece.number)
@@ -65,14 +63,12 @@ inline fn Ledger.pinned_cell_around(self, id: u32, bytes: Span) -> Cell? {
 
 // These two are the second try, for uneven rows and loose blocks.
 fn Ledger.is_in_block(self, piece: Piece, bytes: Span) -> Bool {
-  hint.no_inline()
   offsets = @offsets_in(piece.room, bytes) else return false
   @rooms[piece.room].children.block_has(piece.number, piece.index, offsets)
 }
 
 // A page that has blocks of two allocators has a signpost to only one, so this goes up and down.
 fn Ledger.is_in_any_block(self, guess: u32, bytes: Span) -> Bool {
-  hint.no_inline()
   var id = @room_around(bytes.start, guess)
   loop {
     offsets = @offsets_in(id, bytes) else return false

@@ -2,8 +2,6 @@
 // guess can be out of date, or be for a page a multiple of 16 GB away, so it always has to be
 // checked.
 
-import hint
-
 const page_bits = 12
 const pages_per_sheet = 1 << 12
 const sheet_bytes: u64 = pages_per_sheet << page_bits
@@ -45,7 +43,6 @@ inline fn Signposts.position(self, address: u64) -> Int {
 }
 
 fn Signposts.add_sheet(edit self, address: u64, room: u32) {
-  hint.no_inline()
   @sheet_starts[sheet_of(address)] = u32(@rooms.size)
   @rooms.grow_by(pages_per_sheet, room)
 }

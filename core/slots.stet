@@ -8,7 +8,6 @@
 // out to have blocks of mixed sizes end to end, as an arena does, it lists where each slot starts,
 // in about six bytes more. The last slot of an uneven row is never vacant.
 
-import hint
 import ./child { Child }
 import ./gaps { Gaps }
 import ./span { Span }
@@ -321,7 +320,6 @@ fn Slots.restart(edit self, origin: u64, size: u64) {
 // A list that only doubled would leave much of its memory unused. A pool's size says how many slots
 // it can have, so the row grows to just that.
 fn Slots.reserve(edit self) {
-  hint.no_inline()
   size = @cells.size
   @reserved = size * if size < 1024 { 4 } else { 2 }
   most = @extent.ceil_div(@stride)

@@ -1,8 +1,6 @@
 // A rising list of offsets that begins with 0, such as where an arena's blocks start. A directory
 // of equal chunks narrows a search down to a few of them.
 
-import hint
-
 pub type Starts {
   offsets: List<u32> = [],
   // How many offsets are before each chunk, up to the one after the last offset's. The rest is room
@@ -58,7 +56,6 @@ inline fn Starts.count_up_to(edit self, last: u32) {
 
 // Makes the directory reach an offset that's about to be added, and fills in the chunks it skips.
 fn Starts.make_room(edit self, offset: u32) {
-  hint.no_inline()
   if @chunk_of(offset) + 1 >= @directory.size {
     while @chunk_of(offset) > @offsets.size / 2 + window { @double_chunks() }
     @directory.grow_to(2 * @chunk_of(offset) + window, 0)
