@@ -120,6 +120,33 @@ test "a search gets past a long stretch of vacant slots, and finds what's put ba
   }
 }
 
+test "a row that's emptied and filled again has no gaps left" {
+  (is_even, kept) = each((true, 0), (false, 0), (false, 10))
+  var children = Children.new()
+  for round in 0..2 {
+    for i in children.count()..200 {
+      expect children.add(i + 1, span(round + i * 32 + if is_even { 0 } else { i % 3 }, 16)) == i
+    }
+
+    children.remove(children.child(129))
+    expect children.last_in(span(0, 129 * 32))?.number == 128
+    for number in kept + 1..=200 {
+      if number != 129 { children.remove(children.child(number)) }
+    }
+  }
+}
+
+test "a row that's reshaped is no longer pinned" {
+  var children = pool(3, 32, 32)
+  children.pin(span(7000, 1000))
+  if each(true, false) {
+    for number in 1..=3 { children.remove(children.child(number)) }
+  }
+
+  _ = children.add(4, span(500, 50))
+  expect children.loose.count() == 0 and children.slots.pinned_cell_around(span(7100, 1)) is none
+}
+
 test "a few survivors don't keep a whole row" {
   var children = pool(3000, 32, 32)
   for number in 1..=3000 {

@@ -104,3 +104,38 @@ test "a move or a reset holds for rooms that haven't been told of it yet" {
 
   expect ledger.to_settle.is_empty() and ledger.unsettled == nowhere
 }
+
+test "a dead allocator can't carve in the room of one that has its id now" {
+  var ledger = Ledger.new(0), ids = List<Allocator>()
+  block = Span { start: 32, size: 32 }
+  while ids.size < 2 or ids[ids.size - 1].id != ids[0].id {
+    ledger.reset(everywhere)
+    pool = ledger.carve(address_space.piece, 0, 100)
+    ids.push(ledger.make_allocator(ledger.place(pool), "pool"))
+    _ = ledger.carve(pool, 0, 32)
+  }
+
+  expect ledger.try_add(ids[0], block) is none
+  expect ledger.try_add(ids[ids.size - 1], block) is not none
+}
+
+test "graves are dropped soon after they leave the history" {
+  var ledger = Ledger.new(10)
+  for _ in 0..2000 {
+    ledger.free(ledger.place(ledger.carve(address_space.piece, 0, 8)))
+  }
+
+  expect ledger.graveyard.find(2000 - 10 - carves_between_upkeep - 1) is none
+}
+
+test "a room finishes settling even if its loose blocks are gathered meanwhile" {
+  var ledger = Ledger.new(0)
+  pool = ledger.carve_allocator(address_space.piece, 0, 8008)
+  inner = ledger.carve_allocator(pool, 8000, 8)
+  for slot in reverse 491..1000 { _ = ledger.carve(pool, slot * 8, 8) }
+  ledger.move(ledger.place(pool), Span { start: 8, size: 8008 })
+  ledger.free(ledger.place(inner))
+  for slot in reverse 480..491 { _ = ledger.carve(pool, 8 + slot * 8, 8) }
+  expect ledger.rooms[ledger.room_of(ledger.place(pool))].children.loose.count() == 0
+  expect ledger.to_settle.is_empty()
+}
