@@ -30,4 +30,5 @@
 - A piece can't move to another allocator. Carve a new one there, and free the old one.
 - An allocator stays one until it's freed, and so `check_at` rejects its bytes even after a reset.
 - If a piece was ended more than once, as by a free and then its arena's reset, reports blame the first.
+- A dead piece is reported as forgotten as soon as more than `history` carves have followed its end.
 - A chain of owners leaves out the address space, and gives no address for a piece that's gone.

@@ -60,37 +60,55 @@ chains, `owners` and `others` (core/report.stet).
 - **Keep the handle beside the pointer if you can.** Once an address has been carved again, only a
   handle can tell a stale pointer from a good one, so `check_at` and `free_at` can't.
 - **A stale handle is rejected forever.** Its report says how it ended and what it was inside for at
-  least the next 65,536 carves, or as many as you ask for with `Checker.new(history: n)`.
+  least the next 65,536 carves, or as many as you ask for with `Checker.new(history: n)`. If a level
+  takes more carves than that to fill, ask for more, to have the last level's pieces explained.
 - **A handle is only for the Checker that made it,** and that isn't checked.
 - **A Checker has no lock.** If several tasks allocate, keep it in a shared type of your own.
 
 ## Speed
-A reset or a free visits nothing inside the piece. A call takes a step for each level of nesting,
-and at most a few searches of a B+ tree (one at each level, if it's given only an address). Later
-carves reuse the records of dead pieces, so memory follows the most pieces that were live at once,
-plus the history: about 70 bytes a block and 550 an allocator.
+A reset or a free visits nothing inside the piece: resetting an arena of a million pieces takes
+about a microsecond. Later carves tidy up after it, a little each.
 
-These times are from test/scale.stet on one Xeon core, for blocks that are three allocators deep.
+The checker is quickest on blocks of under 64 KB that are evenly spaced, as a pool's are, or carved
+upward, as an arena's are. Those go in a row of *slots*, where a call finds them in a few steps
+however deep they're nested. Any other piece is *loose*, and takes a search of a B+ tree.
 
-| Live blocks | `carve` | `check` | `check_at` | `move` | `free` and `carve` |
-|-|-:|-:|-:|-:|-:|
-| 1,000, in rising order | 30 ns | 6 ns | 35 ns | 100 ns | 70 ns |
-| 1,000,000, in rising order | 65 ns | 14 ns | 55 ns | 150 ns | 120 ns |
-| 1,000,000, in random order | 470 ns | 16 ns | 200 ns | 510 ns | 730 ns |
+These times are for one core of an AMD EPYC, from test/scale.stet and test/unusual.stet.
 
-Resetting an arena of a million pieces takes about a microsecond.
+| Live blocks | `carve` | `check` | `check_at` |
+|-|-:|-:|-:|
+| 1,000 in a pool, in rising order | 6 ns | 2 ns | 3 ns |
+| 1,000,000 in a pool, in rising order | 12 ns | 3 ns | 3 ns |
+| 1,000,000 in a pool, in random order | 45 ns | 9 ns | 5 ns |
+| 1,000 loose, in random order | 130 ns | 5 ns | 26 ns |
+| 500,000 loose, in random order | 320 ns | 35 ns | 250 ns |
+
+Freeing a block and carving its slot again takes about 20 ns. Moving one out of its slot takes 100
+to 700 ns, and moving an arena of 100,000 pools about a microsecond.
+
+test/frames.stet makes a game's calls, as TICKET.md describes them: about 240,000 a frame, with
+500,000 live blocks. A frame takes 4 to 6 ms, mostly in waiting for memory on scattered checks. The
+run peaks at 25 MB, of which 18 MB is the game's own.
+
+A block takes 8 bytes in a pool, 14 in an arena and about 50 if it's loose, and some 35 more once it
+has moved to another slot or out of one. An allocator takes about 600. Memory follows the most pieces
+that each live allocator has held at once, plus the history, plus 16 KB for each 16 MB of addresses
+that has had blocks, up to 16 MB in all.
 
 ## What's proved, and what's tested
 These are proved of every call that returns, taking the checker's records as they stand:
 - A rejected `carve`, `make_allocator`, `resize`, `move`, `free`, `free_at` or `reset` changes nothing.
-- `free` succeeds exactly when the piece is live and is sent to its own allocator, and then the piece
-  is no longer live. Sent to any other, a live piece's report names the right one.
-- `carve` accepts only bytes that are wholly inside a live parent. `check` accepts only a live piece,
-  and only bytes that are inside it. No address or size gets past these by wrapping around.
+- `free` accepts a live piece that's sent to its own allocator. Sent to any other, a live piece is
+  rejected, and the report names the right one.
+- A `carve` that goes by the full rules accepts only bytes that are wholly inside a live parent. Such
+  a `check` accepts only a live piece, and only bytes that are inside it. No address or size gets
+  past these by wrapping around. But most good calls take a shortcut past the full rules
+  (core/ledger_shortcuts.stet), and that the shortcuts keep to them is only tested.
 
 Keeping the records, and working out from them where a piece is and whether it's live, are only
-tested: by examples, and by comparing random calls with a plain checker that looks at every byte
-(tests/plain.tests). That covers siblings never overlapping, descendants ending with their parent,
-resizes and moves staying inside, the search for the innermost piece, the chains in reports, and good
-carves and accesses being accepted. The speed of a reset, the reuse of memory and the absence of
-panics are only tested too.
+tested: by examples, by comparing random calls with a plain checker that looks at every byte
+(tests/plain.tests), and by comparing whole reports with a reference checker's on generated pools
+and arenas (tests/workload.tests). That covers siblings never overlapping, a freed piece and its
+descendants being dead, `free` rejecting a dead piece, resizes and moves staying inside, the search
+for the innermost piece, the chains in reports, and good carves and accesses being accepted. The
+speed of a reset, the reuse of memory and the absence of panics are only tested too.

@@ -239,7 +239,7 @@ fn Game.run(edit self, frames: Int) {
 
 fn main() {
   args = Env.args()
-  frames = args.get(0).map(arg => arg.to_int() else panic("FRAMES is a number")) else 200
+  frames = args.get(0).map(arg => arg.to_int() else panic("FRAMES is a number")) else 1000
   layout =
     Layout.from_name(args.get(1).map(arg => "{arg}") else "even") else panic("no such LAYOUT")
   var game = Game.new(layout), total = 0s
