@@ -1,6 +1,6 @@
-// Quick ways through the commonest calls, which are good ones on blocks. A
-// shortcut never rejects a call. If it can't be sure, it changes nothing and leaves the call to the
-// full rules in nestcheck.stet.
+// Quick ways through the commonest calls, which are good ones on blocks. A shortcut never rejects a
+// call. If it can't be sure, it changes nothing and leaves the call to the full rules in
+// nestcheck.stet.
 
 part of ledger
 
