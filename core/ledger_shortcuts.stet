@@ -10,7 +10,7 @@ pub inline fn Ledger.is_surely_in(self, piece: Piece, bytes: Span) -> Bool {
     or @is_in_block(piece, bytes)
 }
 
-// Returns true only if the bytes are all in one live block, or there are none.
+// Returns true only if the bytes are all in one live block.
 pub inline fn Ledger.is_surely_in_a_block(self, bytes: Span) -> Bool {
   room = @signposts.guess(bytes.start) else return false
   @pinned_cell_around(room, bytes) is not none or @is_in_any_block(room, bytes)
@@ -80,12 +80,11 @@ fn Ledger.is_in_any_block(self, guess: u32, bytes: Span) -> Bool {
   }
 }
 
-// Returns none unless the room is open and has the bytes, and that can be believed.
+// Returns none unless the room is open and has the bytes, and that can be believed. An empty span
+// could start just past the end of both the room and `unsettled`, so it proves nothing.
 inline fn Ledger.offsets_in(self, id: u32, bytes: Span) -> Span? {
   room = try @rooms.get(id)
-  if room.state != :open or @unsettled.has(bytes.start) or not room.span.holds(bytes) {
-    return none
-  }
-
+  if room.state != :open or @unsettled.has(bytes.start) { return none }
+  if bytes.size == 0 or not room.span.holds(bytes) { return none }
   Span { ..bytes, start: bytes.start - room.span.start }
 }

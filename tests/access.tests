@@ -1,4 +1,4 @@
-import nestcheck { Report }
+import nestcheck { Checker, Report, address_space }
 import ./game { names, new_game, report_of, top }
 
 test "an access inside a block passes" {
@@ -54,4 +54,19 @@ test "no byte of an empty piece may be touched" {
   expect game.checker.check(empty, 0x1120, 0) succeeds
   expect game.checker.check(empty, 0x1120, 1) fails Report { problem: :outside, .. }
   expect game.checker.check_at(0x1120, 1) fails Report { problem: :outside, .. }
+}
+
+test "a stale handle is rejected even for no bytes at the very end of its arena" {
+  var checker = Checker.new()
+  arena = checker.carve_allocator(address_space, "arena", 0x1000, 0x20_000)
+  pool = checker.carve_allocator(arena, "pool", 0x1000, 0x20_000)
+  block = checker.carve(pool, 0x1000, 0x20_000)
+  checker.reset(arena)
+  expect checker.check(block, 0x21_000, 0) fails Report { problem: :gone(_), .. }
+}
+
+test "an access near the top of the address space is reported, whatever a row's stride" {
+  var checker = Checker.new()
+  block = checker.carve(address_space, 0, each(2, 3, 48, 65_535))
+  expect checker.check(block, top - each(1, 2, 50), 1) fails Report { problem: :outside, .. }
 }
