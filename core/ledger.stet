@@ -167,6 +167,7 @@ pub fn Ledger.last_sibling_in(self, parent: Place, piece: Place, span: Span) -> 
 
 pub fn Ledger.add(edit self, parent: Place, span: Span, for_allocator: Bool = false) -> Piece {
   if @last_number >= @next_upkeep { @do_upkeep() }
+  @reserve_for_resets()
   @last_number += 1
   room = @room_of(parent)
   if not for_allocator { @put_up_signpost(span, room) }
@@ -188,6 +189,7 @@ pub fn Ledger.make_allocator(edit self, place: Place, name: Str) -> Allocator {
   tenancy = Tenancy { name, room: @open_room(allocator, place) }
   if id == @tenancies.size { @tenancies.push(tenancy) } else { @tenancies[id] = tenancy }
   @rooms[place.room].children.make_allocator(place.child, id)
+  @reserve_for_resets()
   allocator
 }
 

@@ -28,6 +28,16 @@ test "a reset changes one room, however many pieces it ends" {
   expect after[..2] == before[..2] and after[3..23] == before[3..]
 }
 
+test "a free tells none of the rooms inside it, however many pieces it ends" {
+  var ledger = Ledger.new(0)
+  arena = ledger.carve_allocator(address_space.piece, 0, 2000)
+  ledger.fill(arena, 50)
+  before = ledger.rooms.map(room => (room.state, room.span, room.children.count()))
+  ledger.free(ledger.place(arena))
+  after = ledger.rooms.map(room => (room.state, room.span, room.children.count()))
+  expect (after.size, ledger.retired.size) == (23, 0) and after[3..] == before[3..]
+}
+
 test "frame after frame needs no more memory" {
   (history, blocks) = (each(0, 50), each(0, 1, 40))
   var ledger = Ledger.new(history)

@@ -74,6 +74,16 @@ fn Ledger.redirect(edit self, id: u32) {
   @signposts.set_range(span.start + first, span.start + last, id)
 }
 
+// A list takes longer to grow the longer it is, so a reset mustn't be what grows one. Each
+// allocator can be reset once before a carve comes here again, since a new room's first carve takes
+// no shortcut. A room is in each of the two queues at most once.
+fn Ledger.reserve_for_resets(edit self) {
+  most_rooms = @rooms.size + @tenancies.size
+  @rooms.reserve(@tenancies.size)
+  @to_settle.reserve(most_rooms - @to_settle.size)
+  @retired.reserve(most_rooms - @retired.size)
+}
+
 fn Ledger.do_upkeep(edit self) {
   @settle()
   @graveyard.forget(@oldest_remembered(), records_per_upkeep)

@@ -41,6 +41,9 @@ inline fn Cell.has_moved(self) -> Bool { @bits & moved_bit != 0 }
 // Slots start within this many bytes of the first, which keeps the division exact.
 const reach: u64 = 1 << 32
 
+// No block has this offset, so `put` leaves a new row's first block to `add`.
+const no_origin = u64.max_value()
+
 // A row may have this many slots for each block, so that it can skip some.
 const slots_per_block = 16
 
@@ -57,7 +60,7 @@ pub type Slots {
   reciprocal: u64 = 1 << 63,  // 2^64 / stride, rounded up.
   stride: BlockSize = 2,      // This is 0 in an uneven row.
   size_mask: BlockSize = 0,   // Every block looks empty through this, unless the row is pinned.
-  origin: u64 = 0,            // The first slot's offset.
+  origin: u64 = no_origin,    // The first slot's offset.
   vacant_count: Int = 0,
   reserved: Int = 4,        // An even row's `cells` next has to grow at this size.
   extent: u64 = 0,          // From the origin to the allocator's end, as of the last pin.

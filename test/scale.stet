@@ -1,5 +1,5 @@
 // Runs the built checker on a million pieces, and on deep nesting. It prints what each call costs,
-// and panics if an answer is wrong or a reset is slow.
+// and panics if an answer is wrong or if it's slow to reset or free a full arena.
 
 import nestcheck { Allocator, Checker, Piece, address_space }
 import random
@@ -70,30 +70,54 @@ fn time_blocks(title: Str, order: [Int]) {
   })
 }
 
-fn fill(edit checker: Checker, arena: Allocator, blocks_per_pool: Int) -> List<Piece> {
-  var blocks = List<Piece>()
-  for first in 0..count by blocks_per_pool {
-    pool = checker.carve_allocator(arena, "pool", address(first), u64(blocks_per_pool) * stride)
-    for i in first..first + blocks_per_pool { blocks.push(checker.carve(pool, address(i), 32)) }
+// What's in an arena that's about to end. With no pools, its blocks are carved straight from it.
+data Contents { pools: Int, blocks_each: Int, block_size: u64 = 32 }
+
+// Returns every piece that it carved.
+fn fill(edit checker: Checker, arena: Allocator, contents: Contents) -> List<Piece> {
+  Contents { pools, blocks_each, block_size } = contents
+  var pieces = List<Piece>()
+  for at in 0..max(pools, 1) {
+    var parent = arena
+    first = at * max(blocks_each, 1)
+    if pools > 0 {
+      parent = checker.carve_allocator(arena, "pool", address(first), u64(blocks_each) * stride)
+      pieces.push(parent.piece)
+    }
+
+    for i in first..first + blocks_each {
+      pieces.push(checker.carve(parent, address(i), block_size))
+    }
   }
 
-  blocks
+  pieces
 }
 
-fn time_reset(blocks_per_pool: Int) {
-  var checker = Checker.new(), best = 1h
-  arena = checker.carve_allocator(address_space, "arena", base, 1 << 32)
-  var blocks = fill(edit checker, arena, blocks_per_pool)
-  Console.print("{count.with_commas()} blocks, {blocks_per_pool.with_commas()} to a pool")
-  for _ in 0..3 {
-    best = min(best, timed("  reset", 1, () => checker.reset(arena)))
-    stale = replace(edit blocks, fill(edit checker, arena, blocks_per_pool))
-    confirm(stale.all(block => checker.span_of(block) is none), "a reset ends every block")
-    confirm(blocks.all(block => checker.span_of(block) is not none), "the new blocks are live")
+type Ending = reset | free | free_at
+
+// Visiting a million pieces would take milliseconds. The best of three ignores a busy machine, and
+// each try has a new checker, so that it can't also ignore work that's only done once.
+fn time_ending(how: Ending, contents: Contents) {
+  var best = 1h
+  for attempt in 0..3 {
+    var checker = Checker.new()
+
+    // Nothing is at the arena's first byte, so that a free by address means the arena.
+    arena = checker.carve_allocator(address_space, "arena", base - 1, 1 << 32)
+    stale = fill(edit checker, arena, contents)
+    best = min(best, timed("  {how}", 1, () => match how {
+      :reset => checker.reset(arena)
+      :free => checker.free(address_space, arena.piece)
+      :free_at => checker.free_at(address_space, base - 1)
+    }))
+
+    if attempt > 0 { continue }
+    fresh = fill(edit checker, if how == :reset { arena } else { address_space }, contents)
+    confirm(stale.all(piece => checker.span_of(piece) is none), "a {how} ends every piece")
+    confirm(fresh.all(piece => checker.span_of(piece) is not none), "the new pieces are live")
   }
 
-  // Visiting a million pieces would take milliseconds. The best of three ignores a busy machine.
-  confirm(best < 100us, "a reset is quick")
+  confirm(best < 50us, "a {how} is quick")
 }
 
 fn nest_deeply(depth: Int) {
@@ -118,6 +142,18 @@ fn main() {
     time_blocks("in random order", order)
   }
 
-  for blocks_per_pool in [1, 1000, count] { time_reset(blocks_per_pool) }
+  // The empty blocks are loose, and the empty pools just fill a list of 2^20 rooms.
+  for contents in [
+    Contents { pools: 0, blocks_each: count },
+    Contents { pools: 0, blocks_each: count, block_size: 0 },
+    Contents { pools: 1, blocks_each: count },
+    Contents { pools: 1000, blocks_each: 1000 },
+    Contents { pools: 100_000, blocks_each: 10 },
+    Contents { pools: (1 << 20) - 3, blocks_each: 0 },
+  ] {
+    Console.print("{contents}")
+    for how in Ending.all { time_ending(how, contents) }
+  }
+
   nest_deeply(10_000)
 }
