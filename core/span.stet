@@ -57,3 +57,13 @@ Span is Shown {
 }
 
 pub spec fn Span.has_byte(self, byte: Int) -> Bool { @start <= byte < @start + @size }
+
+// Whether `inner` lies wholly inside this span. An empty one has to have its own address there.
+pub spec fn Span.has_room_for(self, inner: Span) -> Bool {
+  @start <= inner.start and inner.start + max(inner.size, 1) <= @start + @size
+}
+
+// Whether two pieces would take up the same address. An empty one takes up its start.
+pub spec fn Span.overlaps(self, other: Span) -> Bool {
+  @start < other.start + max(other.size, 1) and other.start < @start + max(@size, 1)
+}
