@@ -4,9 +4,11 @@
 // A handle has the index that its piece was first given, among the slots or the loose records. If
 // the piece has gone to another since, its number leads there.
 
+part proofs/children
+
 import ./child { Child }
 import ./loose { Loose }
-import ./slots { Cell, Slots }
+import ./slots { Cell, Slots, blocks_are_in_order }
 import ./span { Span }
 
 type Forwarding { first_index: u32, index: u32 }
@@ -16,30 +18,68 @@ pub type Children {
   pub readonly loose: Loose = Loose.new(),  // Every allocator is one of these.
   moved: Map<Int, Forwarding> = Map(),
   gather_at: Int = first_gathering,  // How many loose children it takes.
+  records: ProofOnly<SpecMap<Int, Child>> = proof_only(SpecMap()),  // By number.
 }
 
 const first_gathering = 16
 
-pub fn Children.new() -> Children { Children {} }
+pub fn Children.new() -> Children {
+  claim result.is_valid() and result.is_empty() and result.slots.pinned_at() is none
 
-pub fn Children.count(self) -> Int { @slots.count() + @loose.count() }
+  Children {}
+}
 
-pub fn Children.pin(edit self, allocator: Span) { @slots.pin(allocator) }
+pub fn Children.count(self) -> Int {
+  claim if @is_valid() and result == 0 { @is_empty() }
 
-pub fn Children.unpin(edit self) { @slots.unpin() }
+  @slots.count() + @loose.count()
+}
+
+pub fn Children.pin(edit self, allocator: Span) {
+  proved require @is_valid()
+  claim @is_valid() and @has_kids_of(old self)
+  claim @slots.pinned_at() is none or @slots.pinned_at() == allocator.start
+
+  @slots.pin(allocator)
+}
+
+pub fn Children.unpin(edit self) {
+  proved require @is_valid()
+  claim @is_valid() and @has_kids_of(old self) and @slots.pinned_at() is none
+
+  @slots.unpin()
+}
 
 // Finds a child by the two parts of its handle.
 pub inline fn Children.find(self, number: Int, first_index: u32) -> Child? {
+  proved require @is_valid()
+  claim if result is some(child) { @has(child) and child.number == number }
+  claim if @kid(number)?.first_index == first_index { result is not none }
+  claim if @slots.at(first_index)?.number == number { result is not none }
+
   @at(number, first_index) else @follow(number)
 }
 
 pub fn Children.first_index(self, child: Child) -> u32 {
+  proved require @is_valid() and @has(child)
+  claim @kid(child.number)?.first_index == result
+
   if not child.has_moved { return child.index }
   (@moved.get(child.number) else panic("a child that has moved is forwarded")).first_index
 }
 
 // Returns the highest child that takes up some of `span`, which mustn't be empty.
 pub fn Children.last_in(self, span: Span) -> Child? {
+  proved require @is_valid() and span.size > 0
+  claim if result is some(last) { @has(last) and last.span.overlaps(span) }
+  claim every number: Int {
+    if @kid(number) is some(kid) and kid.span.overlaps(span) {
+      result is some(last) and kid.span.start <= last.span.start
+    }
+  }
+
+  proof blocks_are_in_order(@slots)
+
   loose = @loose.last_in(span) else return @slots.last_in(span)
   if loose.span.end() >= span.end() { return loose }
   above = max(loose.span.end(), span.start)
@@ -49,6 +89,11 @@ pub fn Children.last_in(self, span: Span) -> Child? {
 // Returns true only if the child with this handle is a block that has all of `span`. It doesn't
 // follow one that has moved.
 pub inline fn Children.block_has(self, number: Int, first_index: u32, span: Span) -> Bool {
+  proved require @is_valid() and span.size > 0
+  claim if result {
+    @kid(number) is some(kid) and kid.allocator == 0 and kid.span.has_room_for(span)
+  }
+
   (@slots.cell_around(span, first_index) is some(cell) and cell.number() == number)
     or (@loose.get(first_index) is some(child)
       and child.number == number
@@ -58,91 +103,219 @@ pub inline fn Children.block_has(self, number: Int, first_index: u32, span: Span
 
 // Adds a block only if there's a slot ready for it, and it's clear of the other children.
 pub inline fn Children.try_add(edit self, number: Int, span: Span) -> u32? {
+  proved require @is_valid() and @kid(number) is none
+  claim @is_valid()
+  claim if result is some(index) {
+    (old self).is_clear(span)
+      and span.size > 0
+      and @is_changed_at(old self, number, new_kid(span, index))
+  } else {
+    @is_changed_at(old self, number, none)
+  }
+
   cell = try Cell.of(number, span.size)
   if @loose.may_overlap(span) {
     // Where most blocks are loose, this one is likely to be, and the search would be wasted.
     if @loose.count() > @slots.count() or @loose.last_in(span) is not none { return none }
   }
 
-  @slots.put(span.start, cell)
+  index = try @slots.put(span.start, cell)
+  @records = proof_only(@records.with_entry(number, Child { number, span, index }))
+  proof blocks_are_in_order(@slots)
+  index
 }
 
 // Returns the new child's index. It has to be clear of the others.
-pub fn Children.add(edit self, number: Int, span: Span, has_moved: Bool = false) -> u32 {
-  if @loose.count() >= max(@gather_at, @slots.count()) { @gather() }
-  @insert(number, span, has_moved)
+pub fn Children.add(edit self, number: Int, span: Span) -> u32 {
+  proved require @is_valid() and @may_add(number, span)
+  claim @is_valid() and @is_changed_at(old self, number, new_kid(span, result))
+
+  @gather_if_due()
+  @insert(number, span, has_moved: false)
 }
 
 fn Children.insert(edit self, number: Int, span: Span, has_moved: Bool) -> u32 {
+  proved require @is_placed() and @may_add(number, span)
+  claim @has_recorded(old self, Child {
+    number,
+    span,
+    index: result,
+    has_moved,
+    is_loose: @records.get(number)?.is_loose == true,
+  })
+
   if Cell.of(number, span.size, has_moved) is some(cell) {
-    if @slots.add(span.start, cell, @loose.count()) is some(index) { return index }
+    if @slots.add(span.start, cell, @loose.count()) is some(index) {
+      @records = proof_only(@records.with_entry(number, Child { number, span, index, has_moved }))
+      return index
+    }
   }
 
-  @loose.add(number, span, has_moved)
+  @insert_loose(number, span, has_moved)
+}
+
+inline fn Children.insert_loose(edit self, number: Int, span: Span, has_moved: Bool) -> u32 {
+  proved require @is_placed() and @may_add(number, span)
+  claim @has_recorded(old self, Child { number, span, index: result, has_moved, is_loose: true })
+
+  index = @loose.add(number, span, has_moved)
+  @records = proof_only(
+    @records.with_entry(number, Child { number, span, index, has_moved, is_loose: true })
+  )
+  index
 }
 
 // Adds a child that's about to be made an allocator, which would only have to leave its slot.
-pub fn Children.add_loose(edit self, number: Int, span: Span) -> u32 { @loose.add(number, span) }
+pub fn Children.add_loose(edit self, number: Int, span: Span) -> u32 {
+  proved require @is_valid() and @may_add(number, span)
+  claim @is_valid() and @is_changed_at(old self, number, new_kid(span, result))
 
-pub fn Children.make_allocator(edit self, child: Child, id: u32) {
-  if child.is_loose { return @loose.make_allocator(child.index, id) }
-  index = @loosen(child)
-  @loose.make_allocator(index, id)
-  @vacate(child.index)
+  @insert_loose(number, span, has_moved: false)
 }
 
+pub fn Children.make_allocator(edit self, child: Child, id: u32) {
+  proved require @is_valid() and @has(child) and child.allocator == 0 and id != 0
+  claim @is_valid()
+  claim (old self).kid(child.number) is some(was)
+    and @kid(child.number) is some(now)
+    and @is_changed_at(old self, child.number, Kid { ..was, allocator: id, seat: now.seat })
+
+  var record = child
+  if not child.is_loose {
+    @vacate(child)
+    record = Child { ..child, index: @loosen(child), is_loose: true, has_moved: true }
+  }
+
+  spec loosened = self
+  @loose.make_allocator(record.index, id)
+  @records = proof_only(@records.with_entry(child.number, Child { ..record, allocator: id }))
+  proof edit_keeps_valid(loosened, self, record, Child { ..record, allocator: id })
+}
+
+// The new span has to be clear of the other children.
 pub fn Children.move(edit self, child: Child, to: Span) {
-  if child.is_loose { return @loose.move(child.index, to) }
-  if to.start == child.span.start and @slots.resize(child, to.size) { return }
-  @vacate(child.index)
-  @forward(child, @add(child.number, to, has_moved: true))
+  proved require @is_valid() and @has(child) and @is_clear_but_for(child.number, to)
+  claim @is_valid()
+  claim (old self).kid(child.number) is some(was)
+    and @is_changed_at(old self, child.number, Kid { ..was, span: to })
+
+  if child.is_loose {
+    @loose.move(child.index, to)
+  } else if to.start != child.span.start or not @slots.resize(child, to.size) {
+    @vacate(child)
+    @gather_if_due()
+    return @reseat(child, to)
+  }
+
+  @records = proof_only(@records.with_entry(child.number, Child { ..child, span: to }))
+  proof edit_keeps_valid(old self, self, child, Child { ..child, span: to })
 }
 
 pub inline fn Children.remove(edit self, child: Child) {
+  proved require @is_valid() and @has(child)
+  claim @is_valid() and @is_changed_at(old self, child.number, none)
+
+  if child.is_loose { @remove_loose(child) } else { @vacate(child) }
+  spec removed = self
   if child.has_moved { @moved.swap_remove(child.number) }
-  if child.is_loose { @loose.remove(child.index) } else { @vacate(child.index) }
+  proof forgetting_keeps_valid(removed, self, child.number)
 }
 
 // No two children have the same number, so an index needn't say which kind it is.
 inline fn Children.at(self, number: Int, index: u32) -> Child? {
+  proved require @is_placed()
+  claim if result is some(child) { @has(child) and child.number == number }
+  claim if @records.get(number)?.index == index { result is not none }
+
   if @slots.get(index) is some(child) and child.number == number { return child }
   if @loose.get(index) is some(child) and child.number == number { return child }
   none
 }
 
-fn Children.follow(self, number: Int) -> Child? { @at(number, (try @moved.get(number)).index) }
+fn Children.follow(self, number: Int) -> Child? {
+  proved require @is_sound()
+  claim if result is some(child) { @has(child) and child.number == number }
+  claim if @records.get(number)?.has_moved == true { result is not none }
+
+  @at(number, (try @moved.get(number)).index)
+}
 
 fn Children.forward(edit self, child: Child, index: u32) {
   @moved.get_or_insert(child.number, Forwarding { first_index: child.index, index }).index = index
 }
 
-// Gives a block a loose record and returns its index. The caller empties the slot.
+// These two give a new record to a block that has just lost its own.
+fn Children.reseat(edit self, block: Child, to: Span) {
+  proved require @is_sound() and @may_add(block.number, to)
+  claim @has_put_back(old self, block, to)
+
+  @forward(block, @insert(block.number, to, has_moved: true))
+}
+
 fn Children.loosen(edit self, block: Child) -> u32 {
-  index = @loose.add(block.number, block.span, has_moved: true)
+  proved require @is_sound() and @may_add(block.number, block.span)
+  claim @has_put_back(old self, block, block.span)
+  claim @has(Child { ..block, index: result, is_loose: true, has_moved: true, allocator: 0 })
+
+  index = @insert_loose(block.number, block.span, has_moved: true)
   @forward(block, index)
   index
 }
 
-inline fn Children.vacate(edit self, index: u32) {
-  @slots.remove(index)
+inline fn Children.remove_loose(edit self, child: Child) {
+  proved require @is_sound() and @has(child) and child.is_loose
+  claim @is_sound() and @is_changed_at(old self, child.number, none) and @keeps_strays_of(old self)
+
+  @loose.remove(child.index)
+  @records = proof_only(@records.without(child.number))
+}
+
+inline fn Children.vacate(edit self, block: Child) {
+  proved require @is_sound() and @has(block) and not block.is_loose
+  claim @is_sound() and @is_changed_at(old self, block.number, none) and @keeps_strays_of(old self)
+
+  @slots.remove(block.index)
+  @records = proof_only(@records.without(block.number))
   if @slots.is_sparse() { @abandon_slots() }
+}
+
+inline fn Children.gather_if_due(edit self) {
+  proved require @is_sound()
+  claim @is_rearranged_from(old self)
+
+  if @loose.count() >= max(@gather_at, @slots.count()) { @gather() }
 }
 
 // A pool that doesn't hand out its slots in rising order starts with loose blocks. This puts them
 // all in a row once there are enough to show its shape. It waits twice as long after each miss.
 fn Children.gather(edit self) {
+  proved require @is_sound()
+  claim @is_rearranged_from(old self)
+
   @gather_at = 2 * @loose.count()
   if @loose.allocator_count > 0 { return }
   blocks = @slots.blocks() + @loose.all()
   @slots = Slots.to_suit(blocks) else return
   @loose = Loose.new()
   @gather_at = first_gathering
-  for block in blocks {
-    @forward(block, @insert(block.number, block.span, has_moved: true))
+  @records = proof_only(SpecMap())
+  for done, block in blocks {
+    invariant @is_short_of(old self, blocks, done)
+
+    @reseat(block, block.span)
   }
 }
 
 // It took many frees to make the row sparse, and they pay for this.
 fn Children.abandon_slots(edit self) {
-  for block in replace(edit @slots, Slots.new()).blocks() { _ = @loosen(block) }
+  proved require @is_sound()
+  claim @is_rearranged_from(old self)
+
+  blocks = replace(edit @slots, Slots.new()).blocks()
+  @records = proof_only(@records.filter((_, child) => child.is_loose))
+  for done, block in blocks {
+    invariant @is_short_of(old self, blocks, done)
+
+    _ = @loosen(block)
+  }
 }
