@@ -8,11 +8,16 @@
 // So that a call needn't climb through all of those rooms, each also says where it is in the
 // address space. ledger_upkeep.stet keeps that true, and ledger_history.stet explains dead pieces.
 
-part ledger_history, ledger_shortcuts, ledger_upkeep
+part ledger_history, ledger_shortcuts, ledger_upkeep, proofs/ledger, proofs/ledger_changes
 
 import ./child { Child }
-import ./children { Children }
+import ./children { Children, Kid, new_kid, records_are_kids }
 import ./graveyard { Grave, Graveyard }
+import ./model {
+  Entry, Model, all_is_in_children, allocator_keeps_nested, carve_keeps_nested,
+  empty_reset_changes_nothing, ending_keeps_nested, finds_innermost, inside_means_descendant,
+  new_is_nested, reshape_keeps_nested,
+}
 import ./signposts { Signposts }
 import ./slots { Cell, max_size }
 import ./span { Span }
@@ -51,6 +56,7 @@ type Room {
   closed_at: Int = 0,
   next_to_settle: Int? = none,  // The index of a child, if the room is in `to_settle`.
 }
+  claim @children.is_valid()
 
 // An allocator's id is the index of its tenancy.
 type Tenancy { name: Text, room: u32 }
@@ -71,6 +77,8 @@ pub type Ledger {
   retired: Deque<Retired> = Deque(),
   vacant_rooms: List<u32> = [],
   vacant_tenancies: List<u32> = [],
+  pub readonly model: ProofOnly<Model> = proof_only(Model.new()),
+  untold: ProofOnly<Untold> = proof_only(Untold { flags: [] }),
 }
 
 // The outermost allocator, which heaps are carved from.
@@ -78,7 +86,7 @@ pub const address_space = Allocator { piece: Piece { room: outermost, index: 0, 
 
 // This room holds only the address space, so that every piece is in a room. Nobody owns it.
 const outermost: u32 = 0
-const nobody = Allocator { piece: Piece { room: outermost, index: 0, number: -1 }, id: 0 }
+pub const nobody = Allocator { piece: Piece { room: outermost, index: 0, number: -1 }, id: 0 }
 
 const nowhere = Span { start: 0, size: 0 }
 const all_bytes = Span { start: 0, size: u64.max_value() }

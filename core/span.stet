@@ -43,6 +43,7 @@ pub fn Span.end(self) -> u64 {
 // The smallest span that has all the bytes of both. Each has to have an end.
 pub fn Span.hull(self, other: Span) -> Span {
   require @size <= u64.max_value() - @start, other.size <= u64.max_value() - other.start
+  claim result.covers(self) and result.covers(other)
 
   if @size == 0 { return other }
   if other.size == 0 { return self }
@@ -67,3 +68,6 @@ pub spec fn Span.has_room_for(self, inner: Span) -> Bool {
 pub spec fn Span.overlaps(self, other: Span) -> Bool {
   @start < other.start + max(other.size, 1) and other.start < @start + max(@size, 1)
 }
+
+// Whether this span has every byte of `inner`.
+pub spec fn Span.covers(self, inner: Span) -> Bool { inner.size == 0 or @has_room_for(inner) }

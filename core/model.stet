@@ -1,0 +1,239 @@
+// The rules, said as plainly as can be, for claims to use. None of this is ever run.
+//
+// A Model lists every piece that has been carved, by its number, with its address and its parent's
+// number. Piece 0 is the address space. The claims in nestcheck.stet say that a Checker behaves as
+// its Model does.
+
+part proofs/model
+
+import ./ledger { Allocator, Owner, Piece, address_space, nobody }
+import ./span { Span }
+
+pub spec data Entry {
+  piece: Piece,
+  parent: Int,
+  start: Int,
+  size: Int,
+  allocator: Allocator? = none,  // This is none for a block.
+  is_live: Bool = true,
+}
+
+pub spec data Model { entries: List<Entry> }
+
+pub spec fn Model.new() -> Model {
+  everything = Entry {
+    piece: address_space.piece,
+    parent: -1,
+    start: 0,
+    size: u64.max_value(),
+    allocator: address_space,
+  }
+
+  Model { entries: [everything] }
+}
+
+pub spec fn Model.get(self, number: Int) -> Entry {
+  opaque
+
+  claim if not 0 <= number < @entries.size { result == no_entry() }
+
+  @entries.get(number) else no_entry()
+}
+
+pub spec fn no_entry() -> Entry {
+  Entry { piece: nobody.piece, parent: -1, start: 0, size: 0, is_live: false }
+}
+
+// An empty piece takes up its first address, as malloc(0) does.
+pub spec fn Entry.end(self) -> Int { @start + max(@size, 1) }
+
+pub spec fn Entry.overlaps(self, start: Int, size: Int) -> Bool {
+  start < @end() and @start < start + max(size, 1)
+}
+
+pub spec fn Entry.holds(self, start: Int, size: Int) -> Bool {
+  @start <= start and start + max(size, 1) <= @start + @size
+}
+
+pub spec fn Entry.is_at(self, span: Span) -> Bool { @start == span.start and @size == span.size }
+
+pub spec fn Model.is_live(self, number: Int) -> Bool { @get(number).is_live }
+
+pub spec fn Model.is_child(self, number: Int, parent: Int) -> Bool {
+  @is_live(number) and number != 0 and @get(number).parent == parent
+}
+
+// Whether a handle came from this Checker. It may be stale.
+pub spec fn Model.made(self, piece: Piece) -> Bool {
+  0 <= piece.number < @entries.size and @get(piece.number).piece == piece
+}
+
+pub spec fn Model.made_allocator(self, allocator: Allocator) -> Bool {
+  @made(allocator.piece) and @get(allocator.piece.number).allocator == allocator
+}
+
+// Whether one live piece is inside another, at any depth. A parent is older than its children.
+pub spec fn Model.is_inside(self, inner: Int, outer: Int) -> Bool {
+  @is_live(inner)
+    and @is_live(outer)
+    and outer < inner
+    and @get(outer).holds(@get(inner).start, @get(inner).size)
+}
+
+// The number of the innermost live piece at an address.
+pub spec fn Model.innermost(self, address: Int) -> Int {
+  opaque
+
+  claim result == 0 or (@is_live(result) and @get(result).overlaps(address, 1))
+  claim every number: Int {
+    if @is_live(number) and @get(number).overlaps(address, 1) { number <= result }
+  }
+
+  @entries.find_last_where(entry => entry.is_live and entry.overlaps(address, 1)) else 0
+}
+
+// Whether none of a piece's children takes up any of these bytes, unless it's `ignored`.
+pub spec fn Model.is_clear(self, parent: Int, start: Int, size: Int, ignored: Int) -> Bool {
+  every number: Int {
+    if @is_child(number, parent) and number != ignored { not @get(number).overlaps(start, size) }
+  }
+}
+
+// Whether these bytes are wholly inside a live piece that hasn't handed any of them out.
+pub spec fn Model.has_room(self, parent: Int, start: Int, size: Int) -> Bool {
+  @has_room_but_for(0, parent, start, size)
+}
+
+pub spec fn Model.has_room_but_for(self, ignored: Int, parent: Int, start: Int, size: Int) -> Bool {
+  @is_live(parent) and @get(parent).holds(start, size) and @is_clear(parent, start, size, ignored)
+}
+
+pub spec fn Model.may_access(self, number: Int, start: Int, size: Int) -> Bool {
+  if size == 0 { @is_live(number) } else { @has_room(number, start, size) }
+}
+
+pub spec fn Model.may_reshape(self, by: Int, number: Int, start: Int, size: Int) -> Bool {
+  @is_child(number, by) and @has_room_but_for(number, by, start, size) and every inner: Int {
+    if @is_child(inner, number) { @get(inner).end() <= @get(number).start + size }
+  }
+}
+
+// The next five give the model after each kind of change.
+pub spec fn Model.carved(self, piece: Piece, parent: Int, start: Int, size: Int) -> Model {
+  opaque
+
+  claim result.entries.size == @entries.size + 1
+  claim every i: Int {
+    result.get(i) == if i == @entries.size { Entry { piece, parent, start, size } } else { @get(i) }
+  }
+
+  Model { entries: @entries + [Entry { piece, parent, start, size }] }
+}
+
+pub spec fn Model.with_allocator(self, allocator: Allocator) -> Model {
+  opaque
+
+  claim result.entries.size == @entries.size
+  claim every i: Int { result.get(i) == @after_making(i, allocator) }
+
+  Model { entries: range_list(0, @entries.size).map(i => @after_making(i, allocator)) }
+}
+
+pub spec fn Model.after_making(self, i: Int, allocator: Allocator) -> Entry {
+  if i == allocator.piece.number and @is_live(i) { Entry { ..@get(i), allocator } } else { @get(i) }
+}
+
+pub spec fn Model.reshaped(self, number: Int, start: Int, size: Int) -> Model {
+  opaque
+
+  claim result.entries.size == @entries.size
+  claim every i: Int { result.get(i) == @after_reshape(i, number, start, size) }
+
+  Model { entries: range_list(0, @entries.size).map(i => @after_reshape(i, number, start, size)) }
+}
+
+pub spec fn Model.after_reshape(self, i: Int, number: Int, start: Int, size: Int) -> Entry {
+  entry = @get(i)
+  if i == number and entry.is_live { return Entry { ..entry, start, size } }
+  if @is_inside(i, number) {
+    Entry { ..entry, start: entry.start + start - @get(number).start }
+  } else {
+    entry
+  }
+}
+
+// A reset ends what's inside a piece, and a free ends the piece too.
+pub spec fn Model.ended(self, number: Int, is_freed: Bool) -> Model {
+  opaque
+
+  claim result.entries.size == @entries.size
+  claim every i: Int { result.get(i) == @after_ending(i, number, is_freed) }
+
+  Model { entries: range_list(0, @entries.size).map(i => @after_ending(i, number, is_freed)) }
+}
+
+pub spec fn Model.after_ending(self, i: Int, number: Int, is_freed: Bool) -> Entry {
+  if @is_inside(i, number) or (is_freed and i == number) {
+    Entry { ..@get(i), is_live: false }
+  } else {
+    @get(i)
+  }
+}
+
+// Whether a chain has a piece, its parent, and so on out to its heap, and says where each live one
+// is.
+pub spec fn Model.is_chain(self, chain: [Owner], number: Int) -> Bool {
+  opaque
+
+  (chain.first()?.piece.number else 0) == number and every depth, owner in chain {
+    entry = @get(owner.piece.number)
+    @made(owner.piece)
+      and owner.piece.number != 0
+      and entry.parent == (chain.get(depth + 1)?.piece.number else 0)
+      and if entry.is_live {
+        owner.start is some(start) and start == entry.start and owner.size == entry.size
+      } else {
+        owner.start is none
+      }
+  }
+}
+
+// What's always true of a Checker's model. Two live pieces share an address only if one is inside
+// the other.
+pub spec fn Model.is_nested(self) -> Bool {
+  @get(0) == Model.new().entries[0]
+    and @entries.size > 0
+    and (every number in 0..@entries.size {
+      entry = @get(number)
+      entry.piece.number == number
+        and -1 <= entry.parent < number
+        and (number == 0 or entry.parent >= 0)
+        and entry.size >= 0
+        and if entry.allocator is some(own) { own.piece == entry.piece }
+    })
+    and (every number in 1..@entries.size {
+      if @is_live(number) {
+        @is_inside(number, @get(number).parent)
+          and @get(@get(number).parent).allocator is not none
+          and @get(number).start >= 0
+          and @get(number).end() <= u64.max_value()
+      }
+    })
+    and @has_no_overlaps()
+}
+
+pub spec fn Model.has_no_overlaps(self) -> Bool {
+  opaque
+
+  every outer: Int {
+    every inner: Int {
+      entry = @get(inner)
+      if entry.is_live
+          and @is_live(outer)
+          and outer < inner
+          and @get(outer).overlaps(entry.start, entry.size) {
+        @is_inside(inner, outer) and outer <= entry.parent
+      }
+    }
+  }
+}
