@@ -16,7 +16,7 @@ import ./graveyard { Grave, Graveyard }
 import ./model {
   Entry, Model, all_is_in_children, allocator_keeps_nested, carve_keeps_nested,
   empty_reset_changes_nothing, ending_keeps_nested, finds_innermost, inside_means_descendant,
-  new_is_nested, reshape_keeps_nested,
+  new_is_nested, reshape_keeps_nested, siblings_are_apart,
 }
 import ./signposts { Signposts }
 import ./slots { Cell, max_size }
@@ -91,65 +91,111 @@ pub const nobody = Allocator { piece: Piece { room: outermost, index: 0, number:
 const nowhere = Span { start: 0, size: 0 }
 const all_bytes = Span { start: 0, size: u64.max_value() }
 
-const everywhere = Place {
-  room: outermost,
-  child: Child {
-    number: 0,
-    span: all_bytes,
-    index: 0,
-    is_loose: true,
-    allocator: address_space.id,
-  },
-  span: all_bytes,
-}
-
 pub fn Ledger.new(history: Size) -> Ledger {
-  var room = Room { span: all_bytes, offset: 0, owner: nobody, opened_at: -1 }
-  _ = room.children.add(0, all_bytes)
-  var ledger = Ledger { rooms: [room], tenancies: [Tenancy { name: "", room: outermost }], history }
-  _ = ledger.make_allocator(everywhere, "")
+  claim result.is_valid() and result.model == Model.new()
+
+  var root = Room { span: all_bytes, offset: 0, owner: nobody, opened_at: -1 }
+  index = root.children.add_loose(0, all_bytes)
+  if index != address_space.piece.index { panic("a room's first record has index 0") }
+  root.children.make_allocator(
+    root.find(address_space.piece) else panic("it was just added"),
+    address_space.id,
+  )
+  heaps = Room { span: all_bytes, offset: 0, owner: address_space, opened_at: 0 }
+  tenancies: List<Tenancy> = [Tenancy { name: "", room: outermost }, Tenancy { name: "", room: 1 }]
+  ledger = Ledger { rooms: [root, heaps], tenancies, history }
+  proof new_is_sound(ledger.books())
   ledger
 }
 
 pub fn Place.is_allocator(self) -> Bool { @child.allocator != 0 }
 
 pub fn Ledger.piece(self, place: Place) -> Piece {
+  proved require @is_valid() and @is_place(place)
+  claim result == @model.get(place.child.number).piece and result.number == place.child.number
+
+  proof shows_room(self, place.room)
   index = @rooms[place.room].children.first_index(place.child)
   Piece { room: place.room, index, number: place.child.number }
 }
 
 pub fn Ledger.parent(self, place: Place) -> Allocator? {
+  proved require @is_valid() and @describes(place)
+  spec entry = @model.get(place.child.number)
+  claim result == @model.get(entry.parent).allocator
+  claim if result is some(parent) {
+    parent.piece.number == entry.parent and place.child.number != 0
+  } else {
+    place.child.number == 0
+  }
+
+  proof shows_room(self, place.room)
   if place.room == outermost { none } else { @rooms[place.room].owner }
 }
 
 // Returns none unless the piece is live.
 pub fn Ledger.locate(self, piece: Piece) -> Place? {
+  proved require @is_valid()
+  claim if result is some(place) { @is_place(place) and place.child.number == piece.number }
+  claim if @model.made(piece) and @model.is_live(piece.number) { result is not none }
+
+  proof shows_room(self, piece.room)
   child = try (try @rooms.get(piece.room)).find(piece)
-  place_of(child, piece.room, try @start_of(piece.room))
+  place = place_of(child, piece.room, try @start_of(piece.room))
+  proof child_is_place(self, place)
+  place
 }
 
 // Returns the innermost live piece at an address, which is the address space if no heap is there.
 pub fn Ledger.innermost(self, address: u64) -> Place {
-  if not all_bytes.has(address) { return everywhere }
+  proved require @is_valid()
+  claim @is_place(result) and result.child.number == @model.innermost(address)
+
+  if not all_bytes.has(address) { return @place_of_live(address_space.piece) }
   var room = @room_around(address, @signposts.guess(address) else outermost)
   var start = @rooms[room].span.start, place: Place? = none
   while @rooms[room].children.last_in(Span { start: address - start, size: 1 }) is some(child) {
+    invariant @books().is_current(room) and start == @books().true_start(room) and start <= address
+    invariant room == outermost or @model.get(@books().owner(room)).overlaps(address, 1)
+    invariant if place is some(owner) {
+      @is_place(owner) and owner.child.number == @books().owner(room)
+    }
+
     inner = place_of(child, room, start)
+    proof child_is_place(self, inner)
+    proof if not inner.is_allocator() { finds_innermost(@model, child.number, address) }
     if not inner.is_allocator() { return inner }
+    proof room_has_children(@books(), child.number)
     (place, room, start) = (inner, @room_of(inner), inner.span.start)
   }
 
-  place else @locate(@rooms[room].owner.piece) else panic("an open room's owner is live")
+  proof shows_room(self, room)
+  proof if room != outermost { room_has_children(@books(), @books().owner(room)) }
+  prove room != outermost by { prove @books().kid(outermost, 0) is not none }
+  proof finds_innermost(@model, @books().owner(room), address)
+  place else @place_of_live(@rooms[room].owner.piece)
+}
+
+fn Ledger.place_of_live(self, piece: Piece) -> Place {
+  proved require @is_valid()
+
+  @locate(piece) else panic("the piece is live")
 }
 
 // Returns an open room that has an address and a span that can be believed, as far in as it can.
 inline fn Ledger.room_around(self, address: u64, guess: u32) -> u32 {
+  proved require @is_valid()
+  claim @books().is_right(result) and @rooms[result].span.start == @books().true_start(result)
+  claim result == outermost or @model.get(@books().owner(result)).overlaps(address, 1)
+
+  proof shows_room(self, outermost)
   if @unsettled.has(address) { return outermost }
   var id = guess
 
   // A wrong guess is usually a neighbor, so its parent or grandparent is worth a try.
   for _ in 0..3 {
     room = @rooms[id]
+    proof shows_room(self, id)
     if room.state == :open and room.span.has(address) { return id }
     id = room.owner.piece.room
   }
@@ -159,14 +205,40 @@ inline fn Ledger.room_around(self, address: u64, guess: u32) -> u32 {
 
 // Returns the highest of the children that take up some of `span`, which has to be in `parent`.
 pub fn Ledger.last_child_in(self, parent: Place, span: Span) -> Place? {
+  proved require @is_valid() and @describes(parent)
+  claim if result is some(last) {
+    @is_place(last)
+      and @model.is_child(last.child.number, parent.child.number)
+      and last.span.overlaps(span)
+  }
+
+  claim every number: Int {
+    if span.size > 0
+        and @model.is_child(number, parent.child.number)
+        and @model.get(number).overlaps(span.start, span.size) {
+      result is some(last) and @model.get(number).start <= last.span.start
+    }
+  }
+
   if not parent.is_allocator() or span.size == 0 { return none }
   room = @room_of(parent)
-  place_of(try @rooms[room].children.last_in(parent.offsets(span)), room, parent.span.start)
+  proof room_has_children(@books(), parent.child.number)
+  proof shows_room(self, room)
+  last = place_of(try @rooms[room].children.last_in(parent.offsets(span)), room, parent.span.start)
+  proof child_is_place(self, last)
+  last
 }
 
 // Returns the highest of a piece's siblings that take up some of `span`, which has to be in
 // `parent`.
 pub fn Ledger.last_sibling_in(self, parent: Place, piece: Place, span: Span) -> Place? {
+  proved require @is_valid() and @describes(parent) and span.size > 0
+  claim (result is none)
+    == @model.is_clear(parent.child.number, span.start, span.size, ignored: piece.child.number)
+  claim if result is some(last) { @is_place(last) }
+
+  proof siblings_are_apart(@model)
+
   last = try @last_child_in(parent, span)
   if last.child.number != piece.child.number { return last }
   if last.span.start <= span.start { return none }
@@ -241,7 +313,11 @@ fn Ledger.put_up_signpost(edit self, block: Span, room: u32) {
   if block.size <= max_size { @signposts.set(block.start, room) }
 }
 
-fn Ledger.room_of(self, allocator: Place) -> u32 { @tenancies[allocator.child.allocator].room }
+fn Ledger.room_of(self, allocator: Place) -> u32 {
+  claim result == @books().room_for(allocator.child.allocator)
+
+  @tenancies[allocator.child.allocator].room
+}
 
 fn Ledger.open_room(edit self, owner: Allocator, place: Place) -> u32 {
   room = Room { span: place.span, offset: place.child.span.start, owner, opened_at: @last_number }

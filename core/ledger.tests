@@ -82,7 +82,7 @@ test "nor when its room is" {
   first = ledger.carve(address_space.piece, 0, 8)
   var next = first
   while next == first or next.room != first.room {
-    ledger.reset(everywhere)
+    ledger.reset(ledger.place(address_space.piece))
     next = ledger.carve(address_space.piece, 0, 8)
   }
 
@@ -119,7 +119,7 @@ test "a dead allocator can't carve in the room of one that has its id now" {
   var ledger = Ledger.new(0), ids = List<Allocator>()
   block = Span { start: 32, size: 32 }
   while ids.size < 2 or ids[ids.size - 1].id != ids[0].id {
-    ledger.reset(everywhere)
+    ledger.reset(ledger.place(address_space.piece))
     pool = ledger.carve(address_space.piece, 0, 100)
     ids.push(ledger.make_allocator(ledger.place(pool), "pool"))
     _ = ledger.carve(pool, 0, 32)

@@ -19,14 +19,42 @@ pub data Story { chain: List<Owner>, ending: Ending? }
 type Cut { ending: Ending, at: Int }
 
 pub fn Ledger.story(self, piece: Piece) -> Story {
+  proved require @is_valid()
+  claim if @model.made(piece) { (result.ending is none) == @model.is_live(piece.number) }
+  claim if @model.made(piece) {
+    if result.ending == :forgotten {
+      result.chain.is_empty()
+    } else {
+      @model.is_chain(result.chain, piece.number)
+    }
+  }
+
   @recall(piece) else Story { chain: [], ending: :forgotten }
 }
 
 // Only a live piece can be freed or reset, so the innermost cut was the first. If that's within the
 // history then so is the rest, and no room or tenancy on the way has been reused.
 fn Ledger.recall(self, piece: Piece) -> Story? {
+  proved require @is_valid()
+  claim if @model.made(piece) {
+    if result is some(story) {
+      @model.is_chain(story.chain, piece.number)
+        and story.ending != :forgotten
+        and (story.ending is none) == @model.is_live(piece.number)
+    } else {
+      not @model.is_live(piece.number)
+    }
+  }
+
   var chain = List<Owner>(), first_cut: Cut? = none, dead_count = 0, next = piece
   while next != address_space.piece {
+    invariant (first_cut is none) == (dead_count == 0) and first_cut?.ending != :forgotten
+    invariant if @model.made(piece) {
+      @model.made(next) and is_draft(@model, chain, dead_count, piece.number, next.number)
+    }
+
+    proof shows_room(self, next.room)
+    proof if @model.made(piece) { climbs_one(@books(), next) }
     room = try @rooms.get(next.room)
     if next.number <= room.opened_at { return none }
     var cut: Cut? = none
@@ -45,7 +73,7 @@ fn Ledger.recall(self, piece: Piece) -> Story? {
   }
 
   if first_cut is some(cut) and cut.at < @oldest_remembered() { return none }
-  place_in_memory(edit chain, dead_count)
+  place_in_memory(edit chain, dead_count, @model)
   Story { chain, ending: first_cut?.ending }
 }
 
@@ -58,9 +86,27 @@ fn Ledger.owner(self, piece: Piece, allocator: u32, size: u64, offset: u64?) -> 
 }
 
 // Turns each live owner's offset into an address. The dead ones are at the front.
-fn place_in_memory(edit chain: [Owner], dead_count: Int) {
+fn place_in_memory(edit chain: [Owner], dead_count: Int, model: ProofOnly<Model>) {
+  spec first = (old chain).first()?.piece.number else 0
+  claim if model.is_nested() and is_draft(model, old chain, dead_count, first, 0) {
+    model.is_chain(chain, first)
+  }
+
+  spec draft = chain
+  spec is_good =
+    model.is_nested() and is_draft(model, draft, dead_count, draft.first()?.piece.number else 0, 0)
   var start: u64 = 0
   for depth in reverse dead_count..chain.size {
+    invariant chain.size == draft.size
+      and every i in 0..chain.size { chain[i] == Owner { ..draft[i], start: chain[i].start } }
+    invariant every i in 0..min(depth, chain.size) { chain[i].start == draft[i].start }
+    invariant if is_good {
+      start == model.get(draft.get(depth)?.piece.number else 0).start
+        and every i in depth..chain.size {
+          chain[i].start is some(own) and own == model.get(draft[i].piece.number).start
+        }
+    }
+
     start += chain[depth].start else panic("a live piece has an offset")
     chain[depth].start = start
   }

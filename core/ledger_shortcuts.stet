@@ -6,12 +6,20 @@ part of ledger
 
 // Returns true only if the piece is a live block that has all of the bytes.
 pub inline fn Ledger.is_surely_in(self, piece: Piece, bytes: Span) -> Bool {
+  proved require @is_valid()
+  claim if result { @model.is_in_block(piece.number, bytes) }
+
   (@pinned_cell_around(piece.room, bytes) is some(cell) and cell.number() == piece.number)
     or @is_in_block(piece, bytes)
 }
 
 // Returns true only if the bytes are all in one live block.
 pub inline fn Ledger.is_surely_in_a_block(self, bytes: Span) -> Bool {
+  proved require @is_valid()
+  claim if result {
+    any number: Int { @model.is_in_block(number, bytes) }
+  }
+
   room = @signposts.guess(bytes.start) else return false
   @pinned_cell_around(room, bytes) is not none or @is_in_any_block(room, bytes)
 }
@@ -57,22 +65,37 @@ inline fn Ledger.is_open_for(self, room: Room, by: Allocator) -> Bool {
 
 // A closed room is never pinned.
 inline fn Ledger.pinned_cell_around(self, id: u32, bytes: Span) -> Cell? {
+  proved require @is_valid()
+  claim if result is some(cell) { @model.is_in_block(cell.number(), bytes) }
+
+  proof shows_blocks(self, id)
+
   if @unsettled.size > 0 { return none }
   (try @rooms.get(id)).children.slots.pinned_cell_around(bytes)
 }
 
 // These two are the second try, for uneven rows and loose blocks.
 fn Ledger.is_in_block(self, piece: Piece, bytes: Span) -> Bool {
+  proved require @is_valid()
+  claim if result { @model.is_in_block(piece.number, bytes) }
+
   offsets = @offsets_in(piece.room, bytes) else return false
+  proof shows_room(self, piece.room)
   @rooms[piece.room].children.block_has(piece.number, piece.index, offsets)
 }
 
 // A page that has blocks of two allocators has a signpost to only one, so this goes up and down.
 fn Ledger.is_in_any_block(self, guess: u32, bytes: Span) -> Bool {
+  proved require @is_valid()
+  claim if result {
+    any number: Int { @model.is_in_block(number, bytes) }
+  }
+
   var id = @room_around(bytes.start, guess)
   loop {
     offsets = @offsets_in(id, bytes) else return false
     children = @rooms[id].children
+    proof shows_blocks(self, id)
     if children.slots.cell_around(offsets, none) is not none { return true }
     child = children.loose.last_in(offsets) else return false
     if child.allocator == 0 { return child.span.holds(offsets) }
@@ -83,6 +106,16 @@ fn Ledger.is_in_any_block(self, guess: u32, bytes: Span) -> Bool {
 // Returns none unless the room is open and has the bytes, and that can be believed. An empty span
 // could start just past the end of both the room and `unsettled`, so it proves nothing.
 inline fn Ledger.offsets_in(self, id: u32, bytes: Span) -> Span? {
+  proved require @is_valid()
+  claim if result is some(offsets) {
+    @books().is_current(id)
+      and offsets.start == bytes.start - @books().true_start(id)
+      and offsets.size == bytes.size
+      and bytes.size > 0
+  }
+
+  proof shows_room(self, id)
+
   room = try @rooms.get(id)
   if room.state != :open or @unsettled.has(bytes.start) { return none }
   if bytes.size == 0 or not room.span.holds(bytes) { return none }

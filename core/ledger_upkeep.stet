@@ -13,9 +13,22 @@ const records_per_upkeep = 4 * carves_between_upkeep
 
 // Returns where a room starts, or none unless its children are live.
 fn Ledger.start_of(self, id: u32) -> u64? {
+  proved require @is_valid()
+  claim if result is some(start) {
+    @books().is_current(id) and start == @books().true_start(id)
+  } else {
+    not @books().is_current(id)
+  }
+
   var next = id, offset: u64 = 0
   loop {
+    invariant @books().is_current(id) == @books().is_current(next)
+    invariant if @books().is_current(id) {
+      @books().true_start(id) == @books().true_start(next) + offset
+    }
+
     room = @rooms[next]
+    proof shows_room(self, next)
     if room.state != :open { return none }
     if not @unsettled.has(room.span.start) or next == outermost { return room.span.start + offset }
     offset += room.offset

@@ -112,6 +112,15 @@ pub spec fn Model.may_access(self, number: Int, start: Int, size: Int) -> Bool {
   if size == 0 { @is_live(number) } else { @has_room(number, start, size) }
 }
 
+// Whether there are some bytes, and all are in this live block.
+pub spec fn Model.is_in_block(self, number: Int, bytes: Span) -> Bool {
+  entry = @get(number)
+  entry.is_live
+    and entry.allocator is none
+    and bytes.size > 0
+    and entry.holds(bytes.start, bytes.size)
+}
+
 pub spec fn Model.may_reshape(self, by: Int, number: Int, start: Int, size: Int) -> Bool {
   @is_child(number, by) and @has_room_but_for(number, by, start, size) and every inner: Int {
     if @is_child(inner, number) { @get(inner).end() <= @get(number).start + size }

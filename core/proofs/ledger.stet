@@ -351,3 +351,93 @@ spec fn is_draft(model: Model, chain: [Owner], dead_count: Int, first: Int, next
         }
     }
 }
+
+proof fn shows_room(ledger: Ledger, id: Int) {
+  spec view = ledger.books().view(id)
+  claim if ledger.rooms.get(id) is some(room) {
+    view.state == room.state
+      and view.span == room.span
+      and view.offset == room.offset
+      and view.owner == room.owner
+      and view.opened_at == room.opened_at
+      and view.next == room.next_to_settle
+      and view.pin == room.children.slots.pinned_at()
+      and every number: Int { ledger.books().kid(id, number) == room.children.kid(number) }
+  } else {
+    view.state == :ended
+  }
+}
+
+proof fn child_is_place(ledger: Ledger, place: Place) {
+  spec books = ledger.books()
+
+  require ledger.is_valid() and books.is_current(place.room)
+  require ledger.rooms.get(place.room) is some(room) and room.children.has(place.child)
+  require place.span.start == books.true_start(place.room) + place.child.span.start
+    and place.span.size == place.child.span.size
+
+  claim ledger.is_place(place)
+    and ledger.model.get(place.child.number).parent == books.owner(place.room)
+
+  shows_room(ledger, place.room)
+  prove books.kid(place.room, place.child.number) is not none
+}
+
+// What a piece's room says about it, whether it's live or not.
+proof fn climbs_one(books: Books, piece: Piece) {
+  spec entry = books.model.get(piece.number)
+  spec view = books.view(piece.room)
+  spec is_cut = books.kid(piece.room, piece.number) is none or view.state == :reset
+
+  require books.is_sound() and books.model.made(piece) and piece != address_space.piece
+
+  claim piece.number != 0
+  claim if entry.is_live {
+    piece.number > view.opened_at
+      and view.state == :open
+      and books.kid(piece.room, piece.number) is some(kid)
+      and kid.first_index == piece.index
+      and kid.span.size == entry.size
+      and kid.span.start == entry.start - books.model.get(entry.parent).start
+  }
+
+  claim if piece.number > view.opened_at {
+    books.model.made(view.owner.piece)
+      and view.owner.piece.number == entry.parent
+      and entry.is_live == (not is_cut and books.model.is_live(entry.parent))
+  }
+}
+
+// The records that the shortcuts read are of live blocks, if the room is current.
+proof fn shows_blocks(ledger: Ledger, id: Int) {
+  spec books = ledger.books()
+
+  require ledger.is_valid()
+
+  claim if ledger.rooms.get(id) is some(room)
+      and ledger.unsettled.size == 0
+      and room.children.slots.pinned_at() is some(start) {
+    books.is_current(id) and start == books.true_start(id)
+  }
+
+  claim if ledger.rooms.get(id) is some(room) and books.is_current(id) {
+    (every i: Int {
+      if room.children.slots.at(i) is some(block) { books.has_child(id, block) }
+    })
+      and every i: Int {
+        if room.children.loose.at(i) is some(child) { books.has_child(id, child) }
+      }
+  }
+
+  shows_room(ledger, id)
+  if ledger.unsettled.size == 0 { catches_up(books, id) }
+  if ledger.rooms.get(id) is some(room) { records_are_kids(room.children) }
+}
+
+spec fn Books.has_child(self, room: Int, child: Child) -> Bool {
+  entry = @model.get(child.number)
+  entry.is_live
+    and entry.start == @true_start(room) + child.span.start
+    and entry.size == child.span.size
+    and (entry.allocator is none) == (child.allocator == 0)
+}

@@ -423,3 +423,39 @@ proof fn settled_is_sound(books: Books) {
 
   prove every room: Int { not books.is_behind(room) } by { catches_up(books, room) }
 }
+
+proof fn new_is_sound(now: Books) {
+  spec root = View {
+    state: :open,
+    span: all_bytes,
+    offset: 0,
+    owner: nobody,
+    opened_at: -1,
+    next: none,
+    pin: none,
+  }
+
+  require now.model == Model.new()
+    and now.last_number == 0
+    and now.to_settle.is_empty()
+    and not now.untold.has(0)
+  require now.rooms.size == 2
+    and now.view(0) == root
+    and now.view(1) == View { ..root, owner: address_space, opened_at: 0 }
+  require now.room_for(address_space.id) == 1
+  require every room: Int {
+    every number: Int {
+      (now.kid(room, number) is not none) == (room == 0 and number == 0)
+    }
+  }
+
+  require now.kid(0, 0) is some(kid)
+    and kid == Kid { span: all_bytes, allocator: address_space.id, first_index: 0, seat: kid.seat }
+
+  claim now.is_sound()
+
+  new_is_nested()
+  prove every room: Int {
+    room == 0 or room == 1 or now.view(room) == now.view(no_room)
+  }
+}

@@ -157,3 +157,17 @@ pub proof fn empty_reset_changes_nothing(model: Model, number: Int) {
 
   prove after.entries == model.entries
 }
+
+pub proof fn siblings_are_apart(model: Model) {
+  require model.is_nested()
+  claim every a: Int {
+    every b: Int {
+      other = model.get(b)
+      if a != b and model.is_child(a, other.parent) and other.is_live {
+        not model.get(a).overlaps(other.start, other.size)
+      }
+    }
+  }
+
+  unfold model.has_no_overlaps()
+}
