@@ -110,7 +110,7 @@ pub inline fn Children.try_add(edit self, number: Int, span: Span) -> u32? {
       and span.size > 0
       and @is_changed_at(old self, number, new_kid(span, index))
   } else {
-    @is_changed_at(old self, number, none)
+    identical(self, old self)
   }
 
   cell = try Cell.of(number, span.size)

@@ -246,12 +246,21 @@ pub fn Ledger.last_sibling_in(self, parent: Place, piece: Place, span: Span) -> 
 }
 
 pub fn Ledger.add(edit self, parent: Place, span: Span, for_allocator: Bool = false) -> Piece {
+  require parent.is_allocator()
+  proved require @is_valid()
+    and @describes(parent)
+    and @model.has_room(parent.child.number, span.start, span.size)
+  claim @is_valid() and result.number == (old @model).entries.size
+  claim @model == (old @model).carved(result, parent.child.number, span.start, span.size)
+
   if @last_number >= @next_upkeep { @do_upkeep() }
   @reserve_for_resets()
-  @last_number += 1
+  spec was = @books()
   room = @room_of(parent)
+  proof room_has_children(was, parent.child.number)
+  proof shows_room(self, room)
   if not for_allocator { @put_up_signpost(span, room) }
-  (number, offsets) = (@last_number, parent.offsets(span))
+  (number, offsets) = (@last_number + 1, parent.offsets(span))
   edit children = @rooms[room].children
   index = if for_allocator {
     children.add_loose(number, offsets)
@@ -260,52 +269,148 @@ pub fn Ledger.add(edit self, parent: Place, span: Span, for_allocator: Bool = fa
   }
 
   children.pin(parent.span)
-  Piece { room, index, number }
+  piece = Piece { room, index, number }
+  @last_number = number
+  @model = proof_only(@model.carved(piece, parent.child.number, span.start, span.size))
+  proof edits_one_room(was.rooms, @rooms, room)
+  proof carve_keeps_sound(was, @books(), parent.child.number, piece, span)
+  piece
 }
 
 pub fn Ledger.make_allocator(edit self, place: Place, name: Str) -> Allocator {
-  id = @vacant_tenancies.pop() else u32(@tenancies.size)
+  proved require @is_valid() and @is_place(place) and not place.is_allocator()
+  claim @is_valid() and result.piece == (old @model).get(place.child.number).piece
+  claim @model == (old @model).with_allocator(result)
+
+  id = @unused_id()
   allocator = Allocator { piece: @piece(place), id }
-  tenancy = Tenancy { name, room: @open_room(allocator, place) }
+  proof shows_room(self, place.room)
+  room = @open_room(allocator, place)
+  spec opened = @books()
+  tenancy = Tenancy { name, room }
   if id == @tenancies.size { @tenancies.push(tenancy) } else { @tenancies[id] = tenancy }
   @rooms[place.room].children.make_allocator(place.child, id)
+  @untold = proof_only(@untold.with_flag(@model, place.child.number, false))
+  @model = proof_only(@model.with_allocator(allocator))
+  proof edits_one_room(opened.rooms, @rooms, place.room)
+  proof allocator_keeps_sound((old self).books(), @books(), allocator, place, room)
   @reserve_for_resets()
   allocator
 }
 
 // Gives a piece new bytes in the same parent.
 pub fn Ledger.move(edit self, place: Place, to: Span) {
-  offset = to.start - (place.span.start - place.child.span.start)
-  @rooms[place.room].children.move(place.child, Span { start: offset, size: to.size })
-  edit parent = @rooms[place.room]
-  parent.children.pin(Span { ..parent.span, start: to.start - offset })
-  if not place.is_allocator() { return @put_up_signpost(to, place.room) }
+  spec number = place.child.number
+  proved require @is_valid()
+    and @is_place(place)
+    and @model.may_reshape(@model.get(number).parent, number, to.start, to.size)
+  claim @is_valid() and @model == (old @model).reshaped(number, to.start, to.size)
+
+  spec was = @books()
+  offset = @move_record(place, to)
+  @model = proof_only(@model.reshaped(place.child.number, to.start, to.size))
+  if not place.is_allocator() {
+    proof reshape_keeps_sound(was, @books(), place.child.number, to)
+    return @put_up_signpost(to, place.room)
+  }
 
   room = @room_of(place)
-  @rooms[room].span = to
-  @rooms[room].offset = offset
-  if to.start == place.span.start { return }
+  proof room_has_children(was, place.child.number)
+  prove room != place.room and (was.has_no_allocators(room) or place.span.size > 0)
+  @set_span(room, to, offset)
+  if to.start == place.span.start {
+    proof reshape_keeps_sound(was, @books(), place.child.number, to)
+    return
+  }
+
   @unsettle(room, place.span)
+  @untold = proof_only(@untold.with_all_inside(was.model, place.child.number))
+  prove @books().has_unsettled(was, room, place.span)
+  proof reshape_keeps_sound(was, @books(), place.child.number, to)
   @settle()
 }
 
+// Returns the piece's new offset.
+inline fn Ledger.move_record(edit self, place: Place, to: Span) -> u64 {
+  spec number = place.child.number
+  spec was = (old self).books()
+  proved require @is_valid()
+    and @is_place(place)
+    and @model.may_reshape(@model.get(number).parent, number, to.start, to.size)
+  claim @books().has_edited(was, place.room, number)
+    and result == to.start - was.true_start(place.room)
+  claim was.kid(place.room, number) is some(kid)
+    and @books().kid(place.room, number)
+      == Kid { ..kid, span: Span { start: result, size: to.size } }
+
+  proof room_has_children(was, @model.get(place.child.number).parent)
+  proof shows_room(self, place.room)
+  offset = to.start - (place.span.start - place.child.span.start)
+  edit parent = @rooms[place.room]
+  parent.children.move(place.child, Span { start: offset, size: to.size })
+  parent.children.pin(Span { ..parent.span, start: to.start - offset })
+  proof edits_one_room(old @rooms, @rooms, place.room)
+  offset
+}
+
+inline fn Ledger.set_span(edit self, room: u32, span: Span, offset: u64) {
+  spec was = (old self).books()
+  claim @books().has_restated(was, room, View { ..was.view(room), span, offset })
+
+  @rooms[room].span = span
+  @rooms[room].offset = offset
+  proof edits_one_room(old @rooms, @rooms, room)
+}
+
 pub fn Ledger.free(edit self, place: Place) {
+  proved require @is_valid() and @is_place(place) and place.child.number != 0
+  claim @is_valid() and @model == (old @model).ended(place.child.number, is_freed: true)
+
+  spec was = @books()
+  proof if place.is_allocator() { room_has_children(was, place.child.number) }
+  prove if place.is_allocator() {
+    was.room_of(place.child.number) != place.room
+      and (was.has_no_allocators(was.room_of(place.child.number)) or place.span.size > 0)
+  }
+
   @remove(place.room, place.child)
   if place.is_allocator() { @close_room(@room_of(place), :ended, place.span) }
+  @model = proof_only(@model.ended(place.child.number, is_freed: true))
+  proof free_keeps_sound(was, @books(), place.child.number, place.span)
 }
 
 pub fn Ledger.reset(edit self, place: Place) {
+  require place.is_allocator()
+  proved require @is_valid() and @describes(place)
+  claim @is_valid() and @model == (old @model).ended(place.child.number, is_freed: false)
+
+  spec was = @books()
   room = @room_of(place)
-  if @rooms[room].children.count() == 0 { return }
+  proof room_has_children(was, place.child.number)
+  proof shows_room(self, room)
+  if @rooms[room].children.count() == 0 {
+    proof empty_reset_changes_nothing(@model, place.child.number)
+    return
+  }
+
+  prove was.has_no_allocators(room) or place.span.size > 0
+  owner = @rooms[room].owner
+  fresh = @open_room(owner, place)
   @close_room(room, :reset, place.span)
-  next = @open_room(@rooms[room].owner, place)
-  @tenancies[place.child.allocator].room = next
+  @tenancies[owner.id].room = fresh
+  @model = proof_only(@model.ended(place.child.number, is_freed: false))
+  proof reset_keeps_sound(was, @books(), owner, place, fresh)
 }
 
 inline fn Ledger.remove(edit self, room: u32, child: Child) {
+  proved require @rooms.get(room) is some(outer) and outer.children.has(child)
+  claim @books().has_edited((old self).books(), room, child.number)
+    and @books().kid(room, child.number) is none
+
   Child { number, span, allocator, .. } = child
   @rooms[room].children.remove(child)
   @graveyard.add(Grave { number, size: span.size, ended_at: @last_number, allocator })
+  proof edits_one_room(old @rooms, @rooms, room)
 }
 
 // A signpost would cover too little of a large block to be worth its memory.
@@ -319,17 +424,63 @@ fn Ledger.room_of(self, allocator: Place) -> u32 {
   @tenancies[allocator.child.allocator].room
 }
 
-fn Ledger.open_room(edit self, owner: Allocator, place: Place) -> u32 {
-  room = Room { span: place.span, offset: place.child.span.start, owner, opened_at: @last_number }
-  id = @vacant_rooms.pop() else u32(@rooms.size)
-  if id == @rooms.size { @rooms.push(room) } else { @rooms[id] = room }
+// That the lists of vacancies are right isn't proved, so what comes off them is checked.
+fn Ledger.unused_id(edit self) -> u32 {
+  spec books = (old self).books()
+  claim identical(self, Ledger { ..old self, vacant_tenancies: @vacant_tenancies }) and result != 0
+  claim not (books.is_open(books.room_for(result))
+    and books.view(books.room_for(result)).owner.id == result)
+  proved require @is_valid()
+
+  id = @vacant_tenancies.pop() else u32(@tenancies.size)
+  room = @rooms[@tenancies.get(id)?.room else outermost]
+  proof shows_room(self, @books().room_for(id))
+  if id == nobody.id or (room.state == :open and room.owner.id == id) {
+    panic("a vacant tenancy isn't in use")
+  }
+
   id
 }
 
+fn Ledger.open_room(edit self, owner: Allocator, place: Place) -> u32 {
+  spec was = (old self).books()
+  claim identical(@books(), Books { ..was, rooms: @rooms })
+    and @books().has_opened(was, result, owner, place)
+  claim @books().has_views_but(was, result, no_room)
+    and @books().has_kids_but(was, no_room, 0, result)
+  claim @rooms.size >= old @rooms.size
+    and every id in 0..old @rooms.size { id == result or identical(@rooms[id], (old @rooms)[id]) }
+
+  room = Room { span: place.span, offset: place.child.span.start, owner, opened_at: @last_number }
+  id = @vacant_rooms.pop() else u32(@rooms.size)
+  if id == @rooms.size {
+    @rooms.push(room)
+  } else {
+    replace(edit @rooms[id], room).confirm_unused()
+  }
+
+  proof edits_one_room(old @rooms, @rooms, id)
+  id
+}
+
+fn Room.confirm_unused(self) {
+  claim @state != :open and @next_to_settle is none
+
+  if @state == :open or @next_to_settle is not none {
+    panic("a retired room is closed, and has told its children")
+  }
+}
+
 fn Ledger.close_room(edit self, room: u32, state: State, span: Span) {
+  spec was = (old self).books()
+  proved require state != :open and was.may_unsettle(room, span)
+  claim @books().has_closed(was, room, state, span) and @books().has_only_queued(was, room)
+
+  proof shows_room(self, room)
   @rooms[room].state = state
   @rooms[room].children.unpin()
   @rooms[room].closed_at = @last_number
+  proof edits_one_room(old @rooms, @rooms, room)
   @unsettle(room, span)
 }
 

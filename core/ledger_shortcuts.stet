@@ -26,37 +26,97 @@ pub inline fn Ledger.is_surely_in_a_block(self, bytes: Span) -> Bool {
 
 // Adds a block only if it's wholly inside a live allocator, and overlaps no sibling.
 pub inline fn Ledger.try_add(edit self, from: Allocator, bytes: Span) -> Piece? {
+  spec parent = from.piece.number
+  proved require @is_valid()
+  claim @is_valid()
+  claim if result is some(piece) {
+    (old @model).may_carve(parent, bytes.start, bytes.size)
+      and piece.number == (old @model).entries.size
+      and @model == (old @model).carved(piece, parent, bytes.start, bytes.size)
+  } else {
+    identical(self, old self)
+  }
+
   // Upkeep is always due while anything is unsettled, so past this every room can be believed.
   if @last_number >= @next_upkeep { return none }
   id = (try @tenancies.get(from.id)).room
+  spec was = @books()
+  proof catches_up(was, id)
+  proof shows_room(self, id)
   edit room = @rooms[id]
   if room.owner.piece.number != from.piece.number or room.state != :open { return none }
   if not room.span.holds(bytes) { return none }
 
+  proof if id != outermost { room_has_children(was, from.piece.number) }
   number = @last_number + 1
   index = try room.children.try_add(number, Span { ..bytes, start: bytes.start - room.span.start })
   @last_number = number
   @signposts.set(bytes.start, id)
-  Piece { room: id, index, number }
+  piece = Piece { room: id, index, number }
+  @model = proof_only(@model.carved(piece, from.piece.number, bytes.start, bytes.size))
+  proof edits_one_room(was.rooms, @rooms, id)
+  proof carve_keeps_sound(was, @books(), from.piece.number, piece, bytes)
+  piece
 }
 
 // Frees a block only if it's live, and was carved from `by`.
 pub inline fn Ledger.try_free(edit self, by: Allocator, piece: Piece) -> Bool {
+  proved require @is_valid()
+  claim @is_valid()
+  claim if result {
+    (old @model).is_child(piece.number, by.piece.number)
+      and @model == (old @model).ended(piece.number, is_freed: true)
+  } else {
+    identical(self, old self)
+  }
+
   room = @rooms.get(piece.room) else return false
   if piece.room == outermost or not @is_open_for(room, by) { return false }
   block = room.children.slots.get(piece.index) else return false
   if block.number != piece.number { return false }
-  @remove(piece.room, block)
+  @free_block(piece.room, by, block)
   true
 }
 
 // Frees a block only if it's live, starts at the address and was carved from `by`.
 pub inline fn Ledger.try_free_at(edit self, by: Allocator, address: u64) -> Bool {
+  spec number = (old @model).innermost(address)
+  proved require @is_valid()
+  claim @is_valid()
+  claim if result {
+    (old @model).is_child(number, by.piece.number)
+      and (old @model).get(number).start == address
+      and @model == (old @model).ended(number, is_freed: true)
+  } else {
+    identical(self, old self)
+  }
+
   id = (@tenancies.get(by.id) else return false).room
   room = @rooms[id]
   if not @is_open_for(room, by) or address < room.span.start { return false }
-  @remove(id, room.children.slots.starting_at(address - room.span.start) else return false)
+  block = room.children.slots.starting_at(address - room.span.start) else return false
+  @free_block(id, by, block)
+  proof finds_innermost(old @model, block.number, address)
   true
+}
+
+inline fn Ledger.free_block(edit self, id: u32, by: Allocator, block: Child) {
+  spec entry = (old @model).get(block.number)
+  proved require @is_valid()
+    and @rooms.get(id) is some(room)
+    and @is_open_for(room, by)
+    and room.children.slots.at(block.index) == block
+  claim @is_valid() and @model == (old @model).ended(block.number, is_freed: true)
+  claim (old @model).is_child(block.number, by.piece.number) and entry.allocator is none
+  claim entry.start == (old @rooms)[id].span.start + block.span.start
+
+  spec was = @books()
+  proof shows_room(self, id)
+  proof records_are_kids(@rooms[id].children)
+  prove was.is_right(id) and was.kid(id, block.number) is not none
+  @remove(id, block)
+  @model = proof_only(@model.ended(block.number, is_freed: true))
+  proof free_keeps_sound(was, @books(), block.number, nowhere)
 }
 
 inline fn Ledger.is_open_for(self, room: Room, by: Allocator) -> Bool {

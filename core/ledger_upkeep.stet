@@ -38,40 +38,90 @@ fn Ledger.start_of(self, id: u32) -> u64? {
 
 // Notes that a room has closed or moved, and that it was at `span`.
 fn Ledger.unsettle(edit self, id: u32, span: Span) {
+  spec was = (old self).books()
+  proved require was.may_unsettle(id, span) and (was.is_open(id) or was.view(id).pin is none)
+  claim @books().has_unsettled(was, id, span) and @books().has_only_queued(was, id)
+  claim @books().view(id)
+    == View { ..was.view(id), next: @books().view(id).next, pin: @books().view(id).pin }
+
+  proof shows_room(self, id)
   if @rooms[id].state == :open { @redirect(id) }
+  spec redirected = @books()
+  proof shows_room(self, id)
+  proof records_are_kids(@rooms[id].children)
   edit room = @rooms[id]
   if room.children.loose.allocator_count == 0 and room.next_to_settle is none { return @finish(id) }
   if replace(edit room.next_to_settle, 0) is none { @to_settle.push(id) }
   @unsettled = @unsettled.hull(span)
   @next_upkeep = 0
+  proof edits_one_room(redirected.rooms, @rooms, id)
 }
 
 // Passes the news on to a few more rooms.
 fn Ledger.settle(edit self) {
+  proved require @is_valid()
+  claim @is_valid() and @model == old @model
+
   for _ in 0..children_per_settling {
-    id = @to_settle.last() else break
-    edit room = @rooms[id]
-    next = room.next_to_settle else panic("a room that's waiting has a next child")
-    if next >= room.children.loose.index_limit() {
-      room.next_to_settle = none
-      _ = @to_settle.pop()
-      @finish(id)
-    } else {
-      room.next_to_settle = next + 1
-      if room.children.loose.get(u32(next)) is some(child) and child.allocator != 0 {
-        @tell(id, child)
-      }
-    }
+    invariant @is_valid() and @model == old @model
+
+    @settle_next(@to_settle.last() else break)
   }
 
+  proof if @to_settle.is_empty() { settled_is_sound(@books()) }
   if @to_settle.is_empty() { @unsettled = nowhere }
 }
 
+inline fn Ledger.settle_next(edit self, id: u32) {
+  proved require @is_valid() and @to_settle.last() == id
+  claim @is_valid() and @model == old @model
+
+  spec was = @books()
+  proof shows_room(self, id)
+  edit room = @rooms[id]
+  proof records_are_kids(room.children)
+  next = room.next_to_settle else panic("a room that's waiting has a next child")
+  if next >= room.children.loose.index_limit() {
+    room.next_to_settle = none
+    _ = @to_settle.pop()
+    @finish(id)
+  } else if room.children.loose.get(u32(next)) is some(child) and child.allocator != 0 {
+    return @tell(id, child)
+  } else {
+    room.next_to_settle = next + 1
+  }
+
+  proof edits_one_room(was.rooms, @rooms, id)
+  proof skipping_keeps_sound(was, @books(), id)
+}
+
 fn Ledger.tell(edit self, parent: u32, child: Child) {
+  spec was = (old self).books()
+  proved require @is_valid() and was.is_next(parent, child.number)
+  proved require was.kid(parent, child.number) is some(kid)
+    and kid.allocator == child.allocator
+    and kid.span == child.span
+    and kid.seat == child.index
+  claim @is_valid() and @model == old @model
+
+  proof next_is_linked(was, parent, child.number)
+  proof shows_room(self, parent)
   id = @tenancies[child.allocator].room
-  if @rooms[parent].state != :open { return @close_room(id, :ended, nowhere) }
-  @rooms[id].span.start = @rooms[parent].span.start + child.span.start
-  @unsettle(id, nowhere)
+  prove id == was.room_for(child.allocator)
+  @rooms[parent].next_to_settle = Int(child.index) + 1
+  proof edits_one_room(old @rooms, @rooms, parent)
+  if @rooms[parent].state == :open {
+    proof shows_room(self, id)
+    span = Span { ..@rooms[id].span, start: @rooms[parent].span.start + child.span.start }
+    @set_span(id, span, child.span.start)
+    @unsettle(id, nowhere)
+  } else {
+    @close_room(id, :ended, nowhere)
+  }
+
+  @untold =
+    proof_only(@untold.with_flag(@model, child.number, (old self).books().is_behind(parent)))
+  proof telling_keeps_sound(was, @books(), parent, child.number, id)
 }
 
 // No open room leads to a closed one once it has told its children, so it can wait to be reused.
@@ -81,8 +131,14 @@ fn Ledger.finish(edit self, id: u32) {
 
 // Points the shortcuts at a room's new place. The rooms inside it put up their own signposts later.
 fn Ledger.redirect(edit self, id: u32) {
+  spec was = (old self).books()
+  spec view = was.view(id)
+  claim @books().has_restated(was, id, View { ..view, pin: @books().view(id).pin })
+  claim @books().view(id).pin is none or @books().view(id).pin == view.span.start
+
   span = @rooms[id].span
   @rooms[id].children.pin(span)
+  proof edits_one_room(old @rooms, @rooms, id)
   (first, last) = @rooms[id].children.slots.ends() else return
   @signposts.set_range(span.start + first, span.start + last, id)
 }
@@ -91,6 +147,8 @@ fn Ledger.redirect(edit self, id: u32) {
 // allocator can be reset once before a carve comes here again, since a new room's first carve takes
 // no shortcut. A room is in each of the two queues at most once.
 fn Ledger.reserve_for_resets(edit self) {
+  claim identical(@books(), (old self).books())
+
   most_rooms = @rooms.size + @tenancies.size
   @rooms.reserve(@tenancies.size)
   @to_settle.reserve(most_rooms - @to_settle.size)
@@ -98,9 +156,14 @@ fn Ledger.reserve_for_resets(edit self) {
 }
 
 fn Ledger.do_upkeep(edit self) {
+  proved require @is_valid()
+  claim @is_valid() and @model == old @model
+
   @settle()
   @graveyard.forget(@oldest_remembered(), records_per_upkeep)
   for _ in 0..records_per_upkeep {
+    invariant @is_valid() and @model == old @model
+
     oldest = @retired.first() else break
     if oldest.at >= @oldest_remembered() { break }
     @retired.pop_front()
@@ -111,10 +174,19 @@ fn Ledger.do_upkeep(edit self) {
 }
 
 fn Ledger.vacate(edit self, id: u32) {
+  proved require @is_valid()
+  claim @is_valid() and @model == old @model
+
+  proof shows_room(self, id)
   edit room = @rooms[id]
+  room.confirm_unused()
   room.children = Children.new()
   @vacant_rooms.push(id)
-  if room.state == :reset { return }
-  @tenancies[room.owner.id].name = ""
-  @vacant_tenancies.push(room.owner.id)
+  if room.state == :ended {
+    @tenancies[room.owner.id].name = ""
+    @vacant_tenancies.push(room.owner.id)
+  }
+
+  proof edits_one_room(old @rooms, @rooms, id)
+  proof vacating_keeps_sound((old self).books(), @books(), id)
 }

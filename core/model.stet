@@ -108,6 +108,10 @@ pub spec fn Model.has_room_but_for(self, ignored: Int, parent: Int, start: Int, 
   @is_live(parent) and @get(parent).holds(start, size) and @is_clear(parent, start, size, ignored)
 }
 
+pub spec fn Model.may_carve(self, parent: Int, start: Int, size: Int) -> Bool {
+  @get(parent).allocator is not none and @has_room(parent, start, size)
+}
+
 pub spec fn Model.may_access(self, number: Int, start: Int, size: Int) -> Bool {
   if size == 0 { @is_live(number) } else { @has_room(number, start, size) }
 }

@@ -253,6 +253,7 @@ pub inline fn Slots.put(edit self, offset: u64, cell: Cell) -> u32? {
   proved require @is_valid() and cell.size() > 0
   claim @is_valid() and @keeps_pin_of(old self)
   claim @has_added(old self, result, offset, cell)
+  claim if result is none { identical(self, old self) }
 
   distance = try offset.checked_sub(@origin)
   if distance >= reach { return none }

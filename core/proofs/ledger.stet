@@ -95,7 +95,7 @@ spec data View {
 spec fn view_of(rooms: [Room], id: Int) -> View {
   opaque
 
-  room = rooms.get(id) else return View {
+  rooms.get(id)?.view() else View {
     state: :ended,
     span: nowhere,
     offset: 0,
@@ -104,16 +104,18 @@ spec fn view_of(rooms: [Room], id: Int) -> View {
     next: none,
     pin: none,
   }
+}
 
-  Room { state, span, offset, owner, opened_at, .. } = room
+spec fn Room.view(self) -> View {
+  Room { state, span, offset, owner, opened_at, .. } = self
   View {
     state,
     span,
     offset,
     owner,
     opened_at,
-    next: room.next_to_settle,
-    pin: room.children.slots.pinned_at(),
+    next: @next_to_settle,
+    pin: @children.slots.pinned_at(),
   }
 }
 
@@ -355,13 +357,7 @@ spec fn is_draft(model: Model, chain: [Owner], dead_count: Int, first: Int, next
 proof fn shows_room(ledger: Ledger, id: Int) {
   spec view = ledger.books().view(id)
   claim if ledger.rooms.get(id) is some(room) {
-    view.state == room.state
-      and view.span == room.span
-      and view.offset == room.offset
-      and view.owner == room.owner
-      and view.opened_at == room.opened_at
-      and view.next == room.next_to_settle
-      and view.pin == room.children.slots.pinned_at()
+    view == room.view()
       and every number: Int { ledger.books().kid(id, number) == room.children.kid(number) }
   } else {
     view.state == :ended

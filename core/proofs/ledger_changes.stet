@@ -53,6 +53,57 @@ spec fn Books.has_unsettled(self, was: Books, room: Int, span: Span) -> Bool {
     }
 }
 
+spec fn Books.may_unsettle(self, room: Int, span: Span) -> Bool {
+  @is_queued() and (span.size > 0 or not @to_settle.is_empty() or @has_no_allocators(room))
+}
+
+// Whether all that has changed is one room's view, and what's unsettled.
+spec fn Books.has_only_queued(self, was: Books, room: Int) -> Bool {
+  @has_kids_of(was) and @has_views_but(was, room, no_room) and identical(self, Books {
+    ..was,
+    rooms: @rooms,
+    unsettled: @unsettled,
+    to_settle: @to_settle,
+    next_upkeep: @next_upkeep,
+  })
+}
+
+// Whether all that has changed is one room's view.
+spec fn Books.has_restated(self, was: Books, room: Int, view: View) -> Bool {
+  @view(room) == view
+    and @has_kids_of(was)
+    and @has_views_but(was, room, no_room)
+    and identical(self, Books { ..was, rooms: @rooms })
+}
+
+// Whether all that has changed is one child, and its room's pin.
+spec fn Books.has_edited(self, was: Books, room: Int, number: Int) -> Bool {
+  @has_kids_but(was, room, number, no_room)
+    and @has_views_but(was, room, no_room)
+    and @is_repinned(was, room, was.true_start(room))
+    and identical(self, Books { ..was, rooms: @rooms })
+}
+
+proof fn edits_one_room(was: [Room], now: [Room], id: Int) {
+  require 0 <= id < now.size and now.size == max(was.size, id + 1) and id <= was.size
+  require every other in 0..was.size { other == id or identical(now[other], was[other]) }
+  claim every other: Int { other == id or view_of(now, other) == view_of(was, other) }
+  claim every other: Int {
+    every number: Int {
+      other == id or kid_in(now, other, number) == kid_in(was, other, number)
+    }
+  }
+
+  claim view_of(now, id) == now[id].view()
+    and every number: Int { kid_in(now, id, number) == now[id].children.kid(number) }
+  claim if was.get(id) is some(room) {
+    view_of(was, id) == room.view()
+      and every number: Int { kid_in(was, id, number) == room.children.kid(number) }
+  } else {
+    view_of(was, id).state == :ended and view_of(was, id).next is none
+  }
+}
+
 spec fn Books.has_closed(self, was: Books, room: Int, state: State, span: Span) -> Bool {
   @view(room) == View { ..was.view(room), state, next: @view(room).next, pin: none }
     and @has_unsettled(was, room, span)

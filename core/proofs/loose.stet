@@ -30,6 +30,10 @@ pub spec fn Loose.is_changed_at(self, before: Loose, index: Int, child: Child?) 
 pub spec fn Loose.is_valid(self) -> Bool {
   opaque
 
+  claim if result and @allocator_count != 0 {
+    any i in 0..@records.size { @at(i) is some(child) and child.allocator != 0 }
+  }
+
   claim if result and @allocator_count <= 0 {
     every i: Int {
       if @at(i) is some(child) { child.allocator == 0 }
