@@ -3,10 +3,19 @@
 // byte. Addresses are only numbers to it: it never touches the memory.
 //
 // A call that breaks a rule fails with a Report, and changes nothing.
+//
+// The claims speak of a Checker's model, which core/model.stet defines. It's a plain list of every
+// piece that has been carved, by number. A call that's accepted is always one that the model
+// allows. The converse, and what a report says, are claimed for handles that this Checker made.
 
 pub module
 
+part core/proofs/rules
+
 import ./core/ledger { Ledger, Place }
+import ./core/model {
+  Model, blocks_are_innermost, finds_innermost, inside_means_descendant, siblings_are_apart,
+}
 import ./core/report
 import ./core/span
 
@@ -23,15 +32,39 @@ pub type Problem = report.Problem
 pub const address_space: Allocator = ledger.address_space
 
 pub type Checker { ledger: Ledger }
+  claim @ledger.is_valid()
+  // No number is used twice, and nothing that's dead comes back to life.
+  claim every pub method { @model().follows((old self).model()) }
+
+spec fn Checker.model(self) -> Model { @ledger.model }
 
 // For at least `history` carves after a piece has ended, reports can say how it ended and what it
 // was inside. After that its handle is still rejected, as `:gone(:forgotten)`.
-pub fn Checker.new(history: Size = 65_536) -> Checker { Checker { ledger: Ledger.new(history) } }
+pub fn Checker.new(history: Size = 65_536) -> Checker {
+  claim result.model() == Model.new()
+
+  Checker { ledger: Ledger.new(history) }
+}
 
 // Records that an allocator has handed out `size` bytes at `start`.
 pub inline fn Checker.carve(edit self, from: Allocator, start: u64, size: u64) -> Piece
     fails Report {
+  spec was = (old self).model()
+  spec is_allowed = was.may_carve(from.piece.number, start, size)
+  claim if succeeds {
+    is_allowed
+      and @model() == was.carved(result, from.piece.number, start, size)
+      and @model().made(result)
+  }
+
+  claim if is_allowed and was.made(from.piece) { succeeds }
   claim if fails { identical(self, old self) }
+  claim if fails Report(report) and was.made(from.piece) { was.explains(report, from.piece) }
+
+  // It accepts only bytes inside a live parent.
+  claim if succeeds and was.made(from.piece) {
+    (old self).span_of(from.piece) is some(outer) and outer.holds(Span { start, size })
+  }
 
   bytes = Span { start, size }
   @ledger.try_add(from, bytes) else @carve_in_full(from, bytes)
@@ -39,7 +72,18 @@ pub inline fn Checker.carve(edit self, from: Allocator, start: u64, size: u64) -
 
 // Lets other pieces be carved from this one. Reports call it by `name`.
 pub fn Checker.make_allocator(edit self, piece: Piece, name: Str) -> Allocator fails Report {
+  spec was = (old self).model()
+  spec is_allowed = was.is_live(piece.number) and was.get(piece.number).allocator is none
+  claim if succeeds {
+    is_allowed
+      and @model() == was.with_allocator(result)
+      and @model().made_allocator(result)
+      and result.piece.number == piece.number
+  }
+
+  claim if is_allowed and was.made(piece) { succeeds }
   claim if fails { identical(self, old self) }
+  claim if fails Report(report) and was.made(piece) { was.explains(report, piece) }
 
   place = @live(piece, :make_allocator)
   if place.is_allocator() { fail @report(:make_allocator, :already_allocator, place) }
@@ -54,13 +98,37 @@ pub fn Checker.carve_allocator(
   start: u64,
   size: u64,
 ) -> Allocator fails Report {
+  spec was = (old self).model()
+  spec is_allowed = was.may_carve(from.piece.number, start, size)
+  claim if succeeds {
+    is_allowed
+      and @model()
+        == was.carved(result.piece, from.piece.number, start, size).with_allocator(result)
+      and @model().made_allocator(result)
+  }
+
+  claim if is_allowed and was.made(from.piece) { succeeds }
+  claim if fails { identical(self, old self) }
+  claim if fails Report(report) and was.made(from.piece) { was.explains(report, from.piece) }
+
   bytes = Span { start, size }
   @make_allocator(@ledger.add(@with_room_for(from, bytes), bytes, for_allocator: true), name)
 }
 
 // Records that a piece has grown or shrunk where it is.
 pub fn Checker.resize(edit self, by: Allocator, piece: Piece, size: u64) fails Report {
+  spec was = (old self).model()
+  spec start = was.get(piece.number).start
+  spec is_allowed = was.may_reshape(by.piece.number, piece.number, start, size)
+  claim if succeeds {
+    is_allowed and @model() == was.reshaped(piece.number, start, size)
+  }
+
+  claim if is_allowed and was.made(piece) and was.made_allocator(by) { succeeds }
   claim if fails { identical(self, old self) }
+  claim if fails Report(report) and was.made(piece) and was.made_allocator(by) {
+    was.explains_owner(report, by, piece)
+  }
 
   place = @owned_by(by, piece, :resize(size))
   @reshape(by, place, Span { start: place.span.start, size }, :resize(size))
@@ -70,7 +138,18 @@ pub fn Checker.resize(edit self, by: Allocator, piece: Piece, size: u64) fails R
 // handles stay good. With a `size` it's resized in the same step, as by realloc.
 pub fn Checker.move(edit self, by: Allocator, piece: Piece, to: u64, size: u64? = none)
     fails Report {
+  spec was = (old self).model()
+  spec new_size = was.size_after(piece.number, size)
+  spec is_allowed = was.may_reshape(by.piece.number, piece.number, to, new_size)
+  claim if succeeds {
+    is_allowed and @model() == was.reshaped(piece.number, to, new_size)
+  }
+
+  claim if is_allowed and was.made(piece) and was.made_allocator(by) { succeeds }
   claim if fails { identical(self, old self) }
+  claim if fails Report(report) and was.made(piece) and was.made_allocator(by) {
+    was.explains_owner(report, by, piece)
+  }
 
   place = @owned_by(by, piece, :move(to, size))
   @reshape(by, place, Span { start: to, size: size else place.span.size }, :move(to, size))
@@ -78,11 +157,28 @@ pub fn Checker.move(edit self, by: Allocator, piece: Piece, to: u64, size: u64? 
 
 // Records that an allocator has taken back a piece, which ends everything inside that piece too.
 pub fn Checker.free(edit self, by: Allocator, piece: Piece) fails Report {
+  spec was = (old self).model()
+  spec is_allowed = was.is_child(piece.number, by.piece.number)
+  claim if succeeds {
+    is_allowed and @model() == was.ended(piece.number, is_freed: true)
+  }
+
+  claim if is_allowed and was.made(piece) and was.made_allocator(by) { succeeds }
   claim if fails { identical(self, old self) }
-  claim if (old self).allocator_of(piece) == by { succeeds }
-  tested claim succeeds == ((old self).allocator_of(piece) == by)
+  claim if fails Report(report) and was.made(piece) and was.made_allocator(by) {
+    was.explains_owner(report, by, piece)
+  }
+
+  // It succeeds exactly when it's sent to the piece's own allocator, and otherwise names that one.
+  claim succeeds == ((old self).allocator_of(piece) == by)
   claim if (old self).allocator_of(piece) is some(right) and right != by {
     fails Report { problem: :wrong_allocator(named), .. } and named == right
+  }
+
+  // Neither the piece nor anything that was inside it is live afterward.
+  claim if succeeds { @span_of(piece) is none }
+  claim every inner: Piece {
+    if succeeds and was.is_inside(inner.number, piece.number) { @span_of(inner) is none }
   }
 
   if not @ledger.try_free(by, piece) { @ledger.free(@owned_by(by, piece, :free)) }
@@ -91,7 +187,23 @@ pub fn Checker.free(edit self, by: Allocator, piece: Piece) fails Report {
 // Frees the innermost piece that starts at an address, for an allocator that keeps no handles. So
 // to free a pool this way while a block is live at its first byte, reset the pool first.
 pub fn Checker.free_at(edit self, by: Allocator, address: u64) fails Report {
+  spec was = (old self).model()
+  spec number = was.innermost(address)
+  spec is_allowed = was.is_child(number, by.piece.number) and was.get(number).start == address
+  claim if succeeds { is_allowed and @model() == was.ended(number, is_freed: true) }
+  claim if is_allowed and was.made_allocator(by) { succeeds }
   claim if fails { identical(self, old self) }
+  claim if fails Report(report) and was.made_allocator(by) {
+    was.explains(report, was.get(number).piece)
+  }
+
+  claim if was.made_allocator(by)
+      and number != 0
+      and number != by.piece.number
+      and was.get(number).start == address
+      and not is_allowed {
+    fails Report(report) and was.explains_owner(report, by, was.get(number).piece)
+  }
 
   if @ledger.try_free_at(by, address) { return }
   place = @ledger.innermost(address)
@@ -107,7 +219,22 @@ pub fn Checker.free_at(edit self, by: Allocator, address: u64) fails Report {
 
 // Records that an allocator has taken back all of its pieces. It visits none of them.
 pub fn Checker.reset(edit self, allocator: Allocator) fails Report {
+  spec was = (old self).model()
+  spec number = allocator.piece.number
+  claim if succeeds {
+    was.is_live(number) and @model() == was.ended(number, is_freed: false)
+  }
+
+  claim if was.is_live(number) and was.made(allocator.piece) { succeeds }
   claim if fails { identical(self, old self) }
+  claim if fails Report(report) and was.made(allocator.piece) {
+    was.explains(report, allocator.piece)
+  }
+
+  // Nothing that was inside it is live afterward.
+  claim every inner: Piece {
+    if succeeds and was.is_inside(inner.number, number) { @span_of(inner) is none }
+  }
 
   @ledger.reset(@live(allocator.piece, :reset))
 }
@@ -115,6 +242,16 @@ pub fn Checker.reset(edit self, allocator: Allocator) fails Report {
 // Checks a read or a write through a pointer that came from `piece`. The piece has to be the
 // innermost live owner of every byte, so an allocator may touch only what it hasn't handed out.
 pub inline fn Checker.check(self, piece: Piece, start: u64, size: u64) fails Report {
+  spec is_allowed = @model().may_access(piece.number, start, size)
+  claim if succeeds { is_allowed }
+  claim if is_allowed and @model().made(piece) { succeeds }
+  claim if fails Report(report) and @model().made(piece) { @model().explains(report, piece) }
+
+  // It accepts only bytes inside a live piece.
+  claim if succeeds and @model().made(piece) {
+    @span_of(piece) is some(own) and (size == 0 or own.holds(Span { start, size }))
+  }
+
   bytes = Span { start, size }
   if not @ledger.is_surely_in(piece, bytes) { @check_in_full(piece, bytes) }
 }
@@ -122,25 +259,62 @@ pub inline fn Checker.check(self, piece: Piece, start: u64, size: u64) fails Rep
 // Checks a read or a write of which only the address is known. All of its bytes have to be in one
 // live block. It can't tell a stale pointer from a good one once the address is in a new block.
 pub inline fn Checker.check_at(self, start: u64, size: u64) fails Report {
+  spec number = @model().innermost(start)
+  claim succeeds == (size == 0 or @model().is_in_block(number, Span { start, size }))
+  claim if fails Report(report) { @model().explains(report, @model().get(number).piece) }
+
   bytes = Span { start, size }
+  proof blocks_are_innermost(@model(), bytes)
   if not @ledger.is_surely_in_a_block(bytes) { @check_at_in_full(bytes) }
 }
 
 // Returns the live pieces that own a byte, from the innermost out to its heap.
-pub fn Checker.owners(self, address: u64) -> List<Owner> { @chain(@ledger.innermost(address)) }
+pub fn Checker.owners(self, address: u64) -> List<Owner> {
+  claim @model().is_chain(result, @model().innermost(address))
+
+  @chain(@ledger.innermost(address))
+}
 
 // Returns the innermost live piece that starts at an address, if there is one.
 pub fn Checker.piece_at(self, address: u64) -> Piece? {
+  spec entry = @model().get(@model().innermost(address))
+  claim result
+    == if entry.start == address and entry.piece != address_space.piece {
+      entry.piece
+    } else {
+      none
+    }
+
   place = @ledger.innermost(address)
   piece = @ledger.piece(place)
   if place.span.start == address and piece != address_space.piece { piece } else { none }
 }
 
 // Returns where a piece is now, or none if it's no longer live.
-pub fn Checker.span_of(self, piece: Piece) -> Span? { @ledger.locate(piece)?.span }
+pub fn Checker.span_of(self, piece: Piece) -> Span? {
+  claim never panics
+  claim terminates
+  claim if result is some(span) {
+    @model().is_live(piece.number) and @model().get(piece.number).is_at(span)
+  }
+
+  claim if @model().made(piece) and @model().is_live(piece.number) { result is not none }
+
+  @ledger.locate(piece)?.span
+}
 
 // Returns the allocator that a live piece was carved from.
 pub fn Checker.allocator_of(self, piece: Piece) -> Allocator? {
+  claim never panics
+  claim terminates
+  claim if result is some(parent) {
+    @model().made_allocator(parent) and @model().is_child(piece.number, parent.piece.number)
+  }
+
+  claim if @model().made(piece) and @model().is_live(piece.number) and piece.number != 0 {
+    result is not none
+  }
+
   @ledger.parent(try @ledger.locate(piece))
 }
 
@@ -154,6 +328,12 @@ fn Checker.carve_in_full(edit self, from: Allocator, bytes: Span) -> Piece fails
 }
 
 fn Checker.check_in_full(self, piece: Piece, bytes: Span) fails Report {
+  spec is_allowed = @model().may_access(piece.number, bytes.start, bytes.size)
+  claim if succeeds { is_allowed }
+  claim if fails Report(report) and @model().made(piece) {
+    not is_allowed and @model().explains(report, piece)
+  }
+
   claim if succeeds {
     @span_of(piece) is some(own) and (bytes.size == 0 or own.holds(bytes))
   }
@@ -179,11 +359,32 @@ fn Checker.check_at_in_full(self, bytes: Span) fails Report {
 }
 
 fn Checker.live(self, piece: Piece, action: Action) -> Place fails Report {
+  claim if succeeds {
+    @ledger.is_place(result)
+      and result.child.number == piece.number
+      and @ledger.locate(piece) == result
+  }
+
+  claim if fails { @ledger.locate(piece) is none }
+  claim if fails Report(report) and @model().made(piece) {
+    not @model().is_live(piece.number) and @model().explains(report, piece)
+  }
+
   @ledger.locate(piece) else fail @gone(piece, action)
 }
 
 // Returns the allocator's place, if it may carve those bytes.
 fn Checker.with_room_for(self, from: Allocator, bytes: Span) -> Place fails Report {
+  spec has_room = @model().has_room(from.piece.number, bytes.start, bytes.size)
+  claim if succeeds {
+    has_room and @ledger.describes(result) and result.child.number == from.piece.number
+  }
+
+  claim if succeeds { @span_of(from.piece) is some(outer) and outer.holds(bytes) }
+  claim if fails Report(report) and @model().made(from.piece) {
+    not has_room and @model().explains(report, from.piece)
+  }
+
   parent = @live(from.piece, :carve(bytes))
   wanted = bytes.footprint()
   if not parent.span.holds(wanted) {
@@ -199,6 +400,23 @@ fn Checker.with_room_for(self, from: Allocator, bytes: Span) -> Place fails Repo
 
 // A live piece's parent is live, so `by` needs no check of its own.
 fn Checker.owned_by(self, by: Allocator, piece: Piece, action: Action) -> Place fails Report {
+  spec is_owner = @model().is_child(piece.number, by.piece.number)
+  claim if succeeds {
+    is_owner
+      and @model().made_allocator(by)
+      and @ledger.is_place(result)
+      and result.child.number == piece.number
+  }
+
+  claim succeeds == (@allocator_of(piece) == by)
+  claim if @allocator_of(piece) is some(right) and right != by {
+    fails Report { problem: :wrong_allocator(named), .. } and named == right
+  }
+
+  claim if fails Report(report) and @model().made(piece) and @model().made_allocator(by) {
+    not is_owner and @model().explains_owner(report, by, piece)
+  }
+
   place = @live(piece, action)
   parent = @ledger.parent(place) else fail @report(action, :permanent, place)
   if parent != by {
@@ -209,6 +427,20 @@ fn Checker.owned_by(self, by: Allocator, piece: Piece, action: Action) -> Place 
 }
 
 fn Checker.reshape(edit self, by: Allocator, place: Place, to: Span, action: Action) fails Report {
+  spec was = (old self).model()
+  spec number = place.child.number
+  spec is_allowed = was.may_reshape(by.piece.number, number, to.start, to.size)
+  proved require @ledger.is_place(place)
+    and @model().made(by.piece)
+    and @model().is_child(number, by.piece.number)
+  claim if succeeds {
+    is_allowed and @model() == was.reshaped(number, to.start, to.size)
+  }
+
+  claim if fails Report(report) {
+    not is_allowed and identical(self, old self) and was.explains(report, was.get(number).piece)
+  }
+
   parent = @live(by.piece, action)
   wanted = to.footprint()
   if not parent.span.holds(wanted) {
@@ -231,6 +463,10 @@ fn Checker.reshape(edit self, by: Allocator, place: Place, to: Span, action: Act
 
 // The report of a stale access also says who has those bytes now.
 fn Checker.gone(self, piece: Piece, action: Action) -> Report {
+  claim if @model().made(piece) and not @model().is_live(piece.number) {
+    @model().explains(result, piece)
+  }
+
   story = @ledger.story(piece)
   Report {
     action,
@@ -242,6 +478,8 @@ fn Checker.gone(self, piece: Piece, action: Action) -> Report {
 
 // Returns the owners of the first byte that sticks out of a piece.
 fn Checker.first_stray(self, place: Place, bytes: Span) -> List<Owner> {
+  claim @model().is_whole(result)
+
   stray = if place.span.has(bytes.start) { place.span.start + place.span.size } else { bytes.start }
   @owners(stray)
 }
@@ -253,7 +491,16 @@ fn Checker.report(
   subject: Place,
   take others: List<Owner> = [],
 ) -> Report {
+  proved require @ledger.is_place(subject)
+  claim result.problem == problem and @model().is_chain(result.owners, subject.child.number)
+  claim identical(result.others, others)
+
   Report { action, problem, owners: @chain(subject), others }
 }
 
-fn Checker.chain(self, place: Place) -> List<Owner> { @ledger.story(@ledger.piece(place)).chain }
+fn Checker.chain(self, place: Place) -> List<Owner> {
+  proved require @ledger.is_place(place)
+  claim @model().is_chain(result, place.child.number)
+
+  @ledger.story(@ledger.piece(place)).chain
+}

@@ -136,8 +136,14 @@ pub fn Ledger.parent(self, place: Place) -> Allocator? {
 // Returns none unless the piece is live.
 pub fn Ledger.locate(self, piece: Piece) -> Place? {
   proved require @is_valid()
+  claim never panics
+  claim terminates
   claim if result is some(place) { @is_place(place) and place.child.number == piece.number }
   claim if @model.made(piece) and @model.is_live(piece.number) { result is not none }
+  claim if @books().is_current(piece.room)
+      and @rooms.get(piece.room)?.children.slots.at(piece.index)?.number == piece.number {
+    result is not none
+  }
 
   proof shows_room(self, piece.room)
   child = try (try @rooms.get(piece.room)).find(piece)

@@ -65,6 +65,8 @@ pub inline fn Ledger.try_free(edit self, by: Allocator, piece: Piece) -> Bool {
   claim @is_valid()
   claim if result {
     (old @model).is_child(piece.number, by.piece.number)
+      and (old @model).made_allocator(by)
+      and (old self).locate(piece) is not none
       and @model == (old @model).ended(piece.number, is_freed: true)
   } else {
     identical(self, old self)
@@ -108,6 +110,7 @@ inline fn Ledger.free_block(edit self, id: u32, by: Allocator, block: Child) {
     and room.children.slots.at(block.index) == block
   claim @is_valid() and @model == (old @model).ended(block.number, is_freed: true)
   claim (old @model).is_child(block.number, by.piece.number) and entry.allocator is none
+  claim (old @model).made_allocator(by) and (old self).books().is_current(id)
   claim entry.start == (old @rooms)[id].span.start + block.span.start
 
   spec was = @books()

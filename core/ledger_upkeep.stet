@@ -14,6 +14,9 @@ const records_per_upkeep = 4 * carves_between_upkeep
 // Returns where a room starts, or none unless its children are live.
 fn Ledger.start_of(self, id: u32) -> u64? {
   proved require @is_valid()
+  proved require id < @rooms.size
+  claim never panics
+  claim terminates
   claim if result is some(start) {
     @books().is_current(id) and start == @books().true_start(id)
   } else {
@@ -22,10 +25,13 @@ fn Ledger.start_of(self, id: u32) -> u64? {
 
   var next = id, offset: u64 = 0
   loop {
+    invariant next < @rooms.size and offset <= @books().view(next).span.size
     invariant @books().is_current(id) == @books().is_current(next)
     invariant if @books().is_current(id) {
       @books().true_start(id) == @books().true_start(next) + offset
     }
+
+    decreases max(@books().owner(next) + 1, 0)
 
     room = @rooms[next]
     proof shows_room(self, next)

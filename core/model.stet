@@ -7,6 +7,7 @@
 part proofs/model
 
 import ./ledger { Allocator, Owner, Piece, address_space, nobody }
+import ./report { Report }
 import ./span { Span }
 
 pub spec data Entry {
@@ -125,6 +126,12 @@ pub spec fn Model.is_in_block(self, number: Int, bytes: Span) -> Bool {
     and entry.holds(bytes.start, bytes.size)
 }
 
+// A move keeps a piece's size unless it's given one.
+pub spec fn Model.size_after(self, number: Int, size: u64?) -> Int {
+  given = size else return @get(number).size
+  given
+}
+
 pub spec fn Model.may_reshape(self, by: Int, number: Int, start: Int, size: Int) -> Bool {
   @is_child(number, by) and @has_room_but_for(number, by, start, size) and every inner: Int {
     if @is_child(inner, number) { @get(inner).end() <= @get(number).start + size }
@@ -208,6 +215,39 @@ pub spec fn Model.is_chain(self, chain: [Owner], number: Int) -> Bool {
       } else {
         owner.start is none
       }
+  }
+}
+
+// Whether a chain has no gaps, wherever it starts.
+pub spec fn Model.is_whole(self, chain: [Owner]) -> Bool {
+  @is_chain(chain, chain.first()?.piece.number else 0)
+}
+
+// Whether a report has a piece's whole chain, unless it says that the piece is dead and forgotten.
+pub spec fn Model.explains(self, report: Report, piece: Piece) -> Bool {
+  (report.problem is :gone(_)) == not @is_live(piece.number)
+    and (report.problem is :gone(:forgotten) or @is_chain(report.owners, piece.number))
+    and @is_whole(report.others)
+}
+
+// The same, for a call that was sent to `by`. If that's the wrong allocator, it names the right
+// one.
+pub spec fn Model.explains_owner(self, report: Report, by: Allocator, piece: Piece) -> Bool {
+  parent = @get(piece.number).parent
+  @explains(report, piece)
+    and if @is_child(piece.number, parent) and parent != by.piece.number {
+      report.problem is :wrong_allocator(named) and @get(parent).allocator == named
+    }
+}
+
+// Whether every earlier handle still stands for the same piece, and every dead piece is still dead.
+pub spec fn Model.follows(self, was: Model) -> Bool {
+  was.entries.size <= @entries.size and every number in 0..was.entries.size {
+    (before, now) = (was.get(number), @get(number))
+    now.piece == before.piece
+      and now.parent == before.parent
+      and (before.allocator is none or now.allocator == before.allocator)
+      and (before.is_live or not now.is_live)
   }
 }
 

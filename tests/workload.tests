@@ -73,8 +73,7 @@ fn Pair.make(edit self, call: Call) -> Bool {
   got is none
 }
 
-// What has to be true once a call is accepted, without the reference's word for it. These were
-// claims until the shortcuts came, and can be again when the ledger's invariants are proved.
+// What has to be true once a call is accepted, without the reference's word for it.
 fn Pair.expect_no_harm(self, call: Call) {
   match call {
     :carve(from, bytes) =>

@@ -224,8 +224,7 @@ spec fn Books.has_only_pieces(self) -> Bool {
           and 0 <= number <= @last_number
           and @model.get(number).piece.room == room
           and (not @is_current(room) or @model.is_live(number))
-          and (not @is_open(room)
-            or kid.span.start + max(kid.span.size, 1) <= @view(room).span.size)
+          and kid.span.start + max(kid.span.size, 1) <= @view(room).span.size
       }
     }
   }

@@ -171,3 +171,12 @@ pub proof fn siblings_are_apart(model: Model) {
 
   unfold model.has_no_overlaps()
 }
+
+pub proof fn blocks_are_innermost(model: Model, bytes: Span) {
+  require model.is_nested()
+  claim every number: Int {
+    if model.is_in_block(number, bytes) { model.innermost(bytes.start) == number }
+  } by {
+    if model.is_in_block(number, bytes) { finds_innermost(model, number, bytes.start) }
+  }
+}
