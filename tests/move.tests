@@ -1,4 +1,4 @@
-import nestcheck { Report, Span }
+import nestcheck { Checker, Report, Span, address_space }
 import ./game { names, new_game, report_of, top }
 
 test "a block grows up to its sibling, and no further" {
@@ -61,4 +61,14 @@ test "only a piece's own allocator resizes or moves it" {
   resized = report_of(() => game.checker.resize(game.arena, game.block, 1))
   moved = report_of(() => game.checker.move(game.arena, game.block, 0x1300))
   expect resized.problem == :wrong_allocator(game.pool) and moved.problem == resized.problem
+}
+
+test "a pool that has shrunk can move to the top of the address space" {
+  var checker = Checker.new()
+  pool = checker.carve_allocator(address_space, "pool", 0, 3 * 16)
+  blocks = List.filled_by(3, i => checker.carve(pool, u64(i) * 16, 16))
+  for block in blocks[1..] { checker.free(pool, block) }
+  checker.move(address_space, pool.piece, top - 16, size: 16)
+  expect checker.span_of(blocks[0]) == Span { start: top - 16, size: 16 }
+  expect checker.check_at(top - 16, 16) succeeds
 }

@@ -210,11 +210,18 @@ fn Pair.drain(edit self, parent: Int) {
   }
 }
 
+// Shrinks an allocator to just what it has handed out, and moves it to its parent's very end.
+fn Pair.squeeze(edit self, parent: Int, number: Int) {
+  last = @reference.records[@reference.records[number].children.last() else return]
+  (outer, size) = (@reference.span(parent), last.offset + max(last.size, 1))
+  _ = @make(:move(parent, number, Span { start: outer.end() - size, size }))
+}
+
 fn Pair.step(edit self) {
   number = @live_allocator()
   own = @reference.span(number)
   parent = @reference.records[number].parent
-  match @rng.below(16) {
+  match @rng.below(18) {
     0..=5 => {
       size = own.size / @one_of([2, 7, 50, 1 << 16])
       @fill(@add_allocator(number, Span { start: @frontier(number), size }))
@@ -223,7 +230,8 @@ fn Pair.step(edit self) {
     6..=7 => @fill(number)
     8..=11 => @drain(number)
     12..=13 => _ = @make(:move(parent, number, Span { ..own, start: @frontier(parent) }))
-    14 => _ = @make(:reset(number))
+    14..=15 => @squeeze(parent, number)
+    16 => _ = @make(:reset(number))
     else => _ = @make(:free(parent, number))
   }
 
