@@ -44,7 +44,6 @@ pub fn Gaps.last_missing_below(self, limit: Size) -> Int {
   var at = limit / 64
   var missing = ~(@words.get(at) else 0) & (bit(limit) - 1)
   while missing == 0 and at > 0 {
-    invariant 0 <= at <= limit / 64
     invariant every place in 0..64 {
       has_bit(missing, place) == (64 * at + place < limit and not @has(64 * at + place))
     }

@@ -194,7 +194,6 @@ inline fn Ledger.room_around(self, address: u64, guess: u32) -> u32 {
   claim @books().is_right(result) and @rooms[result].span.start == @books().true_start(result)
   claim result == outermost or @model.get(@books().owner(result)).overlaps(address, 1)
 
-  proof shows_room(self, outermost)
   if @unsettled.has(address) { return outermost }
   var id = guess
 
@@ -399,7 +398,6 @@ pub fn Ledger.reset(edit self, place: Place) {
     return
   }
 
-  prove was.has_no_allocators(room) or place.span.size > 0
   owner = @rooms[room].owner
   fresh = @open_room(owner, place)
   @close_room(room, :reset, place.span)
@@ -440,7 +438,6 @@ fn Ledger.unused_id(edit self) -> u32 {
 
   id = @vacant_tenancies.pop() else u32(@tenancies.size)
   room = @rooms[@tenancies.get(id)?.room else outermost]
-  proof shows_room(self, @books().room_for(id))
   if id == nobody.id or (room.state == :open and room.owner.id == id) {
     panic("a vacant tenancy isn't in use")
   }
@@ -482,7 +479,6 @@ fn Ledger.close_room(edit self, room: u32, state: State, span: Span) {
   proved require state != :open and was.may_unsettle(room, span)
   claim @books().has_closed(was, room, state, span) and @books().has_only_queued(was, room)
 
-  proof shows_room(self, room)
   @rooms[room].state = state
   @rooms[room].children.unpin()
   @rooms[room].closed_at = @last_number

@@ -68,11 +68,7 @@ fn Ledger.settle(edit self) {
   proved require @is_valid()
   claim @is_valid() and @model == old @model
 
-  for _ in 0..children_per_settling {
-    invariant @is_valid() and @model == old @model
-
-    @settle_next(@to_settle.last() else break)
-  }
+  for _ in 0..children_per_settling { @settle_next(@to_settle.last() else break) }
 
   proof if @to_settle.is_empty() { settled_is_sound(@books()) }
   if @to_settle.is_empty() { @unsettled = nowhere }

@@ -61,15 +61,6 @@ pub fn Loose.all(self) -> List<Child> {
 
   var all = List<Child>()
   for index in 0..@records.size {
-    invariant every child in all { @at(child.index) == child and child.index < index }
-    invariant every j in 0..all.size {
-      every i in 0..j { all[i].index < all[j].index }
-    }
-
-    invariant every i in 0..index {
-      if @at(i) is some(child) { all.has(child) }
-    }
-
     if @get(u32(index)) is some(child) { all.push(child) }
   }
 

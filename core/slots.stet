@@ -227,7 +227,6 @@ pub fn Slots.last_in(self, span: Span) -> Child? {
   var index = min(@index_near(span.end() - 1 - @origin), @cells.size - 1)
   while index >= 0 {
     invariant index < @cells.size
-    invariant index < 0 or @origin + @distance_to(index) < span.start + span.size
     invariant every i in max(index + 1, 0)..@cells.size {
       @cells[i] == vacant or @origin + @distance_to(i) >= span.start + span.size
     }
@@ -346,13 +345,6 @@ pub fn Slots.blocks(self) -> List<Child> {
   var blocks = List<Child>()
   for index in 0..@cells.size {
     invariant every block in blocks { @at(block.index) == block and block.index < index }
-    invariant every j in 0..blocks.size {
-      every i in 0..j { blocks[i].index < blocks[j].index }
-    }
-
-    invariant every i in 0..index {
-      if @at(i) is some(block) { blocks.has(block) }
-    }
 
     if @get(index) is some(block) { blocks.push(block) }
   }
@@ -523,11 +515,7 @@ fn Slots.add_vacant(edit self, count: Int) {
   first_group = @cells.size / group_size
   @cells.grow_by(count, vacant)
   @vacant_count += count
-  for group in first_group..@cells.size / group_size {
-    invariant @is_valid() and @has_blocks_of(old self)
-
-    @look_for_gap(group)
-  }
+  for group in first_group..@cells.size / group_size { @look_for_gap(group) }
 }
 
 // It tries the first slot before the rest, since a pool is often emptied from the top.

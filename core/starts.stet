@@ -54,11 +54,6 @@ proof fn chunks_rise(low: u32, high: u32, bits: Int) {
   claim if low <= high { chunk_at(low, bits) <= chunk_at(high, bits) }
 }
 
-proof fn chunks_double(offset: u32, bits: Int) {
-  require 0 <= bits < 32
-  claim chunk_at(offset, bits + 1) == chunk_at(offset, bits) / 2
-}
-
 pub fn Starts.new() -> Starts {
   claim result.is_valid() and result.offsets.is_empty()
 
@@ -134,21 +129,12 @@ fn Starts.make_room(edit self, offset: u32) {
   claim @counts_up_to(chunk_at(offset, @chunk_bits))
 
   if @chunk_of(offset) + 1 >= @directory.size {
-    while @chunk_of(offset) > @offsets.size / 2 + window {
-      invariant @is_valid() and @offsets == old @offsets
-
-      @double_chunks()
-    }
+    while @chunk_of(offset) > @offsets.size / 2 + window { @double_chunks() }
 
     @directory.grow_to(2 * @chunk_of(offset) + window, 0)
   }
 
-  for chunk in @last_chunk() + 2..@chunk_of(offset) + 1 {
-    invariant @offsets == old @offsets and (@directory.is_empty() or @directory[0] == 0)
-    invariant @offsets.is_empty() or @counts_up_to(chunk - 1)
-
-    @directory[chunk] = u32(@offsets.size)
-  }
+  for chunk in @last_chunk() + 2..@chunk_of(offset) + 1 { @directory[chunk] = u32(@offsets.size) }
 }
 
 fn Starts.double_chunks(edit self) {
@@ -159,18 +145,9 @@ fn Starts.double_chunks(edit self) {
   if @offsets.last() is some(last) {
     prove every offset in @offsets {
       chunk_at(offset, @chunk_bits) == chunk_at(offset, @chunk_bits - 1) / 2
-    } by {
-      chunks_double(offset, @chunk_bits - 1)
     }
 
-    for chunk in 0..@last_chunk() + 1 {
-      invariant @directory.size == old @directory.size
-      invariant every c in 0..@directory.size {
-        @directory[c] == (old @directory)[if c < chunk { 2 * c } else { c }]
-      }
-
-      @directory[chunk] = @directory[2 * chunk]
-    }
+    for chunk in 0..@last_chunk() + 1 { @directory[chunk] = @directory[2 * chunk] }
 
     @count_up_to(last)
   }

@@ -78,7 +78,6 @@ pub fn Tree.insert(edit self, key: Key, value: u32) {
     invariant @is_valid_but(id) and @has_entries_of(old self) and @awaits(id, key)
 
     var at = max(@nodes[id].count_below(key + 1) - 1, 0)
-    prove @nodes[id].has(@nodes[id].keys[at], @nodes[id].values[at])
     is_right_edge = is_right_edge and at == @nodes[id].count - 1
     child = @nodes[id].values[at]
     if @nodes[child].count == width {
@@ -103,7 +102,6 @@ inline fn Tree.step_down(edit self, parent: u32, at: Int, key: Key) -> u32 {
   claim @is_valid_but(result) and @has_entries_of(old self) and @awaits(result, key)
 
   proof child_reaches(self, parent, at, key)
-  proof if key < node.keys[at] { child_is_first(self, parent) }
   prove node.has(node.keys[at], node.values[at])
   child = @nodes[parent].values[at]
   @relabel(parent, at, min(@nodes[parent].keys[at], key))

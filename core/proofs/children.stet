@@ -210,11 +210,7 @@ proof fn edit_keeps_valid(was: Children, now: Children, child: Child, edited: Ch
     if was.records.get(number) is some(other) { was.kid(number)?.span == other.span }
   }
 
-  prove now.is_placed() by {
-    unfold now.is_placed()
-    unfold was.is_placed()
-    cases child.is_loose
-  }
+  prove now.is_placed() by { unfold now.is_placed() }
 }
 
 proof fn forgetting_keeps_valid(was: Children, now: Children, number: Int) {
@@ -230,9 +226,4 @@ proof fn forgetting_keeps_valid(was: Children, now: Children, number: Int) {
   }
 
   claim now.is_valid() and now.has_kids_of(was)
-
-  prove now.is_placed() by {
-    unfold now.is_placed()
-    unfold was.is_placed()
-  }
 }

@@ -439,14 +439,11 @@ proof fn skipping_keeps_sound(was: Books, now: Books, room: Int) {
   claim now.is_sound()
 
   prove now.has_a_root()
-  prove now.has_every_piece()
   prove now.has_only_pieces()
   prove now.links_outward()
   prove now.links_inward()
-  prove now.remembers_parents()
   prove now.will_catch_up()
   prove now.doubts_wrong_spans()
-  prove now.is_queued()
 }
 
 proof fn vacating_keeps_sound(was: Books, now: Books, room: Int) {
@@ -506,7 +503,4 @@ proof fn new_is_sound(now: Books) {
   claim now.is_sound()
 
   new_is_nested()
-  prove every room: Int {
-    room == 0 or room == 1 or now.view(room) == now.view(no_room)
-  }
 }

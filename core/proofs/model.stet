@@ -10,8 +10,6 @@ pub proof fn inside_means_descendant(model: Model, outer: Int) {
     model.is_inside(inner, outer)
       == (model.is_live(inner) and (parent == outer or model.is_inside(parent, outer)))
   }
-
-  unfold model.has_no_overlaps()
 }
 
 // Returns the child of `outer` that a piece is, or is inside.
@@ -34,8 +32,6 @@ proof fn branch_is_a_child(model: Model, inner: Int, outer: Int) {
   claim branch == inner
     or (model.is_inside(inner, branch) and model.get(branch).allocator is not none)
 
-  inside_means_descendant(model, outer)
-  unfold model.branch(inner, outer)
   if model.get(inner).parent != outer { branch_is_a_child(model, model.get(inner).parent, outer) }
 }
 
@@ -65,7 +61,6 @@ pub proof fn room_is_private(model: Model, parent: Int, start: Int, size: Int, i
   }
 
   all_is_in_children(model, parent)
-  unfold model.has_no_overlaps()
 }
 
 pub proof fn finds_innermost(model: Model, number: Int, address: Int) {
@@ -73,7 +68,6 @@ pub proof fn finds_innermost(model: Model, number: Int, address: Int) {
   require model.is_clear(number, address, 1, ignored: 0)
   claim model.innermost(address) == number
 
-  unfold model.has_no_overlaps()
   if model.is_inside(model.innermost(address), number) {
     branch_is_a_child(model, model.innermost(address), number)
   }
@@ -87,7 +81,6 @@ pub proof fn carve_keeps_nested(model: Model, piece: Piece, parent: Int, start: 
   claim model.carved(piece, parent, start, size).is_nested()
 
   room_is_private(model, parent, start, size, 0)
-  unfold model.has_no_overlaps()
   prove model.carved(piece, parent, start, size).has_no_overlaps()
 }
 
@@ -96,15 +89,13 @@ pub proof fn allocator_keeps_nested(model: Model, allocator: Allocator) {
   claim model.with_allocator(allocator).is_nested()
 
   unfold model.has_no_overlaps()
-  prove model.with_allocator(allocator).has_no_overlaps()
 }
 
 pub proof fn ending_keeps_nested(model: Model, number: Int, is_freed: Bool) {
   require model.is_nested() and model.is_live(number) and (number != 0 or not is_freed)
   claim model.ended(number, is_freed).is_nested()
 
-  inside_means_descendant(model, number)
-  prove model.ended(number, is_freed).has_no_overlaps() by { unfold model.has_no_overlaps() }
+  prove model.ended(number, is_freed).has_no_overlaps()
 }
 
 pub proof fn reshape_keeps_nested(model: Model, by: Int, number: Int, start: Int, size: Int) {
@@ -151,11 +142,6 @@ pub proof fn empty_reset_changes_nothing(model: Model, number: Int) {
   claim after == model
 
   all_is_in_children(model, number)
-  prove every i in 0..model.entries.size {
-    after.get(i) == model.get(i) and after.entries[i] == model.entries[i]
-  }
-
-  prove after.entries == model.entries
 }
 
 pub proof fn siblings_are_apart(model: Model) {
@@ -168,8 +154,6 @@ pub proof fn siblings_are_apart(model: Model) {
       }
     }
   }
-
-  unfold model.has_no_overlaps()
 }
 
 pub proof fn blocks_are_innermost(model: Model, bytes: Span) {

@@ -205,17 +205,6 @@ proof fn child_reaches(tree: Tree, parent: u32, at: Int, key: Int) {
   prove node.has(node.keys[at], node.values[at])
 }
 
-proof fn child_is_first(tree: Tree, parent: u32) {
-  spec node = tree.nodes[parent]
-
-  require tree.is_shaped() and tree.is_in_use(parent) and not node.is_leaf and node.count > 0
-  require tree.is_first(parent)
-
-  claim tree.is_first(node.values[0])
-
-  prove node.has(node.keys[0], node.values[0])
-}
-
 // A key that's in a child could stand for it in its parent.
 proof fn key_fits_parent(tree: Tree, parent: u32, at: Int, key: u64) {
   spec node = tree.nodes[parent]
@@ -288,17 +277,13 @@ proof fn split_keeps_shape(was: Tree, now: Tree, parent: u32, left: u32, right: 
   claim now.is_shaped() and now.has_entries_of(was)
 
   prove left != right and left != parent and right != parent and not was.is_root(left)
-  prove every id in 0..was.nodes.size { id == right or now.nodes[id].is_in_place_of(was.nodes[id]) }
-  prove now.has_sorted_nodes()
-  prove now.has_true_links() by { cases right == was.nodes.size }
+  prove now.has_true_links()
   prove every a in 0..now.nodes.size {
     every b in 0..now.nodes.size {
       if now.are_peers(a, b) and now.nodes[a].label <= now.nodes[b].label {
         now.nodes[a].label < now.nodes[b].label and now.nodes[a].is_below(now.nodes[b].label)
       }
     }
-  } by {
-    cases a == right, b == right, a == left, a == parent
   }
 
   prove every level: Int {
@@ -309,7 +294,6 @@ proof fn split_keeps_shape(was: Tree, now: Tree, parent: u32, left: u32, right: 
     }
   }
 
-  prove now.lists(now.nodes[right].level() + 1, cut, right)
   prove now.has_no_orphans()
 }
 
