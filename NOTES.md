@@ -19,7 +19,8 @@
    one that the caller named, or is a plain block if the caller named none.
 5. A report gives the whole chain of owners.
 6. A rejected call changes nothing.
-7. Resetting an arena takes the same time however many pieces it contains.
+7. Resetting an arena takes the same time however many pieces it contains, and freeing one visits
+   nothing inside it.
 
 ## Other rules
 - The very last address, 2^64 - 1, can't be carved, so that one past a piece's end is an address.
@@ -31,4 +32,6 @@
 - An allocator stays one until it's freed, and so `check_at` rejects its bytes even after a reset.
 - If a piece was ended more than once, as by a free and then its arena's reset, reports blame the first.
 - A dead piece is reported as forgotten as soon as more than `history` carves have followed its end.
+- A handle from another Checker is taken for the piece with its number here, or is rejected. If it's
+  an allocator's and that piece is a block, a carve from it or a reset of it panics.
 - A chain of owners leaves out the address space, and gives no address for a piece that's gone.

@@ -67,7 +67,8 @@ chains, `owners` and `others` (core/report.stet).
 
 ## Speed
 A reset or a free visits nothing inside the piece: resetting an arena of a million pieces takes
-about a microsecond. Later carves tidy up after it, a little each.
+about a microsecond. Later carves tidy up after it, a little each. A reset never allocates, since
+carves reserve what it will need (except in a Checker that has just been copied).
 
 The checker is quickest on blocks of under 64 KB that are evenly spaced, as a pool's are, or carved
 upward, as an arena's are. Those go in a row of *slots*, where a call finds them in a few steps
@@ -86,9 +87,9 @@ These times are for one core of an AMD EPYC, from test/scale.stet and test/unusu
 Freeing a block and carving its slot again takes about 20 ns. Moving one out of its slot takes 100
 to 700 ns, and moving an arena of 100,000 pools about a microsecond.
 
-test/frames.stet makes a game's calls, as TICKET.md describes them: about 240,000 a frame, with
-500,000 live blocks. A frame takes 4 to 6 ms, mostly in waiting for memory on scattered checks. The
-run peaks at 25 MB, of which 18 MB is the game's own.
+test/frames.stet makes a game's calls, frame after frame: about 240,000 a frame, with 500,000 live
+blocks. A frame takes 4 to 6 ms, mostly in waiting for memory on scattered checks. The run peaks
+at 25 MB, of which 18 MB is the game's own.
 
 A block takes 8 bytes in a pool, 14 in an arena and about 50 if it's loose, and some 35 more once it
 has moved to another slot or out of one. An allocator takes about 600. Memory follows the most pieces
@@ -96,19 +97,50 @@ that each live allocator has held at once, plus the history, plus 16 KB for each
 that has had blocks, up to 16 MB in all.
 
 ## What's proved, and what's tested
-These are proved of every call that returns, taking the checker's records as they stand:
-- A rejected `carve`, `make_allocator`, `resize`, `move`, `free`, `free_at` or `reset` changes nothing.
-- `free` accepts a live piece that's sent to its own allocator. Sent to any other, a live piece is
-  rejected, and the report names the right one.
-- A `carve` that goes by the full rules accepts only bytes that are wholly inside a live parent. Such
-  a `check` accepts only a live piece, and only bytes that are inside it. No address or size gets
-  past these by wrapping around. But most good calls take a shortcut past the full rules
-  (core/ledger_shortcuts.stet), and that the shortcuts keep to them is only tested.
+core/model.stet says the rules as a plain list of pieces, with their addresses and parents. The
+claims in nestcheck.stet tie every public call to that list, shortcuts included, after any sequence
+of calls. The proofs go all the way down, through the rooms, the rows of slots and the B+ tree. To
+see what they promise, read those two files and core/proofs/rules.stet.
 
-Keeping the records, and working out from them where a piece is and whether it's live, are only
-tested: by examples, by comparing random calls with a plain checker that looks at every byte
-(tests/plain.tests), and by comparing whole reports with a reference checker's on generated pools
-and arenas (tests/workload.tests). That covers siblings never overlapping, a freed piece and its
-descendants being dead, `free` rejecting a dead piece, resizes and moves staying inside, the search
-for the innermost piece, the chains in reports, and good carves and accesses being accepted. The
-speed of a reset, the reuse of memory and the absence of panics are only tested too.
+**Proved,** of every call that returns:
+- Every piece lies wholly inside its parent, and overlaps no sibling.
+- `carve` and `carve_allocator` accept exactly the bytes that are inside a live allocator and clear
+  of its other pieces. `make_allocator` accepts exactly a live block.
+- `resize` and `move` accept exactly a live piece that's sent to its own allocator, stays inside it,
+  meets no sibling and cuts off nothing. What's inside the piece moves with it.
+- `free` succeeds exactly when a live piece is sent to its own allocator. `free_at` does the same
+  for the innermost piece at the address, which has to start there. `reset` accepts exactly a live
+  allocator.
+- A free, a resize or a move of a live piece that's sent to the wrong allocator names the right one.
+  (A `free_at` that's sent to the allocator that starts at the address says `not_carved`.)
+- After a free, the piece and all that was inside it are dead. After a reset, all that was inside
+  is. Nothing dead comes back to life, whatever is carved later.
+- `check` passes exactly when the piece is live, has all of the bytes and has handed none of them
+  out. `check_at` passes exactly when they're all in one live block, or there are none.
+- An accepted call changes only its piece and what's inside that. A rejected one changes nothing.
+- `span_of`, `allocator_of`, `piece_at` and `owners` give the list's answers. The first two never
+  panic or hang.
+- A report has the whole chain of its piece, with the address and size of each live owner, unless it
+  says that the piece is dead and forgotten. It says `gone` exactly when the piece is dead. Its
+  second chain, `others`, has no gaps.
+
+**Where the proofs stop.** They take the handles to have come from this Checker. With another's, a
+call still accepts only what's allowed for the piece that has the same number here, but it may be
+rejected with any report, or panic. They don't rule out a panic or a hang in the other calls, and
+they say nothing about time or memory.
+
+**Checked at run time,** by a panic that only a bug here could cause: that a room or an allocator's
+id is out of use when it's reused.
+
+**Only tested:**
+- In a report: the names, the call that it repeats, which problem it gives (but for `gone` and
+  `wrong_allocator` as above), whose chain `others` is, the size of a dead piece, which free or
+  reset it blames, and the wording.
+- That a dead piece isn't forgotten until `history` carves have passed.
+- That a reset or a free is quick. test/scale.stet times both on arenas of a million blocks or
+  pools, and tests/reset.tests checks that a reset never allocates.
+- That good calls take the shortcuts, that memory is reused, and that good handles cause no panic.
+
+The tests use examples, compare random calls with a plain checker that looks at every byte
+(tests/plain.tests), and compare whole reports with a reference checker's on generated pools and
+arenas (tests/workload.tests).

@@ -1,6 +1,5 @@
-// The calls of a game that runs frame after frame, as TICKET.md describes them. It prints the
-// reports of its few bad calls, logs what each kind of call costs, and panics if an answer is
-// wrong.
+// The calls of a game that runs frame after frame. It prints the reports of its few bad calls, logs
+// what each kind of call costs, and panics if an answer is wrong.
 //
 // Usage: frames [FRAMES [LAYOUT]]
 
@@ -17,7 +16,7 @@ const blocks_per_pool = 2500
 const spare_slots = 32
 const frames_per_level = 50
 
-// How the level's pools are filled. The ticket's load is the first.
+// How the level's pools are filled. The first is the usual load.
 type Layout =
   | even      // Upward, and each block fills its slot.
   | ragged    // Upward, and a block may be smaller than its slot.
