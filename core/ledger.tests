@@ -63,6 +63,21 @@ test "nor do pools that are freed whole" {
   expect ledger.rooms.size <= 2 + 2 * 21
 }
 
+test "nor does a frame's arena, while a level of 126 pools is moved in every frame" {
+  var ledger = Ledger.new(0)
+  level = ledger.carve_allocator(address_space.piece, 0, 1000)
+  for at in 0..126 { _ = ledger.carve_allocator(level, at, 1) }
+  arena = ledger.carve_allocator(address_space.piece, 2000, 1000)
+  for frame in 0..500 {
+    ledger.reset(ledger.place(arena))
+    ledger.move(ledger.place(level), Span { start: u64(frame + 1), size: 1000 })
+    _ = ledger.carve_allocator(arena, 2000, 100)
+  }
+
+  // Each frame ends two rooms.
+  expect ledger.rooms.size <= 4 + 126 + 2 * 10
+}
+
 test "a handle doesn't come back to life when its record is reused" {
   history = each(0, 1, 5)
   var ledger = Ledger.new(history)
