@@ -78,6 +78,45 @@ test "nor does a frame's arena, while a level of 126 pools is moved in every fra
   expect ledger.rooms.size <= 4 + 126 + 2 * 10
 }
 
+type Chore = reset | replace | fill | move_first | move_second
+
+// The levels' size runs from no tidying at all to more than a frame's calls can pay for.
+test "a game that does the same in every frame needs no more memory, whatever it moves" {
+  chores: List<Chore> = each(
+    [:reset, :move_first, :fill],
+    [:move_first, :reset, :fill],
+    [:replace, :move_first, :fill],
+    [:reset, :fill, :move_first, :move_second],
+    [:move_first, :replace, :move_second, :fill],
+  )
+  pools = each(0..6 * children_per_settling)
+  var ledger = Ledger.new(0), arena = ledger.carve_allocator(address_space.piece, 0, 100)
+  levels = [1000, 2000].map(start => ledger.carve_allocator(address_space.piece, start, 500))
+  for at in 0..pools { _ = ledger.carve_allocator(levels[0], 1000 + at, 1) }
+  for at in 0..pools / 3 { _ = ledger.carve_allocator(levels[1], 2000 + at, 1) }
+  rooms_at_first = ledger.rooms.size
+  for frame in 1..=60 {
+    for chore in chores {
+      match chore {
+        :reset => ledger.reset(ledger.place(arena))
+        :replace => {
+          ledger.free(ledger.place(arena))
+          arena = ledger.carve_allocator(address_space.piece, 0, 100)
+        }
+
+        :fill => _ = ledger.carve_allocator(ledger.carve_allocator(arena, 0, 100), 0, 100)
+        :move_first =>
+          ledger.move(ledger.place(levels[0]), Span { start: u64(1000 + frame), size: 500 })
+        :move_second =>
+          ledger.move(ledger.place(levels[1]), Span { start: u64(2000 + frame), size: 500 })
+      }
+    }
+  }
+
+  // Each frame ends three rooms, which may wait a few frames to be reused.
+  expect ledger.rooms.size <= rooms_at_first + 3 * 10
+}
+
 test "a handle doesn't come back to life when its record is reused" {
   history = each(0, 1, 5)
   var ledger = Ledger.new(history)
