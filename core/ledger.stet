@@ -71,7 +71,7 @@ pub type Ledger {
   last_number: Int = 0,
   next_upkeep: Int = 0,
   unsettled: Span = nowhere,
-  to_settle: List<u32> = [],
+  to_settle: Deque<u32> = Deque(),
   history: Size,
   graveyard: Graveyard = Graveyard.new(),
   retired: Deque<Retired> = Deque(),

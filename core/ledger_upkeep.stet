@@ -57,25 +57,28 @@ fn Ledger.unsettle(edit self, id: u32, span: Span) {
   proof records_are_kids(@rooms[id].children)
   edit room = @rooms[id]
   if room.children.loose.allocator_count == 0 and room.next_to_settle is none { return @finish(id) }
-  if replace(edit room.next_to_settle, 0) is none { @to_settle.push(id) }
+  if replace(edit room.next_to_settle, 0) is none { @to_settle.push_back(id) }
   @unsettled = @unsettled.hull(span)
   @next_upkeep = 0
   proof edits_one_room(redirected.rooms, @rooms, id)
 }
 
-// Passes the news on to a few more rooms.
+// Passes the news on to a few more rooms. The waiting rooms take turns, because one that keeps
+// moving always has more to tell, and the closed ones behind it would never be reused.
 fn Ledger.settle(edit self) {
   proved require @is_valid()
   claim @is_valid() and @model == old @model
 
-  for _ in 0..children_per_settling { @settle_next(@to_settle.last() else break) }
+  for _ in 0..children_per_settling { @settle_next(@to_settle.first() else break) }
+
+  if @to_settle.pop_front() is some(id) { @to_settle.push_back(id) }
 
   proof if @to_settle.is_empty() { settled_is_sound(@books()) }
   if @to_settle.is_empty() { @unsettled = nowhere }
 }
 
 inline fn Ledger.settle_next(edit self, id: u32) {
-  proved require @is_valid() and @to_settle.last() == id
+  proved require @is_valid() and @to_settle.first() == id
   claim @is_valid() and @model == old @model
 
   spec was = @books()
@@ -85,7 +88,7 @@ inline fn Ledger.settle_next(edit self, id: u32) {
   next = room.next_to_settle else panic("a room that's waiting has a next child")
   if next >= room.children.loose.index_limit() {
     room.next_to_settle = none
-    _ = @to_settle.pop()
+    @to_settle.pop_front()
     @finish(id)
   } else if room.children.loose.get(u32(next)) is some(child) and child.allocator != 0 {
     return @tell(id, child)

@@ -22,7 +22,7 @@ spec fn Ledger.books(self) -> Books {
     model: @model,
     untold: @untold,
     unsettled: @unsettled,
-    to_settle: @to_settle,
+    to_settle: @to_settle.items(),
     last_number: @last_number,
     next_upkeep: @next_upkeep,
   }
