@@ -1,4 +1,5 @@
-// Times calls that miss the checker's shortcuts, and a tiny checker. It panics if one is rejected.
+// Times calls that miss the checker's shortcuts, and a tiny checker. It panics if one is rejected,
+// or if an arena is slow to use from both ends.
 
 import nestcheck { Allocator, Checker, Piece, Report, address_space }
 import random
@@ -7,11 +8,13 @@ const base: u64 = 0x7f00_0000_0000
 
 data Block { piece: Piece, start: u64, size: u64 }
 
-fn timed(title: Str, calls: Int, work: fn(Int) fails Report) {
+// Returns the nanoseconds that each call took.
+fn timed(title: Str, calls: Int, work: fn(Int) fails Report) -> ignorable F64 {
   start = Clock.monotonic()
   for call in 0..calls { work(call) }
   nanoseconds = (Clock.monotonic() - start).float_seconds() * 1e9 / F64(calls)
   Console.print("{title.pad_end(52)}{nanoseconds.to_fixed(0).pad_start(8)} ns")
+  nanoseconds
 }
 
 fn add_heap(edit checker: Checker) -> Allocator {
@@ -99,10 +102,30 @@ fn time_empty_stretch() {
   })
 }
 
+// A level is loaded from the bottom up, and then scratch memory is taken from the top.
+fn time_two_ends() {
+  var checker = Checker.new(), address = base
+  arena = checker.carve_allocator(address_space, "arena", base, 128 << 20)
+  for i in 0..1_000_000 {
+    size = u64(8 + i % 57)
+    _ = checker.carve(arena, address, size)
+    address += size
+  }
+
+  nanoseconds = timed("a carve and a free far above 1,000,000 blocks", 200_000, _ => {
+    checker.free(arena, checker.carve(arena, base + (128 << 20) - 256, 256))
+  })
+
+  if nanoseconds > 2000.0 {
+    panic("an arena's top end should be quick, however full its bottom is")
+  }
+}
+
 fn main() {
   time_tiny_checker()
   for count in [1000, 500_000] { time_malloc(count) }
   time_short_lives()
   time_moving_arena()
   time_empty_stretch()
+  time_two_ends()
 }
