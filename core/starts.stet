@@ -12,6 +12,9 @@ pub type Starts {
 // Chunks grow until they have two to four offsets on average, so most have no more than this.
 const window = 8
 
+// A push fills in each chunk that it skips, and this many take about as long as a carve does.
+const chunks_per_push = 1024
+
 pub spec fn Starts.is_valid(self) -> Bool {
   opaque
 
@@ -78,8 +81,13 @@ pub fn Starts.truncate(edit self, size: Size) {
   proved require @is_valid()
   claim @is_valid() and @offsets == (old @offsets)[..min(size, old @offsets.size)]
 
+  (old_size, old_chunk) = (@offsets.size, @last_chunk())
   @offsets.truncate(size)
   if @offsets.last() is some(last) { @count_up_to(last) }
+
+  // An offset that was far above the rest may well come and go again, as a two-ended arena's does.
+  // Larger chunks make searches a little longer, but soon leave it few to skip.
+  if old_chunk - @last_chunk() > chunks_per_push * (old_size - @offsets.size) { @double_chunks() }
 }
 
 // Returns the index of the last offset that's at most `limit`. There has to be one.

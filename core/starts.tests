@@ -22,3 +22,18 @@ test "a search agrees with a plain one as the list grows and shrinks" (seed: u64
     expect starts.directory.size <= 800 + 3 * window
   }
 }
+
+test "a far offset that keeps coming back soon skips few chunks, and searches still agree" {
+  (count, far) = (each(1, 10_000), each(u32(50_000), 1 << 20, u32.max_value()))
+  var starts = Starts.new()
+  for i in 0..10_000 { starts.push(u32(3 * i)) }
+  starts.truncate(count)
+  for _ in 0..40 {
+    starts.push(far)
+    expect starts.last_from(far - 1) == count - 1 and starts.last_from(far) == count
+    starts.truncate(count)
+  }
+
+  expect starts.chunk_of(far) - starts.last_chunk() <= chunks_per_push
+  for i in 0..count { expect starts.last_from(u64(3 * i + 2)) == i }
+}
