@@ -62,7 +62,8 @@ chains, `owners` and `others` (core/report.stet).
 - **A stale handle is rejected forever.** Its report says how it ended and what it was inside for at
   least the next 65,536 carves, or as many as you ask for with `Checker.new(history: n)`. If a level
   takes more carves than that to fill, ask for more, to have the last level's pieces explained.
-- **A handle is only for the Checker that made it,** and that isn't checked.
+- **A handle is only for the Checker that made it,** and that isn't checked. Another Checker may
+  take it for one of its own, and free the wrong piece.
 - **A Checker has no lock.** If several tasks allocate, keep it in a shared type of your own.
 
 ## Speed
@@ -85,7 +86,8 @@ These times are for one core of an AMD EPYC, from test/scale.stet and test/unusu
 | 500,000 loose, in random order | 320 ns | 35 ns | 250 ns |
 
 Freeing a block and carving its slot again takes about 20 ns. Moving one out of its slot takes 100
-to 700 ns, and moving an arena of 100,000 pools about a microsecond.
+to 700 ns, and moving an arena of 100,000 pools about a microsecond. In an arena where blocks come
+and go far above the rest, as in a two-ended one, `check_at` takes about twice as long.
 
 test/frames.stet makes a game's calls, frame after frame: about 240,000 a frame, with 500,000 live
 blocks. A frame takes 4 to 6 ms, mostly in waiting for memory on scattered checks. The run peaks
@@ -112,7 +114,8 @@ see what they promise, read those two files and core/proofs/rules.stet.
   for the innermost piece at the address, which has to start there. `reset` accepts exactly a live
   allocator.
 - A free, a resize or a move of a live piece that's sent to the wrong allocator names the right one.
-  (A `free_at` that's sent to the allocator that starts at the address says `not_carved`.)
+  The exception is a `free_at` of an allocator's own first byte, with nothing carved there, that's
+  sent to that allocator. It's rejected, but needn't name another.
 - After a free, the piece and all that was inside it are dead. After a reset, all that was inside
   is. Nothing dead comes back to life, whatever is carved later.
 - `check` passes exactly when the piece is live, has all of the bytes and has handed none of them
@@ -122,7 +125,7 @@ see what they promise, read those two files and core/proofs/rules.stet.
   panic or hang.
 - A report has the whole chain of its piece, with the address and size of each live owner, unless it
   says that the piece is dead and forgotten. It says `gone` exactly when the piece is dead. Its
-  second chain, `others`, has no gaps.
+  second chain, `others`, has no gaps, but may be empty.
 
 **Where the proofs stop.** They take the handles to have come from this Checker. With another's, a
 call still accepts only what's allowed for the piece that has the same number here, but it may be
@@ -139,6 +142,8 @@ id is out of use when it's reused.
 - That a dead piece isn't forgotten until `history` carves have passed.
 - That a reset or a free is quick. test/scale.stet times both on arenas of a million blocks or
   pools, and tests/reset.tests checks that a reset never allocates.
+- That calls on blocks don't slow down in step with the size of their arena. test/growth.stet times
+  the same calls among 500 blocks and among 500,000.
 - That good calls take the shortcuts, that memory is reused, and that good handles cause no panic.
 
 The tests use examples, compare random calls with a plain checker that looks at every byte

@@ -27,7 +27,8 @@ pub type Problem =
   | already_allocator
   | permanent  // The address space belongs to no allocator.
 
-// Each chain starts at a piece and goes out to its heap. One that's empty is the address space.
+// Each chain starts at a piece and goes out to its heap. It's empty for the address space, for a
+// piece that's forgotten, and if there's no second party.
 pub data Report {
   action: Action,
   problem: Problem,
