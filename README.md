@@ -59,6 +59,12 @@ chains, `owners` and `others` (core/report.stet).
 
 - **Keep the handle beside the pointer if you can.** Once an address has been carved again, only a
   handle can tell a stale pointer from a good one, so `check_at` and `free_at` can't.
+- **`free_at` means the innermost piece at the address.** That matters when a pool and its first
+  block start at the same byte. While the block is live, the arena's good `free_at` of the pool is
+  refused, as a block that was sent to the wrong allocator. Once the block has been freed, a second
+  `free_at` of it that's sent to the arena is missed, and ends the whole pool. So call
+  `free(arena, pool.piece)` for the pool and `free(pool, block)` for the block, which get both
+  right. If you have to free the pool by its address, `reset` it first.
 - **A stale handle is rejected forever.** Its report says how it ended and what it was inside for at
   least the next 65,536 carves, or as many as you ask for with `Checker.new(history: n)`. If a level
   takes more carves than that to fill, ask for more, to have the last level's pieces explained.

@@ -15,6 +15,20 @@ test "a pool's first block, sent to the arena, doesn't take the pool with it" {
   expect names(game.checker.owners(0x1100)) == "block pool arena heap"
 }
 
+test "a pool whose first block is live is freed by its handle, but not by its address" {
+  var game = new_game()
+  expect game.checker.free_at(game.arena, 0x1100) fails Report { problem: :wrong_allocator(_), .. }
+  expect game.checker.free(game.arena, game.pool.piece) succeeds
+}
+
+test "a second free of a pool's first block, sent to the arena, is only caught by its handle" {
+  var game = new_game()
+  game.checker.free(game.pool, game.block)
+  expect game.checker.free(game.arena, game.block) fails Report { problem: :gone(_), .. }
+  game.checker.free_at(game.arena, 0x1100)
+  expect game.checker.span_of(game.pool.piece) is none
+}
+
 test "a pool that has been reset is freed by its address" {
   var game = new_game()
   game.checker.reset(game.pool)

@@ -34,3 +34,15 @@ test "a piece that's older than the history is still rejected, and its successor
         block #2, 8 bytes at 0x10
     """
 }
+
+test "a name is printed as it was given" {
+  var checker = Checker.new()
+  heap = checker.carve_allocator(address_space, "two\n\"lines\"", 0x10, 8)
+  expect "{report_of(() => checker.check(heap.piece, 0x18, 1))}" == """
+    bad access to 1 byte at 0x18: it isn't wholly inside "two
+    "lines"" #1
+      owners:
+        "two
+    "lines"" #1, 8 bytes at 0x10
+    """
+}
