@@ -16,6 +16,7 @@ pub type Action =
 
 pub type Problem =
   | gone(Ending)                // The piece is no longer live.
+  | foreign                     // The piece is another Checker's.
   | wrong_allocator(Allocator)  // This holds the right one.
   | outside                     // The bytes aren't all inside the piece.
   | leaves_parent               // A resized or moved piece wouldn't be wholly inside its parent.
@@ -69,6 +70,7 @@ fn Report.problem_text(self) -> Text {
     :gone(:freed(piece)) => "{@label_of(piece)} was freed"
     :gone(:reset(allocator)) => "{@label_of(allocator.piece)} was reset"
     :gone(:forgotten) => "the piece is gone, and is older than the checker's `history`"
+    :foreign => "the handle is from another Checker"
     :wrong_allocator(right) => "{subject} belongs to {@label_of(right.piece)}"
     :outside => "it isn't wholly inside {subject}"
     :leaves_parent => "{subject} wouldn't be wholly inside {label(@owners.get(1))}"

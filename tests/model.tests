@@ -1,4 +1,6 @@
-// Makes random calls on the real checker and the plain one, and compares all that they say.
+// Makes random calls on the real checker and the plain one, and compares all that they say. A twin
+// of the real one gets the same calls, so that its handles are as alike as another checker's can
+// be.
 
 import nestcheck { Allocator, Checker, Piece, Report, Span, address_space }
 import random { Rng }
@@ -10,6 +12,7 @@ const memory_size = 80
 type Kind = carve | make_allocator | resize | move | free | free_at | reset | check | check_at
 const weights = [10.0, 4.0, 2.0, 3.0, 1.5, 1.5, 0.4, 3.0, 2.0]
 
+// A negative number means the twin's handle.
 data Call { kind: Kind, by: Int, piece: Int, start: Size, size: Size }
 
 // The handles are indexed by their numbers.
@@ -34,9 +37,15 @@ fn random_call(edit rng: Rng, plain: Plain) -> Call {
   Call { kind, by, piece, start, size: rng.below(if rng.chance(0.5) { 5 } else { room + 3 }) }
 }
 
-fn Real.make(edit self, call: Call) {
-  by = @allocators.get(call.by) else panic("only an allocator is chosen")
-  piece = @pieces[call.piece]
+fn with_twins_handles(edit rng: Rng, call: Call) -> Call {
+  (by, piece) = [(-1, 1), (1, -1), (-1, -1)][rng.below(3)]
+  Call { ..call, by: by * call.by, piece: piece * call.piece }
+}
+
+fn Real.make(edit self, call: Call, twin: Real) {
+  allocators = if call.by < 0 { twin.allocators } else { @allocators }
+  by = allocators.get(call.by.abs()) else panic("only an allocator is chosen")
+  piece = if call.piece < 0 { twin.pieces[-call.piece] } else { @pieces[call.piece] }
   (start, size) = (u64(call.start), u64(call.size))
   match call.kind {
     :carve => @pieces.push(@checker.carve(by, start, size))
@@ -55,7 +64,7 @@ fn make_plain(edit plain: Plain, call: Call) {
   match call.kind {
     :carve => plain.carve(call.by, call.start, call.size)
     :make_allocator => plain.make_allocator(call.piece)
-    :resize => plain.move(call.by, call.piece, plain.plots[call.piece].start, call.size)
+    :resize => plain.move(call.by, call.piece, plain.plots[call.piece.abs()].start, call.size)
     :move => plain.move(call.by, call.piece, call.start, call.size)
     :free => plain.free(call.by, call.piece)
     :free_at => plain.free_at(call.by, call.start)
@@ -114,11 +123,13 @@ fn Real.expect_nested(self, plain: Plain) {
 // Returns each kind of call and the first word of each outcome that it met.
 fn compare(seed: u64, steps: Size, history: Size) -> Set<Text> {
   var rng = random.new(seed), real = Real { checker: Checker.new(history) }, plain = Plain {}
-  var seen = Set<Text>(), last_live = List<Int>()
+  var twin = Real { checker: Checker.new(history) }, seen = Set<Text>(), last_live = List<Int>()
   for _ in 0..steps {
-    call = random_call(edit rng, plain)
+    var call = random_call(edit rng, plain)
+    if rng.chance(0.1) { call = with_twins_handles(edit rng, call) }
     var got: Refusal? = none, wanted: Refusal? = none
-    real.make(call) catch report { got = as_refusal(report) }
+    real.make(call, twin) catch report { got = as_refusal(report) }
+    twin.make(call, real) catch _ { expect got is not none }
     make_plain(edit plain, call) catch refusal { wanted = refusal }
     if got?.problem == "forgotten" {
       refusal = wanted else panic("a live piece was forgotten")
@@ -142,24 +153,24 @@ fn compare(seed: u64, steps: Size, history: Size) -> Set<Text> {
   seen
 }
 
-test "the checker agrees with a plain one" (seed: u64) { _ = compare(seed, 250, history: 250) }
+test "the checker agrees with a plain one" (seed: u64) { _ = compare(seed, 280, history: 280) }
 
 test "it still agrees when it reuses its records" (seed: u64) {
-  _ = compare(seed, 250, history: each(0, 3))
+  _ = compare(seed, 280, history: each(0, 3))
 }
 
 test "the random calls reach every outcome" {
   var seen = Set<Text>()
   for seed in 0..12 { seen.add_all(compare(u64(seed), 400, history: 400)) }
   outcomes = [
-    ("carve", "ok outside overlap freed reset"),
-    ("make_allocator", "ok already_allocator freed reset"),
-    ("resize", "ok leaves_parent overlap cuts_off belongs permanent freed reset"),
-    ("move", "ok leaves_parent overlap cuts_off belongs permanent freed reset"),
-    ("free", "ok belongs permanent freed reset"),
+    ("carve", "ok outside overlap freed reset foreign"),
+    ("make_allocator", "ok already_allocator freed reset foreign"),
+    ("resize", "ok leaves_parent overlap cuts_off belongs permanent freed reset foreign"),
+    ("move", "ok leaves_parent overlap cuts_off belongs permanent freed reset foreign"),
+    ("free", "ok belongs permanent freed reset foreign"),
     ("free_at", "ok belongs not_carved not_start"),
-    ("reset", "ok freed reset"),
-    ("check", "ok outside handed_out freed reset"),
+    ("reset", "ok freed reset foreign"),
+    ("check", "ok outside handed_out freed reset foreign"),
     ("check_at", "ok outside not_carved"),
   ]
 

@@ -1,6 +1,7 @@
 // A slow and obvious checker, written from the rules. It shares no code with the real one: it keeps
 // absolute addresses in one list, looks at each byte in turn, and ends every descendant at once.
-// A piece is known by its number, and piece 0 is the address space.
+// A piece is known by its number, and piece 0 is the address space. A negative number is another
+// checker's.
 
 pub data Plot {
   parent: Int,
@@ -103,6 +104,7 @@ fn Plain.inside(self, outer: Int) -> List<Int> {
 }
 
 fn Plain.check_live(self, piece: Int) {
+  if piece < 0 { fail Refusal { problem: "foreign", chain: [] } }
   if @plots[piece].ending is some(ending) { @refuse(ending, piece) }
 }
 

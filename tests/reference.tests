@@ -1,6 +1,7 @@
 // The checker as it was before it was tuned, with a sorted list for each allocator's children, and
 // a record of every piece there has ever been. Unlike the one in plain.tests it can follow large
-// sizes and many pieces, and it gives whole reports. A piece is known by its number.
+// sizes and many pieces, and it gives whole reports. A piece is known by its number, and a negative
+// number is another checker's.
 
 import nestcheck { Action, Allocator, Ending, Owner, Piece, Problem, Report, Span, address_space }
 
@@ -124,7 +125,7 @@ pub fn Reference.innermost(self, address: u64) -> Int {
 }
 
 pub fn Reference.chain(self, piece: Int) -> List<Owner> {
-  if piece == 0 { return [] }
+  if piece <= 0 { return [] }
   record = @records[piece]
   name: Text? = if record.allocator is none { none } else { "a{piece}" }
   start: u64? = if @ended_by(piece) is none { @span(piece).start } else { none }
@@ -171,12 +172,18 @@ fn Reference.cut(edit self, piece: Int, ending: Ending) {
 }
 
 fn Reference.check_live(self, piece: Int, action: Action) {
-  ending = @records[@ended_by(piece) else return].cut else panic("it was cut")
+  problem: Problem = if piece < 0 {
+    :foreign
+  } else {
+    :gone(@records[@ended_by(piece) else return].cut else panic("it was cut"))
+  }
+
   other = if action is :access(bytes) { @innermost(bytes.start) } else { 0 }
-  @refuse(action, :gone(ending), piece, other)
+  @refuse(action, problem, piece, other)
 }
 
 fn Reference.check_owner(self, by: Int, piece: Int, action: Action) {
+  if piece < 0 { @refuse(action, :foreign, piece, by) }
   @check_live(piece, action)
   if piece == 0 { @refuse(action, :permanent, piece) }
   parent = @records[piece].parent

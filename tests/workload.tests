@@ -24,11 +24,16 @@ type Pair {
   checker: Checker,
   reference: Reference = Reference {},
   allocators: List<Int> = [0],
+  stranger: Reference = Reference {},  // This has another checker's handles, for negative numbers.
 }
 
-fn Pair.piece(self, number: Int) -> Piece { @reference.records[number].piece }
+fn Pair.piece(self, number: Int) -> Piece {
+  if number < 0 { @stranger.records[-number].piece } else { @reference.records[number].piece }
+}
 
-fn Pair.id(self, number: Int) -> Allocator { @reference.allocator(number) }
+fn Pair.id(self, number: Int) -> Allocator {
+  if number < 0 { @stranger.allocator(-number) } else { @reference.allocator(number) }
+}
 
 // Makes a call on both checkers, and returns whether they accepted it.
 fn Pair.make(edit self, call: Call) -> Bool {
@@ -50,8 +55,11 @@ fn Pair.make(edit self, call: Call) -> Bool {
   match call {
     :carve(from, bytes) => @reference.carve(from, bytes, piece)
     :make_allocator(number) => @reference.make_allocator(number, id)
-    :resize(by, number, size) =>
-      @reference.reshape(by, number, Span { ..@reference.span(number), size }, :resize(size))
+    :resize(by, number, size) => {
+      start = if number < 0 { 0 } else { @reference.span(number).start }
+      @reference.reshape(by, number, Span { start, size }, :resize(size))
+    }
+
     :move(by, number, to) => @reference.reshape(by, number, to, :move(to.start, to.size))
     :free(by, number) => @reference.free(by, number)
     :free_at(by, address) => @reference.free_at(by, address)
@@ -161,6 +169,31 @@ fn Pair.make_stray_call(edit self) {
   @look_around(number)
 }
 
+// Takes a call that suits one of the stranger's pieces, and gives each of its handles from either
+// checker. Those that mention the stranger all have to be rejected.
+fn Pair.make_foreign_calls(edit self) {
+  number = 1 + @rng.below(@stranger.records.size - 1)
+  parent = @stranger.records[number].parent
+  own = if number < @reference.records.size { number } else { @any_piece() }
+  bytes = if @rng.chance(0.5) { @reference.span(own) } else { @bytes_near(own) }
+  var calls: List<Call> = [:make_allocator(-number), :check(-number, bytes)]
+  var pairs: List<(Int, Int)> = [(@reference.records[own].parent, -number), (-parent, -number)]
+  if parent != 0 {
+    calls.extend([:carve(-parent, bytes), :reset(-parent), :free_at(-parent, bytes.start)])
+    pairs.push((-parent, own))
+  }
+
+  for (by, piece) in pairs {
+    calls.extend([:resize(by, piece, bytes.size), :move(by, piece, bytes), :free(by, piece)])
+  }
+
+  for call in calls { expect not @make(call) }
+  expect @checker.span_of(@piece(-number)) is none
+    and @checker.allocator_of(@piece(-number)) is none
+  expect @piece(-number) != @piece(own)
+    and (parent == 0 or @id(-parent) != @id(@reference.records[own].parent))
+}
+
 // Returns an address at or somewhat above the end of an allocator's last piece.
 fn Pair.frontier(edit self, parent: Int) -> u64 {
   last = @reference.span(@reference.records[parent].children.last() else parent)
@@ -239,10 +272,28 @@ fn Pair.step(edit self) {
   for _ in 0..@one_of([0, 0, 20]) { @make_stray_call() }
 }
 
-test "whole reports agree with the reference checker's on pools and arenas" (seed: u64) {
-  set_time_limit(120s)
+fn run(seed: u64, steps: Size) -> Pair {
   history: Size = [0, 7, 300, 65_536][seed % 4]
   var pair = Pair { rng: random.new(seed), history, checker: Checker.new(history) }
-  for _ in 0..40 { pair.step() }
+  for _ in 0..steps { pair.step() }
+  pair
+}
+
+test "whole reports agree with the reference checker's on pools and arenas" (seed: u64) {
+  set_time_limit(120s)
+  var pair = run(seed, 40)
+  for number in 0..pair.reference.records.size { pair.look_around(number) }
+}
+
+// With the same seed, the stranger's handles are as like this checker's as they can be.
+test "they agree on another checker's handles too, which change nothing" (
+  seed: u64,
+  is_twin: Bool,
+) {
+  set_time_limit(120s)
+  var pair = run(seed, 12)
+  pair.stranger = run(if is_twin { seed } else { ~seed }, 12).reference
+  if pair.stranger.records.size == 1 { return }
+  for _ in 0..100 { pair.make_foreign_calls() }
   for number in 0..pair.reference.records.size { pair.look_around(number) }
 }
