@@ -14,6 +14,7 @@ None.
 6. A rejected call changes nothing.
 7. Resetting an arena takes the same time however many pieces it contains, and freeing one visits
    nothing inside it.
+8. A handle from another Checker never passes a check, changes anything or causes a panic.
 
 ## Other rules
 - A dead piece's chain is kept for `history` carves. As soon as more than that have followed its
@@ -32,7 +33,15 @@ None.
 - A piece can't move to another allocator. Carve a new one there, and free the old one.
 - An allocator stays one until it's freed, and so `check_at` rejects its bytes even after a reset.
 - If a piece was ended more than once, as by a free and then its arena's reset, reports blame the first.
-- A call that's sent to the wrong allocator leaves out that allocator's chain, if it's forgotten.
-- A handle from another Checker is taken for the piece with its number here, or is rejected. If it's
-  an allocator's and that piece is a block, a carve from it or a reset of it panics.
+- A report leaves out the chain under "sent to" if that allocator is forgotten or another Checker's.
+- A `foreign` report has no `owners`. For a free, a resize or a move, its `others` is the chain of
+  the allocator that was called, under "sent to". For an access, even of no bytes, it's the owners
+  of the first address, under "runs into". Otherwise it's empty.
+- If only the allocator is another Checker's, `free`, `free_at`, `resize` and `move` answer as for
+  any wrong allocator.
+- `span_of` and `allocator_of` give none for another Checker's piece.
+- Handles from different Checkers are unequal, even if they print alike. Every Checker numbers its
+  pieces from 1, and no report shows its id, so reports read the same on every run.
+- A handle that a copy of this Checker made later is taken for the piece with its number here, or is
+  rejected. If it's an allocator's and that piece is a block, a carve from it or a reset of it panics.
 - A chain of owners leaves out the address space, and gives no address for a piece that's gone.

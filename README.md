@@ -68,8 +68,14 @@ chains, `owners` and `others` (core/report.stet).
 - **A stale handle is rejected forever.** Its report says how it ended and what it was inside for at
   least the next 65,536 carves, or as many as you ask for with `Checker.new(history: n)`. If a level
   takes more carves than that to fill, ask for more, to have the last level's pieces explained.
-- **A handle is only for the Checker that made it,** and that isn't checked. Another Checker may
-  take it for one of its own, and free the wrong piece.
+- **A handle is only for the Checker that made it.** Any other rejects a call on its piece as
+  `foreign`, and so too a carve from its allocator or a reset of it. One of that Checker's own
+  pieces that's sent to such an allocator has gone to the wrong one. `address_space` is good in
+  every Checker. To tell handles apart, `Checker.new` draws an id from the system's randomness, and
+  the chance that two given Checkers draw the same one is 1 in 2^63 - 1, or about 10^-19.
+- **A copy of a Checker counts as the same one.** Both take the handles that were made before the
+  copy. But those that they make afterward aren't told apart, so keep each to its own: the other
+  may take it for a piece of its own, and free that, or panic.
 - **A Checker has no lock.** If several tasks allocate, keep it in a shared type of your own.
 
 ## Speed
@@ -98,6 +104,8 @@ and go far above the rest, as in a two-ended one, `check_at` takes about twice a
 test/frames.stet makes a game's calls, frame after frame: about 240,000 a frame, with 500,000 live
 blocks. A frame takes 4 to 6 ms, mostly in waiting for memory on scattered checks. The run peaks
 at 25 MB, of which 18 MB is the game's own.
+
+A `Piece` is 24 bytes, and an `Allocator` 32, wherever you keep them.
 
 A block takes 8 bytes in a pool, 14 in an arena and about 50 if it's loose, and some 35 more once it
 has moved to another slot or out of one. An allocator takes about 600. Memory follows the most pieces

@@ -28,7 +28,7 @@ pub type Report = report.Report
 pub type Action = report.Action
 pub type Problem = report.Problem
 
-// The outermost allocator. Carve each heap from it.
+// The outermost allocator. Carve each heap from it. It's good in every Checker.
 pub const address_space: Allocator = ledger.address_space
 
 pub type Checker { ledger: Ledger }
@@ -40,8 +40,10 @@ spec fn Checker.model(self) -> Model { @ledger.model }
 
 // For at least `history` carves after a piece has ended, reports can say how it ended and what it
 // was inside. After that its handle is still rejected, as `:gone(:forgotten)`.
-pub fn Checker.new(history: Size = 65_536) -> Checker {
-  claim result.model() == Model.new()
+//
+// Each new Checker draws a random id, by which it knows its own handles. A copy has the same one.
+pub fn Checker.new(history: Size = 65_536) -> Checker uses Random {
+  claim result.model() == Model.new(result.model().id)
 
   Checker { ledger: Ledger.new(history) }
 }
@@ -290,7 +292,7 @@ pub fn Checker.piece_at(self, address: u64) -> Piece? {
   if place.span.start == address and piece != address_space.piece { piece } else { none }
 }
 
-// Returns where a piece is now, or none if it's no longer live.
+// Returns where a piece is now, or none if it's no longer live or is another Checker's.
 pub fn Checker.span_of(self, piece: Piece) -> Span? {
   claim never panics
   claim terminates
@@ -370,7 +372,7 @@ fn Checker.live(self, piece: Piece, action: Action) -> Place fails Report {
     not @model().is_live(piece.number) and @model().explains(report, piece)
   }
 
-  @ledger.locate(piece) else fail @gone(piece, action)
+  @ledger.locate(piece) else fail @missing(piece, action)
 }
 
 // Returns the allocator's place, if it may carve those bytes.
@@ -417,6 +419,10 @@ fn Checker.owned_by(self, by: Allocator, piece: Piece, action: Action) -> Place 
     not is_owner and @model().explains_owner(report, by, piece)
   }
 
+  if @ledger.is_foreign(piece) {
+    fail Report { action, problem: :foreign, owners: [], others: @ledger.story(by.piece).chain }
+  }
+
   place = @live(piece, action)
   parent = @ledger.parent(place) else fail @report(action, :permanent, place)
   if parent != by {
@@ -461,19 +467,21 @@ fn Checker.reshape(edit self, by: Allocator, place: Place, to: Span, action: Act
   @ledger.move(place, to)
 }
 
-// The report of a stale access also says who has those bytes now.
-fn Checker.gone(self, piece: Piece, action: Action) -> Report {
+// Reports a piece that's dead, or is another Checker's. For an access, it also says who has those
+// bytes now.
+fn Checker.missing(self, piece: Piece, action: Action) -> Report {
   claim if @model().made(piece) and not @model().is_live(piece.number) {
     @model().explains(result, piece)
   }
 
-  story = @ledger.story(piece)
-  Report {
-    action,
-    problem: :gone(story.ending else panic("a piece that isn't live has an ending")),
-    owners: story.chain,
-    others: if action is :access(bytes) { @owners(bytes.start) } else { [] },
+  others: List<Owner> = if action is :access(bytes) { @owners(bytes.start) } else { [] }
+  if @ledger.is_foreign(piece) {
+    return Report { action, problem: :foreign, owners: [], others }
   }
+
+  story = @ledger.story(piece)
+  ending = story.ending else panic("a piece that isn't live has an ending")
+  Report { action, problem: :gone(ending), owners: story.chain, others }
 }
 
 // Returns the owners of the first byte that sticks out of a piece.

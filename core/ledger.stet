@@ -10,6 +10,7 @@
 
 part ledger_history, ledger_shortcuts, ledger_upkeep, proofs/ledger, proofs/ledger_changes
 
+import clock { random_id }
 import ./child { Child }
 import ./children { Children, Kid, new_kid, records_are_kids }
 import ./graveyard { Grave, Graveyard }
@@ -23,8 +24,8 @@ import ./slots { Cell, max_size }
 import ./span { Span }
 
 // Stands for one piece. Pieces are numbered from 1 as they're carved, and no number is used twice.
-// Nothing ties a handle to its Checker, so use it only with the one that it came from.
-pub type Piece { room: u32, index: u32, pub readonly number: Int }
+// Every Checker numbers its pieces alike, so a handle also has the id of the ledger that made it.
+pub type Piece { ledger_id: Int, room: u32, index: u32, pub readonly number: Int }
 
 // Stands for a piece that others can be carved from.
 pub type Allocator { pub readonly piece: Piece, id: u32 }
@@ -65,6 +66,7 @@ type Retired { room: u32, at: Int }
 
 // The ledger's clock is `last_number`, which counts carves.
 pub type Ledger {
+  id: Int,
   rooms: List<Room>,
   tenancies: List<Tenancy>,
   signposts: Signposts = Signposts.new(),
@@ -77,22 +79,25 @@ pub type Ledger {
   retired: Deque<Retired> = Deque(),
   vacant_rooms: List<u32> = [],
   vacant_tenancies: List<u32> = [],
-  pub readonly model: ProofOnly<Model> = proof_only(Model.new()),
+  pub readonly model: ProofOnly<Model>,
   untold: ProofOnly<Untold> = proof_only(Untold { flags: [] }),
 }
 
-// The outermost allocator, which heaps are carved from.
-pub const address_space = Allocator { piece: Piece { room: outermost, index: 0, number: 0 }, id: 1 }
+// The outermost allocator, which heaps are carved from. All ledgers share its handle.
+pub const address_space = Allocator {
+  piece: Piece { ledger_id: 0, room: outermost, index: 0, number: 0 },
+  id: 1,
+}
 
 // This room holds only the address space, so that every piece is in a room. Nobody owns it.
 const outermost: u32 = 0
-pub const nobody = Allocator { piece: Piece { room: outermost, index: 0, number: -1 }, id: 0 }
+pub const nobody = Allocator { piece: Piece { ..address_space.piece, number: -1 }, id: 0 }
 
 const nowhere = Span { start: 0, size: 0 }
 const all_bytes = Span { start: 0, size: u64.max_value() }
 
 pub fn Ledger.new(history: Size) -> Ledger {
-  claim result.is_valid() and result.model == Model.new()
+  claim result.is_valid() and result.model == Model.new(result.model.id)
 
   var root = Room { span: all_bytes, offset: 0, owner: nobody, opened_at: -1 }
   index = root.children.add_loose(0, all_bytes)
@@ -103,20 +108,27 @@ pub fn Ledger.new(history: Size) -> Ledger {
   )
   heaps = Room { span: all_bytes, offset: 0, owner: address_space, opened_at: 0 }
   tenancies: List<Tenancy> = [Tenancy { name: "", room: outermost }, Tenancy { name: "", room: 1 }]
-  ledger = Ledger { rooms: [root, heaps], tenancies, history }
+  id = random_id(Int.max_value())
+  ledger = Ledger { id, rooms: [root, heaps], tenancies, history, model: proof_only(Model.new(id)) }
   proof new_is_sound(ledger.books())
   ledger
 }
 
 pub fn Place.is_allocator(self) -> Bool { @child.allocator != 0 }
 
+// Whether another ledger made a handle. Its other fields mean nothing here, even if they match.
+pub fn Ledger.is_foreign(self, piece: Piece) -> Bool {
+  piece.ledger_id != @id and piece != address_space.piece
+}
+
 pub fn Ledger.piece(self, place: Place) -> Piece {
   proved require @is_valid() and @is_place(place)
   claim result == @model.get(place.child.number).piece and result.number == place.child.number
 
   proof shows_room(self, place.room)
+  if place.room == outermost { return address_space.piece }
   index = @rooms[place.room].children.first_index(place.child)
-  Piece { room: place.room, index, number: place.child.number }
+  Piece { ledger_id: @id, room: place.room, index, number: place.child.number }
 }
 
 pub fn Ledger.parent(self, place: Place) -> Allocator? {
@@ -140,11 +152,13 @@ pub fn Ledger.locate(self, piece: Piece) -> Place? {
   claim terminates
   claim if result is some(place) { @is_place(place) and place.child.number == piece.number }
   claim if @model.made(piece) and @model.is_live(piece.number) { result is not none }
-  claim if @books().is_current(piece.room)
+  claim if piece.ledger_id == @id
+      and @books().is_current(piece.room)
       and @rooms.get(piece.room)?.children.slots.at(piece.index)?.number == piece.number {
     result is not none
   }
 
+  if @is_foreign(piece) { return none }
   proof shows_room(self, piece.room)
   child = try (try @rooms.get(piece.room)).find(piece)
   place = place_of(child, piece.room, try @start_of(piece.room))
@@ -274,7 +288,7 @@ pub fn Ledger.add(edit self, parent: Place, span: Span, for_allocator: Bool = fa
   }
 
   children.pin(parent.span)
-  piece = Piece { room, index, number }
+  piece = Piece { ledger_id: @id, room, index, number }
   @last_number = number
   @model = proof_only(@model.carved(piece, parent.child.number, span.start, span.size))
   proof edits_one_room(was.rooms, @rooms, room)

@@ -18,6 +18,7 @@ pub data Story { chain: List<Owner>, ending: Ending? }
 
 type Cut { ending: Ending, at: Int }
 
+// Another ledger's piece has no chain here, just as if it were forgotten.
 pub fn Ledger.story(self, piece: Piece) -> Story {
   proved require @is_valid()
   claim if @model.made(piece) { (result.ending is none) == @model.is_live(piece.number) }
@@ -46,6 +47,7 @@ fn Ledger.recall(self, piece: Piece) -> Story? {
     }
   }
 
+  if @is_foreign(piece) { return none }
   var chain = List<Owner>(), first_cut: Cut? = none, dead_count = 0, next = piece
   while next != address_space.piece {
     invariant (first_cut is none) == (dead_count == 0) and first_cut?.ending != :forgotten

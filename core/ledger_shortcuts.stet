@@ -9,6 +9,7 @@ pub inline fn Ledger.is_surely_in(self, piece: Piece, bytes: Span) -> Bool {
   proved require @is_valid()
   claim if result { @model.is_in_block(piece.number, bytes) }
 
+  if piece.ledger_id != @id { return false }
   (@pinned_cell_around(piece.room, bytes) is some(cell) and cell.number() == piece.number)
     or @is_in_block(piece, bytes)
 }
@@ -39,6 +40,7 @@ pub inline fn Ledger.try_add(edit self, from: Allocator, bytes: Span) -> Piece? 
 
   // Upkeep is always due while anything is unsettled, so past this every room can be believed.
   if @last_number >= @next_upkeep { return none }
+  if @is_foreign(from.piece) { return none }
   id = (try @tenancies.get(from.id)).room
   spec was = @books()
   proof catches_up(was, id)
@@ -52,7 +54,7 @@ pub inline fn Ledger.try_add(edit self, from: Allocator, bytes: Span) -> Piece? 
   index = try room.children.try_add(number, Span { ..bytes, start: bytes.start - room.span.start })
   @last_number = number
   @signposts.set(bytes.start, id)
-  piece = Piece { room: id, index, number }
+  piece = Piece { ledger_id: @id, room: id, index, number }
   @model = proof_only(@model.carved(piece, from.piece.number, bytes.start, bytes.size))
   proof edits_one_room(was.rooms, @rooms, id)
   proof carve_keeps_sound(was, @books(), from.piece.number, piece, bytes)
@@ -72,6 +74,7 @@ pub inline fn Ledger.try_free(edit self, by: Allocator, piece: Piece) -> Bool {
     identical(self, old self)
   }
 
+  if piece.ledger_id != @id { return false }
   room = @rooms.get(piece.room) else return false
   if piece.room == outermost or not @is_open_for(room, by) { return false }
   block = room.children.slots.get(piece.index) else return false

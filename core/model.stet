@@ -19,9 +19,10 @@ pub spec data Entry {
   is_live: Bool = true,
 }
 
-pub spec data Model { entries: List<Entry> }
+// The id tells this Checker's handles from another's.
+pub spec data Model { id: Int, entries: List<Entry> }
 
-pub spec fn Model.new() -> Model {
+pub spec fn Model.new(id: Int) -> Model {
   everything = Entry {
     piece: address_space.piece,
     parent: -1,
@@ -30,7 +31,7 @@ pub spec fn Model.new() -> Model {
     allocator: address_space,
   }
 
-  Model { entries: [everything] }
+  Model { id, entries: [everything] }
 }
 
 pub spec fn Model.get(self, number: Int) -> Entry {
@@ -142,21 +143,21 @@ pub spec fn Model.may_reshape(self, by: Int, number: Int, start: Int, size: Int)
 pub spec fn Model.carved(self, piece: Piece, parent: Int, start: Int, size: Int) -> Model {
   opaque
 
-  claim result.entries.size == @entries.size + 1
+  claim result.id == @id and result.entries.size == @entries.size + 1
   claim every i: Int {
     result.get(i) == if i == @entries.size { Entry { piece, parent, start, size } } else { @get(i) }
   }
 
-  Model { entries: @entries + [Entry { piece, parent, start, size }] }
+  Model { id: @id, entries: @entries + [Entry { piece, parent, start, size }] }
 }
 
 pub spec fn Model.with_allocator(self, allocator: Allocator) -> Model {
   opaque
 
-  claim result.entries.size == @entries.size
+  claim result.id == @id and result.entries.size == @entries.size
   claim every i: Int { result.get(i) == @after_making(i, allocator) }
 
-  Model { entries: range_list(0, @entries.size).map(i => @after_making(i, allocator)) }
+  Model { id: @id, entries: range_list(0, @entries.size).map(i => @after_making(i, allocator)) }
 }
 
 pub spec fn Model.after_making(self, i: Int, allocator: Allocator) -> Entry {
@@ -166,10 +167,13 @@ pub spec fn Model.after_making(self, i: Int, allocator: Allocator) -> Entry {
 pub spec fn Model.reshaped(self, number: Int, start: Int, size: Int) -> Model {
   opaque
 
-  claim result.entries.size == @entries.size
+  claim result.id == @id and result.entries.size == @entries.size
   claim every i: Int { result.get(i) == @after_reshape(i, number, start, size) }
 
-  Model { entries: range_list(0, @entries.size).map(i => @after_reshape(i, number, start, size)) }
+  Model {
+    id: @id,
+    entries: range_list(0, @entries.size).map(i => @after_reshape(i, number, start, size)),
+  }
 }
 
 pub spec fn Model.after_reshape(self, i: Int, number: Int, start: Int, size: Int) -> Entry {
@@ -186,10 +190,13 @@ pub spec fn Model.after_reshape(self, i: Int, number: Int, start: Int, size: Int
 pub spec fn Model.ended(self, number: Int, is_freed: Bool) -> Model {
   opaque
 
-  claim result.entries.size == @entries.size
+  claim result.id == @id and result.entries.size == @entries.size
   claim every i: Int { result.get(i) == @after_ending(i, number, is_freed) }
 
-  Model { entries: range_list(0, @entries.size).map(i => @after_ending(i, number, is_freed)) }
+  Model {
+    id: @id,
+    entries: range_list(0, @entries.size).map(i => @after_ending(i, number, is_freed)),
+  }
 }
 
 pub spec fn Model.after_ending(self, i: Int, number: Int, is_freed: Bool) -> Entry {
@@ -242,7 +249,7 @@ pub spec fn Model.explains_owner(self, report: Report, by: Allocator, piece: Pie
 
 // Whether every earlier handle still stands for the same piece, and every dead piece is still dead.
 pub spec fn Model.follows(self, was: Model) -> Bool {
-  was.entries.size <= @entries.size and every number in 0..was.entries.size {
+  @id == was.id and was.entries.size <= @entries.size and every number in 0..was.entries.size {
     (before, now) = (was.get(number), @get(number))
     now.piece == before.piece
       and now.parent == before.parent
@@ -254,13 +261,13 @@ pub spec fn Model.follows(self, was: Model) -> Bool {
 // What's always true of a Checker's model. Two live pieces share an address only if one is inside
 // the other.
 pub spec fn Model.is_nested(self) -> Bool {
-  @get(0) == Model.new().entries[0]
+  @get(0) == Model.new(@id).entries[0]
     and @entries.size > 0
     and (every number in 0..@entries.size {
       entry = @get(number)
       entry.piece.number == number
         and -1 <= entry.parent < number
-        and (number == 0 or entry.parent >= 0)
+        and (number == 0 or (entry.parent >= 0 and entry.piece.is_from(@id)))
         and entry.size >= 0
         and if entry.allocator is some(own) { own.piece == entry.piece }
     })

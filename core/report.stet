@@ -29,7 +29,7 @@ pub type Problem =
   | permanent  // The address space belongs to no allocator.
 
 // Each chain starts at a piece and goes out to its heap. It's empty for the address space, for a
-// piece that's forgotten, and if there's no second party.
+// piece that's forgotten or is another Checker's, and if there's no second party.
 pub data Report {
   action: Action,
   problem: Problem,
@@ -41,12 +41,16 @@ Report is Shown {
   fn text(self) -> Text {
     var text = "bad {action_text(@action)}: {@problem_text()}"
     add_chain(edit text, "owners", @owners)
-    add_chain(
-      edit text,
-      if @problem is :wrong_allocator(_) { "sent to" } else { "runs into" },
-      @others,
-    )
+    add_chain(edit text, @others_heading(), @others)
     text
+  }
+}
+
+fn Report.others_heading(self) -> Str {
+  match @problem {
+    :wrong_allocator(_) => "sent to"
+    :foreign if @action is not :access(_) => "sent to"
+    else => "runs into"
   }
 }
 

@@ -92,13 +92,13 @@ test "a copy of a checker takes its handles, and leaves it as it was" {
   expect a.checker.span_of(a.block) is not none
 }
 
-test "another checker's allocator can't carve from or reset the block that has its number here" {
-  var other = Checker.new()
-  stranger = other.carve_allocator(address_space, "stranger", 0, 1 << 20)
+// A copy counts as the same checker, so this isn't reported. But it mustn't damage the records.
+test "an allocator that a copy made later can't carve from or reset the block that has its number" {
   is_reset = each(false, true)
   sim.allow_panics(1)
   expect tasks.isolated(() => {
-    var checker = Checker.new()
+    var checker = Checker.new(), other = copy checker
+    stranger = other.carve_allocator(address_space, "stranger", 0, 1 << 20)
     block = checker.carve(address_space, 0, 1 << 20)
     if block != stranger.piece { return }
     if is_reset { checker.reset(stranger) } else { _ = checker.carve(stranger, 0, 8) }

@@ -161,7 +161,7 @@ test "it still agrees when it reuses its records" (seed: u64) {
 
 test "the random calls reach every outcome" {
   var seen = Set<Text>()
-  for seed in 0..12 { seen.add_all(compare(u64(seed), 400, history: 400)) }
+  for seed in 0..40 { seen.add_all(compare(u64(seed), 400, history: 400)) }
   outcomes = [
     ("carve", "ok outside overlap freed reset foreign"),
     ("make_allocator", "ok already_allocator freed reset foreign"),

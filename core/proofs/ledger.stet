@@ -28,7 +28,9 @@ spec fn Ledger.books(self) -> Books {
   }
 }
 
-pub spec fn Ledger.is_valid(self) -> Bool { @books().is_sound() }
+pub spec fn Ledger.is_valid(self) -> Bool { @books().is_sound() and @model.id == @id }
+
+pub spec fn Piece.is_from(self, ledger_id: Int) -> Bool { @ledger_id == ledger_id }
 
 // Whether a place is true of a live piece, though its record may have moved since.
 pub spec fn Ledger.describes(self, place: Place) -> Bool {

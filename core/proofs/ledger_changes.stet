@@ -138,6 +138,7 @@ proof fn carve_keeps_sound(was: Books, now: Books, parent: Int, piece: Piece, sp
     and was.model.get(parent).allocator is not none
     and was.model.has_room(parent, span.start, span.size)
   require piece.room == was.room_of(parent) and piece.number == was.last_number + 1
+  require piece.is_from(was.model.id)
   require identical(now, Books {
     ..was,
     rooms: now.rooms,
@@ -483,7 +484,7 @@ proof fn new_is_sound(now: Books) {
     pin: none,
   }
 
-  require now.model == Model.new()
+  require now.model == Model.new(now.model.id)
     and now.last_number == 0
     and now.to_settle.is_empty()
     and not now.untold.has(0)
@@ -502,5 +503,5 @@ proof fn new_is_sound(now: Books) {
 
   claim now.is_sound()
 
-  new_is_nested()
+  new_is_nested(now.model.id)
 }

@@ -73,10 +73,11 @@ pub proof fn finds_innermost(model: Model, number: Int, address: Int) {
   }
 }
 
-pub proof fn new_is_nested() { claim Model.new().is_nested() }
+pub proof fn new_is_nested(id: Int) { claim Model.new(id).is_nested() }
 
 pub proof fn carve_keeps_nested(model: Model, piece: Piece, parent: Int, start: Int, size: Int) {
   require model.is_nested() and piece.number == model.entries.size and size >= 0
+  require piece.is_from(model.id)
   require model.has_room(parent, start, size) and model.get(parent).allocator is not none
   claim model.carved(piece, parent, start, size).is_nested()
 
