@@ -4,7 +4,8 @@ A memory checker for pools carved from arenas carved from heaps. Your allocators
 do, and it catches the bad frees and accesses that look valid to the outermost one. Addresses are
 only numbers to it, so it never touches your memory.
 
-Add it to a program with `stet add PATH/TO/THIS/FOLDER tools/nestcheck`.
+Add it to a program with `stet add PATH/TO/THIS/FOLDER tools/nestcheck`. Each Checker draws a random
+id, so also write `may use Random` below the package's entry in your package.stet.
 
 ```stet
 import tools/nestcheck { Checker, address_space }
