@@ -141,19 +141,27 @@ see what they promise, read those two files and core/proofs/rules.stet.
 - A report has the whole chain of its piece, with the address and size of each live owner, unless it
   says that the piece is dead and forgotten. It says `gone` exactly when the piece is dead. Its
   second chain, `others`, has no gaps, but may be empty.
+- If two Checkers have different ids, their handles are unequal, but for `address_space`, which is
+  good in both. Each rejects every call that has a handle of the other's. If that's the piece, or
+  the allocator of a carve or a reset, the problem is `foreign` and `owners` is empty. If it's only
+  the allocator that a piece was sent to, the report is as for any wrong one, with `others` empty.
+  `span_of` and `allocator_of` give none. A Checker's own handle is never called `foreign`.
 
-**Where the proofs stop.** They take the handles to have come from this Checker. With another's, a
-call still accepts only what's allowed for the piece that has the same number here, but it may be
-rejected with any report, or panic. They don't rule out a panic or a hang in the other calls, and
-they say nothing about time or memory.
+**Where the proofs stop.** But for the last point, they take the handles to have come from this
+Checker. With one that a copy made later, a call still accepts only what's allowed for the piece
+that has the same number here, but it may be rejected with any report, or panic. They don't rule
+out a panic or a hang outside `span_of` and `allocator_of`, and they say nothing about time or
+memory.
 
 **Checked at run time,** by a panic that only a bug here could cause: that a room or an allocator's
 id is out of use when it's reused.
 
 **Only tested:**
-- In a report: the names, the call that it repeats, which problem it gives (but for `gone` and
-  `wrong_allocator` as above), whose chain `others` is, the size of a dead piece, which free or
-  reset it blames, and the wording.
+- In a report: the names, the call that it repeats, which problem it gives (but for `gone`,
+  `foreign` and `wrong_allocator` as above), whose chain `others` is, the size of a dead piece,
+  which free or reset it blames, and the wording.
+- That new Checkers get different ids, that another Checker's handle causes no panic, and what's in
+  `others` when the problem is `foreign`.
 - That a dead piece isn't forgotten until `history` carves have passed.
 - That a reset or a free is quick. test/scale.stet times both on arenas of a million blocks or
   pools, and tests/reset.tests checks that a reset never allocates.
@@ -163,4 +171,4 @@ id is out of use when it's reused.
 
 The tests use examples, compare random calls with a plain checker that looks at every byte
 (tests/plain.tests), and compare whole reports with a reference checker's on generated pools and
-arenas (tests/workload.tests).
+arenas (tests/workload.tests). Both comparisons include calls with another Checker's handles.

@@ -6,7 +6,8 @@
 //
 // The claims speak of a Checker's model, which core/model.stet defines. It's a plain list of every
 // piece that has been carved, by number. A call that's accepted is always one that the model
-// allows. The converse, and what a report says, are claimed for handles that this Checker made.
+// allows. The converse, and what a report says, are claimed for handles that this Checker made. A
+// call with another Checker's handle always fails.
 
 pub module
 
@@ -14,7 +15,8 @@ part core/proofs/rules
 
 import ./core/ledger { Ledger, Place }
 import ./core/model {
-  Model, blocks_are_innermost, finds_innermost, inside_means_descendant, siblings_are_apart,
+  Model, blocks_are_innermost, disowns, finds_innermost, inside_means_descendant,
+  siblings_are_apart,
 }
 import ./core/report
 import ./core/span
@@ -62,6 +64,7 @@ pub inline fn Checker.carve(edit self, from: Allocator, start: u64, size: u64) -
   claim if is_allowed and was.made(from.piece) { succeeds }
   claim if fails { identical(self, old self) }
   claim if fails Report(report) and was.made(from.piece) { was.explains(report, from.piece) }
+  claim if was.is_foreign(from.piece) { fails Report(report) and disowns(report) }
 
   // It accepts only bytes inside a live parent.
   claim if succeeds and was.made(from.piece) {
@@ -86,6 +89,7 @@ pub fn Checker.make_allocator(edit self, piece: Piece, name: Str) -> Allocator f
   claim if is_allowed and was.made(piece) { succeeds }
   claim if fails { identical(self, old self) }
   claim if fails Report(report) and was.made(piece) { was.explains(report, piece) }
+  claim if was.is_foreign(piece) { fails Report(report) and disowns(report) }
 
   place = @live(piece, :make_allocator)
   if place.is_allocator() { fail @report(:make_allocator, :already_allocator, place) }
@@ -112,6 +116,7 @@ pub fn Checker.carve_allocator(
   claim if is_allowed and was.made(from.piece) { succeeds }
   claim if fails { identical(self, old self) }
   claim if fails Report(report) and was.made(from.piece) { was.explains(report, from.piece) }
+  claim if was.is_foreign(from.piece) { fails Report(report) and disowns(report) }
 
   bytes = Span { start, size }
   @make_allocator(@ledger.add(@with_room_for(from, bytes), bytes, for_allocator: true), name)
@@ -130,6 +135,10 @@ pub fn Checker.resize(edit self, by: Allocator, piece: Piece, size: u64) fails R
   claim if fails { identical(self, old self) }
   claim if fails Report(report) and was.made(piece) and was.made_allocator(by) {
     was.explains_owner(report, by, piece)
+  }
+
+  claim if was.is_foreign(piece) or was.is_foreign(by.piece) {
+    fails Report(report) and was.explains_foreign(report, by, piece)
   }
 
   place = @owned_by(by, piece, :resize(size))
@@ -153,6 +162,10 @@ pub fn Checker.move(edit self, by: Allocator, piece: Piece, to: u64, size: u64? 
     was.explains_owner(report, by, piece)
   }
 
+  claim if was.is_foreign(piece) or was.is_foreign(by.piece) {
+    fails Report(report) and was.explains_foreign(report, by, piece)
+  }
+
   place = @owned_by(by, piece, :move(to, size))
   @reshape(by, place, Span { start: to, size: size else place.span.size }, :move(to, size))
 }
@@ -169,6 +182,10 @@ pub fn Checker.free(edit self, by: Allocator, piece: Piece) fails Report {
   claim if fails { identical(self, old self) }
   claim if fails Report(report) and was.made(piece) and was.made_allocator(by) {
     was.explains_owner(report, by, piece)
+  }
+
+  claim if was.is_foreign(piece) or was.is_foreign(by.piece) {
+    fails Report(report) and was.explains_foreign(report, by, piece)
   }
 
   // It succeeds exactly when it's sent to the piece's own allocator, and otherwise names that one.
@@ -207,6 +224,14 @@ pub fn Checker.free_at(edit self, by: Allocator, address: u64) fails Report {
     fails Report(report) and was.explains_owner(report, by, was.get(number).piece)
   }
 
+  claim if was.is_foreign(by.piece) {
+    fails Report(report)
+      and was.explains(report, was.get(number).piece)
+      and if was.get(number).start == address {
+        was.explains_foreign(report, by, was.get(number).piece)
+      }
+  }
+
   if @ledger.try_free_at(by, address) { return }
   place = @ledger.innermost(address)
   piece = @ledger.piece(place)
@@ -233,6 +258,8 @@ pub fn Checker.reset(edit self, allocator: Allocator) fails Report {
     was.explains(report, allocator.piece)
   }
 
+  claim if was.is_foreign(allocator.piece) { fails Report(report) and disowns(report) }
+
   // Nothing that was inside it is live afterward.
   claim every inner: Piece {
     if succeeds and was.is_inside(inner.number, number) { @span_of(inner) is none }
@@ -248,6 +275,7 @@ pub inline fn Checker.check(self, piece: Piece, start: u64, size: u64) fails Rep
   claim if succeeds { is_allowed }
   claim if is_allowed and @model().made(piece) { succeeds }
   claim if fails Report(report) and @model().made(piece) { @model().explains(report, piece) }
+  claim if @model().is_foreign(piece) { fails Report(report) and disowns(report) }
 
   // It accepts only bytes inside a live piece.
   claim if succeeds and @model().made(piece) {
@@ -301,6 +329,7 @@ pub fn Checker.span_of(self, piece: Piece) -> Span? {
   }
 
   claim if @model().made(piece) and @model().is_live(piece.number) { result is not none }
+  claim if @model().is_foreign(piece) { result is none }
 
   @ledger.locate(piece)?.span
 }
@@ -316,6 +345,8 @@ pub fn Checker.allocator_of(self, piece: Piece) -> Allocator? {
   claim if @model().made(piece) and @model().is_live(piece.number) and piece.number != 0 {
     result is not none
   }
+
+  claim if @model().is_foreign(piece) { result is none }
 
   @ledger.parent(try @ledger.locate(piece))
 }
@@ -368,6 +399,7 @@ fn Checker.live(self, piece: Piece, action: Action) -> Place fails Report {
   }
 
   claim if fails { @ledger.locate(piece) is none }
+  claim if fails Report(report) and action is not :access(_) { report.others.is_empty() }
   claim if fails Report(report) and @model().made(piece) {
     not @model().is_live(piece.number) and @model().explains(report, piece)
   }
@@ -403,6 +435,7 @@ fn Checker.with_room_for(self, from: Allocator, bytes: Span) -> Place fails Repo
 // A live piece's parent is live, so `by` needs no check of its own.
 fn Checker.owned_by(self, by: Allocator, piece: Piece, action: Action) -> Place fails Report {
   spec is_owner = @model().is_child(piece.number, by.piece.number)
+  proved require action is not :access(_)
   claim if succeeds {
     is_owner
       and @model().made_allocator(by)
@@ -417,6 +450,10 @@ fn Checker.owned_by(self, by: Allocator, piece: Piece, action: Action) -> Place 
 
   claim if fails Report(report) and @model().made(piece) and @model().made_allocator(by) {
     not is_owner and @model().explains_owner(report, by, piece)
+  }
+
+  claim if @model().is_foreign(piece) or @model().is_foreign(by.piece) {
+    fails Report(report) and @model().explains_foreign(report, by, piece)
   }
 
   if @ledger.is_foreign(piece) {

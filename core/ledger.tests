@@ -203,3 +203,10 @@ test "a room finishes settling even if its loose blocks are gathered meanwhile" 
   expect ledger.rooms[ledger.room_of(ledger.place(pool))].children.loose.count() == 0
   expect ledger.to_settle.is_empty()
 }
+
+// README.md gives the chance that two Checkers are confused from this.
+test "each of an id's 63 bits varies" {
+  ids = List.filled_by(100, _ => Ledger.new(0).id)
+  bit = Int(1) << each(0..63)
+  expect ids.any(id => (id & bit) == 0) and ids.any(id => (id & bit) != 0)
+}

@@ -21,6 +21,7 @@ type Cut { ending: Ending, at: Int }
 // Another ledger's piece has no chain here, just as if it were forgotten.
 pub fn Ledger.story(self, piece: Piece) -> Story {
   proved require @is_valid()
+  claim if @model.is_foreign(piece) { result.chain.is_empty() }
   claim if @model.made(piece) { (result.ending is none) == @model.is_live(piece.number) }
   claim if @model.made(piece) {
     if result.ending == :forgotten {
@@ -37,6 +38,7 @@ pub fn Ledger.story(self, piece: Piece) -> Story {
 // history then so is the rest, and no room or tenancy on the way has been reused.
 fn Ledger.recall(self, piece: Piece) -> Story? {
   proved require @is_valid()
+  claim if @model.is_foreign(piece) { result is none }
   claim if @model.made(piece) {
     if result is some(story) {
       @model.is_chain(story.chain, piece.number)

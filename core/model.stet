@@ -74,6 +74,12 @@ pub spec fn Model.made_allocator(self, allocator: Allocator) -> Bool {
   @made(allocator.piece) and @get(allocator.piece.number).allocator == allocator
 }
 
+// Whether a handle came from another Checker. One that a copy of this Checker made later is neither
+// foreign nor made here.
+pub spec fn Model.is_foreign(self, piece: Piece) -> Bool {
+  not piece.is_from(@id) and piece != address_space.piece
+}
+
 // Whether one live piece is inside another, at any depth. A parent is older than its children.
 pub spec fn Model.is_inside(self, inner: Int, outer: Int) -> Bool {
   @is_live(inner)
@@ -233,18 +239,31 @@ pub spec fn Model.is_whole(self, chain: [Owner]) -> Bool {
 // Whether a report has a piece's whole chain, unless it says that the piece is dead and forgotten.
 pub spec fn Model.explains(self, report: Report, piece: Piece) -> Bool {
   (report.problem is :gone(_)) == not @is_live(piece.number)
+    and report.problem is not :foreign
     and (report.problem is :gone(:forgotten) or @is_chain(report.owners, piece.number))
     and @is_whole(report.others)
 }
 
-// The same, for a call that was sent to `by`. If that's the wrong allocator, it names the right
-// one.
+// The same, for a call that was sent to `by`. If that's the wrong allocator, as another Checker's
+// always is, it names the right one.
 pub spec fn Model.explains_owner(self, report: Report, by: Allocator, piece: Piece) -> Bool {
   parent = @get(piece.number).parent
   @explains(report, piece)
-    and if @is_child(piece.number, parent) and parent != by.piece.number {
-      report.problem is :wrong_allocator(named) and @get(parent).allocator == named
-    }
+    and if @is_child(piece.number, parent)
+        and (parent != by.piece.number or @is_foreign(by.piece)) {
+          report.problem is :wrong_allocator(named) and @get(parent).allocator == named
+        }
+}
+
+// Whether a report says that its piece is another Checker's, and gives it no owners here.
+pub spec fn disowns(report: Report) -> Bool {
+  report.problem is :foreign and report.owners.is_empty()
+}
+
+// Whether a report is right for a piece that was sent to an allocator, when either is foreign.
+pub spec fn Model.explains_foreign(self, report: Report, by: Allocator, piece: Piece) -> Bool {
+  if @is_foreign(piece) { return disowns(report) }
+  report.others.is_empty() and if @made(piece) { @explains_owner(report, by, piece) }
 }
 
 // Whether every earlier handle still stands for the same piece, and every dead piece is still dead.

@@ -84,6 +84,16 @@ test "another checker's allocator is rejected where its number is a block's" {
   expect c.carve(address_space, 0x9000, 8).number == 2
 }
 
+// Ids of up to 20 bits or so would repeat.
+test "no two of many new checkers make equal handles" {
+  firsts = List.filled_by(3000, _ => {
+    var checker = Checker.new()
+    checker.carve(address_space, 0x1000, 32)
+  })
+
+  for at, piece in firsts { expect not firsts[..at].has(piece) }
+}
+
 test "a copy of a checker takes its handles, and leaves it as it was" {
   a = new_worker("A", 0x1000)
   var twin = copy a.checker

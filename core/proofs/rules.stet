@@ -20,6 +20,20 @@ pub proof fn siblings_never_overlap(checker: Checker, one: Piece, other: Piece) 
   siblings_are_apart(checker.model())
 }
 
+// Unless two Checkers drew the same id, each one's handles are foreign to the other, and equal none
+// of its own.
+pub proof fn checkers_share_no_piece(maker: Checker, other: Checker, piece: Piece) {
+  require maker.model().id != other.model().id
+  require maker.model().made(piece) and piece != address_space.piece
+
+  claim other.model().is_foreign(piece) and not other.model().made(piece)
+}
+
+// The address space is good in every Checker.
+pub proof fn checkers_share_the_address_space(checker: Checker) {
+  claim checker.model().made_allocator(address_space) and checker.model().is_live(0)
+}
+
 // One piece is inside another exactly if its parent is that piece, or is inside it.
 pub proof fn inside_means_carved_from(checker: Checker, inner: Int, outer: Int) {
   spec model = checker.model()
