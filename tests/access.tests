@@ -70,3 +70,24 @@ test "an access near the top of the address space is reported, whatever a row's 
   block = checker.carve(address_space, 0, each(2, 3, 48, 65_535))
   expect checker.check(block, top - each(1, 2, 50), 1) fails Report { problem: :outside, .. }
 }
+
+test "an access through an empty piece doesn't run into that same piece" {
+  var checker = Checker.new()
+  heap = checker.carve_allocator(address_space, "heap", 0x1000, 4096)
+  empty = checker.carve(heap, 0x1000, 0)
+  report = report_of(() => checker.check(empty, 0x1000, 1))
+  expect "{report}" == """
+    bad access to 1 byte at 0x1000: it isn't wholly inside block #2
+      owners:
+        block #2, 0 bytes at 0x1000
+        in "heap" #1, 4096 bytes at 0x1000
+    """
+  expect report_of(() => checker.check_at(0x1000, 1)) == report
+}
+
+test "but it can run into another" {
+  var game = new_game()
+  empty = game.checker.carve(game.pool, 0x1110, 0)
+  expect report_of(() => game.checker.check(empty, 0x110f, 2)).others[0].piece == game.block
+  expect report_of(() => game.checker.check(game.block, 0x110f, 2)).others[0].piece == empty
+}

@@ -67,3 +67,11 @@ test "a report of an overlap gives both chains" {
         in "heap" #1, 4096 bytes at 0x1000
     """
 }
+
+test "a carve from an empty allocator doesn't run into that same allocator" {
+  var game = new_game()
+  empty = game.checker.carve_allocator(game.pool, "empty", 0x1120, 0)
+  report = report_of(() => { _ = game.checker.carve(empty, 0x1120, each(0, 8)) })
+  expect report.problem == :outside and names(report.owners) == "empty pool arena heap"
+  expect report.others.is_empty()
+}

@@ -105,3 +105,9 @@ test "a report of a wrong free names both allocators" {
         "heap" #1, 4096 bytes at 0x1000
     """
 }
+
+test "a pool that's sent to itself is in both chains" {
+  var game = new_game()
+  report = report_of(() => game.checker.free(game.pool, game.pool.piece))
+  expect names(report.owners) == "pool arena heap" and report.others == report.owners
+}
