@@ -237,11 +237,14 @@ pub spec fn Model.is_whole(self, chain: [Owner]) -> Bool {
 }
 
 // Whether a report has a piece's whole chain, unless it says that the piece is dead and forgotten.
+// What a piece runs into is always another piece, though an allocator can be sent to itself.
 pub spec fn Model.explains(self, report: Report, piece: Piece) -> Bool {
   (report.problem is :gone(_)) == not @is_live(piece.number)
     and report.problem is not :foreign
     and (report.problem is :gone(:forgotten) or @is_chain(report.owners, piece.number))
     and @is_whole(report.others)
+    and (report.problem is :wrong_allocator(_)
+      or report.others.first()?.piece.number != piece.number)
 }
 
 // The same, for a call that was sent to `by`. If that's the wrong allocator, as another Checker's

@@ -204,5 +204,7 @@ fn Reference.check_room(self, parent: Int, piece: Int, to: Span, action: Action,
 }
 
 fn Reference.refuse(self, action: Action, problem: Problem, piece: Int, other: Int = 0) {
-  fail Report { action, problem, owners: @chain(piece), others: @chain(other) }
+  runs_into_itself = other == piece and problem is not :wrong_allocator(_) | :foreign
+  others = @chain(if runs_into_itself { 0 } else { other })
+  fail Report { action, problem, owners: @chain(piece), others }
 }
