@@ -27,7 +27,8 @@ None.
 - Names are printed as they were given, even one with a newline or a quote in it.
 - The very last address, 2^64 - 1, can't be carved, so that one past a piece's end is an address.
 - An access of no bytes passes at any address, unless it's through a stale handle.
-- An empty piece is listed among the owners of its address.
+- An empty piece is listed among the owners of its address. But where "runs into" would begin with
+  the report's own piece, `others` is empty.
 - A resize or a move that would cut off a live piece inside is rejected. It doesn't free that piece.
 - A resize or a move sent to the wrong allocator is rejected as a free is.
 - A piece can't move to another allocator. Carve a new one there, and free the old one.

@@ -140,7 +140,8 @@ see what they promise, read those two files and core/proofs/rules.stet.
   panic or hang.
 - A report has the whole chain of its piece, with the address and size of each live owner, unless it
   says that the piece is dead and forgotten. It says `gone` exactly when the piece is dead. Its
-  second chain, `others`, has no gaps, but may be empty.
+  second chain, `others`, has no gaps, but may be empty. Under "runs into", it never begins with
+  the report's own piece.
 - If two Checkers have different ids, their handles are unequal, but for `address_space`, which is
   good in both. Each rejects every call that has a handle of the other's. If that's the piece, or
   the allocator of a carve or a reset, the problem is `foreign` and `owners` is empty. If it's only

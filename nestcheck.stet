@@ -521,12 +521,14 @@ fn Checker.missing(self, piece: Piece, action: Action) -> Report {
   Report { action, problem: :gone(ending), owners: story.chain, others }
 }
 
-// Returns the owners of the first byte that sticks out of a piece.
+// Returns the owners of the first byte that sticks out of a piece, unless that's the address which
+// an empty piece takes up itself.
 fn Checker.first_stray(self, place: Place, bytes: Span) -> List<Owner> {
   claim @model().is_whole(result)
 
   stray = if place.span.has(bytes.start) { place.span.start + place.span.size } else { bytes.start }
-  @owners(stray)
+  owner = @ledger.innermost(stray)
+  if owner.child.number == place.child.number { [] } else { @chain(owner) }
 }
 
 fn Checker.report(
