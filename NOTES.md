@@ -10,7 +10,7 @@ None.
 3. A free sent to the wrong allocator is rejected, and names the right one.
 4. An access passes exactly when all of its bytes have the same innermost live piece, which is the
    one that the caller named, or is a plain block if the caller named none.
-5. A report gives the whole chain of owners.
+5. A report gives the whole chain of owners, and prints every one, however deep the nesting.
 6. A rejected call changes nothing.
 7. Resetting an arena takes the same time however many pieces it contains, and freeing one visits
    nothing inside it.

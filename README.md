@@ -117,7 +117,8 @@ that has had blocks, up to 16 MB in all.
 core/model.stet says the rules as a plain list of pieces, with their addresses and parents. The
 claims in nestcheck.stet tie every public call to that list, shortcuts included, after any sequence
 of calls. The proofs go all the way down, through the rooms, the rows of slots and the B+ tree. To
-see what they promise, read those two files and core/proofs/rules.stet.
+see what they promise, read those two files and core/proofs/rules.stet. The claim on a printed
+report is in core/report.stet.
 
 **Proved,** of every call that returns:
 - Every piece lies wholly inside its parent, and overlaps no sibling.
@@ -142,6 +143,8 @@ see what they promise, read those two files and core/proofs/rules.stet.
   says that the piece is dead and forgotten. It says `gone` exactly when the piece is dead. Its
   second chain, `others`, has no gaps, but may be empty. Under "runs into", it never begins with
   the report's own piece.
+- A printed report has some text for every owner in both of its chains, however deep the nesting.
+  What that text says, its order and its heading are only tested.
 - If two Checkers have different ids, their handles are unequal, but for `address_space`, which is
   good in both. Each rejects every call that has a handle of the other's. If that's the piece, or
   the allocator of a carve or a reset, the problem is `foreign` and `owners` is empty. If it's only

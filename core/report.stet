@@ -39,6 +39,9 @@ pub data Report {
 
 Report is Shown {
   fn text(self) -> Text {
+    // No owner is left out, however deep the nesting.
+    claim shows_all(result, @owners) and shows_all(result, @others)
+
     var text = "bad {action_text(@action)}: {@problem_text()}"
     add_chain(edit text, "owners", @owners)
     add_chain(edit text, @others_heading(), @others)
@@ -93,15 +96,26 @@ fn Report.label_of(self, piece: Piece) -> Text {
 }
 
 fn add_chain(edit text: Text, heading: Str, chain: [Owner]) {
+  claim shows_all(text, chain)
+  claim every part: [u8] {
+    if (old text).bytes.contains(part) { text.bytes.contains(part) }
+  }
+
   if chain.is_empty() { return }
   text.add("\n  {heading}:")
   for depth, owner in chain {
-    text.add("\n    {if depth > 0 { "in " } else { "" }}{label(owner)}")
-    text.add(match owner.start {
-      some(start) => ", {Span { start, size: owner.size }}"
-      none => ", gone"
-    })
+    text.add("\n    {if depth > 0 { "in " } else { "" }}{owner_text(owner)}")
   }
+}
+
+fn owner_text(owner: Owner) -> Text {
+  start = owner.start else return "{label(owner)}, gone"
+  "{label(owner)}, {Span { start, size: owner.size }}"
+}
+
+// Whether a text has the line of each owner in a chain.
+spec fn shows_all(text: [u8], chain: [Owner]) -> Bool {
+  every owner in chain { text.contains(owner_text(owner)) }
 }
 
 fn label(owner: read Owner?) -> Text {

@@ -129,6 +129,9 @@ fn nest_deeply(depth: Int) {
     }
 
     confirm(checker.owners(base).size == depth, "the whole chain is reported")
+    var printed = ""
+    checker.check_at(base, 1) catch report { printed = "{report}" }
+    confirm(printed.lines().size == 2 + depth, "the whole chain is printed")
     checker.reset(address_space)
     confirm(checker.span_of(inner.piece) is none, "a reset reaches every level")
   }
