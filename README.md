@@ -166,7 +166,7 @@ id is out of use when it's reused.
   which free or reset it blames, and the wording.
 - That new Checkers get different ids, that another Checker's handle causes no panic, and what's in
   `others` when the problem is `foreign`.
-- That a dead piece isn't forgotten until `history` carves have passed.
+- That a dead piece is explained for exactly `history` carves, and that the default is 65,536.
 - That a reset or a free is quick. test/scale.stet times both on arenas of a million blocks or
   pools, and tests/reset.tests checks that a reset never allocates.
 - That calls on blocks don't slow down in step with the size of their arena. test/growth.stet times
