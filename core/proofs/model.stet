@@ -88,15 +88,11 @@ pub proof fn carve_keeps_nested(model: Model, piece: Piece, parent: Int, start: 
 pub proof fn allocator_keeps_nested(model: Model, allocator: Allocator) {
   require model.is_nested() and model.made(allocator.piece) and allocator.piece.number != 0
   claim model.with_allocator(allocator).is_nested()
-
-  unfold model.has_no_overlaps()
 }
 
 pub proof fn ending_keeps_nested(model: Model, number: Int, is_freed: Bool) {
   require model.is_nested() and model.is_live(number) and (number != 0 or not is_freed)
   claim model.ended(number, is_freed).is_nested()
-
-  prove model.ended(number, is_freed).has_no_overlaps()
 }
 
 pub proof fn reshape_keeps_nested(model: Model, by: Int, number: Int, start: Int, size: Int) {

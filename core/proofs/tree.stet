@@ -286,14 +286,6 @@ proof fn split_keeps_shape(was: Tree, now: Tree, parent: u32, left: u32, right: 
     }
   }
 
-  prove every level: Int {
-    every key: u64 {
-      every value: u32 {
-        if level >= 0 and was.lists(level, key, value) { now.lists(level, key, value) }
-      }
-    }
-  }
-
   prove now.has_no_orphans()
 }
 
