@@ -26,7 +26,7 @@ None.
 - A free by address means the innermost piece there, whichever allocator it's sent to.
 - Names are printed as they were given, even one with a newline or a quote in it.
 - The very last address, 2^64 - 1, can't be carved, so that one past a piece's end is an address.
-- An access of no bytes passes at any address, unless it's through a stale handle.
+- An access of no bytes passes at any address, unless its handle is stale or another Checker's.
 - An empty piece is listed among the owners of its address. But where "runs into" would begin with
   the report's own piece, `others` is empty.
 - A resize or a move that would cut off a live piece inside is rejected. It doesn't free that piece.
@@ -44,5 +44,6 @@ None.
 - Handles from different Checkers are unequal, even if they print alike. Every Checker numbers its
   pieces from 1, and no report shows its id, so reports read the same on every run.
 - A handle that a copy of this Checker made later is taken for the piece with its number here, or is
-  rejected. If it's an allocator's and that piece is a block, a carve from it or a reset of it panics.
+  rejected. If it's an allocator's and that piece is a block, a carve from it or a reset of it
+  panics.
 - A chain of owners leaves out the address space, and gives no address for a piece that's gone.

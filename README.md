@@ -69,11 +69,12 @@ chains, `owners` and `others` (core/report.stet).
 - **A stale handle is rejected forever.** Its report says how it ended and what it was inside for at
   least the next 65,536 carves, or as many as you ask for with `Checker.new(history: n)`. If a level
   takes more carves than that to fill, ask for more, to have the last level's pieces explained.
-- **A handle is only for the Checker that made it.** Any other rejects a call on its piece as
-  `foreign`, and so too a carve from its allocator or a reset of it. One of that Checker's own
-  pieces that's sent to such an allocator has gone to the wrong one. `address_space` is good in
-  every Checker. To tell handles apart, `Checker.new` draws an id from the system's randomness, and
-  the chance that two given Checkers draw the same one is 1 in 2^63 - 1, or about 10^-19.
+- **A handle is only for the Checker that made it.** A call on another Checker's piece is rejected
+  as `foreign`, and so is a carve from another's allocator, or a reset of it. If only the allocator
+  of a free, a resize or a move is another's, it's reported as any wrong allocator is.
+  `address_space` is good in every Checker. To tell handles apart, `Checker.new` draws an id from
+  the system's randomness. The chance that two given Checkers draw the same one is 1 in 2^63 - 1,
+  or about 10^-19.
 - **A copy of a Checker counts as the same one.** Both take the handles that were made before the
   copy. But those that they make afterward aren't told apart, so keep each to its own: the other
   may take it for a piece of its own, and free that, or panic.
@@ -104,7 +105,7 @@ and go far above the rest, as in a two-ended one, `check_at` takes about twice a
 
 test/frames.stet makes a game's calls, frame after frame: about 240,000 a frame, with 500,000 live
 blocks. A frame takes 4 to 6 ms, mostly in waiting for memory on scattered checks. The run peaks
-at 25 MB, of which 18 MB is the game's own.
+at 29 MB, of which 22 MB is the game's own.
 
 A `Piece` is 24 bytes, and an `Allocator` 32, wherever you keep them.
 

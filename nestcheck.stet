@@ -227,6 +227,7 @@ pub fn Checker.free_at(edit self, by: Allocator, address: u64) fails Report {
   claim if was.is_foreign(by.piece) {
     fails Report(report)
       and was.explains(report, was.get(number).piece)
+      and report.others.is_empty()
       and if was.get(number).start == address {
         was.explains_foreign(report, by, was.get(number).piece)
       }

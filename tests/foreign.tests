@@ -94,6 +94,12 @@ test "no two of many new checkers make equal handles" {
   for at, piece in firsts { expect not firsts[..at].has(piece) }
 }
 
+test "with its checker's id, a handle has the size that README.md gives" {
+  var pieces = List<Piece>(), allocators = List<Allocator>()
+  expect sim.bytes_allocated(() => pieces.reserve(1024)) / 1024 == 24
+  expect sim.bytes_allocated(() => allocators.reserve(1024)) / 1024 == 32
+}
+
 test "a copy of a checker takes its handles, and leaves it as it was" {
   a = new_worker("A", 0x1000)
   var twin = copy a.checker
