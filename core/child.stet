@@ -1,5 +1,6 @@
 // A piece, as the allocator that it was carved from sees it.
 
+import ./sites { Site }
 import ./span { Span }
 
 // The span is measured from the allocator's start, so that a piece takes its contents along when it
@@ -7,6 +8,7 @@ import ./span { Span }
 pub data Child {
   number: Int,
   span: Span,
+  site: Site,
   index: u32,  // Where its record is, among the slots or else the loose children.
   is_loose: Bool = false,
   has_moved: Bool = false,  // Whether its record has, so that its handle may have another index.

@@ -8,6 +8,7 @@ part proofs/children
 
 import ./child { Child }
 import ./loose { Loose }
+import ./sites { Site }
 import ./slots { Cell, Slots, blocks_are_in_order }
 import ./span { Span }
 
@@ -102,13 +103,13 @@ pub inline fn Children.block_has(self, number: Int, first_index: u32, span: Span
 }
 
 // Adds a block only if there's a slot ready for it, and it's clear of the other children.
-pub inline fn Children.try_add(edit self, number: Int, span: Span) -> u32? {
+pub inline fn Children.try_add(edit self, number: Int, span: Span, site: Site) -> u32? {
   proved require @is_valid() and @kid(number) is none
   claim @is_valid()
   claim if result is some(index) {
     (old self).is_clear(span)
       and span.size > 0
-      and @is_changed_at(old self, number, new_kid(span, index))
+      and @is_changed_at(old self, number, new_kid(span, site, index))
   } else {
     identical(self, old self)
   }
@@ -119,58 +120,73 @@ pub inline fn Children.try_add(edit self, number: Int, span: Span) -> u32? {
     if @loose.count() > @slots.count() or @loose.last_in(span) is not none { return none }
   }
 
-  index = try @slots.put(span.start, cell)
-  @records = proof_only(@records.with_entry(number, Child { number, span, index }))
+  index = try @slots.put(span.start, cell, site)
+  @records = proof_only(@records.with_entry(number, Child { number, span, site, index }))
   proof blocks_are_in_order(@slots)
   index
 }
 
 // Returns the new child's index. It has to be clear of the others.
-pub fn Children.add(edit self, number: Int, span: Span) -> u32 {
+pub fn Children.add(edit self, number: Int, span: Span, site: Site) -> u32 {
   proved require @is_valid() and @may_add(number, span)
-  claim @is_valid() and @is_changed_at(old self, number, new_kid(span, result))
+  claim @is_valid() and @is_changed_at(old self, number, new_kid(span, site, result))
 
   @gather_if_due()
-  @insert(number, span, has_moved: false)
+  @insert(number, span, site, has_moved: false)
 }
 
-fn Children.insert(edit self, number: Int, span: Span, has_moved: Bool) -> u32 {
+fn Children.insert(edit self, number: Int, span: Span, site: Site, has_moved: Bool) -> u32 {
   proved require @is_placed() and @may_add(number, span)
   claim @has_recorded(old self, Child {
     number,
     span,
+    site,
     index: result,
     has_moved,
     is_loose: @records.get(number)?.is_loose == true,
   })
 
   if Cell.of(number, span.size, has_moved) is some(cell) {
-    if @slots.add(span.start, cell, @loose.count()) is some(index) {
-      @records = proof_only(@records.with_entry(number, Child { number, span, index, has_moved }))
+    if @slots.add(span.start, cell, site, @loose.count()) is some(index) {
+      @records =
+        proof_only(@records.with_entry(number, Child { number, span, site, index, has_moved }))
       return index
     }
   }
 
-  @insert_loose(number, span, has_moved)
+  @insert_loose(number, span, site, has_moved)
 }
 
-inline fn Children.insert_loose(edit self, number: Int, span: Span, has_moved: Bool) -> u32 {
+inline fn Children.insert_loose(
+  edit self,
+  number: Int,
+  span: Span,
+  site: Site,
+  has_moved: Bool,
+) -> u32 {
   proved require @is_placed() and @may_add(number, span)
-  claim @has_recorded(old self, Child { number, span, index: result, has_moved, is_loose: true })
+  claim @has_recorded(old self, Child {
+    number,
+    span,
+    site,
+    index: result,
+    has_moved,
+    is_loose: true,
+  })
 
-  index = @loose.add(number, span, has_moved)
+  index = @loose.add(number, span, site, has_moved)
   @records = proof_only(
-    @records.with_entry(number, Child { number, span, index, has_moved, is_loose: true })
+    @records.with_entry(number, Child { number, span, site, index, has_moved, is_loose: true })
   )
   index
 }
 
 // Adds a child that's about to be made an allocator, which would only have to leave its slot.
-pub fn Children.add_loose(edit self, number: Int, span: Span) -> u32 {
+pub fn Children.add_loose(edit self, number: Int, span: Span, site: Site) -> u32 {
   proved require @is_valid() and @may_add(number, span)
-  claim @is_valid() and @is_changed_at(old self, number, new_kid(span, result))
+  claim @is_valid() and @is_changed_at(old self, number, new_kid(span, site, result))
 
-  @insert_loose(number, span, has_moved: false)
+  @insert_loose(number, span, site, has_moved: false)
 }
 
 pub fn Children.make_allocator(edit self, child: Child, id: u32) {
@@ -249,7 +265,7 @@ fn Children.reseat(edit self, block: Child, to: Span) {
   proved require @is_sound() and @may_add(block.number, to)
   claim @has_put_back(old self, block, to)
 
-  @forward(block, @insert(block.number, to, has_moved: true))
+  @forward(block, @insert(block.number, to, block.site, has_moved: true))
 }
 
 fn Children.loosen(edit self, block: Child) -> u32 {
@@ -257,7 +273,7 @@ fn Children.loosen(edit self, block: Child) -> u32 {
   claim @has_put_back(old self, block, block.span)
   claim @has(Child { ..block, index: result, is_loose: true, has_moved: true, allocator: 0 })
 
-  index = @insert_loose(block.number, block.span, has_moved: true)
+  index = @insert_loose(block.number, block.span, block.site, has_moved: true)
   @forward(block, index)
   index
 }

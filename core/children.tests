@@ -1,13 +1,16 @@
 import random
+import ./sites { Sites, no_site }
 import ./slots { max_number }
 
 fn span(start: Int, size: Int) -> Span { Span { start: u64(start), size: u64(size) } }
+
+fn Children.carve(edit self, number: Int, bytes: Span) -> u32 { @add(number, bytes, no_site) }
 
 // The child in the pool's slot `i` is numbered `i + 1`.
 fn pool(count: Int, stride: Int, size: Int) -> Children {
   var children = Children.new()
   for i in 0..count {
-    expect children.add(i + 1, span(100 + i * stride, size)) == i
+    expect children.carve(i + 1, span(100 + i * stride, size)) == i
   }
 
   children
@@ -31,13 +34,13 @@ test "a slot is used again after its block is removed" {
   var children = pool(10, 32, 32)
   children.remove(children.child(4))
   expect children.find(4, 3) is none and children.last_in(span(100, 4 * 32))?.number == 3
-  expect children.add(11, span(100 + 3 * 32, 16)) == 3 and children.loose.count() == 0
+  expect children.carve(11, span(100 + 3 * 32, 16)) == 3 and children.loose.count() == 0
 }
 
 test "what doesn't fit in a cell is loose" {
   (number, size) = each((5, 0), (5, 65_536), (max_number + 1, 32))
   var children = pool(4, 32, 32)
-  index = children.add(number, span(100 + 4 * 32, size))
+  index = children.carve(number, span(100 + 4 * 32, size))
   expect children.find(number, index)?.span == span(100 + 4 * 32, size)
   expect children.loose.count() == 1
 }
@@ -49,7 +52,7 @@ test "an arena's blocks go in slots too, and so do a stack's" {
     for i in 0..count {
       number += 1
       block = Span { start, size: u64(size + i % 13) }
-      added.push((number, children.add(number, block)))
+      added.push((number, children.carve(number, block)))
       expect children.last_in(Span { start, size: 1 })?.span == block
       start = block.end()
     }
@@ -66,7 +69,7 @@ test "a pool's blocks end up in slots in whatever order they came" {
   var order = List.filled_by(1000, i => i).reversed(), rng = random.new(1)
   if each(false, true) { rng.shuffle(edit order) }
   var children = Children.new()
-  indexes = order.map(i => children.add(i + 1, span(100 + i * 48, 40)))
+  indexes = order.map(i => children.carve(i + 1, span(100 + i * 48, 40)))
   expect children.loose.count() == 0 and children.moved.size <= 130
   for at, i in order {
     child = children.find(i + 1, indexes[at]) else panic("it was added")
@@ -76,7 +79,7 @@ test "a pool's blocks end up in slots in whatever order they came" {
 
 test "one odd block doesn't make a long row uneven" {
   var children = pool(300, 32, 32)
-  _ = children.add(301, span(100 + 300 * 32 + 5, 70))
+  _ = children.carve(301, span(100 + 300 * 32 + 5, 70))
   expect children.loose.count() == 1
 }
 
@@ -115,7 +118,7 @@ test "a search gets past a long stretch of vacant slots, and finds what's put ba
   expect children.last_in(stretch)?.number == 70
   expect children.last_in(span(100 + 70 * 32, 8930 * 32)) is none
   for slot in [127, 128, 4095, 4096, 8999] {
-    expect children.add(20_000 + slot, span(100 + slot * 32, 32)) == slot
+    expect children.carve(20_000 + slot, span(100 + slot * 32, 32)) == slot
     expect children.last_in(stretch)?.number == 20_000 + slot
   }
 }
@@ -125,7 +128,7 @@ test "a row that's emptied and filled again has no gaps left" {
   var children = Children.new()
   for round in 0..2 {
     for i in children.count()..200 {
-      expect children.add(i + 1, span(round + i * 32 + if is_even { 0 } else { i % 3 }, 16)) == i
+      expect children.carve(i + 1, span(round + i * 32 + if is_even { 0 } else { i % 3 }, 16)) == i
     }
 
     children.remove(children.child(129))
@@ -143,7 +146,7 @@ test "a row that's reshaped is no longer pinned" {
     for number in 1..=3 { children.remove(children.child(number)) }
   }
 
-  _ = children.add(4, span(500, 50))
+  _ = children.carve(4, span(500, 50))
   expect children.loose.count() == 0 and children.slots.pinned_cell_around(span(7100, 1)) is none
 }
 
@@ -156,5 +159,47 @@ test "a few survivors don't keep a whole row" {
   expect children.slots == Slots.new() and children.count() == 30
   for number in 100..=3000 by 100 {
     expect children.child(number).span == span(68 + number * 32, 32)
+  }
+}
+
+// Every third child has no site, so that one which took over another's would show.
+fn site_for(edit sites: Sites, number: Int) -> Site {
+  sites.add(if number % 3 == 0 { "" } else { "s{number}" })
+}
+
+test "a child keeps its site as it's gathered, moved, made an allocator and left by its row" {
+  var order = List.filled_by(3000, i => i), rng = random.new(1)
+  if each(false, true) { rng.shuffle(edit order) }
+  var children = Children.new(), sites = Sites.new(), indexes = List.filled(3000, u32(0))
+  for i in order {
+    indexes[i] = children.add(i + 1, span(i * 32, 32), site_for(edit sites, i + 1))
+  }
+
+  for i in 0..3000 {
+    child = children.find(i + 1, indexes[i]) else panic("it was added")
+    expect child.site == site_for(edit sites, i + 1)
+    match i % 400 {
+      100 => children.move(child, span((i - 1) * 32, 32))
+      200 => children.move(child, span(i * 32 - 1, 33))
+      300 => children.make_allocator(child, 7)
+      0 => {}
+      else => children.remove(child)
+    }
+  }
+
+  expect children.slots.count() == 0
+  for i in 0..3000 by 100 {
+    expect children.find(i + 1, indexes[i])?.site == site_for(edit sites, i + 1)
+  }
+}
+
+test "a record that's used again doesn't pass on its site" {
+  var children = Children.new(), sites = Sites.new()
+  size = each(32, 0)
+  for number in 1..10 {
+    site = site_for(edit sites, number)
+    child = children.find(number, children.add(number, span(0, size), site)) else panic("it's new")
+    expect child.index == 0 and child.site == site
+    children.remove(child)
   }
 }

@@ -20,6 +20,7 @@ import ./model {
   new_is_nested, reshape_keeps_nested, siblings_are_apart,
 }
 import ./signposts { Signposts }
+import ./sites { no_site }
 import ./slots { Cell, max_size }
 import ./span { Span }
 
@@ -100,7 +101,7 @@ pub fn Ledger.new(history: Size) -> Ledger {
   claim result.is_valid() and result.model == Model.new(result.model.id)
 
   var root = Room { span: all_bytes, offset: 0, owner: nobody, opened_at: -1 }
-  index = root.children.add_loose(0, all_bytes)
+  index = root.children.add_loose(0, all_bytes, no_site)
   if index != address_space.piece.index { panic("a room's first record has index 0") }
   root.children.make_allocator(
     root.find(address_space.piece) else panic("it was just added"),
@@ -282,9 +283,9 @@ pub fn Ledger.add(edit self, parent: Place, span: Span, for_allocator: Bool = fa
   (number, offsets) = (@last_number + 1, parent.offsets(span))
   edit children = @rooms[room].children
   index = if for_allocator {
-    children.add_loose(number, offsets)
+    children.add_loose(number, offsets, no_site)
   } else {
-    children.add(number, offsets)
+    children.add(number, offsets, no_site)
   }
 
   children.pin(parent.span)

@@ -51,7 +51,8 @@ pub inline fn Ledger.try_add(edit self, from: Allocator, bytes: Span) -> Piece? 
 
   proof if id != outermost { room_has_children(was, from.piece.number) }
   number = @last_number + 1
-  index = try room.children.try_add(number, Span { ..bytes, start: bytes.start - room.span.start })
+  offsets = Span { ..bytes, start: bytes.start - room.span.start }
+  index = try room.children.try_add(number, offsets, no_site)
   @last_number = number
   @signposts.set(bytes.start, id)
   piece = Piece { ledger_id: @id, room: id, index, number }

@@ -4,6 +4,7 @@
 part proofs/loose
 
 import ./child { Child }
+import ./sites { Site, SiteColumn }
 import ./span { Span }
 import ./tree { Tree }
 
@@ -13,6 +14,7 @@ const no_number = -1
 
 pub type Loose {
   records: List<Record> = [],
+  sites: SiteColumn = SiteColumn.new(),
   vacant: List<u32> = [],
   tree: Tree = Tree.new(),
   lowest: u64 = u64.max_value(),  // No child has ever been outside these two offsets.
@@ -46,7 +48,7 @@ pub fn Loose.get(self, index: u32) -> Child? {
 
   Record { number, span, allocator, has_moved } = try @records.get(index)
   if number == no_number { return none }
-  Child { number, span, index, is_loose: true, has_moved, allocator }
+  Child { number, span, site: @sites.get(index), index, is_loose: true, has_moved, allocator }
 }
 
 pub fn Loose.all(self) -> List<Child> {
@@ -93,12 +95,13 @@ pub fn Loose.last_in(self, span: Span) -> Child? {
 }
 
 // Returns the new child's index.
-pub fn Loose.add(edit self, number: Int, span: Span, has_moved: Bool = false) -> u32 {
+pub fn Loose.add(edit self, number: Int, span: Span, site: Site, has_moved: Bool = false) -> u32 {
   proved require @is_valid() and @is_clear(span) and number >= 0
   claim @is_valid() and (old self).at(result) is none
   claim @is_changed_at(old self, result, Child {
     number,
     span,
+    site,
     index: result,
     is_loose: true,
     has_moved,
@@ -107,6 +110,7 @@ pub fn Loose.add(edit self, number: Int, span: Span, has_moved: Bool = false) ->
   record = Record { number, span, allocator: 0, has_moved }
   index = @vacant.pop() else u32(@records.size)
   if index == @records.size { @records.push(record) } else { @records[index] = record }
+  @sites.set(index, site)
   @tree.insert(span.start, index)
   @cover(span)
   index

@@ -12,6 +12,7 @@ part proofs/slots
 
 import ./child { Child }
 import ./gaps { Gaps }
+import ./sites { Site, SiteColumn }
 import ./span { Span }
 import ./starts { Starts }
 
@@ -72,6 +73,7 @@ pub type Slots {
   extent: u64 = 0,          // From the origin to the allocator's end, as of the last pin.
   gaps: Gaps = Gaps.new(),  // The groups that are wholly vacant.
   starts: Starts = Starts.new(),
+  sites: SiteColumn = SiteColumn.new(),
 }
 
 pub fn Slots.new() -> Slots {
@@ -122,7 +124,8 @@ pub inline fn Slots.get(self, index: Int) -> Child? {
   cell = try @cells.get(index)
   if cell == vacant { return none }
   span = Span { start: @origin + @start_of(index), size: cell.size() }
-  Child { number: cell.number(), span, index: u32(index), has_moved: cell.has_moved() }
+  site = @sites.get(index)
+  Child { number: cell.number(), span, site, index: u32(index), has_moved: cell.has_moved() }
 }
 
 pub inline fn Slots.starting_at(self, offset: u64) -> Child? {
@@ -248,7 +251,18 @@ pub fn Slots.last_in(self, span: Span) -> Child? {
 
 // Puts a block in a vacant slot that it fits, or in the very next one, and returns the slot's
 // index. Otherwise it changes nothing. The block doesn't have to be clear of the others.
-pub inline fn Slots.put(edit self, offset: u64, cell: Cell) -> u32? {
+pub inline fn Slots.put(edit self, offset: u64, cell: Cell, site: Site) -> u32? {
+  proved require @is_valid() and cell.size() > 0
+  claim @is_valid() and @keeps_pin_of(old self)
+  claim @has_added(old self, result, offset, cell)
+  claim if result is some(index) { @at(index)?.site == site } else { identical(self, old self) }
+
+  index = try @put_cell(offset, cell)
+  @sites.set(index, site)
+  index
+}
+
+inline fn Slots.put_cell(edit self, offset: u64, cell: Cell) -> u32? {
   proved require @is_valid() and cell.size() > 0
   claim @is_valid() and @keeps_pin_of(old self)
   claim @has_added(old self, result, offset, cell)
@@ -267,15 +281,16 @@ pub inline fn Slots.put(edit self, offset: u64, cell: Cell) -> u32? {
 
 // Like `put`, but it reshapes the row if that makes a slot for the block. An even row is quicker,
 // so a long one stays even until `loose_count` shows that many blocks don't suit it.
-pub fn Slots.add(edit self, offset: u64, cell: Cell, loose_count: Int) -> u32? {
+pub fn Slots.add(edit self, offset: u64, cell: Cell, site: Site, loose_count: Int) -> u32? {
   proved require @is_valid() and cell.size() > 0
   claim @is_valid() and @keeps_pin_of(old self)
   claim @has_added(old self, result, offset, cell)
+  claim if result is some(index) { @at(index)?.site == site }
 
-  if @put(offset, cell) is some(index) { return index }
+  if @put(offset, cell, site) is some(index) { return index }
   if @count() == 0 {
     @restart(offset, cell.size())
-    return @put(offset, cell)
+    return @put(offset, cell, site)
   }
 
   distance = try offset.checked_sub(@origin)
@@ -284,10 +299,10 @@ pub fn Slots.add(edit self, offset: u64, cell: Cell, loose_count: Int) -> u32? {
   // The first block may not have filled its slot, and the second shows how far apart they are.
   if @cells.size == 1 and @stride < distance <= max_size { @set_stride(distance) }
   if cell.size() <= @stride and distance % @stride == 0 { @skip_to(@quotient(distance)) }
-  if @put(offset, cell) is some(index) { return index }
+  if @put(offset, cell, site) is some(index) { return index }
   if @cells.size > slots_per_misfit * (loose_count + 2) { return none }
   @make_uneven()
-  @put(offset, cell)
+  @put(offset, cell, site)
 }
 
 // Changes a block's size and returns true, unless it would no longer fit its slot.

@@ -4,10 +4,10 @@
 part of children
 
 // An allocator's `seat` is its index among the loose children, which never changes. A block's is 0.
-pub spec data Kid { span: Span, allocator: u32, first_index: u32, seat: u32 }
+pub spec data Kid { span: Span, site: Site, allocator: u32, first_index: u32, seat: u32 }
 
-pub spec fn new_kid(span: Span, first_index: u32) -> Kid {
-  Kid { span, allocator: 0, first_index, seat: 0 }
+pub spec fn new_kid(span: Span, site: Site, first_index: u32) -> Kid {
+  Kid { span, site, allocator: 0, first_index, seat: 0 }
 }
 
 pub spec fn Children.kid(self, number: Int) -> Kid? {
@@ -17,6 +17,7 @@ pub spec fn Children.kid(self, number: Int) -> Kid? {
   first_index = @moved.get(number)?.first_index else child.index
   Kid {
     span: child.span,
+    site: child.site,
     allocator: child.allocator,
     first_index,
     seat: if child.allocator == 0 { 0 } else { child.index },
@@ -30,6 +31,7 @@ pub spec fn Children.has(self, child: Child) -> Bool {
   claim if result {
     @kid(child.number) is some(kid)
       and kid.span == child.span
+      and kid.site == child.site
       and kid.allocator == child.allocator
       and (child.allocator == 0 or kid.seat == child.index)
   }
@@ -157,7 +159,7 @@ spec fn Children.keeps_strays_of(self, before: Children) -> Bool {
 spec fn Children.has_put_back(self, before: Children, block: Child, to: Span) -> Bool {
   first_index = before.moved.get(block.number)?.first_index else block.index
   @is_sound()
-    and @is_changed_at(before, block.number, new_kid(to, first_index))
+    and @is_changed_at(before, block.number, new_kid(to, block.site, first_index))
     and @keeps_strays_of(before)
 }
 

@@ -149,7 +149,7 @@ proof fn carve_keeps_sound(was: Books, now: Books, parent: Int, piece: Piece, sp
   require now.has_views_but(was, piece.room, no_room) and now.is_repinned(was, piece.room, start)
   require now.has_kids_but(was, piece.room, piece.number, no_room)
   require now.kid(piece.room, piece.number) is some(kid)
-    and kid == new_kid(kid.span, piece.index)
+    and kid == new_kid(kid.span, kid.site, piece.index)
     and kid.span.start == span.start - start
     and kid.span.size == span.size
 
@@ -499,7 +499,13 @@ proof fn new_is_sound(now: Books) {
   }
 
   require now.kid(0, 0) is some(kid)
-    and kid == Kid { span: all_bytes, allocator: address_space.id, first_index: 0, seat: kid.seat }
+    and kid == Kid {
+      span: all_bytes,
+      site: no_site,
+      allocator: address_space.id,
+      first_index: 0,
+      seat: kid.seat,
+    }
 
   claim now.is_sound()
 

@@ -10,7 +10,8 @@ pub spec fn Loose.at(self, index: Int) -> Child? {
 
   Record { number, span, allocator, has_moved } = try @records.get(index)
   if number == no_number or index > u32.max_value() { return none }
-  Child { number, span, index: u32(index), is_loose: true, has_moved, allocator }
+  site = @sites.get(index)
+  Child { number, span, site, index: u32(index), is_loose: true, has_moved, allocator }
 }
 
 pub spec fn Loose.is_empty(self) -> Bool {

@@ -13,7 +13,8 @@ pub spec fn Slots.at(self, index: Int) -> Child? {
   start = @origin + @distance_to(index)
   if cell == vacant or index >= reach or not 0 <= start <= u64.max_value() { return none }
   span = Span { start: u64(start), size: cell.size() }
-  Child { number: cell.number(), span, index: u32(index), has_moved: cell.has_moved() }
+  site = @sites.get(index)
+  Child { number: cell.number(), span, site, index: u32(index), has_moved: cell.has_moved() }
 }
 
 // Where the row believes that its allocator starts.

@@ -1,0 +1,30 @@
+test "equal texts are one site, and each site gives back its text" (texts: List<Text>) {
+  var sites = Sites.new()
+  added = texts.map(text => sites.add(text))
+  for at, text in texts {
+    expect sites.find(text) == added[at] and sites.add(text) == added[at]
+    expect sites.text(added[at]) == if text.is_empty() { none } else { text }
+  }
+}
+
+test "only the empty text is found before it's added" {
+  sites = Sites.new()
+  expect sites.find("") == no_site and sites.find(" ") is none
+}
+
+test "a column has the last site that was set at each index" (edits: List<(u8, u8)>) {
+  var column = SiteColumn.new(), plain = List.filled(256, no_site)
+  for (index, id) in edits {
+    site = Site { id: id % 3 }
+    column.set(index % 16, site)
+    plain[index % 16] = site
+  }
+
+  for index, site in plain { expect column.get(index) == site }
+}
+
+test "a column of no sites takes no memory" {
+  var column = SiteColumn.new()
+  column.set(1000, no_site)
+  expect column.sites.is_empty()
+}
