@@ -4,6 +4,9 @@
 //
 // A call that breaks a rule fails with a Report, and changes nothing.
 //
+// A carve may be given a site, which is any text that says where the call was made, such as
+// "gun:41". Reports repeat it. An empty one is none.
+//
 // The claims speak of a Checker's model, which core/model.stet defines. It's a plain list of every
 // piece that has been carved, by number. A call that's accepted is always one that the model
 // allows. The converse, and what a report says, are claimed for handles that this Checker made. A
@@ -51,8 +54,13 @@ pub fn Checker.new(history: Size = 65_536) -> Checker uses Random {
 }
 
 // Records that an allocator has handed out `size` bytes at `start`.
-pub inline fn Checker.carve(edit self, from: Allocator, start: u64, size: u64) -> Piece
-    fails Report {
+pub inline fn Checker.carve(
+  edit self,
+  from: Allocator,
+  start: u64,
+  size: u64,
+  site: Str = "",
+) -> Piece fails Report {
   spec was = (old self).model()
   spec is_allowed = was.may_carve(from.piece.number, start, size)
   claim if succeeds {
@@ -72,7 +80,7 @@ pub inline fn Checker.carve(edit self, from: Allocator, start: u64, size: u64) -
   }
 
   bytes = Span { start, size }
-  @ledger.try_add(from, bytes) else @carve_in_full(from, bytes)
+  @ledger.try_add(from, bytes, site) else @carve_in_full(from, bytes, site)
 }
 
 // Lets other pieces be carved from this one. Reports call it by `name`.
@@ -103,6 +111,7 @@ pub fn Checker.carve_allocator(
   name: Str,
   start: u64,
   size: u64,
+  site: Str = "",
 ) -> Allocator fails Report {
   spec was = (old self).model()
   spec is_allowed = was.may_carve(from.piece.number, start, size)
@@ -119,7 +128,7 @@ pub fn Checker.carve_allocator(
   claim if was.is_foreign(from.piece) { fails Report(report) and disowns(report) }
 
   bytes = Span { start, size }
-  @make_allocator(@ledger.add(@with_room_for(from, bytes), bytes, for_allocator: true), name)
+  @make_allocator(@ledger.add(@with_room_for(from, bytes), bytes, site, for_allocator: true), name)
 }
 
 // Records that a piece has grown or shrunk where it is.
@@ -353,12 +362,12 @@ pub fn Checker.allocator_of(self, piece: Piece) -> Allocator? {
 }
 
 // These three have the full rules, for the calls that miss the ledger's shortcuts.
-fn Checker.carve_in_full(edit self, from: Allocator, bytes: Span) -> Piece fails Report {
+fn Checker.carve_in_full(edit self, from: Allocator, bytes: Span, site: Str) -> Piece fails Report {
   claim if succeeds {
     (old self).span_of(from.piece) is some(outer) and outer.holds(bytes)
   }
 
-  @ledger.add(@with_room_for(from, bytes), bytes)
+  @ledger.add(@with_room_for(from, bytes), bytes, site)
 }
 
 fn Checker.check_in_full(self, piece: Piece, bytes: Span) fails Report {

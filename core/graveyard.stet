@@ -1,17 +1,27 @@
 // What reports need to know about pieces that were freed lately, so that a freed piece's own record
 // can be reused at once.
 
+import ./sites { Site, no_site }
+
 // `ended_at` is how many pieces had been carved by then, and `allocator` is 0 for a block.
-pub data Grave { number: Int, size: u64, ended_at: Int, allocator: u32 }
+pub data Grave { number: Int, size: u64, ended_at: Int, allocator: u32, epitaph: Epitaph }
+
+// The sites of a piece's calls.
+pub data Epitaph { carved: Site }
+
+const blank = Epitaph { carved: no_site }
 
 // The graves in a bucket are chained from the newest to the oldest. `back` is how far it is to the
-// next, or 0 at the chain's end. The rest is a Grave, written out so that it needs no padding.
+// next, or 0 at the chain's end. The rest is a Grave without its epitaph, written out so that it
+// needs no padding.
 type Plot { number: Int, size: u64, ended_at: Int, allocator: u32, back: u32 }
 
 // A position counts every grave that there has been, so dropping old ones changes no link.
 pub type Graveyard {
   fresh: List<Grave> = [],  // These are newer than any plot.
   plots: Deque<Plot> = Deque(),
+  // These belong to the newest plots, and the rest are blank. So without sites, there are none.
+  epitaphs: Deque<Epitaph> = Deque(),
   first: Int = 0,          // The position of the oldest that's left.
   newest: List<Int> = [],  // The position at the head of each bucket.
 }
@@ -37,7 +47,10 @@ pub fn Graveyard.find(self, wanted: Int) -> Grave? {
   var position = try @newest.get(@bucket(wanted))
   loop {
     Plot { number, size, ended_at, allocator, back } = try @plots.get(position - @first)
-    if number == wanted { return Grave { number, size, ended_at, allocator } }
+    if number == wanted {
+      return Grave { number, size, ended_at, allocator, epitaph: @epitaph(position - @first) }
+    }
+
     if back == 0 { return none }
     position -= back
   }
@@ -48,9 +61,14 @@ pub fn Graveyard.forget(edit self, time: Int, most: Int) {
   @bury_fresh()
   for _ in 0..most {
     if (@plots.first() else return).ended_at >= time { return }
+    if @epitaphs.size == @plots.size { @epitaphs.pop_front() }
     @plots.pop_front()
     @first += 1
   }
+}
+
+fn Graveyard.epitaph(self, plot: Int) -> Epitaph {
+  @epitaphs.get(plot - (@plots.size - @epitaphs.size)) else blank
 }
 
 fn Graveyard.bury_fresh(edit self) {
@@ -60,9 +78,10 @@ fn Graveyard.bury_fresh(edit self) {
 
 inline fn Graveyard.bury(edit self, grave: Grave) {
   if @plots.size >= @newest.size * graves_per_bucket { @add_buckets() }
-  Grave { number, size, ended_at, allocator } = grave
+  Grave { number, size, ended_at, allocator, epitaph } = grave
   back = @link(number, @first + @plots.size)
   @plots.push_back(Plot { number, size, ended_at, allocator, back })
+  if epitaph != blank or not @epitaphs.is_empty() { @epitaphs.push_back(epitaph) }
 }
 
 // This is Fibonacci hashing, so the product is meant to wrap.

@@ -13,14 +13,14 @@ part ledger_history, ledger_shortcuts, ledger_upkeep, proofs/ledger, proofs/ledg
 import clock { random_id }
 import ./child { Child }
 import ./children { Children, Kid, new_kid, records_are_kids }
-import ./graveyard { Grave, Graveyard }
+import ./graveyard { Epitaph, Grave, Graveyard }
 import ./model {
   Entry, Model, all_is_in_children, allocator_keeps_nested, carve_keeps_nested,
   empty_reset_changes_nothing, ending_keeps_nested, finds_innermost, inside_means_descendant,
   new_is_nested, reshape_keeps_nested, siblings_are_apart,
 }
 import ./signposts { Signposts }
-import ./sites { no_site }
+import ./sites { Site, Sites, no_site }
 import ./slots { Cell, max_size }
 import ./span { Span }
 
@@ -71,6 +71,7 @@ pub type Ledger {
   rooms: List<Room>,
   tenancies: List<Tenancy>,
   signposts: Signposts = Signposts.new(),
+  sites: Sites = Sites.new(),
   last_number: Int = 0,
   next_upkeep: Int = 0,
   unsettled: Span = nowhere,
@@ -265,7 +266,13 @@ pub fn Ledger.last_sibling_in(self, parent: Place, piece: Place, span: Span) -> 
   @last_child_in(parent, Span { start: span.start, size: last.span.start - span.start })
 }
 
-pub fn Ledger.add(edit self, parent: Place, span: Span, for_allocator: Bool = false) -> Piece {
+pub fn Ledger.add(
+  edit self,
+  parent: Place,
+  span: Span,
+  site: Str,
+  for_allocator: Bool = false,
+) -> Piece {
   require parent.is_allocator()
   proved require @is_valid()
     and @describes(parent)
@@ -274,6 +281,7 @@ pub fn Ledger.add(edit self, parent: Place, span: Span, for_allocator: Bool = fa
   claim @model == (old @model).carved(result, parent.child.number, span.start, span.size)
 
   if @last_number >= @next_upkeep { @do_upkeep() }
+  kept = @sites.add(site)
   @reserve_for_resets()
   spec was = @books()
   room = @room_of(parent)
@@ -283,9 +291,9 @@ pub fn Ledger.add(edit self, parent: Place, span: Span, for_allocator: Bool = fa
   (number, offsets) = (@last_number + 1, parent.offsets(span))
   edit children = @rooms[room].children
   index = if for_allocator {
-    children.add_loose(number, offsets, no_site)
+    children.add_loose(number, offsets, kept)
   } else {
-    children.add(number, offsets, no_site)
+    children.add(number, offsets, kept)
   }
 
   children.pin(parent.span)
@@ -427,8 +435,9 @@ inline fn Ledger.remove(edit self, room: u32, child: Child) {
     and @books().kid(room, child.number) is none
 
   Child { number, span, allocator, .. } = child
+  epitaph = Epitaph { carved: child.site }
   @rooms[room].children.remove(child)
-  @graveyard.add(Grave { number, size: span.size, ended_at: @last_number, allocator })
+  @graveyard.add(Grave { number, size: span.size, ended_at: @last_number, allocator, epitaph })
   proof edits_one_room(old @rooms, @rooms, room)
 }
 

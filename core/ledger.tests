@@ -1,7 +1,7 @@
 fn Ledger.place(self, piece: Piece) -> Place { @locate(piece) else panic("the piece is live") }
 
 fn Ledger.carve(edit self, parent: Piece, start: Int, size: Int) -> Piece {
-  @add(@place(parent), Span { start: u64(start), size: u64(size) })
+  @add(@place(parent), Span { start: u64(start), size: u64(size) }, site: "")
 }
 
 fn Ledger.carve_allocator(edit self, parent: Piece, start: Int, size: Int) -> Piece {
@@ -179,8 +179,8 @@ test "a dead allocator can't carve in the room of one that has its id now" {
     _ = ledger.carve(pool, 0, 32)
   }
 
-  expect ledger.try_add(ids[0], block) is none
-  expect ledger.try_add(ids[ids.size - 1], block) is not none
+  expect ledger.try_add(ids[0], block, site: "") is none
+  expect ledger.try_add(ids[ids.size - 1], block, site: "") is not none
 }
 
 test "graves are dropped soon after they leave the history" {

@@ -4,7 +4,8 @@
 part of ledger
 
 // One link in a chain of owners. Only an allocator has a name, and only a live piece has a start.
-pub data Owner { piece: Piece, name: Text?, size: u64, start: u64? }
+// The site is its carve's.
+pub data Owner { piece: Piece, name: Text?, size: u64, start: u64?, site: Text? = none }
 
 // Why a piece isn't live.
 pub type Ending =
@@ -63,11 +64,11 @@ fn Ledger.recall(self, piece: Piece) -> Story? {
     if next.number <= room.opened_at { return none }
     var cut: Cut? = none
     if room.find(next) is some(child) {
-      chain.push(@owner(next, child.allocator, child.span.size, child.span.start))
+      chain.push(@owner(next, child.allocator, child.span.size, child.span.start, child.site))
       if room.state == :reset { cut = Cut { ending: :reset(room.owner), at: room.closed_at } }
     } else {
       grave = try @graveyard.find(next.number)
-      chain.push(@owner(next, grave.allocator, grave.size, none))
+      chain.push(@owner(next, grave.allocator, grave.size, none, grave.epitaph.carved))
       cut = Cut { ending: :freed(next), at: grave.ended_at }
     }
 
@@ -84,9 +85,9 @@ fn Ledger.recall(self, piece: Piece) -> Story? {
 // Anything that ended before this time is forgotten.
 fn Ledger.oldest_remembered(self) -> Int { @last_number - @history }
 
-fn Ledger.owner(self, piece: Piece, allocator: u32, size: u64, offset: u64?) -> Owner {
+fn Ledger.owner(self, piece: Piece, allocator: u32, size: u64, offset: u64?, site: Site) -> Owner {
   name: Text? = if allocator == 0 { none } else { @tenancies[allocator].name }
-  Owner { piece, name, size, start: offset }
+  Owner { piece, name, size, start: offset, site: @sites.text(site) }
 }
 
 // Turns each live owner's offset into an address. The dead ones are at the front.

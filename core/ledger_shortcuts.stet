@@ -25,8 +25,9 @@ pub inline fn Ledger.is_surely_in_a_block(self, bytes: Span) -> Bool {
   @pinned_cell_around(room, bytes) is not none or @is_in_any_block(room, bytes)
 }
 
-// Adds a block only if it's wholly inside a live allocator, and overlaps no sibling.
-pub inline fn Ledger.try_add(edit self, from: Allocator, bytes: Span) -> Piece? {
+// Adds a block only if it's wholly inside a live allocator, and overlaps no sibling. It leaves a
+// new site to the full rules, which keep its text only once the call is accepted.
+pub inline fn Ledger.try_add(edit self, from: Allocator, bytes: Span, site: Str) -> Piece? {
   spec parent = from.piece.number
   proved require @is_valid()
   claim @is_valid()
@@ -41,6 +42,7 @@ pub inline fn Ledger.try_add(edit self, from: Allocator, bytes: Span) -> Piece? 
   // Upkeep is always due while anything is unsettled, so past this every room can be believed.
   if @last_number >= @next_upkeep { return none }
   if @is_foreign(from.piece) { return none }
+  known = try @sites.find(site)
   id = (try @tenancies.get(from.id)).room
   spec was = @books()
   proof catches_up(was, id)
@@ -52,7 +54,7 @@ pub inline fn Ledger.try_add(edit self, from: Allocator, bytes: Span) -> Piece? 
   proof if id != outermost { room_has_children(was, from.piece.number) }
   number = @last_number + 1
   offsets = Span { ..bytes, start: bytes.start - room.span.start }
-  index = try room.children.try_add(number, offsets, no_site)
+  index = try room.children.try_add(number, offsets, known)
   @last_number = number
   @signposts.set(bytes.start, id)
   piece = Piece { ledger_id: @id, room: id, index, number }

@@ -109,9 +109,11 @@ fn add_chain(edit text: Text, heading: Str, chain: [Owner]) {
 }
 
 fn owner_text(owner: Owner) -> Text {
-  start = owner.start else return "{label(owner)}, gone"
-  "{label(owner)}, {Span { start, size: owner.size }}"
+  start = owner.start else return "{label(owner)}, gone{carved_at(owner.site)}"
+  "{label(owner)}, {Span { start, size: owner.size }}{carved_at(owner.site)}"
 }
+
+fn carved_at(site: Text?) -> Text { ", carved at {site else return ""}" }
 
 // Whether a text has the line of each owner in a chain.
 spec fn shows_all(text: [u8], chain: [Owner]) -> Bool {

@@ -22,3 +22,26 @@ pub fn report_of(call: fn() fails Report) -> Report {
   call() catch report { return report }
   panic("the call should have been rejected")
 }
+
+// A layout whose carves have sites, but for the heap's and the last block's.
+pub data Level {
+  checker: Checker,
+  heap: Allocator,
+  level: Allocator,
+  bullets: Allocator,
+  first_shot: Piece,
+  boss_shot: Piece,
+  second_shot: Piece,
+}
+
+pub fn new_level(history: Size = 65_536) -> Level {
+  var checker = Checker.new(history)
+  heap = checker.carve_allocator(address_space, "heap", 0x1000, 4096)
+  level = checker.carve_allocator(heap, "level", 0x1000, 1024, site: "level:8")
+  bullets = checker.carve_allocator(level, "bullets", 0x1000, 256, site: "level:20")
+  first_shot = checker.carve(bullets, 0x1000, 32, site: "gun:41")
+  boss_shot = checker.carve(bullets, 0x1020, 32, site: "boss:7")
+  second_shot = checker.carve(bullets, 0x1040, 32, site: "gun:41")
+  _ = checker.carve(heap, 0x1800, 100)
+  Level { checker, heap, level, bullets, first_shot, boss_shot, second_shot }
+}

@@ -1,0 +1,72 @@
+// Reports say where each piece was carved.
+
+import nestcheck { Checker, Owner, address_space }
+import ./game { new_level, report_of }
+
+fn sites(chain: [Owner]) -> List<Text> { chain.map(owner => owner.site else "none") }
+
+test "every owner has its carve's site, whether it's live or gone" {
+  var game = new_level()
+  if each(false, true) {
+    game.checker.free(game.bullets, game.first_shot)
+    game.checker.free(game.level, game.bullets.piece)
+  } else {
+    game.checker.reset(game.level)
+  }
+
+  _ = game.checker.carve(game.level, 0x1000, 32, site: "spark:3")
+  report = report_of(() => game.checker.check(game.first_shot, 0x1000, 4))
+  expect sites(report.owners) == ["gun:41", "level:20", "level:8", "none"]
+  expect "{report}".cut('\n').1 == """
+      owners:
+        block #4, gone, carved at gun:41
+        in "bullets" #3, gone, carved at level:20
+        in "level" #2, 1024 bytes at 0x1000, carved at level:8
+        in "heap" #1, 4096 bytes at 0x1000
+      runs into:
+        block #8, 32 bytes at 0x1000, carved at spark:3
+        in "level" #2, 1024 bytes at 0x1000, carved at level:8
+        in "heap" #1, 4096 bytes at 0x1000
+    """
+}
+
+test "a piece keeps its site when it's moved, resized or made an allocator, or its arena moves" {
+  var game = new_level()
+  game.checker.move(game.bullets, game.first_shot, 0x10c0, size: 40)
+  _ = game.checker.make_allocator(game.second_shot, "shards")
+  game.checker.resize(game.bullets, game.boss_shot, each(32, 8, 0))
+  game.checker.move(game.heap, game.level.piece, 0x1400)
+  owners = game.checker.owners(0x14c0)
+  expect owners.map(owner => owner.piece.number) == [4, 3, 2, 1]
+  expect sites(owners) == ["gun:41", "level:20", "level:8", "none"]
+  expect game.checker.owners(0x1420)[0].site == "boss:7"
+  expect game.checker.owners(0x1440)[0].site == "gun:41"
+}
+
+test "a block doesn't get the site of the one that had its slot" {
+  var game = new_level()
+  match each(0..3) {
+    0 => game.checker.free(game.bullets, game.boss_shot)
+    1 => game.checker.move(game.bullets, game.boss_shot, 0x1060)
+    else => game.checker.reset(game.bullets)
+  }
+
+  _ = game.checker.carve(game.bullets, 0x1020, 32, site: "")
+  expect game.checker.owners(0x1020)[0].site is none
+  expect report_of(() => game.checker.check(game.boss_shot, 0, 1)).owners[0].site == "boss:7"
+}
+
+test "a site is any text, and is printed as it was given" (site: Text) {
+  var checker = Checker.new()
+  block = checker.carve(address_space, 0x10, 8, site)
+  ending = if site.is_empty() { "" } else { ", carved at {site}" }
+  expect "{report_of(() => checker.check(block, 0x18, 1))}".ends_with("8 bytes at 0x10{ending}")
+}
+
+test "a rejected carve's site isn't printed" {
+  var game = new_level()
+  start: u64 = each(0x1000, 0x1100)
+  expect report_of(() => {
+    _ = game.checker.carve(game.bullets, start, 32, site: "oops:1")
+  }) == report_of(() => { _ = game.checker.carve(game.bullets, start, 32) })
+}
