@@ -4,8 +4,8 @@
 //
 // A call that breaks a rule fails with a Report, and changes nothing.
 //
-// A carve may be given a site, which is any text that says where the call was made, such as
-// "gun:41". Reports repeat it. An empty one is none.
+// A carve, a free or a reset may be given a site, which is any text that says where the call was
+// made, such as "gun:41". Reports repeat it. An empty one is none.
 //
 // The claims speak of a Checker's model, which core/model.stet defines. It's a plain list of every
 // piece that has been carved, by number. A call that's accepted is always one that the model
@@ -180,7 +180,7 @@ pub fn Checker.move(edit self, by: Allocator, piece: Piece, to: u64, size: u64? 
 }
 
 // Records that an allocator has taken back a piece, which ends everything inside that piece too.
-pub fn Checker.free(edit self, by: Allocator, piece: Piece) fails Report {
+pub fn Checker.free(edit self, by: Allocator, piece: Piece, site: Str = "") fails Report {
   spec was = (old self).model()
   spec is_allowed = was.is_child(piece.number, by.piece.number)
   claim if succeeds {
@@ -209,12 +209,12 @@ pub fn Checker.free(edit self, by: Allocator, piece: Piece) fails Report {
     if succeeds and was.is_inside(inner.number, piece.number) { @span_of(inner) is none }
   }
 
-  if not @ledger.try_free(by, piece) { @ledger.free(@owned_by(by, piece, :free)) }
+  if not @ledger.try_free(by, piece, site) { @ledger.free(@owned_by(by, piece, :free), site) }
 }
 
 // Frees the innermost piece that starts at an address, for an allocator that keeps no handles. So
 // to free a pool this way while a block is live at its first byte, reset the pool first.
-pub fn Checker.free_at(edit self, by: Allocator, address: u64) fails Report {
+pub fn Checker.free_at(edit self, by: Allocator, address: u64, site: Str = "") fails Report {
   spec was = (old self).model()
   spec number = was.innermost(address)
   spec is_allowed = was.is_child(number, by.piece.number) and was.get(number).start == address
@@ -242,7 +242,7 @@ pub fn Checker.free_at(edit self, by: Allocator, address: u64) fails Report {
       }
   }
 
-  if @ledger.try_free_at(by, address) { return }
+  if @ledger.try_free_at(by, address, site) { return }
   place = @ledger.innermost(address)
   piece = @ledger.piece(place)
   is_start = address == place.span.start
@@ -251,11 +251,11 @@ pub fn Checker.free_at(edit self, by: Allocator, address: u64) fails Report {
   is_free_space = not is_start or piece == by.piece or piece == address_space.piece
   if place.is_allocator() and is_free_space { fail @report(:free_at(address), :not_carved, place) }
   if not is_start { fail @report(:free_at(address), :not_start, place) }
-  @ledger.free(@owned_by(by, piece, :free_at(address)))
+  @ledger.free(@owned_by(by, piece, :free_at(address)), site)
 }
 
 // Records that an allocator has taken back all of its pieces. It visits none of them.
-pub fn Checker.reset(edit self, allocator: Allocator) fails Report {
+pub fn Checker.reset(edit self, allocator: Allocator, site: Str = "") fails Report {
   spec was = (old self).model()
   spec number = allocator.piece.number
   claim if succeeds {
@@ -275,7 +275,7 @@ pub fn Checker.reset(edit self, allocator: Allocator) fails Report {
     if succeeds and was.is_inside(inner.number, number) { @span_of(inner) is none }
   }
 
-  @ledger.reset(@live(allocator.piece, :reset))
+  @ledger.reset(@live(allocator.piece, :reset), site)
 }
 
 // Checks a read or a write through a pointer that came from `piece`. The piece has to be the
@@ -528,7 +528,13 @@ fn Checker.missing(self, piece: Piece, action: Action) -> Report {
 
   story = @ledger.story(piece)
   ending = story.ending else panic("a piece that isn't live has an ending")
-  Report { action, problem: :gone(ending), owners: story.chain, others }
+  Report {
+    action,
+    problem: :gone(ending),
+    owners: story.chain,
+    others,
+    ending_site: story.ending_site,
+  }
 }
 
 // Returns the owners of the first byte that sticks out of a piece, unless that's the address which

@@ -6,10 +6,10 @@ import ./sites { Site, no_site }
 // `ended_at` is how many pieces had been carved by then, and `allocator` is 0 for a block.
 pub data Grave { number: Int, size: u64, ended_at: Int, allocator: u32, epitaph: Epitaph }
 
-// The sites of a piece's calls.
-pub data Epitaph { carved: Site }
+// The sites of a piece's carve and of its free.
+pub data Epitaph { carved: Site, freed: Site }
 
-const blank = Epitaph { carved: no_site }
+const blank = Epitaph { carved: no_site, freed: no_site }
 
 // The graves in a bucket are chained from the newest to the oldest. `back` is how far it is to the
 // next, or 0 at the chain's end. The rest is a Grave without its epitaph, written out so that it

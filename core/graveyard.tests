@@ -38,7 +38,13 @@ test "each grave has its own epitaph, wherever the first and the last are among 
   var graveyard = Graveyard.new(), sites = Sites.new(), graves = List<Grave>()
   for time in 0..300 {
     site = sites.add(if first <= time <= last and time % 3 != 2 { "s{time}" } else { "" })
-    graves.push(Grave { ..grave_at(time), epitaph: Epitaph { carved: site } })
+    epitaph = if time % 2 == 0 {
+      Epitaph { ..blank, carved: site }
+    } else {
+      Epitaph { ..blank, freed: site }
+    }
+
+    graves.push(Grave { ..grave_at(time), epitaph })
     graveyard.add(graves[time])
     if time % 7 == 0 { graveyard.forget(time + 1 - kept, most: 7) }
     for grave in graves.last_items(kept) { expect graveyard.find(grave.number) == grave }

@@ -56,6 +56,7 @@ type Room {
   owner: Allocator,
   opened_at: Int,  // Its children have higher numbers than this, unlike those of an earlier room.
   closed_at: Int = 0,
+  reset_site: Site = no_site,  // Each reset closes another room, so a later one can't replace this.
   next_to_settle: Int? = none,  // The index of a child, if the room is in `to_settle`.
 }
   claim @children.is_valid()
@@ -390,10 +391,12 @@ inline fn Ledger.set_span(edit self, room: u32, span: Span, offset: u64) {
   proof edits_one_room(old @rooms, @rooms, room)
 }
 
-pub fn Ledger.free(edit self, place: Place) {
+pub fn Ledger.free(edit self, place: Place, site: Str) {
   proved require @is_valid() and @is_place(place) and place.child.number != 0
   claim @is_valid() and @model == (old @model).ended(place.child.number, is_freed: true)
 
+  kept = @sites.add(site)
+  @reserve_sites_for_resets()
   spec was = @books()
   proof if place.is_allocator() { room_has_children(was, place.child.number) }
   prove if place.is_allocator() {
@@ -401,13 +404,13 @@ pub fn Ledger.free(edit self, place: Place) {
       and (was.has_no_allocators(was.room_of(place.child.number)) or place.span.size > 0)
   }
 
-  @remove(place.room, place.child)
+  @remove(place.room, place.child, kept)
   if place.is_allocator() { @close_room(@room_of(place), :ended, place.span) }
   @model = proof_only(@model.ended(place.child.number, is_freed: true))
   proof free_keeps_sound(was, @books(), place.child.number, place.span)
 }
 
-pub fn Ledger.reset(edit self, place: Place) {
+pub fn Ledger.reset(edit self, place: Place, site: Str) {
   require place.is_allocator()
   proved require @is_valid() and @describes(place)
   claim @is_valid() and @model == (old @model).ended(place.child.number, is_freed: false)
@@ -421,6 +424,7 @@ pub fn Ledger.reset(edit self, place: Place) {
     return
   }
 
+  @rooms[room].reset_site = @sites.add(site)
   owner = @rooms[room].owner
   fresh = @open_room(owner, place)
   @close_room(room, :reset, place.span)
@@ -429,13 +433,13 @@ pub fn Ledger.reset(edit self, place: Place) {
   proof reset_keeps_sound(was, @books(), owner, place, fresh)
 }
 
-inline fn Ledger.remove(edit self, room: u32, child: Child) {
+inline fn Ledger.remove(edit self, room: u32, child: Child, site: Site) {
   proved require @rooms.get(room) is some(outer) and outer.children.has(child)
   claim @books().has_edited((old self).books(), room, child.number)
     and @books().kid(room, child.number) is none
 
   Child { number, span, allocator, .. } = child
-  epitaph = Epitaph { carved: child.site }
+  epitaph = Epitaph { carved: child.site, freed: site }
   @rooms[room].children.remove(child)
   @graveyard.add(Grave { number, size: span.size, ended_at: @last_number, allocator, epitaph })
   proof edits_one_room(old @rooms, @rooms, room)

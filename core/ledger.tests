@@ -22,7 +22,7 @@ test "a reset changes one room, however many pieces it ends" {
   arena = ledger.carve_allocator(address_space.piece, 0, 2000)
   ledger.fill(arena, 50)
   before = ledger.rooms.map(room => (room.state, room.span, room.children.count()))
-  ledger.reset(ledger.place(arena))
+  ledger.reset(ledger.place(arena), site: "")
   after = ledger.rooms.map(room => (room.state, room.span, room.children.count()))
   expect (before.size, after.size, ledger.retired.size) == (23, 24, 0)
   expect after[..2] == before[..2] and after[3..23] == before[3..]
@@ -33,7 +33,7 @@ test "a free tells none of the rooms inside it, however many pieces it ends" {
   arena = ledger.carve_allocator(address_space.piece, 0, 2000)
   ledger.fill(arena, 50)
   before = ledger.rooms.map(room => (room.state, room.span, room.children.count()))
-  ledger.free(ledger.place(arena))
+  ledger.free(ledger.place(arena), site: "")
   after = ledger.rooms.map(room => (room.state, room.span, room.children.count()))
   expect (after.size, ledger.retired.size) == (23, 0) and after[3..] == before[3..]
 }
@@ -44,7 +44,7 @@ test "frame after frame needs no more memory" {
   arena = ledger.carve_allocator(address_space.piece, 0, 2000)
   for _ in 0..100 {
     ledger.fill(arena, blocks)
-    ledger.reset(ledger.place(arena))
+    ledger.reset(ledger.place(arena), site: "")
   }
 
   // This frame has its rooms, and so do the last one and those in the history.
@@ -57,7 +57,7 @@ test "nor do pools that are freed whole" {
   for _ in 0..100 {
     arena = ledger.carve_allocator(address_space.piece, 0, 2000)
     ledger.fill(arena, 3)
-    ledger.free(ledger.place(arena))
+    ledger.free(ledger.place(arena), site: "")
   }
 
   expect ledger.rooms.size <= 2 + 2 * 21
@@ -69,7 +69,7 @@ test "nor does a frame's arena, while a level of 126 pools is moved in every fra
   for at in 0..126 { _ = ledger.carve_allocator(level, at, 1) }
   arena = ledger.carve_allocator(address_space.piece, 2000, 1000)
   for frame in 0..500 {
-    ledger.reset(ledger.place(arena))
+    ledger.reset(ledger.place(arena), site: "")
     ledger.move(ledger.place(level), Span { start: u64(frame + 1), size: 1000 })
     _ = ledger.carve_allocator(arena, 2000, 100)
   }
@@ -98,9 +98,9 @@ test "a game that does the same in every frame needs no more memory, whatever it
   for frame in 1..=60 {
     for chore in chores {
       match chore {
-        :reset => ledger.reset(ledger.place(arena))
+        :reset => ledger.reset(ledger.place(arena), site: "")
         :replace => {
-          ledger.free(ledger.place(arena))
+          ledger.free(ledger.place(arena), site: "")
           arena = ledger.carve_allocator(address_space.piece, 0, 100)
         }
 
@@ -121,9 +121,9 @@ test "a handle doesn't come back to life when its record is reused" {
   history = each(0, 1, 5)
   var ledger = Ledger.new(history)
   first = ledger.carve(address_space.piece, 0, 8)
-  ledger.free(ledger.place(first))
+  ledger.free(ledger.place(first), site: "")
   for _ in 0..history {
-    ledger.free(ledger.place(ledger.carve(address_space.piece, 0, 8)))
+    ledger.free(ledger.place(ledger.carve(address_space.piece, 0, 8)), site: "")
   }
 
   expect ledger.story(first).ending == :freed(first)
@@ -136,7 +136,7 @@ test "nor when its room is" {
   first = ledger.carve(address_space.piece, 0, 8)
   var next = first
   while next == first or next.room != first.room {
-    ledger.reset(ledger.place(address_space.piece))
+    ledger.reset(ledger.place(address_space.piece), site: "")
     next = ledger.carve(address_space.piece, 0, 8)
   }
 
@@ -160,7 +160,7 @@ test "a move or a reset holds for rooms that haven't been told of it yet" {
     }
   }
 
-  ledger.reset(ledger.place(arena))
+  ledger.reset(ledger.place(arena), site: "")
   for at in 0..20 {
     expect blocks.all(block => ledger.locate(block) is none)
     _ = ledger.carve(arena, 20_000 + at, 1)
@@ -173,7 +173,7 @@ test "a dead allocator can't carve in the room of one that has its id now" {
   var ledger = Ledger.new(0), ids = List<Allocator>()
   block = Span { start: 32, size: 32 }
   while ids.size < 2 or ids[ids.size - 1].id != ids[0].id {
-    ledger.reset(ledger.place(address_space.piece))
+    ledger.reset(ledger.place(address_space.piece), site: "")
     pool = ledger.carve(address_space.piece, 0, 100)
     ids.push(ledger.make_allocator(ledger.place(pool), "pool"))
     _ = ledger.carve(pool, 0, 32)
@@ -186,7 +186,7 @@ test "a dead allocator can't carve in the room of one that has its id now" {
 test "graves are dropped soon after they leave the history" {
   var ledger = Ledger.new(10)
   for _ in 0..2000 {
-    ledger.free(ledger.place(ledger.carve(address_space.piece, 0, 8)))
+    ledger.free(ledger.place(ledger.carve(address_space.piece, 0, 8)), site: "")
   }
 
   expect ledger.graveyard.find(2000 - 10 - carves_between_upkeep - 1) is none
@@ -198,7 +198,7 @@ test "a room finishes settling even if its loose blocks are gathered meanwhile" 
   inner = ledger.carve_allocator(pool, 8000, 8)
   for slot in reverse 491..1000 { _ = ledger.carve(pool, slot * 8, 8) }
   ledger.move(ledger.place(pool), Span { start: 8, size: 8008 })
-  ledger.free(ledger.place(inner))
+  ledger.free(ledger.place(inner), site: "")
   for slot in reverse 480..491 { _ = ledger.carve(pool, 8 + slot * 8, 8) }
   expect ledger.rooms[ledger.room_of(ledger.place(pool))].children.loose.count() == 0
   expect ledger.to_settle.is_empty()

@@ -14,10 +14,10 @@ pub type Ending =
   | forgotten  // The piece ended too long ago for the checker to say how.
 
 // The chain has a piece and all that it is or was inside, innermost first, without the address
-// space. A live piece has no ending.
-pub data Story { chain: List<Owner>, ending: Ending? }
+// space. A live piece has no ending. The site is that of the call that the ending blames.
+pub data Story { chain: List<Owner>, ending: Ending?, ending_site: Text? = none }
 
-type Cut { ending: Ending, at: Int }
+type Cut { ending: Ending, at: Int, site: Site }
 
 // Another ledger's piece has no chain here, just as if it were forgotten.
 pub fn Ledger.story(self, piece: Piece) -> Story {
@@ -65,11 +65,13 @@ fn Ledger.recall(self, piece: Piece) -> Story? {
     var cut: Cut? = none
     if room.find(next) is some(child) {
       chain.push(@owner(next, child.allocator, child.span.size, child.span.start, child.site))
-      if room.state == :reset { cut = Cut { ending: :reset(room.owner), at: room.closed_at } }
+      if room.state == :reset {
+        cut = Cut { ending: :reset(room.owner), at: room.closed_at, site: room.reset_site }
+      }
     } else {
       grave = try @graveyard.find(next.number)
       chain.push(@owner(next, grave.allocator, grave.size, none, grave.epitaph.carved))
-      cut = Cut { ending: :freed(next), at: grave.ended_at }
+      cut = Cut { ending: :freed(next), at: grave.ended_at, site: grave.epitaph.freed }
     }
 
     if cut is not none { dead_count = chain.size }
@@ -79,7 +81,7 @@ fn Ledger.recall(self, piece: Piece) -> Story? {
 
   if first_cut is some(cut) and cut.at < @oldest_remembered() { return none }
   place_in_memory(edit chain, dead_count, @model)
-  Story { chain, ending: first_cut?.ending }
+  Story { chain, ending: first_cut?.ending, ending_site: @sites.text(first_cut?.site else no_site) }
 }
 
 // Anything that ended before this time is forgotten.

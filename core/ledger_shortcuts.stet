@@ -1,6 +1,6 @@
 // Quick ways through the commonest calls, which are good ones on blocks. A shortcut never rejects a
 // call. If it can't be sure, it changes nothing and leaves the call to the full rules in
-// nestcheck.stet.
+// nestcheck.stet. That includes a call with a new site, whose text is kept only once it's accepted.
 
 part of ledger
 
@@ -25,8 +25,7 @@ pub inline fn Ledger.is_surely_in_a_block(self, bytes: Span) -> Bool {
   @pinned_cell_around(room, bytes) is not none or @is_in_any_block(room, bytes)
 }
 
-// Adds a block only if it's wholly inside a live allocator, and overlaps no sibling. It leaves a
-// new site to the full rules, which keep its text only once the call is accepted.
+// Adds a block only if it's wholly inside a live allocator, and overlaps no sibling.
 pub inline fn Ledger.try_add(edit self, from: Allocator, bytes: Span, site: Str) -> Piece? {
   spec parent = from.piece.number
   proved require @is_valid()
@@ -65,7 +64,7 @@ pub inline fn Ledger.try_add(edit self, from: Allocator, bytes: Span, site: Str)
 }
 
 // Frees a block only if it's live, and was carved from `by`.
-pub inline fn Ledger.try_free(edit self, by: Allocator, piece: Piece) -> Bool {
+pub inline fn Ledger.try_free(edit self, by: Allocator, piece: Piece, site: Str) -> Bool {
   proved require @is_valid()
   claim @is_valid()
   claim if result {
@@ -82,12 +81,12 @@ pub inline fn Ledger.try_free(edit self, by: Allocator, piece: Piece) -> Bool {
   if piece.room == outermost or not @is_open_for(room, by) { return false }
   block = room.children.slots.get(piece.index) else return false
   if block.number != piece.number { return false }
-  @free_block(piece.room, by, block)
+  @free_block(piece.room, by, block, @sites.find(site) else return false)
   true
 }
 
 // Frees a block only if it's live, starts at the address and was carved from `by`.
-pub inline fn Ledger.try_free_at(edit self, by: Allocator, address: u64) -> Bool {
+pub inline fn Ledger.try_free_at(edit self, by: Allocator, address: u64, site: Str) -> Bool {
   spec number = (old @model).innermost(address)
   proved require @is_valid()
   claim @is_valid()
@@ -103,12 +102,12 @@ pub inline fn Ledger.try_free_at(edit self, by: Allocator, address: u64) -> Bool
   room = @rooms[id]
   if not @is_open_for(room, by) or address < room.span.start { return false }
   block = room.children.slots.starting_at(address - room.span.start) else return false
-  @free_block(id, by, block)
+  @free_block(id, by, block, @sites.find(site) else return false)
   proof finds_innermost(old @model, block.number, address)
   true
 }
 
-inline fn Ledger.free_block(edit self, id: u32, by: Allocator, block: Child) {
+inline fn Ledger.free_block(edit self, id: u32, by: Allocator, block: Child, site: Site) {
   spec entry = (old @model).get(block.number)
   proved require @is_valid()
     and @rooms.get(id) is some(room)
@@ -123,7 +122,7 @@ inline fn Ledger.free_block(edit self, id: u32, by: Allocator, block: Child) {
   proof shows_room(self, id)
   proof records_are_kids(@rooms[id].children)
   prove was.is_right(id) and was.kid(id, block.number) is not none
-  @remove(id, block)
+  @remove(id, block, site)
   @model = proof_only(@model.ended(block.number, is_freed: true))
   proof free_keeps_sound(was, @books(), block.number, nowhere)
 }

@@ -160,7 +160,11 @@ fn Ledger.reserve_for_resets(edit self) {
   @rooms.reserve(@tenancies.size)
   @to_settle.reserve(most_rooms - @to_settle.size)
   @retired.reserve(most_rooms - @retired.size)
+  @reserve_sites_for_resets()
 }
+
+// Each of those resets may have a new site.
+fn Ledger.reserve_sites_for_resets(edit self) { @sites.reserve(@tenancies.size) }
 
 fn Ledger.do_upkeep(edit self) {
   proved require @is_valid()

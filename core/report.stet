@@ -33,8 +33,9 @@ pub type Problem =
 pub data Report {
   action: Action,
   problem: Problem,
-  owners: List<Owner>,       // The chain of the piece that the problem is about.
-  others: List<Owner> = [],  // The chain of a second party, such as the sibling in an overlap.
+  owners: List<Owner>,        // The chain of the piece that the problem is about.
+  others: List<Owner> = [],   // The chain of a second party, such as the sibling in an overlap.
+  ending_site: Text? = none,  // The site of the free or the reset that a `gone` problem blames.
 }
 
 Report is Shown {
@@ -74,8 +75,9 @@ fn action_text(action: Action) -> Text {
 fn Report.problem_text(self) -> Text {
   subject = label(@owners.first())
   match @problem {
-    :gone(:freed(piece)) => "{@label_of(piece)} was freed"
-    :gone(:reset(allocator)) => "{@label_of(allocator.piece)} was reset"
+    :gone(:freed(piece)) => "{@label_of(piece)} was freed{site_text(" at", @ending_site)}"
+    :gone(:reset(allocator)) =>
+      "{@label_of(allocator.piece)} was reset{site_text(" at", @ending_site)}"
     :gone(:forgotten) => "the piece is gone, and is older than the checker's `history`"
     :foreign => "the handle is from another Checker"
     :wrong_allocator(right) => "{subject} belongs to {@label_of(right.piece)}"
@@ -113,7 +115,11 @@ fn owner_text(owner: Owner) -> Text {
   "{label(owner)}, {Span { start, size: owner.size }}{carved_at(owner.site)}"
 }
 
-fn carved_at(site: Text?) -> Text { ", carved at {site else return ""}" }
+fn carved_at(site: Text?) -> Text { site_text(", carved at", site) }
+
+fn site_text(lead: Str, site: Text?) -> Text {
+  if site is some(text) { "{lead} {text}" } else { "" }
+}
 
 // Whether a text has the line of each owner in a chain.
 spec fn shows_all(text: [u8], chain: [Owner]) -> Bool {

@@ -24,6 +24,11 @@ pub fn Sites.text(self, site: Site) -> Text? {
   if site == no_site { none } else { @texts.key_at(site.id - 1) }
 }
 
+// Makes room for more texts, unless there are none yet, since a small table is quick to grow.
+pub fn Sites.reserve(edit self, more: Int) {
+  if not @texts.is_empty() { @texts.reserve(more) }
+}
+
 fn Sites.add_new(edit self, text: Str) -> Site {
   @texts.add(text)
   Site { id: u32(@texts.size) }

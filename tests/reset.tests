@@ -41,3 +41,24 @@ test "nor when one arena is reset again and again" {
     expect_no_allocation(edit checker, arena)
   }
 }
+
+test "nor with a site that the checker has seen" {
+  var checker = Checker.new()
+  arena = checker.carve_allocator(address_space, "arena", 0, 64, site: "frame:1")
+  for _ in 0..600 {
+    _ = checker.carve(arena, 0, 8, site: "gun:41")
+    expect sim.bytes_allocated(() => checker.reset(arena, site: "frame:1")) == 0
+  }
+}
+
+test "a reset with a new site allocates just its text, however many sites its pieces have had" {
+  var checker = Checker.new()
+  arena = checker.carve_allocator(address_space, "arena", 0, 1 << 20)
+  count = each(1..140)
+  blocks = List.filled_by(count + 1, at => checker.carve(arena, u64(at), 1, site: "gun:{at}"))
+  for block in blocks[..each(0, count / 2, count)] {
+    checker.free(arena, block, site: "hit:{block}")
+  }
+
+  expect sim.bytes_allocated(() => checker.reset(arena, site: "quit:1")) <= 16
+}

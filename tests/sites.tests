@@ -1,6 +1,7 @@
-// Reports say where each piece was carved.
+// Reports say where each piece was carved, and where it was freed or reset.
 
-import nestcheck { Checker, Owner, address_space }
+import nestcheck { Checker, Owner, Report, address_space }
+import sim
 import ./game { new_level, report_of }
 
 fn sites(chain: [Owner]) -> List<Text> { chain.map(owner => owner.site else "none") }
@@ -61,6 +62,93 @@ test "a site is any text, and is printed as it was given" (site: Text) {
   block = checker.carve(address_space, 0x10, 8, site)
   ending = if site.is_empty() { "" } else { ", carved at {site}" }
   expect "{report_of(() => checker.check(block, 0x18, 1))}".ends_with("8 bytes at 0x10{ending}")
+}
+
+const double_free = """
+  bad free: block #4 was freed at hit:9
+    owners:
+      block #4, gone, carved at gun:41
+      in "bullets" #3, 256 bytes at 0x1000, carved at level:20
+      in "level" #2, 1024 bytes at 0x1000, carved at level:8
+      in "heap" #1, 4096 bytes at 0x1000
+  """
+
+test "a second free blames the first one's site" {
+  var game = new_level()
+
+  // A site that the checker has seen before takes the shortcut.
+  if each(false, true) {
+    game.checker.free(game.bullets, game.boss_shot, site: "hit:9")
+  }
+
+  if each(false, true) {
+    game.checker.free(game.bullets, game.first_shot, site: "hit:9")
+  } else {
+    game.checker.free_at(game.bullets, 0x1000, site: "hit:9")
+  }
+
+  _ = game.checker.carve(game.bullets, 0x1000, 32, site: "spark:3")
+  again = report_of(() => game.checker.free(game.bullets, game.first_shot, site: "hit:12"))
+  expect "{again}" == double_free and again.ending_site == "hit:9"
+
+  lines = "{report_of(() => game.checker.check(game.first_shot, 0x1000, 4))}".lines()
+    .map(line => copy line)
+  expect lines[0] == "bad access to 4 bytes at 0x1000: block #4 was freed at hit:9"
+  expect lines[6..8] == ["  runs into:", "    block #8, 32 bytes at 0x1000, carved at spark:3"]
+}
+
+fn blame(report: Report) -> Text { "{report}".lines()[0].cut(':').1 else "" }
+
+test "a report blames the call that first ended a piece, though its arena was reset again" {
+  var game = new_level()
+  game.checker.free(game.bullets, game.boss_shot)
+  game.checker.reset(game.level, site: "quit:1")
+  later = game.checker.carve(game.level, 0x1000, 64)
+  game.checker.reset(game.level, site: "quit:2")
+  game.checker.reset(game.level, site: "quit:3")
+  if each(false, true) {
+    game.checker.free(game.heap, game.level.piece, site: "quit:4")
+  }
+
+  freed = report_of(() => game.checker.check(game.boss_shot, 0x1020, 4))
+  expect blame(freed) == " block #5 was freed" and freed.ending_site is none
+  first = report_of(() => game.checker.check(game.first_shot, 0x1000, 4))
+  expect blame(first) == ` "level" #2 was reset at quit:1` and first.ending_site == "quit:1"
+  expect "{first}".lines()[3] == `    in "bullets" #3, gone, carved at level:20`
+  expect blame(report_of(() => game.checker.check(later, 0x1000, 4)))
+    == ` "level" #2 was reset at quit:2`
+}
+
+test "what was inside a freed allocator blames that free" {
+  var game = new_level()
+  game.checker.free(game.heap, game.level.piece, site: "unload:2")
+  expect blame(report_of(() => game.checker.reset(game.bullets, site: "late:1")))
+    == ` "level" #2 was freed at unload:2`
+}
+
+test "a dead piece's sites are forgotten with its chain" {
+  var game = new_level(history: 1)
+  game.checker.free(game.bullets, game.first_shot, site: "hit:9")
+  _ = game.checker.carve(game.heap, 0x1900, 8)
+  expect "{report_of(() => game.checker.free(game.bullets, game.first_shot))}" == double_free
+
+  _ = game.checker.carve(game.heap, 0x1908, 8)
+  report = report_of(() => game.checker.free(game.bullets, game.first_shot))
+  expect "{report}" == "bad free: the piece is gone, and is older than the checker's `history`"
+  expect report.ending_site is none
+}
+
+test "a rejected call's site isn't kept" {
+  var game = new_level()
+  game.checker.free(game.level, game.bullets.piece)
+  before = sim.bytes_allocated(() => { _ = [copy game.checker] })
+  site = "oops".repeat(1000)
+  expect game.checker.carve(game.heap, 0x1000, 8, site) fails _
+  expect game.checker.carve_allocator(game.heap, "pool", 0x1000, 8, site) fails _
+  expect game.checker.free(game.level, game.level.piece, site) fails _
+  expect game.checker.free_at(game.heap, 0x1801, site) fails _
+  expect game.checker.reset(game.bullets, site) fails _
+  expect before > 0 and sim.bytes_allocated(() => { _ = [copy game.checker] }) == before
 }
 
 test "a rejected carve's site isn't printed" {
