@@ -1,6 +1,6 @@
 // Makes random calls on the real checker and the plain one, and compares all that they say. A twin
 // of the real one gets the same calls, so that its handles are as alike as another checker's can
-// be.
+// be. The twin is given no sites, and has to accept just the same calls.
 
 import nestcheck { Allocator, Checker, Piece, Report, Span, address_space }
 import random { Rng }
@@ -13,7 +13,7 @@ type Kind = carve | make_allocator | resize | move | free | free_at | reset | ch
 const weights = [10.0, 4.0, 2.0, 3.0, 1.5, 1.5, 0.4, 3.0, 2.0]
 
 // A negative number means the twin's handle.
-data Call { kind: Kind, by: Int, piece: Int, start: Size, size: Size }
+data Call { kind: Kind, by: Int, piece: Int, start: Size, size: Size, site: Text = "" }
 
 // The handles are indexed by their numbers.
 type Real {
@@ -37,6 +37,11 @@ fn random_call(edit rng: Rng, plain: Plain) -> Call {
   Call { kind, by, piece, start, size: rng.below(if rng.chance(0.5) { 5 } else { room + 3 }) }
 }
 
+// Some are common, and some are new to the checker.
+fn random_site(edit rng: Rng) -> Text {
+  if rng.chance(0.3) { "" } else { "s{rng.below(if rng.chance(0.7) { 3 } else { 1000 })}" }
+}
+
 fn with_twins_handles(edit rng: Rng, call: Call) -> Call {
   (by, piece) = [(-1, 1), (1, -1), (-1, -1)][rng.below(3)]
   Call { ..call, by: by * call.by, piece: piece * call.piece }
@@ -48,13 +53,13 @@ fn Real.make(edit self, call: Call, twin: Real) {
   piece = if call.piece < 0 { twin.pieces[-call.piece] } else { @pieces[call.piece] }
   (start, size) = (u64(call.start), u64(call.size))
   match call.kind {
-    :carve => @pieces.push(@checker.carve(by, start, size))
+    :carve => @pieces.push(@checker.carve(by, start, size, call.site))
     :make_allocator => @allocators[call.piece] = @checker.make_allocator(piece, "a{call.piece}")
     :resize => @checker.resize(by, piece, size)
     :move => @checker.move(by, piece, start, size)
-    :free => @checker.free(by, piece)
-    :free_at => @checker.free_at(by, start)
-    :reset => @checker.reset(by)
+    :free => @checker.free(by, piece, call.site)
+    :free_at => @checker.free_at(by, start, call.site)
+    :reset => @checker.reset(by, call.site)
     :check => @checker.check(piece, start, size)
     :check_at => @checker.check_at(start, size)
   }
@@ -62,13 +67,13 @@ fn Real.make(edit self, call: Call, twin: Real) {
 
 fn make_plain(edit plain: Plain, call: Call) {
   match call.kind {
-    :carve => plain.carve(call.by, call.start, call.size)
+    :carve => plain.carve(call.by, call.start, call.size, call.site)
     :make_allocator => plain.make_allocator(call.piece)
     :resize => plain.move(call.by, call.piece, plain.plots[call.piece.abs()].start, call.size)
     :move => plain.move(call.by, call.piece, call.start, call.size)
-    :free => plain.free(call.by, call.piece)
-    :free_at => plain.free_at(call.by, call.start)
-    :reset => plain.reset(call.by)
+    :free => plain.free(call.by, call.piece, call.site)
+    :free_at => plain.free_at(call.by, call.start, call.site)
+    :reset => plain.reset(call.by, call.site)
     :check => plain.check(call.piece, call.start, call.size)
     :check_at => plain.check_at(call.start, call.size)
   }
@@ -84,7 +89,14 @@ fn as_refusal(report: Report) -> Refusal {
   }
 
   expect "{report}".starts_with("bad ")
-  Refusal { problem, chain: report.owners.map(owner => owner.piece.number) }
+  chain = report.owners.map(owner => owner.piece.number)
+  sites = report.owners.map(owner => site_text(owner.site))
+  Refusal { problem, chain, sites, ending_site: site_text(report.ending_site) }
+}
+
+fn site_text(site: Text?) -> Text {
+  expect site != ""
+  site else ""
 }
 
 fn Real.expect_same_state(self, plain: Plain) {
@@ -102,6 +114,7 @@ fn Real.expect_same_state(self, plain: Plain) {
       plot = plain.plots[owner.piece.number]
       expect owner.start == u64(plot.start) and owner.size == u64(plot.size)
       expect owner.name == if plot.is_allocator { "a{owner.piece.number}" } else { none }
+      expect site_text(owner.site) == plot.site
     }
   }
 }
@@ -124,12 +137,15 @@ fn Real.expect_nested(self, plain: Plain) {
 fn compare(seed: u64, steps: Size, history: Size) -> Set<Text> {
   var rng = random.new(seed), real = Real { checker: Checker.new(history) }, plain = Plain {}
   var twin = Real { checker: Checker.new(history) }, seen = Set<Text>(), last_live = List<Int>()
+  var site_rng = random.new(~seed)
   for _ in 0..steps {
     var call = random_call(edit rng, plain)
     if rng.chance(0.1) { call = with_twins_handles(edit rng, call) }
-    var got: Refusal? = none, wanted: Refusal? = none
+    var got: Refusal? = none, wanted: Refusal? = none, is_twin_refused = false
+    twin.make(call, real) catch _ { is_twin_refused = true }
+    call.site = random_site(edit site_rng)
     real.make(call, twin) catch report { got = as_refusal(report) }
-    twin.make(call, real) catch _ { expect got is not none }
+    expect is_twin_refused == (got is not none)
     make_plain(edit plain, call) catch refusal { wanted = refusal }
     if got?.problem == "forgotten" {
       refusal = wanted else panic("a live piece was forgotten")

@@ -8,14 +8,17 @@ pub data Plot {
   start: Int,
   size: Int,
   is_allocator: Bool = false,
+  site: Text = "",
   ending: Text? = none,
+  ending_site: Text = "",
 }
 
 pub data Plain {
   plots: List<Plot> = [Plot { parent: -1, start: 0, size: 1 << 40, is_allocator: true }],
 }
 
-pub data Refusal { problem: Text, chain: List<Int> }
+// It has the site of each piece in the chain, and of the call that's blamed.
+pub data Refusal { problem: Text, chain: List<Int>, sites: List<Text> = [], ending_site: Text = "" }
 
 pub fn Plain.chain(self, piece: Int) -> List<Int> {
   if piece == 0 { [] } else { [piece] + @chain(@plots[piece].parent) }
@@ -26,12 +29,12 @@ pub fn Plain.innermost(self, byte: Int) -> Int {
   @plots.find_last_where(plot => plot.takes(byte)) else panic("the address space has every byte")
 }
 
-pub fn Plain.carve(edit self, from: Int, start: Int, size: Int) {
+pub fn Plain.carve(edit self, from: Int, start: Int, size: Int, site: Str) {
   @check_live(from)
   bytes = range(start, max(size, 1))
   if not bytes.all(byte => @plots[from].has(byte)) { @refuse("outside", from) }
   if bytes.any(byte => @innermost(byte) != from) { @refuse("overlap", from) }
-  @plots.push(Plot { parent: from, start, size })
+  @plots.push(Plot { parent: from, start, size, site })
 }
 
 pub fn Plain.make_allocator(edit self, piece: Int) {
@@ -57,24 +60,24 @@ pub fn Plain.move(edit self, by: Int, piece: Int, start: Int, size: Int) {
   @plots[piece].size = size
 }
 
-pub fn Plain.free(edit self, by: Int, piece: Int) {
+pub fn Plain.free(edit self, by: Int, piece: Int, site: Str) {
   @check_owner(by, piece)
-  for each in @inside(piece) + [piece] { @plots[each].ending = "freed {piece}" }
+  for each in @inside(piece) + [piece] { @plots[each].end("freed {piece}", site) }
 }
 
-pub fn Plain.free_at(edit self, by: Int, address: Int) {
+pub fn Plain.free_at(edit self, by: Int, address: Int, site: Str) {
   piece = @innermost(address)
   if piece == 0 or piece == by { @refuse("not_carved", piece) }
   if @plots[piece].start != address {
     @refuse(if @plots[piece].is_allocator { "not_carved" } else { "not_start" }, piece)
   }
 
-  @free(by, piece)
+  @free(by, piece, site)
 }
 
-pub fn Plain.reset(edit self, allocator: Int) {
+pub fn Plain.reset(edit self, allocator: Int, site: Str) {
   @check_live(allocator)
-  for each in @inside(allocator) { @plots[each].ending = "reset {allocator}" }
+  for each in @inside(allocator) { @plots[each].end("reset {allocator}", site) }
 }
 
 pub fn Plain.check(self, piece: Int, start: Int, size: Int) {
@@ -92,6 +95,11 @@ pub fn Plain.check_at(self, start: Int, size: Int) {
 fn range(start: Int, size: Int) -> List<Int> { List.filled_by(max(size, 0), i => start + i) }
 
 fn Plot.has(self, byte: Int) -> Bool { @start <= byte < @start + @size }
+
+fn Plot.end(edit self, ending: Str, site: Str) {
+  @ending = ending
+  @ending_site = site
+}
 
 fn Plot.takes(self, byte: Int) -> Bool { @ending is none and (@has(byte) or byte == @start) }
 
@@ -114,4 +122,8 @@ fn Plain.check_owner(self, by: Int, piece: Int) {
   if @plots[piece].parent != by { @refuse("belongs to {@plots[piece].parent}", piece) }
 }
 
-fn Plain.refuse(self, problem: Str, piece: Int) { fail Refusal { problem, chain: @chain(piece) } }
+fn Plain.refuse(self, problem: Str, piece: Int) {
+  chain = @chain(piece)
+  sites = chain.map(owner => @plots[owner].site)
+  fail Refusal { problem, chain, sites, ending_site: @plots[piece].ending_site }
+}

@@ -10,9 +10,11 @@ pub data Record {
   parent: Int,
   offset: u64,
   size: u64,
+  site: Text? = none,
   allocator: Allocator? = none,
   children: List<Int> = [],
   cut: Ending? = none,
+  cut_site: Text? = none,
   cut_at: Int = 0,  // The number of the last piece that had been carved by then.
 }
 
@@ -29,13 +31,13 @@ pub data Reference {
 }
 
 // The handles are the real checker's, so that the two can give equal reports.
-pub fn Reference.carve(edit self, from: Int, bytes: Span, made: Piece?) {
+pub fn Reference.carve(edit self, from: Int, bytes: Span, site: Text?, made: Piece?) {
   @check_live(from, :carve(bytes))
   @check_room(from, from, bytes, :carve(bytes), :outside)
   piece = made else panic("a good carve was rejected")
   expect piece.number == @records.size
   offset = bytes.start - @span(from).start
-  @records.push(Record { piece, parent: from, offset, size: bytes.size })
+  @records.push(Record { piece, parent: from, offset, size: bytes.size, site })
   @link(piece.number)
 }
 
@@ -60,13 +62,13 @@ pub fn Reference.reshape(edit self, by: Int, piece: Int, to: Span, action: Actio
   @link(piece)
 }
 
-pub fn Reference.free(edit self, by: Int, piece: Int, action: Action = :free) {
+pub fn Reference.free(edit self, by: Int, piece: Int, site: Text?, action: Action = :free) {
   @check_owner(by, piece, action)
   @unlink(piece)
-  @cut(piece, :freed(@records[piece].piece))
+  @cut(piece, :freed(@records[piece].piece), site)
 }
 
-pub fn Reference.free_at(edit self, by: Int, address: u64) {
+pub fn Reference.free_at(edit self, by: Int, address: u64, site: Text?) {
   piece = @innermost(address)
   is_start = @span(piece).start == address
   if @records[piece].allocator is not none and (not is_start or piece == by or piece == 0) {
@@ -74,12 +76,12 @@ pub fn Reference.free_at(edit self, by: Int, address: u64) {
   }
 
   if not is_start { @refuse(:free_at(address), :not_start, piece) }
-  @free(by, piece, :free_at(address))
+  @free(by, piece, site, :free_at(address))
 }
 
-pub fn Reference.reset(edit self, piece: Int) {
+pub fn Reference.reset(edit self, piece: Int, site: Text?) {
   @check_live(piece, :reset)
-  for child in @records[piece].children.take() { @cut(child, :reset(@allocator(piece))) }
+  for child in @records[piece].children.take() { @cut(child, :reset(@allocator(piece)), site) }
 }
 
 pub fn Reference.check(self, piece: Int, bytes: Span) {
@@ -129,7 +131,8 @@ pub fn Reference.chain(self, piece: Int) -> List<Owner> {
   record = @records[piece]
   name: Text? = if record.allocator is none { none } else { "a{piece}" }
   start: u64? = if @ended_by(piece) is none { @span(piece).start } else { none }
-  [Owner { piece: record.piece, name, size: record.size, start }] + @chain(record.parent)
+  owner = Owner { piece: record.piece, name, size: record.size, start, site: record.site }
+  [owner] + @chain(record.parent)
 }
 
 fn holds(outer: Span, inner: Span) -> Bool {
@@ -166,7 +169,8 @@ fn Reference.position(self, piece: Int) -> Int {
   @records[record.parent].children.partition_point(child => @records[child].offset < record.offset)
 }
 
-fn Reference.cut(edit self, piece: Int, ending: Ending) {
+fn Reference.cut(edit self, piece: Int, ending: Ending, site: Text?) {
+  @records[piece].cut_site = site
   @records[piece].cut = ending
   @records[piece].cut_at = @records.size - 1
 }
@@ -206,5 +210,7 @@ fn Reference.check_room(self, parent: Int, piece: Int, to: Span, action: Action,
 fn Reference.refuse(self, action: Action, problem: Problem, piece: Int, other: Int = 0) {
   runs_into_itself = other == piece and problem is not :wrong_allocator(_) | :foreign
   others = @chain(if runs_into_itself { 0 } else { other })
-  fail Report { action, problem, owners: @chain(piece), others }
+  var report = Report { action, problem, owners: @chain(piece), others }
+  if piece > 0 and @ended_by(piece) is some(cut) { report.ending_site = @records[cut].cut_site }
+  fail report
 }

@@ -20,6 +20,8 @@ type Fill = even | ragged | packed | gappy | falling | shuffled | nested
 
 type Pair {
   rng: Rng,
+  site_rng: Rng,
+  site_chance: F64 = 0.0,
   history: Size,
   checker: Checker,
   reference: Reference = Reference {},
@@ -35,17 +37,25 @@ fn Pair.id(self, number: Int) -> Allocator {
   if number < 0 { @stranger.allocator(-number) } else { @reference.allocator(number) }
 }
 
+// Most are common, and some are new to the checker.
+fn Pair.draw_site(edit self) -> Text? {
+  if not @site_rng.chance(@site_chance) { return none }
+  "s{@site_rng.below(if @site_rng.chance(0.9) { 7 } else { 100_000 })}"
+}
+
 // Makes a call on both checkers, and returns whether they accepted it.
 fn Pair.make(edit self, call: Call) -> Bool {
   var got: Report? = none, wanted: Report? = none, piece: Piece? = none, id: Allocator? = none
+  site = @draw_site()
+  text = site else ""
   match call {
-    :carve(from, bytes) => piece = @checker.carve(@id(from), bytes.start, bytes.size)
+    :carve(from, bytes) => piece = @checker.carve(@id(from), bytes.start, bytes.size, text)
     :make_allocator(number) => id = @checker.make_allocator(@piece(number), "a{number}")
     :resize(by, number, size) => @checker.resize(@id(by), @piece(number), size)
     :move(by, number, to) => @checker.move(@id(by), @piece(number), to.start, to.size)
-    :free(by, number) => @checker.free(@id(by), @piece(number))
-    :free_at(by, address) => @checker.free_at(@id(by), address)
-    :reset(number) => @checker.reset(@id(number))
+    :free(by, number) => @checker.free(@id(by), @piece(number), text)
+    :free_at(by, address) => @checker.free_at(@id(by), address, text)
+    :reset(number) => @checker.reset(@id(number), text)
     :check(number, bytes) => @checker.check(@piece(number), bytes.start, bytes.size)
     :check_at(bytes) => @checker.check_at(bytes.start, bytes.size)
   } catch report {
@@ -53,7 +63,7 @@ fn Pair.make(edit self, call: Call) -> Bool {
   }
 
   match call {
-    :carve(from, bytes) => @reference.carve(from, bytes, piece)
+    :carve(from, bytes) => @reference.carve(from, bytes, site, piece)
     :make_allocator(number) => @reference.make_allocator(number, id)
     :resize(by, number, size) => {
       start = if number < 0 { 0 } else { @reference.span(number).start }
@@ -61,9 +71,9 @@ fn Pair.make(edit self, call: Call) -> Bool {
     }
 
     :move(by, number, to) => @reference.reshape(by, number, to, :move(to.start, to.size))
-    :free(by, number) => @reference.free(by, number)
-    :free_at(by, address) => @reference.free_at(by, address)
-    :reset(number) => @reference.reset(number)
+    :free(by, number) => @reference.free(by, number, site)
+    :free_at(by, address) => @reference.free_at(by, address, site)
+    :reset(number) => @reference.reset(number, site)
     :check(number, bytes) => @reference.check(number, bytes)
     :check_at(bytes) => @reference.check_at(bytes)
   } catch report {
@@ -103,7 +113,7 @@ fn Pair.without_history(self, report: Report) -> Report {
   ended_by = @reference.ended_by(chain.first()?.piece.number else 0) else return report
   if @reference.records.size - 1 - @reference.records[ended_by].cut_at <= @history { return report }
   if is_gone {
-    return Report { ..report, problem: :gone(:forgotten), owners: [] }
+    return Report { ..report, problem: :gone(:forgotten), owners: [], ending_site: none }
   }
 
   Report { ..report, others: [] }
@@ -274,8 +284,17 @@ fn Pair.step(edit self) {
 
 fn run(seed: u64, steps: Size) -> Pair {
   history: Size = [0, 7, 300, 65_536][seed % 4]
-  var pair = Pair { rng: random.new(seed), history, checker: Checker.new(history) }
-  for _ in 0..steps { pair.step() }
+  checker = Checker.new(history)
+  var pair = Pair { rng: random.new(seed), site_rng: random.new(~seed), history, checker }
+
+  // A run starts without sites, and now and then changes how many of its calls have one.
+  for _ in 0..steps {
+    pair.step()
+    if pair.site_rng.chance(0.3) {
+      pair.site_chance = [0.0, 0.02, 0.7, 1.0][pair.site_rng.below(4)]
+    }
+  }
+
   pair
 }
 
