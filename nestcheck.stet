@@ -23,6 +23,7 @@ import ./core/model {
 }
 import ./core/report
 import ./core/span
+import ./core/survey
 
 pub type Piece = ledger.Piece
 pub type Allocator = ledger.Allocator
@@ -32,6 +33,9 @@ pub type Span = span.Span
 pub type Report = report.Report
 pub type Action = report.Action
 pub type Problem = report.Problem
+pub type Survey = survey.Survey
+pub type Row = survey.Row
+pub type Kind = survey.Kind
 
 // The outermost allocator. Carve each heap from it. It's good in every Checker.
 pub const address_space: Allocator = ledger.address_space
@@ -359,6 +363,20 @@ pub fn Checker.allocator_of(self, piece: Piece) -> Allocator? {
   claim if @model().is_foreign(piece) { result is none }
 
   @ledger.parent(try @ledger.locate(piece))
+}
+
+// Returns how many pieces have been carved so far, which is the newest one's number.
+pub fn Checker.carve_count(self) -> Int {
+  claim result == @model().entries.size - 1
+
+  @ledger.last_number
+}
+
+// Sums up the live pieces inside an allocator, at any depth, by where they were carved. Given an
+// earlier `carve_count()` as `after`, it covers only those that have been carved since.
+pub fn Checker.survey(self, allocator: Allocator, after: Int = 0) -> Survey fails Report {
+  place = @live(allocator.piece, :survey)
+  survey.summarize(@ledger.owner_at(place), @ledger.holdings(place, after), @ledger.sites)
 }
 
 // These three have the full rules, for the calls that miss the ledger's shortcuts.

@@ -36,6 +36,12 @@ pub fn Children.count(self) -> Int {
   @slots.count() + @loose.count()
 }
 
+pub fn Children.all(self) -> List<Child> {
+  proved require @is_valid()
+
+  @slots.blocks() + @loose.all()
+}
+
 pub fn Children.pin(edit self, allocator: Span) {
   proved require @is_valid()
   claim @is_valid() and @has_kids_of(old self)

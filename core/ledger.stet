@@ -8,7 +8,8 @@
 // So that a call needn't climb through all of those rooms, each also says where it is in the
 // address space. ledger_upkeep.stet keeps that true, and ledger_history.stet explains dead pieces.
 
-part ledger_history, ledger_shortcuts, ledger_upkeep, proofs/ledger, proofs/ledger_changes
+part ledger_history, ledger_holdings, ledger_shortcuts, ledger_upkeep
+part proofs/ledger, proofs/ledger_changes
 
 import clock { random_id }
 import ./child { Child }
@@ -72,8 +73,8 @@ pub type Ledger {
   rooms: List<Room>,
   tenancies: List<Tenancy>,
   signposts: Signposts = Signposts.new(),
-  sites: Sites = Sites.new(),
-  last_number: Int = 0,
+  pub readonly sites: Sites = Sites.new(),
+  pub readonly last_number: Int = 0,
   next_upkeep: Int = 0,
   unsettled: Span = nowhere,
   to_settle: Deque<u32> = Deque(),

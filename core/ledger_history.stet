@@ -84,12 +84,20 @@ fn Ledger.recall(self, piece: Piece) -> Story? {
   Story { chain, ending: first_cut?.ending, ending_site: @sites.text(first_cut?.site else no_site) }
 }
 
+// Returns the first link of a live piece's chain, without climbing the rest.
+pub fn Ledger.owner_at(self, place: Place) -> Owner? {
+  proved require @is_valid() and @is_place(place)
+
+  if place.room == outermost { return none }
+  @owner(@piece(place), place.child.allocator, place.span.size, place.span.start, place.child.site)
+}
+
 // Anything that ended before this time is forgotten.
 fn Ledger.oldest_remembered(self) -> Int { @last_number - @history }
 
-fn Ledger.owner(self, piece: Piece, allocator: u32, size: u64, offset: u64?, site: Site) -> Owner {
+fn Ledger.owner(self, piece: Piece, allocator: u32, size: u64, start: u64?, site: Site) -> Owner {
   name: Text? = if allocator == 0 { none } else { @tenancies[allocator].name }
-  Owner { piece, name, size, start: offset, site: @sites.text(site) }
+  Owner { piece, name, size, start, site: @sites.text(site) }
 }
 
 // Turns each live owner's offset into an address. The dead ones are at the front.

@@ -13,6 +13,7 @@ pub type Action =
   | free_at(u64)
   | reset
   | access(Span)
+  | survey
 
 pub type Problem =
   | gone(Ending)                // The piece is no longer live.
@@ -69,6 +70,7 @@ fn action_text(action: Action) -> Text {
     :free_at(address) => "free of 0x{address.hex(1)}"
     :reset => "reset"
     :access(span) => "access to {span}"
+    :survey => "survey"
   }
 }
 
@@ -115,7 +117,7 @@ fn owner_text(owner: Owner) -> Text {
   "{label(owner)}, {Span { start, size: owner.size }}{carved_at(owner.site)}"
 }
 
-fn carved_at(site: Text?) -> Text { site_text(", carved at", site) }
+pub fn carved_at(site: Text?) -> Text { site_text(", carved at", site) }
 
 fn site_text(lead: Str, site: Text?) -> Text {
   if site is some(text) { "{lead} {text}" } else { "" }
@@ -126,7 +128,7 @@ spec fn shows_all(text: [u8], chain: [Owner]) -> Bool {
   every owner in chain { text.contains(owner_text(owner)) }
 }
 
-fn label(owner: read Owner?) -> Text {
+pub fn label(owner: read Owner?) -> Text {
   known = owner else return "the address space"
   name = known.name else return "block {known.piece}"
   "\"{name}\" {known.piece}"

@@ -109,14 +109,18 @@ test "a copy of a checker takes its handles, and leaves it as it was" {
 }
 
 // A copy counts as the same checker, so this isn't reported. But it mustn't damage the records.
-test "an allocator that a copy made later can't carve from or reset the block that has its number" {
-  is_reset = each(false, true)
+test "an allocator that a copy made later can't carve from, reset or survey the block with its number" {
+  call = each(0..3)
   sim.allow_panics(1)
   expect tasks.isolated(() => {
     var checker = Checker.new(), other = copy checker
     stranger = other.carve_allocator(address_space, "stranger", 0, 1 << 20)
     block = checker.carve(address_space, 0, 1 << 20)
     if block != stranger.piece { return }
-    if is_reset { checker.reset(stranger) } else { _ = checker.carve(stranger, 0, 8) }
+    match call {
+      0 => _ = checker.carve(stranger, 0, 8)
+      1 => checker.reset(stranger)
+      else => _ = checker.survey(stranger)
+    }
   }) fails tasks.StopReport { .. }
 }
