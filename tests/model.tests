@@ -4,7 +4,8 @@
 
 import nestcheck { Allocator, Checker, Piece, Report, Span, address_space }
 import random { Rng }
-import ./plain { Plain, Refusal }
+import ./game { report_of }
+import ./plain { Plain, Refusal, Tally }
 
 // The memory is small, so that calls collide and addresses are reused.
 const memory_size = 80
@@ -119,6 +120,34 @@ fn Real.expect_same_state(self, plain: Plain) {
   }
 }
 
+// Surveys any allocator that there has been, which may be the twin's.
+fn Real.expect_same_survey(self, edit rng: Rng, plain: Plain, twin: Real) -> Text {
+  number = @allocators.key_at(rng.below(@allocators.size))
+  is_foreign = number != 0 and rng.chance(0.05)
+  after = if rng.chance(0.5) { 0 } else { rng.below(@checker.carve_count() + 1) }
+  expect @checker.carve_count() == plain.plots.size - 1
+  allocator = if is_foreign { twin.allocators[number] } else { @allocators[number] }
+  survey = @checker.survey(allocator, after) catch report {
+    var same = copy @checker
+    expect report_of(() => same.reset(allocator)) == Report { ..report, action: :reset }
+    expect plain.survey(if is_foreign { -number } else { number }, after) fails _
+    return as_refusal(report).problem
+  }
+
+  wanted = plain.survey(if is_foreign { -number } else { number }, after)
+  expect wanted == survey.rows.map(row => Tally {
+    site: site_text(row.site),
+    is_allocator: row.kind == :allocator,
+    bytes: Int(row.bytes),
+    pieces: row.pieces.map(piece => piece.number),
+  })
+
+  expect survey.rows.all(row => row.pieces.all(piece => piece == @pieces[piece.number]))
+  expect survey.piece_count == wanted.sum(row => row.pieces.size)
+  expect Int(survey.bytes) == wanted.sum(row => row.bytes)
+  "ok"
+}
+
 // Rule 1, from the real checker's own spans, so that it doesn't rest on the plain one's refusals.
 fn Real.expect_nested(self, plain: Plain) {
   var taken = Set<(Int, u64)>()
@@ -137,7 +166,7 @@ fn Real.expect_nested(self, plain: Plain) {
 fn compare(seed: u64, steps: Size, history: Size) -> Set<Text> {
   var rng = random.new(seed), real = Real { checker: Checker.new(history) }, plain = Plain {}
   var twin = Real { checker: Checker.new(history) }, seen = Set<Text>(), last_live = List<Int>()
-  var site_rng = random.new(~seed)
+  var site_rng = random.new(~seed), survey_rng = random.new(seed +% 1)
   for _ in 0..steps {
     var call = random_call(edit rng, plain)
     if rng.chance(0.1) { call = with_twins_handles(edit rng, call) }
@@ -163,6 +192,7 @@ fn compare(seed: u64, steps: Size, history: Size) -> Set<Text> {
 
     real.expect_same_state(plain)
     real.expect_nested(plain)
+    _ = seen.add("survey {real.expect_same_survey(edit survey_rng, plain, twin).cut(' ').0}")
     _ = seen.add("{call.kind} {(wanted?.problem else "ok").cut(' ').0}")
   }
 
@@ -188,6 +218,7 @@ test "the random calls reach every outcome" {
     ("reset", "ok freed reset foreign"),
     ("check", "ok outside handed_out freed reset foreign"),
     ("check_at", "ok outside not_carved"),
+    ("survey", "ok freed reset foreign"),
   ]
 
   wanted = outcomes.flat_map(((kind, words)) => words.words().map(word => "{kind} {word}"))

@@ -20,6 +20,8 @@ pub data Plain {
 // It has the site of each piece in the chain, and of the call that's blamed.
 pub data Refusal { problem: Text, chain: List<Int>, sites: List<Text> = [], ending_site: Text = "" }
 
+pub data Tally { site: Text, is_allocator: Bool, bytes: Int, pieces: List<Int> }
+
 pub fn Plain.chain(self, piece: Int) -> List<Int> {
   if piece == 0 { [] } else { [piece] + @chain(@plots[piece].parent) }
 }
@@ -90,6 +92,28 @@ pub fn Plain.check_at(self, start: Int, size: Int) {
   piece = @innermost(start)
   if size > 0 and @plots[piece].is_allocator { @refuse("not_carved", piece) }
   @check(piece, start, size)
+}
+
+// Gives each byte to its innermost piece, and each piece to the row of its site and kind.
+pub fn Plain.survey(self, allocator: Int, after: Int) -> List<Tally> {
+  @check_live(allocator)
+  end = @inside(0).map(each => @plots[each].start + @plots[each].size).max() else 0
+  owners = range(0, end)
+    .map(byte => @plots.find_last_where(plot => plot.ending is none and plot.has(byte)))
+  var rows = List<Tally>()
+  for piece in @inside(allocator).filter(each => each > after) {
+    Plot { site, is_allocator, .. } = @plots[piece]
+    at = rows.find_where(row => row.site == site and row.is_allocator == is_allocator)
+      else rows.size
+    if at == rows.size {
+      rows.push(Tally { site, is_allocator, bytes: 0, pieces: [] })
+    }
+
+    rows[at].pieces.push(piece)
+    rows[at].bytes += owners.count(owner => owner == piece)
+  }
+
+  rows.sorted_by(row => (-row.bytes, row.pieces[0]))
 }
 
 fn range(start: Int, size: Int) -> List<Int> { List.filled_by(max(size, 0), i => start + i) }

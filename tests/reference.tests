@@ -3,7 +3,9 @@
 // sizes and many pieces, and it gives whole reports. A piece is known by its number, and a negative
 // number is another checker's.
 
-import nestcheck { Action, Allocator, Ending, Owner, Piece, Problem, Report, Span, address_space }
+import nestcheck {
+  Action, Allocator, Ending, Owner, Piece, Problem, Report, Row, Span, Survey, address_space,
+}
 
 pub data Record {
   piece: Piece,
@@ -101,6 +103,37 @@ pub fn Reference.check_at(self, bytes: Span) {
   piece = @innermost(bytes.start)
   if @records[piece].allocator is not none { @refuse(:access(bytes), :not_carved, piece) }
   @check(piece, bytes)
+}
+
+pub fn Reference.survey(self, outer: Int, after: Int) -> Survey {
+  @check_live(outer, :survey)
+  pieces = @inside(outer).filter(piece => piece > after).sorted()
+  var rows = Map<(Text, Bool), Row>()
+  for piece in pieces {
+    record = @records[piece]
+    is_block = record.allocator is none
+    empty = Row {
+      site: record.site,
+      kind: if is_block { :block } else { :allocator },
+      bytes: 0,
+      pieces: [],
+    }
+
+    edit row = rows.get_or_insert((record.site else "", is_block), empty)
+    row.pieces.push(record.piece)
+    row.bytes += record.size - record.children.sum(child => @records[child].size)
+  }
+
+  Survey {
+    allocator: @chain(outer).first(),
+    piece_count: pieces.size,
+    bytes: rows.values().sum(row => row.bytes),
+    rows: rows.values().sorted_by(row => (~row.bytes, row.pieces[0].number)),
+  }
+}
+
+fn Reference.inside(self, outer: Int) -> List<Int> {
+  @records[outer].children.flat_map(child => [child] + @inside(child))
 }
 
 pub fn Reference.allocator(self, piece: Int) -> Allocator {

@@ -160,6 +160,17 @@ fn Pair.look_around(edit self, number: Int) {
   expect @checker.piece_at(bytes.start) == if starts_here { owners[0].piece } else { none }
 }
 
+fn Pair.survey(edit self, number: Int) {
+  after = @site_rng.below(@reference.records.size)
+  expect @checker.survey(@id(number), after) == @reference.survey(number, after)
+  whole = @checker.survey(@id(number))
+  expect whole == @reference.survey(number, 0)
+
+  // No byte is counted twice or left out, so the total is just what the allocator has handed out.
+  children = @reference.records[number].children
+  expect whole.bytes == children.sum(child => @reference.records[child].size)
+}
+
 fn Pair.make_stray_call(edit self) {
   number = @any_piece()
   parent = @reference.records[number].parent
@@ -278,6 +289,7 @@ fn Pair.step(edit self) {
     else => _ = @make(:free(parent, number))
   }
 
+  @survey(if @reference.ended_by(number) is none { number } else { parent })
   for _ in 0..20 { @look_around(@any_piece()) }
   for _ in 0..@one_of([0, 0, 20]) { @make_stray_call() }
 }
@@ -301,6 +313,7 @@ fn run(seed: u64, steps: Size) -> Pair {
 test "whole reports agree with the reference checker's on pools and arenas" (seed: u64) {
   set_time_limit(120s)
   var pair = run(seed, 40)
+  pair.survey(0)
   for number in 0..pair.reference.records.size { pair.look_around(number) }
 }
 
