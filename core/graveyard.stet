@@ -18,9 +18,9 @@ type Plot { number: Int, size: u64, ended_at: Int, allocator: u32, back: u32 }
 
 // A position counts every grave that there has been, so dropping old ones changes no link.
 pub type Graveyard {
-  fresh: List<Grave> = [],  // These are newer than any plot.
+  fresh: List<Plot> = [],  // These are newer than the rest, and aren't linked yet.
   plots: Deque<Plot> = Deque(),
-  // These belong to the newest plots, and the rest are blank. So without sites, there are none.
+  // These belong to the newest graves, and the rest are blank. So without sites, there are none.
   epitaphs: Deque<Epitaph> = Deque(),
   first: Int = 0,          // The position of the oldest that's left.
   newest: List<Int> = [],  // The position at the head of each bucket.
@@ -38,21 +38,23 @@ pub fn Graveyard.new() -> Graveyard { Graveyard {} }
 
 // Graves have to be added in the order of their `ended_at`.
 pub inline fn Graveyard.add(edit self, grave: Grave) {
-  @fresh.push(grave)
+  Grave { number, size, ended_at, allocator, epitaph } = grave
+  @fresh.push(Plot { number, size, ended_at, allocator, back: 0 })
+  if epitaph != blank or not @epitaphs.is_empty() { @epitaphs.push_back(epitaph) }
   if @fresh.size == batch_size { @bury_fresh() }
 }
 
 pub fn Graveyard.find(self, wanted: Int) -> Grave? {
-  if @fresh.first_where(grave => grave.number == wanted) is some(grave) { return grave }
+  if @fresh.find_where(plot => plot.number == wanted) is some(at) {
+    return @grave(@fresh[at], @plots.size + at)
+  }
+
   var position = try @newest.get(@bucket(wanted))
   loop {
-    Plot { number, size, ended_at, allocator, back } = try @plots.get(position - @first)
-    if number == wanted {
-      return Grave { number, size, ended_at, allocator, epitaph: @epitaph(position - @first) }
-    }
-
-    if back == 0 { return none }
-    position -= back
+    plot = try @plots.get(position - @first)
+    if plot.number == wanted { return @grave(plot, position - @first) }
+    if plot.back == 0 { return none }
+    position -= plot.back
   }
 }
 
@@ -67,8 +69,11 @@ pub fn Graveyard.forget(edit self, time: Int, most: Int) {
   }
 }
 
-fn Graveyard.epitaph(self, plot: Int) -> Epitaph {
-  @epitaphs.get(plot - (@plots.size - @epitaphs.size)) else blank
+// `at` is how many older graves are left.
+fn Graveyard.grave(self, plot: Plot, at: Int) -> Grave {
+  Plot { number, size, ended_at, allocator, .. } = plot
+  epitaph = @epitaphs.get(at - (@plots.size + @fresh.size - @epitaphs.size)) else blank
+  Grave { number, size, ended_at, allocator, epitaph }
 }
 
 fn Graveyard.bury_fresh(edit self) {
@@ -76,12 +81,10 @@ fn Graveyard.bury_fresh(edit self) {
   @fresh.clear()
 }
 
-inline fn Graveyard.bury(edit self, grave: Grave) {
+inline fn Graveyard.bury(edit self, plot: Plot) {
   if @plots.size >= @newest.size * graves_per_bucket { @add_buckets() }
-  Grave { number, size, ended_at, allocator, epitaph } = grave
-  back = @link(number, @first + @plots.size)
-  @plots.push_back(Plot { number, size, ended_at, allocator, back })
-  if epitaph != blank or not @epitaphs.is_empty() { @epitaphs.push_back(epitaph) }
+  back = @link(plot.number, @first + @plots.size)
+  @plots.push_back(Plot { ..plot, back })
 }
 
 // This is Fibonacci hashing, so the product is meant to wrap.
