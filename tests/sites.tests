@@ -138,17 +138,33 @@ test "a dead piece's sites are forgotten with its chain" {
   expect report.ending_site is none
 }
 
+// A copy has no room to grow, so this is just what the checker uses.
+fn bytes_in(checker: Checker) -> Int {
+  sim.bytes_allocated(() => { _ = [copy checker] })
+}
+
+fn bytes_for_each_block(site: Str) -> Int {
+  var checker = Checker.new()
+  for at in 0..100_000 { _ = checker.carve(address_space, u64(at) * 16, 16, site) }
+  bytes_in(checker) / 100_000
+}
+
+test "a site adds four bytes to a block, however long it is, and no site adds none" {
+  expect bytes_for_each_block("") == 8
+  expect bytes_for_each_block("x".repeat(each(1, 1000))) == 12
+}
+
 test "a rejected call's site isn't kept" {
   var game = new_level()
   game.checker.free(game.level, game.bullets.piece)
-  before = sim.bytes_allocated(() => { _ = [copy game.checker] })
+  before = bytes_in(game.checker)
   site = "oops".repeat(1000)
   expect game.checker.carve(game.heap, 0x1000, 8, site) fails _
   expect game.checker.carve_allocator(game.heap, "pool", 0x1000, 8, site) fails _
   expect game.checker.free(game.level, game.level.piece, site) fails _
   expect game.checker.free_at(game.heap, 0x1801, site) fails _
   expect game.checker.reset(game.bullets, site) fails _
-  expect before > 0 and sim.bytes_allocated(() => { _ = [copy game.checker] }) == before
+  expect before > 0 and bytes_in(game.checker) == before
 }
 
 test "a rejected carve's site isn't printed" {
