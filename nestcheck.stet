@@ -69,7 +69,7 @@ pub inline fn Checker.carve(
   spec is_allowed = was.may_carve(from.piece.number, start, size)
   claim if succeeds {
     is_allowed
-      and @model() == was.carved(result, from.piece.number, start, size)
+      and @model() == was.carved(result, from.piece.number, start, size, site)
       and @model().made(result)
   }
 
@@ -122,7 +122,7 @@ pub fn Checker.carve_allocator(
   claim if succeeds {
     is_allowed
       and @model()
-        == was.carved(result.piece, from.piece.number, start, size).with_allocator(result)
+        == was.carved(result.piece, from.piece.number, start, size, site).with_allocator(result)
       and @model().made_allocator(result)
   }
 
@@ -188,7 +188,7 @@ pub fn Checker.free(edit self, by: Allocator, piece: Piece, site: Str = "") fail
   spec was = (old self).model()
   spec is_allowed = was.is_child(piece.number, by.piece.number)
   claim if succeeds {
-    is_allowed and @model() == was.ended(piece.number, is_freed: true)
+    is_allowed and @model() == was.ended(piece.number, is_freed: true, site)
   }
 
   claim if is_allowed and was.made(piece) and was.made_allocator(by) { succeeds }
@@ -222,7 +222,10 @@ pub fn Checker.free_at(edit self, by: Allocator, address: u64, site: Str = "") f
   spec was = (old self).model()
   spec number = was.innermost(address)
   spec is_allowed = was.is_child(number, by.piece.number) and was.get(number).start == address
-  claim if succeeds { is_allowed and @model() == was.ended(number, is_freed: true) }
+  claim if succeeds {
+    is_allowed and @model() == was.ended(number, is_freed: true, site)
+  }
+
   claim if is_allowed and was.made_allocator(by) { succeeds }
   claim if fails { identical(self, old self) }
   claim if fails Report(report) and was.made_allocator(by) {
@@ -263,7 +266,7 @@ pub fn Checker.reset(edit self, allocator: Allocator, site: Str = "") fails Repo
   spec was = (old self).model()
   spec number = allocator.piece.number
   claim if succeeds {
-    was.is_live(number) and @model() == was.ended(number, is_freed: false)
+    was.is_live(number) and @model() == was.ended(number, is_freed: false, site)
   }
 
   claim if was.is_live(number) and was.made(allocator.piece) { succeeds }
@@ -574,7 +577,7 @@ fn Checker.report(
 ) -> Report {
   proved require @ledger.is_place(subject)
   claim result.problem == problem and @model().is_chain(result.owners, subject.child.number)
-  claim identical(result.others, others)
+  claim identical(result.others, others) and result.ending_site is none
 
   Report { action, problem, owners: @chain(subject), others }
 }

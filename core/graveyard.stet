@@ -24,6 +24,8 @@ pub type Graveyard {
   epitaphs: Deque<Epitaph> = Deque(),
   first: Int = 0,          // The position of the oldest that's left.
   newest: List<Int> = [],  // The position at the head of each bucket.
+  // The epitaph of every grave that there has been, by its number.
+  pub readonly written: ProofOnly<SpecMap<Int, Epitaph>> = proof_only(SpecMap()),
 }
 
 // Graves are added far more often than they're looked up, so there are few buckets, which stay in
@@ -34,17 +36,28 @@ const graves_per_bucket = 32
 // graves are linked in batches.
 const batch_size = 64
 
-pub fn Graveyard.new() -> Graveyard { Graveyard {} }
+pub fn Graveyard.new() -> Graveyard {
+  claim result.is_valid() and every number: Int { result.written.get(number) is none }
+
+  Graveyard {}
+}
 
 // Graves have to be added in the order of their `ended_at`.
 pub inline fn Graveyard.add(edit self, grave: Grave) {
+  proved require @is_valid() and @written.get(grave.number) is none
+  claim @is_valid() and identical(@written, (old @written).with_entry(grave.number, grave.epitaph))
+
   Grave { number, size, ended_at, allocator, epitaph } = grave
   @fresh.push(Plot { number, size, ended_at, allocator, back: 0 })
   if epitaph != blank or not @epitaphs.is_empty() { @epitaphs.push_back(epitaph) }
+  @written = proof_only(@written.with_entry(number, epitaph))
   if @fresh.size == batch_size { @bury_fresh() }
 }
 
 pub fn Graveyard.find(self, wanted: Int) -> Grave? {
+  proved require @is_valid()
+  claim if result is some(grave) { @written.get(wanted) == grave.epitaph }
+
   if @fresh.find_where(plot => plot.number == wanted) is some(at) {
     return @grave(@fresh[at], @plots.size + at)
   }
@@ -60,12 +73,28 @@ pub fn Graveyard.find(self, wanted: Int) -> Grave? {
 
 // Drops up to `most` of the graves that ended before `time`.
 pub fn Graveyard.forget(edit self, time: Int, most: Int) {
+  proved require @is_valid()
+  claim @is_valid() and identical(@written, old @written)
+
   @bury_fresh()
   for _ in 0..most {
+    invariant @is_valid() and @fresh.is_empty()
+
     if (@plots.first() else return).ended_at >= time { return }
-    if @epitaphs.size == @plots.size { @epitaphs.pop_front() }
-    @plots.pop_front()
-    @first += 1
+    @drop_oldest()
+  }
+}
+
+inline fn Graveyard.drop_oldest(edit self) {
+  proved require @is_valid() and @fresh.is_empty() and not @plots.is_empty()
+  claim @is_valid()
+
+  if @epitaphs.size == @plots.size { @epitaphs.pop_front() }
+  @plots.pop_front()
+  @first += 1
+  prove every at in 0..@plots.size {
+    @number_at(at) == (old self).number_at(at + 1)
+      and @epitaph_at(at) == (old self).epitaph_at(at + 1)
   }
 }
 
@@ -77,7 +106,16 @@ fn Graveyard.grave(self, plot: Plot, at: Int) -> Grave {
 }
 
 fn Graveyard.bury_fresh(edit self) {
-  for at in 0..@fresh.size { @bury(@fresh[at]) }
+  proved require @is_valid()
+  claim @is_valid() and @fresh.is_empty()
+
+  for at in 0..@fresh.size {
+    invariant @plots.size == old @plots.size + at
+    invariant every i in 0..@plots.size { @plots[i].number == (old self).number_at(i) }
+
+    @bury(@fresh[at])
+  }
+
   @fresh.clear()
 }
 
@@ -100,9 +138,30 @@ inline fn Graveyard.link(edit self, number: Int, position: Int) -> u32 {
 }
 
 fn Graveyard.add_buckets(edit self) {
+  claim @plots.size == old @plots.size
+    and every i in 0..@plots.size { @plots[i].number == (old @plots)[i].number }
+
   @newest = List.filled(max(4 * @newest.size, 1), -1)
   for at in 0..@plots.size {
     back = @link(@plots[at].number, @first + at)
     @plots[at].back = back
   }
+}
+
+// Whether each grave that's left lines up with its own epitaph.
+pub spec fn Graveyard.is_valid(self) -> Bool {
+  opaque
+
+  count = @plots.size + @fresh.size
+  @epitaphs.size <= count
+    and every at in 0..count { @written.get(@number_at(at)) == @epitaph_at(at) }
+}
+
+spec fn Graveyard.epitaph_at(self, at: Int) -> Epitaph {
+  blanks = @plots.size + @fresh.size - @epitaphs.size
+  @epitaphs.get(at - blanks) else blank
+}
+
+spec fn Graveyard.number_at(self, at: Int) -> Int {
+  (@plots.get(at) else @fresh.get(at - @plots.size))?.number else 0
 }

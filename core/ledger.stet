@@ -21,7 +21,7 @@ import ./model {
   new_is_nested, reshape_keeps_nested, siblings_are_apart,
 }
 import ./signposts { Signposts }
-import ./sites { Site, Sites, no_site }
+import ./sites { Glossary, Site, Sites, no_site, site_of }
 import ./slots { Cell, max_size }
 import ./span { Span }
 
@@ -280,10 +280,10 @@ pub fn Ledger.add(
     and @describes(parent)
     and @model.has_room(parent.child.number, span.start, span.size)
   claim @is_valid() and result.number == (old @model).entries.size
-  claim @model == (old @model).carved(result, parent.child.number, span.start, span.size)
+  claim @model == (old @model).carved(result, parent.child.number, span.start, span.size, site)
 
   if @last_number >= @next_upkeep { @do_upkeep() }
-  kept = @sites.add(site)
+  kept = @keep_site(site)
   @reserve_for_resets()
   spec was = @books()
   room = @room_of(parent)
@@ -301,9 +301,9 @@ pub fn Ledger.add(
   children.pin(parent.span)
   piece = Piece { ledger_id: @id, room, index, number }
   @last_number = number
-  @model = proof_only(@model.carved(piece, parent.child.number, span.start, span.size))
+  @model = proof_only(@model.carved(piece, parent.child.number, span.start, span.size, site))
   proof edits_one_room(was.rooms, @rooms, room)
-  proof carve_keeps_sound(was, @books(), parent.child.number, piece, span)
+  proof carve_keeps_sound(was, @books(), parent.child.number, piece, span, site)
   piece
 }
 
@@ -394,9 +394,9 @@ inline fn Ledger.set_span(edit self, room: u32, span: Span, offset: u64) {
 
 pub fn Ledger.free(edit self, place: Place, site: Str) {
   proved require @is_valid() and @is_place(place) and place.child.number != 0
-  claim @is_valid() and @model == (old @model).ended(place.child.number, is_freed: true)
+  claim @is_valid() and @model == (old @model).ended(place.child.number, is_freed: true, site)
 
-  kept = @sites.add(site)
+  kept = @keep_site(site)
   @reserve_sites_for_resets()
   spec was = @books()
   proof if place.is_allocator() { room_has_children(was, place.child.number) }
@@ -407,37 +407,51 @@ pub fn Ledger.free(edit self, place: Place, site: Str) {
 
   @remove(place.room, place.child, kept)
   if place.is_allocator() { @close_room(@room_of(place), :ended, place.span) }
-  @model = proof_only(@model.ended(place.child.number, is_freed: true))
-  proof free_keeps_sound(was, @books(), place.child.number, place.span)
+  @model = proof_only(@model.ended(place.child.number, is_freed: true, site))
+  proof free_keeps_sound(was, @books(), place.child.number, place.span, site)
 }
 
 pub fn Ledger.reset(edit self, place: Place, site: Str) {
   require place.is_allocator()
   proved require @is_valid() and @describes(place)
-  claim @is_valid() and @model == (old @model).ended(place.child.number, is_freed: false)
+  claim @is_valid() and @model == (old @model).ended(place.child.number, is_freed: false, site)
 
-  spec was = @books()
   room = @room_of(place)
-  proof room_has_children(was, place.child.number)
+  proof room_has_children(@books(), place.child.number)
   proof shows_room(self, room)
   if @rooms[room].children.count() == 0 {
-    proof empty_reset_changes_nothing(@model, place.child.number)
+    proof empty_reset_changes_nothing(@model, place.child.number, site)
     return
   }
 
-  @rooms[room].reset_site = @sites.add(site)
+  kept = @keep_site(site)
+  spec was = @books()
   owner = @rooms[room].owner
   fresh = @open_room(owner, place)
-  @close_room(room, :reset, place.span)
+  @close_room(room, :reset, place.span, kept)
   @tenancies[owner.id].room = fresh
-  @model = proof_only(@model.ended(place.child.number, is_freed: false))
-  proof reset_keeps_sound(was, @books(), owner, place, fresh)
+  @model = proof_only(@model.ended(place.child.number, is_freed: false, site))
+  proof reset_keeps_sound(was, @books(), owner, place, fresh, site)
+}
+
+inline fn Ledger.keep_site(edit self, text: Str) -> Site {
+  proved require @is_valid()
+  claim @is_valid() and identical(self, Ledger { ..old self, sites: @sites })
+  claim @sites.glossary().means(result, site_of(text))
+
+  site = @sites.add(text)
+  proof new_site_keeps_sound((old self).books(), @books())
+  site
 }
 
 inline fn Ledger.remove(edit self, room: u32, child: Child, site: Site) {
+  spec was = (old self).books()
   proved require @rooms.get(room) is some(outer) and outer.children.has(child)
-  claim @books().has_edited((old self).books(), room, child.number)
+  proved require @graveyard.is_valid() and was.epitaphs.get(child.number) is none
+  claim Books { ..@books(), epitaphs: was.epitaphs }.has_edited(was, room, child.number)
     and @books().kid(room, child.number) is none
+  claim @graveyard.is_valid()
+    and @books().has_buried(was, child.number, Epitaph { carved: child.site, freed: site })
 
   Child { number, span, allocator, .. } = child
   epitaph = Epitaph { carved: child.site, freed: site }
@@ -503,14 +517,16 @@ fn Room.confirm_unused(self) {
   }
 }
 
-fn Ledger.close_room(edit self, room: u32, state: State, span: Span) {
+fn Ledger.close_room(edit self, room: u32, state: State, span: Span, site: Site = no_site) {
   spec was = (old self).books()
   proved require state != :open and was.may_unsettle(room, span)
   claim @books().has_closed(was, room, state, span) and @books().has_only_queued(was, room)
+  claim @books().view(room).reset_site == site
 
   @rooms[room].state = state
   @rooms[room].children.unpin()
   @rooms[room].closed_at = @last_number
+  @rooms[room].reset_site = site
   proof edits_one_room(old @rooms, @rooms, room)
   @unsettle(room, span)
 }

@@ -26,9 +26,10 @@ pub fn Ledger.story(self, piece: Piece) -> Story {
   claim if @model.made(piece) { (result.ending is none) == @model.is_live(piece.number) }
   claim if @model.made(piece) {
     if result.ending == :forgotten {
-      result.chain.is_empty()
+      result.chain.is_empty() and result.ending_site is none
     } else {
       @model.is_chain(result.chain, piece.number)
+        and result.ending_site == @model.get(piece.number).ending_site
     }
   }
 
@@ -44,6 +45,7 @@ fn Ledger.recall(self, piece: Piece) -> Story? {
     if result is some(story) {
       @model.is_chain(story.chain, piece.number)
         and story.ending != :forgotten
+        and story.ending_site == @model.get(piece.number).ending_site
         and (story.ending is none) == @model.is_live(piece.number)
     } else {
       not @model.is_live(piece.number)
@@ -58,7 +60,16 @@ fn Ledger.recall(self, piece: Piece) -> Story? {
       @model.made(next) and is_draft(@model, chain, dead_count, piece.number, next.number)
     }
 
+    invariant if @model.made(piece) {
+      if first_cut is some(cut) {
+        @sites.glossary().means(cut.site, @model.get(piece.number).ending_site)
+      } else {
+        @model.get(piece.number).ending_site == @model.get(next.number).ending_site
+      }
+    }
+
     proof shows_room(self, next.room)
+    proof shows_sites(@books(), next.room, next.number)
     proof if @model.made(piece) { climbs_one(@books(), next) }
     room = try @rooms.get(next.room)
     if next.number <= room.opened_at { return none }

@@ -33,7 +33,7 @@ pub inline fn Ledger.try_add(edit self, from: Allocator, bytes: Span, site: Str)
   claim if result is some(piece) {
     (old @model).may_carve(parent, bytes.start, bytes.size)
       and piece.number == (old @model).entries.size
-      and @model == (old @model).carved(piece, parent, bytes.start, bytes.size)
+      and @model == (old @model).carved(piece, parent, bytes.start, bytes.size, site)
   } else {
     identical(self, old self)
   }
@@ -57,9 +57,9 @@ pub inline fn Ledger.try_add(edit self, from: Allocator, bytes: Span, site: Str)
   @last_number = number
   @signposts.set(bytes.start, id)
   piece = Piece { ledger_id: @id, room: id, index, number }
-  @model = proof_only(@model.carved(piece, from.piece.number, bytes.start, bytes.size))
+  @model = proof_only(@model.carved(piece, from.piece.number, bytes.start, bytes.size, site))
   proof edits_one_room(was.rooms, @rooms, id)
-  proof carve_keeps_sound(was, @books(), from.piece.number, piece, bytes)
+  proof carve_keeps_sound(was, @books(), from.piece.number, piece, bytes, site)
   piece
 }
 
@@ -71,7 +71,7 @@ pub inline fn Ledger.try_free(edit self, by: Allocator, piece: Piece, site: Str)
     (old @model).is_child(piece.number, by.piece.number)
       and (old @model).made_allocator(by)
       and (old self).locate(piece) is not none
-      and @model == (old @model).ended(piece.number, is_freed: true)
+      and @model == (old @model).ended(piece.number, is_freed: true, site)
   } else {
     identical(self, old self)
   }
@@ -81,7 +81,7 @@ pub inline fn Ledger.try_free(edit self, by: Allocator, piece: Piece, site: Str)
   if piece.room == outermost or not @is_open_for(room, by) { return false }
   block = room.children.slots.get(piece.index) else return false
   if block.number != piece.number { return false }
-  @free_block(piece.room, by, block, @sites.find(site) else return false)
+  @free_block(piece.room, by, block, @sites.find(site) else return false, site)
   true
 }
 
@@ -93,7 +93,7 @@ pub inline fn Ledger.try_free_at(edit self, by: Allocator, address: u64, site: S
   claim if result {
     (old @model).is_child(number, by.piece.number)
       and (old @model).get(number).start == address
-      and @model == (old @model).ended(number, is_freed: true)
+      and @model == (old @model).ended(number, is_freed: true, site)
   } else {
     identical(self, old self)
   }
@@ -102,18 +102,26 @@ pub inline fn Ledger.try_free_at(edit self, by: Allocator, address: u64, site: S
   room = @rooms[id]
   if not @is_open_for(room, by) or address < room.span.start { return false }
   block = room.children.slots.starting_at(address - room.span.start) else return false
-  @free_block(id, by, block, @sites.find(site) else return false)
+  @free_block(id, by, block, @sites.find(site) else return false, site)
   proof finds_innermost(old @model, block.number, address)
   true
 }
 
-inline fn Ledger.free_block(edit self, id: u32, by: Allocator, block: Child, site: Site) {
+inline fn Ledger.free_block(
+  edit self,
+  id: u32,
+  by: Allocator,
+  block: Child,
+  known: Site,
+  site: Str,
+) {
   spec entry = (old @model).get(block.number)
   proved require @is_valid()
     and @rooms.get(id) is some(room)
     and @is_open_for(room, by)
     and room.children.slots.at(block.index) == block
-  claim @is_valid() and @model == (old @model).ended(block.number, is_freed: true)
+    and @sites.glossary().means(known, site_of(site))
+  claim @is_valid() and @model == (old @model).ended(block.number, is_freed: true, site)
   claim (old @model).is_child(block.number, by.piece.number) and entry.allocator is none
   claim (old @model).made_allocator(by) and (old self).books().is_current(id)
   claim entry.start == (old @rooms)[id].span.start + block.span.start
@@ -122,9 +130,9 @@ inline fn Ledger.free_block(edit self, id: u32, by: Allocator, block: Child, sit
   proof shows_room(self, id)
   proof records_are_kids(@rooms[id].children)
   prove was.is_right(id) and was.kid(id, block.number) is not none
-  @remove(id, block, site)
-  @model = proof_only(@model.ended(block.number, is_freed: true))
-  proof free_keeps_sound(was, @books(), block.number, nowhere)
+  @remove(id, block, known)
+  @model = proof_only(@model.ended(block.number, is_freed: true, site))
+  proof free_keeps_sound(was, @books(), block.number, nowhere, site)
 }
 
 inline fn Ledger.is_open_for(self, room: Room, by: Allocator) -> Bool {

@@ -164,7 +164,11 @@ fn Ledger.reserve_for_resets(edit self) {
 }
 
 // Each of those resets may have a new site.
-fn Ledger.reserve_sites_for_resets(edit self) { @sites.reserve(@tenancies.size) }
+fn Ledger.reserve_sites_for_resets(edit self) {
+  claim identical(@books(), (old self).books())
+
+  @sites.reserve(@tenancies.size)
+}
 
 fn Ledger.do_upkeep(edit self) {
   proved require @is_valid()

@@ -8,6 +8,7 @@ part proofs/model
 
 import ./ledger { Allocator, Owner, Piece, address_space, nobody }
 import ./report { Report }
+import ./sites { site_of }
 import ./span { Span }
 
 pub spec data Entry {
@@ -15,8 +16,10 @@ pub spec data Entry {
   parent: Int,
   start: Int,
   size: Int,
+  site: Text? = none,
   allocator: Allocator? = none,  // This is none for a block.
   is_live: Bool = true,
+  ending_site: Text? = none,  // The site of the free or the reset that ended it.
 }
 
 // The id tells this Checker's handles from another's.
@@ -146,15 +149,27 @@ pub spec fn Model.may_reshape(self, by: Int, number: Int, start: Int, size: Int)
 }
 
 // The next five give the model after each kind of change.
-pub spec fn Model.carved(self, piece: Piece, parent: Int, start: Int, size: Int) -> Model {
+pub spec fn Model.carved(
+  self,
+  piece: Piece,
+  parent: Int,
+  start: Int,
+  size: Int,
+  site: Str,
+) -> Model {
   opaque
 
   claim result.id == @id and result.entries.size == @entries.size + 1
   claim every i: Int {
-    result.get(i) == if i == @entries.size { Entry { piece, parent, start, size } } else { @get(i) }
+    result.get(i)
+      == if i == @entries.size {
+        Entry { piece, parent, start, size, site: site_of(site) }
+      } else {
+        @get(i)
+      }
   }
 
-  Model { id: @id, entries: @entries + [Entry { piece, parent, start, size }] }
+  Model { id: @id, entries: @entries + [Entry { piece, parent, start, size, site: site_of(site) }] }
 }
 
 pub spec fn Model.with_allocator(self, allocator: Allocator) -> Model {
@@ -193,28 +208,28 @@ pub spec fn Model.after_reshape(self, i: Int, number: Int, start: Int, size: Int
 }
 
 // A reset ends what's inside a piece, and a free ends the piece too.
-pub spec fn Model.ended(self, number: Int, is_freed: Bool) -> Model {
+pub spec fn Model.ended(self, number: Int, is_freed: Bool, site: Str) -> Model {
   opaque
 
   claim result.id == @id and result.entries.size == @entries.size
-  claim every i: Int { result.get(i) == @after_ending(i, number, is_freed) }
+  claim every i: Int { result.get(i) == @after_ending(i, number, is_freed, site) }
 
   Model {
     id: @id,
-    entries: range_list(0, @entries.size).map(i => @after_ending(i, number, is_freed)),
+    entries: range_list(0, @entries.size).map(i => @after_ending(i, number, is_freed, site)),
   }
 }
 
-pub spec fn Model.after_ending(self, i: Int, number: Int, is_freed: Bool) -> Entry {
-  if @is_inside(i, number) or (is_freed and i == number) {
-    Entry { ..@get(i), is_live: false }
+pub spec fn Model.after_ending(self, i: Int, number: Int, is_freed: Bool, site: Str) -> Entry {
+  if @is_inside(i, number) or (is_freed and i == number and @is_live(i)) {
+    Entry { ..@get(i), is_live: false, ending_site: site_of(site) }
   } else {
     @get(i)
   }
 }
 
-// Whether a chain has a piece, its parent, and so on out to its heap, and says where each live one
-// is.
+// Whether a chain has a piece, its parent, and so on out to its heap, and says where each was
+// carved and where each live one is.
 pub spec fn Model.is_chain(self, chain: [Owner], number: Int) -> Bool {
   opaque
 
@@ -222,6 +237,7 @@ pub spec fn Model.is_chain(self, chain: [Owner], number: Int) -> Bool {
     entry = @get(owner.piece.number)
     @made(owner.piece)
       and owner.piece.number != 0
+      and owner.site == entry.site
       and entry.parent == (chain.get(depth + 1)?.piece.number else 0)
       and if entry.is_live {
         owner.start is some(start) and start == entry.start and owner.size == entry.size
@@ -237,11 +253,14 @@ pub spec fn Model.is_whole(self, chain: [Owner]) -> Bool {
 }
 
 // Whether a report has a piece's whole chain, unless it says that the piece is dead and forgotten.
+// It blames the site of the call that ended the piece, if any did.
 // What a piece runs into is always another piece, though an allocator can be sent to itself.
 pub spec fn Model.explains(self, report: Report, piece: Piece) -> Bool {
   (report.problem is :gone(_)) == not @is_live(piece.number)
     and report.problem is not :foreign
     and (report.problem is :gone(:forgotten) or @is_chain(report.owners, piece.number))
+    and report.ending_site
+      == (if report.problem is :gone(:forgotten) { none } else { @get(piece.number).ending_site })
     and @is_whole(report.others)
     and (report.problem is :wrong_allocator(_)
       or report.others.first()?.piece.number != piece.number)
@@ -260,7 +279,7 @@ pub spec fn Model.explains_owner(self, report: Report, by: Allocator, piece: Pie
 
 // Whether a report says that its piece is another Checker's, and gives it no owners here.
 pub spec fn disowns(report: Report) -> Bool {
-  report.problem is :foreign and report.owners.is_empty()
+  report.problem is :foreign and report.owners.is_empty() and report.ending_site is none
 }
 
 // Whether a report is right for a piece that was sent to an allocator, when either is foreign.
@@ -269,14 +288,16 @@ pub spec fn Model.explains_foreign(self, report: Report, by: Allocator, piece: P
   report.others.is_empty() and if @made(piece) { @explains_owner(report, by, piece) }
 }
 
-// Whether every earlier handle still stands for the same piece, and every dead piece is still dead.
+// Whether every earlier handle still stands for the same piece, with the same site, and every dead
+// piece is still dead, by the same call.
 pub spec fn Model.follows(self, was: Model) -> Bool {
   @id == was.id and was.entries.size <= @entries.size and every number in 0..was.entries.size {
     (before, now) = (was.get(number), @get(number))
     now.piece == before.piece
       and now.parent == before.parent
+      and now.site == before.site
       and (before.allocator is none or now.allocator == before.allocator)
-      and (before.is_live or not now.is_live)
+      and (before.is_live or (not now.is_live and now.ending_site == before.ending_site))
   }
 }
 
@@ -291,6 +312,7 @@ pub spec fn Model.is_nested(self) -> Bool {
         and -1 <= entry.parent < number
         and (number == 0 or (entry.parent >= 0 and entry.piece.is_from(@id)))
         and entry.size >= 0
+        and (entry.ending_site is none or not entry.is_live)
         and if entry.allocator is some(own) { own.piece == entry.piece }
     })
     and (every number in 1..@entries.size {

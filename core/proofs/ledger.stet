@@ -7,6 +7,8 @@ part of ledger
 spec data Books {
   rooms: List<Room>,
   tenancies: List<Tenancy>,
+  sites: Glossary,
+  epitaphs: SpecMap<Int, Epitaph>,
   model: Model,
   untold: Untold,
   unsettled: Span,
@@ -19,6 +21,8 @@ spec fn Ledger.books(self) -> Books {
   Books {
     rooms: @rooms,
     tenancies: @tenancies,
+    sites: @sites.glossary(),
+    epitaphs: @graveyard.written,
     model: @model,
     untold: @untold,
     unsettled: @unsettled,
@@ -28,7 +32,9 @@ spec fn Ledger.books(self) -> Books {
   }
 }
 
-pub spec fn Ledger.is_valid(self) -> Bool { @books().is_sound() and @model.id == @id }
+pub spec fn Ledger.is_valid(self) -> Bool {
+  @books().is_sound() and @model.id == @id and @graveyard.is_valid()
+}
 
 pub spec fn Piece.is_from(self, ledger_id: Int) -> Bool { @ledger_id == ledger_id }
 
@@ -90,6 +96,7 @@ spec data View {
   offset: u64,
   owner: Allocator,
   opened_at: Int,
+  reset_site: Site = no_site,
   next: Int?,
   pin: Int?,
 }
@@ -109,13 +116,14 @@ spec fn view_of(rooms: [Room], id: Int) -> View {
 }
 
 spec fn Room.view(self) -> View {
-  Room { state, span, offset, owner, opened_at, .. } = self
+  Room { state, span, offset, owner, opened_at, reset_site, .. } = self
   View {
     state,
     span,
     offset,
     owner,
     opened_at,
+    reset_site,
     next: @next_to_settle,
     pin: @children.slots.pinned_at(),
   }
@@ -186,6 +194,8 @@ spec fn Books.is_sound(self) -> Bool {
     and @will_catch_up()
     and @doubts_wrong_spans()
     and @is_queued()
+    and @has_true_sites()
+    and @has_true_epitaphs()
 }
 
 spec fn Books.has_a_root(self) -> Bool {
@@ -272,6 +282,39 @@ spec fn Books.remembers_parents(self) -> Bool {
     }
 }
 
+// A piece that's still in its room was ended by that room's reset, or else along with its parent.
+spec fn Books.has_true_sites(self) -> Bool {
+  opaque
+
+  every room: Int {
+    every number: Int {
+      entry = @model.get(number)
+      if @kid(room, number) is some(kid) {
+        @sites.means(kid.site, entry.site)
+          and if @view(room).state == :reset {
+            @sites.means(@view(room).reset_site, entry.ending_site)
+          } else {
+            entry.ending_site == @model.get(entry.parent).ending_site
+          }
+      }
+    }
+  }
+}
+
+spec fn Books.has_true_epitaphs(self) -> Bool {
+  opaque
+
+  every number: Int {
+    entry = @model.get(number)
+    if @epitaphs.get(number) is some(epitaph) {
+      number <= @last_number
+        and not entry.is_live
+        and @sites.means(epitaph.carved, entry.site)
+        and @sites.means(epitaph.freed, entry.ending_site)
+    }
+  }
+}
+
 // A room that's behind is waiting to be told, or is inside another that's behind.
 spec fn Books.will_catch_up(self) -> Bool {
   every room: Int {
@@ -345,6 +388,7 @@ spec fn is_draft(model: Model, chain: [Owner], dead_count: Int, first: Int, next
       entry = model.get(owner.piece.number)
       model.made(owner.piece)
         and owner.piece.number != 0
+        and owner.site == entry.site
         and entry.parent == (chain.get(depth + 1)?.piece.number else next)
         and entry.is_live == (depth >= dead_count and model.is_live(next))
         and if entry.is_live {
@@ -402,6 +446,29 @@ proof fn climbs_one(books: Books, piece: Piece) {
     books.model.made(view.owner.piece)
       and view.owner.piece.number == entry.parent
       and entry.is_live == (not is_cut and books.model.is_live(entry.parent))
+  }
+}
+
+// What the sites in a piece's record, its room and its grave mean.
+proof fn shows_sites(books: Books, room: Int, number: Int) {
+  spec entry = books.model.get(number)
+  spec view = books.view(room)
+
+  require books.is_sound()
+
+  claim if books.kid(room, number) is some(kid) {
+    books.sites.means(kid.site, entry.site)
+      and if view.state == :reset {
+        books.sites.means(view.reset_site, entry.ending_site)
+      } else {
+        entry.ending_site == books.model.get(entry.parent).ending_site
+      }
+  }
+
+  claim if books.epitaphs.get(number) is some(epitaph) {
+    not entry.is_live
+      and books.sites.means(epitaph.carved, entry.site)
+      and books.sites.means(epitaph.freed, entry.ending_site)
   }
 }
 

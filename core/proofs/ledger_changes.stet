@@ -33,6 +33,14 @@ spec fn Books.has_tenants_but(self, was: Books, changed: Int) -> Bool {
   }
 }
 
+spec fn Books.has_sites_of(self, was: Books) -> Bool {
+  identical(@sites, was.sites) and identical(@epitaphs, was.epitaphs)
+}
+
+spec fn Books.has_buried(self, was: Books, number: Int, epitaph: Epitaph) -> Bool {
+  identical(@epitaphs, was.epitaphs.with_entry(number, epitaph))
+}
+
 // Whether a room has changed only in its pin, which is gone, as it was, or at `start`.
 spec fn Books.is_repinned(self, was: Books, room: Int, start: Int) -> Bool {
   pin = @view(room).pin
@@ -105,8 +113,13 @@ proof fn edits_one_room(was: [Room], now: [Room], id: Int) {
 }
 
 spec fn Books.has_closed(self, was: Books, room: Int, state: State, span: Span) -> Bool {
-  @view(room) == View { ..was.view(room), state, next: @view(room).next, pin: none }
-    and @has_unsettled(was, room, span)
+  @view(room) == View {
+    ..was.view(room),
+    state,
+    reset_site: @view(room).reset_site,
+    next: @view(room).next,
+    pin: none,
+  } and @has_unsettled(was, room, span)
 }
 
 spec fn Books.has_opened(self, was: Books, room: Int, owner: Allocator, place: Place) -> Bool {
@@ -131,7 +144,23 @@ spec fn Books.is_at(self, number: Int, place: Place) -> Bool {
     and place.child.span.start == entry.start - @model.get(entry.parent).start
 }
 
-proof fn carve_keeps_sound(was: Books, now: Books, parent: Int, piece: Piece, span: Span) {
+proof fn new_site_keeps_sound(was: Books, now: Books) {
+  require was.is_sound() and identical(now, Books { ..was, sites: now.sites })
+  require now.sites.follows(was.sites)
+  claim now.is_sound()
+
+  prove now.has_true_sites()
+  prove now.has_true_epitaphs()
+}
+
+proof fn carve_keeps_sound(
+  was: Books,
+  now: Books,
+  parent: Int,
+  piece: Piece,
+  span: Span,
+  site: Str,
+) {
   spec start = was.model.get(parent).start
 
   require was.is_sound()
@@ -143,7 +172,7 @@ proof fn carve_keeps_sound(was: Books, now: Books, parent: Int, piece: Piece, sp
     ..was,
     rooms: now.rooms,
     last_number: piece.number,
-    model: was.model.carved(piece, parent, span.start, span.size),
+    model: was.model.carved(piece, parent, span.start, span.size, site),
   })
 
   require now.has_views_but(was, piece.room, no_room) and now.is_repinned(was, piece.room, start)
@@ -152,11 +181,12 @@ proof fn carve_keeps_sound(was: Books, now: Books, parent: Int, piece: Piece, sp
     and kid == new_kid(kid.span, kid.site, piece.index)
     and kid.span.start == span.start - start
     and kid.span.size == span.size
+    and was.sites.means(kid.site, site_of(site))
 
   claim now.is_sound()
 
   room_has_children(was, parent)
-  carve_keeps_nested(was.model, piece, parent, span.start, span.size)
+  carve_keeps_nested(was.model, piece, parent, span.start, span.size, site)
   prove now.has_a_root()
   prove now.has_every_piece()
   prove now.has_only_pieces()
@@ -166,6 +196,8 @@ proof fn carve_keeps_sound(was: Books, now: Books, parent: Int, piece: Piece, sp
   prove now.will_catch_up()
   prove now.doubts_wrong_spans()
   prove now.is_queued()
+  prove now.has_true_sites()
+  prove now.has_true_epitaphs()
 }
 
 proof fn allocator_keeps_sound(was: Books, now: Books, made: Allocator, place: Place, room: Int) {
@@ -209,6 +241,8 @@ proof fn allocator_keeps_sound(was: Books, now: Books, made: Allocator, place: P
   prove now.will_catch_up()
   prove now.doubts_wrong_spans()
   prove now.is_queued()
+  prove now.has_true_sites()
+  prove now.has_true_epitaphs()
 }
 
 // No open room is inside a closed one that has told its children.
@@ -251,6 +285,7 @@ proof fn reshape_keeps_sound(was: Books, now: Books, number: Int, to: Span) {
   require was.is_sound() and was.model.may_reshape(entry.parent, number, to.start, to.size)
   require now.model == was.model.reshaped(number, to.start, to.size)
     and now.last_number == was.last_number
+    and now.has_sites_of(was)
     and identical(now.tenancies, was.tenancies)
   require now.untold
     == if is_news { was.untold.with_all_inside(was.model, number) } else { was.untold }
@@ -292,9 +327,11 @@ proof fn reshape_keeps_sound(was: Books, now: Books, number: Int, to: Span) {
   prove now.will_catch_up()
   prove now.doubts_wrong_spans()
   prove now.is_queued()
+  prove now.has_true_sites()
+  prove now.has_true_epitaphs()
 }
 
-proof fn free_keeps_sound(was: Books, now: Books, number: Int, span: Span) {
+proof fn free_keeps_sound(was: Books, now: Books, number: Int, span: Span, site: Str) {
   spec entry = was.model.get(number)
   spec outer = entry.piece.room
   spec room = if entry.allocator is none { no_room } else { was.room_of(number) }
@@ -303,12 +340,17 @@ proof fn free_keeps_sound(was: Books, now: Books, number: Int, span: Span) {
     and entry.is_live
     and number != 0
     and (entry.allocator is none or entry.is_at(span))
-  require now.model == was.model.ended(number, is_freed: true)
+  require now.model == was.model.ended(number, is_freed: true, site)
+    and identical(now.sites, was.sites)
     and now.last_number == was.last_number
     and identical(now.tenancies, was.tenancies)
     and now.untold == was.untold
   require now.has_views_but(was, outer, room) and now.is_repinned(was, outer, was.true_start(outer))
   require now.has_kids_but(was, outer, number, no_room) and now.kid(outer, number) is none
+  require now.epitaphs.get(number) is some(epitaph)
+    and now.has_buried(was, number, epitaph)
+    and was.kid(outer, number)?.site == epitaph.carved
+    and was.sites.means(epitaph.freed, site_of(site))
   require if entry.allocator is none {
     now.is_queued() and now.unsettled == was.unsettled
   } else {
@@ -318,7 +360,7 @@ proof fn free_keeps_sound(was: Books, now: Books, number: Int, span: Span) {
   claim now.is_sound()
 
   if entry.allocator is not none { room_has_children(was, number) }
-  ending_keeps_nested(was.model, number, true)
+  ending_keeps_nested(was.model, number, true, site)
   inside_means_descendant(was.model, number)
   rooms_are_nested(was, number)
   prove now.has_a_root()
@@ -330,14 +372,25 @@ proof fn free_keeps_sound(was: Books, now: Books, number: Int, span: Span) {
   prove now.will_catch_up()
   prove now.doubts_wrong_spans()
   prove now.is_queued()
+  prove now.has_true_sites()
+  prove now.has_true_epitaphs()
 }
 
-proof fn reset_keeps_sound(was: Books, now: Books, owner: Allocator, place: Place, fresh: Int) {
+proof fn reset_keeps_sound(
+  was: Books,
+  now: Books,
+  owner: Allocator,
+  place: Place,
+  fresh: Int,
+  site: Str,
+) {
   spec number = owner.piece.number
   spec room = was.room_of(number)
 
   require was.is_sound() and was.model.made_allocator(owner) and was.is_at(number, place)
-  require now.model == was.model.ended(number, is_freed: false)
+  require now.model == was.model.ended(number, is_freed: false, site)
+    and now.has_sites_of(was)
+    and was.sites.means(now.view(room).reset_site, site_of(site))
     and now.last_number == was.last_number
     and now.untold == was.untold
   require now.has_closed(was, room, :reset, place.span) and now.has_opened(was, fresh, owner, place)
@@ -347,7 +400,7 @@ proof fn reset_keeps_sound(was: Books, now: Books, owner: Allocator, place: Plac
   claim now.is_sound()
 
   room_has_children(was, number)
-  ending_keeps_nested(was.model, number, false)
+  ending_keeps_nested(was.model, number, false, site)
   inside_means_descendant(was.model, number)
   rooms_are_nested(was, number)
   unused_room_is_empty(was, fresh)
@@ -360,6 +413,8 @@ proof fn reset_keeps_sound(was: Books, now: Books, owner: Allocator, place: Plac
   prove now.will_catch_up()
   prove now.doubts_wrong_spans()
   prove now.is_queued()
+  prove now.has_true_sites()
+  prove now.has_true_epitaphs()
 }
 
 // Whether a room's next child to settle is the allocator with this number.
@@ -381,6 +436,7 @@ proof fn telling_keeps_sound(was: Books, now: Books, outer: Int, number: Int, ro
     and was.is_next(outer, number)
     and room == was.room_for(was.kid(outer, number)?.allocator else 0)
   require now.model == was.model
+    and now.has_sites_of(was)
     and now.last_number == was.last_number
     and identical(now.tenancies, was.tenancies)
   require now.untold == was.untold.with_flag(was.model, number, was.is_behind(outer))
@@ -407,6 +463,8 @@ proof fn telling_keeps_sound(was: Books, now: Books, outer: Int, number: Int, ro
   prove now.will_catch_up()
   prove now.doubts_wrong_spans()
   prove now.is_queued()
+  prove now.has_true_sites()
+  prove now.has_true_epitaphs()
 }
 
 proof fn next_is_linked(books: Books, outer: Int, number: Int) {
@@ -445,6 +503,8 @@ proof fn skipping_keeps_sound(was: Books, now: Books, room: Int) {
   prove now.links_inward()
   prove now.will_catch_up()
   prove now.doubts_wrong_spans()
+  prove now.has_true_sites()
+  prove now.has_true_epitaphs()
 }
 
 proof fn vacating_keeps_sound(was: Books, now: Books, room: Int) {
@@ -464,6 +524,8 @@ proof fn vacating_keeps_sound(was: Books, now: Books, room: Int) {
   prove now.will_catch_up()
   prove now.doubts_wrong_spans()
   prove now.is_queued()
+  prove now.has_true_sites()
+  prove now.has_true_epitaphs()
 }
 
 proof fn settled_is_sound(books: Books) {
@@ -488,6 +550,7 @@ proof fn new_is_sound(now: Books) {
     and now.last_number == 0
     and now.to_settle.is_empty()
     and not now.untold.has(0)
+  require every number: Int { now.epitaphs.get(number) is none }
   require now.rooms.size == 2
     and now.view(0) == root
     and now.view(1) == View { ..root, owner: address_space, opened_at: 0 }

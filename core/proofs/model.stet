@@ -75,14 +75,21 @@ pub proof fn finds_innermost(model: Model, number: Int, address: Int) {
 
 pub proof fn new_is_nested(id: Int) { claim Model.new(id).is_nested() }
 
-pub proof fn carve_keeps_nested(model: Model, piece: Piece, parent: Int, start: Int, size: Int) {
+pub proof fn carve_keeps_nested(
+  model: Model,
+  piece: Piece,
+  parent: Int,
+  start: Int,
+  size: Int,
+  site: Str,
+) {
   require model.is_nested() and piece.number == model.entries.size and size >= 0
   require piece.is_from(model.id)
   require model.has_room(parent, start, size) and model.get(parent).allocator is not none
-  claim model.carved(piece, parent, start, size).is_nested()
+  claim model.carved(piece, parent, start, size, site).is_nested()
 
   room_is_private(model, parent, start, size, 0)
-  prove model.carved(piece, parent, start, size).has_no_overlaps()
+  prove model.carved(piece, parent, start, size, site).has_no_overlaps()
 }
 
 pub proof fn allocator_keeps_nested(model: Model, allocator: Allocator) {
@@ -90,9 +97,9 @@ pub proof fn allocator_keeps_nested(model: Model, allocator: Allocator) {
   claim model.with_allocator(allocator).is_nested()
 }
 
-pub proof fn ending_keeps_nested(model: Model, number: Int, is_freed: Bool) {
+pub proof fn ending_keeps_nested(model: Model, number: Int, is_freed: Bool, site: Str) {
   require model.is_nested() and model.is_live(number) and (number != 0 or not is_freed)
-  claim model.ended(number, is_freed).is_nested()
+  claim model.ended(number, is_freed, site).is_nested()
 }
 
 pub proof fn reshape_keeps_nested(model: Model, by: Int, number: Int, start: Int, size: Int) {
@@ -131,8 +138,8 @@ pub proof fn reshape_keeps_nested(model: Model, by: Int, number: Int, start: Int
   prove after.has_no_overlaps()
 }
 
-pub proof fn empty_reset_changes_nothing(model: Model, number: Int) {
-  spec after = model.ended(number, is_freed: false)
+pub proof fn empty_reset_changes_nothing(model: Model, number: Int, site: Str) {
+  spec after = model.ended(number, is_freed: false, site)
 
   require model.is_nested() and every child: Int { not model.is_child(child, number) }
 
