@@ -378,8 +378,25 @@ pub fn Checker.carve_count(self) -> Int {
 // Sums up the live pieces inside an allocator, at any depth, by where they were carved. Given an
 // earlier `carve_count()` as `after`, it covers only those that have been carved since.
 pub fn Checker.survey(self, allocator: Allocator, after: Int = 0) -> Survey fails Report {
+  spec number = allocator.piece.number
+  claim if succeeds {
+    @model().is_live(number) and @model().is_survey(result, number, after)
+  }
+
+  claim if @model().is_live(number) and @model().made(allocator.piece) { succeeds }
+  claim if fails Report(report) and @model().made(allocator.piece) {
+    @model().explains(report, allocator.piece)
+  }
+
+  claim if @model().is_foreign(allocator.piece) { fails Report(report) and disowns(report) }
+
   place = @live(allocator.piece, :survey)
-  survey.summarize(@ledger.owner_at(place), @ledger.holdings(place, after), @ledger.sites)
+  survey.summarize(
+    @ledger.owner_at(place),
+    @ledger.holdings(place, after),
+    @ledger.sites,
+    @ledger.model,
+  )
 }
 
 // These three have the full rules, for the calls that miss the ledger's shortcuts.

@@ -38,6 +38,16 @@ pub fn Children.count(self) -> Int {
 
 pub fn Children.all(self) -> List<Child> {
   proved require @is_valid()
+  claim every child in result { @has(child) }
+  claim every j in 0..result.size {
+    every i in 0..j { result[i].number != result[j].number }
+  }
+
+  claim every number: Int {
+    if @kid(number) is not none {
+      any child in result { child.number == number }
+    }
+  }
 
   @slots.blocks() + @loose.all()
 }

@@ -9,7 +9,7 @@
 // address space. ledger_upkeep.stet keeps that true, and ledger_history.stet explains dead pieces.
 
 part ledger_history, ledger_holdings, ledger_shortcuts, ledger_upkeep
-part proofs/ledger, proofs/ledger_changes
+part proofs/ledger, proofs/ledger_changes, proofs/ledger_holdings
 
 import clock { random_id }
 import ./child { Child }

@@ -10,29 +10,77 @@ pub data Holding { piece: Piece, site: Site, allocator: u32, bytes: u64 }
 pub fn Ledger.holdings(self, outer: Place, after: Int) -> List<Holding> {
   require outer.is_allocator()
   proved require @is_valid() and @is_place(outer)
+  spec top = outer.child.number
+  claim are_distinct(result) and every holding in result {
+    holding.is_true(@model, @sites.glossary())
+      and holding.bytes == @model.own_bytes(holding.piece.number)
+      and @model.is_inside(holding.piece.number, top)
+      and holding.piece.number > after
+  }
 
-  var found = @children_of(outer.child.allocator), next = 0
+  claim every number: Int {
+    if @model.is_inside(number, top) and number > after { lists(result, number) }
+  }
+
+  var found = @children_of(outer.child.allocator, proof_only(top)), next = 0
+  proof search_starts(@model, @sites.glossary(), top, found)
   while next < found.size {
-    if found[next].allocator != 0 {
-      children = @children_of(found[next].allocator)
-      found[next].bytes -= children.sum(child => child.bytes)
-      found.append(children)
-    }
+    invariant is_searched(@model, @sites.glossary(), top, found, next)
 
+    spec before = found
+    children = @children_of(found[next].allocator, proof_only(found[next].piece.number))
+    proof sums_children(@model, @sites.glossary(), found[next].piece.number, children)
+    found[next].bytes -= children.sum(child => child.bytes)
+    found.extend(children)
+    proof search_goes_on(@model, @sites.glossary(), top, before, found, next, children)
     next += 1
   }
 
+  proof search_ends(@model, @sites.glossary(), top, found)
   found.retain(holding => holding.piece.number > after)
   found
 }
 
 // Each has its whole size for now.
-fn Ledger.children_of(self, parent: u32) -> List<Holding> {
-  room = @tenancies[parent].room
-  children = @rooms[room].children
-  children.all().map(child => {
-    Child { number, span, site, allocator, .. } = child
-    piece = Piece { ledger_id: @id, room, index: children.first_index(child), number }
-    Holding { piece, site, allocator, bytes: span.size }
-  })
+fn Ledger.children_of(self, id: u32, parent: ProofOnly<Int>) -> List<Holding> {
+  proved require @is_valid() and @model.is_live(parent) and id_of(@model.get(parent)) == id
+  claim are_children(@model, @sites.glossary(), parent, result)
+
+  if id == 0 { return [] }
+  room = @tenancies[id].room
+  proof room_has_children(@books(), parent)
+  proof shows_room(self, room)
+  prove room == @books().room_of(parent)
+  prove every number: Int {
+    @model.is_child(number, parent) == (@rooms[room].children.kid(number) is not none)
+  }
+
+  children = @rooms[room].children.all()
+  prove every child in children { @model.is_child(child.number, parent) }
+  prove every number: Int {
+    if @model.is_child(number, parent) {
+      any child in children { child.number == number }
+    }
+  }
+
+  holdings = children.map(child => @holding(room, child))
+  prove every at, child in children { holdings[at].piece.number == child.number }
+  prove every number: Int {
+    if @model.is_child(number, parent) { lists(holdings, number) }
+  }
+
+  holdings
+}
+
+inline fn Ledger.holding(self, room: u32, child: Child) -> Holding {
+  proved require @is_valid() and @books().is_current(room) and room != outermost
+  proved require @rooms.get(room) is some(outer) and outer.children.has(child)
+  claim result.is_true(@model, @sites.glossary()) and result.piece.number == child.number
+  claim result.bytes == @model.get(child.number).size
+
+  proof shows_room(self, room)
+  proof shows_sites(@books(), room, child.number)
+  Child { number, span, site, allocator, .. } = child
+  piece = Piece { ledger_id: @id, room, index: @rooms[room].children.first_index(child), number }
+  Holding { piece, site, allocator, bytes: span.size }
 }

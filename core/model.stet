@@ -10,6 +10,7 @@ import ./ledger { Allocator, Owner, Piece, address_space, nobody }
 import ./report { Report }
 import ./sites { site_of }
 import ./span { Span }
+import ./survey { Row, Survey }
 
 pub spec data Entry {
   piece: Piece,
@@ -286,6 +287,57 @@ pub spec fn disowns(report: Report) -> Bool {
 pub spec fn Model.explains_foreign(self, report: Report, by: Allocator, piece: Piece) -> Bool {
   if @is_foreign(piece) { return disowns(report) }
   report.others.is_empty() and if @made(piece) { @explains_owner(report, by, piece) }
+}
+
+// A piece's size, less the sizes of its live children.
+pub spec fn Model.own_bytes(self, number: Int) -> Int {
+  opaque
+
+  @get(number).size - range_list(0, @entries.size)
+    .sum(child => if @is_child(child, number) { @get(child).size } else { 0 })
+}
+
+// Whether a row has some pieces, oldest first, that all have its site and kind, and has their
+// bytes.
+pub spec fn Model.is_row(self, row: Row) -> Bool {
+  not row.pieces.is_empty()
+    and row.bytes == row.pieces.sum(piece => @own_bytes(piece.number))
+    and (every piece in row.pieces {
+      entry = @get(piece.number)
+      @made(piece) and entry.site == row.site and (entry.allocator is none) == (row.kind == :block)
+    })
+    and every j in 0..row.pieces.size {
+      every i in 0..j { row.pieces[i].number < row.pieces[j].number }
+    }
+}
+
+// Whether a survey has just the pieces inside `outer` whose numbers are higher than `after`. None
+// can be there twice, since no two rows have the same site and kind.
+pub spec fn Model.is_survey(self, survey: Survey, outer: Int, after: Int) -> Bool {
+  rows = survey.rows
+  (every row in rows {
+    @is_row(row)
+      and every piece in row.pieces { @is_inside(piece.number, outer) and piece.number > after }
+  })
+    and (every number: Int {
+      if @is_inside(number, outer) and number > after {
+        any row in rows { row.pieces.has(@get(number).piece) }
+      }
+    })
+    and (every j in 0..rows.size {
+      every i in 0..j {
+        (rows[i].site != rows[j].site or rows[i].kind != rows[j].kind)
+          and comes_before(rows[i], rows[j])
+      }
+    })
+    and survey.piece_count == rows.sum(row => row.pieces.size)
+    and survey.bytes == rows.sum(row => row.bytes)
+}
+
+pub spec fn comes_before(a: Row, b: Row) -> Bool {
+  a.bytes > b.bytes
+    or (a.bytes == b.bytes
+      and (a.pieces.first()?.number else 0) < (b.pieces.first()?.number else 0))
 }
 
 // Whether every earlier handle still stands for the same piece, with the same site, and every dead

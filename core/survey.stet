@@ -1,8 +1,11 @@
 // What the checker says is live inside an allocator.
 
-import ./ledger { Holding, Owner, Piece }
+part proofs/survey
+
+import ./ledger { Holding, Owner, Piece, are_distinct, lists }
+import ./model { Model, comes_before }
 import ./report { carved_at, label }
-import ./sites { Sites }
+import ./sites { Glossary, Site, Sites, texts_have_one_site }
 
 pub type Kind = block | allocator
 
@@ -22,19 +25,64 @@ pub data Survey {
   rows: List<Row>,  // From most bytes to fewest, and in a tie by oldest piece.
 }
 
-pub fn summarize(take allocator: Owner?, take holdings: List<Holding>, sites: Sites) -> Survey {
-  holdings.sort_by_int(holding => holding.piece.number)
-  groups = holdings.group_by(holding => (holding.site, kind_of(holding)))
-  var rows = groups.map(((site, kind), group) => Row {
-    site: sites.text(site),
-    kind,
-    bytes: group.sum(holding => holding.bytes),
-    pieces: group.map(holding => holding.piece),
-  })
+pub fn summarize(
+  take allocator: Owner?,
+  take holdings: List<Holding>,
+  sites: Sites,
+  model: ProofOnly<Model>,
+) -> Survey {
+  proved require are_counted(model, sites.glossary(), holdings) and are_distinct(holdings)
+  claim are_rows_of(model, old holdings, result.rows)
+  claim every j in 0..result.rows.size {
+    every i in 0..j { comes_before(result.rows[i], result.rows[j]) }
+  }
 
-  // The rows are in the order of their oldest pieces, and the sort is stable.
+  claim result.piece_count == result.rows.sum(row => row.pieces.size)
+  claim result.bytes == result.rows.sum(row => row.bytes)
+
+  spec unsorted = holdings
+  holdings.sort_by_int(holding => holding.piece.number)
+  proof permutation_all_pairs(holdings, unsorted, (a, b) => a.piece.number != b.piece.number)
+  prove are_distinct(holdings)
+  prove are_by_age(holdings)
+  prove are_counted(model, sites.glossary(), holdings)
+  var rows = group(holdings, sites, model)
+  spec by_age = rows
+
+  // The sort is stable, so rows that tie stay in the order of their oldest pieces.
   rows.sort_with((a, b) => a.bytes > b.bytes)
+  prove every j in 0..rows.size {
+    every i in 0..j { comes_before(rows[i], rows[j]) }
+  }
+
+  proof order_is_ignored(model, holdings, unsorted, by_age, rows)
   Survey { allocator, piece_count: holdings.size, bytes: rows.sum(row => row.bytes), rows }
+}
+
+fn group(holdings: [Holding], sites: Sites, model: ProofOnly<Model>) -> List<Row> {
+  proved require are_counted(model, sites.glossary(), holdings) and are_by_age(holdings)
+  claim are_rows_of(model, holdings, result) and are_by_oldest(result)
+
+  var rows = List<Row>(), positions = Map<(Site, Kind), Int>()
+  for done, holding in holdings {
+    invariant are_rows_of(model, holdings[..done], rows) and are_by_oldest(rows)
+    invariant finds_rows(positions, sites.glossary(), rows)
+
+    spec before = rows
+    spec known = positions
+    kind = kind_of(holding)
+    at = positions.get_or_insert((holding.site, kind), rows.size)
+    if at == rows.size {
+      rows.push(Row { site: sites.text(holding.site), kind, bytes: 0, pieces: [] })
+    }
+
+    rows[at].bytes += holding.bytes
+    rows[at].pieces.push(holding.piece)
+    proof lookup_is_right(model, sites, known, positions, before, rows, holding, at)
+    proof adding_keeps_rows(model, sites.glossary(), holdings, done, before, rows, at)
+  }
+
+  rows
 }
 
 fn kind_of(holding: Holding) -> Kind {

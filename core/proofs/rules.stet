@@ -67,3 +67,25 @@ pub proof fn only_the_innermost_piece_has_access(
     }
   }
 }
+
+// A survey never has a dead piece, or has a piece in two places.
+pub proof fn surveys_count_a_live_piece_once(
+  checker: Checker,
+  found: Survey,
+  outer: Int,
+  after: Int,
+) {
+  require checker.model().is_survey(found, outer, after)
+
+  claim every row in found.rows {
+    every piece in row.pieces { checker.span_of(piece) is not none }
+  }
+
+  claim every i, row in found.rows {
+    every j, other in found.rows {
+      every a, piece in row.pieces {
+        every b, same in other.pieces { piece.number != same.number or (i == j and a == b) }
+      }
+    }
+  }
+}
