@@ -78,8 +78,6 @@ pub fn Graveyard.forget(edit self, time: Int, most: Int) {
 
   @bury_fresh()
   for _ in 0..most {
-    invariant @is_valid() and @fresh.is_empty()
-
     if (@plots.first() else return).ended_at >= time { return }
     @drop_oldest()
   }

@@ -23,7 +23,6 @@ pub fn Ledger.holdings(self, outer: Place, after: Int) -> List<Holding> {
   }
 
   var found = @children_of(outer.child.allocator, proof_only(top)), next = 0
-  proof search_starts(@model, @sites.glossary(), top, found)
   while next < found.size {
     invariant is_searched(@model, @sites.glossary(), top, found, next)
 

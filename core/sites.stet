@@ -97,10 +97,3 @@ proof fn sites_keep_meaning(was: Glossary, now: Glossary, site: Site, text: Text
   about now.follows(was), was.means(site, text)
   claim if now.follows(was) and was.means(site, text) { now.means(site, text) }
 }
-
-// Equal texts are the same site, and different ones aren't.
-pub proof fn texts_have_one_site(sites: Sites, site: Site, text: Text?) {
-  require sites.glossary().means(site, text)
-  claim every other: Site { sites.glossary().means(other, text) == (other == site) }
-  claim every other: Text? { sites.glossary().means(site, other) == (other == text) }
-}

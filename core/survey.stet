@@ -5,7 +5,7 @@ part proofs/survey
 import ./ledger { Holding, Owner, Piece, are_distinct, lists }
 import ./model { Model, comes_before }
 import ./report { carved_at, label }
-import ./sites { Glossary, Site, Sites, texts_have_one_site }
+import ./sites { Glossary, Site, Sites }
 
 pub type Kind = block | allocator
 
@@ -42,18 +42,11 @@ pub fn summarize(
 
   spec unsorted = holdings
   holdings.sort_by_int(holding => holding.piece.number)
-  proof permutation_all_pairs(holdings, unsorted, (a, b) => a.piece.number != b.piece.number)
-  prove are_distinct(holdings)
-  prove are_by_age(holdings)
-  prove are_counted(model, sites.glossary(), holdings)
   var rows = group(holdings, sites, model)
   spec by_age = rows
 
   // The sort is stable, so rows that tie stay in the order of their oldest pieces.
   rows.sort_with((a, b) => a.bytes > b.bytes)
-  prove every j in 0..rows.size {
-    every i in 0..j { comes_before(rows[i], rows[j]) }
-  }
 
   proof order_is_ignored(model, holdings, unsorted, by_age, rows)
   Survey { allocator, piece_count: holdings.size, bytes: rows.sum(row => row.bytes), rows }
@@ -65,6 +58,7 @@ fn group(holdings: [Holding], sites: Sites, model: ProofOnly<Model>) -> List<Row
 
   var rows = List<Row>(), positions = Map<(Site, Kind), Int>()
   for done, holding in holdings {
+    // The rows have just the pieces so far, and `positions` leads to each row.
     invariant are_rows_of(model, holdings[..done], rows) and are_by_oldest(rows)
     invariant finds_rows(positions, sites.glossary(), rows)
 

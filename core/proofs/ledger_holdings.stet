@@ -57,11 +57,6 @@ spec fn is_opened(top: Int, found: [Holding], done: Int, number: Int) -> Bool {
   number == top or any at in 0..done { found.get(at)?.piece.number == number }
 }
 
-proof fn search_starts(model: Model, sites: Glossary, top: Int, found: [Holding]) {
-  require model.is_nested() and model.is_live(top) and are_children(model, sites, top, found)
-  claim is_searched(model, sites, top, found, 0)
-}
-
 proof fn search_goes_on(
   model: Model,
   sites: Glossary,
@@ -109,7 +104,6 @@ proof fn search_finds(model: Model, sites: Glossary, top: Int, found: [Holding],
   decreases number
   claim lists(found, number)
 
-  inside_means_descendant(model, top)
   if model.get(number).parent != top {
     search_finds(model, sites, top, found, model.get(number).parent)
   }
@@ -120,15 +114,6 @@ proof fn sums_children(model: Model, sites: Glossary, parent: Int, children: [Ho
   claim model.own_bytes(parent) == model.get(parent).size - children.sum(child => child.bytes)
 
   sums_listed(model, children)
-  prove every number in 0..model.entries.size {
-    lists(children, number) == model.is_child(number, parent)
-  }
-
-  sum_same(
-    range_list(0, model.entries.size),
-    number => if lists(children, number) { model.get(number).size } else { 0 },
-    child => if model.is_child(child, parent) { model.get(child).size } else { 0 },
-  )
 }
 
 proof fn sums_listed(model: Model, holdings: [Holding]) {

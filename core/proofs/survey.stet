@@ -95,8 +95,6 @@ proof fn lookup_is_right(
   claim if at == was.size {
     every row in was { row.site != now[at].site or row.kind != now[at].kind }
   }
-
-  texts_have_one_site(sites, holding.site, model.get(holding.piece.number).site)
 }
 
 proof fn adding_keeps_rows(
@@ -123,31 +121,13 @@ proof fn adding_keeps_rows(
     every piece in row.pieces { piece.number < added.number }
   }
 
-  prove model.is_row(now[at])
-  prove every row in now { model.is_row(row) }
   prove every number: Int {
     if lists(holdings[..done], number) or number == added.number {
       lists(holdings[..done + 1], number)
     }
   }
 
-  prove every row in now {
-    every piece in row.pieces { lists(holdings[..done + 1], piece.number) }
-  }
-
-  prove every piece: Piece {
-    if is_in_a_row(was, piece) { is_in_a_row(now, piece) }
-  }
-
-  prove is_in_a_row(now, added)
-  prove every holding in holdings[..done + 1] { is_in_a_row(now, holding.piece) }
   prove identical(now, if at < was.size { was.with_item_at(at, now[at]) } else { was + [now[at]] })
-  prove now.sum(row => row.pieces.size) == done + 1
-  prove every i in 0..was.size {
-    oldest(now[i]) == oldest(was[i]) and oldest(was[i]) < added.number
-  }
-
-  prove are_by_oldest(now)
 }
 
 proof fn order_is_ignored(
@@ -161,21 +141,7 @@ proof fn order_is_ignored(
   require is_permutation(some_holdings, holdings) and is_permutation(rows, some_rows)
   claim are_rows_of(model, holdings, rows)
 
-  permutation_size(some_holdings, holdings)
-  permutation_sum(rows, some_rows, row => row.pieces.size)
-  permutation_all_pairs(rows, some_rows, (a, b) => a.site != b.site or a.kind != b.kind)
-  prove every row in rows { model.is_row(row) }
   prove every number: Int {
     if lists(some_holdings, number) { lists(holdings, number) }
   }
-
-  prove every row in rows {
-    every piece in row.pieces { lists(holdings, piece.number) }
-  }
-
-  prove every piece: Piece {
-    if is_in_a_row(some_rows, piece) { is_in_a_row(rows, piece) }
-  }
-
-  prove every holding in holdings { is_in_a_row(rows, holding.piece) }
 }
