@@ -54,6 +54,8 @@ A *piece* is a run of bytes that was carved. It's a *block* until it's made an *
 | `check_at(start, size)` | Checks that an access is inside one live block. |
 | `owners(address)` | Returns the chain of live pieces that own a byte, innermost first. |
 | `piece_at(address)`, `span_of(piece)`, `allocator_of(piece)` | Look up a live piece. |
+| `survey(allocator)` | Sums up the live pieces inside an allocator, by where they were carved. |
+| `carve_count()` | Returns how many pieces have been carved so far. |
 
 A call that breaks a rule fails with a `Report`. Print it, or match on its `problem` and read its
 chains, `owners` and `others` (core/report.stet).
@@ -80,10 +82,62 @@ chains, `owners` and `others` (core/report.stet).
   may take it for a piece of its own, and free that, or panic.
 - **A Checker has no lock.** If several tasks allocate, keep it in a shared type of your own.
 
+## Sites, and hunting a leak
+`carve`, `carve_allocator`, `free`, `free_at` and `reset` each take a `site`, which is any text that
+says where the call was made. An empty one is none. Reports then give the site of each owner's
+carve, and of the call that first ended the piece:
+
+```text
+bad free: block #4 was freed at hit:9
+  owners:
+    block #4, gone, carved at gun:41
+    in "bullets" #3, 256 bytes at 0x1000, carved at level:20
+    in "level" #2, 1024 bytes at 0x1000, carved at level:8
+    in "heap" #1, 4096 bytes at 0x1000
+```
+
+To read them, use an `Owner`'s `site` and the `Report`'s `ending_site`. A dead piece's sites are
+kept as long as its chain.
+
+To find what a level leaked, note the count before you load it, and survey what's newer afterward.
+
+```stet
+import tools/nestcheck { Checker, address_space }
+
+fn main() {
+  var checker = Checker.new()
+  heap = checker.carve_allocator(address_space, "heap", start: 0x1000, size: 4096)
+  sounds = checker.carve_allocator(heap, "sounds", start: 0x1000, size: 1024, site: "audio:3")
+
+  before_level = checker.carve_count()
+  map = checker.carve(heap, start: 0x1400, size: 2048, site: "level:8")
+  _ = checker.carve(sounds, start: 0x1000, size: 64, site: "boss:7")
+  _ = checker.carve(sounds, start: 0x1040, size: 64, site: "boss:7")
+  _ = checker.carve(heap, start: 0x1c00, size: 100, site: "hud:12")
+  checker.free(heap, map, site: "level:90")  // The level is over, and this is all that it frees.
+
+  Console.print("{checker.survey(heap, after: before_level)}")
+}
+```
+```text
+live in "heap" #1: 3 pieces, 228 bytes
+  128 bytes in 2 blocks, oldest #4, carved at boss:7
+  100 bytes in 1 block, oldest #6, carved at hud:12
+```
+
+Without `after`, a survey shows all that fills the heap, at any depth, and one of `address_space`
+shows every heap. Each byte counts for its innermost piece, so an allocator counts only its *spare*
+bytes, which it hasn't handed out. Blocks and allocators have separate rows, and the most bytes come
+first.
+
+A `Survey` has its `piece_count`, `bytes` and `rows`. Each `Row` has its `site`, `kind`, `bytes` and
+`pieces`, which are the handles, oldest first (core/survey.stet).
+
 ## Speed
 A reset or a free visits nothing inside the piece: resetting an arena of a million pieces takes
-about a microsecond. Later carves tidy up after it, a little each. A reset never allocates, since
-carves reserve what it will need (except in a Checker that has just been copied).
+about a microsecond. Later carves tidy up after it, a little each. A reset allocates only to
+keep a site that's new, since carves reserve the rest (except in a Checker that has just been
+copied).
 
 The checker is quickest on blocks of under 64 KB that are evenly spaced, as a pool's are, or carved
 upward, as an arena's are. Those go in a row of *slots*, where a call finds them in a few steps
@@ -110,9 +164,36 @@ at 29 MB, of which 22 MB is the game's own.
 A `Piece` is 24 bytes, and an `Allocator` 32, wherever you keep them.
 
 A block takes 8 bytes in a pool, 14 in an arena and about 50 if it's loose, and some 35 more once it
-has moved to another slot or out of one. An allocator takes about 600. Memory follows the most pieces
+has moved to another slot or out of one. An allocator takes about 650. Memory follows the most pieces
 that each live allocator has held at once, plus the history, plus 16 KB for each 16 MB of addresses
 that has had blocks, up to 16 MB in all.
+
+### What sites and surveys cost
+These times are for one core of an Intel Xeon, on which the calls above take about twice as long.
+They're from test/surveys.stet, with 300 different sites of 25 bytes.
+
+| Call | With no site | With a site |
+|-|-:|-:|
+| `carve` | 15 ns | 30 ns |
+| `free`, and `carve` again | 40 ns | 80 ns |
+
+Checks cost the same either way. With a site on every carve and free of a block, test/frames.stet's
+frames take about a third longer, and it peaks at 35 MB.
+
+A site adds 4 bytes to a block, however long its text, and 8 to a freed one while it's in the
+history. Once some blocks of an allocator have sites, its others may take those 4 bytes too, and
+once a freed block has had one, later ones take the 8. Each different text is kept once, for the
+Checker's life, so don't put a counter in one. A program that gives no sites pays none of this.
+
+| Survey | Time |
+|-|-:|
+| A million blocks, carved in rising order | 60 ms |
+| A million blocks, carved in random order | 120 ms |
+| A million blocks, each with its own site or its own pool | 230 ms |
+| A pool of 10 blocks, with or without a million outside it | 0.5 us |
+
+A survey visits all that's inside its allocator, even with `after`. It needs about 80 bytes for each
+piece while it runs, and its result keeps a handle for each.
 
 ## What's proved, and what's tested
 core/model.stet says the rules as a plain list of pieces, with their addresses and parents. The
@@ -137,6 +218,7 @@ report is in core/report.stet.
   is. Nothing dead comes back to life, whatever is carved later.
 - `check` passes exactly when the piece is live, has all of the bytes and has handed none of them
   out. `check_at` passes exactly when they're all in one live block, or there are none.
+- A site has no part in whether a call is accepted, and a rejected call's isn't kept.
 - An accepted call changes only its piece and what's inside that. A rejected one changes nothing.
 - `span_of`, `allocator_of`, `piece_at` and `owners` give the list's answers. The first two never
   panic or hang.
@@ -144,6 +226,14 @@ report is in core/report.stet.
   says that the piece is dead and forgotten. It says `gone` exactly when the piece is dead. Its
   second chain, `others`, has no gaps, but may be empty. Under "runs into", it never begins with
   the report's own piece.
+- Every owner in a chain, live or gone, has the site that its carve was given, or none if that was
+  empty. A report's `ending_site` is that of the call that first ended its piece. It's none if the
+  piece is live, forgotten or another Checker's.
+- `survey` accepts exactly a live allocator, and its report is as for any other call. Its rows have
+  the handle of each live piece inside that's newer than `after`, once, and no other. There's one
+  row for each site and kind, with its pieces oldest first, and the rows are in the right order. A
+  row's bytes are its pieces' sizes less those of their live children, and the totals are the sums
+  of the rows. `carve_count` is the number of pieces in the list.
 - A printed report has some text for every owner in both of its chains, however deep the nesting.
   What that text says, its order and its heading are only tested.
 - If two Checkers have different ids, their handles are unequal, but for `address_space`, which is
@@ -164,16 +254,21 @@ id is out of use when it's reused.
 **Only tested:**
 - In a report: the names, the call that it repeats, which problem it gives (but for `gone`,
   `foreign` and `wrong_allocator` as above), whose chain `others` is, the size of a dead piece,
-  which free or reset it blames, and the wording.
+  which piece it says was freed or reset, and the wording, which includes how sites are printed.
+- In a survey: its `allocator`, its printed text, that its rejection is just like a reset's, and
+  that its bytes add up to what the allocator has handed out, with none counted twice.
+- What sites and surveys cost. test/surveys.stet checks that a million blocks take under a second,
+  and that a small pool isn't slowed by what's outside it.
 - That new Checkers get different ids, that another Checker's handle causes no panic, and what's in
   `others` when the problem is `foreign`.
 - That a dead piece is explained for exactly `history` carves, and that the default is 65,536.
 - That a reset or a free is quick. test/scale.stet times both on arenas of a million blocks or
-  pools, and tests/reset.tests checks that a reset never allocates.
+  pools, and tests/reset.tests checks that a reset allocates nothing but a new site's text.
 - That calls on blocks don't slow down in step with the size of their arena. test/growth.stet times
   the same calls among 500 blocks and among 500,000.
 - That good calls take the shortcuts, that memory is reused, and that good handles cause no panic.
 
 The tests use examples, compare random calls with a plain checker that looks at every byte
 (tests/plain.tests), and compare whole reports with a reference checker's on generated pools and
-arenas (tests/workload.tests). Both comparisons include calls with another Checker's handles.
+arenas (tests/workload.tests). Both comparisons include sites, surveys, and calls with another
+Checker's handles.

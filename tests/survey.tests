@@ -116,3 +116,24 @@ test "a survey can count every byte that there is" {
       0 bytes spare in 1 allocator, oldest #1
     """
 }
+
+test "README.md's hunt finds its leak" {
+  var checker = Checker.new()
+  heap = checker.carve_allocator(address_space, "heap", start: 0x1000, size: 4096)
+  sounds = checker.carve_allocator(heap, "sounds", start: 0x1000, size: 1024, site: "audio:3")
+
+  before_level = checker.carve_count()
+  map = checker.carve(heap, start: 0x1400, size: 2048, site: "level:8")
+  roar = checker.carve(sounds, start: 0x1000, size: 64, site: "boss:7")
+  _ = checker.carve(sounds, start: 0x1040, size: 64, site: "boss:7")
+  _ = checker.carve(heap, start: 0x1c00, size: 100, site: "hud:12")
+  checker.free(heap, map, site: "level:90")
+
+  leaks = checker.survey(heap, after: before_level)
+  expect "{leaks}" == """
+    live in "heap" #1: 3 pieces, 228 bytes
+      128 bytes in 2 blocks, oldest #4, carved at boss:7
+      100 bytes in 1 block, oldest #6, carved at hud:12
+    """
+  expect leaks.rows[0].pieces[0] == roar and checker.allocator_of(roar) == sounds
+}
