@@ -19,6 +19,8 @@ None.
 10. A site is never shown for the wrong piece or call, whatever has been moved or reused since.
 11. Sites never change whether a call is accepted, or any part of an answer but its sites and the
     rows that they group.
+12. A tally's bytes equal those of a survey of the same allocator just before, whatever has been
+    resized, moved, freed or rejected.
 
 ## Other rules
 - A dead piece's chain is kept for `history` carves. As soon as more than that have followed its
@@ -61,4 +63,5 @@ None.
 - An empty piece takes none of its allocator's spare bytes, though it takes an address.
 - A survey's count may be any number. One below 1 covers every piece, and one that the Checker
   hasn't reached covers none. A rejected carve isn't counted, and nor is `make_allocator`.
-- A survey prints its numbers without commas.
+- A survey or a tally prints its numbers without commas.
+- A tally counts an empty piece as a piece, of no bytes, and leaves out any that had already ended.
