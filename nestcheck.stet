@@ -24,6 +24,7 @@ import ./core/model {
 import ./core/report
 import ./core/span
 import ./core/survey
+import ./core/tally
 
 pub type Piece = ledger.Piece
 pub type Allocator = ledger.Allocator
@@ -36,6 +37,7 @@ pub type Problem = report.Problem
 pub type Survey = survey.Survey
 pub type Row = survey.Row
 pub type Kind = survey.Kind
+pub type Tally = tally.Tally
 
 // The outermost allocator. Carve each heap from it. It's good in every Checker.
 pub const address_space: Allocator = ledger.address_space
@@ -261,8 +263,10 @@ pub fn Checker.free_at(edit self, by: Allocator, address: u64, site: Str = "") f
   @ledger.free(@owned_by(by, piece, :free_at(address)), site)
 }
 
-// Records that an allocator has taken back all of its pieces. It visits none of them.
-pub fn Checker.reset(edit self, allocator: Allocator, site: Str = "") fails Report {
+// Records that an allocator has taken back all of its pieces, and returns their tally. It visits
+// none of them.
+pub fn Checker.reset(edit self, allocator: Allocator, site: Str = "") -> ignorable Tally
+    fails Report {
   spec was = (old self).model()
   spec number = allocator.piece.number
   claim if succeeds {
@@ -282,7 +286,10 @@ pub fn Checker.reset(edit self, allocator: Allocator, site: Str = "") fails Repo
     if succeeds and was.is_inside(inner.number, number) { @span_of(inner) is none }
   }
 
-  @ledger.reset(@live(allocator.piece, :reset), site)
+  place = @live(allocator.piece, :reset)
+  taken = @ledger.tally(place)
+  @ledger.reset(place, site)
+  taken
 }
 
 // Checks a read or a write through a pointer that came from `piece`. The piece has to be the

@@ -11,12 +11,14 @@ import ./loose { Loose }
 import ./sites { Site }
 import ./slots { Cell, Slots, blocks_are_in_order }
 import ./span { Span }
+import ./tally { Tally }
 
 type Forwarding { first_index: u32, index: u32 }
 
 pub type Children {
   pub readonly slots: Slots = Slots.new(),
   pub readonly loose: Loose = Loose.new(),  // Every allocator is one of these.
+  bytes: u64 = 0,  // The sum of their sizes, which fits since they don't overlap.
   moved: Map<Int, Forwarding> = Map(),
   gather_at: Int = first_gathering,  // How many loose children it takes.
   records: ProofOnly<SpecMap<Int, Child>> = proof_only(SpecMap()),  // By number.
@@ -35,6 +37,8 @@ pub fn Children.count(self) -> Int {
 
   @slots.count() + @loose.count()
 }
+
+pub fn Children.tally(self) -> Tally { Tally { piece_count: @count(), bytes: @bytes } }
 
 pub fn Children.all(self) -> List<Child> {
   proved require @is_valid()
@@ -137,6 +141,7 @@ pub inline fn Children.try_add(edit self, number: Int, span: Span, site: Site) -
   }
 
   index = try @slots.put(span.start, cell, site)
+  @bytes += span.size
   @records = proof_only(@records.with_entry(number, Child { number, span, site, index }))
   proof blocks_are_in_order(@slots)
   index
@@ -147,6 +152,7 @@ pub fn Children.add(edit self, number: Int, span: Span, site: Site) -> u32 {
   proved require @is_valid() and @may_add(number, span)
   claim @is_valid() and @is_changed_at(old self, number, new_kid(span, site, result))
 
+  @bytes += span.size
   @gather_if_due()
   @insert(number, span, site, has_moved: false)
 }
@@ -202,6 +208,7 @@ pub fn Children.add_loose(edit self, number: Int, span: Span, site: Site) -> u32
   proved require @is_valid() and @may_add(number, span)
   claim @is_valid() and @is_changed_at(old self, number, new_kid(span, site, result))
 
+  @bytes += span.size
   @insert_loose(number, span, site, has_moved: false)
 }
 
@@ -231,6 +238,7 @@ pub fn Children.move(edit self, child: Child, to: Span) {
   claim (old self).kid(child.number) is some(was)
     and @is_changed_at(old self, child.number, Kid { ..was, span: to })
 
+  @bytes = @bytes - child.span.size + to.size
   if child.is_loose {
     @loose.move(child.index, to)
   } else if to.start != child.span.start or not @slots.resize(child, to.size) {
@@ -247,6 +255,7 @@ pub inline fn Children.remove(edit self, child: Child) {
   proved require @is_valid() and @has(child)
   claim @is_valid() and @is_changed_at(old self, child.number, none)
 
+  @bytes -= child.span.size
   if child.is_loose { @remove_loose(child) } else { @vacate(child) }
   spec removed = self
   if child.has_moved { @moved.swap_remove(child.number) }

@@ -24,6 +24,7 @@ import ./signposts { Signposts }
 import ./sites { Glossary, Site, Sites, no_site, site_of }
 import ./slots { Cell, max_size }
 import ./span { Span }
+import ./tally { Tally }
 
 // Stands for one piece. Pieces are numbered from 1 as they're carved, and no number is used twice.
 // Every Checker numbers its pieces alike, so a handle also has the id of the ledger that made it.
@@ -267,6 +268,9 @@ pub fn Ledger.last_sibling_in(self, parent: Place, piece: Place, span: Span) -> 
   if last.span.start <= span.start { return none }
   @last_child_in(parent, Span { start: span.start, size: last.span.start - span.start })
 }
+
+// Returns what an allocator has handed out, and visits none of it.
+pub fn Ledger.tally(self, place: Place) -> Tally { @rooms[@room_of(place)].children.tally() }
 
 pub fn Ledger.add(
   edit self,

@@ -6,6 +6,7 @@ import ./ledger { Holding, Owner, Piece, are_distinct, lists }
 import ./model { Model, comes_before }
 import ./report { carved_at, label }
 import ./sites { Glossary, Site, Sites }
+import ./tally { counted }
 
 pub type Kind = block | allocator
 
@@ -97,6 +98,3 @@ fn row_text(row: Row) -> Text {
   pieces = counted(u64(row.pieces.size), row.kind.name)
   "{bytes} in {pieces}, oldest {row.pieces[0]}{carved_at(row.site)}"
 }
-
-// `with_noun` would put commas in the number.
-fn counted(count: u64, noun: Str) -> Text { "{count} {noun}{if count == 1 { "" } else { "s" }}" }

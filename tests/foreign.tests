@@ -119,7 +119,7 @@ test "an allocator that a copy made later can't carve from, reset or survey the 
     if block != stranger.piece { return }
     match call {
       0 => _ = checker.carve(stranger, 0, 8)
-      1 => checker.reset(stranger)
+      1 => _ = checker.reset(stranger)
       else => _ = checker.survey(stranger)
     }
   }) fails tasks.StopReport { .. }

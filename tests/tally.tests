@@ -1,0 +1,81 @@
+import nestcheck { Allocator, Checker, Piece, Report, Tally, address_space }
+import ./game { top }
+
+// The blocks are #4, #5 and #6.
+data Scene {
+  checker: Checker,
+  heap: Allocator,
+  level: Allocator,
+  bullets: Allocator,
+  blocks: List<Piece>,
+}
+
+fn new_scene() -> Scene {
+  var checker = Checker.new()
+  heap = checker.carve_allocator(address_space, "heap", 0x1000, 4096)
+  level = checker.carve_allocator(heap, "level", 0x1000, 1024)
+  bullets = checker.carve_allocator(level, "bullets", 0x1000, 256)
+  blocks = List.filled_by(3, at => checker.carve(bullets, u64(0x1000 + 32 * at), 32))
+  _ = checker.carve(level, 0x1200, 100)
+  Scene { checker, heap, level, bullets, blocks }
+}
+
+test "a reset says what it took back, and nothing that had already ended" {
+  var game = new_scene()
+  expect "{game.checker.reset(game.bullets)}" == "3 pieces, 96 bytes"
+  expect "{game.checker.reset(game.bullets)}" == "0 pieces, 0 bytes"
+  _ = game.checker.carve(game.bullets, 0x1000, 1)
+  expect "{game.checker.reset(game.bullets)}" == "1 piece, 1 byte"
+}
+
+test "a pool counts as one piece, of its whole size" {
+  var game = new_scene()
+  survey = game.checker.survey(game.level)
+  expect (survey.piece_count, survey.bytes) == (5, 356)
+  tally = game.checker.reset(game.level, site: each("", "quit:1"))
+  expect tally == Tally { piece_count: 2, bytes: 356 } and "{tally}" == "2 pieces, 356 bytes"
+}
+
+test "a tally has the sizes as they are after resizes and moves, and counts an empty piece" {
+  var game = new_scene()
+  game.checker.resize(game.bullets, game.blocks[0], 8)
+  game.checker.move(game.bullets, game.blocks[1], 0x10c0, size: 40)
+  shards = game.checker.make_allocator(game.blocks[2], "shards")
+  _ = game.checker.carve(shards, 0x1040, 4)
+  _ = game.checker.carve(game.bullets, 0x1080, 0)
+  game.checker.resize(game.level, game.bullets.piece, 300)
+  game.checker.move(game.heap, game.level.piece, 0x1400)
+  expect "{game.checker.reset(game.bullets)}" == "4 pieces, 80 bytes"
+  expect "{game.checker.reset(game.level)}" == "2 pieces, 400 bytes"
+}
+
+test "a reset of the address space counts what was carved straight from it" {
+  var game = new_scene()
+  _ = game.checker.carve(address_space, 0x9000, 10)
+  expect "{game.checker.reset(address_space)}" == "2 pieces, 4106 bytes"
+}
+
+test "a survey prints all of its 300 rows, and a reset gives the same totals" {
+  var checker = Checker.new()
+  arena = checker.carve_allocator(address_space, "arena", 0x1000, 8000)
+  for at in 0..300 {
+    _ = checker.carve(arena, u64(0x1000 + 16 * at), 16, site: "s{at}")
+  }
+
+  lines = "{checker.survey(arena)}".lines().map(line => copy line)
+  expect lines[0] == `live in "arena" #1: 300 pieces, 4800 bytes`
+  expect lines[1..]
+    == List.filled_by(300, at => "  16 bytes in 1 block, oldest #{at + 2}, carved at s{at}")
+  expect lines[300] == "  16 bytes in 1 block, oldest #301, carved at s299"
+  expect "{checker.reset(arena)}" == "300 pieces, 4800 bytes"
+}
+
+test "a tally can have every byte that there is, and prints no commas" {
+  var checker = Checker.new()
+  heap = checker.carve_allocator(address_space, "heap", 0, top)
+  block = checker.carve(heap, 0, top)
+  checker.resize(heap, block, top - 1000)
+  for at in 1..=1000 { _ = checker.carve(heap, top - u64(at), 1) }
+  checker.move(heap, block, 0)
+  expect "{checker.reset(heap)}" == "1001 pieces, 18446744073709551615 bytes"
+}
