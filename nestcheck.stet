@@ -24,7 +24,7 @@ import ./core/model {
 import ./core/report
 import ./core/span
 import ./core/survey
-import ./core/tally
+import ./core/tally { empty_tally }
 
 pub type Piece = ledger.Piece
 pub type Allocator = ledger.Allocator
@@ -186,7 +186,9 @@ pub fn Checker.move(edit self, by: Allocator, piece: Piece, to: u64, size: u64? 
 }
 
 // Records that an allocator has taken back a piece, which ends everything inside that piece too.
-pub fn Checker.free(edit self, by: Allocator, piece: Piece, site: Str = "") fails Report {
+// Returns the tally of what was still live inside it.
+pub fn Checker.free(edit self, by: Allocator, piece: Piece, site: Str = "") -> ignorable Tally
+    fails Report {
   spec was = (old self).model()
   spec is_allowed = was.is_child(piece.number, by.piece.number)
   claim if succeeds {
@@ -215,12 +217,15 @@ pub fn Checker.free(edit self, by: Allocator, piece: Piece, site: Str = "") fail
     if succeeds and was.is_inside(inner.number, piece.number) { @span_of(inner) is none }
   }
 
-  if not @ledger.try_free(by, piece, site) { @ledger.free(@owned_by(by, piece, :free), site) }
+  if @ledger.try_free(by, piece, site) { return empty_tally }
+  @ledger.free(@owned_by(by, piece, :free), site)
 }
 
 // Frees the innermost piece that starts at an address, for an allocator that keeps no handles. So
 // to free a pool this way while a block is live at its first byte, reset the pool first.
-pub fn Checker.free_at(edit self, by: Allocator, address: u64, site: Str = "") fails Report {
+// Returns the tally of what was still live inside the piece.
+pub fn Checker.free_at(edit self, by: Allocator, address: u64, site: Str = "") -> ignorable Tally
+    fails Report {
   spec was = (old self).model()
   spec number = was.innermost(address)
   spec is_allowed = was.is_child(number, by.piece.number) and was.get(number).start == address
@@ -251,7 +256,7 @@ pub fn Checker.free_at(edit self, by: Allocator, address: u64, site: Str = "") f
       }
   }
 
-  if @ledger.try_free_at(by, address, site) { return }
+  if @ledger.try_free_at(by, address, site) { return empty_tally }
   place = @ledger.innermost(address)
   piece = @ledger.piece(place)
   is_start = address == place.span.start

@@ -24,7 +24,7 @@ import ./signposts { Signposts }
 import ./sites { Glossary, Site, Sites, no_site, site_of }
 import ./slots { Cell, max_size }
 import ./span { Span }
-import ./tally { Tally }
+import ./tally { Tally, empty_tally }
 
 // Stands for one piece. Pieces are numbered from 1 as they're carved, and no number is used twice.
 // Every Checker numbers its pieces alike, so a handle also has the id of the ledger that made it.
@@ -269,8 +269,11 @@ pub fn Ledger.last_sibling_in(self, parent: Place, piece: Place, span: Span) -> 
   @last_child_in(parent, Span { start: span.start, size: last.span.start - span.start })
 }
 
-// Returns what an allocator has handed out, and visits none of it.
-pub fn Ledger.tally(self, place: Place) -> Tally { @rooms[@room_of(place)].children.tally() }
+// Returns what a piece has handed out, and visits none of it.
+pub fn Ledger.tally(self, place: Place) -> Tally {
+  if not place.is_allocator() { return empty_tally }
+  @rooms[@room_of(place)].children.tally()
+}
 
 pub fn Ledger.add(
   edit self,
@@ -396,10 +399,11 @@ inline fn Ledger.set_span(edit self, room: u32, span: Span, offset: u64) {
   proof edits_one_room(old @rooms, @rooms, room)
 }
 
-pub fn Ledger.free(edit self, place: Place, site: Str) {
+pub fn Ledger.free(edit self, place: Place, site: Str) -> ignorable Tally {
   proved require @is_valid() and @is_place(place) and place.child.number != 0
   claim @is_valid() and @model == (old @model).ended(place.child.number, is_freed: true, site)
 
+  taken = @tally(place)
   kept = @keep_site(site)
   @reserve_sites_for_resets()
   spec was = @books()
@@ -413,6 +417,7 @@ pub fn Ledger.free(edit self, place: Place, site: Str) {
   if place.is_allocator() { @close_room(@room_of(place), :ended, place.span) }
   @model = proof_only(@model.ended(place.child.number, is_freed: true, site))
   proof free_keeps_sound(was, @books(), place.child.number, place.span, site)
+  taken
 }
 
 pub fn Ledger.reset(edit self, place: Place, site: Str) {

@@ -34,6 +34,21 @@ test "a pool counts as one piece, of its whole size" {
   expect (survey.piece_count, survey.bytes) == (5, 356)
   tally = game.checker.reset(game.level, site: each("", "quit:1"))
   expect tally == Tally { piece_count: 2, bytes: 356 } and "{tally}" == "2 pieces, 356 bytes"
+  expect "{game.checker.free(game.heap, game.level.piece)}" == "0 pieces, 0 bytes"
+}
+
+test "a free counts what was still inside the piece, and not the piece itself" {
+  var game = new_scene()
+  site = each("", "hit:9")
+  of_block = if each(false, true) {
+    game.checker.free(game.bullets, game.blocks[0], site)
+  } else {
+    game.checker.free_at(game.bullets, 0x1000, site)
+  }
+
+  expect "{of_block}" == "0 pieces, 0 bytes"
+  expect "{game.checker.free_at(game.level, 0x1000, site)}" == "2 pieces, 64 bytes"
+  expect game.checker.span_of(game.bullets.piece) is none
 }
 
 test "a tally has the sizes as they are after resizes and moves, and counts an empty piece" {
@@ -47,6 +62,24 @@ test "a tally has the sizes as they are after resizes and moves, and counts an e
   game.checker.move(game.heap, game.level.piece, 0x1400)
   expect "{game.checker.reset(game.bullets)}" == "4 pieces, 80 bytes"
   expect "{game.checker.reset(game.level)}" == "2 pieces, 400 bytes"
+}
+
+test "a rejected call has no tally, and changes no later one" {
+  var game = new_scene()
+  expect game.checker.carve(game.bullets, 0x1010, 32) fails Report { problem: :overlap, .. }
+  expect game.checker.resize(game.bullets, game.blocks[0], 33) fails Report {
+    problem: :overlap,
+    ..,
+  }
+
+  expect game.checker.free(game.heap, game.bullets.piece) fails Report {
+    problem: :wrong_allocator(_),
+    ..,
+  }
+
+  expect "{game.checker.free(game.level, game.bullets.piece)}" == "3 pieces, 96 bytes"
+  expect game.checker.free(game.level, game.bullets.piece) fails Report { problem: :gone(_), .. }
+  expect "{game.checker.reset(game.level)}" == "1 piece, 100 bytes"
 }
 
 test "a reset of the address space counts what was carved straight from it" {
