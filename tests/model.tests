@@ -2,10 +2,10 @@
 // of the real one gets the same calls, so that its handles are as alike as another checker's can
 // be. The twin is given no sites, and has to accept just the same calls.
 
-import nestcheck { Allocator, Checker, Piece, Report, Span, address_space }
+import nestcheck { Allocator, Checker, Piece, Report, Span, Tally, address_space }
 import random { Rng }
 import ./game { report_of }
-import ./plain { Plain, Refusal, Tally }
+import ./plain { Plain, PlainRow, PlainTally, Refusal }
 
 // The memory is small, so that calls collide and addresses are reused.
 const memory_size = 80
@@ -48,7 +48,7 @@ fn with_twins_handles(edit rng: Rng, call: Call) -> Call {
   Call { ..call, by: by * call.by, piece: piece * call.piece }
 }
 
-fn Real.make(edit self, call: Call, twin: Real) {
+fn Real.make(edit self, call: Call, twin: Real) -> Tally? {
   allocators = if call.by < 0 { twin.allocators } else { @allocators }
   by = allocators.get(call.by.abs()) else panic("only an allocator is chosen")
   piece = if call.piece < 0 { twin.pieces[-call.piece] } else { @pieces[call.piece] }
@@ -58,26 +58,30 @@ fn Real.make(edit self, call: Call, twin: Real) {
     :make_allocator => @allocators[call.piece] = @checker.make_allocator(piece, "a{call.piece}")
     :resize => @checker.resize(by, piece, size)
     :move => @checker.move(by, piece, start, size)
-    :free => @checker.free(by, piece, call.site)
-    :free_at => @checker.free_at(by, start, call.site)
-    :reset => @checker.reset(by, call.site)
+    :free => return @checker.free(by, piece, call.site)
+    :free_at => return @checker.free_at(by, start, call.site)
+    :reset => return @checker.reset(by, call.site)
     :check => @checker.check(piece, start, size)
     :check_at => @checker.check_at(start, size)
   }
+
+  none
 }
 
-fn make_plain(edit plain: Plain, call: Call) {
+fn make_plain(edit plain: Plain, call: Call) -> PlainTally? {
   match call.kind {
     :carve => plain.carve(call.by, call.start, call.size, call.site)
     :make_allocator => plain.make_allocator(call.piece)
     :resize => plain.move(call.by, call.piece, plain.plots[call.piece.abs()].start, call.size)
     :move => plain.move(call.by, call.piece, call.start, call.size)
-    :free => plain.free(call.by, call.piece, call.site)
-    :free_at => plain.free_at(call.by, call.start, call.site)
-    :reset => plain.reset(call.by, call.site)
+    :free => return plain.free(call.by, call.piece, call.site)
+    :free_at => return plain.free_at(call.by, call.start, call.site)
+    :reset => return plain.reset(call.by, call.site)
     :check => plain.check(call.piece, call.start, call.size)
     :check_at => plain.check_at(call.start, call.size)
   }
+
+  none
 }
 
 fn as_refusal(report: Report) -> Refusal {
@@ -135,7 +139,7 @@ fn Real.expect_same_survey(self, edit rng: Rng, plain: Plain, twin: Real) -> Tex
   }
 
   wanted = plain.survey(if is_foreign { -number } else { number }, after)
-  expect wanted == survey.rows.map(row => Tally {
+  expect wanted == survey.rows.map(row => PlainRow {
     site: site_text(row.site),
     is_allocator: row.kind == :allocator,
     bytes: Int(row.bytes),
@@ -171,11 +175,14 @@ fn compare(seed: u64, steps: Size, history: Size) -> Set<Text> {
     var call = random_call(edit rng, plain)
     if rng.chance(0.1) { call = with_twins_handles(edit rng, call) }
     var got: Refusal? = none, wanted: Refusal? = none, is_twin_refused = false
-    twin.make(call, real) catch _ { is_twin_refused = true }
+    var tally: Tally? = none, twins_tally: Tally? = none, wanted_tally: PlainTally? = none
+    { twins_tally = twin.make(call, real) } catch _ { is_twin_refused = true }
     call.site = random_site(edit site_rng)
-    real.make(call, twin) catch report { got = as_refusal(report) }
-    expect is_twin_refused == (got is not none)
-    make_plain(edit plain, call) catch refusal { wanted = refusal }
+    { tally = real.make(call, twin) } catch report { got = as_refusal(report) }
+    expect is_twin_refused == (got is not none) and twins_tally == tally
+    { wanted_tally = make_plain(edit plain, call) } catch refusal { wanted = refusal }
+    expect tally.map(it => PlainTally { pieces: it.piece_count, bytes: Int(it.bytes) })
+      == wanted_tally
     if got?.problem == "forgotten" {
       refusal = wanted else panic("a live piece was forgotten")
       expect refusal.problem.starts_with("freed") or refusal.problem.starts_with("reset")

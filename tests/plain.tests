@@ -20,7 +20,9 @@ pub data Plain {
 // It has the site of each piece in the chain, and of the call that's blamed.
 pub data Refusal { problem: Text, chain: List<Int>, sites: List<Text> = [], ending_site: Text = "" }
 
-pub data Tally { site: Text, is_allocator: Bool, bytes: Int, pieces: List<Int> }
+pub data PlainRow { site: Text, is_allocator: Bool, bytes: Int, pieces: List<Int> }
+
+pub data PlainTally { pieces: Int, bytes: Int }
 
 pub fn Plain.chain(self, piece: Int) -> List<Int> {
   if piece == 0 { [] } else { [piece] + @chain(@plots[piece].parent) }
@@ -62,12 +64,14 @@ pub fn Plain.move(edit self, by: Int, piece: Int, start: Int, size: Int) {
   @plots[piece].size = size
 }
 
-pub fn Plain.free(edit self, by: Int, piece: Int, site: Str) {
+pub fn Plain.free(edit self, by: Int, piece: Int, site: Str) -> PlainTally {
   @check_owner(by, piece)
+  tally = @tally(piece)
   for each in @inside(piece) + [piece] { @plots[each].end("freed {piece}", site) }
+  tally
 }
 
-pub fn Plain.free_at(edit self, by: Int, address: Int, site: Str) {
+pub fn Plain.free_at(edit self, by: Int, address: Int, site: Str) -> PlainTally {
   piece = @innermost(address)
   if piece == 0 or piece == by { @refuse("not_carved", piece) }
   if @plots[piece].start != address {
@@ -77,9 +81,11 @@ pub fn Plain.free_at(edit self, by: Int, address: Int, site: Str) {
   @free(by, piece, site)
 }
 
-pub fn Plain.reset(edit self, allocator: Int, site: Str) {
+pub fn Plain.reset(edit self, allocator: Int, site: Str) -> PlainTally {
   @check_live(allocator)
+  tally = @tally(allocator)
   for each in @inside(allocator) { @plots[each].end("reset {allocator}", site) }
+  tally
 }
 
 pub fn Plain.check(self, piece: Int, start: Int, size: Int) {
@@ -95,18 +101,18 @@ pub fn Plain.check_at(self, start: Int, size: Int) {
 }
 
 // Gives each byte to its innermost piece, and each piece to the row of its site and kind.
-pub fn Plain.survey(self, allocator: Int, after: Int) -> List<Tally> {
+pub fn Plain.survey(self, allocator: Int, after: Int) -> List<PlainRow> {
   @check_live(allocator)
   end = @inside(0).map(each => @plots[each].start + @plots[each].size).max() else 0
   owners = range(0, end)
     .map(byte => @plots.find_last_where(plot => plot.ending is none and plot.has(byte)))
-  var rows = List<Tally>()
+  var rows = List<PlainRow>()
   for piece in @inside(allocator).filter(each => each > after) {
     Plot { site, is_allocator, .. } = @plots[piece]
     at = rows.find_where(row => row.site == site and row.is_allocator == is_allocator)
       else rows.size
     if at == rows.size {
-      rows.push(Tally { site, is_allocator, bytes: 0, pieces: [] })
+      rows.push(PlainRow { site, is_allocator, bytes: 0, pieces: [] })
     }
 
     rows[at].pieces.push(piece)
@@ -133,6 +139,11 @@ fn Plain.inside(self, outer: Int) -> List<Int> {
       and @plots[each].ending is none
       and (outer == 0 or @chain(each).has(outer))
   )
+}
+
+fn Plain.tally(self, piece: Int) -> PlainTally {
+  own = @plots.filter(plot => plot.parent == piece and plot.ending is none)
+  PlainTally { pieces: own.size, bytes: own.sum(plot => plot.size) }
 }
 
 fn Plain.check_live(self, piece: Int) {

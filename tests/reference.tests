@@ -4,7 +4,7 @@
 // number is another checker's.
 
 import nestcheck {
-  Action, Allocator, Ending, Owner, Piece, Problem, Report, Row, Span, Survey, address_space,
+  Action, Allocator, Ending, Owner, Piece, Problem, Report, Row, Span, Survey, Tally, address_space,
 }
 
 pub data Record {
@@ -64,13 +64,21 @@ pub fn Reference.reshape(edit self, by: Int, piece: Int, to: Span, action: Actio
   @link(piece)
 }
 
-pub fn Reference.free(edit self, by: Int, piece: Int, site: Text?, action: Action = :free) {
+pub fn Reference.free(
+  edit self,
+  by: Int,
+  piece: Int,
+  site: Text?,
+  action: Action = :free,
+) -> Tally {
   @check_owner(by, piece, action)
+  tally = @tally(piece)
   @unlink(piece)
   @cut(piece, :freed(@records[piece].piece), site)
+  tally
 }
 
-pub fn Reference.free_at(edit self, by: Int, address: u64, site: Text?) {
+pub fn Reference.free_at(edit self, by: Int, address: u64, site: Text?) -> Tally {
   piece = @innermost(address)
   is_start = @span(piece).start == address
   if @records[piece].allocator is not none and (not is_start or piece == by or piece == 0) {
@@ -81,9 +89,16 @@ pub fn Reference.free_at(edit self, by: Int, address: u64, site: Text?) {
   @free(by, piece, site, :free_at(address))
 }
 
-pub fn Reference.reset(edit self, piece: Int, site: Text?) {
+pub fn Reference.reset(edit self, piece: Int, site: Text?) -> Tally {
   @check_live(piece, :reset)
+  tally = @tally(piece)
   for child in @records[piece].children.take() { @cut(child, :reset(@allocator(piece)), site) }
+  tally
+}
+
+fn Reference.tally(self, piece: Int) -> Tally {
+  children = @records[piece].children
+  Tally { piece_count: children.size, bytes: children.sum(child => @records[child].size) }
 }
 
 pub fn Reference.check(self, piece: Int, bytes: Span) {

@@ -1,7 +1,7 @@
 // Runs the real checker beside the reference one on generated allocators: pools and arenas that are
 // filled in several ways, drained, refilled and moved, with stray calls in between.
 
-import nestcheck { Allocator, Checker, Piece, Report, Span, address_space }
+import nestcheck { Allocator, Checker, Piece, Report, Span, Tally, address_space }
 import random { Rng }
 import ./reference { Reference }
 
@@ -46,6 +46,7 @@ fn Pair.draw_site(edit self) -> Text? {
 // Makes a call on both checkers, and returns whether they accepted it.
 fn Pair.make(edit self, call: Call) -> Bool {
   var got: Report? = none, wanted: Report? = none, piece: Piece? = none, id: Allocator? = none
+  var tally: Tally? = none, wanted_tally: Tally? = none
   site = @draw_site()
   text = site else ""
   match call {
@@ -53,9 +54,9 @@ fn Pair.make(edit self, call: Call) -> Bool {
     :make_allocator(number) => id = @checker.make_allocator(@piece(number), "a{number}")
     :resize(by, number, size) => @checker.resize(@id(by), @piece(number), size)
     :move(by, number, to) => @checker.move(@id(by), @piece(number), to.start, to.size)
-    :free(by, number) => @checker.free(@id(by), @piece(number), text)
-    :free_at(by, address) => @checker.free_at(@id(by), address, text)
-    :reset(number) => @checker.reset(@id(number), text)
+    :free(by, number) => tally = @checker.free(@id(by), @piece(number), text)
+    :free_at(by, address) => tally = @checker.free_at(@id(by), address, text)
+    :reset(number) => tally = @checker.reset(@id(number), text)
     :check(number, bytes) => @checker.check(@piece(number), bytes.start, bytes.size)
     :check_at(bytes) => @checker.check_at(bytes.start, bytes.size)
   } catch report {
@@ -71,9 +72,9 @@ fn Pair.make(edit self, call: Call) -> Bool {
     }
 
     :move(by, number, to) => @reference.reshape(by, number, to, :move(to.start, to.size))
-    :free(by, number) => @reference.free(by, number, site)
-    :free_at(by, address) => @reference.free_at(by, address, site)
-    :reset(number) => @reference.reset(number, site)
+    :free(by, number) => wanted_tally = @reference.free(by, number, site)
+    :free_at(by, address) => wanted_tally = @reference.free_at(by, address, site)
+    :reset(number) => wanted_tally = @reference.reset(number, site)
     :check(number, bytes) => @reference.check(number, bytes)
     :check_at(bytes) => @reference.check_at(bytes)
   } catch report {
@@ -87,6 +88,7 @@ fn Pair.make(edit self, call: Call) -> Bool {
     expect got == wanted
   }
 
+  expect tally == wanted_tally
   if got is none { @expect_no_harm(call) }
   got is none
 }
@@ -169,6 +171,14 @@ fn Pair.survey(edit self, number: Int) {
   // No byte is counted twice or left out, so the total is just what the allocator has handed out.
   children = @reference.records[number].children
   expect whole.bytes == children.sum(child => @reference.records[child].size)
+
+  // A reset would take back those same bytes, and so would a free.
+  var to_reset = copy @checker, to_free = copy @checker
+  tally = to_reset.reset(@id(number))
+  expect tally == Tally { piece_count: children.size, bytes: whole.bytes }
+  if number != 0 {
+    expect to_free.free(@id(@reference.records[number].parent), @piece(number)) == tally
+  }
 }
 
 fn Pair.make_stray_call(edit self) {
