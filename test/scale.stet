@@ -1,7 +1,7 @@
 // Runs the built checker on a million pieces, and on deep nesting. It prints what each call costs,
 // and panics if an answer is wrong or if it's slow to reset or free a full arena.
 
-import nestcheck { Allocator, Checker, Piece, address_space }
+import nestcheck { Allocator, Checker, Piece, Tally, address_space }
 import random
 
 const count = 1_000_000
@@ -73,6 +73,14 @@ fn time_blocks(title: Str, order: [Int]) {
 // What's in an arena that's about to end. With no pools, its blocks are carved straight from it.
 data Contents { pools: Int, blocks_each: Int, block_size: u64 = 32 }
 
+fn Contents.tally(self) -> Tally {
+  if @pools == 0 {
+    return Tally { piece_count: @blocks_each, bytes: u64(@blocks_each) * @block_size }
+  }
+
+  Tally { piece_count: @pools, bytes: u64(@pools * @blocks_each) * stride }
+}
+
 // Returns every piece that it carved.
 fn fill(edit checker: Checker, arena: Allocator, contents: Contents) -> List<Piece> {
   Contents { pools, blocks_each, block_size } = contents
@@ -105,12 +113,16 @@ fn time_ending(how: Ending, contents: Contents) {
     // Nothing is at the arena's first byte, so that a free by address means the arena.
     arena = checker.carve_allocator(address_space, "arena", base - 1, 1 << 32)
     stale = fill(edit checker, arena, contents)
-    best = min(best, timed("  {how}", 1, () => match how {
-      :reset => checker.reset(arena)
-      :free => checker.free(address_space, arena.piece)
-      :free_at => checker.free_at(address_space, base - 1)
+    var tally: Tally? = none
+    best = min(best, timed("  {how}", 1, () => {
+      tally = match how {
+        :reset => checker.reset(arena)
+        :free => checker.free(address_space, arena.piece)
+        :free_at => checker.free_at(address_space, base - 1)
+      }
     }))
 
+    confirm(tally == contents.tally(), "a {how} says what it took back")
     if attempt > 0 { continue }
     fresh = fill(edit checker, if how == :reset { arena } else { address_space }, contents)
     confirm(stale.all(piece => checker.span_of(piece) is none), "a {how} ends every piece")
