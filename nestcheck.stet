@@ -195,6 +195,7 @@ pub fn Checker.free(edit self, by: Allocator, piece: Piece, site: Str = "") -> i
     is_allowed and @model() == was.ended(piece.number, is_freed: true, site)
   }
 
+  claim if succeeds { was.is_tally(result, piece.number) }
   claim if is_allowed and was.made(piece) and was.made_allocator(by) { succeeds }
   claim if fails { identical(self, old self) }
   claim if fails Report(report) and was.made(piece) and was.made_allocator(by) {
@@ -233,6 +234,7 @@ pub fn Checker.free_at(edit self, by: Allocator, address: u64, site: Str = "") -
     is_allowed and @model() == was.ended(number, is_freed: true, site)
   }
 
+  claim if succeeds { was.is_tally(result, number) }
   claim if is_allowed and was.made_allocator(by) { succeeds }
   claim if fails { identical(self, old self) }
   claim if fails Report(report) and was.made_allocator(by) {
@@ -278,6 +280,7 @@ pub fn Checker.reset(edit self, allocator: Allocator, site: Str = "") -> ignorab
     was.is_live(number) and @model() == was.ended(number, is_freed: false, site)
   }
 
+  claim if succeeds { was.is_tally(result, number) }
   claim if was.is_live(number) and was.made(allocator.piece) { succeeds }
   claim if fails { identical(self, old self) }
   claim if fails Report(report) and was.made(allocator.piece) {

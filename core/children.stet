@@ -4,12 +4,12 @@
 // A handle has the index that its piece was first given, among the slots or the loose records. If
 // the piece has gone to another since, its number leads there.
 
-part proofs/children
+part proofs/children, proofs/children_tally
 
 import ./child { Child }
-import ./loose { Loose }
+import ./loose { Loose, counts_records }
 import ./sites { Site }
-import ./slots { Cell, Slots, blocks_are_in_order }
+import ./slots { Cell, Slots, blocks_are_in_order, counts_blocks }
 import ./span { Span }
 import ./tally { Tally }
 
@@ -62,6 +62,7 @@ pub fn Children.pin(edit self, allocator: Span) {
   claim @slots.pinned_at() is none or @slots.pinned_at() == allocator.start
 
   @slots.pin(allocator)
+  proof total_is_kept(old self, self)
 }
 
 pub fn Children.unpin(edit self) {
@@ -69,6 +70,7 @@ pub fn Children.unpin(edit self) {
   claim @is_valid() and @has_kids_of(old self) and @slots.pinned_at() is none
 
   @slots.unpin()
+  proof total_is_kept(old self, self)
 }
 
 // Finds a child by the two parts of its handle.
@@ -144,6 +146,10 @@ pub inline fn Children.try_add(edit self, number: Int, span: Span, site: Site) -
   @bytes += span.size
   @records = proof_only(@records.with_entry(number, Child { number, span, site, index }))
   proof blocks_are_in_order(@slots)
+  prove (old self).is_clear(span)
+  prove @is_placed()
+  prove @is_changed_at(old self, number, new_kid(span, site, index))
+  proof total_changes_at(old self, self, number)
   index
 }
 
@@ -154,7 +160,9 @@ pub fn Children.add(edit self, number: Int, span: Span, site: Site) -> u32 {
 
   @bytes += span.size
   @gather_if_due()
-  @insert(number, span, site, has_moved: false)
+  index = @insert(number, span, site, has_moved: false)
+  proof total_changes_at(old self, self, number)
+  index
 }
 
 fn Children.insert(edit self, number: Int, span: Span, site: Site, has_moved: Bool) -> u32 {
@@ -209,7 +217,9 @@ pub fn Children.add_loose(edit self, number: Int, span: Span, site: Site) -> u32
   claim @is_valid() and @is_changed_at(old self, number, new_kid(span, site, result))
 
   @bytes += span.size
-  @insert_loose(number, span, site, has_moved: false)
+  index = @insert_loose(number, span, site, has_moved: false)
+  proof total_changes_at(old self, self, number)
+  index
 }
 
 pub fn Children.make_allocator(edit self, child: Child, id: u32) {
@@ -226,6 +236,7 @@ pub fn Children.make_allocator(edit self, child: Child, id: u32) {
   }
 
   spec loosened = self
+  proof total_changes_at(old self, self, child.number)
   @loose.make_allocator(record.index, id)
   @records = proof_only(@records.with_entry(child.number, Child { ..record, allocator: id }))
   proof edit_keeps_valid(loosened, self, record, Child { ..record, allocator: id })
@@ -244,7 +255,9 @@ pub fn Children.move(edit self, child: Child, to: Span) {
   } else if to.start != child.span.start or not @slots.resize(child, to.size) {
     @vacate(child)
     @gather_if_due()
-    return @reseat(child, to)
+    @reseat(child, to)
+    proof total_changes_at(old self, self, child.number)
+    return
   }
 
   @records = proof_only(@records.with_entry(child.number, Child { ..child, span: to }))
@@ -258,6 +271,7 @@ pub inline fn Children.remove(edit self, child: Child) {
   @bytes -= child.span.size
   if child.is_loose { @remove_loose(child) } else { @vacate(child) }
   spec removed = self
+  proof total_changes_at(old self, self, child.number)
   if child.has_moved { @moved.swap_remove(child.number) }
   proof forgetting_keeps_valid(removed, self, child.number)
 }

@@ -13,12 +13,12 @@ part proofs/ledger, proofs/ledger_changes, proofs/ledger_holdings
 
 import clock { random_id }
 import ./child { Child }
-import ./children { Children, Kid, new_kid, records_are_kids }
+import ./children { Children, Kid, new_kid, records_are_kids, tally_is_true }
 import ./graveyard { Epitaph, Grave, Graveyard }
 import ./model {
-  Entry, Model, all_is_in_children, allocator_keeps_nested, carve_keeps_nested,
-  empty_reset_changes_nothing, ending_keeps_nested, finds_innermost, inside_means_descendant,
-  new_is_nested, reshape_keeps_nested, siblings_are_apart,
+  Entry, Model, all_is_in_children, allocator_keeps_nested, blocks_have_empty_tallies,
+  carve_keeps_nested, empty_reset_changes_nothing, ending_keeps_nested, finds_innermost,
+  inside_means_descendant, new_is_nested, reshape_keeps_nested, siblings_are_apart,
 }
 import ./signposts { Signposts }
 import ./sites { Glossary, Site, Sites, no_site, site_of }
@@ -271,7 +271,12 @@ pub fn Ledger.last_sibling_in(self, parent: Place, piece: Place, span: Span) -> 
 
 // Returns what a piece has handed out, and visits none of it.
 pub fn Ledger.tally(self, place: Place) -> Tally {
+  proved require @is_valid() and @describes(place)
+  claim @model.is_tally(result, place.child.number)
+
+  proof if not place.is_allocator() { blocks_have_empty_tallies(@model, place.child.number) }
   if not place.is_allocator() { return empty_tally }
+  proof room_has_tally(self, place.child.number)
   @rooms[@room_of(place)].children.tally()
 }
 
@@ -402,6 +407,7 @@ inline fn Ledger.set_span(edit self, room: u32, span: Span, offset: u64) {
 pub fn Ledger.free(edit self, place: Place, site: Str) -> ignorable Tally {
   proved require @is_valid() and @is_place(place) and place.child.number != 0
   claim @is_valid() and @model == (old @model).ended(place.child.number, is_freed: true, site)
+  claim (old @model).is_tally(result, place.child.number)
 
   taken = @tally(place)
   kept = @keep_site(site)

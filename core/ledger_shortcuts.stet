@@ -71,6 +71,7 @@ pub inline fn Ledger.try_free(edit self, by: Allocator, piece: Piece, site: Str)
     (old @model).is_child(piece.number, by.piece.number)
       and (old @model).made_allocator(by)
       and (old self).locate(piece) is not none
+      and (old @model).is_tally(empty_tally, piece.number)
       and @model == (old @model).ended(piece.number, is_freed: true, site)
   } else {
     identical(self, old self)
@@ -93,6 +94,7 @@ pub inline fn Ledger.try_free_at(edit self, by: Allocator, address: u64, site: S
   claim if result {
     (old @model).is_child(number, by.piece.number)
       and (old @model).get(number).start == address
+      and (old @model).is_tally(empty_tally, number)
       and @model == (old @model).ended(number, is_freed: true, site)
   } else {
     identical(self, old self)
@@ -124,12 +126,14 @@ inline fn Ledger.free_block(
   claim @is_valid() and @model == (old @model).ended(block.number, is_freed: true, site)
   claim (old @model).is_child(block.number, by.piece.number) and entry.allocator is none
   claim (old @model).made_allocator(by) and (old self).books().is_current(id)
+  claim (old @model).is_tally(empty_tally, block.number)
   claim entry.start == (old @rooms)[id].span.start + block.span.start
 
   spec was = @books()
   proof shows_room(self, id)
   proof records_are_kids(@rooms[id].children)
   prove was.is_right(id) and was.kid(id, block.number) is not none
+  proof blocks_have_empty_tallies(@model, block.number)
   @remove(id, block, known)
   @model = proof_only(@model.ended(block.number, is_freed: true, site))
   proof free_keeps_sound(was, @books(), block.number, nowhere, site)

@@ -11,6 +11,7 @@ import ./report { Report }
 import ./sites { site_of }
 import ./span { Span }
 import ./survey { Row, Survey }
+import ./tally { Tally }
 
 pub spec data Entry {
   piece: Piece,
@@ -289,12 +290,29 @@ pub spec fn Model.explains_foreign(self, report: Report, by: Allocator, piece: P
   report.others.is_empty() and if @made(piece) { @explains_owner(report, by, piece) }
 }
 
+// The sum of the sizes of a piece's live children.
+pub spec fn Model.handed_out(self, number: Int) -> Int {
+  opaque
+
+  range_list(0, @entries.size)
+    .sum(child => if @is_child(child, number) { @get(child).size } else { 0 })
+}
+
+pub spec fn Model.child_count(self, number: Int) -> Int {
+  opaque
+
+  range_list(0, @entries.size).count(child => @is_child(child, number))
+}
+
+pub spec fn Model.is_tally(self, tally: Tally, number: Int) -> Bool {
+  tally.piece_count == @child_count(number) and tally.bytes == @handed_out(number)
+}
+
 // A piece's size, less the sizes of its live children.
 pub spec fn Model.own_bytes(self, number: Int) -> Int {
   opaque
 
-  @get(number).size - range_list(0, @entries.size)
-    .sum(child => if @is_child(child, number) { @get(child).size } else { 0 })
+  @get(number).size - @handed_out(number)
 }
 
 // Whether a row has some pieces, oldest first, that all have its site and kind, and has their

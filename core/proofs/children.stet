@@ -74,7 +74,7 @@ pub spec fn Children.is_valid(self) -> Bool {
 
   claim if result { @slots.is_valid() and @loose.is_valid() }
 
-  @is_sound() and every number: Int {
+  @is_sound() and @bytes == @total() and every number: Int {
     if @moved.has(number) { @records.has(number) }
   }
 }
@@ -194,6 +194,7 @@ proof fn edit_keeps_valid(was: Children, now: Children, child: Child, edited: Ch
   require edited == Child { ..child, span: edited.span, allocator: edited.allocator }
   require identical(now.moved, was.moved)
     and identical(now.records, was.records.with_entry(child.number, edited))
+  require now.bytes == was.bytes - child.span.size + edited.span.size
   require now.slots.is_valid() and now.loose.is_valid()
   require every i: Int {
     now.slots.at(i)
@@ -213,10 +214,13 @@ proof fn edit_keeps_valid(was: Children, now: Children, child: Child, edited: Ch
   }
 
   prove now.is_placed() by { unfold now.is_placed() }
+
+  total_changes_at(was, now, child.number)
 }
 
 proof fn forgetting_keeps_valid(was: Children, now: Children, number: Int) {
   require was.is_sound()
+    and was.bytes == was.total()
     and was.kid(number) is none
     and identical(now, Children { ..was, moved: now.moved })
   require every other: Int {
@@ -228,4 +232,6 @@ proof fn forgetting_keeps_valid(was: Children, now: Children, number: Int) {
   }
 
   claim now.is_valid() and now.has_kids_of(was)
+
+  total_is_kept(was, now)
 }

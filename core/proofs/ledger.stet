@@ -370,6 +370,30 @@ proof fn room_has_children(books: Books, parent: Int) {
   }
 }
 
+// So that room's tally is the allocator's.
+proof fn room_has_tally(ledger: Ledger, parent: Int) {
+  spec model = ledger.model
+  spec id = ledger.books().room_of(parent)
+
+  require ledger.is_valid() and model.is_live(parent) and model.get(parent).allocator is not none
+
+  claim ledger.rooms.get(id) is some(room) and model.is_tally(room.children.tally(), parent)
+
+  room_has_children(ledger.books(), parent)
+  shows_room(ledger, id)
+  spec children = ledger.rooms[id].children
+  prove every number: Int {
+    model.is_child(number, parent) == (children.kid(number) is not none)
+  }
+
+  prove every number: Int {
+    children.size_of(number)
+      == if model.is_child(number, parent) { model.get(number).size } else { 0 }
+  }
+
+  tally_is_true(children, model.entries.size)
+}
+
 proof fn catches_up(books: Books, room: Int) {
   require books.is_sound() and books.to_settle.is_empty()
   decreases max(books.owner(room), 0)

@@ -80,3 +80,10 @@ spec fn Loose.has_no_overlaps(self) -> Bool {
     }
   }
 }
+
+pub proof fn counts_records(loose: Loose) {
+  require loose.is_valid()
+  claim loose.count() == range_list(0, loose.index_limit()).count(i => loose.at(i) is not none)
+
+  prove every i, record in loose.records { (loose.at(i) is none) == (record.number == no_number) }
+}

@@ -168,3 +168,10 @@ pub proof fn blocks_are_innermost(model: Model, bytes: Span) {
     if model.is_in_block(number, bytes) { finds_innermost(model, number, bytes.start) }
   }
 }
+
+pub proof fn blocks_have_empty_tallies(model: Model, number: Int) {
+  require model.is_nested() and model.get(number).allocator is none
+  claim model.child_count(number) == 0 and model.handed_out(number) == 0
+
+  prove every child: Int { not model.is_child(child, number) }
+}

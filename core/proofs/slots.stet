@@ -120,3 +120,19 @@ proof fn reciprocal_divides(distance: u64, stride: u64, reciprocal: u64) {
   claim distance < (quotient + 1) * stride
   claim if distance < 1 << 48 { quotient * stride <= distance }
 }
+
+// Every block's index is less than this.
+pub spec fn Slots.index_limit(self) -> Int {
+  claim every i: Int {
+    if @at(i) is not none { i < result }
+  }
+
+  @cells.size
+}
+
+pub proof fn counts_blocks(slots: Slots) {
+  require slots.is_valid()
+  claim slots.count() == range_list(0, slots.index_limit()).count(i => slots.at(i) is not none)
+
+  prove every i, cell in slots.cells { (slots.at(i) is none) == (cell == vacant) }
+}
