@@ -398,6 +398,9 @@ pub fn Checker.survey(self, allocator: Allocator, after: Int = 0) -> Survey fail
     @model().is_live(number) and @model().is_survey(result, number, after)
   }
 
+  // A whole survey has the bytes that a reset or a free of the allocator would tally.
+  claim if succeeds and after <= 0 { result.bytes == @model().handed_out(number) }
+
   claim if @model().is_live(number) and @model().made(allocator.piece) { succeeds }
   claim if fails Report(report) and @model().made(allocator.piece) {
     @model().explains(report, allocator.piece)

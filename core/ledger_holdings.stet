@@ -22,9 +22,17 @@ pub fn Ledger.holdings(self, outer: Place, after: Int) -> List<Holding> {
     if @model.is_inside(number, top) and number > after { lists(result, number) }
   }
 
+  claim if after <= 0 {
+    result.sum(holding => holding.bytes) == @model.handed_out(top)
+  }
+
   var found = @children_of(outer.child.allocator, proof_only(top)), next = 0
+  proof sums_children(@model, @sites.glossary(), top, found)
   while next < found.size {
     invariant is_searched(@model, @sites.glossary(), top, found, next)
+
+    // Each step only passes some of a piece's bytes on to its children.
+    invariant found.sum(holding => holding.bytes) == @model.handed_out(top)
 
     spec before = found
     children = @children_of(found[next].allocator, proof_only(found[next].piece.number))

@@ -40,6 +40,7 @@ pub fn summarize(
 
   claim result.piece_count == result.rows.sum(row => row.pieces.size)
   claim result.bytes == result.rows.sum(row => row.bytes)
+  claim result.bytes == (old holdings).sum(holding => holding.bytes)
 
   spec unsorted = holdings
   holdings.sort_by_int(holding => holding.piece.number)
@@ -56,12 +57,14 @@ pub fn summarize(
 fn group(holdings: [Holding], sites: Sites, model: ProofOnly<Model>) -> List<Row> {
   proved require are_counted(model, sites.glossary(), holdings) and are_by_age(holdings)
   claim are_rows_of(model, holdings, result) and are_by_oldest(result)
+  claim result.sum(row => row.bytes) == holdings.sum(holding => holding.bytes)
 
   var rows = List<Row>(), positions = Map<(Site, Kind), Int>()
   for done, holding in holdings {
     // The rows have just the pieces so far, and `positions` leads to each row.
     invariant are_rows_of(model, holdings[..done], rows) and are_by_oldest(rows)
     invariant finds_rows(positions, sites.glossary(), rows)
+    invariant rows.sum(row => row.bytes) == holdings[..done].sum(each => each.bytes)
 
     spec before = rows
     spec known = positions

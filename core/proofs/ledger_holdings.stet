@@ -111,6 +111,7 @@ proof fn search_finds(model: Model, sites: Glossary, top: Int, found: [Holding],
 
 proof fn sums_children(model: Model, sites: Glossary, parent: Int, children: [Holding]) {
   require are_children(model, sites, parent, children) and model.entries.size - 1 <= Int.max_value()
+  claim model.handed_out(parent) == children.sum(child => child.bytes)
   claim model.own_bytes(parent) == model.get(parent).size - children.sum(child => child.bytes)
 
   sums_listed(model, children)
