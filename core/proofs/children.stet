@@ -213,7 +213,7 @@ proof fn edit_keeps_valid(was: Children, now: Children, child: Child, edited: Ch
     if was.records.get(number) is some(other) { was.kid(number)?.span == other.span }
   }
 
-  prove now.is_placed() by { unfold now.is_placed() }
+  prove now.is_placed()
 
   total_changes_at(was, now, child.number)
 }

@@ -39,8 +39,6 @@ proof fn total_changes_at(was: Children, now: Children, number: Int) {
 proof fn total_is_kept(was: Children, now: Children) {
   require now.has_kids_of(was)
   claim now.total() == was.total()
-
-  total_changes_at(was, now, 0)
 }
 
 proof fn higher_limits_add_nothing(children: Children, limit: Int, higher: Int) {

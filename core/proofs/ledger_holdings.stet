@@ -76,7 +76,6 @@ proof fn search_goes_on(
   claim is_searched(model, sites, top, now, done + 1)
 
   spec parent = was[done].piece.number
-  prove every at in was.size..now.size { now[at] == children[at - was.size] }
   prove not is_opened(top, was, done, parent)
   prove every number: Int {
     is_opened(top, now, done + 1, number) == (number == parent or is_opened(top, was, done, number))

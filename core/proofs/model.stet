@@ -172,6 +172,4 @@ pub proof fn blocks_are_innermost(model: Model, bytes: Span) {
 pub proof fn blocks_have_empty_tallies(model: Model, number: Int) {
   require model.is_nested() and model.get(number).allocator is none
   claim model.child_count(number) == 0 and model.handed_out(number) == 0
-
-  prove every child: Int { not model.is_child(child, number) }
 }

@@ -121,12 +121,6 @@ proof fn adding_keeps_rows(
     every piece in row.pieces { piece.number < added.number }
   }
 
-  prove every number: Int {
-    if lists(holdings[..done], number) or number == added.number {
-      lists(holdings[..done + 1], number)
-    }
-  }
-
   prove identical(now, if at < was.size { was.with_item_at(at, now[at]) } else { was + [now[at]] })
 }
 
