@@ -48,8 +48,8 @@ A *piece* is a run of bytes that was carved. It's a *block* until it's made an *
 | `make_allocator(piece, name)` | Lets pieces be carved from a block. `carve_allocator` does both steps. |
 | `resize(by, piece, size)` | Grows or shrinks a piece where it is. |
 | `move(by, piece, to)` | Moves a piece and its contents within its allocator. It takes a new `size` too, as for realloc. |
-| `free(by, piece)`, `free_at(by, address)` | Ends a piece and everything inside it. |
-| `reset(allocator)` | Ends everything inside an allocator. |
+| `free(by, piece)`, `free_at(by, address)` | Ends a piece and everything inside it, and returns the `Tally` of what was inside. |
+| `reset(allocator)` | Ends everything inside an allocator, and returns its `Tally`. |
 | `check(piece, start, size)` | Checks an access through a pointer that came from that piece. An allocator may touch only what it hasn't handed out. |
 | `check_at(start, size)` | Checks that an access is inside one live block. |
 | `owners(address)` | Returns the chain of live pieces that own a byte, innermost first. |
@@ -81,6 +81,36 @@ chains, `owners` and `others` (core/report.stet).
   copy. But those that they make afterward aren't told apart, so keep each to its own: the other
   may take it for a piece of its own, and free that, or panic.
 - **A Checker has no lock.** If several tasks allocate, keep it in a shared type of your own.
+
+## What a reset or a free took back
+A reset returns a `Tally` of the live pieces that the allocator itself had handed out: their
+`piece_count`, and the sum of their sizes in `bytes`. A pool among them is one piece, of its whole
+size, so the bytes are those of a survey just before, though that may count more pieces. A free
+returns the same for what was still inside the freed piece, which is nothing for a block.
+
+```stet
+import tools/nestcheck { Checker, address_space }
+
+fn main() {
+  var checker = Checker.new()
+  level = checker.carve_allocator(address_space, "level", start: 0x1000, size: 1024)
+  bullets = checker.carve_allocator(level, "bullets", start: 0x1000, size: 256)
+  _ = checker.carve(bullets, start: 0x1000, size: 32)
+  _ = checker.carve(bullets, start: 0x1020, size: 32)
+
+  left = checker.free(level, bullets.piece)
+  if left.piece_count > 0 { Console.print("warning: bullets was freed with {left} still in it") }
+}
+```
+```text
+warning: bullets was freed with 2 pieces, 64 bytes still in it
+```
+
+Test `piece_count` and not `bytes`, since an empty piece has none. If you reset a pool so as to free
+it by its address, it's the reset's tally that has its blocks.
+
+You can ignore a tally without writing `_ =`. The exception is where Stet infers a type from the
+call, as at the end of a closure that's passed to `tasks.isolated`.
 
 ## Sites, and hunting a leak
 `carve`, `carve_allocator`, `free`, `free_at` and `reset` each take a `site`, which is any text that
@@ -137,7 +167,7 @@ A `Survey` has its `piece_count`, `bytes` and `rows`. Each `Row` has its `site`,
 A reset or a free visits nothing inside the piece: resetting an arena of a million pieces takes
 about a microsecond. Later carves tidy up after it, a little each. A reset allocates only to
 keep a site that's new, since carves reserve the rest (except in a Checker that has just been
-copied).
+copied). A tally takes no search either, since each allocator keeps a running total.
 
 The checker is quickest on blocks of under 64 KB that are evenly spaced, as a pool's are, or carved
 upward, as an arena's are. Those go in a row of *slots*, where a call finds them in a few steps
@@ -216,6 +246,9 @@ report is in core/report.stet.
   sent to that allocator. It's rejected, but needn't name another.
 - After a free, the piece and all that was inside it are dead. After a reset, all that was inside
   is. Nothing dead comes back to life, whatever is carved later.
+- The tally of a reset has the number of the allocator's live children just before, and the sum of
+  their sizes. That of a free has the same for the freed piece. A survey of that allocator with no
+  `after` has the same bytes.
 - `check` passes exactly when the piece is live, has all of the bytes and has handed none of them
   out. `check_at` passes exactly when they're all in one live block, or there are none.
 - A site has no part in whether a call is accepted, and a rejected call's isn't kept.
@@ -255,8 +288,8 @@ id is out of use when it's reused.
 - In a report: the names, the call that it repeats, which problem it gives (but for `gone`,
   `foreign` and `wrong_allocator` as above), whose chain `others` is, the size of a dead piece,
   which piece it says was freed or reset, and the wording, which includes how sites are printed.
-- In a survey: its `allocator`, its printed text, that its rejection is just like a reset's, and
-  that its bytes add up to what the allocator has handed out, with none counted twice.
+- In a survey: its `allocator`, its printed text, and that its rejection is just like a reset's.
+- A tally's printed text.
 - What sites and surveys cost. test/surveys.stet checks that a million blocks take under a second,
   and that a small pool isn't slowed by what's outside it.
 - That new Checkers get different ids, that another Checker's handle causes no panic, and what's in
@@ -270,5 +303,5 @@ id is out of use when it's reused.
 
 The tests use examples, compare random calls with a plain checker that looks at every byte
 (tests/plain.tests), and compare whole reports with a reference checker's on generated pools and
-arenas (tests/workload.tests). Both comparisons include sites, surveys, and calls with another
-Checker's handles.
+arenas (tests/workload.tests). Both comparisons include sites, surveys, tallies, and calls with
+another Checker's handles.

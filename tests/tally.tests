@@ -112,3 +112,14 @@ test "a tally can have every byte that there is, and prints no commas" {
   checker.move(heap, block, 0)
   expect "{checker.reset(heap)}" == "1001 pieces, 18446744073709551615 bytes"
 }
+
+test "README.md's pool is freed too early" {
+  var checker = Checker.new()
+  level = checker.carve_allocator(address_space, "level", start: 0x1000, size: 1024)
+  bullets = checker.carve_allocator(level, "bullets", start: 0x1000, size: 256)
+  _ = checker.carve(bullets, start: 0x1000, size: 32)
+  _ = checker.carve(bullets, start: 0x1020, size: 32)
+
+  left = checker.free(level, bullets.piece)
+  expect left.piece_count > 0 and "{left}" == "2 pieces, 64 bytes"
+}
