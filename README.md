@@ -226,70 +226,78 @@ A survey visits all that's inside its allocator, even with `after`. It needs abo
 piece while it runs, and its result keeps a handle for each.
 
 ## What's proved, and what's tested
-core/model.stet says the rules as a plain list of pieces, with their addresses and parents. The
-claims in nestcheck.stet tie every public call to that list, shortcuts included, after any sequence
-of calls. The proofs go all the way down, through the rooms, the rows of slots and the B+ tree. To
-see what they promise, read those two files and core/proofs/rules.stet. The claim on a printed
-report is in core/report.stet.
+core/model.stet says the rules for a plain list of pieces, with their addresses and parents. The
+claims in nestcheck.stet say that every public call acts as it would on that list, after any
+sequence of calls, however the pieces are really stored. To see what they promise, read those two
+files and core/proofs/rules.stet. The claim on a printed report is in core/report.stet.
 
-**Proved,** of every call that returns:
+**Proved,** of the pieces:
 - Every piece lies wholly inside its parent, and overlaps no sibling.
+- After a free, the piece and all that was inside it are dead. After a reset, all that was inside
+  is. A dead piece's handle never works again, whatever is carved later.
+- An accepted call changes only its piece and what's inside that. A rejected one changes nothing.
+
+Of which calls are accepted, whatever their sites:
 - `carve` and `carve_allocator` accept exactly the bytes that are inside a live allocator and clear
   of its other pieces. `make_allocator` accepts exactly a live block.
 - `resize` and `move` accept exactly a live piece that's sent to its own allocator, stays inside it,
   meets no sibling and cuts off nothing. What's inside the piece moves with it.
-- `free` succeeds exactly when a live piece is sent to its own allocator. `free_at` does the same
-  for the innermost piece at the address, which has to start there. `reset` accepts exactly a live
-  allocator.
+- `free` accepts exactly a live piece that's sent to its own allocator. `free_at` does the same for
+  the innermost piece at the address, which has to start there.
+- `reset` and `survey` accept exactly a live allocator.
+- `check` passes exactly when the piece is live, has all of the bytes and has handed none of them
+  out. `check_at` passes exactly when they're all in one live block, or there are none.
+
+Of what calls return:
+- A tally has the number of live pieces that the reset or freed piece had itself handed out, and the
+  sum of their sizes. A survey of that allocator just before, with no `after`, has the same bytes.
+- A survey has each live piece inside its allocator that's newer than `after`, once, and no other.
+  There's one row for each site and kind, with its pieces oldest first. The rows go from most bytes
+  to fewest, and in a tie by oldest piece.
+- A row's bytes are its pieces' sizes less what they've handed out, and a survey's totals are the
+  sums of its rows.
+- `span_of`, `allocator_of`, `piece_at` and `owners` give the right pieces, addresses and sizes, and
+  `carve_count` the right count.
+
+Of reports on this Checker's own pieces:
 - A free, a resize or a move of a live piece that's sent to the wrong allocator names the right one.
   The exception is a `free_at` of an allocator's own first byte, with nothing carved there, that's
   sent to that allocator. It's rejected, but needn't name another.
-- After a free, the piece and all that was inside it are dead. After a reset, all that was inside
-  is. Nothing dead comes back to life, whatever is carved later.
-- The tally of a reset has the number of the allocator's live children just before, and the sum of
-  their sizes. That of a free has the same for the freed piece. A survey of that allocator with no
-  `after` has the same bytes.
-- `check` passes exactly when the piece is live, has all of the bytes and has handed none of them
-  out. `check_at` passes exactly when they're all in one live block, or there are none.
-- A site has no part in whether a call is accepted, and a rejected call's isn't kept.
-- An accepted call changes only its piece and what's inside that. A rejected one changes nothing.
-- `span_of`, `allocator_of`, `piece_at` and `owners` give the list's answers. The first two never
-  panic or hang.
-- A report has the whole chain of its piece, with the address and size of each live owner, unless it
-  says that the piece is dead and forgotten. It says `gone` exactly when the piece is dead. Its
-  second chain, `others`, has no gaps, but may be empty. Under "runs into", it never begins with
-  the report's own piece.
-- Every owner in a chain, live or gone, has the site that its carve was given, or none if that was
-  empty. A report's `ending_site` is that of the call that first ended its piece. It's none if the
-  piece is live, forgotten or another Checker's.
-- `survey` accepts exactly a live allocator, and its report is as for any other call. Its rows have
-  the handle of each live piece inside that's newer than `after`, once, and no other. There's one
-  row for each site and kind, with its pieces oldest first, and the rows are in the right order. A
-  row's bytes are its pieces' sizes less those of their live children, and the totals are the sums
-  of the rows. `carve_count` is the number of pieces in the list.
-- A printed report has some text for every owner in both of its chains, however deep the nesting.
-  What that text says, its order and its heading are only tested.
-- If two Checkers have different ids, their handles are unequal, but for `address_space`, which is
-  good in both. Each rejects every call that has a handle of the other's. If that's the piece, or
-  the allocator of a carve or a reset, the problem is `foreign` and `owners` is empty. If it's only
-  the allocator that a piece was sent to, the report is as for any wrong one, with `others` empty.
-  `span_of` and `allocator_of` give none. A Checker's own handle is never called `foreign`.
+- A report says `gone` exactly when its piece is dead.
+- It has the piece's whole chain, with the address and size of each live owner, unless it says that
+  the piece is dead and forgotten.
+- Its second chain, `others`, skips no owner, but may be empty. Under "runs into", it never begins
+  with the report's own piece.
+- Every owner in a chain, live or gone, has the site that its carve was given.
+- `ending_site` is the site of the call that first ended the piece. It's none if the piece is live
+  or forgotten.
+- Printing a report passes over no owner, however deep the nesting. But what's printed for each, and
+  under which heading, is only tested.
 
-**Where the proofs stop.** But for the last point, they take the handles to have come from this
-Checker. With one that a copy made later, a call still accepts only what's allowed for the piece
-that has the same number here, but it may be rejected with any report, or panic. They don't rule
-out a panic or a hang outside `span_of` and `allocator_of`, and they say nothing about time or
-memory.
+Of two Checkers that drew different ids:
+- Their handles are unequal, but for `address_space`, which is good in both.
+- Each rejects every call that has a handle of the other's, and `span_of` and `allocator_of` give
+  none for it.
+- The problem is `foreign`, with no `owners` and no `ending_site`. But if only the allocator of a
+  free, a resize or a move is the other's, it's reported as any wrong one is, with `others` empty.
+- A Checker's own handle is never called `foreign`.
 
-**Checked at run time,** by a panic that only a bug here could cause: that a room or an allocator's
-id is out of use when it's reused.
+**Where the proofs stop.**
+- They say what a call does if it returns. Only `span_of` and `allocator_of` are proved never to
+  panic or hang, and nothing is proved about time or memory.
+- They don't protect you from a handle that a copy of this Checker made later. A call with one
+  accepts only what's allowed for the piece that has the same number here, but it may instead be
+  rejected with any report, or panic.
+
+**Checked at run time,** by a panic that only a bug here could cause: that the checker reuses an
+allocator's records only once they're out of use.
 
 **Only tested:**
-- In a report: the names, the call that it repeats, which problem it gives (but for `gone`,
-  `foreign` and `wrong_allocator` as above), whose chain `others` is, the size of a dead piece,
-  which piece it says was freed or reset, and the wording, which includes how sites are printed.
-- In a survey: its `allocator`, its printed text, and that its rejection is just like a reset's.
-- A tally's printed text.
+- Allocators' names, wherever they're given, and the printed text of reports, surveys and tallies.
+- In a report: the call that it repeats, which problem it gives (but for `gone`, `foreign` and
+  `wrong_allocator` as above), whose chain `others` is, the size of a dead piece, and which piece it
+  says was freed or reset.
+- In a survey: its `allocator`, and that its rejection is just like a reset's.
 - What sites and surveys cost. test/surveys.stet checks that a million blocks take under a second,
   and that a small pool isn't slowed by what's outside it.
 - That new Checkers get different ids, that another Checker's handle causes no panic, and what's in
@@ -299,7 +307,7 @@ id is out of use when it's reused.
   pools, and tests/reset.tests checks that a reset allocates nothing but a new site's text.
 - That calls on blocks don't slow down in step with the size of their arena. test/growth.stet times
   the same calls among 500 blocks and among 500,000.
-- That good calls take the shortcuts, that memory is reused, and that good handles cause no panic.
+- That good calls are quick, that memory is reused, and that good handles cause no panic.
 
 The tests use examples, compare random calls with a plain checker that looks at every byte
 (tests/plain.tests), and compare whole reports with a reference checker's on generated pools and
