@@ -68,3 +68,85 @@ a mistake or mislead a reader:
 - `check_at` and `free_at` take a stale pointer for a good one once its address is carved again.
 - After a short slide, an old address that's still inside the piece passes `check`.
 - A site with a newline in it can print what looks like one more owner.
+
+## 2027-01-09, a second review, at c3e04ad
+I looked where the review above didn't, and found no wrong answer and no panic. There are two small
+bugs, both in speed.
+
+### What I tried
+All of it was through programs that import the package, and the demo.
+- 17 million calls with another Checker's handles, live and dead, even where both Checkers had made
+  the very same carves. Each was rejected as NOTES.md says. The 4.5 million calls between them, of
+  which 700,000 were accepted, printed the same as in a Checker that was left alone.
+- 9,000 copies in mid-run. Changing either one never changed the other's answers.
+- Two Checkers in a user's plain, generated and simulated tests, and eight tasks sharing one.
+- Real kinds of allocator, with 16,000 to a million blocks: a malloc with size classes and realloc,
+  a ring, a stack that grows downward, compacting and copying collectors, a buddy tree and slabs.
+  Also pools that grow as they fill. No good call was rejected, and none took quadratic time.
+- The time of single resets and frees, the memory that the history takes, reports that aren't
+  caught, wild addresses, and the gaps that README.md and NOTES.md name.
+
+### Bug 1: `check_at` slows down with depth in the later pages of a block
+This is not the bug above. It needs no move or reset, and more carves don't cure it.
+
+**Input.** Carve a heap of 1 MB at 0x100000, and a block of 64 bytes at its start. Nest allocators
+in the heap, each of 64 KB at 0x110000, and carve a block of 8192 bytes at 0x110000 from the
+innermost. Call `check_at(0x110000, 4)` a million times, and then `check_at(0x111000, 4)`.
+
+**Right answer.** Both are quick. README.md says of blocks of under 64 KB that "a call finds them in
+a few steps however deep they're nested".
+
+**What it did.** Both pass, but the second is slow, and is as slow after 200,000 more carves. A
+`check` of the same bytes by handle takes under 3 ns at each depth. A pool of 32 blocks of 16 KB is
+as slow at the end of each block.
+
+| Depth, with the heap | At 0x110000 | At 0x111000 |
+|-:|-:|-:|
+| 4 | 2 ns | 26 ns |
+| 10 | 2 ns | 85 ns |
+| 100 | 2 ns | 1,150 ns |
+| 1,000 | 2 ns | 12,000 ns |
+
+### Bug 2: one reset with a new site takes longer the more pools its arena has
+**Input.** Carve a level of 4 GB. Twelve times over, fill it with pools of 256 bytes that have no
+sites, and reset it, with the sites "r1" to "r12" in turn.
+
+**Right answer.** Each reset takes a few microseconds. Rule 7 in NOTES.md says that it "takes the
+same time however many pieces it contains".
+
+**What it did.** The ninth is slow on every run. It's a single pause, and there's none if every
+reset has the same site. Nor did I see it when the first eight sites were given to carves.
+
+| Pools | The ninth reset | The others, typically |
+|-:|-:|-:|
+| 1,000 | 40 us | 1 us |
+| 100,000 | 550 us | 2 us |
+| 1,000,000 | 1,900 us | 3 us |
+
+### For the owner to decide
+1. **Should a report that isn't caught still give its whole chain?** README.md's examples let most
+   calls fail out of `main`. Stet then logs the report on one line, with `\x0a` for each newline,
+   and cuts it off with "..." at 1,000 bytes. Case: nest "a1" to "a100", each of 64 bytes at 0x1000,
+   carve 8 bytes at 0x1000, and check 1 byte at 0x1008 through that block. Only 25 of the 201 owners
+   are logged. The cut begins at a depth of 13, or of 6 with sites such as
+   "src/world/level_loader.stet:2". That's Stet's way of logging, and `Console.print` has no such
+   limit, but README.md doesn't warn of it.
+2. **Should the memory for pools be given back once they're gone?** Carve a level from a heap, with
+   200,000 pools of one block each, and free it. Then carve and free one block 10 million times,
+   which is far past the history. With only the heap live, the program still holds 139 MB of the
+   141 MB that it had when full. The carves and frees alone take 7 MB. README.md says that memory
+   "follows the most pieces that each live allocator has held at once", which suggests a fall.
+3. **Should a small arena's history take less memory?** Carve one block of 64 bytes from an arena
+   and reset it, a million times. That takes 38 MB, or 69 MB if the block has 100,000 bytes, against
+   7 MB if the block is freed instead. It's bounded, and a shorter `history` cures it, but README.md
+   gives no figure for the history.
+
+These gaps act as README.md or NOTES.md says, and earlier tickets settled them. Each can still
+trouble a user:
+- A plain bump arena gives the same address again after a request for no bytes. That next carve is
+  rejected as an overlap, and so is every retry until the empty piece has ended.
+- A free that's sent to another Checker's "arena" #1 prints `block #3 belongs to "arena" #1`, if
+  both name their arenas alike. Nothing in it says that there are two Checkers.
+- Once the next level has had 70,000 carves, a stale handle from the last one is rejected with none
+  of its owners, under the default history.
+- Sites with a frame number in them took 230 MB after 3 million carves, with no block live.
