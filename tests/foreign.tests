@@ -2,7 +2,6 @@
 
 import nestcheck { Allocator, Checker, Piece, Report, Span, address_space }
 import sim
-import tasks
 import ./game { report_of }
 
 data Worker { checker: Checker, heap: Allocator, pool: Allocator, block: Piece }
@@ -108,19 +107,39 @@ test "a copy of a checker takes its handles, and leaves it as it was" {
   expect a.checker.span_of(a.block) is not none
 }
 
-// A copy counts as the same checker, so this isn't reported. But it mustn't damage the records.
-test "an allocator that a copy made later can't carve from, reset or survey the block with its number" {
-  call = each(0..3)
-  sim.allow_panics(1)
-  expect tasks.isolated(() => {
-    var checker = Checker.new(), other = copy checker
-    stranger = other.carve_allocator(address_space, "stranger", 0, 1 << 20)
-    block = checker.carve(address_space, 0, 1 << 20)
-    if block != stranger.piece { return }
-    match call {
-      0 => _ = checker.carve(stranger, 0, 8)
-      1 => _ = checker.reset(stranger)
-      else => _ = checker.survey(stranger)
-    }
-  }) fails tasks.StopReport { .. }
+// After the copy, #2 is a block in the original and an allocator in the copy.
+data Fork { original: Checker, block: Piece, other: Checker, shards: Allocator }
+
+fn new_fork() -> Fork {
+  var original = Checker.new()
+  pool = original.carve_allocator(address_space, "pool", 0x1000, 256)
+  var other = copy original
+  block = original.carve(pool, 0x1000, 32)
+  shards = other.carve_allocator(pool, "shards", 0x1000, 32)
+  Fork { original, block, other, shards }
+}
+
+fn use_allocator(edit checker: Checker, allocator: Allocator, call: Int) fails Report {
+  match call {
+    0 => _ = checker.reset(allocator)
+    1 => _ = checker.survey(allocator)
+    2 => _ = checker.carve(allocator, 0x1000, 8)
+    else => _ = checker.carve_allocator(allocator, "inner", 0x1000, 8)
+  }
+}
+
+test "an allocator that a copy made later is foreign where its number is a live block's" {
+  var fork = new_fork()
+  call = each(0..4)
+  action = ["reset", "survey", "carve of 8 bytes at 0x1000"][min(call, 2)]
+  expect "{report_of(() => use_allocator(edit fork.original, fork.shards, call))}"
+    == "bad {action}: the handle is from another Checker"
+  expect fork.original.carve_count() == 2 and fork.original.check(fork.block, 0x1000, 32) succeeds
+  expect use_allocator(edit fork.other, fork.shards, call) succeeds
+}
+
+test "but a carve from it that's outside that block is reported as outside" {
+  var fork = new_fork()
+  report = report_of(() => { _ = fork.original.carve(fork.shards, 0x1000, 33) })
+  expect report.problem == :outside and report.owners[0].piece == fork.block
 }
