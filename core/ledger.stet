@@ -287,8 +287,8 @@ pub fn Ledger.add(
   site: Str,
   for_allocator: Bool = false,
 ) -> Piece {
-  require parent.is_allocator()
   proved require @is_valid()
+    and parent.is_allocator()
     and @describes(parent)
     and @model.has_room(parent.child.number, span.start, span.size)
   claim @is_valid() and result.number == (old @model).entries.size
@@ -427,8 +427,7 @@ pub fn Ledger.free(edit self, place: Place, site: Str) -> ignorable Tally {
 }
 
 pub fn Ledger.reset(edit self, place: Place, site: Str) {
-  require place.is_allocator()
-  proved require @is_valid() and @describes(place)
+  proved require @is_valid() and @describes(place) and place.is_allocator()
   claim @is_valid() and @model == (old @model).ended(place.child.number, is_freed: false, site)
 
   room = @room_of(place)

@@ -8,8 +8,7 @@ pub data Holding { piece: Piece, site: Site, allocator: u32, bytes: u64 }
 
 // Returns the pieces inside an allocator whose numbers are higher than `after`, in no given order.
 pub fn Ledger.holdings(self, outer: Place, after: Int) -> List<Holding> {
-  require outer.is_allocator()
-  proved require @is_valid() and @is_place(outer)
+  proved require @is_valid() and @is_place(outer) and outer.is_allocator()
   spec top = outer.child.number
   claim are_distinct(result) and every holding in result {
     holding.is_true(@model, @sites.glossary())
