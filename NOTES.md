@@ -1,7 +1,9 @@
 # Notes
 
 ## Open questions about the spec
-None.
+1. A copy's allocator can be taken for a live block here. Should a carve from it that doesn't fit in
+   that block be `foreign` too? It never panicked, and such calls have to keep their answers, so
+   it's still `outside`, with the block's chain.
 
 ## Rules that must always hold
 1. Every piece lies wholly inside its parent, and overlaps no sibling.
@@ -14,7 +16,8 @@ None.
 6. A rejected call changes nothing.
 7. Resetting an arena takes the same time however many pieces it contains, and freeing one visits
    nothing inside it.
-8. A handle from another Checker never passes a check, changes anything or causes a panic.
+8. A handle from another Checker never passes a check or changes anything. No handle causes a panic,
+   whichever Checker or copy made it.
 9. A survey counts every live piece that it covers exactly once, no other piece, and no byte twice.
 10. A site is never shown for the wrong piece or call, whatever has been moved or reused since.
 11. Sites never change whether a call is accepted, or any part of an answer but its sites and the
@@ -51,8 +54,8 @@ None.
 - Handles from different Checkers are unequal, even if they print alike. Every Checker numbers its
   pieces from 1, and no report shows its id, so reports read the same on every run.
 - A handle that a copy of this Checker made later is taken for the piece with its number here, or is
-  rejected. If it's an allocator's and that piece is a block, a carve from it, or a reset or a
-  survey of it, panics.
+  rejected. If it's an allocator's and that piece is a live block, a reset or a survey of it, or a
+  carve that fits in it, is rejected as `foreign`, with both chains empty.
 - A chain of owners leaves out the address space, and gives no address for a piece that's gone.
 - Two sites are the same only if their bytes are. Only the empty text is no site: a space is one.
 - A piece has its carve's site for life, through any resize, move or `make_allocator`.

@@ -79,7 +79,8 @@ chains, `owners` and `others` (core/report.stet).
   or about 10^-19.
 - **A copy of a Checker counts as the same one.** Both take the handles that were made before the
   copy. But those that they make afterward aren't told apart, so keep each to its own: the other
-  may take it for a piece of its own, and free that, or panic.
+  may take it for a piece of its own, and free that. It never panics, though. If it takes an
+  allocator for a live block, it rejects a reset, a survey or a carve that fits as `foreign`.
 - **A Checker has no lock.** If several tasks allocate, keep it in a shared type of your own.
 
 ## What a reset or a free took back
@@ -282,12 +283,16 @@ Of two Checkers that drew different ids:
   free, a resize or a move is the other's, it's reported as any wrong one is, with `others` empty.
 - A Checker's own handle is never called `foreign`.
 
+Of a copy's allocator that has the very handle of a live block here:
+- A reset or a survey of it, or a carve that fits in the block, is rejected as `foreign`, with both
+  chains empty.
+
 **Where the proofs stop.**
 - They say what a call does if it returns. Only `span_of` and `allocator_of` are proved never to
   panic or hang, and nothing is proved about time or memory.
-- They don't protect you from a handle that a copy of this Checker made later. A call with one
-  accepts only what's allowed for the piece that has the same number here, but it may instead be
-  rejected with any report, or panic.
+- They say little else of a handle that a copy of this Checker made later. A call with one accepts
+  only what's allowed for the piece that has the same number here, but it may instead be rejected
+  with any report.
 
 **Checked at run time,** by a panic that only a bug here could cause: that the checker reuses an
 allocator's records only once they're out of use.
@@ -300,8 +305,8 @@ allocator's records only once they're out of use.
 - In a survey: its `allocator`, and that its rejection is just like a reset's.
 - What sites and surveys cost. test/surveys.stet checks that a million blocks take under a second,
   and that a small pool isn't slowed by what's outside it.
-- That new Checkers get different ids, that another Checker's handle causes no panic, and what's in
-  `others` when the problem is `foreign`.
+- That new Checkers get different ids, that no handle of another Checker's or a copy's causes a
+  panic, and what's in `others` when another Checker's handle is `foreign`.
 - That a dead piece is explained for exactly `history` carves, and that the default is 65,536.
 - That a reset or a free is quick. test/scale.stet times both on arenas of a million blocks or
   pools, and tests/reset.tests checks that a reset allocates nothing but a new site's text.

@@ -77,7 +77,10 @@ pub inline fn Checker.carve(
 
   claim if is_allowed and was.made(from.piece) { succeeds }
   claim if fails { identical(self, old self) }
-  claim if fails Report(report) and was.made(from.piece) { was.explains(report, from.piece) }
+  claim if fails Report(report) and was.made(from.piece) {
+    was.explains_carve(report, from, start, size)
+  }
+
   claim if was.is_foreign(from.piece) { fails Report(report) and disowns(report) }
 
   // It accepts only bytes inside a live parent.
@@ -130,7 +133,10 @@ pub fn Checker.carve_allocator(
 
   claim if is_allowed and was.made(from.piece) { succeeds }
   claim if fails { identical(self, old self) }
-  claim if fails Report(report) and was.made(from.piece) { was.explains(report, from.piece) }
+  claim if fails Report(report) and was.made(from.piece) {
+    was.explains_carve(report, from, start, size)
+  }
+
   claim if was.is_foreign(from.piece) { fails Report(report) and disowns(report) }
 
   bytes = Span { start, size }
@@ -281,10 +287,10 @@ pub fn Checker.reset(edit self, allocator: Allocator, site: Str = "") -> ignorab
   }
 
   claim if succeeds { was.is_tally(result, number) }
-  claim if was.is_live(number) and was.made(allocator.piece) { succeeds }
+  claim if was.made(allocator.piece) { succeeds == was.is_live_allocator(number) }
   claim if fails { identical(self, old self) }
   claim if fails Report(report) and was.made(allocator.piece) {
-    was.explains(report, allocator.piece)
+    was.explains_allocator(report, allocator)
   }
 
   claim if was.is_foreign(allocator.piece) { fails Report(report) and disowns(report) }
@@ -294,7 +300,7 @@ pub fn Checker.reset(edit self, allocator: Allocator, site: Str = "") -> ignorab
     if succeeds and was.is_inside(inner.number, number) { @span_of(inner) is none }
   }
 
-  place = @live(allocator.piece, :reset)
+  place = @live_allocator(allocator, :reset)
   taken = @ledger.tally(place)
   @ledger.reset(place, site)
   taken
@@ -401,14 +407,14 @@ pub fn Checker.survey(self, allocator: Allocator, after: Int = 0) -> Survey fail
   // A whole survey has the bytes that a reset or a free of the allocator would tally.
   claim if succeeds and after <= 0 { result.bytes == @model().handed_out(number) }
 
-  claim if @model().is_live(number) and @model().made(allocator.piece) { succeeds }
+  claim if @model().made(allocator.piece) { succeeds == @model().is_live_allocator(number) }
   claim if fails Report(report) and @model().made(allocator.piece) {
-    @model().explains(report, allocator.piece)
+    @model().explains_allocator(report, allocator)
   }
 
   claim if @model().is_foreign(allocator.piece) { fails Report(report) and disowns(report) }
 
-  place = @live(allocator.piece, :survey)
+  place = @live_allocator(allocator, :survey)
   survey.summarize(
     @ledger.owner_at(place),
     @ledger.holdings(place, after),
@@ -473,16 +479,27 @@ fn Checker.live(self, piece: Piece, action: Action) -> Place fails Report {
   @ledger.locate(piece) else fail @missing(piece, action)
 }
 
+fn Checker.live_allocator(self, allocator: Allocator, action: Action) -> Place fails Report {
+  place = @live(allocator.piece, action)
+  confirm_allocator(place, action)
+  place
+}
+
+// An allocator's handle leads to a block only if a copy of this Checker made it.
+fn confirm_allocator(place: Place, action: Action) fails Report {
+  if not place.is_allocator() { fail Report { action, problem: :foreign, owners: [] } }
+}
+
 // Returns the allocator's place, if it may carve those bytes.
 fn Checker.with_room_for(self, from: Allocator, bytes: Span) -> Place fails Report {
-  spec has_room = @model().has_room(from.piece.number, bytes.start, bytes.size)
+  spec is_allowed = @model().may_carve(from.piece.number, bytes.start, bytes.size)
   claim if succeeds {
-    has_room and @ledger.describes(result) and result.child.number == from.piece.number
+    is_allowed and @ledger.describes(result) and result.child.number == from.piece.number
   }
 
   claim if succeeds { @span_of(from.piece) is some(outer) and outer.holds(bytes) }
   claim if fails Report(report) and @model().made(from.piece) {
-    not has_room and @model().explains(report, from.piece)
+    not is_allowed and @model().explains_carve(report, from, bytes.start, bytes.size)
   }
 
   parent = @live(from.piece, :carve(bytes))
@@ -495,6 +512,7 @@ fn Checker.with_room_for(self, from: Allocator, bytes: Span) -> Place fails Repo
     fail @report(:carve(bytes), :overlap, parent, @chain(sibling))
   }
 
+  confirm_allocator(parent, :carve(bytes))
   parent
 }
 

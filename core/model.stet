@@ -66,6 +66,10 @@ pub spec fn Entry.is_at(self, span: Span) -> Bool { @start == span.start and @si
 
 pub spec fn Model.is_live(self, number: Int) -> Bool { @get(number).is_live }
 
+pub spec fn Model.is_live_allocator(self, number: Int) -> Bool {
+  @is_live(number) and @get(number).allocator is not none
+}
+
 pub spec fn Model.is_child(self, number: Int, parent: Int) -> Bool {
   @is_live(number) and number != 0 and @get(number).parent == parent
 }
@@ -282,6 +286,29 @@ pub spec fn Model.explains_owner(self, report: Report, by: Allocator, piece: Pie
 // Whether a report says that its piece is another Checker's, and gives it no owners here.
 pub spec fn disowns(report: Report) -> Bool {
   report.problem is :foreign and report.owners.is_empty() and report.ending_site is none
+}
+
+// Whether a report is right for a call on an allocator. One that a copy of this Checker made later
+// can have a live block's handle, and then it's called foreign.
+pub spec fn Model.explains_allocator(self, report: Report, allocator: Allocator) -> Bool {
+  entry = @get(allocator.piece.number)
+  if entry.is_live and entry.allocator is none {
+    return disowns(report) and report.others.is_empty()
+  }
+
+  @explains(report, allocator.piece)
+}
+
+// The same for a carve, except that a lack of room comes first.
+pub spec fn Model.explains_carve(
+  self,
+  report: Report,
+  from: Allocator,
+  start: Int,
+  size: Int,
+) -> Bool {
+  if @has_room(from.piece.number, start, size) { return @explains_allocator(report, from) }
+  @explains(report, from.piece)
 }
 
 // Whether a report is right for a piece that was sent to an allocator, when either is foreign.
