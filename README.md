@@ -68,6 +68,9 @@ chains, `owners` and `others` (core/report.stet).
   `free_at` of it that's sent to the arena is missed, and ends the whole pool. So call
   `free(arena, pool.piece)` for the pool and `free(pool, block)` for the block, which get both
   right. If you have to free the pool by its address, `reset` it first.
+- **An empty piece takes one address,** as with `malloc(0)`. So if your arena gives out the same
+  address again after a request for no bytes, that next carve is rejected as an overlap. Either
+  leave empty requests unreported, or have the arena move on by a byte after each.
 - **A stale handle is rejected forever.** Its report says how it ended and what it was inside for at
   least the next 65,536 carves, or as many as you ask for with `Checker.new(history: n)`. If a level
   takes more carves than that to fill, ask for more, to have the last level's pieces explained.

@@ -33,6 +33,15 @@ test "an empty piece has an address of its own" {
   expect game.checker.carve(game.pool, 0x1121, 0) succeeds
 }
 
+test "so an arena has to move on by a byte after an empty request" {
+  var checker = Checker.new()
+  arena = checker.carve_allocator(address_space, "arena", 0x1000, 1024)
+  _ = checker.carve(arena, 0x1000, 0)
+  report = report_of(() => { _ = checker.carve(arena, 0x1000, 32) })
+  expect "{report}".lines()[0] == "bad carve of 32 bytes at 0x1000: it overlaps block #2"
+  expect checker.carve(arena, 0x1001, 32).number == 3
+}
+
 test "a heap can have any address but the last" {
   var checker = Checker.new()
   expect checker.carve(address_space, 1, top) fails Report { problem: :outside, .. }
