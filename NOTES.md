@@ -14,8 +14,8 @@
    one that the caller named, or is a plain block if the caller named none.
 5. A report gives the whole chain of owners, and prints every one, however deep the nesting.
 6. A rejected call changes nothing.
-7. Resetting an arena takes the same time however many pieces it contains, and freeing one visits
-   nothing inside it.
+7. Resetting an arena takes the same time however many pieces it contains, whatever sites have been
+   given, and freeing one visits nothing inside it.
 8. A handle from another Checker never passes a check or changes anything. No handle causes a panic,
    whichever Checker or copy made it.
 9. A survey counts every live piece that it covers exactly once, no other piece, and no byte twice.

@@ -171,7 +171,8 @@ A `Survey` has its `piece_count`, `bytes` and `rows`. Each `Row` has its `site`,
 A reset or a free visits nothing inside the piece: resetting an arena of a million pieces takes
 about a microsecond. Later carves tidy up after it, a little each. A reset allocates only to
 keep a site that's new, since carves reserve the rest (except in a Checker that has just been
-copied). A tally takes no search either, since each allocator keeps a running total.
+copied). Keeping a new site takes a few microseconds at most, whichever calls gave the earlier ones,
+and about 10 once resets and frees have given a million. A tally takes no search either, since each allocator keeps a running total.
 
 The checker is quickest on blocks of under 64 KB that are evenly spaced, as a pool's are, or carved
 upward, as an arena's are. Those go in a row of *slots*, where a call finds them in a few steps
@@ -312,7 +313,8 @@ allocator's records only once they're out of use.
   panic, and what's in `others` when another Checker's handle is `foreign`.
 - That a dead piece is explained for exactly `history` carves, and that the default is 65,536.
 - That a reset or a free is quick. test/scale.stet times both on arenas of a million blocks or
-  pools, and tests/reset.tests checks that a reset allocates nothing but a new site's text.
+  pools, and test/pauses.stet does with new sites. tests/reset.tests checks that a reset allocates
+  only for a new site, and that neither builds a large table for one.
 - That calls on blocks don't slow down in step with the size of their arena. test/growth.stet times
   the same calls among 500 blocks and among 500,000.
 - That good calls are quick, that memory is reused, and that good handles cause no panic.

@@ -295,7 +295,7 @@ pub fn Ledger.add(
   claim @model == (old @model).carved(result, parent.child.number, span.start, span.size, site)
 
   if @last_number >= @next_upkeep { @do_upkeep() }
-  kept = @keep_site(site)
+  kept = @keep_site(site, may_pause: true)
   @reserve_for_resets()
   spec was = @books()
   room = @room_of(parent)
@@ -448,12 +448,12 @@ pub fn Ledger.reset(edit self, place: Place, site: Str) {
   proof reset_keeps_sound(was, @books(), owner, place, fresh, site)
 }
 
-inline fn Ledger.keep_site(edit self, text: Str) -> Site {
+inline fn Ledger.keep_site(edit self, text: Str, may_pause: Bool = false) -> Site {
   proved require @is_valid()
   claim @is_valid() and identical(self, Ledger { ..old self, sites: @sites })
   claim @sites.glossary().means(result, site_of(text))
 
-  site = @sites.add(text)
+  site = @sites.add(text, may_pause)
   proof new_site_keeps_sound((old self).books(), @books())
   site
 }

@@ -163,11 +163,11 @@ fn Ledger.reserve_for_resets(edit self) {
   @reserve_sites_for_resets()
 }
 
-// Each of those resets may have a new site.
+// This is so that the next reset with a new site usually allocates just its text.
 fn Ledger.reserve_sites_for_resets(edit self) {
   claim identical(@books(), (old self).books())
 
-  @sites.reserve(@tenancies.size)
+  @sites.reserve()
 }
 
 fn Ledger.do_upkeep(edit self) {

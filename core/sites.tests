@@ -1,8 +1,9 @@
-test "equal texts are one site, and each site gives back its text" (texts: List<Text>) {
+test "equal texts are one site, and each site gives back its text" (calls: List<(Text, Bool)>) {
   var sites = Sites.new()
-  added = texts.map(text => sites.add(text))
-  for at, text in texts {
-    expect sites.find(text) == added[at] and sites.add(text) == added[at]
+  for i in 0..each(0, small_size - 2, 3 * small_size) { _ = sites.add("s{i}") }
+  added = calls.map(((text, may_pause)) => sites.add(text, may_pause))
+  for at, (text, may_pause) in calls {
+    expect sites.find(text) == added[at] and sites.add(text, not may_pause) == added[at]
     expect sites.text(added[at]) == if text.is_empty() { none } else { text }
   }
 }

@@ -35,7 +35,10 @@ fn end_full_levels(how: Ending) -> List<Duration> {
   var checker = Checker.new(), level = add_level(edit checker), times = List<Duration>()
   for round in 1..=20 {
     var pool = level
-    for i in 0..count { pool = checker.carve_allocator(level, "pool", u64(i) * 256, 256) }
+    for i in 0..count {
+      pool = checker.carve_allocator(level, "pool", u64(i) * 256, 256)
+    }
+
     site = "r{round}"
     start = Clock.monotonic()
     tally = match how {
@@ -56,5 +59,7 @@ fn end_full_levels(how: Ending) -> List<Duration> {
 }
 
 fn main() {
-  for how in Ending.all { confirm_quick("{how} a million pools", () => end_full_levels(how)) }
+  for how in Ending.all {
+    confirm_quick("{how} a million pools", () => end_full_levels(how))
+  }
 }
