@@ -1,0 +1,125 @@
+// Times checks of blocks that are 1,000 allocators deep, and of the same blocks 4 deep. It panics
+// if an answer is wrong, or if the depth makes a check slow.
+
+import nestcheck { Allocator, Checker, Piece, Report, address_space }
+
+const allowed_ratio = 3.0
+
+// Four bytes of a block.
+data Spot { piece: Piece, address: u64 }
+
+data Scene { checker: Checker, spots: List<Spot> = [] }
+
+fn Scene.new() -> Scene { Scene { checker: Checker.new() } }
+
+fn confirm(is_true: Bool, rule: Str) {
+  if not is_true { panic("expected that {rule}") }
+}
+
+// Returns the allocators from the outermost in.
+fn Scene.nest(edit self, outer: Allocator, depth: Size, start: u64, size: u64) -> List<Allocator> {
+  var nest = List<Allocator>()
+  for _ in 0..depth {
+    nest.push(@checker.carve_allocator(nest.last() else outer, "nested", start, size))
+  }
+
+  nest
+}
+
+fn Scene.confirm_refusal(self, address: u64, words: Str) {
+  @checker.check_at(address, 4) catch report {
+    return confirm("{report}".lines()[0].ends_with(words), "a report says {words}")
+  }
+
+  panic("a bad check passed")
+}
+
+// Returns the nanoseconds that a check takes. Each reads one of two addresses, or the compiler
+// would share their work.
+fn Scene.time(self, spot: Spot, by_handle: Bool) -> F64 {
+  calls = 20_000
+  start = Clock.monotonic()
+  for call in 0..calls {
+    skipped = u64(call % 2)
+    if by_handle {
+      @checker.check(spot.piece, spot.address + skipped, 4 - skipped)
+    } else {
+      @checker.check_at(spot.address + skipped, 4 - skipped)
+    }
+  }
+
+  (Clock.monotonic() - start).float_seconds() * 1e9 / F64(calls)
+}
+
+// Returns the slowest deep check's time. The best of many tries ignores a busy machine.
+fn compare(title: Str, build: fn(Size) -> Scene fails Report) -> F64 {
+  (shallow, deep) = (build(4), build(1000))
+  var slowest = 0.0
+  for at, spot in deep.spots {
+    for by_handle in [true, false] {
+      var usual = F64.infinity(), time = F64.infinity()
+      for attempt in 0..20 {
+        usual = min(usual, shallow.time(shallow.spots[at], by_handle))
+        time = min(time, deep.time(spot, by_handle))
+        if attempt >= 2 and time <= allowed_ratio * usual { break }
+      }
+
+      if time > allowed_ratio * usual {
+        Log.line(
+          "{title}: 0x{spot.address.hex(1)} takes {time.round()} ns, and {usual.round()} ns 4 deep"
+        )
+        panic("depth shouldn't slow a check")
+      }
+
+      slowest = max(slowest, time)
+    }
+  }
+
+  slowest
+}
+
+fn show(title: Str, build: fn(Size) -> Scene fails Report) {
+  Console.print("{title.pad_end(60)}{compare(title, build).to_fixed(0).pad_start(6)} ns")
+}
+
+// The heap's own block is the first in those 16 MB, so the heap is the first guess for all of them.
+fn Scene.nest_in_heap(edit self, depth: Size, size: u64) -> Allocator {
+  heap = @checker.carve_allocator(address_space, "heap", 0x10_0000, 1 << 20)
+  _ = @checker.carve(heap, 0x10_0000, 64)
+  @nest(heap, depth - 1, 0x11_0000, size)[depth - 2]
+}
+
+fn long_block(depth: Size) -> Scene {
+  var scene = Scene.new()
+  inner = scene.nest_in_heap(depth, 65_536)
+  piece = scene.checker.carve(inner, 0x11_0000, 8192)
+  for address in [0x11_0000, 0x11_1000, 0x11_1ffc] {
+    scene.spots.push(Spot { piece, address: u64(address) })
+  }
+
+  scene.confirm_refusal(0x11_1ffd, "it isn't wholly inside block #{depth + 2}")
+
+  var freed = copy scene
+  freed.checker.free(inner, piece)
+  freed.confirm_refusal(0x11_1000, "has no live piece there")
+  scene
+}
+
+fn pool_of_long_blocks(depth: Size) -> Scene {
+  var scene = Scene.new()
+  pool = scene.nest_in_heap(depth, 524_288)
+  for start in u64(0x11_0000)..0x19_0000 by 16_384 {
+    scene.spots.push(Spot {
+      piece: scene.checker.carve(pool, start, 16_384),
+      address: start + 16_380,
+    })
+  }
+
+  scene.confirm_refusal(0x11_3ffe, "it isn't wholly inside block #{depth + 2}")
+  scene
+}
+
+fn main() {
+  show("far into a block", long_block)
+  show("the ends of a pool's long blocks", pool_of_long_blocks)
+}
