@@ -2,8 +2,13 @@
 // if an answer is wrong, or if the depth makes a check slow.
 
 import nestcheck { Allocator, Checker, Piece, Report, address_space }
+import random { Rng }
 
 const allowed_ratio = 3.0
+
+// A drawn scene may take a shorter way at one depth than at the other. Walking the whole nest is
+// hundreds of times as slow.
+const drawn_ratio = 10.0
 
 // Four bytes of a block.
 data Spot { piece: Piece, address: u64 }
@@ -52,7 +57,7 @@ fn Scene.time(self, spot: Spot, by_handle: Bool) -> F64 {
 }
 
 // Returns the slowest deep check's time. The best of many tries ignores a busy machine.
-fn compare(title: Str, build: fn(Size) -> Scene fails Report) -> F64 {
+fn compare(title: Str, ratio: F64, build: fn(Size) -> Scene fails Report) -> F64 {
   (shallow, deep) = (build(4), build(1000))
   var slowest = 0.0
   for at, spot in deep.spots {
@@ -61,10 +66,10 @@ fn compare(title: Str, build: fn(Size) -> Scene fails Report) -> F64 {
       for attempt in 0..20 {
         usual = min(usual, shallow.time(shallow.spots[at], by_handle))
         time = min(time, deep.time(spot, by_handle))
-        if attempt >= 2 and time <= allowed_ratio * usual { break }
+        if attempt >= 2 and time <= ratio * usual { break }
       }
 
-      if time > allowed_ratio * usual {
+      if time > ratio * usual {
         Log.line(
           "{title}: 0x{spot.address.hex(1)} takes {time.round()} ns, and {usual.round()} ns 4 deep"
         )
@@ -79,7 +84,9 @@ fn compare(title: Str, build: fn(Size) -> Scene fails Report) -> F64 {
 }
 
 fn show(title: Str, build: fn(Size) -> Scene fails Report) {
-  Console.print("{title.pad_end(60)}{compare(title, build).to_fixed(0).pad_start(6)} ns")
+  Console.print(
+    "{title.pad_end(60)}{compare(title, allowed_ratio, build).to_fixed(0).pad_start(6)} ns"
+  )
 }
 
 // The heap's own block is the first in those 16 MB, so the heap is the first guess for all of them.
@@ -119,7 +126,64 @@ fn pool_of_long_blocks(depth: Size) -> Scene {
   scene
 }
 
+fn show_drawn(title: Str, draw: fn(Size, edit Rng) -> Scene fails Report) {
+  var slowest = 0.0
+  for seed in u64(0)..200 {
+    slowest = max(slowest, compare("{title}, seed {seed}", drawn_ratio, depth => {
+      var rng = random.new(seed)
+      draw(depth, edit rng)
+    }))
+  }
+
+  Console.print("{title.pad_end(60)}{slowest.to_fixed(0).pad_start(6)} ns")
+}
+
+fn one_of(edit rng: Rng, choices: [u64]) -> u64 { choices[rng.below(choices.size)] }
+
+// Carves blocks end to end.
+fn Scene.fill(edit self, allocator: Allocator, start: u64, sizes: [u64]) -> List<Piece> {
+  List.filled_by(sizes.size, at => @checker.carve(allocator, start + sizes[..at].sum(), sizes[at]))
+}
+
+fn Scene.add_spots(edit self, edit rng: Rng, blocks: [Piece]) {
+  for piece in blocks {
+    span = @checker.span_of(piece) else panic("the block is live")
+    for offset in [0, rng.next() % (span.size - 3), span.size - 4] {
+      @spots.push(Spot { piece, address: span.start + offset })
+    }
+  }
+}
+
+// The sizes of a pool's blocks, or an arena's.
+fn draw_sizes(edit rng: Rng) -> List<u64> {
+  (most, is_even) = (one_of(edit rng, [64, 5000, 16_384, 65_535]), rng.chance(0.5))
+  List.filled_by(3, _ => if is_even { most } else { 8 + rng.next() % (most - 7) })
+}
+
+// Blocks at any alignment, which may have grown or been moved. Later blocks of the allocator that's
+// halfway out may share their first and last pages.
+fn draw_layout(depth: Size, edit rng: Rng) -> Scene {
+  var scene = Scene.new()
+  heap = scene.checker.carve_allocator(address_space, "heap", 0, 1 << 24)
+  _ = scene.checker.carve(heap, 0, 64)
+  middle = scene.nest(heap, depth / 2, 1 << 20, 1 << 23)[depth / 2 - 1]
+  (start, sizes) = ((1 << 21) + one_of(edit rng, [0, 64, 4000]), draw_sizes(edit rng))
+  size = sizes.sum()
+  parent = scene.nest(middle, depth / 2, start, 2 * size)[depth / 2 - 1]
+  is_moved = rng.chance(0.3)
+  first = if is_moved { start + size } else { start }
+  pool = scene.checker.carve_allocator(parent, "pool", first, size)
+  blocks = scene.fill(pool, first, [sizes[0], sizes[1], one_of(edit rng, [1, sizes[2]])])
+  scene.checker.resize(pool, blocks[2], sizes[2])
+  if is_moved { scene.checker.move(parent, pool.piece, start) }
+  if rng.chance(0.5) { _ = scene.checker.carve(middle, start - 5000, 5000) }
+  if rng.chance(0.5) { _ = scene.checker.carve(middle, start + 2 * size, 8) }
+  scene.add_spots(edit rng, blocks)
+  scene
+}
+
 fn main() {
   show("far into a block", long_block)
   show("the ends of a pool's long blocks", pool_of_long_blocks)
+  show_drawn("drawn layouts", draw_layout)
 }
