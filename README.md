@@ -176,7 +176,8 @@ and about 10 once resets and frees have given a million. A tally takes no search
 
 The checker is quickest on blocks of under 64 KB that are evenly spaced, as a pool's are, or carved
 upward, as an arena's are. Those go in a row of *slots*, where a call finds them in a few steps
-however deep they're nested. Any other piece is *loose*, and takes a search of a B+ tree.
+however deep they're nested, and at any of their bytes. Any other piece is *loose*, and takes a
+search of a B+ tree.
 
 These times are for one core of an AMD EPYC, from test/scale.stet and test/unusual.stet.
 
@@ -192,6 +193,15 @@ Freeing a block and carving its slot again takes about 20 ns. Moving one out of 
 to 700 ns, and moving an arena of 100,000 pools about a microsecond. In an arena where blocks come
 and go far above the rest, as in a two-ended one, `check_at` takes about twice as long.
 
+`check_at` finds a block by a signpost on each 4 KB page. Without the right one it walks down through
+the block's allocators, at 10 to 20 ns each, where `check` doesn't have to. That can happen in these
+layouts, until a block of the same allocator is carved in that page:
+- Several allocators have had blocks in one page. It keeps a signpost for the latest, and for the
+  deepest of the others if that's over 8 deep. Their near relatives are quick too, but no others.
+- Blocks are a multiple of 16 GB apart, since their pages share a signpost.
+- The block's allocator has moved, or one around it has, and the block is loose or is more than
+  16 MB into its row.
+
 test/frames.stet makes a game's calls, frame after frame: about 240,000 a frame, with 500,000 live
 blocks. A frame takes 4 to 6 ms, mostly in waiting for memory on scattered checks. The run peaks
 at 29 MB, of which 22 MB is the game's own.
@@ -201,7 +211,7 @@ A `Piece` is 24 bytes, and an `Allocator` 32, wherever you keep them.
 A block takes 8 bytes in a pool, 14 in an arena and about 50 if it's loose, and some 35 more once it
 has moved to another slot or out of one. An allocator takes about 650. Memory follows the most pieces
 that each live allocator has held at once, plus the history, plus 16 KB for each 16 MB of addresses
-that has had blocks, up to 16 MB in all.
+that has had blocks, up to 16 MB in all. That last part can double if allocators are over 8 deep.
 
 ### What sites and surveys cost
 These times are for one core of an Intel Xeon, on which the calls above take about twice as long.
@@ -317,6 +327,7 @@ allocator's records only once they're out of use.
   only for a new site, and that neither builds a large table for one.
 - That calls on blocks don't slow down in step with the size of their arena. test/growth.stet times
   the same calls among 500 blocks and among 500,000.
+- That depth doesn't slow a check. test/depth.stet times the same blocks 4 and 1,000 deep.
 - That good calls are quick, that memory is reused, and that good handles cause no panic.
 
 The tests use examples, compare random calls with a plain checker that looks at every byte

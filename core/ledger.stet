@@ -8,7 +8,7 @@
 // So that a call needn't climb through all of those rooms, each also says where it is in the
 // address space. ledger_upkeep.stet keeps that true, and ledger_history.stet explains dead pieces.
 
-part ledger_history, ledger_holdings, ledger_shortcuts, ledger_upkeep
+part ledger_history, ledger_holdings, ledger_shortcuts, ledger_signposts, ledger_upkeep
 part proofs/ledger, proofs/ledger_changes, proofs/ledger_holdings
 
 import clock { random_id }
@@ -20,7 +20,7 @@ import ./model {
   carve_keeps_nested, empty_reset_changes_nothing, ending_keeps_nested, finds_innermost,
   inside_means_descendant, new_is_nested, reshape_keeps_nested, siblings_are_apart,
 }
-import ./signposts { Signposts }
+import ./signposts { Signposts, shares_page }
 import ./sites { Glossary, Site, Sites, no_site, site_of }
 import ./slots { Cell, max_size }
 import ./span { Span }
@@ -55,6 +55,7 @@ type Room {
   span: Span,   // This can be out of date, and so can `open`, if it's in the ledger's `unsettled`.
   offset: u64,  // From the start of the room that its owner is in.
   state: State = :open,
+  depth: u32 = 0,  // How many allocators are around its children, but for the address space.
   owner: Allocator,
   opened_at: Int,  // Its children have higher numbers than this, unlike those of an earlier room.
   closed_at: Int = 0,
@@ -74,6 +75,7 @@ pub type Ledger {
   rooms: List<Room>,
   tenancies: List<Tenancy>,
   signposts: Signposts = Signposts.new(),
+  second_signposts: Box<Signposts>? = none,  // To deep rooms that have lost their place in those.
   pub readonly sites: Sites = Sites.new(),
   pub readonly last_number: Int = 0,
   next_upkeep: Int = 0,
@@ -207,26 +209,6 @@ fn Ledger.place_of_live(self, piece: Piece) -> Place {
   @locate(piece) else panic("the piece is live")
 }
 
-// Returns an open room that has an address and a span that can be believed, as far in as it can.
-inline fn Ledger.room_around(self, address: u64, guess: u32) -> u32 {
-  proved require @is_valid()
-  claim @books().is_right(result) and @rooms[result].span.start == @books().true_start(result)
-  claim result == outermost or @model.get(@books().owner(result)).overlaps(address, 1)
-
-  if @unsettled.has(address) { return outermost }
-  var id = guess
-
-  // A wrong guess is usually a neighbor, so its parent or grandparent is worth a try.
-  for _ in 0..3 {
-    room = @rooms[id]
-    proof shows_room(self, id)
-    if room.state == :open and room.span.has(address) { return id }
-    id = room.owner.piece.room
-  }
-
-  outermost
-}
-
 // Returns the highest of the children that take up some of `span`, which has to be in `parent`.
 pub fn Ledger.last_child_in(self, parent: Place, span: Span) -> Place? {
   proved require @is_valid() and @describes(parent)
@@ -301,7 +283,7 @@ pub fn Ledger.add(
   room = @room_of(parent)
   proof room_has_children(was, parent.child.number)
   proof shows_room(self, room)
-  if not for_allocator { @put_up_signpost(span, room) }
+  if not for_allocator { @signpost_block(span, room) }
   (number, offsets) = (@last_number + 1, parent.offsets(span))
   edit children = @rooms[room].children
   index = if for_allocator {
@@ -353,7 +335,7 @@ pub fn Ledger.move(edit self, place: Place, to: Span) {
   @model = proof_only(@model.reshaped(place.child.number, to.start, to.size))
   if not place.is_allocator() {
     proof reshape_keeps_sound(was, @books(), place.child.number, to)
-    return @put_up_signpost(to, place.room)
+    return @signpost_block(to, place.room)
   }
 
   room = @room_of(place)
@@ -474,11 +456,6 @@ inline fn Ledger.remove(edit self, room: u32, child: Child, site: Site) {
   proof edits_one_room(old @rooms, @rooms, room)
 }
 
-// A signpost would cover too little of a large block to be worth its memory.
-fn Ledger.put_up_signpost(edit self, block: Span, room: u32) {
-  if block.size <= max_size { @signposts.set(block.start, room) }
-}
-
 fn Ledger.room_of(self, allocator: Place) -> u32 {
   claim result == @books().room_for(allocator.child.allocator)
 
@@ -511,7 +488,15 @@ fn Ledger.open_room(edit self, owner: Allocator, place: Place) -> u32 {
   claim @rooms.size >= old @rooms.size
     and every id in 0..old @rooms.size { id == result or identical(@rooms[id], (old @rooms)[id]) }
 
-  room = Room { span: place.span, offset: place.child.span.start, owner, opened_at: @last_number }
+  depth = if place.room == outermost { 0 } else { @rooms[place.room].depth + 1 }
+  room = Room {
+    span: place.span,
+    offset: place.child.span.start,
+    depth,
+    owner,
+    opened_at: @last_number,
+  }
+
   id = @vacant_rooms.pop() else u32(@rooms.size)
   if id == @rooms.size {
     @rooms.push(room)

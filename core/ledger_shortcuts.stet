@@ -55,7 +55,7 @@ pub inline fn Ledger.try_add(edit self, from: Allocator, bytes: Span, site: Str)
   offsets = Span { ..bytes, start: bytes.start - room.span.start }
   index = try room.children.try_add(number, offsets, known)
   @last_number = number
-  @signposts.set(bytes.start, id)
+  @signpost_block(bytes, id)
   piece = Piece { ledger_id: @id, room: id, index, number }
   @model = proof_only(@model.carved(piece, from.piece.number, bytes.start, bytes.size, site))
   proof edits_one_room(was.rooms, @rooms, id)
@@ -164,7 +164,7 @@ fn Ledger.is_in_block(self, piece: Piece, bytes: Span) -> Bool {
   @rooms[piece.room].children.block_has(piece.number, piece.index, offsets)
 }
 
-// A page that has blocks of two allocators has a signpost to only one, so this goes up and down.
+// A page can have blocks of allocators that it has no signpost to, so this goes up and down.
 fn Ledger.is_in_any_block(self, guess: u32, bytes: Span) -> Bool {
   proved require @is_valid()
   claim if result {

@@ -147,7 +147,7 @@ fn Ledger.redirect(edit self, id: u32) {
   (first, last) = @rooms[id].children.slots.ends() else return
 
   // If the room has shrunk, its last slots can be beyond its end, and they're vacant.
-  @signposts.set_range(span.start + first, span.start + min(last, span.size - 1), id)
+  @put_up_signposts(span.start + first, span.start + min(last, span.size - 1), id)
 }
 
 // A list takes longer to grow the longer it is, so a reset mustn't be what grows one. Each

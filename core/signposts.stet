@@ -1,6 +1,8 @@
-// Guesses which room has an address, by remembering which last carved a block in the same page. A
+// Guesses which room has an address, by remembering which last had a block put in the same page. A
 // guess can be out of date, or be for a page a multiple of 16 GB away, so it always has to be
 // checked.
+
+import ./span { Span }
 
 const page_bits = 12
 const pages_per_sheet = 1 << 12
@@ -19,6 +21,11 @@ const no_sheet = u32(sheet_count * pages_per_sheet)
 pub fn Signposts.new() -> Signposts { Signposts {} }
 
 pub inline fn Signposts.guess(self, address: u64) -> u32? { @rooms.get(@position(address)) }
+
+// Whether `first` and `last` are in one page, and that points at this room.
+pub inline fn Signposts.has(self, first: u64, last: u64, room: u32) -> Bool {
+  first >> page_bits == last >> page_bits and @guess(first) == room
+}
 
 pub inline fn Signposts.set(edit self, address: u64, room: u32) {
   position = @position(address)
@@ -45,6 +52,12 @@ inline fn Signposts.position(self, address: u64) -> Int {
 fn Signposts.add_sheet(edit self, address: u64, room: u32) {
   @sheet_starts[sheet_of(address)] = u32(@rooms.size)
   @rooms.grow_by(pages_per_sheet, room)
+}
+
+// Whether a span has some of an address's page.
+pub fn shares_page(span: Span, address: u64) -> Bool {
+  span.has(address)
+    or [span.start, span.footprint().end() - 1].any(end => end >> page_bits == address >> page_bits)
 }
 
 inline fn sheet_of(address: u64) -> Int { Int(address / sheet_bytes % sheet_count) }

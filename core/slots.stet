@@ -211,9 +211,11 @@ pub inline fn Slots.cell_around(self, span: Span, likely_index: u32?) -> Cell? {
   if span.size <= cell.size() and skipped <= cell.size() - span.size { cell } else { none }
 }
 
-// Returns where the row's first and last slots start, or none if it has no blocks.
+// Returns two offsets that have every byte of the row's blocks between them, or none if it's empty.
 pub fn Slots.ends(self) -> (u64, u64)? {
-  if @count() == 0 { none } else { (@origin, @origin + @start_of(@cells.size - 1)) }
+  if @count() == 0 { return none }
+  last = @cells.size - 1
+  (@origin, @origin + @start_of(last) + @cells[last].size() - 1)
 }
 
 // Returns the highest block that has some of `span`, which mustn't be empty.

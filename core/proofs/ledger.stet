@@ -167,6 +167,14 @@ spec fn Books.is_right(self, room: Int) -> Bool {
   @is_current(room) and @view(room).span.start == @true_start(room)
 }
 
+// Whether a room is right, and has an address.
+spec fn Books.is_around(self, room: Int, address: Int) -> Bool {
+  @is_right(room)
+    and @rooms.get(room) is some(own)
+    and own.span.start == @true_start(room)
+    and (room == outermost or @model.get(@owner(room)).overlaps(address, 1))
+}
+
 spec fn Books.is_behind(self, room: Int) -> Bool {
   @is_open(room)
     and room != outermost
