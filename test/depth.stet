@@ -126,6 +126,49 @@ fn pool_of_long_blocks(depth: Size) -> Scene {
   scene
 }
 
+type Change = reset | free | move
+
+// The nest has `count` arenas below it and as many above, which are then changed.
+fn between_arenas(depth: Size, count: u64, change: Change) -> Scene {
+  var scene = Scene.new(), arenas = List<(Allocator, u64)>()
+  nest = scene.nest(address_space, depth, 0x1_0000, 4096)
+  piece = scene.checker.carve(nest[depth - 1], 0x1_0000, 32)
+  scene.spots.push(Spot { piece, address: 0x1_0000 })
+  for at in u64(0)..count {
+    for (name, first) in [("low", 0x1000), ("high", 0x3_0000)] {
+      start = u64(first) + 512 * at
+      arena = scene.checker.carve_allocator(address_space, name, start, 256)
+      _ = scene.checker.carve_allocator(arena, "pool", start, 64)
+      arenas.push((arena, start))
+    }
+  }
+
+  for (arena, start) in arenas {
+    match change {
+      :reset => scene.checker.reset(arena)
+      :free => scene.checker.free(address_space, arena.piece)
+      :move => scene.checker.move(address_space, arena.piece, start + 256)
+    }
+  }
+
+  if change == :reset {
+    scene.confirm_refusal(0x3_0000, "\"high\" #{depth + 4} has no live piece there")
+  }
+
+  var moved = copy scene.checker
+  moved.move(address_space, nest[0].piece, 0x2_0000)
+  moved.check(piece, 0x2_0000, 4)
+  moved.check_at(0x2_0000, 4)
+  confirm(is_refused(() => moved.check(piece, 0x1_0000, 4)), "the block has left its place")
+  confirm(is_refused(() => moved.check_at(0x1_0000, 4)), "nothing has taken that place")
+  scene
+}
+
+fn is_refused(call: fn() fails Report) -> Bool {
+  call() catch _ { return true }
+  false
+}
+
 fn show_drawn(title: Str, draw: fn(Size, edit Rng) -> Scene fails Report) {
   var slowest = 0.0
   for seed in u64(0)..200 {
@@ -186,4 +229,12 @@ fn main() {
   show("far into a block", long_block)
   show("the ends of a pool's long blocks", pool_of_long_blocks)
   show_drawn("drawn layouts", draw_layout)
+  for count in [1, 50] {
+    for change in Change.all {
+      show(
+        "after a {change} of {count} arenas on each side",
+        depth => between_arenas(depth, u64(count), change),
+      )
+    }
+  }
 }
