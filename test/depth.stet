@@ -225,6 +225,68 @@ fn draw_layout(depth: Size, edit rng: Rng) -> Scene {
   scene
 }
 
+data Arena { id: Allocator, parent: Allocator }
+
+// Each of its pools has a block.
+fn Scene.add_arena(edit self, parent: Allocator, start: u64, size: u64, pools: u64) -> Arena {
+  id = @checker.carve_allocator(parent, "arena", start, size)
+  for at in start..start + min(pools, size) {
+    _ = @checker.carve(@checker.carve_allocator(id, "pool", at, 1), at, 1)
+  }
+
+  Arena { id, parent }
+}
+
+// Some of these calls are rejected, as when the arena has been freed or its new place is taken.
+fn Scene.change(edit self, arena: Arena, change: Change, to: u64) {
+  match change {
+    :reset => @checker.reset(arena.id)
+    :free => @checker.free(arena.parent, arena.id.piece)
+    :move => @checker.move(arena.parent, arena.id.piece, to)
+  } catch _ {}
+}
+
+const home: u64 = 0x100_0040
+const home_size: u64 = 2048
+
+// Returns a place that touches the nest or is some way off, on either side.
+fn draw_place(edit rng: Rng, size: u64) -> u64 {
+  gap = rng.next() % one_of(edit rng, [1, 4096, 1 << 22])
+  if rng.chance(0.5) { home - gap - size } else { home + home_size + gap }
+}
+
+// Arenas of any size are reset, freed and moved all around a nest, with no carve afterward. They're
+// outside it or belong to the allocator that's halfway in. The nest may be in the place of one that
+// had too many pools to have been tidied up since.
+fn draw_changes(depth: Size, edit rng: Rng) -> Scene {
+  var scene = Scene.new(), arenas = List<Arena>()
+  is_halfway = rng.chance(0.5)
+  parent = scene.nest(address_space, if is_halfway { depth / 2 } else { 1 }, 0, 1 << 30).last()
+    else panic("it has levels")
+  if rng.chance(0.2) {
+    former = scene.add_arena(parent, home, 1 << 20, pools: 100_000)
+    scene.change(former, if rng.chance(0.5) { :free } else { :move }, to: 1 << 29)
+  }
+
+  inner = scene.nest(parent, depth / 2, home, home_size)[depth / 2 - 1]
+  scene.add_spots(edit rng, scene.fill(inner, home, [32, one_of(edit rng, [32, 1000])]))
+  for _ in 0..one_of(edit rng, [2, 20]) {
+    (size, pools) = (one_of(edit rng, [16, 256, 3000, 100_000]), one_of(edit rng, [1, 500]))
+    arenas.push(scene.add_arena(parent, draw_place(edit rng, size), size, pools) catch _ {
+      continue
+    })
+  }
+
+  for _ in 0..one_of(edit rng, [5, 50, 5000]) {
+    arena = rng.choice(arenas) else break
+    size = scene.checker.span_of(arena.id.piece)?.size else continue
+    change = if rng.chance(0.7) or arena == arenas[0] { :move } else { Change.all[rng.below(2)] }
+    scene.change(arena, change, draw_place(edit rng, size))
+  }
+
+  scene
+}
+
 fn main() {
   show("far into a block", long_block)
   show("the ends of a pool's long blocks", pool_of_long_blocks)
@@ -237,4 +299,6 @@ fn main() {
       )
     }
   }
+
+  show_drawn("drawn changes", draw_changes)
 }
