@@ -179,6 +179,14 @@ upward, as an arena's are. Those go in a row of *slots*, where a call finds them
 however deep they're nested, and at any of their bytes. Any other piece is *loose*, and takes a
 search of a B+ tree.
 
+That holds after any resets, frees and moves of other pieces, with no need for more carves. But a
+move doesn't visit all that's inside its piece either, so checks in the allocators inside a moved one
+are slower for a while, in step with their depth. Carves and moves end that, and other calls don't.
+It takes about one for every 30 allocators or 60 loose blocks that are waiting to be tidied up,
+and moving the piece again starts it over. In one case it can touch other blocks: if they were
+carved where an allocator had been before that was tidied up, and another of about its size then
+ends or moves from almost the same place.
+
 These times are for one core of an AMD EPYC, from test/scale.stet and test/unusual.stet.
 
 | Live blocks | `carve` | `check` | `check_at` |
@@ -192,6 +200,10 @@ These times are for one core of an AMD EPYC, from test/scale.stet and test/unusu
 Freeing a block and carving its slot again takes about 20 ns. Moving one out of its slot takes 100
 to 700 ns, and moving an arena of 100,000 pools about a microsecond. In an arena where blocks come
 and go far above the rest, as in a two-ended one, `check_at` takes about twice as long.
+
+Two things can make a rare call pause, and many quick ones come between. A free may have to enlarge
+the history, or its allocator's list of freed records. And if a piece is moved to new places too
+often to be tidied up, one move in twice as many as there are allocators looks at them all.
 
 `check_at` finds a block by a signpost on each 4 KB page. Without the right one it walks down through
 the block's allocators, at 10 to 20 ns each, where `check` doesn't have to. That can happen in these
@@ -327,7 +339,8 @@ allocator's records only once they're out of use.
   only for a new site, and that neither builds a large table for one.
 - That calls on blocks don't slow down in step with the size of their arena. test/growth.stet times
   the same calls among 500 blocks and among 500,000.
-- That depth doesn't slow a check. test/depth.stet times the same blocks 4 and 1,000 deep.
+- That depth doesn't slow a check. test/depth.stet times the same blocks 4 and 1,000 deep, in
+  drawn layouts and after drawn resets, frees and moves around them.
 - That good calls are quick, that memory is reused, and that good handles cause no panic.
 
 The tests use examples, compare random calls with a plain checker that looks at every byte

@@ -14,13 +14,14 @@ part proofs/ledger, proofs/ledger_changes, proofs/ledger_holdings
 import clock { random_id }
 import ./child { Child }
 import ./children { Children, Kid, new_kid, records_are_kids, tally_is_true }
+import ./doubts { Doubt, Doubts, Suspect }
 import ./graveyard { Epitaph, Grave, Graveyard }
 import ./model {
   Entry, Model, all_is_in_children, allocator_keeps_nested, blocks_have_empty_tallies,
   carve_keeps_nested, empty_reset_changes_nothing, ending_keeps_nested, finds_innermost,
   inside_means_descendant, new_is_nested, reshape_keeps_nested, siblings_are_apart,
 }
-import ./signposts { Signposts, shares_page }
+import ./signposts { Signposts, are_in_one_page, shares_page }
 import ./sites { Glossary, Site, Sites, no_site, site_of }
 import ./slots { Cell, max_size }
 import ./span { Span }
@@ -52,7 +53,8 @@ type State = open | reset | ended
 
 type Room {
   children: Children = Children.new(),
-  span: Span,   // This can be out of date, and so can `open`, if it's in the ledger's `unsettled`.
+  span: Span,  // This can be out of date, and so can `open`, if the ledger has a doubt about it.
+  as_of: Int = 0,  // When those were known to be right, by the doubts' clock.
   offset: u64,  // From the start of the room that its owner is in.
   state: State = :open,
   depth: u32 = 0,  // How many allocators are around its children, but for the address space.
@@ -79,7 +81,7 @@ pub type Ledger {
   pub readonly sites: Sites = Sites.new(),
   pub readonly last_number: Int = 0,
   next_upkeep: Int = 0,
-  unsettled: Span = nowhere,
+  doubts: Doubts = Doubts.new(),
   to_settle: Deque<u32> = Deque(),
   history: Size,
   graveyard: Graveyard = Graveyard.new(),
@@ -341,7 +343,7 @@ pub fn Ledger.move(edit self, place: Place, to: Span) {
   room = @room_of(place)
   proof room_has_children(was, place.child.number)
   prove room != place.room and (was.has_no_allocators(room) or place.span.size > 0)
-  @set_span(room, to, offset)
+  @set_span(room, to, offset, as_of: @doubts.clock)
   if to.start == place.span.start {
     proof reshape_keeps_sound(was, @books(), place.child.number, to)
     return
@@ -352,6 +354,8 @@ pub fn Ledger.move(edit self, place: Place, to: Span) {
   prove @books().has_unsettled(was, room, place.span)
   proof reshape_keeps_sound(was, @books(), place.child.number, to)
   @settle()
+  @drop_spare_doubts()
+  @doubts.reserve(@tenancies.size)
 }
 
 // Returns the piece's new offset.
@@ -377,12 +381,13 @@ inline fn Ledger.move_record(edit self, place: Place, to: Span) -> u64 {
   offset
 }
 
-inline fn Ledger.set_span(edit self, room: u32, span: Span, offset: u64) {
+inline fn Ledger.set_span(edit self, room: u32, span: Span, offset: u64, as_of: Int) {
   spec was = (old self).books()
-  claim @books().has_restated(was, room, View { ..was.view(room), span, offset })
+  claim @books().has_restated(was, room, View { ..was.view(room), span, offset, as_of })
 
   @rooms[room].span = span
   @rooms[room].offset = offset
+  @rooms[room].as_of = as_of
   proof edits_one_room(old @rooms, @rooms, room)
 }
 
@@ -491,6 +496,7 @@ fn Ledger.open_room(edit self, owner: Allocator, place: Place) -> u32 {
   depth = if place.room == outermost { 0 } else { @rooms[place.room].depth + 1 }
   room = Room {
     span: place.span,
+    as_of: @doubts.clock,
     offset: place.child.span.start,
     depth,
     owner,
@@ -532,6 +538,10 @@ fn Ledger.close_room(edit self, room: u32, state: State, span: Span, site: Site 
 
 // Returns none if the piece was freed, or if the room has been reused since.
 fn Room.find(self, piece: Piece) -> Child? { @children.find(piece.number, piece.index) }
+
+inline fn Room.suspect(self) -> Suspect {
+  Suspect { span: @span, as_of: @as_of, number: @owner.piece.number }
+}
 
 fn Place.offsets(self, bytes: Span) -> Span { Span { ..bytes, start: bytes.start - @span.start } }
 

@@ -78,6 +78,22 @@ test "nor does a frame's arena, while a level of 126 pools is moved in every fra
   expect ledger.rooms.size <= 4 + 126 + 2 * 10
 }
 
+test "nor does a level that's moved to ever new places, too often to settle" {
+  var ledger = Ledger.new(0), blocks = List<Piece>()
+  level = ledger.carve_allocator(address_space.piece, 0, 200)
+  for at in 0..200 {
+    blocks.push(ledger.carve(ledger.carve_allocator(level, at, 1), at, 1))
+  }
+
+  for frame in 1..=1500 {
+    ledger.move(ledger.place(level), Span { start: u64(frame * 200), size: 200 })
+    expect not ledger.to_settle.is_empty() and ledger.doubts.count() <= 2 * ledger.rooms.size
+    for at, block in blocks {
+      expect ledger.place(block).span.start == u64(frame * 200 + at)
+    }
+  }
+}
+
 type Chore = reset | replace | fill | move_first | move_second
 
 // The levels' size runs from no tidying at all to more than a frame's calls can pay for.
@@ -166,7 +182,7 @@ test "a move or a reset holds for rooms that haven't been told of it yet" {
     _ = ledger.carve(arena, 20_000 + at, 1)
   }
 
-  expect ledger.to_settle.is_empty() and ledger.unsettled == nowhere
+  expect ledger.to_settle.is_empty() and ledger.doubts.is_empty()
 }
 
 test "a dead allocator can't carve in the room of one that has its id now" {

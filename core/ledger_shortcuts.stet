@@ -140,7 +140,7 @@ inline fn Ledger.free_block(
 }
 
 inline fn Ledger.is_open_for(self, room: Room, by: Allocator) -> Bool {
-  room.owner == by and room.state == :open and not @unsettled.has(room.span.start)
+  room.owner == by and @is_believed(room)
 }
 
 // A closed room is never pinned.
@@ -150,8 +150,9 @@ inline fn Ledger.pinned_cell_around(self, id: u32, bytes: Span) -> Cell? {
 
   proof shows_blocks(self, id)
 
-  if @unsettled.size > 0 { return none }
-  (try @rooms.get(id)).children.slots.pinned_cell_around(bytes)
+  room = try @rooms.get(id)
+  if @doubts.may_have(room.suspect()) { return none }
+  room.children.slots.pinned_cell_around(bytes)
 }
 
 // These two are the second try, for uneven rows and loose blocks.
@@ -159,9 +160,12 @@ fn Ledger.is_in_block(self, piece: Piece, bytes: Span) -> Bool {
   proved require @is_valid()
   claim if result { @model.is_in_block(piece.number, bytes) }
 
-  offsets = @offsets_in(piece.room, bytes) else return false
+  room = @rooms.get(piece.room) else return false
+  is_clear = room.state == :open and not @doubts.may_have(room.suspect())
+  start = if is_clear { room.span.start } else { @start_of(piece.room) else return false }
+  offsets = offsets_in(Span { ..room.span, start }, bytes) else return false
   proof shows_room(self, piece.room)
-  @rooms[piece.room].children.block_has(piece.number, piece.index, offsets)
+  room.children.block_has(piece.number, piece.index, offsets)
 }
 
 // A page can have blocks of allocators that it has no signpost to, so this goes up and down.
@@ -172,32 +176,20 @@ fn Ledger.is_in_any_block(self, guess: u32, bytes: Span) -> Bool {
   }
 
   var id = @room_around(bytes.start, guess)
+  var offsets = offsets_in(@rooms[id].span, bytes) else return false
   loop {
-    offsets = @offsets_in(id, bytes) else return false
     children = @rooms[id].children
     proof shows_blocks(self, id)
     if children.slots.cell_around(offsets, none) is not none { return true }
     child = children.loose.last_in(offsets) else return false
-    if child.allocator == 0 { return child.span.holds(offsets) }
+    offsets = offsets_in(child.span, offsets) else return false
+    if child.allocator == 0 { return true }
     id = @tenancies[child.allocator].room
   }
 }
 
-// Returns none unless the room is open and has the bytes, and that can be believed. An empty span
-// could start just past the end of both the room and `unsettled`, so it proves nothing.
-inline fn Ledger.offsets_in(self, id: u32, bytes: Span) -> Span? {
-  proved require @is_valid()
-  claim if result is some(offsets) {
-    @books().is_current(id)
-      and offsets.start == bytes.start - @books().true_start(id)
-      and offsets.size == bytes.size
-      and bytes.size > 0
-  }
-
-  proof shows_room(self, id)
-
-  room = try @rooms.get(id)
-  if room.state != :open or @unsettled.has(bytes.start) { return none }
-  if bytes.size == 0 or not room.span.holds(bytes) { return none }
-  Span { ..bytes, start: bytes.start - room.span.start }
+// Returns none unless there are some bytes, and all are in `outer`.
+inline fn offsets_in(outer: Span, bytes: Span) -> Span? {
+  if bytes.size == 0 or not outer.holds(bytes) { return none }
+  Span { ..bytes, start: bytes.start - outer.start }
 }

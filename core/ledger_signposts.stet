@@ -15,19 +15,22 @@ inline fn Ledger.signpost_block(edit self, block: Span, room: u32) {
 }
 
 inline fn Ledger.put_up_signposts(edit self, first: u64, last: u64, room: u32) {
-  if not @signposts.has(first, last, room) { @replace_signposts(first, last, room) }
+  if not are_in_one_page(first, last) { return @put_up_several(first, last, room) }
+  @make_way(first, room)
+  @signposts.set(first, room)
 }
 
-fn Ledger.replace_signposts(edit self, first: u64, last: u64, room: u32) {
-  for address in [first, last] {
-    if @signposts.guess(address) is some(earlier)
-        and earlier != room
-        and @rooms[earlier].depth > shallow_depth {
-      @keep_second_signpost(address, earlier, room)
-    }
-  }
-
+fn Ledger.put_up_several(edit self, first: u64, last: u64, room: u32) {
+  @make_way(first, room)
+  @make_way(last, room)
   @signposts.set_range(first, last, room)
+}
+
+inline fn Ledger.make_way(edit self, address: u64, latest: u32) {
+  earlier = @signposts.guess(address) else return
+  if earlier != latest and @rooms[earlier].depth > shallow_depth {
+    @keep_second_signpost(address, earlier, latest)
+  }
 }
 
 // `earlier` is about to lose the page's first signpost to `latest`.
@@ -64,14 +67,13 @@ inline fn Ledger.climb_to(self, address: u64, guess: u32) -> u32 {
   proved require @is_valid()
   claim @books().is_around(result, address)
 
-  if @unsettled.has(address) { return outermost }
   var id = guess
 
   // A wrong guess is usually a neighbor, so its parent or grandparent is worth a try.
   for _ in 0..3 {
     room = @rooms[id]
     proof shows_room(self, id)
-    if room.state == :open and room.span.has(address) { return id }
+    if room.span.has(address) and @is_believed(room) { return id }
     id = room.owner.piece.room
   }
 

@@ -1,8 +1,7 @@
 // The work that a reset, a free or a move leaves for later carves, a little for each.
 //
-// When an allocator closes or moves, the rooms inside it don't know yet. All of their spans are
-// inside `unsettled` until they've been told, so a room whose span is anywhere else can be
-// believed.
+// When an allocator closes or moves, the rooms inside it don't know yet. There's a doubt about each
+// of them until it has been told, so any other room can be believed.
 
 part of ledger
 
@@ -10,6 +9,10 @@ part of ledger
 const carves_between_upkeep = 256
 const children_per_settling = 64
 const records_per_upkeep = 4 * carves_between_upkeep
+
+inline fn Ledger.is_believed(self, room: Room) -> Bool {
+  room.state == :open and @doubts.find(room.suspect()) is none
+}
 
 // Returns where a room starts, or none unless its children are live.
 fn Ledger.start_of(self, id: u32) -> u64? {
@@ -23,7 +26,7 @@ fn Ledger.start_of(self, id: u32) -> u64? {
     not @books().is_current(id)
   }
 
-  var next = id, offset: u64 = 0
+  var next = id, offset: u64 = 0, doubt: Doubt? = none
   loop {
     invariant next < @rooms.size and offset <= @books().view(next).span.size
     invariant @books().is_current(id) == @books().is_current(next)
@@ -36,13 +39,17 @@ fn Ledger.start_of(self, id: u32) -> u64? {
     room = @rooms[next]
     proof shows_room(self, next)
     if room.state != :open { return none }
-    if not @unsettled.has(room.span.start) or next == outermost { return room.span.start + offset }
+
+    // The last room's doubt is usually this one's too, which saves a search.
+    if doubt?.is_about(room.suspect()) != true { doubt = @doubts.find(room.suspect()) }
+    if doubt is none or next == outermost { return room.span.start + offset }
     offset += room.offset
     next = room.owner.piece.room
   }
 }
 
-// Notes that a room has closed or moved, and that it was at `span`.
+// Notes that a room has closed or moved, and that it was at `span`. That's `nowhere` if it has only
+// been told so, since there are doubts already about the rooms inside.
 fn Ledger.unsettle(edit self, id: u32, span: Span) {
   spec was = (old self).books()
   proved require was.may_unsettle(id, span) and (was.is_open(id) or was.view(id).pin is none)
@@ -58,7 +65,7 @@ fn Ledger.unsettle(edit self, id: u32, span: Span) {
   edit room = @rooms[id]
   if room.children.loose.allocator_count == 0 and room.next_to_settle is none { return @finish(id) }
   if replace(edit room.next_to_settle, 0) is none { @to_settle.push_back(id) }
-  @unsettled = @unsettled.hull(span)
+  if span.size > 0 { @doubts.add(span, room.owner.piece.number) }
   @next_upkeep = 0
   proof edits_one_room(redirected.rooms, @rooms, id)
 }
@@ -73,8 +80,19 @@ fn Ledger.settle(edit self) {
 
   if @to_settle.pop_front() is some(id) { @to_settle.push_back(id) }
 
-  proof if @to_settle.is_empty() { settled_is_sound(@books()) }
-  if @to_settle.is_empty() { @unsettled = nowhere }
+  if not @to_settle.is_empty() { return }
+  spec settled = @books()
+  @doubts.clear()
+  proof settled_is_sound(settled, @doubts)
+}
+
+// A large piece that keeps moving is never settled, and can leave a new doubt each time. It takes
+// at least as many doubts as there are rooms to come here again, and they pay for this.
+fn Ledger.drop_spare_doubts(edit self) {
+  proved require @is_valid()
+  claim @is_valid() and @model == old @model
+
+  if @doubts.count() > 2 * @rooms.size { @doubts.keep_for(@rooms.map(room => room.suspect())) }
 }
 
 inline fn Ledger.settle_next(edit self, id: u32) {
@@ -118,7 +136,8 @@ fn Ledger.tell(edit self, parent: u32, child: Child) {
   if @rooms[parent].state == :open {
     proof shows_room(self, id)
     span = Span { ..@rooms[id].span, start: @rooms[parent].span.start + child.span.start }
-    @set_span(id, span, child.span.start)
+    as_of = if @is_believed(@rooms[parent]) { @doubts.clock } else { @rooms[parent].as_of }
+    @set_span(id, span, child.span.start, as_of)
     @unsettle(id, nowhere)
   } else {
     @close_room(id, :ended, nowhere)
@@ -146,6 +165,9 @@ fn Ledger.redirect(edit self, id: u32) {
   proof edits_one_room(old @rooms, @rooms, id)
   (first, last) = @rooms[id].children.slots.ends() else return
 
+  // Those pages may be another room's by now, and this one will be told again.
+  if not @is_believed(@rooms[id]) { return }
+
   // If the room has shrunk, its last slots can be beyond its end, and they're vacant.
   @put_up_signposts(span.start + first, span.start + min(last, span.size - 1), id)
 }
@@ -160,6 +182,7 @@ fn Ledger.reserve_for_resets(edit self) {
   @rooms.reserve(@tenancies.size)
   @to_settle.reserve(most_rooms - @to_settle.size)
   @retired.reserve(most_rooms - @retired.size)
+  @doubts.reserve(@tenancies.size)
   @reserve_sites_for_resets()
 }
 

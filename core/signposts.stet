@@ -22,11 +22,6 @@ pub fn Signposts.new() -> Signposts { Signposts {} }
 
 pub inline fn Signposts.guess(self, address: u64) -> u32? { @rooms.get(@position(address)) }
 
-// Whether `first` and `last` are in one page, and that points at this room.
-pub inline fn Signposts.has(self, first: u64, last: u64, room: u32) -> Bool {
-  first >> page_bits == last >> page_bits and @guess(first) == room
-}
-
 pub inline fn Signposts.set(edit self, address: u64, room: u32) {
   position = @position(address)
   if position < @rooms.size { @rooms[position] = room } else { @add_sheet(address, room) }
@@ -54,10 +49,11 @@ fn Signposts.add_sheet(edit self, address: u64, room: u32) {
   @rooms.grow_by(pages_per_sheet, room)
 }
 
+pub inline fn are_in_one_page(a: u64, b: u64) -> Bool { a >> page_bits == b >> page_bits }
+
 // Whether a span has some of an address's page.
 pub fn shares_page(span: Span, address: u64) -> Bool {
-  span.has(address)
-    or [span.start, span.footprint().end() - 1].any(end => end >> page_bits == address >> page_bits)
+  are_in_one_page(address.clamp(span.start, span.footprint().end() - 1), address)
 }
 
 inline fn sheet_of(address: u64) -> Int { Int(address / sheet_bytes % sheet_count) }

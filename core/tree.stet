@@ -34,6 +34,23 @@ pub fn Tree.new() -> Tree {
 
 pub fn Tree.is_empty(self) -> Bool { @root is none }
 
+// Removes every key, and keeps the memory.
+pub fn Tree.clear(edit self) {
+  claim @is_valid() and every key: u64 {
+    every value: u32 { not @has(key, value) }
+  }
+
+  @root = none
+  @nodes.clear()
+  @vacant.clear()
+}
+
+// Makes room for this many keys in all, if none is removed. Then only the last node of each level
+// can be less than half full.
+pub fn Tree.reserve_for(edit self, count: Int) {
+  @nodes.reserve(max(count / (width / 4) + 1 - @nodes.size, 0))
+}
+
 // Returns the entry with the greatest key that's less than `limit`.
 pub fn Tree.last_below(self, limit: u64) -> Entry? {
   proved require @is_valid()

@@ -11,7 +11,7 @@ spec data Books {
   epitaphs: SpecMap<Int, Epitaph>,
   model: Model,
   untold: Untold,
-  unsettled: Span,
+  doubts: Doubts,
   to_settle: List<u32>,
   last_number: Int,
   next_upkeep: Int,
@@ -25,7 +25,7 @@ spec fn Ledger.books(self) -> Books {
     epitaphs: @graveyard.written,
     model: @model,
     untold: @untold,
-    unsettled: @unsettled,
+    doubts: @doubts,
     to_settle: @to_settle.items(),
     last_number: @last_number,
     next_upkeep: @next_upkeep,
@@ -93,6 +93,7 @@ spec fn Untold.with_all_inside(self, model: Model, number: Int) -> Untold {
 spec data View {
   state: State,
   span: Span,
+  as_of: Int = 0,
   offset: u64,
   owner: Allocator,
   opened_at: Int,
@@ -116,10 +117,11 @@ spec fn view_of(rooms: [Room], id: Int) -> View {
 }
 
 spec fn Room.view(self) -> View {
-  Room { state, span, offset, owner, opened_at, reset_site, .. } = self
+  Room { state, span, as_of, offset, owner, opened_at, reset_site, .. } = self
   View {
     state,
     span,
+    as_of,
     offset,
     owner,
     opened_at,
@@ -154,6 +156,10 @@ spec fn Books.owner(self, room: Int) -> Int { @view(room).owner.piece.number }
 
 spec fn Books.outer(self, room: Int) -> Int { @view(room).owner.piece.room }
 
+spec fn Books.suspect(self, room: Int) -> Suspect {
+  Suspect { span: @view(room).span, as_of: @view(room).as_of, number: @owner(room) }
+}
+
 spec fn Books.is_open(self, room: Int) -> Bool { @view(room).state == :open }
 
 // Whether a room's children are live.
@@ -165,6 +171,10 @@ spec fn Books.true_start(self, room: Int) -> Int { @model.get(@owner(room)).star
 
 spec fn Books.is_right(self, room: Int) -> Bool {
   @is_current(room) and @view(room).span.start == @true_start(room)
+}
+
+spec fn Books.is_pinned_right(self, room: Int) -> Bool {
+  @view(room).pin is none or @view(room).pin == @true_start(room)
 }
 
 // Whether a room is right, and has an address.
@@ -330,7 +340,7 @@ spec fn Books.will_catch_up(self) -> Bool {
       @is_behind(@outer(room))
         or (@kid(@outer(room), @owner(room)) is some(kid) and @is_yet_to_tell(@outer(room), kid))
     } else if @is_open(room) {
-      @is_right(room) and (@view(room).pin is none or @view(room).pin == @true_start(room))
+      @is_right(room) and @is_pinned_right(room)
     } else {
       @view(room).pin is none
     }
@@ -339,7 +349,10 @@ spec fn Books.will_catch_up(self) -> Bool {
 
 spec fn Books.doubts_wrong_spans(self) -> Bool {
   every room: Int {
-    if @is_open(room) and not @is_right(room) { @unsettled.has_room_for(@view(room).span) }
+    @view(room).as_of <= @doubts.clock
+      and if @is_open(room) and not (@is_right(room) and @is_pinned_right(room)) {
+        @doubts.cover(@suspect(room))
+      }
   }
 }
 
@@ -350,7 +363,7 @@ spec fn Books.is_queued(self) -> Bool {
     }
   })
     and @last_number >= 0
-    and (@to_settle.is_empty() or (@unsettled.size > 0 and @next_upkeep <= @last_number))
+    and (@to_settle.is_empty() or (not @doubts.is_empty() and @next_upkeep <= @last_number))
 }
 
 // Each live allocator has one open room, which has just its children.
@@ -511,7 +524,7 @@ proof fn shows_blocks(ledger: Ledger, id: Int) {
   require ledger.is_valid()
 
   claim if ledger.rooms.get(id) is some(room)
-      and ledger.unsettled.size == 0
+      and not ledger.doubts.cover(room.suspect())
       and room.children.slots.pinned_at() is some(start) {
     books.is_current(id) and start == books.true_start(id)
   }
@@ -526,7 +539,6 @@ proof fn shows_blocks(ledger: Ledger, id: Int) {
   }
 
   shows_room(ledger, id)
-  if ledger.unsettled.size == 0 { catches_up(books, id) }
   if ledger.rooms.get(id) is some(room) { records_are_kids(room.children) }
 }
 

@@ -52,12 +52,13 @@ spec fn Books.is_repinned(self, was: Books, room: Int, start: Int) -> Bool {
 spec fn Books.has_unsettled(self, was: Books, room: Int, span: Span) -> Bool {
   view = @view(room)
   @is_queued()
-    and @unsettled.covers(was.unsettled)
+    and @doubts.follows(was.doubts)
     and (view.pin is none or (view.state == :open and view.pin == view.span.start))
     and if view.next is none {
       was.has_no_allocators(room)
     } else {
-      view.next == 0 and @unsettled.covers(span)
+      view.next == 0
+        and (span.size == 0 or @doubts.cover_all_in(span, was.owner(room), was.doubts.clock))
     }
 }
 
@@ -65,12 +66,12 @@ spec fn Books.may_unsettle(self, room: Int, span: Span) -> Bool {
   @is_queued() and (span.size > 0 or not @to_settle.is_empty() or @has_no_allocators(room))
 }
 
-// Whether all that has changed is one room's view, and what's unsettled.
+// Whether all that has changed is one room's view, and what's doubted or waiting.
 spec fn Books.has_only_queued(self, was: Books, room: Int) -> Bool {
   @has_kids_of(was) and @has_views_but(was, room, no_room) and identical(self, Books {
     ..was,
     rooms: @rooms,
-    unsettled: @unsettled,
+    doubts: @doubts,
     to_settle: @to_settle,
     next_upkeep: @next_upkeep,
   })
@@ -129,6 +130,7 @@ spec fn Books.has_opened(self, was: Books, room: Int, owner: Allocator, place: P
     and @view(room) == View {
       state: :open,
       span: place.span,
+      as_of: was.doubts.clock,
       offset: place.child.span.start,
       owner,
       opened_at: was.last_number,
@@ -299,15 +301,21 @@ proof fn reshape_keeps_sound(was: Books, now: Books, number: Int, to: Span) {
     and kid.span.size == to.size
   require if entry.allocator is not none {
     view = now.view(room)
-    view == View { ..was.view(room), span: to, offset: view.offset, next: view.next, pin: view.pin }
-      and view.offset == to.start - start
+    view == View {
+      ..was.view(room),
+      span: to,
+      as_of: was.doubts.clock,
+      offset: view.offset,
+      next: view.next,
+      pin: view.pin,
+    } and view.offset == to.start - start
   }
 
   require if is_news {
     any span: Span { entry.is_at(span) and now.has_unsettled(was, room, span) }
   } else {
     now.is_queued()
-      and now.unsettled == was.unsettled
+      and identical(now.doubts, was.doubts)
       and now.view(room).next == was.view(room).next
       and now.view(room).pin == was.view(room).pin
   }
@@ -352,7 +360,7 @@ proof fn free_keeps_sound(was: Books, now: Books, number: Int, span: Span, site:
     and was.kid(outer, number)?.site == epitaph.carved
     and was.sites.means(epitaph.freed, site_of(site))
   require if entry.allocator is none {
-    now.is_queued() and now.unsettled == was.unsettled
+    now.is_queued() and identical(now.doubts, was.doubts)
   } else {
     now.has_closed(was, room, :ended, span)
   }
@@ -444,7 +452,15 @@ proof fn telling_keeps_sound(was: Books, now: Books, outer: Int, number: Int, ro
   require now.view(outer) == View { ..was.view(outer), next: (was.view(outer).next else 0) + 1 }
   require now.has_unsettled(was, room, nowhere)
   require if was.is_open(outer) {
-    view == View { ..was.view(room), span: view.span, next: view.next, pin: view.pin }
+    view == View {
+      ..was.view(room),
+      span: view.span,
+      as_of: view.as_of,
+      next: view.next,
+      pin: view.pin,
+    }
+      and (view.as_of == was.view(outer).as_of
+        or (view.as_of == was.doubts.clock and was.is_right(outer)))
       and view.span.size == was.view(room).span.size
       and view.span.start == was.view(outer).span.start + view.offset
   } else {
@@ -528,9 +544,9 @@ proof fn vacating_keeps_sound(was: Books, now: Books, room: Int) {
   prove now.has_true_epitaphs()
 }
 
-proof fn settled_is_sound(books: Books) {
-  require books.is_sound() and books.to_settle.is_empty()
-  claim Books { ..books, unsettled: nowhere }.is_sound()
+proof fn settled_is_sound(books: Books, doubts: Doubts) {
+  require books.is_sound() and books.to_settle.is_empty() and doubts.clock == books.doubts.clock
+  claim Books { ..books, doubts }.is_sound()
 
   prove every room: Int { not books.is_behind(room) } by { catches_up(books, room) }
 }
@@ -550,6 +566,7 @@ proof fn new_is_sound(now: Books) {
     and now.last_number == 0
     and now.to_settle.is_empty()
     and not now.untold.has(0)
+    and now.doubts.clock == 0
   require every number: Int { now.epitaphs.get(number) is none }
   require now.rooms.size == 2
     and now.view(0) == root

@@ -1,0 +1,143 @@
+// Says which rooms may have been inside an allocator when it closed or moved, without climbing from
+// them or visiting what it held. Such a room is younger than that allocator, was at one of its
+// addresses, and hasn't been put right since.
+
+import ./span { Span }
+import ./tree { Tree }
+
+// A room's span as of some time by the doubts' clock, and the number of its allocator.
+pub data Suspect { span: Span, as_of: Int, number: Int }
+
+// One or more allocators that have closed or moved. It has all of their addresses, the largest of
+// their sizes, the latest of their times and the lowest of their numbers.
+pub type Doubt { span: Span, size: u64, at: Int, number: Int }
+
+// An allocator of this scale has at least 2^scale bytes, or just one, and less than twice as many.
+type Scale = u8 where 1 <= it <= 63
+
+// Each scale cuts the addresses into cells of its size. The allocators that start in the same cell
+// overlap, and share a doubt. So however many there are, a search looks at three of each scale.
+pub type Doubts {
+  pub readonly clock: Int = 0,
+  summary: Doubt? = none,             // All of them joined, which is enough to clear most rooms.
+  scales: List<(Scale, Doubt)> = [],  // Those that are in use, each with its own summary.
+  all: List<Doubt> = [],
+  by_cell: Tree = Tree.new(),
+}
+
+pub fn Doubts.new() -> Doubts { Doubts {} }
+
+pub inline fn Doubts.is_empty(self) -> Bool { @summary is none }
+
+pub fn Doubts.count(self) -> Int { @all.size }
+
+pub inline fn Doubt.is_about(self, room: Suspect) -> Bool {
+  room.as_of < @at
+    and room.span.size <= @size
+    and room.number > @number
+    and @span.has(room.span.start)
+}
+
+// Returns none only if there's no doubt about the room.
+pub inline fn Doubts.find(self, room: Suspect) -> Doubt? {
+  if @may_have(room) { @search(room) } else { none }
+}
+
+// Like `find`, but it never searches, and so is true of more rooms.
+pub inline fn Doubts.may_have(self, room: Suspect) -> Bool {
+  @summary is some(summary) and summary.is_about(room)
+}
+
+// Doubts every room that's now inside an allocator.
+pub fn Doubts.add(edit self, span: Span, number: Int) {
+  @clock += 1
+  @put(Doubt { span, size: span.size, at: @clock, number })
+}
+
+pub fn Doubts.clear(edit self) {
+  @summary = none
+  @scales.clear()
+  @all.clear()
+  @by_cell.clear()
+}
+
+// Drops the doubts that none of these rooms needs.
+pub fn Doubts.keep_for(edit self, rooms: [Suspect]) {
+  needed = rooms.filter_map(room => @find(room))
+  @clear()
+  for doubt in needed { @put(doubt) }
+}
+
+// After this, that many calls of `add` allocate nothing.
+pub fn Doubts.reserve(edit self, more: Int) {
+  @scales.reserve(min(more, 63 - @scales.size))
+  @all.reserve(more)
+  @by_cell.reserve_for(@all.size + more)
+}
+
+fn Doubts.search(self, room: Suspect) -> Doubt? {
+  for (scale, summary) in @scales {
+    if not summary.is_about(room) { continue }
+    own = cell_of(room.span.start, scale)
+    var limit = own + 1
+    while @by_cell.last_below(limit) is some(entry) and own - entry.key <= 2 {
+      if @all[entry.value].is_about(room) { return @all[entry.value] }
+      limit = entry.key
+    }
+  }
+
+  none
+}
+
+fn Doubts.put(edit self, doubt: Doubt) {
+  @summary = doubt.joined(@summary else doubt)
+  scale = scale_of(doubt.size)
+  if @scales.find_where(each => each.0 == scale) is some(at) {
+    @scales[at].1 = doubt.joined(@scales[at].1)
+  } else {
+    @scales.push((scale, doubt))
+  }
+
+  cell = cell_of(doubt.span.start, scale)
+  if @by_cell.last_below(cell + 1) is some(entry) and entry.key == cell {
+    @all[entry.value] = doubt.joined(@all[entry.value])
+    return
+  }
+
+  @by_cell.insert(cell, u32(@all.size))
+  @all.push(doubt)
+}
+
+fn Doubt.joined(self, other: Doubt) -> Doubt {
+  Doubt {
+    span: @span.hull(other.span),
+    size: max(@size, other.size),
+    at: max(@at, other.at),
+    number: min(@number, other.number),
+  }
+}
+
+fn scale_of(size: u64) -> Scale { u8(max(size.bit_width() - 1, 1)) }
+
+// The cells of all scales are numbered in one run, from the largest to the smallest.
+inline fn cell_of(address: u64, scale: Scale) -> u64 {
+  (u64.max_value() >> scale) + (address >> scale)
+}
+
+pub spec fn Doubts.cover(self, room: Suspect) -> Bool {
+  opaque
+
+  any doubt in @all { doubt.is_about(room) }
+}
+
+pub spec fn Doubts.cover_all_in(self, span: Span, number: Int, time: Int) -> Bool {
+  every room: Suspect {
+    if span.has_room_for(room.span) and room.number > number and room.as_of <= time { @cover(room) }
+  }
+}
+
+pub spec fn Doubts.follows(self, was: Doubts) -> Bool {
+  @clock >= was.clock and every room: Suspect {
+    if was.cover(room) { @cover(room) }
+  }
+}
