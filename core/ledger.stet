@@ -383,11 +383,20 @@ inline fn Ledger.move_record(edit self, place: Place, to: Span) -> u64 {
 
 inline fn Ledger.set_span(edit self, room: u32, span: Span, offset: u64, as_of: Int) {
   spec was = (old self).books()
-  claim @books().has_restated(was, room, View { ..was.view(room), span, offset, as_of })
+  claim @books().has_restated(was, room, View {
+    ..was.view(room),
+    span,
+    offset,
+    as_of,
+    pin: @books().view(room).pin,
+  })
+
+  claim @books().view(room).pin is none or @books().view(room).pin == span.start
 
   @rooms[room].span = span
   @rooms[room].offset = offset
   @rooms[room].as_of = as_of
+  @rooms[room].children.pin(span)
   proof edits_one_room(old @rooms, @rooms, room)
 }
 

@@ -52,14 +52,13 @@ fn Ledger.start_of(self, id: u32) -> u64? {
 // been told so, since there are doubts already about the rooms inside.
 fn Ledger.unsettle(edit self, id: u32, span: Span) {
   spec was = (old self).books()
-  proved require was.may_unsettle(id, span) and (was.is_open(id) or was.view(id).pin is none)
+  proved require was.may_unsettle(id, span)
+  proved require was.view(id).pin is none
+    or (was.is_open(id) and was.view(id).pin == was.view(id).span.start)
   claim @books().has_unsettled(was, id, span) and @books().has_only_queued(was, id)
-  claim @books().view(id)
-    == View { ..was.view(id), next: @books().view(id).next, pin: @books().view(id).pin }
+  claim @books().view(id) == View { ..was.view(id), next: @books().view(id).next }
 
-  proof shows_room(self, id)
   if @rooms[id].state == :open { @redirect(id) }
-  spec redirected = @books()
   proof shows_room(self, id)
   proof records_are_kids(@rooms[id].children)
   edit room = @rooms[id]
@@ -67,7 +66,7 @@ fn Ledger.unsettle(edit self, id: u32, span: Span) {
   if replace(edit room.next_to_settle, 0) is none { @to_settle.push_back(id) }
   if span.size > 0 { @doubts.add(span, room.owner.piece.number) }
   @next_upkeep = 0
-  proof edits_one_room(redirected.rooms, @rooms, id)
+  proof edits_one_room(was.rooms, @rooms, id)
 }
 
 // Passes the news on to a few more rooms. The waiting rooms take turns, because one that keeps
@@ -153,16 +152,11 @@ fn Ledger.finish(edit self, id: u32) {
   if @rooms[id].state != :open { @retired.push_back(Retired { room: id, at: @last_number }) }
 }
 
-// Points the shortcuts at a room's new place. The rooms inside it put up their own signposts later.
+// Puts up signposts at a room's new place. The rooms inside it put up their own later.
 fn Ledger.redirect(edit self, id: u32) {
-  spec was = (old self).books()
-  spec view = was.view(id)
-  claim @books().has_restated(was, id, View { ..view, pin: @books().view(id).pin })
-  claim @books().view(id).pin is none or @books().view(id).pin == view.span.start
+  claim identical(@books(), (old self).books())
 
   span = @rooms[id].span
-  @rooms[id].children.pin(span)
-  proof edits_one_room(old @rooms, @rooms, id)
   (first, last) = @rooms[id].children.slots.ends() else return
 
   // Those pages may be another room's by now, and this one will be told again.

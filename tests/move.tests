@@ -72,3 +72,15 @@ test "a pool that has shrunk can move to the top of the address space" {
   expect checker.span_of(blocks[0]) == Span { start: top - 16, size: 16 }
   expect checker.check_at(top - 16, 16) succeeds
 }
+
+test "a pool that's resized before it has been told of a move has no blocks at its old place" {
+  var checker = Checker.new()
+  level = checker.carve_allocator(address_space, "level", 0, 0x1_0000)
+  pools = List.filled_by(200, at => checker.carve_allocator(level, "pool", u64(at) * 256, 128))
+  (pool, start) = (pools[199], u64(199 * 256))
+  block = checker.carve(pool, start, 32)
+  checker.move(address_space, level.piece, 0x2_0000)
+  checker.resize(level, pool.piece, 256)
+  expect checker.check(block, start, 4) fails _ and checker.check_at(start, 4) fails _
+  expect checker.check(block, 0x2_0000 + start, 4) succeeds
+}

@@ -317,7 +317,7 @@ proof fn reshape_keeps_sound(was: Books, now: Books, number: Int, to: Span) {
     now.is_queued()
       and identical(now.doubts, was.doubts)
       and now.view(room).next == was.view(room).next
-      and now.view(room).pin == was.view(room).pin
+      and (entry.allocator is none or now.view(room).pin is none or now.view(room).pin == to.start)
   }
 
   claim now.is_sound()
