@@ -2,6 +2,8 @@
 // them or visiting what it held. Such a room is younger than that allocator, was at one of its
 // addresses, and hasn't been put right since.
 
+part proofs/doubts
+
 import ./span { Span }
 import ./tree { Tree }
 
@@ -11,6 +13,7 @@ pub data Suspect { span: Span, as_of: Int, number: Int }
 // One or more allocators that have closed or moved. It has all of their addresses, the largest of
 // their sizes, the latest of their times and the lowest of their numbers.
 pub type Doubt { span: Span, size: u64, at: Int, number: Int }
+  where 0 < span.size <= u64.max_value() - span.start
 
 // An allocator of this scale has at least 2^scale bytes, or just one, and less than twice as many.
 type Scale = u8 where 1 <= it <= 63
@@ -24,10 +27,13 @@ pub type Doubts {
   all: List<Doubt> = [],
   by_cell: Tree = Tree.new(),
 }
+  claim is_filed(@all, @by_cell) and is_summed_up(@all, @summary, @scales)
 
-pub fn Doubts.new() -> Doubts { Doubts {} }
+pub fn Doubts.new() -> Doubts {
+  claim result.clock == 0
 
-pub inline fn Doubts.is_empty(self) -> Bool { @summary is none }
+  Doubts {}
+}
 
 pub fn Doubts.count(self) -> Int { @all.size }
 
@@ -35,21 +41,37 @@ pub inline fn Doubt.is_about(self, room: Suspect) -> Bool {
   room.as_of < @at
     and room.span.size <= @size
     and room.number > @number
-    and @span.has(room.span.start)
+    and @span.holds(room.span.footprint())
 }
 
 // Returns none only if there's no doubt about the room.
 pub inline fn Doubts.find(self, room: Suspect) -> Doubt? {
+  claim never panics
+  claim terminates
+  claim if result is some(doubt) {
+    doubt.is_about(room) and doubt.is_compact()
+  } else {
+    not @cover(room)
+  }
+
   if @may_have(room) { @search(room) } else { none }
 }
 
 // Like `find`, but it never searches, and so is true of more rooms.
 pub inline fn Doubts.may_have(self, room: Suspect) -> Bool {
+  claim if @cover(room) { result }
+
   @summary is some(summary) and summary.is_about(room)
 }
 
 // Doubts every room that's now inside an allocator.
 pub fn Doubts.add(edit self, span: Span, number: Int) {
+  claim @follows(old self) and @cover_all_in(span, number, old @clock)
+
+  proof if 0 < span.size <= u64.max_value() - span.start {
+    allocators_are_compact(span, scale_of(span.size))
+  }
+
   @clock += 1
   @put(Doubt { span, size: span.size, at: @clock, number })
 }
@@ -63,24 +85,52 @@ pub fn Doubts.clear(edit self) {
 
 // Drops the doubts that none of these rooms needs.
 pub fn Doubts.keep_for(edit self, rooms: [Suspect]) {
+  claim @clock == old @clock and every room in rooms {
+    if (old self).cover(room) { @cover(room) }
+  }
+
   needed = rooms.filter_map(room => @find(room))
   @clear()
-  for doubt in needed { @put(doubt) }
+  for done, doubt in needed {
+    invariant @clock == old @clock and every earlier in needed[..done] { @have(earlier) }
+
+    @put(doubt)
+  }
 }
 
 // After this, that many calls of `add` allocate nothing.
 pub fn Doubts.reserve(edit self, more: Int) {
+  claim identical(self, old self)
+
   @scales.reserve(min(more, 63 - @scales.size))
   @all.reserve(more)
   @by_cell.reserve_for(@all.size + more)
 }
 
 fn Doubts.search(self, room: Suspect) -> Doubt? {
-  for (scale, summary) in @scales {
+  claim never panics
+  claim terminates
+  claim if result is some(doubt) {
+    doubt.is_about(room) and doubt.is_compact()
+  } else {
+    not @cover(room)
+  }
+
+  for done, (scale, summary) in @scales {
+    invariant every doubt in @all {
+      if doubt.is_about(room) { not sums_up(@scales[..done], doubt) }
+    }
+
     if not summary.is_about(room) { continue }
     own = cell_of(room.span.start, scale)
     var limit = own + 1
     while @by_cell.last_below(limit) is some(entry) and own - entry.key <= 2 {
+      invariant limit <= own + 1 and every doubt in @all {
+        if doubt.is_about(room) and doubt.scale() == scale { own - 2 <= doubt.cell() < limit }
+      }
+
+      decreases limit
+
       if @all[entry.value].is_about(room) { return @all[entry.value] }
       limit = entry.key
     }
@@ -90,6 +140,9 @@ fn Doubts.search(self, room: Suspect) -> Doubt? {
 }
 
 fn Doubts.put(edit self, doubt: Doubt) {
+  proved require doubt.is_compact()
+  claim @follows(old self) and @have(doubt) and @clock == old @clock
+
   @summary = doubt.joined(@summary else doubt)
   scale = scale_of(doubt.size)
   if @scales.find_where(each => each.0 == scale) is some(at) {
@@ -100,6 +153,10 @@ fn Doubts.put(edit self, doubt: Doubt) {
 
   cell = cell_of(doubt.span.start, scale)
   if @by_cell.last_below(cell + 1) is some(entry) and entry.key == cell {
+    proof if @all.get(entry.value) is some(known) {
+      scales_share_no_cell(doubt.span.start, scale, known.span.start, known.scale())
+    }
+
     @all[entry.value] = doubt.joined(@all[entry.value])
     return
   }
@@ -109,6 +166,8 @@ fn Doubts.put(edit self, doubt: Doubt) {
 }
 
 fn Doubt.joined(self, other: Doubt) -> Doubt {
+  claim result.includes(self) and result.includes(other)
+
   Doubt {
     span: @span.hull(other.span),
     size: max(@size, other.size),
@@ -117,27 +176,17 @@ fn Doubt.joined(self, other: Doubt) -> Doubt {
   }
 }
 
-fn scale_of(size: u64) -> Scale { u8(max(size.bit_width() - 1, 1)) }
+fn scale_of(size: u64) -> Scale {
+  claim never panics
+  claim size >> result <= 1
+
+  u8(max(size.bit_width() - 1, 1))
+}
 
 // The cells of all scales are numbered in one run, from the largest to the smallest.
 inline fn cell_of(address: u64, scale: Scale) -> u64 {
+  claim never panics
+  claim result == cell_at(address, scale) and result < u64.max_value()
+
   (u64.max_value() >> scale) + (address >> scale)
-}
-
-pub spec fn Doubts.cover(self, room: Suspect) -> Bool {
-  opaque
-
-  any doubt in @all { doubt.is_about(room) }
-}
-
-pub spec fn Doubts.cover_all_in(self, span: Span, number: Int, time: Int) -> Bool {
-  every room: Suspect {
-    if span.has_room_for(room.span) and room.number > number and room.as_of <= time { @cover(room) }
-  }
-}
-
-pub spec fn Doubts.follows(self, was: Doubts) -> Bool {
-  @clock >= was.clock and every room: Suspect {
-    if was.cover(room) { @cover(room) }
-  }
 }

@@ -14,7 +14,7 @@ part proofs/ledger, proofs/ledger_changes, proofs/ledger_holdings
 import clock { random_id }
 import ./child { Child }
 import ./children { Children, Kid, new_kid, records_are_kids, tally_is_true }
-import ./doubts { Doubt, Doubts, Suspect }
+import ./doubts { Doubt, Doubts, Suspect, doubt_is_passed_on }
 import ./graveyard { Epitaph, Grave, Graveyard }
 import ./model {
   Entry, Model, all_is_in_children, allocator_keeps_nested, blocks_have_empty_tallies,
@@ -533,7 +533,7 @@ fn Room.confirm_unused(self) {
 
 fn Ledger.close_room(edit self, room: u32, state: State, span: Span, site: Site = no_site) {
   spec was = (old self).books()
-  proved require state != :open and was.may_unsettle(room, span)
+  proved require state != :open and was.is_queued()
   claim @books().has_closed(was, room, state, span) and @books().has_only_queued(was, room)
   claim @books().view(room).reset_site == site
 

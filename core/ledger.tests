@@ -182,7 +182,7 @@ test "a move or a reset holds for rooms that haven't been told of it yet" {
     _ = ledger.carve(arena, 20_000 + at, 1)
   }
 
-  expect ledger.to_settle.is_empty() and ledger.doubts.is_empty()
+  expect ledger.to_settle.is_empty() and ledger.doubts.count() == 0
 }
 
 test "a dead allocator can't carve in the room of one that has its id now" {

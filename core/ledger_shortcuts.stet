@@ -176,14 +176,19 @@ fn Ledger.is_in_any_block(self, guess: u32, bytes: Span) -> Bool {
   }
 
   var id = @room_around(bytes.start, guess)
+  proof shows_room(self, id)
   var offsets = offsets_in(@rooms[id].span, bytes) else return false
   loop {
+    invariant @books().is_current(id) and offsets.size == bytes.size and bytes.size > 0
+    invariant offsets.start == bytes.start - @books().true_start(id)
+
     children = @rooms[id].children
     proof shows_blocks(self, id)
     if children.slots.cell_around(offsets, none) is not none { return true }
     child = children.loose.last_in(offsets) else return false
     offsets = offsets_in(child.span, offsets) else return false
     if child.allocator == 0 { return true }
+    proof room_has_children(@books(), child.number)
     id = @tenancies[child.allocator].room
   }
 }

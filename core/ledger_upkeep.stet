@@ -52,7 +52,7 @@ fn Ledger.start_of(self, id: u32) -> u64? {
 // been told so, since there are doubts already about the rooms inside.
 fn Ledger.unsettle(edit self, id: u32, span: Span) {
   spec was = (old self).books()
-  proved require was.may_unsettle(id, span)
+  proved require was.is_queued()
   proved require was.view(id).pin is none
     or (was.is_open(id) and was.view(id).pin == was.view(id).span.start)
   claim @books().has_unsettled(was, id, span) and @books().has_only_queued(was, id)
@@ -91,7 +91,12 @@ fn Ledger.drop_spare_doubts(edit self) {
   proved require @is_valid()
   claim @is_valid() and @model == old @model
 
-  if @doubts.count() > 2 * @rooms.size { @doubts.keep_for(@rooms.map(room => room.suspect())) }
+  if @doubts.count() <= 2 * @rooms.size { return }
+  suspects = @rooms.map(room => room.suspect())
+  @doubts.keep_for(suspects)
+  prove every id in 0..@rooms.size { suspects[id] == (old self).books().suspect(id) } by {
+    shows_room(old self, id)
+  }
 }
 
 inline fn Ledger.settle_next(edit self, id: u32) {
@@ -136,6 +141,7 @@ fn Ledger.tell(edit self, parent: u32, child: Child) {
     proof shows_room(self, id)
     span = Span { ..@rooms[id].span, start: @rooms[parent].span.start + child.span.start }
     as_of = if @is_believed(@rooms[parent]) { @doubts.clock } else { @rooms[parent].as_of }
+    prove as_of == was.view(parent).as_of or (as_of == was.doubts.clock and was.is_right(parent))
     @set_span(id, span, child.span.start, as_of)
     @unsettle(id, nowhere)
   } else {

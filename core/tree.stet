@@ -48,12 +48,16 @@ pub fn Tree.clear(edit self) {
 // Makes room for this many keys in all, if none is removed. Then only the last node of each level
 // can be less than half full.
 pub fn Tree.reserve_for(edit self, count: Int) {
+  claim identical(self, old self)
+
   @nodes.reserve(max(count / (width / 4) + 1 - @nodes.size, 0))
 }
 
 // Returns the entry with the greatest key that's less than `limit`.
 pub fn Tree.last_below(self, limit: u64) -> Entry? {
   proved require @is_valid()
+  claim never panics
+  claim terminates
   claim if result is some(entry) { @has(entry.key, entry.value) and entry.key < limit }
   claim every key: u64 {
     every value: u32 {
@@ -66,6 +70,7 @@ pub fn Tree.last_below(self, limit: u64) -> Entry? {
     invariant @is_in_use(id)
       and @reaches(id, limit - 1)
       and (@root == id or @nodes[id].label < limit)
+    decreases @nodes[id].level()
 
     node = @nodes[id]
     at = node.count_below(limit) - 1

@@ -363,7 +363,7 @@ spec fn Books.is_queued(self) -> Bool {
     }
   })
     and @last_number >= 0
-    and (@to_settle.is_empty() or (not @doubts.is_empty() and @next_upkeep <= @last_number))
+    and (@to_settle.is_empty() or @next_upkeep <= @last_number)
 }
 
 // Each live allocator has one open room, which has just its children.
@@ -548,4 +548,5 @@ spec fn Books.has_child(self, room: Int, child: Child) -> Bool {
     and entry.start == @true_start(room) + child.span.start
     and entry.size == child.span.size
     and (entry.allocator is none) == (child.allocator == 0)
+    and child.allocator == id_of(entry)
 }

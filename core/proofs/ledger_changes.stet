@@ -62,10 +62,6 @@ spec fn Books.has_unsettled(self, was: Books, room: Int, span: Span) -> Bool {
     }
 }
 
-spec fn Books.may_unsettle(self, room: Int, span: Span) -> Bool {
-  @is_queued() and (span.size > 0 or not @to_settle.is_empty() or @has_no_allocators(room))
-}
-
 // Whether all that has changed is one room's view, and what's doubted or waiting.
 spec fn Books.has_only_queued(self, was: Books, room: Int) -> Bool {
   @has_kids_of(was) and @has_views_but(was, room, no_room) and identical(self, Books {
@@ -470,6 +466,7 @@ proof fn telling_keeps_sound(was: Books, now: Books, outer: Int, number: Int, ro
   claim now.is_sound()
 
   next_is_linked(was, outer, number)
+  doubt_is_passed_on(was.doubts, was.suspect(outer), now.suspect(room))
   prove now.has_a_root()
   prove now.has_every_piece()
   prove now.has_only_pieces()

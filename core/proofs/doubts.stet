@@ -1,0 +1,107 @@
+// What the doubts' claims mean, and why a search of three cells at each scale misses none.
+
+part of doubts
+
+pub spec fn Doubts.cover(self, room: Suspect) -> Bool {
+  opaque
+
+  any doubt in @all { doubt.is_about(room) }
+}
+
+pub spec fn Doubts.cover_all_in(self, span: Span, number: Int, time: Int) -> Bool {
+  every room: Suspect {
+    if span.has_room_for(room.span) and room.number > number and room.as_of <= time { @cover(room) }
+  }
+}
+
+pub spec fn Doubts.follows(self, was: Doubts) -> Bool {
+  @clock >= was.clock and every room: Suspect {
+    if was.cover(room) { @cover(room) }
+  }
+}
+
+// Whether they cover every room that this doubt is about.
+spec fn Doubts.have(self, doubt: Doubt) -> Bool {
+  every room: Suspect {
+    if doubt.is_about(room) { @cover(room) }
+  }
+}
+
+spec fn Doubt.includes(self, other: Doubt) -> Bool {
+  @span.covers(other.span) and @size >= other.size and @at >= other.at and @number <= other.number
+}
+
+spec fn Doubt.scale(self) -> Scale { scale_of(@size) }
+
+spec fn Doubt.cell(self) -> Int { cell_at(@span.start, @scale()) }
+
+// Whether it ends within two cells of its own.
+spec fn Doubt.is_compact(self) -> Bool {
+  cell_at(@span.start + @span.size - 1, @scale()) <= @cell() + 2
+}
+
+spec fn cell_at(address: Int, scale: Scale) -> Int {
+  opaque
+
+  if u64.of(address) is some(known) { (u64.max_value() >> scale) + (known >> scale) } else { 0 }
+}
+
+// Whether the tree has just these doubts, each under a cell of its own.
+spec fn is_filed(all: [Doubt], by_cell: Tree) -> Bool {
+  opaque
+
+  by_cell.is_valid()
+    and (every at, doubt in all {
+      doubt.is_compact()
+        and u64.of(doubt.cell()) is some(key)
+        and u32.of(at) is some(value)
+        and by_cell.has(key, value)
+    })
+    and (every key: u64 {
+      every value: u32 {
+        if by_cell.has(key, value) { all.get(value)?.cell() == key }
+      }
+    })
+    and every j in 0..all.size {
+      every i in 0..j { all[i].cell() != all[j].cell() }
+    }
+}
+
+spec fn is_summed_up(all: [Doubt], summary: Doubt?, scales: [(Scale, Doubt)]) -> Bool {
+  opaque
+
+  every doubt in all {
+    summary is some(whole) and whole.includes(doubt) and sums_up(scales, doubt)
+  }
+    and every j in 0..scales.size {
+      every i in 0..j { scales[i].0 != scales[j].0 }
+    }
+}
+
+spec fn sums_up(scales: [(Scale, Doubt)], doubt: Doubt) -> Bool {
+  any each in scales { each.0 == doubt.scale() and each.1.includes(doubt) }
+}
+
+// A room that's placed by a doubted one is doubted too.
+pub proof fn doubt_is_passed_on(doubts: Doubts, outer: Suspect, inner: Suspect) {
+  claim if doubts.cover(outer)
+      and outer.span.has_room_for(inner.span)
+      and inner.number > outer.number
+      and inner.as_of <= outer.as_of {
+    doubts.cover(inner)
+  }
+}
+
+proof fn cells_rise(low: Int, high: Int, scale: Scale) {
+  about cell_at(low, scale), cell_at(high, scale)
+  claim if 0 <= low <= high <= u64.max_value() { cell_at(low, scale) <= cell_at(high, scale) }
+}
+
+proof fn scales_share_no_cell(a: u64, one: Scale, b: u64, other: Scale) {
+  claim one == other or cell_at(a, one) != cell_at(b, other)
+}
+
+proof fn allocators_are_compact(span: Span, scale: Scale) {
+  require 0 < span.size <= u64.max_value() - span.start and span.size >> scale <= 1
+  claim cell_at(span.start + span.size - 1, scale) <= cell_at(span.start, scale) + 2
+}
