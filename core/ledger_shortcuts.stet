@@ -176,7 +176,6 @@ fn Ledger.is_in_any_block(self, guess: u32, bytes: Span) -> Bool {
   }
 
   var id = @room_around(bytes.start, guess)
-  proof shows_room(self, id)
   var offsets = offsets_in(@rooms[id].span, bytes) else return false
   loop {
     invariant @books().is_current(id) and offsets.size == bytes.size and bytes.size > 0

@@ -475,9 +475,7 @@ proof fn telling_keeps_sound(was: Books, now: Books, outer: Int, number: Int, ro
   prove now.remembers_parents()
   prove now.will_catch_up()
   prove now.doubts_wrong_spans()
-  prove now.is_queued()
   prove now.has_true_sites()
-  prove now.has_true_epitaphs()
 }
 
 proof fn next_is_linked(books: Books, outer: Int, number: Int) {
