@@ -24,8 +24,8 @@
     rows that they group.
 12. A tally's bytes equal those of a survey of the same allocator just before, whatever has been
     resized, moved, freed or rejected.
-13. Depth doesn't slow a check of any byte of a block in a row of slots, whatever has been reset, freed
-    or moved that it isn't inside. README.md names the exceptions.
+13. Depth doesn't slow a check of any byte of a block in a row of slots, whatever has been reset,
+    freed or moved that it isn't inside. README.md names the exceptions.
 
 ## Other rules
 - A dead piece's chain is kept for `history` carves. As soon as more than that have followed its

@@ -172,20 +172,21 @@ A reset or a free visits nothing inside the piece: resetting an arena of a milli
 about a microsecond. Later carves tidy up after it, a little each. A reset allocates only to
 keep a site that's new, since carves reserve the rest (except in a Checker that has just been
 copied). Keeping a new site takes a few microseconds at most, whichever calls gave the earlier ones,
-and about 10 once resets and frees have given a million. A tally takes no search either, since each allocator keeps a running total.
+or about 10 once resets and frees have given a million. A tally takes no search either, since each
+allocator keeps a running total.
 
 The checker is quickest on blocks of under 64 KB that are evenly spaced, as a pool's are, or carved
 upward, as an arena's are. Those go in a row of *slots*, where a call finds them in a few steps
 however deep they're nested, and at any of their bytes. Any other piece is *loose*, and takes a
 search of a B+ tree.
 
-That holds after any resets, frees and moves of other pieces, with no need for more carves. But a
-move doesn't visit all that's inside its piece either, so checks in the allocators inside a moved one
-are slower for a while, in step with their depth. Carves and moves end that, and other calls don't.
-It takes about one for every 30 allocators or 60 loose blocks that are waiting to be tidied up,
-and moving the piece again starts it over. In one case it can touch other blocks: if they were
-carved where an allocator had been before that was tidied up, and another of about its size then
-ends or moves from almost the same place.
+That holds after any number of resets, frees and moves of pieces that a block isn't inside, with no
+further carves. But a move stays quick by leaving most of what's inside it to be tidied up later.
+**So inside a moved allocator, checks can be slower for a while,** in step with their depth. Carves
+end that, and so do moves of other allocators, but no other call does. It takes about one of those
+for every 30 allocators or 60 loose blocks that are waiting, and moving the piece again starts it
+over. The same goes for one rare case outside it: a block is carved in the old place of an allocator
+that's still being tidied up, and then another of about that size ends or moves there too.
 
 These times are for one core of an AMD EPYC, from test/scale.stet and test/unusual.stet.
 
@@ -201,9 +202,10 @@ Freeing a block and carving its slot again takes about 20 ns. Moving one out of 
 to 700 ns, and moving an arena of 100,000 pools about a microsecond. In an arena where blocks come
 and go far above the rest, as in a two-ended one, `check_at` takes about twice as long.
 
-Two things can make a rare call pause, and many quick ones come between. A free may have to enlarge
-the history, or its allocator's list of freed records. And if a piece is moved to new places too
-often to be tidied up, one move in twice as many as there are allocators looks at them all.
+Now and then a free pauses to enlarge the history, or its allocator's list of freed records. That
+depends on how many frees came before, and not on what's inside the piece. A move pauses to look at
+every allocator only if pieces keep moving too often to be tidied up, and have been to at least as
+many new places as there are allocators.
 
 `check_at` finds a block by a signpost on each 4 KB page. Without the right one it walks down through
 the block's allocators, at 10 to 20 ns each, where `check` doesn't have to. That can happen in these

@@ -53,11 +53,11 @@ type State = open | reset | ended
 
 type Room {
   children: Children = Children.new(),
-  span: Span,  // This can be out of date, and so can `open`, if the ledger has a doubt about it.
-  as_of: Int = 0,  // When those were known to be right, by the doubts' clock.
-  offset: u64,  // From the start of the room that its owner is in.
+  span: Span,      // This can be out of date, and so can `open`, if there's a doubt about the room.
+  as_of: Int = 0,  // When they were last known to be right, by the doubts' clock.
+  offset: u64,     // From the start of the room that its owner is in.
   state: State = :open,
-  depth: u32 = 0,  // How many allocators are around its children, but for the address space.
+  depth: u32 = 0,  // How many allocators its children are inside, not counting the address space.
   owner: Allocator,
   opened_at: Int,  // Its children have higher numbers than this, unlike those of an earlier room.
   closed_at: Int = 0,

@@ -164,6 +164,17 @@ fn between_arenas(depth: Size, count: u64, change: Change) -> Scene {
   scene
 }
 
+// It takes a carve for every 30 allocators, as README.md says.
+fn tidied_after_move(depth: Size) -> Scene {
+  var scene = Scene.new()
+  nest = scene.nest(address_space, depth, 0x1_0000, 8192)
+  piece = scene.checker.carve(nest[depth - 1], 0x1_0000, 8192)
+  scene.checker.move(address_space, nest[0].piece, 0x2_0000)
+  for at in 0..depth / 30 { _ = scene.checker.carve(address_space, u64(at), 1) }
+  scene.spots.push(Spot { piece, address: 0x2_1ffc })
+  scene
+}
+
 fn is_refused(call: fn() fails Report) -> Bool {
   call() catch _ { return true }
   false
@@ -294,11 +305,12 @@ fn main() {
   for count in [1, 50] {
     for change in Change.all {
       show(
-        "after a {change} of {count} arenas on each side",
+        "after a {change} of arenas, {count} on each side",
         depth => between_arenas(depth, u64(count), change),
       )
     }
   }
 
+  show("inside a moved nest, after some carves", tidied_after_move)
   show_drawn("drawn changes", draw_changes)
 }
