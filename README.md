@@ -207,9 +207,9 @@ depends on how many frees came before, and not on what's inside the piece. A mov
 every allocator only if pieces keep moving too often to be tidied up, and have been to at least as
 many new places as there are allocators.
 
-`check_at` finds a block by a signpost on each 4 KB page. Without the right one it walks down through
-the block's allocators, at 10 to 20 ns each, where `check` doesn't have to. That can happen in these
-layouts, until a block of the same allocator is carved in that page:
+`check_at` finds a block by a signpost on each 4 KB page. Without the right one it walks down
+through the block's allocators, at 10 to 20 ns each, which `check` never has to. That can happen in
+these layouts, until a block of the same allocator is carved in that page:
 - Several allocators have had blocks in one page. It keeps a signpost for the latest, and for the
   deepest of the others if that's over 8 deep. Their near relatives are quick too, but no others.
 - Blocks are a multiple of 16 GB apart, since their pages share a signpost.
