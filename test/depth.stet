@@ -3,6 +3,8 @@
 
 import nestcheck { Allocator, Checker, Piece, Report, address_space }
 import random { Rng }
+import /tests/reports { headline_of }
+import ./support { confirm, one_of }
 
 const allowed_ratio = 3.0
 
@@ -17,10 +19,6 @@ data Scene { checker: Checker, spots: List<Spot> = [] }
 
 fn Scene.new() -> Scene { Scene { checker: Checker.new() } }
 
-fn confirm(is_true: Bool, rule: Str) {
-  if not is_true { panic("expected that {rule}") }
-}
-
 // Returns the allocators from the outermost in.
 fn Scene.nest(edit self, outer: Allocator, depth: Size, start: u64, size: u64) -> List<Allocator> {
   var nest = List<Allocator>()
@@ -32,11 +30,10 @@ fn Scene.nest(edit self, outer: Allocator, depth: Size, start: u64, size: u64) -
 }
 
 fn Scene.confirm_refusal(self, address: u64, words: Str) {
-  @checker.check_at(address, 4) catch report {
-    return confirm("{report}".lines()[0].ends_with(words), "a report says {words}")
-  }
-
-  panic("a bad check passed")
+  confirm(
+    headline_of(() => @checker.check_at(address, 4)).ends_with(words),
+    "a report says {words}",
+  )
 }
 
 // Returns the nanoseconds that a check takes. Each reads one of two addresses, or the compiler
@@ -191,8 +188,6 @@ fn show_drawn(title: Str, draw: fn(Size, edit Rng) -> Scene fails Report) {
 
   Console.print("{title.pad_end(60)}{slowest.to_fixed(0).pad_start(6)} ns")
 }
-
-fn one_of(edit rng: Rng, choices: [u64]) -> u64 { choices[rng.below(choices.size)] }
 
 // Carves blocks end to end.
 fn Scene.fill(edit self, allocator: Allocator, start: u64, sizes: [u64]) -> List<Piece> {

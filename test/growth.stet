@@ -3,6 +3,7 @@
 
 import nestcheck { Allocator, Checker, Piece, Span, address_space }
 import random { Rng }
+import ./support { one_of }
 
 const base: u64 = 0x7f00_0000_0000
 const stride: u64 = 48
@@ -22,8 +23,6 @@ type Drain = nothing | lower_half | upper_half | most | all_but_two
 data Arena { checker: Checker, id: Allocator, filled: Span }
 
 type Call = carve(Span) | move(u64) | resize(u64) | check(Span)
-
-fn one_of(edit rng: Rng, choices: [u64]) -> u64 { choices[rng.below(choices.size)] }
 
 fn Arena.new(count: Size, fill: Fill, drain: Drain) -> Arena {
   var checker = Checker.new(), rng = random.new(1), spans = List<Span>(), start = base

@@ -2,6 +2,8 @@
 // them would drop a frame.
 
 import nestcheck { Allocator, Checker, address_space }
+import /tests/reports { headline_of }
+import ./support { confirm }
 
 const count = 1_000_000
 
@@ -9,10 +11,6 @@ const count = 1_000_000
 const allowed = 200us
 
 type Ending = reset | free
-
-fn confirm(is_true: Bool, rule: Str) {
-  if not is_true { panic("expected that {rule}") }
-}
 
 // Each call's time is its best in a few runs, which ignores a busy machine.
 fn confirm_quick(title: Str, run: fn() -> List<Duration> fails nestcheck.Report) {
@@ -48,10 +46,9 @@ fn end_full_levels(how: Ending) -> List<Duration> {
 
     times.push(Clock.monotonic() - start)
     confirm("{tally}" == "1000000 pieces, 256000000 bytes", "the tally has every pool")
-    var printed = ""
-    checker.check(pool.piece, 0, 4) catch report { printed = "{report}" }
+    first_line = headline_of(() => checker.check(pool.piece, 0, 4))
     blame = "\"level\" {level} was {if how == :reset { "reset" } else { "freed" }} at {site}"
-    confirm(printed.lines()[0].ends_with(blame), "the site is blamed")
+    confirm(first_line.ends_with(blame), "the site is blamed")
     if how == :free { level = add_level(edit checker) }
   }
 

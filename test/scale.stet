@@ -3,26 +3,14 @@
 
 import nestcheck { Allocator, Checker, Piece, Tally, address_space }
 import random
+import /tests/reports { report_of }
+import ./support { confirm, timed }
 
 const count = 1_000_000
 const base: u64 = 0x7f00_0000_0000
 const stride: u64 = 64
 
 fn address(i: Int) -> u64 { base + u64(i) * stride }
-
-fn timed(title: Str, calls: Int, work: fn() fails nestcheck.Report) -> Duration {
-  start = Clock.monotonic()
-  work()
-  time = Clock.monotonic() - start
-  Console.print(
-    "{title.pad_end(44)}{(time.float_seconds() * 1e9 / F64(calls)).to_fixed(0).pad_start(8)} ns"
-  )
-  time
-}
-
-fn confirm(is_true: Bool, rule: Str) {
-  if not is_true { panic("expected that {rule}") }
-}
 
 // Blocks are three allocators deep, and each call takes them in the given order.
 fn time_blocks(title: Str, order: [Int]) {
@@ -34,7 +22,7 @@ fn time_blocks(title: Str, order: [Int]) {
   rounds = count / order.size
   Console.print("{order.size.with_commas()} blocks, {title}")
 
-  _ = timed("  carve, with a reset when it's full", count, () => {
+  timed("  carve, with a reset when it's full", count, () => {
     for _ in 0..rounds {
       checker.reset(pool)
       for at, i in order { blocks[at] = checker.carve(pool, address(i), 32) }
@@ -42,19 +30,19 @@ fn time_blocks(title: Str, order: [Int]) {
   })
 
   // Each round reads other bytes, or the compiler would share the work of several rounds.
-  _ = timed("  check", count, () => {
+  timed("  check", count, () => {
     for round in 0..rounds {
       for at, i in order { checker.check(blocks[at], address(i) + u64(round % 8), 8) }
     }
   })
 
-  _ = timed("  check_at", count, () => {
+  timed("  check_at", count, () => {
     for round in 0..rounds {
       for i in order { checker.check_at(address(i) + u64(round % 8), 8) }
     }
   })
 
-  _ = timed("  move", count, () => {
+  timed("  move", count, () => {
     for round in 0..rounds {
       for at, i in order {
         checker.move(pool, blocks[at], address(i) + u64(1 + round % 2))
@@ -62,7 +50,7 @@ fn time_blocks(title: Str, order: [Int]) {
     }
   })
 
-  _ = timed("  free, and carve again", count, () => {
+  timed("  free, and carve again", count, () => {
     for _ in 0..rounds {
       for block in blocks { checker.free(pool, block) }
       for at, i in order { blocks[at] = checker.carve(pool, address(i), 32) }
@@ -106,7 +94,7 @@ type Ending = reset | free | free_at
 // Visiting a million pieces would take milliseconds. The best of three ignores a busy machine, and
 // each try has a new checker, so that it can't also ignore work that's only done once.
 fn time_ending(how: Ending, contents: Contents) {
-  var best = 1h
+  var best = F64.infinity()
   for attempt in 0..3 {
     var checker = Checker.new()
 
@@ -129,7 +117,7 @@ fn time_ending(how: Ending, contents: Contents) {
     confirm(fresh.all(piece => checker.span_of(piece) is not none), "the new pieces are live")
   }
 
-  confirm(best < 50us, "a {how} is quick")
+  confirm(best < 50_000.0, "a {how} takes under 50 us")
 }
 
 fn nest_deeply(depth: Int) {
@@ -141,8 +129,7 @@ fn nest_deeply(depth: Int) {
     }
 
     confirm(checker.owners(base).size == depth, "the whole chain is reported")
-    var printed = ""
-    checker.check_at(base, 1) catch report { printed = "{report}" }
+    printed = "{report_of(() => checker.check_at(base, 1))}"
     confirm(printed.lines().size == 2 + depth, "the whole chain is printed")
     checker.reset(address_space)
     confirm(checker.span_of(inner.piece) is none, "a reset reaches every level")

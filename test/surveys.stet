@@ -1,32 +1,16 @@
 // Runs the built checker on a million pieces that have sites. It prints what sites and surveys
 // cost, and panics if an answer is wrong or a survey is slow.
 
-import nestcheck { Allocator, Checker, Piece, Report, address_space }
+import nestcheck { Allocator, Checker, Piece, address_space }
 import random
+import /tests/reports { headline, report_of }
+import ./support { confirm, timed }
 
 const count = 1_000_000
 const base: u64 = 0x7f00_0000_0000
 const stride: u64 = 16
 
 fn address(i: Int) -> u64 { base + u64(i) * stride }
-
-fn confirm(is_true: Bool, rule: Str) {
-  if not is_true { panic("expected that {rule}") }
-}
-
-// Returns the nanoseconds for each call. The best of three ignores a busy machine.
-fn timed(title: Str, calls: Int, work: fn() fails Report) -> ignorable F64 {
-  var best = 1h
-  for _ in 0..3 {
-    start = Clock.monotonic()
-    work()
-    best = min(best, Clock.monotonic() - start)
-  }
-
-  nanoseconds = best.float_seconds() * 1e9 / F64(calls)
-  Console.print("{title.pad_end(60)}{nanoseconds.to_fixed(0).pad_start(10)} ns")
-  nanoseconds
-}
 
 fn add_arena(edit checker: Checker) -> Allocator {
   checker.carve_allocator(address_space, "arena", base, stride * count)
@@ -53,10 +37,12 @@ fn survey_and_reset_an_arena() {
 
   checker.reset(arena, site: "quit:1")
   confirm(checker.survey(arena).rows.is_empty(), "a reset leaves no rows")
-  var printed = ""
-  checker.check(blocks[count - 1], address(count - 1), 4) catch report { printed = "{report}" }
-  confirm(printed.lines()[0].ends_with(`"arena" #1 was reset at quit:1`), "the reset is blamed")
-  confirm(printed.lines()[2] == "    block #1000001, gone, carved at s9", "the block has its site")
+  report = report_of(() => checker.check(blocks[count - 1], address(count - 1), 4))
+  confirm(headline(report).ends_with(`"arena" #1 was reset at quit:1`), "the reset is blamed")
+  confirm(
+    "{report}".lines()[2] == "    block #1000001, gone, carved at s9",
+    "the block has its site",
+  )
 }
 
 type Shape = rising | shuffled | moved | empty | in_pools | each_in_a_pool
@@ -80,7 +66,7 @@ fn time_survey(shape: Shape, site_count: Int) {
 
   time = timed("survey: {shape}, {site_count} sites", 1, () => {
     confirm(checker.survey(arena).piece_count == count + pools, "every piece is counted")
-  })
+  }, tries: 3)
 
   confirm(time < 1e9, "a survey of a million blocks takes under a second")
 }
@@ -103,7 +89,7 @@ fn time_small_pool(others: Int) -> F64 {
     for after in 0..10_000 {
       confirm(checker.survey(pool, -after).piece_count == 10, "it has 10")
     }
-  })
+  }, tries: 3)
 }
 
 fn time_calls(blocks_at_once: Size, site_count: Size) {
@@ -120,7 +106,7 @@ fn time_calls(blocks_at_once: Size, site_count: Size) {
         block = checker.carve(arena, address(i), stride, sites[i % 4096])
       }
     }
-  })
+  }, tries: 3)
 
   timed("free, and carve again: {title}", count, () => {
     for turn in 0..count {
@@ -128,7 +114,7 @@ fn time_calls(blocks_at_once: Size, site_count: Size) {
       checker.free(arena, blocks[i], sites[turn % 4096])
       blocks[i] = checker.carve(arena, address(i), stride, sites[i % 4096])
     }
-  })
+  }, tries: 3)
 }
 
 fn main() {

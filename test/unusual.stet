@@ -1,28 +1,20 @@
 // Times calls that miss the checker's shortcuts, and a tiny checker. It panics if one is rejected,
 // or if an arena is slow to use from both ends.
 
-import nestcheck { Allocator, Checker, Piece, Report, address_space }
+import nestcheck { Allocator, Checker, Piece, address_space }
 import random
+import ./support { timed_each }
 
 const base: u64 = 0x7f00_0000_0000
 
 data Block { piece: Piece, start: u64, size: u64 }
-
-// Returns the nanoseconds that each call took.
-fn timed(title: Str, calls: Int, work: fn(Int) fails Report) -> ignorable F64 {
-  start = Clock.monotonic()
-  for call in 0..calls { work(call) }
-  nanoseconds = (Clock.monotonic() - start).float_seconds() * 1e9 / F64(calls)
-  Console.print("{title.pad_end(52)}{nanoseconds.to_fixed(0).pad_start(8)} ns")
-  nanoseconds
-}
 
 fn add_heap(edit checker: Checker) -> Allocator {
   checker.carve_allocator(address_space, "heap", base, 1 << 40)
 }
 
 fn time_tiny_checker() {
-  timed("a new checker, two carves and a check", 20_000, _ => {
+  timed_each("a new checker, two carves and a check", 20_000, _ => {
     var checker = Checker.new()
     heap = add_heap(edit checker)
     checker.check(checker.carve(heap, base, 64), base, 8)
@@ -41,18 +33,18 @@ fn time_malloc(count: Size) {
 
   rng.shuffle(edit blocks)
   title = "{count.with_commas()} blocks anywhere:"
-  timed("{title} carve", count, i => {
+  timed_each("{title} carve", count, i => {
     blocks[i].piece = checker.carve(heap, blocks[i].start, blocks[i].size)
   })
 
   rng.shuffle(edit blocks)
-  timed(
+  timed_each(
     "{title} check",
     1_000_000,
     i => checker.check(blocks[i % count].piece, blocks[i % count].start, 8),
   )
-  timed("{title} check_at", 1_000_000, i => checker.check_at(blocks[i % count].start, 8))
-  timed("{title} free and carve", 1_000_000, i => {
+  timed_each("{title} check_at", 1_000_000, i => checker.check_at(blocks[i % count].start, 8))
+  timed_each("{title} free and carve", 1_000_000, i => {
     edit block = blocks[i % count]
     checker.free(heap, block.piece)
     block.piece = checker.carve(heap, block.start, block.size)
@@ -62,7 +54,7 @@ fn time_malloc(count: Size) {
 fn time_short_lives() {
   var checker = Checker.new()
   heap = add_heap(edit checker)
-  timed("three carves and frees on a stack", 300_000, i => {
+  timed_each("three carves and frees on a stack", 300_000, i => {
     size = u64(16 + i % 7)
     first = checker.carve(heap, base, size)
     second = checker.carve(heap, base + size, 100)
@@ -71,7 +63,7 @@ fn time_short_lives() {
     checker.free(heap, first)
   })
 
-  timed("a carve and a reset", 1_000_000, _ => {
+  timed_each("a carve and a reset", 1_000_000, _ => {
     _ = checker.carve(heap, base, 64)
     checker.reset(heap)
   })
@@ -86,7 +78,7 @@ fn time_moving_arena() {
     _ = checker.carve(pool, base + u64(i) * 256, 64)
   }
 
-  timed("move an arena of 100,000 pools, and check a block", 100_000, i => {
+  timed_each("move an arena of 100,000 pools, and check a block", 100_000, i => {
     checker.move(heap, arena.piece, base + u64(i + 1))
     checker.check_at(base + u64(i + 1 + i * 256), 8)
   })
@@ -97,7 +89,7 @@ fn time_empty_stretch() {
   heap = add_heap(edit checker)
   blocks = List.filled_by(1_000_000, i => checker.carve(heap, base + u64(i) * 16, 16))
   for block in blocks[..500_000] { checker.free(heap, block) }
-  timed("check the bytes of 500,000 freed blocks", 1000, i => {
+  timed_each("check the bytes of 500,000 freed blocks", 1000, i => {
     checker.check(heap.piece, base + u64(i), 7_990_000)
   })
 }
@@ -112,7 +104,7 @@ fn time_two_ends() {
     address += size
   }
 
-  nanoseconds = timed("a carve and a free far above 1,000,000 blocks", 200_000, _ => {
+  nanoseconds = timed_each("a carve and a free far above 1,000,000 blocks", 200_000, _ => {
     checker.free(arena, checker.carve(arena, base + (128 << 20) - 256, 256))
   })
 

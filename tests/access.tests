@@ -1,5 +1,6 @@
 import nestcheck { Checker, Report, address_space }
-import ./game { names, new_game, report_of, top }
+import ./game { names, new_game, top }
+import ./reports { report_of }
 
 test "an access inside a block passes" {
   game = new_game()

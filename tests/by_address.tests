@@ -1,5 +1,6 @@
 import nestcheck { Report, address_space }
-import ./game { names, new_game, report_of, top }
+import ./game { names, new_game, top }
+import ./reports { report_of }
 
 test "a block is freed by its address, once" {
   var game = new_game()

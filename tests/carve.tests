@@ -1,5 +1,6 @@
 import nestcheck { Checker, Report, Span, address_space }
-import ./game { Game, names, new_game, report_of, top }
+import ./game { Game, names, new_game, top }
+import ./reports { headline_of, report_of }
 
 test "each byte has its own chain of owners" {
   checker = new_game().checker
@@ -37,8 +38,8 @@ test "so an arena has to move on by a byte after an empty request" {
   var checker = Checker.new()
   arena = checker.carve_allocator(address_space, "arena", 0x1000, 1024)
   _ = checker.carve(arena, 0x1000, 0)
-  report = report_of(() => { _ = checker.carve(arena, 0x1000, 32) })
-  expect "{report}".lines()[0] == "bad carve of 32 bytes at 0x1000: it overlaps block #2"
+  expect headline_of(() => { _ = checker.carve(arena, 0x1000, 32) })
+    == "bad carve of 32 bytes at 0x1000: it overlaps block #2"
   expect checker.carve(arena, 0x1001, 32).number == 3
 }
 

@@ -1,7 +1,8 @@
 // A printed report has every owner in its chains, however deep the nesting.
 
 import nestcheck { Allocator, Checker, Piece, address_space }
-import ./game { new_game, report_of }
+import ./game { new_game }
+import ./reports { report_of }
 
 // The allocators run from "a1", the outermost, and the block is in the last of them.
 data Nest { checker: Checker, allocators: List<Allocator>, block: Piece }

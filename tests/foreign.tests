@@ -2,7 +2,7 @@
 
 import nestcheck { Allocator, Checker, Piece, Report, Span, address_space }
 import sim
-import ./game { report_of }
+import ./reports { report_of }
 
 data Worker { checker: Checker, heap: Allocator, pool: Allocator, block: Piece }
 

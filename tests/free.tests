@@ -1,5 +1,6 @@
 import nestcheck { Report, address_space }
-import ./game { names, new_game, report_of }
+import ./game { names, new_game }
+import ./reports { report_of }
 
 test "a freed block can't be used or freed again, and its bytes go back to the pool" {
   var game = new_game()

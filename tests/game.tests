@@ -1,6 +1,6 @@
 // The layout that most tests start from.
 
-import nestcheck { Allocator, Checker, Owner, Piece, Report, address_space }
+import nestcheck { Allocator, Checker, Owner, Piece, address_space }
 
 pub const top = u64.max_value()
 
@@ -17,11 +17,6 @@ pub fn new_game() -> Game {
 }
 
 pub fn names(chain: [Owner]) -> Text { chain.map(owner => owner.name else "block").join(" ") }
-
-pub fn report_of(call: fn() fails Report) -> Report {
-  call() catch report { return report }
-  panic("the call should have been rejected")
-}
 
 // A layout whose carves have sites, but for the heap's and the last block's.
 pub data Level {

@@ -1,7 +1,8 @@
 // A dead piece is explained for exactly `history` carves, which is 65,536 unless it's given.
 
 import nestcheck { Allocator, Checker, address_space }
-import ./game { names, report_of }
+import ./game { names }
+import ./reports { headline, report_of }
 
 test "by default a freed block is explained for 65,536 carves, and no more" {
   var checker = Checker.new()
@@ -10,7 +11,7 @@ test "by default a freed block is explained for 65,536 carves, and no more" {
   checker.free(heap, block)
   for at in 0..65_536 { _ = checker.carve(heap, u64(0x2000 + 8 * at), 8) }
   report = report_of(() => checker.check(block, 0x1000, 8))
-  expect "{report}".lines()[0] == "bad access to 8 bytes at 0x1000: block #2 was freed"
+  expect headline(report) == "bad access to 8 bytes at 0x1000: block #2 was freed"
   expect report.owners.map(owner => owner.piece) == [block, heap.piece]
 
   _ = checker.carve(heap, 0x2000 + 8 * 65_536, 8)

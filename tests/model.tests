@@ -4,7 +4,7 @@
 
 import nestcheck { Allocator, Checker, Piece, Report, Span, Tally, address_space }
 import random { Rng }
-import ./game { report_of }
+import ./reports { report_of }
 import ./plain { Plain, PlainRow, PlainTally, Refusal }
 
 // The memory is small, so that calls collide and addresses are reused.

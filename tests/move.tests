@@ -1,5 +1,6 @@
 import nestcheck { Checker, Report, Span, address_space }
-import ./game { names, new_game, report_of, top }
+import ./game { names, new_game, top }
+import ./reports { report_of }
 
 test "a block grows up to its sibling, and no further" {
   var game = new_game()

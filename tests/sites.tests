@@ -2,7 +2,8 @@
 
 import nestcheck { Checker, Owner, Report, address_space }
 import sim
-import ./game { new_level, report_of }
+import ./game { new_level }
+import ./reports { headline, report_of }
 
 fn sites(chain: [Owner]) -> List<Text> { chain.map(owner => owner.site else "none") }
 
@@ -97,7 +98,7 @@ test "a second free blames the first one's site" {
   expect lines[6..8] == ["  runs into:", "    block #8, 32 bytes at 0x1000, carved at spark:3"]
 }
 
-fn blame(report: Report) -> Text { "{report}".lines()[0].cut(':').1 else "" }
+fn blame(report: Report) -> Text { headline(report).cut(':').1 else "" }
 
 test "a report blames the call that first ended a piece, though its arena was reset again" {
   var game = new_level()

@@ -1,5 +1,6 @@
 import nestcheck { Checker, Report, Row, address_space }
-import ./game { new_level, report_of, top }
+import ./game { new_level, top }
+import ./reports { headline, report_of }
 
 test "a survey groups what's live by site, with the most bytes first" {
   game = new_level()
@@ -78,7 +79,7 @@ test "after a reset, an allocator's bytes are all spare, and one that was inside
   expect "{survey}".lines()[1] == "  1024 bytes spare in 1 allocator, oldest #2, carved at level:8"
 
   report = report_of(() => { _ = game.checker.survey(game.bullets) })
-  expect "{report}".lines()[0] == `bad survey: "level" #2 was reset at quit:1`
+  expect headline(report) == `bad survey: "level" #2 was reset at quit:1`
   expect Report { ..report, action: :reset } == report_of(() => game.checker.reset(game.bullets))
 }
 

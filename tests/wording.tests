@@ -1,25 +1,24 @@
 import nestcheck { Checker, Report, address_space }
-import ./game { new_game, report_of }
-
-fn headline(call: fn() fails Report) -> Text { "{report_of(call)}".lines()[0] }
+import ./game { new_game }
+import ./reports { headline_of, report_of }
 
 test "each problem is put in words" {
   var game = new_game()
-  expect headline(() => game.checker.resize(game.arena, game.pool.piece, 8))
+  expect headline_of(() => game.checker.resize(game.arena, game.pool.piece, 8))
     == `bad resize to 8: "pool" #3 would cut off block #4`
-  expect headline(() => game.checker.move(game.pool, game.block, 0x11ff))
+  expect headline_of(() => game.checker.move(game.pool, game.block, 0x11ff))
     == `bad move to 0x11ff: block #4 wouldn't be wholly inside "pool" #3`
-  expect headline(() => game.checker.free_at(game.pool, 0x1101))
+  expect headline_of(() => game.checker.free_at(game.pool, 0x1101))
     == "bad free of 0x1101: that isn't the start of block #4"
-  expect headline(() => game.checker.free(game.pool, game.heap.piece))
+  expect headline_of(() => game.checker.free(game.pool, game.heap.piece))
     == `bad free: "heap" #1 belongs to the address space`
-  expect headline(() => game.checker.check_at(0, 1))
+  expect headline_of(() => game.checker.check_at(0, 1))
     == "bad access to 1 byte at 0x0: the address space has no live piece there"
-  expect headline(() => game.checker.check(game.pool.piece, 0x1100, 2))
+  expect headline_of(() => game.checker.check(game.pool.piece, 0x1100, 2))
     == `bad access to 2 bytes at 0x1100: "pool" #3 has handed out some of those bytes`
 
   game.checker.free(game.heap, game.arena.piece)
-  expect headline(() => game.checker.reset(game.pool)) == `bad reset: "arena" #2 was freed`
+  expect headline_of(() => game.checker.reset(game.pool)) == `bad reset: "arena" #2 was freed`
   expect "{game.pool}" == "#3"
 }
 
