@@ -1,8 +1,55 @@
 // Copies of one checker go their own ways, and are given each other's handles. A handle may be
 // taken for another piece, but no call may panic or damage the records.
 
-import nestcheck { Allocator, Checker, Piece, Span, address_space }
+import nestcheck { Allocator, Checker, Piece, Report, Span, address_space }
 import random { Rng }
+import ./game { new_worker }
+import ./reports { report_of }
+
+test "a copy of a checker takes its handles, and leaves it as it was" {
+  a = new_worker()
+  var twin = copy a.checker
+  expect twin.check(a.block, 0x1000, 4) succeeds
+  expect twin.free(a.pool, a.block) succeeds
+  expect a.checker.span_of(a.block) is not none
+}
+
+// After the copy, #2 is a block in the original and an allocator in the copy.
+data Fork { original: Checker, block: Piece, other: Checker, shards: Allocator }
+
+fn new_fork() -> Fork {
+  var original = Checker.new()
+  pool = original.carve_allocator(address_space, "pool", 0x1000, 256)
+  var other = copy original
+  block = original.carve(pool, 0x1000, 32)
+  shards = other.carve_allocator(pool, "shards", 0x1000, 32)
+  Fork { original, block, other, shards }
+}
+
+fn use_allocator(edit checker: Checker, allocator: Allocator, call: Int) fails Report {
+  match call {
+    0 => _ = checker.reset(allocator)
+    1 => _ = checker.survey(allocator)
+    2 => _ = checker.carve(allocator, 0x1000, 8)
+    else => _ = checker.carve_allocator(allocator, "inner", 0x1000, 8)
+  }
+}
+
+test "an allocator that a copy made later is foreign where its number is a live block's" {
+  var fork = new_fork()
+  call = each(0..4)
+  action = ["reset", "survey", "carve of 8 bytes at 0x1000"][min(call, 2)]
+  expect "{report_of(() => use_allocator(edit fork.original, fork.shards, call))}"
+    == "bad {action}: the handle is from another Checker"
+  expect fork.original.carve_count() == 2 and fork.original.check(fork.block, 0x1000, 32) succeeds
+  expect use_allocator(edit fork.other, fork.shards, call) succeeds
+}
+
+test "but a carve from it that's outside that block is reported as outside" {
+  var fork = new_fork()
+  report = report_of(() => { _ = fork.original.carve(fork.shards, 0x1000, 33) })
+  expect report.problem == :outside and report.owners[0].piece == fork.block
+}
 
 // The handles are those that any of the copies has made.
 type Family {

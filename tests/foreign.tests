@@ -1,18 +1,10 @@
 // A handle from another Checker is the caller's mistake, but it mustn't damage this one's records.
+// A copy's handles are in copies.tests.
 
 import nestcheck { Allocator, Checker, Piece, Report, Span, address_space }
 import sim
+import ./game { new_worker }
 import ./reports { report_of }
-
-data Worker { checker: Checker, heap: Allocator, pool: Allocator, block: Piece }
-
-fn new_worker(name: Str, start: u64) -> Worker {
-  var checker = Checker.new()
-  heap = checker.carve_allocator(address_space, "heap {name}", start, 4096)
-  pool = checker.carve_allocator(heap, "pool {name}", start, 256)
-  block = checker.carve(pool, start, 32)
-  Worker { checker, heap, pool, block }
-}
 
 test "a block that's sent to another checker's pool is rejected, and ends nothing" {
   a = new_worker("A", 0x1000)
@@ -97,49 +89,4 @@ test "with its checker's id, a handle has the size that README.md gives" {
   var pieces = List<Piece>(), allocators = List<Allocator>()
   expect sim.bytes_allocated(() => pieces.reserve(1024)) / 1024 == 24
   expect sim.bytes_allocated(() => allocators.reserve(1024)) / 1024 == 32
-}
-
-test "a copy of a checker takes its handles, and leaves it as it was" {
-  a = new_worker("A", 0x1000)
-  var twin = copy a.checker
-  expect twin.check(a.block, 0x1000, 4) succeeds
-  expect twin.free(a.pool, a.block) succeeds
-  expect a.checker.span_of(a.block) is not none
-}
-
-// After the copy, #2 is a block in the original and an allocator in the copy.
-data Fork { original: Checker, block: Piece, other: Checker, shards: Allocator }
-
-fn new_fork() -> Fork {
-  var original = Checker.new()
-  pool = original.carve_allocator(address_space, "pool", 0x1000, 256)
-  var other = copy original
-  block = original.carve(pool, 0x1000, 32)
-  shards = other.carve_allocator(pool, "shards", 0x1000, 32)
-  Fork { original, block, other, shards }
-}
-
-fn use_allocator(edit checker: Checker, allocator: Allocator, call: Int) fails Report {
-  match call {
-    0 => _ = checker.reset(allocator)
-    1 => _ = checker.survey(allocator)
-    2 => _ = checker.carve(allocator, 0x1000, 8)
-    else => _ = checker.carve_allocator(allocator, "inner", 0x1000, 8)
-  }
-}
-
-test "an allocator that a copy made later is foreign where its number is a live block's" {
-  var fork = new_fork()
-  call = each(0..4)
-  action = ["reset", "survey", "carve of 8 bytes at 0x1000"][min(call, 2)]
-  expect "{report_of(() => use_allocator(edit fork.original, fork.shards, call))}"
-    == "bad {action}: the handle is from another Checker"
-  expect fork.original.carve_count() == 2 and fork.original.check(fork.block, 0x1000, 32) succeeds
-  expect use_allocator(edit fork.other, fork.shards, call) succeeds
-}
-
-test "but a carve from it that's outside that block is reported as outside" {
-  var fork = new_fork()
-  report = report_of(() => { _ = fork.original.carve(fork.shards, 0x1000, 33) })
-  expect report.problem == :outside and report.owners[0].piece == fork.block
 }

@@ -1,4 +1,4 @@
-// The layout that most tests start from.
+// The layouts that most tests start from.
 
 import nestcheck { Allocator, Checker, Owner, Piece, address_space }
 
@@ -39,4 +39,16 @@ pub fn new_level(history: Size = 65_536) -> Level {
   second_shot = checker.carve(bullets, 0x1040, 32, site: "gun:41")
   _ = checker.carve(heap, 0x1800, 100)
   Level { checker, heap, level, bullets, first_shot, boss_shot, second_shot }
+}
+
+// A heap (#1), a pool (#2) and a block (#3) that all start at one address, and have no sites.
+pub data Worker { checker: Checker, heap: Allocator, pool: Allocator, block: Piece }
+
+// A tag in the allocators' names tells one worker from another.
+pub fn new_worker(tag: Str = "", start: u64 = 0x1000) -> Worker {
+  var checker = Checker.new()
+  heap = checker.carve_allocator(address_space, "heap {tag}".trim(), start, 4096)
+  pool = checker.carve_allocator(heap, "pool {tag}".trim(), start, 256)
+  block = checker.carve(pool, start, 32)
+  Worker { checker, heap, pool, block }
 }

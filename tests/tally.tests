@@ -1,27 +1,15 @@
-import nestcheck { Allocator, Checker, Piece, Report, Tally, address_space }
-import ./game { top }
+import nestcheck { Checker, Report, Tally, address_space }
+import ./game { Level, new_level, top }
 
-// The blocks are #4, #5 and #6.
-data Scene {
-  checker: Checker,
-  heap: Allocator,
-  level: Allocator,
-  bullets: Allocator,
-  blocks: List<Piece>,
-}
-
-fn new_scene() -> Scene {
-  var checker = Checker.new()
-  heap = checker.carve_allocator(address_space, "heap", 0x1000, 4096)
-  level = checker.carve_allocator(heap, "level", 0x1000, 1024)
-  bullets = checker.carve_allocator(level, "bullets", 0x1000, 256)
-  blocks = List.filled_by(3, at => checker.carve(bullets, u64(0x1000 + 32 * at), 32))
-  _ = checker.carve(level, 0x1200, 100)
-  Scene { checker, heap, level, bullets, blocks }
+// The level has a block of 100 bytes beside its pool.
+fn new_mixed_level() -> Level {
+  var game = new_level()
+  _ = game.checker.carve(game.level, 0x1200, 100)
+  game
 }
 
 test "a reset says what it took back, and nothing that had already ended" {
-  var game = new_scene()
+  var game = new_mixed_level()
   expect "{game.checker.reset(game.bullets)}" == "3 pieces, 96 bytes"
   expect "{game.checker.reset(game.bullets)}" == "0 pieces, 0 bytes"
   _ = game.checker.carve(game.bullets, 0x1000, 1)
@@ -29,7 +17,7 @@ test "a reset says what it took back, and nothing that had already ended" {
 }
 
 test "a pool counts as one piece, of its whole size" {
-  var game = new_scene()
+  var game = new_mixed_level()
   survey = game.checker.survey(game.level)
   expect (survey.piece_count, survey.bytes) == (5, 356)
   tally = game.checker.reset(game.level, site: each("", "quit:1"))
@@ -38,10 +26,10 @@ test "a pool counts as one piece, of its whole size" {
 }
 
 test "a free counts what was still inside the piece, and not the piece itself" {
-  var game = new_scene()
+  var game = new_mixed_level()
   site = each("", "hit:9")
   of_block = if each(false, true) {
-    game.checker.free(game.bullets, game.blocks[0], site)
+    game.checker.free(game.bullets, game.first_shot, site)
   } else {
     game.checker.free_at(game.bullets, 0x1000, site)
   }
@@ -52,10 +40,10 @@ test "a free counts what was still inside the piece, and not the piece itself" {
 }
 
 test "a tally has the sizes as they are after resizes and moves, and counts an empty piece" {
-  var game = new_scene()
-  game.checker.resize(game.bullets, game.blocks[0], 8)
-  game.checker.move(game.bullets, game.blocks[1], 0x10c0, size: 40)
-  shards = game.checker.make_allocator(game.blocks[2], "shards")
+  var game = new_mixed_level()
+  game.checker.resize(game.bullets, game.first_shot, 8)
+  game.checker.move(game.bullets, game.boss_shot, 0x10c0, size: 40)
+  shards = game.checker.make_allocator(game.second_shot, "shards")
   _ = game.checker.carve(shards, 0x1040, 4)
   _ = game.checker.carve(game.bullets, 0x1080, 0)
   game.checker.resize(game.level, game.bullets.piece, 300)
@@ -65,9 +53,9 @@ test "a tally has the sizes as they are after resizes and moves, and counts an e
 }
 
 test "a rejected call has no tally, and changes no later one" {
-  var game = new_scene()
+  var game = new_mixed_level()
   expect game.checker.carve(game.bullets, 0x1010, 32) fails Report { problem: :overlap, .. }
-  expect game.checker.resize(game.bullets, game.blocks[0], 33) fails Report {
+  expect game.checker.resize(game.bullets, game.first_shot, 33) fails Report {
     problem: :overlap,
     ..,
   }
@@ -83,7 +71,7 @@ test "a rejected call has no tally, and changes no later one" {
 }
 
 test "a reset of the address space counts what was carved straight from it" {
-  var game = new_scene()
+  var game = new_mixed_level()
   _ = game.checker.carve(address_space, 0x9000, 10)
   expect "{game.checker.reset(address_space)}" == "2 pieces, 4106 bytes"
 }
