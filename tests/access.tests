@@ -1,6 +1,6 @@
 import nestcheck { Checker, Report, address_space }
-import ./game { names, new_game, top }
-import ./reports { report_of }
+import ./game { names, new_game, new_worker, top }
+import ./reports { headline_of, report_of }
 
 test "an access inside a block passes" {
   game = new_game()
@@ -91,4 +91,18 @@ test "but it can run into another" {
   empty = game.checker.carve(game.pool, 0x1110, 0)
   expect report_of(() => game.checker.check(empty, 0x110f, 2)).others[0].piece == game.block
   expect report_of(() => game.checker.check(game.block, 0x110f, 2)).others[0].piece == empty
+}
+
+test "blocks that are 16 GB apart, and so share a signpost, aren't taken for each other" {
+  var game = new_worker()
+  remote = game.checker.carve_allocator(address_space, "remote", 0x4_0000_1000, 4096)
+  _ = game.checker.carve(remote, 0x4_0000_1000, 8)
+  expect game.checker.check_at(0x4_0000_1000, 8) succeeds
+  expect game.checker.check_at(0x1000, 32) succeeds
+  expect headline_of(() => game.checker.check_at(0x4_0000_1008, 4))
+    == `bad access to 4 bytes at 0x400001008: "remote" #4 has no live piece there`
+
+  game.checker.free(game.pool, game.block)
+  expect game.checker.check_at(0x1000, 4) fails Report { problem: :not_carved, .. }
+  expect game.checker.check_at(0x4_0000_1000, 8) succeeds
 }

@@ -1,6 +1,6 @@
 import nestcheck { Checker, Report, Span, address_space }
-import ./game { names, new_game, top }
-import ./reports { report_of }
+import ./game { names, new_game, new_worker, top }
+import ./reports { headline_of, report_of }
 
 test "a block grows up to its sibling, and no further" {
   var game = new_game()
@@ -55,6 +55,33 @@ test "a move can change the size too" {
   var game = new_game()
   game.checker.move(game.pool, game.block, 0x11fc, size: 4)
   expect game.checker.span_of(game.block) == Span { start: 0x11fc, size: 4 }
+}
+
+test "it's the new size that has to be clear of a sibling" {
+  var game = new_worker()
+  _ = game.checker.carve(game.pool, 0x1040, 32)
+  expect headline_of(() => game.checker.move(game.pool, game.block, 0x1030, size: 17))
+    == "bad move to 17 bytes at 0x1030: it overlaps block #4"
+  game.checker.move(game.pool, game.block, 0x1030, size: 16)
+  expect game.checker.span_of(game.block) == Span { start: 0x1030, size: 16 }
+}
+
+test "after a short slide, an old address is caught only if it has left the piece" {
+  var game = new_worker()
+  game.checker.move(game.pool, game.block, 0x1008)
+  expect game.checker.check(game.block, 0x1010, 4) succeeds
+  expect headline_of(() => game.checker.check(game.block, 0x1000, 4))
+    == "bad access to 4 bytes at 0x1000: it isn't wholly inside block #3"
+  expect headline_of(() => game.checker.check_at(0x1000, 4))
+    == `bad access to 4 bytes at 0x1000: "pool" #2 has no live piece there`
+}
+
+test "a resize can't cut off an empty piece's address" {
+  var game = new_worker()
+  _ = game.checker.carve(game.pool, 0x1040, 0)
+  expect headline_of(() => game.checker.resize(game.heap, game.pool.piece, 64))
+    == `bad resize to 64: "pool" #2 would cut off block #4`
+  expect game.checker.resize(game.heap, game.pool.piece, 65) succeeds
 }
 
 test "only a piece's own allocator resizes or moves it" {

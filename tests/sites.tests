@@ -2,8 +2,8 @@
 
 import nestcheck { Checker, Owner, Report, address_space }
 import sim
-import ./game { new_level }
-import ./reports { headline, report_of }
+import ./game { new_level, new_worker }
+import ./reports { headline, headline_of, report_of }
 
 fn sites(chain: [Owner]) -> List<Text> { chain.map(owner => owner.site else "none") }
 
@@ -125,6 +125,53 @@ test "what was inside a freed allocator blames that free" {
   game.checker.free(game.heap, game.level.piece, site: "unload:2")
   expect blame(report_of(() => game.checker.reset(game.bullets, site: "late:1")))
     == ` "level" #2 was freed at unload:2`
+}
+
+test "a reset of the address space is blamed like any other" {
+  var game = new_worker()
+  expect "{game.checker.reset(address_space, site: "quit:1")}" == "1 piece, 4096 bytes"
+  expect "{report_of(() => game.checker.check(game.block, 0x1000, 4))}" == """
+    bad access to 4 bytes at 0x1000: the address space was reset at quit:1
+      owners:
+        block #3, gone
+        in "pool" #2, gone
+        in "heap" #1, gone
+    """
+}
+
+test "a dead allocator that a free is sent to has its carve's site, and not its free's" {
+  var game = new_worker()
+  dead = game.checker.carve_allocator(game.heap, "old", 0x1800, 64, site: "old:1")
+  game.checker.free(game.heap, dead.piece, site: "old:2")
+  report = report_of(() => game.checker.free(dead, game.block))
+  expect report.ending_site is none
+  expect "{report}" == """
+    bad free: block #3 belongs to "pool" #2
+      owners:
+        block #3, 32 bytes at 0x1000
+        in "pool" #2, 256 bytes at 0x1000
+        in "heap" #1, 4096 bytes at 0x1000
+      sent to:
+        "old" #4, gone, carved at old:1
+        in "heap" #1, 4096 bytes at 0x1000
+    """
+}
+
+test "a site that a free gives first, after many others, is the same site for later carves" {
+  var game = new_worker()
+  for at in 0..600 {
+    _ = game.checker.carve(game.heap, u64(0x1400 + at), 1, site: "s{at}")
+  }
+
+  game.checker.free(game.pool, game.block, site: "late:1")
+  _ = game.checker.carve(game.pool, 0x1000, 8, site: "late:1")
+  _ = game.checker.carve(game.pool, 0x1008, 8, site: "late:1")
+  expect headline_of(() => game.checker.free(game.pool, game.block))
+    == "bad free: block #3 was freed at late:1"
+  expect "{game.checker.survey(game.pool)}" == """
+    live in "pool" #2: 2 pieces, 16 bytes
+      16 bytes in 2 blocks, oldest #604, carved at late:1
+    """
 }
 
 test "a dead piece's sites are forgotten with its chain" {

@@ -1,5 +1,5 @@
 import nestcheck { Checker, Report, address_space }
-import ./game { new_game }
+import ./game { new_game, new_worker }
 import ./reports { headline_of, report_of }
 
 test "each problem is put in words" {
@@ -20,6 +20,18 @@ test "each problem is put in words" {
   game.checker.free(game.heap, game.arena.piece)
   expect headline_of(() => game.checker.reset(game.pool)) == `bad reset: "arena" #2 was freed`
   expect "{game.pool}" == "#3"
+}
+
+test "so are a second new allocator, and calls on the address space's own piece" {
+  var game = new_worker()
+  (everything, reason) = (address_space.piece, "the address space belongs to no allocator")
+  expect headline_of(() => { _ = game.checker.make_allocator(game.pool.piece, "again") })
+    == `bad new allocator: "pool" #2 is one already`
+  expect "{report_of(() => game.checker.free(game.heap, everything))}" == "bad free: {reason}"
+  expect "{report_of(() => game.checker.resize(game.heap, everything, 8))}"
+    == "bad resize to 8: {reason}"
+  expect "{report_of(() => game.checker.move(game.heap, everything, 0x1000))}"
+    == "bad move to 0x1000: {reason}"
 }
 
 test "a piece that's older than the history is still rejected, and its successor is named" {
