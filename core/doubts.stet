@@ -18,16 +18,16 @@ pub type Doubt { span: Span, size: u64, at: Int, number: Int }
 // An allocator of this scale has at least 2^scale bytes, or just one, and less than twice as many.
 type Scale = u8 where 1 <= it <= 63
 
-// Each scale cuts the addresses into cells of its size. The allocators that start in the same cell
+// Each scale cuts the addresses into tiles of its size. The allocators that start in the same tile
 // overlap, and share a doubt. So however many there are, a search looks at three of each scale.
 pub type Doubts {
   pub readonly clock: Int = 0,
   summary: Doubt? = none,             // All of them joined, which is enough to clear most rooms.
   scales: List<(Scale, Doubt)> = [],  // Those that are in use, each with its own summary.
   all: List<Doubt> = [],
-  by_cell: Tree = Tree.new(),
+  by_tile: Tree = Tree.new(),
 }
-  claim is_filed(@all, @by_cell) and is_summed_up(@all, @summary, @scales)
+  claim is_filed(@all, @by_tile) and is_summed_up(@all, @summary, @scales)
 
 pub fn Doubts.new() -> Doubts {
   claim result.clock == 0
@@ -80,7 +80,7 @@ pub fn Doubts.clear(edit self) {
   @summary = none
   @scales.clear()
   @all.clear()
-  @by_cell.clear()
+  @by_tile.clear()
 }
 
 // Drops the doubts that none of these rooms needs.
@@ -104,7 +104,7 @@ pub fn Doubts.reserve(edit self, more: Int) {
 
   @scales.reserve(min(more, 63 - @scales.size))
   @all.reserve(more)
-  @by_cell.reserve_for(@all.size + more)
+  @by_tile.reserve_for(@all.size + more)
 }
 
 fn Doubts.search(self, room: Suspect) -> Doubt? {
@@ -122,11 +122,11 @@ fn Doubts.search(self, room: Suspect) -> Doubt? {
     }
 
     if not summary.is_about(room) { continue }
-    own = cell_of(room.span.start, scale)
+    own = tile_of(room.span.start, scale)
     var limit = own + 1
-    while @by_cell.last_below(limit) is some(entry) and own - entry.key <= 2 {
+    while @by_tile.last_below(limit) is some(entry) and own - entry.key <= 2 {
       invariant limit <= own + 1 and every doubt in @all {
-        if doubt.is_about(room) and doubt.scale() == scale { own - 2 <= doubt.cell() < limit }
+        if doubt.is_about(room) and doubt.scale() == scale { own - 2 <= doubt.tile() < limit }
       }
 
       decreases limit
@@ -151,17 +151,17 @@ fn Doubts.put(edit self, doubt: Doubt) {
     @scales.push((scale, doubt))
   }
 
-  cell = cell_of(doubt.span.start, scale)
-  if @by_cell.last_below(cell + 1) is some(entry) and entry.key == cell {
+  tile = tile_of(doubt.span.start, scale)
+  if @by_tile.last_below(tile + 1) is some(entry) and entry.key == tile {
     proof if @all.get(entry.value) is some(known) {
-      scales_share_no_cell(doubt.span.start, scale, known.span.start, known.scale())
+      scales_share_no_tile(doubt.span.start, scale, known.span.start, known.scale())
     }
 
     @all[entry.value] = doubt.joined(@all[entry.value])
     return
   }
 
-  @by_cell.insert(cell, u32(@all.size))
+  @by_tile.insert(tile, u32(@all.size))
   @all.push(doubt)
 }
 
@@ -183,10 +183,10 @@ fn scale_of(size: u64) -> Scale {
   u8(max(size.bit_width() - 1, 1))
 }
 
-// The cells of all scales are numbered in one run, from the largest to the smallest.
-inline fn cell_of(address: u64, scale: Scale) -> u64 {
+// The tiles of all scales are numbered in one run, from the largest to the smallest.
+inline fn tile_of(address: u64, scale: Scale) -> u64 {
   claim never panics
-  claim result == cell_at(address, scale) and result < u64.max_value()
+  claim result == tile_at(address, scale) and result < u64.max_value()
 
   (u64.max_value() >> scale) + (address >> scale)
 }

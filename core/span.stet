@@ -2,6 +2,8 @@
 
 must not panic
 
+import ./words { counted }
+
 pub data Span { start: u64, size: u64 }
 
 // Whether all of `inner` is in this span. An empty one may be at either end.
@@ -40,21 +42,17 @@ pub fn Span.end(self) -> u64 {
   @start + @size
 }
 
-// The smallest span that has all the bytes of both. Each has to have an end.
+// The smallest span that has all the bytes of both. Each has to have some bytes, and an end.
 pub fn Span.hull(self, other: Span) -> Span {
-  require @size <= u64.max_value() - @start, other.size <= u64.max_value() - other.start
+  require 0 < @size <= u64.max_value() - @start, 0 < other.size <= u64.max_value() - other.start
   claim result.covers(self) and result.covers(other)
 
-  if @size == 0 { return other }
-  if other.size == 0 { return self }
   start = min(@start, other.start)
   Span { start, size: max(@end(), other.end()) - start }
 }
 
 Span is Shown {
-  fn text(self) -> Text {
-    "{@size} {if @size == 1 { "byte" } else { "bytes" }} at 0x{@start.hex(1)}"
-  }
+  fn text(self) -> Text { "{counted(@size, "byte")} at 0x{@start.hex(1)}" }
 }
 
 pub spec fn Span.has_byte(self, byte: Int) -> Bool { @start <= byte < @start + @size }

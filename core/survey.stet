@@ -6,7 +6,7 @@ import ./ledger { Holding, Owner, Piece, are_distinct, lists }
 import ./model { Model, comes_before }
 import ./report { carved_at, label }
 import ./sites { Glossary, Site, Sites }
-import ./tally { counted }
+import ./words { counted }
 
 pub type Kind = block | allocator
 

@@ -1,5 +1,5 @@
-// A sorted map from offsets to indexes. It's a B+ tree whose nodes are in one list, so that a whole
-// tree can be thrown away without visiting it, as a SortedMap can't.
+// A sorted map from 64-bit keys to indexes in its user's own list. It's a B+ tree whose nodes are
+// in one list, so that a whole tree can be thrown away without visiting it, as a SortedMap can't.
 
 part proofs/tree
 
@@ -31,8 +31,6 @@ pub fn Tree.new() -> Tree {
 
   Tree {}
 }
-
-pub fn Tree.is_empty(self) -> Bool { @root is none }
 
 // Removes every key, and keeps the memory.
 pub fn Tree.clear(edit self) {

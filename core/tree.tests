@@ -74,7 +74,7 @@ test "keys can be removed in any order, and every node is given back" {
     if at % 250 == 249 { tree.expect_keys(keys[at + 1..]) }
   }
 
-  expect tree.is_empty() and tree.nodes_in_use() == 0
+  expect tree.root is none and tree.nodes_in_use() == 0
 }
 
 test "scattered survivors don't keep a node each" {

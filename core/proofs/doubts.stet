@@ -1,4 +1,4 @@
-// What the doubts' claims mean, and why a search of three cells at each scale misses none.
+// What the doubts' claims mean, and why a search of three tiles at each scale misses none.
 
 part of doubts
 
@@ -33,37 +33,37 @@ spec fn Doubt.includes(self, other: Doubt) -> Bool {
 
 spec fn Doubt.scale(self) -> Scale { scale_of(@size) }
 
-spec fn Doubt.cell(self) -> Int { cell_at(@span.start, @scale()) }
+spec fn Doubt.tile(self) -> Int { tile_at(@span.start, @scale()) }
 
-// Whether it ends within two cells of its own.
+// Whether it ends within two tiles of its own.
 spec fn Doubt.is_compact(self) -> Bool {
-  cell_at(@span.start + @span.size - 1, @scale()) <= @cell() + 2
+  tile_at(@span.start + @span.size - 1, @scale()) <= @tile() + 2
 }
 
-spec fn cell_at(address: Int, scale: Scale) -> Int {
+spec fn tile_at(address: Int, scale: Scale) -> Int {
   opaque
 
   if u64.of(address) is some(known) { (u64.max_value() >> scale) + (known >> scale) } else { 0 }
 }
 
-// Whether the tree has just these doubts, each under a cell of its own.
-spec fn is_filed(all: [Doubt], by_cell: Tree) -> Bool {
+// Whether the tree has just these doubts, each under a tile of its own.
+spec fn is_filed(all: [Doubt], by_tile: Tree) -> Bool {
   opaque
 
-  by_cell.is_valid()
+  by_tile.is_valid()
     and (every at, doubt in all {
       doubt.is_compact()
-        and u64.of(doubt.cell()) is some(key)
+        and u64.of(doubt.tile()) is some(key)
         and u32.of(at) is some(value)
-        and by_cell.has(key, value)
+        and by_tile.has(key, value)
     })
     and (every key: u64 {
       every value: u32 {
-        if by_cell.has(key, value) { all.get(value)?.cell() == key }
+        if by_tile.has(key, value) { all.get(value)?.tile() == key }
       }
     })
     and every j in 0..all.size {
-      every i in 0..j { all[i].cell() != all[j].cell() }
+      every i in 0..j { all[i].tile() != all[j].tile() }
     }
 }
 
@@ -92,16 +92,16 @@ pub proof fn doubt_is_passed_on(doubts: Doubts, outer: Suspect, inner: Suspect) 
   }
 }
 
-proof fn cells_rise(low: Int, high: Int, scale: Scale) {
-  about cell_at(low, scale), cell_at(high, scale)
-  claim if 0 <= low <= high <= u64.max_value() { cell_at(low, scale) <= cell_at(high, scale) }
+proof fn tiles_rise(low: Int, high: Int, scale: Scale) {
+  about tile_at(low, scale), tile_at(high, scale)
+  claim if 0 <= low <= high <= u64.max_value() { tile_at(low, scale) <= tile_at(high, scale) }
 }
 
-proof fn scales_share_no_cell(a: u64, one: Scale, b: u64, other: Scale) {
-  claim one == other or cell_at(a, one) != cell_at(b, other)
+proof fn scales_share_no_tile(a: u64, one: Scale, b: u64, other: Scale) {
+  claim one == other or tile_at(a, one) != tile_at(b, other)
 }
 
 proof fn allocators_are_compact(span: Span, scale: Scale) {
   require 0 < span.size <= u64.max_value() - span.start and span.size >> scale <= 1
-  claim cell_at(span.start + span.size - 1, scale) <= cell_at(span.start, scale) + 2
+  claim tile_at(span.start + span.size - 1, scale) <= tile_at(span.start, scale) + 2
 }
