@@ -10,6 +10,8 @@ const carves_between_upkeep = 256
 const children_per_settling = 64
 const records_per_upkeep = 4 * carves_between_upkeep
 
+type Retired { room: u32, at: Int }
+
 inline fn Ledger.is_believed(self, room: Room) -> Bool {
   room.state == :open and @doubts.find(room.suspect()) is none
 }

@@ -1,5 +1,6 @@
 // What's always true of the ledger: how its rooms stand for its model, even those that haven't yet
-// been told of a reset, a free or a move. ledger_changes.stet shows that each change keeps it true.
+// been told of a reset, a free or a move. proofs/ledger_changes.stet shows that each change keeps
+// it true.
 
 part of ledger
 
