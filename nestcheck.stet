@@ -300,10 +300,7 @@ pub fn Checker.reset(edit self, allocator: Allocator, site: Str = "") -> ignorab
     if succeeds and was.is_inside(inner.number, number) { @span_of(inner) is none }
   }
 
-  place = @live_allocator(allocator, :reset)
-  taken = @ledger.tally(place)
-  @ledger.reset(place, site)
-  taken
+  @ledger.reset(@live_allocator(allocator, :reset), site)
 }
 
 // Checks a read or a write through a pointer that came from `piece`. The piece has to be the
@@ -487,7 +484,7 @@ fn Checker.live_allocator(self, allocator: Allocator, action: Action) -> Place f
 
 // An allocator's handle leads to a block only if a copy of this Checker made it.
 fn confirm_allocator(place: Place, action: Action) fails Report {
-  if not place.is_allocator() { fail Report { action, problem: :foreign, owners: [] } }
+  if not place.is_allocator() { fail foreign_report(action) }
 }
 
 // Returns the allocator's place, if it may carve those bytes.
@@ -512,6 +509,8 @@ fn Checker.with_room_for(self, from: Allocator, bytes: Span) -> Place fails Repo
     fail @report(:carve(bytes), :overlap, parent, @chain(sibling))
   }
 
+  // This has to come last. If a copy's allocator is taken for a block here, a carve that doesn't
+  // fit in that block is `outside`, and only one that fits is `foreign`.
   confirm_allocator(parent, :carve(bytes))
   parent
 }
@@ -540,10 +539,7 @@ fn Checker.owned_by(self, by: Allocator, piece: Piece, action: Action) -> Place 
     fails Report(report) and @model().explains_foreign(report, by, piece)
   }
 
-  if @ledger.is_foreign(piece) {
-    fail Report { action, problem: :foreign, owners: [], others: @ledger.story(by.piece).chain }
-  }
-
+  if @ledger.is_foreign(piece) { fail foreign_report(action, @ledger.story(by.piece).chain) }
   place = @live(piece, action)
   parent = @ledger.parent(place) else fail @report(action, :permanent, place)
   if parent != by {
@@ -596,10 +592,7 @@ fn Checker.missing(self, piece: Piece, action: Action) -> Report {
   }
 
   others: List<Owner> = if action is :access(bytes) { @owners(bytes.start) } else { [] }
-  if @ledger.is_foreign(piece) {
-    return Report { action, problem: :foreign, owners: [], others }
-  }
-
+  if @ledger.is_foreign(piece) { return foreign_report(action, others) }
   story = @ledger.story(piece)
   ending = story.ending else panic("a piece that isn't live has an ending")
   Report {
@@ -633,6 +626,11 @@ fn Checker.report(
   claim identical(result.others, others) and result.ending_site is none
 
   Report { action, problem, owners: @chain(subject), others }
+}
+
+// Rejects a handle that this Checker didn't make, and so has no owners for.
+fn foreign_report(action: Action, take others: List<Owner> = []) -> Report {
+  Report { action, problem: :foreign, owners: [], others }
 }
 
 fn Checker.chain(self, place: Place) -> List<Owner> {

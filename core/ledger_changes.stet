@@ -119,6 +119,7 @@ inline fn Ledger.move_record(edit self, place: Place, to: Span) -> u64 {
   offset
 }
 
+// Ends a piece and all that's inside it, and returns the tally of what it had handed out.
 pub fn Ledger.free(edit self, place: Place, site: Str) -> ignorable Tally {
   proved require @is_valid() and @is_place(place) and place.child.number != 0
   claim @is_valid() and @model == (old @model).ended(place.child.number, is_freed: true, site)
@@ -141,16 +142,19 @@ pub fn Ledger.free(edit self, place: Place, site: Str) -> ignorable Tally {
   taken
 }
 
-pub fn Ledger.reset(edit self, place: Place, site: Str) {
+// Ends all that's inside an allocator, and returns the tally of what it had handed out.
+pub fn Ledger.reset(edit self, place: Place, site: Str) -> ignorable Tally {
   proved require @is_valid() and @describes(place) and place.is_allocator()
   claim @is_valid() and @model == (old @model).ended(place.child.number, is_freed: false, site)
+  claim (old @model).is_tally(result, place.child.number)
 
+  taken = @tally(place)
   room = @room_of(place)
   proof room_has_children(@books(), place.child.number)
   proof shows_room(self, room)
   if @rooms[room].children.count() == 0 {
     proof empty_reset_changes_nothing(@model, place.child.number, site)
-    return
+    return taken
   }
 
   kept = @keep_site(site)
@@ -161,6 +165,7 @@ pub fn Ledger.reset(edit self, place: Place, site: Str) {
   @tenancies[owner.id].room = fresh
   @model = proof_only(@model.ended(place.child.number, is_freed: false, site))
   proof reset_keeps_sound(was, @books(), owner, place, fresh, site)
+  taken
 }
 
 inline fn Ledger.keep_site(edit self, text: Str, may_pause: Bool = false) -> Site {

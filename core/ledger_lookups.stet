@@ -137,7 +137,7 @@ pub fn Ledger.last_sibling_in(self, parent: Place, piece: Place, span: Span) -> 
 }
 
 // Returns what a piece has handed out, and visits none of it.
-pub fn Ledger.tally(self, place: Place) -> Tally {
+fn Ledger.tally(self, place: Place) -> Tally {
   proved require @is_valid() and @describes(place)
   claim @model.is_tally(result, place.child.number)
 
