@@ -2,7 +2,7 @@
 
 must not panic
 
-import ./words { counted }
+import ./words { plural }
 
 pub data Span { start: u64, size: u64 }
 
@@ -52,7 +52,7 @@ pub fn Span.hull(self, other: Span) -> Span {
 }
 
 Span is Shown {
-  fn text(self) -> Text { "{counted(@size, "byte")} at 0x{@start.hex(1)}" }
+  fn text(self) -> Text { "{@size} byte{plural(@size)} at 0x{@start.hex(1)}" }
 }
 
 pub spec fn Span.has_byte(self, byte: Int) -> Bool { @start <= byte < @start + @size }
