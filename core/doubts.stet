@@ -1,18 +1,21 @@
 // Says which rooms may have been inside an allocator when it closed or moved, without climbing from
 // them or visiting what it held. Such a room is younger than that allocator, was at one of its
 // addresses, and hasn't been put right since.
+//
+// Each doubt that's added gets the next serial number. A room that's put right notes the last one,
+// so that only later doubts can be about it.
 
 part proofs/doubts
 
 import ./span { Span }
 import ./tree { Tree }
 
-// A room's span as of some time by the doubts' clock, and the number of its allocator.
-pub data Suspect { span: Span, as_of: Int, number: Int }
+// A room's span, the last serial when that was known to be right, and its allocator's number.
+pub data Suspect { span: Span, doubts_seen: Int, number: Int }
 
 // One or more allocators that have closed or moved. It has all of their addresses, the largest of
-// their sizes, the latest of their times and the lowest of their numbers.
-pub type Doubt { span: Span, size: u64, at: Int, number: Int }
+// their sizes, the highest of their serials and the lowest of their numbers.
+pub type Doubt { span: Span, size: u64, serial: Int, number: Int }
   where 0 < span.size <= u64.max_value() - span.start
 
 // An allocator of this scale has at least 2^scale bytes, or just one, and less than twice as many.
@@ -21,7 +24,7 @@ type Scale = u8 where 1 <= it <= 63
 // Each scale cuts the addresses into tiles of its size. The allocators that start in the same tile
 // overlap, and share a doubt. So however many there are, a search looks at three of each scale.
 pub type Doubts {
-  pub readonly clock: Int = 0,
+  pub readonly last_serial: Int = 0,
   summary: Doubt? = none,             // All of them joined, which is enough to clear most rooms.
   scales: List<(Scale, Doubt)> = [],  // Those that are in use, each with its own summary.
   all: List<Doubt> = [],
@@ -30,7 +33,7 @@ pub type Doubts {
   claim is_filed(@all, @by_tile) and is_summed_up(@all, @summary, @scales)
 
 pub fn Doubts.new() -> Doubts {
-  claim result.clock == 0
+  claim result.last_serial == 0
 
   Doubts {}
 }
@@ -38,7 +41,7 @@ pub fn Doubts.new() -> Doubts {
 pub fn Doubts.count(self) -> Int { @all.size }
 
 pub inline fn Doubt.is_about(self, room: Suspect) -> Bool {
-  room.as_of < @at
+  room.doubts_seen < @serial
     and room.span.size <= @size
     and room.number > @number
     and @span.holds(room.span.footprint())
@@ -66,14 +69,14 @@ pub inline fn Doubts.may_have(self, room: Suspect) -> Bool {
 
 // Doubts every room that's now inside an allocator.
 pub fn Doubts.add(edit self, span: Span, number: Int) {
-  claim @follows(old self) and @cover_all_in(span, number, old @clock)
+  claim @follows(old self) and @cover_all_in(span, number, old @last_serial)
 
   proof if 0 < span.size <= u64.max_value() - span.start {
     allocators_are_compact(span, scale_of(span.size))
   }
 
-  @clock += 1
-  @put(Doubt { span, size: span.size, at: @clock, number })
+  @last_serial += 1
+  @put(Doubt { span, size: span.size, serial: @last_serial, number })
 }
 
 pub fn Doubts.clear(edit self) {
@@ -85,14 +88,15 @@ pub fn Doubts.clear(edit self) {
 
 // Drops the doubts that none of these rooms needs.
 pub fn Doubts.keep_for(edit self, rooms: [Suspect]) {
-  claim @clock == old @clock and every room in rooms {
+  claim @last_serial == old @last_serial and every room in rooms {
     if (old self).cover(room) { @cover(room) }
   }
 
   needed = rooms.filter_map(room => @find(room))
   @clear()
   for done, doubt in needed {
-    invariant @clock == old @clock and every earlier in needed[..done] { @have(earlier) }
+    invariant @last_serial == old @last_serial
+      and every earlier in needed[..done] { @have(earlier) }
 
     @put(doubt)
   }
@@ -141,7 +145,7 @@ fn Doubts.search(self, room: Suspect) -> Doubt? {
 
 fn Doubts.put(edit self, doubt: Doubt) {
   proved require doubt.is_compact()
-  claim @follows(old self) and @have(doubt) and @clock == old @clock
+  claim @follows(old self) and @have(doubt) and @last_serial == old @last_serial
 
   @summary = doubt.joined(@summary else doubt)
   scale = scale_of(doubt.size)
@@ -171,7 +175,7 @@ fn Doubt.joined(self, other: Doubt) -> Doubt {
   Doubt {
     span: @span.hull(other.span),
     size: max(@size, other.size),
-    at: max(@at, other.at),
+    serial: max(@serial, other.serial),
     number: min(@number, other.number),
   }
 }

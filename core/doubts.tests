@@ -9,7 +9,11 @@ fn draw_span(edit rng: Rng) -> Span {
 }
 
 fn draw_suspect(edit rng: Rng, doubts: Doubts) -> Suspect {
-  Suspect { span: draw_span(edit rng), as_of: rng.between(0, doubts.clock), number: rng.below(100) }
+  Suspect {
+    span: draw_span(edit rng),
+    doubts_seen: rng.between(0, doubts.last_serial),
+    number: rng.below(100),
+  }
 }
 
 test "a room that was inside an allocator is doubted, and one that was in none isn't" (seed: u64) {
@@ -18,11 +22,14 @@ test "a room that was inside an allocator is doubted, and one that was in none i
     added.push((draw_span(edit rng), rng.below(100)))
     doubts.add(added[added.size - 1].0, added[added.size - 1].1)
     room = draw_suspect(edit rng, doubts)
-    if added[room.as_of..].any(((span, number)) => span.holds(room.span) and number < room.number) {
+    if added[room.doubts_seen..].any(
+      ((span, number)) => span.holds(room.span) and number < room.number
+    ) {
       expect doubts.find(room) is not none
     }
 
-    if room.as_of == doubts.clock or not added.any(((span, _)) => span.has(room.span.start)) {
+    if room.doubts_seen == doubts.last_serial
+        or not added.any(((span, _)) => span.has(room.span.start)) {
       expect doubts.find(room) is none
     }
   }
@@ -40,7 +47,7 @@ test "dropping doubts changes nothing for the rooms that are left" (seed: u64) {
 test "reserved doubts allocate nothing, in any order" (seed: u64) {
   var rng = random.new(seed), doubts = Doubts.new()
   for _ in 0..3 {
-    var starts = List.filled_by(rng.below(700), at => u64(8 * (doubts.clock + at)))
+    var starts = List.filled_by(rng.below(700), at => u64(8 * (doubts.last_serial + at)))
     if rng.chance(0.5) { rng.shuffle(edit starts) }
     doubts.reserve(starts.size)
     expect sim.bytes_allocated(() => {

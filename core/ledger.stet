@@ -29,7 +29,8 @@ import ./slots { Cell, max_size }
 import ./span { Span }
 import ./tally { Tally, empty_tally }
 
-// The ledger's clock is `last_number`, which counts carves.
+// There's one clock, `last_number`, which counts carves. Every time in the ledger is such a count,
+// as `opened_at`, `closed_at`, `retired_at` and `next_upkeep` are.
 pub type Ledger {
   id: Int,
   rooms: List<Room>,

@@ -81,7 +81,7 @@ pub fn Ledger.move(edit self, place: Place, to: Span) {
   room = @room_of(place)
   proof room_has_children(was, place.child.number)
   prove room != place.room and (was.has_no_allocators(room) or place.span.size > 0)
-  @set_span(room, to, offset, as_of: @doubts.clock)
+  @set_span(room, to, offset, doubts_seen: @doubts.last_serial)
   if to.start == place.span.start {
     proof reshape_keeps_sound(was, @books(), place.child.number, to)
     return

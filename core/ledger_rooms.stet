@@ -7,9 +7,9 @@ type State = open | reset | ended
 
 type Room {
   children: Children = Children.new(),
-  span: Span,      // This can be out of date, and so can `open`, if there's a doubt about the room.
-  as_of: Int = 0,  // When they were last known to be right, by the doubts' clock.
-  offset: u64,     // From the start of the room that its owner is in.
+  span: Span,  // This can be out of date, and so can `open`, if there's a doubt about the room.
+  doubts_seen: Int = 0,  // The doubts' last serial when they were last known to be right.
+  offset: u64,  // From the start of the room that its owner is in.
   state: State = :open,
   depth: u32 = 0,  // How many allocators its children are inside, not counting the address space.
   owner: Allocator,
@@ -61,7 +61,7 @@ fn Ledger.open_room(edit self, owner: Allocator, place: Place) -> u32 {
   depth = if place.room == outermost { 0 } else { @rooms[place.room].depth + 1 }
   room = Room {
     span: place.span,
-    as_of: @doubts.clock,
+    doubts_seen: @doubts.last_serial,
     offset: place.child.span.start,
     depth,
     owner,
@@ -105,16 +105,16 @@ fn Ledger.close_room(edit self, room: u32, state: State, span: Span, site: Site 
 fn Room.find(self, piece: Piece) -> Child? { @children.find(piece.number, piece.index) }
 
 inline fn Room.suspect(self) -> Suspect {
-  Suspect { span: @span, as_of: @as_of, number: @owner.piece.number }
+  Suspect { span: @span, doubts_seen: @doubts_seen, number: @owner.piece.number }
 }
 
-inline fn Ledger.set_span(edit self, room: u32, span: Span, offset: u64, as_of: Int) {
+inline fn Ledger.set_span(edit self, room: u32, span: Span, offset: u64, doubts_seen: Int) {
   spec was = (old self).books()
   claim @books().has_restated(was, room, View {
     ..was.view(room),
     span,
     offset,
-    as_of,
+    doubts_seen,
     pin: @books().view(room).pin,
   })
 
@@ -122,7 +122,7 @@ inline fn Ledger.set_span(edit self, room: u32, span: Span, offset: u64, as_of: 
 
   @rooms[room].span = span
   @rooms[room].offset = offset
-  @rooms[room].as_of = as_of
+  @rooms[room].doubts_seen = doubts_seen
   @rooms[room].children.pin(span)
   proof edits_one_room(old @rooms, @rooms, room)
 }

@@ -10,7 +10,7 @@ const carves_between_upkeep = 256
 const children_per_settling = 64
 const records_per_upkeep = 4 * carves_between_upkeep
 
-type Retired { room: u32, at: Int }
+type Retired { room: u32, retired_at: Int }
 
 inline fn Ledger.is_believed(self, room: Room) -> Bool {
   room.state == :open and @doubts.find(room.suspect()) is none
@@ -142,9 +142,15 @@ fn Ledger.tell(edit self, parent: u32, child: Child) {
   if @rooms[parent].state == :open {
     proof shows_room(self, id)
     span = Span { ..@rooms[id].span, start: @rooms[parent].span.start + child.span.start }
-    as_of = if @is_believed(@rooms[parent]) { @doubts.clock } else { @rooms[parent].as_of }
-    prove as_of == was.view(parent).as_of or (as_of == was.doubts.clock and was.is_right(parent))
-    @set_span(id, span, child.span.start, as_of)
+    doubts_seen = if @is_believed(@rooms[parent]) {
+      @doubts.last_serial
+    } else {
+      @rooms[parent].doubts_seen
+    }
+
+    prove doubts_seen == was.view(parent).doubts_seen
+      or (doubts_seen == was.doubts.last_serial and was.is_right(parent))
+    @set_span(id, span, child.span.start, doubts_seen)
     @unsettle(id, nowhere)
   } else {
     @close_room(id, :ended, nowhere)
@@ -157,7 +163,9 @@ fn Ledger.tell(edit self, parent: u32, child: Child) {
 
 // No open room leads to a closed one once it has told its children, so it can wait to be reused.
 fn Ledger.finish(edit self, id: u32) {
-  if @rooms[id].state != :open { @retired.push_back(Retired { room: id, at: @last_number }) }
+  if @rooms[id].state != :open {
+    @retired.push_back(Retired { room: id, retired_at: @last_number })
+  }
 }
 
 // Puts up signposts at a room's new place. The rooms inside it put up their own later.
@@ -205,7 +213,7 @@ fn Ledger.do_upkeep(edit self) {
     invariant @is_valid() and @model == old @model
 
     oldest = @retired.first() else break
-    if oldest.at >= @oldest_remembered() { break }
+    if oldest.retired_at >= @oldest_remembered() { break }
     @retired.pop_front()
     @vacate(oldest.room)
   }

@@ -8,14 +8,16 @@ pub spec fn Doubts.cover(self, room: Suspect) -> Bool {
   any doubt in @all { doubt.is_about(room) }
 }
 
-pub spec fn Doubts.cover_all_in(self, span: Span, number: Int, time: Int) -> Bool {
+pub spec fn Doubts.cover_all_in(self, span: Span, number: Int, serial: Int) -> Bool {
   every room: Suspect {
-    if span.has_room_for(room.span) and room.number > number and room.as_of <= time { @cover(room) }
+    if span.has_room_for(room.span) and room.number > number and room.doubts_seen <= serial {
+      @cover(room)
+    }
   }
 }
 
 pub spec fn Doubts.follows(self, was: Doubts) -> Bool {
-  @clock >= was.clock and every room: Suspect {
+  @last_serial >= was.last_serial and every room: Suspect {
     if was.cover(room) { @cover(room) }
   }
 }
@@ -28,7 +30,10 @@ spec fn Doubts.have(self, doubt: Doubt) -> Bool {
 }
 
 spec fn Doubt.includes(self, other: Doubt) -> Bool {
-  @span.covers(other.span) and @size >= other.size and @at >= other.at and @number <= other.number
+  @span.covers(other.span)
+    and @size >= other.size
+    and @serial >= other.serial
+    and @number <= other.number
 }
 
 spec fn Doubt.scale(self) -> Scale { scale_of(@size) }
@@ -87,7 +92,7 @@ pub proof fn doubt_is_passed_on(doubts: Doubts, outer: Suspect, inner: Suspect) 
   claim if doubts.cover(outer)
       and outer.span.has_room_for(inner.span)
       and inner.number > outer.number
-      and inner.as_of <= outer.as_of {
+      and inner.doubts_seen <= outer.doubts_seen {
     doubts.cover(inner)
   }
 }

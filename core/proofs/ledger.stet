@@ -94,7 +94,7 @@ spec fn Untold.with_all_inside(self, model: Model, number: Int) -> Untold {
 spec data View {
   state: State,
   span: Span,
-  as_of: Int = 0,
+  doubts_seen: Int = 0,
   offset: u64,
   owner: Allocator,
   opened_at: Int,
@@ -118,11 +118,11 @@ spec fn view_of(rooms: [Room], id: Int) -> View {
 }
 
 spec fn Room.view(self) -> View {
-  Room { state, span, as_of, offset, owner, opened_at, reset_site, .. } = self
+  Room { state, span, doubts_seen, offset, owner, opened_at, reset_site, .. } = self
   View {
     state,
     span,
-    as_of,
+    doubts_seen,
     offset,
     owner,
     opened_at,
@@ -158,7 +158,7 @@ spec fn Books.owner(self, room: Int) -> Int { @view(room).owner.piece.number }
 spec fn Books.outer(self, room: Int) -> Int { @view(room).owner.piece.room }
 
 spec fn Books.suspect(self, room: Int) -> Suspect {
-  Suspect { span: @view(room).span, as_of: @view(room).as_of, number: @owner(room) }
+  Suspect { span: @view(room).span, doubts_seen: @view(room).doubts_seen, number: @owner(room) }
 }
 
 spec fn Books.is_open(self, room: Int) -> Bool { @view(room).state == :open }
@@ -350,7 +350,7 @@ spec fn Books.will_catch_up(self) -> Bool {
 
 spec fn Books.doubts_wrong_spans(self) -> Bool {
   every room: Int {
-    @view(room).as_of <= @doubts.clock
+    @view(room).doubts_seen <= @doubts.last_serial
       and if @is_open(room) and not (@is_right(room) and @is_pinned_right(room)) {
         @doubts.cover(@suspect(room))
       }

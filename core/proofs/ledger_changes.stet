@@ -58,7 +58,7 @@ spec fn Books.has_unsettled(self, was: Books, room: Int, span: Span) -> Bool {
       was.has_no_allocators(room)
     } else {
       view.next == 0
-        and (span.size == 0 or @doubts.cover_all_in(span, was.owner(room), was.doubts.clock))
+        and (span.size == 0 or @doubts.cover_all_in(span, was.owner(room), was.doubts.last_serial))
     }
 }
 
@@ -126,7 +126,7 @@ spec fn Books.has_opened(self, was: Books, room: Int, owner: Allocator, place: P
     and @view(room) == View {
       state: :open,
       span: place.span,
-      as_of: was.doubts.clock,
+      doubts_seen: was.doubts.last_serial,
       offset: place.child.span.start,
       owner,
       opened_at: was.last_number,
@@ -300,7 +300,7 @@ proof fn reshape_keeps_sound(was: Books, now: Books, number: Int, to: Span) {
     view == View {
       ..was.view(room),
       span: to,
-      as_of: was.doubts.clock,
+      doubts_seen: was.doubts.last_serial,
       offset: view.offset,
       next: view.next,
       pin: view.pin,
@@ -451,12 +451,12 @@ proof fn telling_keeps_sound(was: Books, now: Books, outer: Int, number: Int, ro
     view == View {
       ..was.view(room),
       span: view.span,
-      as_of: view.as_of,
+      doubts_seen: view.doubts_seen,
       next: view.next,
       pin: view.pin,
     }
-      and (view.as_of == was.view(outer).as_of
-        or (view.as_of == was.doubts.clock and was.is_right(outer)))
+      and (view.doubts_seen == was.view(outer).doubts_seen
+        or (view.doubts_seen == was.doubts.last_serial and was.is_right(outer)))
       and view.span.size == was.view(room).span.size
       and view.span.start == was.view(outer).span.start + view.offset
   } else {
@@ -540,7 +540,9 @@ proof fn vacating_keeps_sound(was: Books, now: Books, room: Int) {
 }
 
 proof fn settled_is_sound(books: Books, doubts: Doubts) {
-  require books.is_sound() and books.to_settle.is_empty() and doubts.clock == books.doubts.clock
+  require books.is_sound()
+    and books.to_settle.is_empty()
+    and doubts.last_serial == books.doubts.last_serial
   claim Books { ..books, doubts }.is_sound()
 
   prove every room: Int { not books.is_behind(room) } by { catches_up(books, room) }
@@ -561,7 +563,7 @@ proof fn new_is_sound(now: Books) {
     and now.last_number == 0
     and now.to_settle.is_empty()
     and not now.untold.has(0)
-    and now.doubts.clock == 0
+    and now.doubts.last_serial == 0
   require every number: Int { now.epitaphs.get(number) is none }
   require now.rooms.size == 2
     and now.view(0) == root
