@@ -6,11 +6,11 @@
 // in its room and no room is closed between it and the address space, and a room never opens again.
 //
 // So that a call needn't climb through all of those rooms, each also says where it is in the
-// address space. ledger_upkeep.stet keeps that true, and ledger_history.stet explains dead pieces.
-// Each part begins by saying what it's for.
+// address space. ledger_belief.stet says when that can be believed, and ledger_upkeep.stet puts it
+// right. Each part begins by saying what it's for.
 
-part ledger_handles, ledger_rooms, ledger_lookups, ledger_changes, ledger_shortcuts
-part ledger_signposts, ledger_upkeep, ledger_history, ledger_holdings
+part ledger_handles, ledger_rooms, ledger_belief, ledger_lookups, ledger_changes
+part ledger_shortcuts, ledger_signposts, ledger_upkeep, ledger_history, ledger_holdings
 part proofs/ledger, proofs/ledger_changes, proofs/ledger_holdings
 
 import clock { random_id }

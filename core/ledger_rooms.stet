@@ -5,11 +5,12 @@ part of ledger
 // A room is `ended` when its allocator is no longer live.
 type State = open | reset | ended
 
+// ledger_belief.stet says when a room's `span` and `state` can be believed.
 type Room {
   children: Children = Children.new(),
-  span: Span,  // This can be out of date, and so can `open`, if there's a doubt about the room.
-  doubts_seen: Int = 0,  // The doubts' last serial when they were last known to be right.
-  offset: u64,  // From the start of the room that its owner is in.
+  span: Span,
+  doubts_seen: Int = 0,  // The doubts' last serial when the span was last known to be right.
+  offset: u64,           // From the start of the room that its owner is in.
   state: State = :open,
   depth: u32 = 0,  // How many allocators its children are inside, not counting the address space.
   owner: Allocator,
@@ -106,23 +107,4 @@ fn Room.find(self, piece: Piece) -> Child? { @children.find(piece.number, piece.
 
 inline fn Room.suspect(self) -> Suspect {
   Suspect { span: @span, doubts_seen: @doubts_seen, number: @owner.piece.number }
-}
-
-inline fn Ledger.set_span(edit self, room: u32, span: Span, offset: u64, doubts_seen: Int) {
-  spec was = (old self).books()
-  claim @books().has_restated(was, room, View {
-    ..was.view(room),
-    span,
-    offset,
-    doubts_seen,
-    pin: @books().view(room).pin,
-  })
-
-  claim @books().view(room).pin is none or @books().view(room).pin == span.start
-
-  @rooms[room].span = span
-  @rooms[room].offset = offset
-  @rooms[room].doubts_seen = doubts_seen
-  @rooms[room].children.pin(span)
-  proof edits_one_room(old @rooms, @rooms, room)
 }

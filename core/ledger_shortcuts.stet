@@ -38,17 +38,15 @@ pub inline fn Ledger.try_add(edit self, from: Allocator, bytes: Span, site: Str)
     identical(self, old self)
   }
 
-  // Upkeep is always due while anything is unsettled, so past this every room can be believed.
   if @last_number >= @next_upkeep { return none }
   if @is_foreign(from.piece) { return none }
   known = try @sites.find(site)
   id = (try @tenancies.get(from.id)).room
   spec was = @books()
-  proof catches_up(was, id)
   proof shows_room(self, id)
+  if not @is_believed_when_settled(id) { return none }
   edit room = @rooms[id]
-  if room.owner.piece.number != from.piece.number or room.state != :open { return none }
-  if not room.span.holds(bytes) { return none }
+  if room.owner.piece.number != from.piece.number or not room.span.holds(bytes) { return none }
 
   proof if id != outermost { room_has_children(was, from.piece.number) }
   number = @last_number + 1
@@ -143,7 +141,7 @@ inline fn Ledger.is_open_for(self, room: Room, by: Allocator) -> Bool {
   room.owner == by and @is_believed(room)
 }
 
-// A closed room is never pinned.
+// This is the first try, for even rows.
 inline fn Ledger.pinned_cell_around(self, id: u32, bytes: Span) -> Cell? {
   proved require @is_valid()
   claim if result is some(cell) { @model.is_in_block(cell.number(), bytes) }
@@ -151,7 +149,7 @@ inline fn Ledger.pinned_cell_around(self, id: u32, bytes: Span) -> Cell? {
   proof shows_blocks(self, id)
 
   room = try @rooms.get(id)
-  if @doubts.may_have(room.suspect()) { return none }
+  if not @is_believed_if_pinned(room) { return none }
   room.children.slots.pinned_cell_around(bytes)
 }
 
@@ -161,8 +159,8 @@ fn Ledger.is_in_block(self, piece: Piece, bytes: Span) -> Bool {
   claim if result { @model.is_in_block(piece.number, bytes) }
 
   room = @rooms.get(piece.room) else return false
-  is_clear = room.state == :open and not @doubts.may_have(room.suspect())
-  start = if is_clear { room.span.start } else { @start_of(piece.room) else return false }
+  is_sure = @is_surely_believed(room)
+  start = if is_sure { room.span.start } else { @start_of(piece.room) else return false }
   offsets = offsets_in(Span { ..room.span, start }, bytes) else return false
   proof shows_room(self, piece.room)
   room.children.block_has(piece.number, piece.index, offsets)

@@ -12,44 +12,6 @@ const records_per_upkeep = 4 * carves_between_upkeep
 
 type Retired { room: u32, retired_at: Int }
 
-inline fn Ledger.is_believed(self, room: Room) -> Bool {
-  room.state == :open and @doubts.find(room.suspect()) is none
-}
-
-// Returns where a room starts, or none unless its children are live.
-fn Ledger.start_of(self, id: u32) -> u64? {
-  proved require @is_valid()
-  proved require id < @rooms.size
-  claim never panics
-  claim terminates
-  claim if result is some(start) {
-    @books().is_current(id) and start == @books().true_start(id)
-  } else {
-    not @books().is_current(id)
-  }
-
-  var next = id, offset: u64 = 0, doubt: Doubt? = none
-  loop {
-    invariant next < @rooms.size and offset <= @books().view(next).span.size
-    invariant @books().is_current(id) == @books().is_current(next)
-    invariant if @books().is_current(id) {
-      @books().true_start(id) == @books().true_start(next) + offset
-    }
-
-    decreases max(@books().owner(next) + 1, 0)
-
-    room = @rooms[next]
-    proof shows_room(self, next)
-    if room.state != :open { return none }
-
-    // The last room's doubt is usually this one's too, which saves a search.
-    if doubt?.is_about(room.suspect()) != true { doubt = @doubts.find(room.suspect()) }
-    if doubt is none or next == outermost { return room.span.start + offset }
-    offset += room.offset
-    next = room.owner.piece.room
-  }
-}
-
 // Notes that a room has closed or moved, and that it was at `span`. That's `nowhere` if it has only
 // been told so, since there are doubts already about the rooms inside.
 fn Ledger.unsettle(edit self, id: u32, span: Span) {
