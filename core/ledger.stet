@@ -23,7 +23,8 @@ import ./model {
   carve_keeps_nested, empty_reset_changes_nothing, ending_keeps_nested, finds_innermost,
   inside_means_descendant, new_is_nested, reshape_keeps_nested, siblings_are_apart,
 }
-import ./signposts { Signposts, are_in_one_page, shares_page }
+import ./page_table { shares_page }
+import ./signposts { Signposts }
 import ./sites { Glossary, Site, Sites, no_site, site_of }
 import ./slots { Cell, max_size }
 import ./span { Span }
@@ -36,7 +37,6 @@ pub type Ledger {
   rooms: List<Room>,
   tenancies: List<Tenancy>,
   signposts: Signposts = Signposts.new(),
-  second_signposts: Box<Signposts>? = none,  // To deep rooms that have lost their place in those.
   pub readonly sites: Sites = Sites.new(),
   pub readonly last_number: Int = 0,
   next_upkeep: Int = 0,

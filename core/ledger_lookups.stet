@@ -64,7 +64,7 @@ pub fn Ledger.innermost(self, address: u64) -> Place {
   claim @is_place(result) and result.child.number == @model.innermost(address)
 
   if not all_bytes.has(address) { return @place_of_live(address_space.piece) }
-  var room = @room_around(address, @signposts.guess(address) else outermost)
+  var room = @room_around(address, @signposts.first(address) else outermost)
   var start = @rooms[room].span.start, place: Place? = none
   while @rooms[room].children.last_in(Span { start: address - start, size: 1 }) is some(child) {
     invariant @books().is_current(room) and start == @books().true_start(room) and start <= address

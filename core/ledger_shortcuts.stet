@@ -21,7 +21,7 @@ pub inline fn Ledger.is_surely_in_a_block(self, bytes: Span) -> Bool {
     any number: Int { @model.is_in_block(number, bytes) }
   }
 
-  room = @signposts.guess(bytes.start) else return false
+  room = @signposts.first(bytes.start) else return false
   @pinned_cell_around(room, bytes) is not none or @is_in_any_block(room, bytes)
 }
 

@@ -1,6 +1,5 @@
-// Finds the room that has an address without walking down to it. Every page of a small block has a
-// signpost to the block's room. Where rooms share a page the latest has it, and the deepest of the
-// others has a second one.
+// Finds the room that has an address without walking down to it. Every page of a small block gets a
+// signpost to the block's room, and signposts.stet says what happens where rooms share a page.
 
 part of ledger
 
@@ -10,47 +9,37 @@ const shallow_depth = 8
 // A large block's signposts wouldn't be worth their time and memory.
 inline fn Ledger.signpost_block(edit self, block: Span, room: u32) {
   if block.size <= max_size {
-    @put_up_signposts(block.start, block.footprint().end() - 1, room)
+    @signpost_range(block.start, block.footprint().end() - 1, room)
   }
 }
 
-inline fn Ledger.put_up_signposts(edit self, first: u64, last: u64, room: u32) {
-  if not are_in_one_page(first, last) { return @put_up_several(first, last, room) }
-  @make_way(first, room)
-  @signposts.set(first, room)
+// Puts up signposts to a moved room's row of slots. The rooms inside it put up their own later.
+fn Ledger.signpost_row(edit self, id: u32) {
+  claim identical(@books(), (old self).books())
+
+  span = @rooms[id].span
+  (first, last) = @rooms[id].children.slots.ends() else return
+
+  // Those pages may be another room's by now, and this one will be told again.
+  if not @is_believed(@rooms[id]) { return }
+
+  // If the room has shrunk, its last slots can be beyond its end, and they're vacant.
+  @signpost_range(span.start + first, span.start + min(last, span.size - 1), id)
 }
 
-fn Ledger.put_up_several(edit self, first: u64, last: u64, room: u32) {
-  @make_way(first, room)
-  @make_way(last, room)
-  @signposts.set_range(first, last, room)
+inline fn Ledger.signpost_range(edit self, low: u64, high: u64, room: u32) {
+  rooms = @rooms
+  @signposts.put_up(low, high, room, (id, address) => rooms[id].rank_in_page(address))
 }
 
-inline fn Ledger.make_way(edit self, address: u64, latest: u32) {
-  earlier = @signposts.guess(address) else return
-  if earlier != latest and @rooms[earlier].depth > shallow_depth {
-    @keep_second_signpost(address, earlier, latest)
+// The deeper a room is, the longer the walk that a signpost saves. It needs none if it's shallow,
+// has closed or has none of the page.
+inline fn Room.rank_in_page(self, address: u64) -> u32 {
+  if @depth > shallow_depth and @state == :open and shares_page(@span, address) {
+    @depth
+  } else {
+    0
   }
-}
-
-// `earlier` is about to lose the page's first signpost to `latest`.
-fn Ledger.keep_second_signpost(edit self, address: u64, earlier: u32, latest: u32) {
-  depth = @depth_in_page(earlier, address)
-  if depth == 0 { return }
-  if @second_signposts?.guess(address) is some(rival)
-      and rival != latest
-      and @depth_in_page(rival, address) > depth {
-    return
-  }
-
-  if @second_signposts is none { @second_signposts = Box.of(Signposts.new()) }
-  if edit @second_signposts is some(second) { second.set(address, earlier) }
-}
-
-// Returns 0 for a room that has closed, or has none of the page.
-fn Ledger.depth_in_page(self, id: u32, address: u64) -> u32 {
-  room = @rooms[id]
-  if room.state == :open and shares_page(room.span, address) { room.depth } else { 0 }
 }
 
 // Returns an open room that has an address and a span that can be believed, as far in as it can.
@@ -59,7 +48,7 @@ inline fn Ledger.room_around(self, address: u64, guess: u32) -> u32 {
   claim @books().is_around(result, address)
 
   first = @climb_to(address, guess)
-  second = @climb_to(address, @second_signposts?.guess(address) else return first)
+  second = @climb_to(address, @signposts.second(address) else return first)
   if @rooms[second].depth > @rooms[first].depth { second } else { first }
 }
 

@@ -22,7 +22,7 @@ fn Ledger.unsettle(edit self, id: u32, span: Span) {
   claim @books().has_unsettled(was, id, span) and @books().has_only_queued(was, id)
   claim @books().view(id) == View { ..was.view(id), next: @books().view(id).next }
 
-  if @rooms[id].state == :open { @redirect(id) }
+  if @rooms[id].state == :open { @signpost_row(id) }
   proof shows_room(self, id)
   proof records_are_kids(@rooms[id].children)
   edit room = @rooms[id]
@@ -128,20 +128,6 @@ fn Ledger.finish(edit self, id: u32) {
   if @rooms[id].state != :open {
     @retired.push_back(Retired { room: id, retired_at: @last_number })
   }
-}
-
-// Puts up signposts at a room's new place. The rooms inside it put up their own later.
-fn Ledger.redirect(edit self, id: u32) {
-  claim identical(@books(), (old self).books())
-
-  span = @rooms[id].span
-  (first, last) = @rooms[id].children.slots.ends() else return
-
-  // Those pages may be another room's by now, and this one will be told again.
-  if not @is_believed(@rooms[id]) { return }
-
-  // If the room has shrunk, its last slots can be beyond its end, and they're vacant.
-  @put_up_signposts(span.start + first, span.start + min(last, span.size - 1), id)
 }
 
 // A list takes longer to grow the longer it is, so a reset mustn't be what grows one. Each

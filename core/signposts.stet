@@ -1,59 +1,67 @@
-// Guesses which room has an address, by remembering which last had a block put in the same page. A
-// guess can be out of date, or be for a page a multiple of 16 GB away, so it always has to be
-// checked.
+// Guesses which room has an address. A guess can be out of date, so it always has to be checked.
+//
+// A page has up to two signposts. The first points to the latest room that had a block put there.
+// Where rooms share a page, the one that loses the first gets the second, unless that points to a
+// third room of higher rank.
+//
+// The caller gives `rank(room, address)`, which says how much a room needs a signpost on an
+// address's page. A room of rank 0 never gets the second.
 
-import ./span { Span }
+import ./page_table { PageTable, are_in_one_page }
 
-const page_bits = 12
-const pages_per_sheet = 1 << 12
-const sheet_bytes: u64 = pages_per_sheet << page_bits
-const sheet_count = 1 << 10
-
-// Only the sheets that have been written to take any memory. The others start past the end of
-// `rooms`.
 pub type Signposts {
-  sheet_starts: [u32; sheet_count] = [no_sheet; sheet_count],
-  rooms: List<u32> = [],
+  firsts: PageTable = PageTable.new(),
+  seconds: Box<PageTable>? = none,  // Most programs never need one.
 }
-
-const no_sheet = u32(sheet_count * pages_per_sheet)
 
 pub fn Signposts.new() -> Signposts { Signposts {} }
 
-pub inline fn Signposts.guess(self, address: u64) -> u32? { @rooms.get(@position(address)) }
+pub inline fn Signposts.first(self, address: u64) -> u32? { @firsts.guess(address) }
 
-pub inline fn Signposts.set(edit self, address: u64, room: u32) {
-  position = @position(address)
-  if position < @rooms.size { @rooms[position] = room } else { @add_sheet(address, room) }
+pub inline fn Signposts.second(self, address: u64) -> u32? { @seconds?.guess(address) }
+
+// Points the first signpost of each page from `low`'s to `high`'s to a room.
+pub inline fn Signposts.put_up(
+  edit self,
+  low: u64,
+  high: u64,
+  room: u32,
+  rank: fn(u32, u64) -> u32,
+) {
+  if not are_in_one_page(low, high) { return @put_up_across_pages(low, high, room, rank) }
+  if @first(low) == room { return }
+  @demote_first(low, room, rank)
+  @firsts.set(low, room)
 }
 
-// Sets the pages from `first`'s to `last`'s. It stops after two sheets, to bound the time it takes.
-pub fn Signposts.set_range(edit self, first: u64, last: u64, room: u32) {
-  var address = first
-  for _ in 0..2 {
-    end = min(address | (sheet_bytes - 1), last)
-    @set(address, room)
-    (from, to) = (@position(address), @position(end))
-    @rooms[from..=to].fill(room)
-    if end == last { break }
-    address = end + 1
+// Only the pages at the two ends can be shared with another room.
+fn Signposts.put_up_across_pages(
+  edit self,
+  low: u64,
+  high: u64,
+  room: u32,
+  rank: fn(u32, u64) -> u32,
+) {
+  @demote_first(low, room, rank)
+  @demote_first(high, room, rank)
+  @firsts.set_range(low, high, room)
+}
+
+// Gives a page's second signpost, if it's due, to the room that's about to lose the first to
+// `latest`.
+inline fn Signposts.demote_first(edit self, address: u64, latest: u32, rank: fn(u32, u64) -> u32) {
+  loser = @first(address) else return
+  if loser == latest { return }
+  needed = rank(loser, address)
+  if needed == 0 { return }
+  if @second(address) is some(holder) and holder != latest and rank(holder, address) > needed {
+    return
   }
+
+  @set_second(address, loser)
 }
 
-inline fn Signposts.position(self, address: u64) -> Int {
-  Int(@sheet_starts[sheet_of(address)]) + Int((address >> page_bits) % pages_per_sheet)
+fn Signposts.set_second(edit self, address: u64, room: u32) {
+  if @seconds is none { @seconds = Box.of(PageTable.new()) }
+  if edit @seconds is some(seconds) { seconds.set(address, room) }
 }
-
-fn Signposts.add_sheet(edit self, address: u64, room: u32) {
-  @sheet_starts[sheet_of(address)] = u32(@rooms.size)
-  @rooms.grow_by(pages_per_sheet, room)
-}
-
-pub inline fn are_in_one_page(a: u64, b: u64) -> Bool { a >> page_bits == b >> page_bits }
-
-// Whether a span has some of an address's page.
-pub fn shares_page(span: Span, address: u64) -> Bool {
-  are_in_one_page(address.clamp(span.start, span.footprint().end() - 1), address)
-}
-
-inline fn sheet_of(address: u64) -> Int { Int(address / sheet_bytes % sheet_count) }
