@@ -51,7 +51,6 @@ pub type Ledger {
   untold: ProofOnly<Untold> = proof_only(Untold { flags: [] }),
 }
 
-const nowhere = Span { start: 0, size: 0 }
 const all_bytes = Span { start: 0, size: u64.max_value() }
 
 pub fn Ledger.new(history: Size) -> Ledger {

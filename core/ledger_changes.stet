@@ -87,13 +87,13 @@ pub fn Ledger.move(edit self, place: Place, to: Span) {
     return
   }
 
-  @unsettle(room, place.span)
+  @signpost_row(room)
+  @queue_to_settle(room)
+  @doubt_inside(room, place.span)
   @untold = proof_only(@untold.with_all_inside(was.model, place.child.number))
-  prove @books().has_unsettled(was, room, place.span)
+  prove @books().has_doubted(was, room, place.span)
   proof reshape_keeps_sound(was, @books(), place.child.number, to)
-  @settle()
-  @drop_spare_doubts()
-  @doubts.reserve(@tenancies.size)
+  @tidy_after_move()
 }
 
 // Returns the piece's new offset.
@@ -136,7 +136,12 @@ pub fn Ledger.free(edit self, place: Place, site: Str) -> ignorable Tally {
   }
 
   @remove(place.room, place.child, kept)
-  if place.is_allocator() { @close_room(@room_of(place), :ended, place.span) }
+  if place.is_allocator() {
+    room = @room_of(place)
+    @close_room(room, :ended)
+    @doubt_inside(room, place.span)
+  }
+
   @model = proof_only(@model.ended(place.child.number, is_freed: true, site))
   proof free_keeps_sound(was, @books(), place.child.number, place.span, site)
   taken
@@ -161,7 +166,8 @@ pub fn Ledger.reset(edit self, place: Place, site: Str) -> ignorable Tally {
   spec was = @books()
   owner = @rooms[room].owner
   fresh = @open_room(owner, place)
-  @close_room(room, :reset, place.span, kept)
+  @close_room(room, :reset, kept)
+  @doubt_inside(room, place.span)
   @tenancies[owner.id].room = fresh
   @model = proof_only(@model.ended(place.child.number, is_freed: false, site))
   proof reset_keeps_sound(was, @books(), owner, place, fresh, site)

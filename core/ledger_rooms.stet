@@ -80,18 +80,21 @@ fn Ledger.open_room(edit self, owner: Allocator, place: Place) -> u32 {
   id
 }
 
+inline fn Room.is_waiting(self) -> Bool { @next_to_settle is not none }
+
+inline fn Room.is_done(self) -> Bool { @state != :open and not @is_waiting() }
+
 fn Room.confirm_unused(self) {
   claim @state != :open and @next_to_settle is none
 
-  if @state == :open or @next_to_settle is not none {
-    panic("a retired room is closed, and has told its children")
-  }
+  if not @is_done() { panic("a retired room is closed, and has told its children") }
 }
 
-fn Ledger.close_room(edit self, room: u32, state: State, span: Span, site: Site = no_site) {
+// The caller has to see that there's a doubt about the rooms inside.
+fn Ledger.close_room(edit self, room: u32, state: State, site: Site = no_site) {
   spec was = (old self).books()
   proved require state != :open and was.is_queued()
-  claim @books().has_closed(was, room, state, span) and @books().has_only_queued(was, room)
+  claim @books().has_closed(was, room, state) and @books().has_only_queued(was, room)
   claim @books().view(room).reset_site == site
 
   @rooms[room].state = state
@@ -99,7 +102,8 @@ fn Ledger.close_room(edit self, room: u32, state: State, span: Span, site: Site 
   @rooms[room].closed_at = @last_number
   @rooms[room].reset_site = site
   proof edits_one_room(old @rooms, @rooms, room)
-  @unsettle(room, span)
+  @queue_to_settle(room)
+  @retire_if_done(room)
 }
 
 // Returns none if the piece was freed, or if the room has been reused since.

@@ -134,7 +134,7 @@ inline fn Ledger.free_block(
   proof blocks_have_empty_tallies(@model, block.number)
   @remove(id, block, known)
   @model = proof_only(@model.ended(block.number, is_freed: true, site))
-  proof free_keeps_sound(was, @books(), block.number, nowhere, site)
+  proof free_keeps_sound(was, @books(), block.number, block.span, site)
 }
 
 inline fn Ledger.is_open_for(self, room: Room, by: Allocator) -> Bool {

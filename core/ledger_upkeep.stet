@@ -1,7 +1,12 @@
 // The work that a reset, a free or a move leaves for later carves, a little for each.
 //
-// When an allocator closes or moves, the rooms inside it don't know yet. There's a doubt about each
-// of them until it has been told, so any other room can be believed.
+// When an allocator closes or moves, the rooms inside it don't know yet. So the call doubts them
+// all at once, and queues the allocator's own room to settle, which means to tell them one by one.
+// Each that's told is queued in its turn, and needs no new doubt. The doubts go when the queue is
+// empty.
+//
+// A closed room that has nobody left to tell is retired. Once it's older than the history it's
+// vacated, and can be reused.
 
 part of ledger
 
@@ -12,25 +17,50 @@ const records_per_upkeep = 4 * carves_between_upkeep
 
 type Retired { room: u32, retired_at: Int }
 
-// Notes that a room has closed or moved, and that it was at `span`. That's `nowhere` if it has only
-// been told so, since there are doubts already about the rooms inside.
-fn Ledger.unsettle(edit self, id: u32, span: Span) {
+// Has a room that has closed or moved tell the rooms inside it, if there are any. One that was
+// waiting already starts again from its first child.
+inline fn Ledger.queue_to_settle(edit self, id: u32) {
   spec was = (old self).books()
   proved require was.is_queued()
   proved require was.view(id).pin is none
     or (was.is_open(id) and was.view(id).pin == was.view(id).span.start)
-  claim @books().has_unsettled(was, id, span) and @books().has_only_queued(was, id)
+  claim @books().has_queued(was, id) and @books().has_only_queued(was, id)
   claim @books().view(id) == View { ..was.view(id), next: @books().view(id).next }
 
-  if @rooms[id].state == :open { @signpost_row(id) }
   proof shows_room(self, id)
   proof records_are_kids(@rooms[id].children)
   edit room = @rooms[id]
-  if room.children.loose.allocator_count == 0 and room.next_to_settle is none { return @finish(id) }
+  if room.children.loose.allocator_count == 0 and not room.is_waiting() { return }
   if replace(edit room.next_to_settle, 0) is none { @to_settle.push_back(id) }
-  if span.size > 0 { @doubts.add(span, room.owner.piece.number) }
   @next_upkeep = 0
   proof edits_one_room(was.rooms, @rooms, id)
+}
+
+// Doubts the rooms inside one that has just been queued, and that was at `span`. There are none if
+// it didn't have to wait, or had no bytes.
+inline fn Ledger.doubt_inside(edit self, id: u32, span: Span) {
+  spec was = (old self).books()
+  claim identical(@books(), Books { ..was, doubts: @doubts })
+  claim @books().has_doubted(was, id, span)
+
+  proof shows_room(self, id)
+  room = @rooms[id]
+  if room.is_waiting() and span.size > 0 { @doubts.add(span, room.owner.piece.number) }
+}
+
+// A program may move pieces and never carve, so a move does some of its own upkeep.
+inline fn Ledger.tidy_after_move(edit self) {
+  proved require @is_valid()
+  claim @is_valid() and @model == old @model
+
+  // This is enough for an allocator with a few rooms inside, so that its checks never slow down.
+  @settle()
+
+  // If it wasn't enough, the move's doubt stays, and they mustn't pile up.
+  @drop_spare_doubts()
+
+  // That doubt took a place that was reserved for a reset's.
+  @doubts.reserve(@tenancies.size)
 }
 
 // Passes the news on to a few more rooms. The waiting rooms take turns, because one that keeps
@@ -75,7 +105,7 @@ inline fn Ledger.settle_next(edit self, id: u32) {
   if next >= room.children.loose.index_limit() {
     room.next_to_settle = none
     @to_settle.pop_front()
-    @finish(id)
+    @retire_if_done(id)
   } else if room.children.loose.get(u32(next)) is some(child) and child.allocator != 0 {
     return @tell(id, child)
   } else {
@@ -113,9 +143,10 @@ fn Ledger.tell(edit self, parent: u32, child: Child) {
     prove doubts_seen == was.view(parent).doubts_seen
       or (doubts_seen == was.doubts.last_serial and was.is_right(parent))
     @set_span(id, span, child.span.start, doubts_seen)
-    @unsettle(id, nowhere)
+    @signpost_row(id)
+    @queue_to_settle(id)
   } else {
-    @close_room(id, :ended, nowhere)
+    @close_room(id, :ended)
   }
 
   @untold =
@@ -124,8 +155,8 @@ fn Ledger.tell(edit self, parent: u32, child: Child) {
 }
 
 // No open room leads to a closed one once it has told its children, so it can wait to be reused.
-fn Ledger.finish(edit self, id: u32) {
-  if @rooms[id].state != :open {
+inline fn Ledger.retire_if_done(edit self, id: u32) {
+  if @rooms[id].is_done() {
     @retired.push_back(Retired { room: id, retired_at: @last_number })
   }
 }

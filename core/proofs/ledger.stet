@@ -108,7 +108,7 @@ spec fn view_of(rooms: [Room], id: Int) -> View {
 
   rooms.get(id)?.view() else View {
     state: :ended,
-    span: nowhere,
+    span: Span { start: 0, size: 0 },
     offset: 0,
     owner: nobody,
     opened_at: 0,

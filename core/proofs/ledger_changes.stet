@@ -48,26 +48,27 @@ spec fn Books.is_repinned(self, was: Books, room: Int, start: Int) -> Bool {
     and (pin is none or pin == was.view(room).pin or pin == start)
 }
 
-// Whether a room that was at `span` will pass its news on to all of its allocators.
-spec fn Books.has_unsettled(self, was: Books, room: Int, span: Span) -> Bool {
+// Whether a room will pass its news on to all of its allocators.
+spec fn Books.has_queued(self, was: Books, room: Int) -> Bool {
   view = @view(room)
   @is_queued()
-    and @doubts.follows(was.doubts)
     and (view.pin is none or (view.state == :open and view.pin == view.span.start))
-    and if view.next is none {
-      was.has_no_allocators(room)
-    } else {
-      view.next == 0
-        and (span.size == 0 or @doubts.cover_all_in(span, was.owner(room), was.doubts.last_serial))
-    }
+    and if view.next is none { was.has_no_allocators(room) } else { view.next == 0 }
 }
 
-// Whether all that has changed is one room's view, and what's doubted or waiting.
+// Whether there's a doubt about any rooms inside one that was at `span`.
+spec fn Books.has_doubted(self, was: Books, room: Int, span: Span) -> Bool {
+  @doubts.follows(was.doubts)
+    and (@view(room).next is none
+      or span.size == 0
+      or @doubts.cover_all_in(span, was.owner(room), was.doubts.last_serial))
+}
+
+// Whether all that has changed is one room's view, and what's waiting.
 spec fn Books.has_only_queued(self, was: Books, room: Int) -> Bool {
   @has_kids_of(was) and @has_views_but(was, room, no_room) and identical(self, Books {
     ..was,
     rooms: @rooms,
-    doubts: @doubts,
     to_settle: @to_settle,
     next_upkeep: @next_upkeep,
   })
@@ -109,14 +110,14 @@ proof fn edits_one_room(was: [Room], now: [Room], id: Int) {
   }
 }
 
-spec fn Books.has_closed(self, was: Books, room: Int, state: State, span: Span) -> Bool {
+spec fn Books.has_closed(self, was: Books, room: Int, state: State) -> Bool {
   @view(room) == View {
     ..was.view(room),
     state,
     reset_site: @view(room).reset_site,
     next: @view(room).next,
     pin: none,
-  } and @has_unsettled(was, room, span)
+  } and @has_queued(was, room)
 }
 
 spec fn Books.has_opened(self, was: Books, room: Int, owner: Allocator, place: Place) -> Bool {
@@ -308,7 +309,8 @@ proof fn reshape_keeps_sound(was: Books, now: Books, number: Int, to: Span) {
   }
 
   require if is_news {
-    any span: Span { entry.is_at(span) and now.has_unsettled(was, room, span) }
+    now.has_queued(was, room)
+      and any span: Span { entry.is_at(span) and now.has_doubted(was, room, span) }
   } else {
     now.is_queued()
       and identical(now.doubts, was.doubts)
@@ -358,7 +360,7 @@ proof fn free_keeps_sound(was: Books, now: Books, number: Int, span: Span, site:
   require if entry.allocator is none {
     now.is_queued() and identical(now.doubts, was.doubts)
   } else {
-    now.has_closed(was, room, :ended, span)
+    now.has_closed(was, room, :ended) and now.has_doubted(was, room, span)
   }
 
   claim now.is_sound()
@@ -397,7 +399,8 @@ proof fn reset_keeps_sound(
     and was.sites.means(now.view(room).reset_site, site_of(site))
     and now.last_number == was.last_number
     and now.untold == was.untold
-  require now.has_closed(was, room, :reset, place.span) and now.has_opened(was, fresh, owner, place)
+  require now.has_closed(was, room, :reset) and now.has_doubted(was, room, place.span)
+  require now.has_opened(was, fresh, owner, place)
   require now.room_for(owner.id) == fresh and now.has_tenants_but(was, owner.id)
   require now.has_views_but(was, room, fresh) and now.has_kids_but(was, no_room, 0, fresh)
 
@@ -446,7 +449,7 @@ proof fn telling_keeps_sound(was: Books, now: Books, outer: Int, number: Int, ro
   require now.untold == was.untold.with_flag(was.model, number, was.is_behind(outer))
   require now.has_kids_of(was) and now.has_views_but(was, outer, room)
   require now.view(outer) == View { ..was.view(outer), next: (was.view(outer).next else 0) + 1 }
-  require now.has_unsettled(was, room, nowhere)
+  require now.has_queued(was, room) and identical(now.doubts, was.doubts)
   require if was.is_open(outer) {
     view == View {
       ..was.view(room),
@@ -460,7 +463,7 @@ proof fn telling_keeps_sound(was: Books, now: Books, outer: Int, number: Int, ro
       and view.span.size == was.view(room).span.size
       and view.span.start == was.view(outer).span.start + view.offset
   } else {
-    now.has_closed(was, room, :ended, nowhere)
+    now.has_closed(was, room, :ended)
   }
 
   claim now.is_sound()
