@@ -10,7 +10,8 @@
 // right. Each part begins by saying what it's for.
 
 part ledger_handles, ledger_rooms, ledger_belief, ledger_lookups, ledger_changes
-part ledger_shortcuts, ledger_signposts, ledger_upkeep, ledger_history, ledger_holdings
+part ledger_shortcuts, ledger_signposts, ledger_upkeep, ledger_reserves
+part ledger_history, ledger_holdings
 part proofs/ledger, proofs/ledger_changes, proofs/ledger_holdings
 
 import clock { random_id }

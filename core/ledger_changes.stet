@@ -17,7 +17,7 @@ pub fn Ledger.add(
   claim @model == (old @model).carved(result, parent.child.number, span.start, span.size, site)
 
   if @last_number >= @next_upkeep { @do_upkeep() }
-  kept = @keep_site(site, may_pause: true)
+  kept = @keep_carve_site(site)
   @reserve_for_resets()
   spec was = @books()
   room = @room_of(parent)
@@ -126,8 +126,8 @@ pub fn Ledger.free(edit self, place: Place, site: Str) -> ignorable Tally {
   claim (old @model).is_tally(result, place.child.number)
 
   taken = @tally(place)
-  kept = @keep_site(site)
-  @reserve_sites_for_resets()
+  kept = @keep_ending_site(site)
+  @reserve_site()
   spec was = @books()
   proof if place.is_allocator() { room_has_children(was, place.child.number) }
   prove if place.is_allocator() {
@@ -148,6 +148,7 @@ pub fn Ledger.free(edit self, place: Place, site: Str) -> ignorable Tally {
 }
 
 // Ends all that's inside an allocator, and returns the tally of what it had handed out.
+// ledger_reserves.stet says why this needn't allocate.
 pub fn Ledger.reset(edit self, place: Place, site: Str) -> ignorable Tally {
   proved require @is_valid() and @describes(place) and place.is_allocator()
   claim @is_valid() and @model == (old @model).ended(place.child.number, is_freed: false, site)
@@ -162,7 +163,7 @@ pub fn Ledger.reset(edit self, place: Place, site: Str) -> ignorable Tally {
     return taken
   }
 
-  kept = @keep_site(site)
+  kept = @keep_ending_site(site)
   spec was = @books()
   owner = @rooms[room].owner
   fresh = @open_room(owner, place)
@@ -172,16 +173,6 @@ pub fn Ledger.reset(edit self, place: Place, site: Str) -> ignorable Tally {
   @model = proof_only(@model.ended(place.child.number, is_freed: false, site))
   proof reset_keeps_sound(was, @books(), owner, place, fresh, site)
   taken
-}
-
-inline fn Ledger.keep_site(edit self, text: Str, may_pause: Bool = false) -> Site {
-  proved require @is_valid()
-  claim @is_valid() and identical(self, Ledger { ..old self, sites: @sites })
-  claim @sites.glossary().means(result, site_of(text))
-
-  site = @sites.add(text, may_pause)
-  proof new_site_keeps_sound((old self).books(), @books())
-  site
 }
 
 inline fn Ledger.remove(edit self, room: u32, child: Child, site: Site) {

@@ -60,7 +60,7 @@ inline fn Ledger.tidy_after_move(edit self) {
   @drop_spare_doubts()
 
   // That doubt took a place that was reserved for a reset's.
-  @doubts.reserve(@tenancies.size)
+  @reserve_doubts()
 }
 
 // Passes the news on to a few more rooms. The waiting rooms take turns, because one that keeps
@@ -159,27 +159,6 @@ inline fn Ledger.retire_if_done(edit self, id: u32) {
   if @rooms[id].is_done() {
     @retired.push_back(Retired { room: id, retired_at: @last_number })
   }
-}
-
-// A list takes longer to grow the longer it is, so a reset mustn't be what grows one. Each
-// allocator can be reset once before a carve comes here again, since a new room's first carve takes
-// no shortcut. A room is in each of the two queues at most once.
-fn Ledger.reserve_for_resets(edit self) {
-  claim identical(@books(), (old self).books())
-
-  most_rooms = @rooms.size + @tenancies.size
-  @rooms.reserve(@tenancies.size)
-  @to_settle.reserve(most_rooms - @to_settle.size)
-  @retired.reserve(most_rooms - @retired.size)
-  @doubts.reserve(@tenancies.size)
-  @reserve_sites_for_resets()
-}
-
-// This is so that the next reset with a new site usually allocates just its text.
-fn Ledger.reserve_sites_for_resets(edit self) {
-  claim identical(@books(), (old self).books())
-
-  @sites.reserve()
 }
 
 fn Ledger.do_upkeep(edit self) {

@@ -35,12 +35,18 @@ pub inline fn Sites.find(self, text: Str) -> Site? {
   if @texts.position(text) is some(at) { Site { id: u32(at + 1) } } else { @find_late(text) }
 }
 
-// Unless `may_pause` is true, it grows no large set.
-pub inline fn Sites.add(edit self, text: Str, may_pause: Bool = false) -> Site {
+// This may pause to grow a large set.
+pub inline fn Sites.add(edit self, text: Str) -> Site {
   claim @glossary().means(result, site_of(text)) and @glossary().follows((old self).glossary())
 
-  @find(text)
-    else if may_pause or @texts.size < small_size { @add_new(text) } else { @add_late(text) }
+  @find(text) else @add_new(text)
+}
+
+// Like `add`, but it grows only a small set. A text that goes in `late` takes longer to find.
+pub inline fn Sites.add_without_pause(edit self, text: Str) -> Site {
+  claim @glossary().means(result, site_of(text)) and @glossary().follows((old self).glossary())
+
+  @find(text) else if @texts.size < small_size { @add_new(text) } else { @add_late(text) }
 }
 
 pub fn Sites.text(self, site: Site) -> Text? {

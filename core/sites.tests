@@ -1,9 +1,13 @@
+fn Sites.add_either_way(edit self, text: Str, may_pause: Bool) -> Site {
+  if may_pause { @add(text) } else { @add_without_pause(text) }
+}
+
 test "equal texts are one site, and each site gives back its text" (calls: List<(Text, Bool)>) {
   var sites = Sites.new()
-  for i in 0..each(0, small_size - 2, 3 * small_size) { _ = sites.add("s{i}") }
-  added = calls.map(((text, may_pause)) => sites.add(text, may_pause))
+  for i in 0..each(0, small_size - 2, 3 * small_size) { _ = sites.add_without_pause("s{i}") }
+  added = calls.map(((text, may_pause)) => sites.add_either_way(text, may_pause))
   for at, (text, may_pause) in calls {
-    expect sites.find(text) == added[at] and sites.add(text, not may_pause) == added[at]
+    expect sites.find(text) == added[at] and sites.add_either_way(text, not may_pause) == added[at]
     expect sites.text(added[at]) == if text.is_empty() { none } else { text }
   }
 }
