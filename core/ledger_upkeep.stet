@@ -28,8 +28,8 @@ inline fn Ledger.queue_to_settle(edit self, id: u32) {
   claim @books().view(id) == View { ..was.view(id), next: @books().view(id).next }
 
   proof shows_room(self, id)
-  proof records_are_kids(@rooms[id].children)
   edit room = @rooms[id]
+  proof records_are_kids(room.children)
   if room.children.loose.allocator_count == 0 and not room.is_waiting() { return }
   if replace(edit room.next_to_settle, 0) is none { @to_settle.push_back(id) }
   @next_upkeep = 0
