@@ -167,93 +167,6 @@ first.
 A `Survey` has its `piece_count`, `bytes` and `rows`. Each `Row` has its `site`, `kind`, `bytes` and
 `pieces`, which are the handles, oldest first (core/survey.stet).
 
-## Speed
-A reset or a free visits nothing inside the piece: resetting an arena of a million pieces takes
-about a microsecond. Later carves tidy up after it, a little each. A reset allocates only to
-keep a site that's new, since carves reserve the rest (except in a Checker that has just been
-copied). Keeping a new site takes a few microseconds at most, whichever calls gave the earlier ones,
-or about 10 once resets and frees have given a million. A tally takes no search either, since each
-allocator keeps a running total.
-
-The checker is quickest on blocks of under 64 KB that are evenly spaced, as a pool's are, or carved
-upward, as an arena's are. Those go in a row of *slots*, where a call finds them in a few steps
-however deep they're nested, and at any of their bytes. Any other piece is *loose*, and takes a
-search of a B+ tree.
-
-That holds after any number of resets, frees and moves of pieces that a block isn't inside, with no
-further carves. But a move stays quick by leaving most of what's inside it to be tidied up later.
-**So inside a moved allocator, checks can be slower for a while,** in step with their depth. Carves
-end that, and so do moves of other allocators, but no other call does. It takes about one of those
-for every 30 allocators or 60 loose blocks that are waiting, and moving the piece again starts it
-over. The same goes for one rare case outside it: a block is carved in the old place of an allocator
-that's still being tidied up, and then another of about that size ends or moves there too.
-
-These times are for one core of an AMD EPYC, from test/scale.stet and test/unusual.stet.
-
-| Live blocks | `carve` | `check` | `check_at` |
-|-|-:|-:|-:|
-| 1,000 in a pool, in rising order | 6 ns | 2 ns | 3 ns |
-| 1,000,000 in a pool, in rising order | 12 ns | 3 ns | 3 ns |
-| 1,000,000 in a pool, in random order | 45 ns | 9 ns | 5 ns |
-| 1,000 loose, in random order | 130 ns | 5 ns | 26 ns |
-| 500,000 loose, in random order | 320 ns | 35 ns | 250 ns |
-
-Freeing a block and carving its slot again takes about 20 ns. Moving one out of its slot takes 100
-to 700 ns, and moving an arena of 100,000 pools about a microsecond. In an arena where blocks come
-and go far above the rest, as in a two-ended one, `check_at` takes about twice as long.
-
-Now and then a free pauses to enlarge the history, or its allocator's list of freed records. That
-depends on how many frees came before, and not on what's inside the piece. A move pauses to look at
-every allocator only if pieces keep moving too often to be tidied up, and have been to at least as
-many new places as there are allocators.
-
-`check_at` finds a block by a signpost on each 4 KB page. Without the right one it walks down
-through the block's allocators, at 10 to 20 ns each, which `check` never has to. That can happen in
-these layouts, until a block of the same allocator is carved in that page:
-- Several allocators have had blocks in one page. It keeps a signpost for the latest, and for the
-  deepest of the others if that's over 8 deep. Their near relatives are quick too, but no others.
-- Blocks are a multiple of 16 GB apart, since their pages share a signpost.
-- The block's allocator has moved, or one around it has, and the block is loose or is more than
-  16 MB into its row.
-
-test/frames.stet makes a game's calls, frame after frame: about 240,000 a frame, with 500,000 live
-blocks. A frame takes 4 to 6 ms, mostly in waiting for memory on scattered checks. The run peaks
-at 29 MB, of which 22 MB is the game's own.
-
-A `Piece` is 24 bytes, and an `Allocator` 32, wherever you keep them.
-
-A block takes 8 bytes in a pool, 14 in an arena and about 50 if it's loose, and some 35 more once it
-has moved to another slot or out of one. An allocator takes about 650. Memory follows the most pieces
-that each live allocator has held at once, plus the history, plus 16 KB for each 16 MB of addresses
-that has had blocks, up to 16 MB in all. That last part can double if allocators are over 8 deep.
-
-### What sites and surveys cost
-These times are for one core of an Intel Xeon, on which the calls above take about twice as long.
-They're from test/surveys.stet, with 300 different sites of 25 bytes.
-
-| Call | With no site | With a site |
-|-|-:|-:|
-| `carve` | 15 ns | 30 ns |
-| `free`, and `carve` again | 40 ns | 80 ns |
-
-Checks cost the same either way. With a site on every carve and free of a block, test/frames.stet's
-frames take about a third longer, and it peaks at 35 MB.
-
-A site adds 4 bytes to a block, however long its text, and 8 to a freed one while it's in the
-history. Once some blocks of an allocator have sites, its others may take those 4 bytes too, and
-once a freed block has had one, later ones take the 8. Each different text is kept once, for the
-Checker's life, so don't put a counter in one. A program that gives no sites pays none of this.
-
-| Survey | Time |
-|-|-:|
-| A million blocks, carved in rising order | 60 ms |
-| A million blocks, carved in random order | 120 ms |
-| A million blocks, each with its own site or its own pool | 230 ms |
-| A pool of 10 blocks, with or without a million outside it | 0.5 us |
-
-A survey visits all that's inside its allocator, even with `after`. It needs about 80 bytes for each
-piece while it runs, and its result keeps a handle for each.
-
 ## What's proved, and what's tested
 core/model.stet says the rules for a plain list of pieces, with their addresses and parents. The
 claims in nestcheck.stet say that every public call acts as it would on that list, after any
@@ -349,3 +262,45 @@ The tests use examples, compare random calls with a plain checker that looks at 
 (tests/plain.tests), and compare whole reports with a reference checker's on generated pools and
 arenas (tests/workload.tests). Both comparisons include sites, surveys, tallies, and calls with
 another Checker's handles.
+
+## Costs and limits
+SPEED.md has the full measurements, and the reasons for them.
+
+### Time
+The checker is quickest on blocks of under 64 KB that are evenly spaced, as a pool's are, or carved
+upward, as an arena's are. It keeps those in a row, where a check takes 2 to 10 ns and a carve 6 to
+45, however deep they're nested. Any other piece is *loose*. Among 500,000 of those, a `check` takes
+about 35 ns, and a `check_at` or a carve about 300. A site doubles the time of a carve or a free.
+
+A reset or a free takes about a microsecond, even with a million pieces inside, or up to about 10
+with a new site. Moving an arena of 100,000 pools takes about a microsecond too. These cases are
+slower:
+- **Inside a moved allocator, checks slow down in step with their depth for a while.** Only carves
+  and moves of other allocators end that, at about one for every 30 allocators or 60 loose blocks
+  inside, and moving it again starts it over. In rare cases, the same goes for a block that's carved
+  in the old place of an allocator that has just ended or moved.
+- **`check_at` can take 10 to 20 ns for each level of nesting,** which `check` never needs. That
+  happens where several allocators share a 4 KB page, where blocks are a multiple of 16 GB apart,
+  and in a moved allocator's loose blocks or beyond 16 MB into its row. It also takes twice as long
+  in an arena that's used from both ends.
+- **A free or a move can pause now and then.** A free pauses to enlarge its lists of what was freed,
+  whatever is inside the piece. A move pauses to look at every allocator, but only if pieces keep
+  moving to new places with few carves between. A reset allocates only for a new site, or in a
+  Checker that has just been copied.
+- **A survey's time follows the most that its allocator has held,** even with `after`. It takes 60
+  to 230 ms for a million blocks, and still about a millisecond for 10 blocks left of a million.
+
+### Memory
+A block takes 8 to 14 bytes in a row, about 50 if it's loose, and some 35 more once it has moved. A
+site adds 4, and an allocator takes about 650. Finding blocks by address takes at most 32 MB, and a
+survey needs about 80 bytes a piece while it runs. A `Piece` is 24 bytes, and an `Allocator` 32,
+wherever you keep them.
+- **The memory for allocators is reused, but isn't given back.** About 135 MB is still held after a
+  level of 200,000 pools is freed. A live allocator's memory follows the most pieces that it has
+  held at once.
+- **A queue that moves ever upward takes more than a ring.** With 100,000 blocks it peaks at about
+  83 MB, against 12 MB.
+- **The history is larger after resets than after frees.** The default one takes about 40 MB for an
+  arena that's reset after each block, or 70 MB if the blocks are large, against 6 MB if they're
+  freed. A shorter `history` takes less.
+- **Each different site is kept for the Checker's life,** so don't put a counter in one.
