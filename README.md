@@ -1,65 +1,101 @@
 # nestcheck
 
-A memory checker for pools carved from arenas carved from heaps. Your allocators tell it what they
-do, and it catches the bad frees and accesses that look valid to the outermost one. Addresses are
-only numbers to it, so it never touches your memory.
+Game engines often take one huge block of memory and divide it again and again, into arenas and then
+pools. An ordinary memory checker sees only the huge block, so an overrun, a stale pointer or a free
+to the wrong pool looks fine to it. This package catches those. Your allocators tell it what they
+do, and it keeps track of who owns every byte. Addresses are only numbers to it, so it never touches
+your memory.
 
+Which calls it accepts and which it rejects is proved, and its speed and the wording of its reports
+are only tested. [What's proved, and what's tested](#whats-proved-and-whats-tested) has the details.
+
+## Wiring it to an allocator
 Add it to a program with `stet add PATH/TO/THIS/FOLDER tools/nestcheck`. Each Checker draws a random
 id, so also write `may use Random` below the package's entry in your package.stet.
 
-```stet
-import tools/nestcheck { Checker, address_space }
+A *piece* is a run of bytes that was handed out, or *carved*. It's a *block* until it's made an
+*allocator*, which other pieces can be carved from.
+1. Make one `Checker`. Carve each heap from `address_space`, and each arena or pool from the
+   allocator that gave it its memory.
+2. Have each allocator tell the checker when it carves, resizes, moves, frees or resets. Tell the
+   checker first, so that a bad call fails before it can damage your allocator.
+3. Keep the handle that `carve` returns beside the pointer, and `check` each read or write with it.
 
-fn main() {
+```stet
+import tools/nestcheck { Allocator, Checker, Piece, address_space }
+
+// A pointer keeps the handle of the piece that it came from.
+data Pointer { piece: Piece, address: u64 }
+
+// This is your allocator. It keeps the handle that the checker knows it by.
+type Arena { id: Allocator, start: u64, used: u64 = 0 }
+
+fn Arena.allocate(edit self, edit checker: Checker, size: u64) -> Pointer {
+  address = @start + @used
+  piece = checker.carve(@id, address, size)
+  @used += size
+  Pointer { piece, address }
+}
+
+fn Arena.reset(edit self, edit checker: Checker) {
+  checker.reset(@id)
+  @used = 0
+}
+
+fn play() {
   var checker = Checker.new()
   heap = checker.carve_allocator(address_space, "heap", start: 0x1000, size: 4096)
-  arena = checker.carve_allocator(heap, "frame", start: 0x1000, size: 1024)
-  pool = checker.carve_allocator(arena, "bullets", start: 0x1000, size: 256)
-  bullet = checker.carve(pool, start: 0x1000, size: 32)
-  checker.check(bullet, start: 0x1008, size: 4)  // This is fine.
+  id = checker.carve_allocator(heap, "frame", start: 0x1000, size: 1024)
+  var frame = Arena { id, start: 0x1000 }
 
-  checker.reset(arena)
-  _ = checker.carve(arena, start: 0x1000, size: 64)
-  checker.check(bullet, start: 0x1008, size: 4) catch report { Console.print("{report}") }
+  bullet = frame.allocate(edit checker, 32)
+  checker.check(bullet.piece, bullet.address + 8, size: 4)  // This read is fine.
+
+  frame.reset(edit checker)
+  _ = frame.allocate(edit checker, 64)
+  checker.check(bullet.piece, bullet.address + 8, size: 4)  // This one is stale.
+}
+
+fn main() {
+  play() catch report { Console.print("{report}") }
 }
 ```
 ```text
 bad access to 4 bytes at 0x1008: "frame" #2 was reset
   owners:
-    block #4, gone
-    in "bullets" #3, gone
+    block #3, gone
     in "frame" #2, 1024 bytes at 0x1000
     in "heap" #1, 4096 bytes at 0x1000
   runs into:
-    block #5, 64 bytes at 0x1000
+    block #4, 64 bytes at 0x1000
     in "frame" #2, 1024 bytes at 0x1000
     in "heap" #1, 4096 bytes at 0x1000
 ```
 
-demo/main.stet wires up an arena and some pools. To run it:
+A call that breaks a rule changes nothing, and fails with a `Report`. **Catch it and print it,** as
+`main` does here. A report that fails out of `main` is logged on one line, and cut at 1,000 bytes.
+You can also match on its `problem` and read its chains, `owners` and `others` (core/report.stet).
+
+demo/main.stet adds pools to this arena. To run it, use
 `stet build demo/main.stet -o tmp/demo && tmp/demo`.
 
 ## Calls
-A *piece* is a run of bytes that was carved. It's a *block* until it's made an *allocator*.
-
 | Call | What it does |
 |-|-|
-| `carve(from, start, size)` | Records a new block, and returns its handle, a `Piece`. |
-| `make_allocator(piece, name)` | Lets pieces be carved from a block. `carve_allocator` does both steps. |
-| `resize(by, piece, size)` | Grows or shrinks a piece where it is. |
-| `move(by, piece, to)` | Moves a piece and its contents within its allocator. It takes a new `size` too, as for realloc. |
-| `free(by, piece)`, `free_at(by, address)` | Ends a piece and everything inside it, and returns the `Tally` of what was inside. |
-| `reset(allocator)` | Ends everything inside an allocator, and returns its `Tally`. |
-| `check(piece, start, size)` | Checks an access through a pointer that came from that piece. An allocator may touch only what it hasn't handed out. |
-| `check_at(start, size)` | Checks that an access is inside one live block. |
-| `owners(address)` | Returns the chain of live pieces that own a byte, innermost first. |
-| `piece_at(address)`, `span_of(piece)`, `allocator_of(piece)` | Look up a live piece. |
-| `survey(allocator)` | Sums up the live pieces inside an allocator, by where they were carved. |
-| `carve_count()` | Returns how many pieces have been carved so far. |
+| `carve(from, start, size)` | It records a new block, and returns its handle, a `Piece`. |
+| `make_allocator(piece, name)` | It lets pieces be carved from a block. `carve_allocator` does both steps. |
+| `resize(by, piece, size)` | It grows or shrinks a piece where it is. `by` is the allocator that was asked. |
+| `move(by, piece, to)` | It moves a piece and its contents within its allocator. It takes a new `size` too, as for realloc. |
+| `free(by, piece)`, `free_at(by, address)` | They end a piece and everything inside it, and return the `Tally` of what was inside. |
+| `reset(allocator)` | It ends everything inside an allocator, and returns its `Tally`. |
+| `check(piece, start, size)` | It checks an access through a pointer that came from that piece. An allocator may touch only what it hasn't handed out. |
+| `check_at(start, size)` | It checks that an access is inside one live block. |
+| `owners(address)` | It returns the chain of live pieces that own a byte, innermost first. |
+| `piece_at(address)`, `span_of(piece)`, `allocator_of(piece)` | They look up a live piece. |
+| `survey(allocator)` | It sums up the live pieces inside an allocator, by where they were carved. |
+| `carve_count()` | It returns how many pieces have been carved so far. |
 
-A call that breaks a rule fails with a `Report`. Print it, or match on its `problem` and read its
-chains, `owners` and `others` (core/report.stet).
-
+## What to watch for
 - **Keep the handle beside the pointer if you can.** Once an address has been carved again, only a
   handle can tell a stale pointer from a good one, so `check_at` and `free_at` can't.
 - **`free_at` means the innermost piece at the address.** That matters when a pool and its first
@@ -68,6 +104,10 @@ chains, `owners` and `others` (core/report.stet).
   `free_at` of it that's sent to the arena is missed, and ends the whole pool. So call
   `free(arena, pool.piece)` for the pool and `free(pool, block)` for the block, which get both
   right. If you have to free the pool by its address, `reset` it first.
+- **Handles survive a move,** both the piece's and those of everything inside it. So an old address
+  is caught unless it still falls inside the same piece, as it can after a short slide. A piece
+  can't move to another allocator, so carve a new one there and free the old one. A resize or a move
+  that would cut off a live piece inside is rejected, and doesn't free that piece.
 - **An empty piece takes one address,** as with `malloc(0)`. So if your arena gives out the same
   address again after a request for no bytes, that next carve is rejected as an overlap. Either
   leave empty requests unreported, or have the arena move on by a byte after each.
@@ -119,7 +159,7 @@ call, as at the end of a closure that's passed to `tasks.isolated`.
 ## Sites, and hunting a leak
 `carve`, `carve_allocator`, `free`, `free_at` and `reset` each take a `site`, which is any text that
 says where the call was made. An empty one is none. Reports then give the site of each owner's
-carve, and of the call that first ended the piece:
+carve, and of the call that first ended the piece, if that call had one:
 
 ```text
 bad free: block #4 was freed at hit:9
@@ -130,8 +170,9 @@ bad free: block #4 was freed at hit:9
     in "heap" #1, 4096 bytes at 0x1000
 ```
 
-To read them, use an `Owner`'s `site` and the `Report`'s `ending_site`. A dead piece's sites are
-kept as long as its chain.
+To read them, use an `Owner`'s `site` and the `Report`'s `ending_site`. A piece keeps its site
+through any resize, move or `make_allocator`, and a dead piece's sites are kept as long as its
+chain.
 
 To find what a level leaked, note the count before you load it, and survey what's newer afterward.
 
@@ -168,18 +209,22 @@ A `Survey` has its `piece_count`, `bytes` and `rows`. Each `Row` has its `site`,
 `pieces`, which are the handles, oldest first (core/survey.stet).
 
 ## What's proved, and what's tested
-core/model.stet says the rules for a plain list of pieces, with their addresses and parents. The
-claims in nestcheck.stet say that every public call acts as it would on that list, after any
-sequence of calls, however the pieces are really stored. To see what they promise, read those two
-files and core/proofs/rules.stet. The claim on a printed report is in core/report.stet.
+What's proved is checked by Stet's prover for every input, after any sequence of calls. What's only
+tested has been tried on examples and on generated calls.
 
-**Proved,** of the pieces:
+core/model.stet says the rules for a plain list of pieces, with their addresses and parents. The
+claims in nestcheck.stet say that every public call acts as it would on that list, however the
+pieces are really stored. To see what they promise, read those two files and core/proofs/rules.stet.
+The claim on a printed report is in core/report.stet.
+
+### Proved
+The pieces keep these rules:
 - Every piece lies wholly inside its parent, and overlaps no sibling.
 - After a free, the piece and all that was inside it are dead. After a reset, all that was inside
   is. A dead piece's handle never works again, whatever is carved later.
 - An accepted call changes only its piece and what's inside that. A rejected one changes nothing.
 
-Of which calls are accepted, whatever their sites:
+Just the right calls are accepted, whatever their sites:
 - `carve` and `carve_allocator` accept exactly the bytes that are inside a live allocator and clear
   of its other pieces. `make_allocator` accepts exactly a live block.
 - `resize` and `move` accept exactly a live piece that's sent to its own allocator, stays inside it,
@@ -190,7 +235,7 @@ Of which calls are accepted, whatever their sites:
 - `check` passes exactly when the piece is live, has all of the bytes and has handed none of them
   out. `check_at` passes exactly when they're all in one live block, or there are none.
 
-Of what calls return:
+Calls return the right answers:
 - A tally has the number of live pieces that the reset or freed piece had itself handed out, and the
   sum of their sizes. A survey of that allocator just before, with no `after`, has the same bytes.
 - A survey has each live piece inside its allocator that's newer than `after`, once, and no other.
@@ -201,7 +246,7 @@ Of what calls return:
 - `span_of`, `allocator_of`, `piece_at` and `owners` give the right pieces, addresses and sizes, and
   `carve_count` the right count.
 
-Of reports on this Checker's own pieces:
+These hold for reports on this Checker's own pieces:
 - A free, a resize or a move of a live piece that's sent to the wrong allocator names the right one.
   The exception is a `free_at` of an allocator's own first byte, with nothing carved there, that's
   sent to that allocator. It's rejected, but needn't name another.
@@ -216,7 +261,7 @@ Of reports on this Checker's own pieces:
 - Printing a report passes over no owner, however deep the nesting. But what's printed for each, and
   under which heading, is only tested.
 
-Of two Checkers that drew different ids:
+These hold for two Checkers that drew different ids:
 - Their handles are unequal, but for `address_space`, which is good in both.
 - Each rejects every call that has a handle of the other's, and `span_of` and `allocator_of` give
   none for it.
@@ -224,39 +269,37 @@ Of two Checkers that drew different ids:
   free, a resize or a move is the other's, it's reported as any wrong one is, with `others` empty.
 - A Checker's own handle is never called `foreign`.
 
-Of a copy's allocator that has the very handle of a live block here:
-- A reset or a survey of it, or a carve that fits in the block, is rejected as `foreign`, with both
-  chains empty.
+If a copy's allocator has the very handle of a live block here, then a reset or a survey of it, or a
+carve that fits in the block, is rejected as `foreign`, with both chains empty.
 
-**Where the proofs stop.**
+### Where the proofs stop
 - They say what a call does if it returns. Only `span_of` and `allocator_of` are proved never to
   panic or hang, and nothing is proved about time or memory.
 - They say little else of a handle that a copy of this Checker made later. A call with one accepts
   only what's allowed for the piece that has the same number here, but it may instead be rejected
   with any report.
+- It isn't proved that the checker reuses an allocator's records only once they're out of use.
+  That's checked at run time, by a panic that only a bug here could cause.
 
-**Checked at run time,** by a panic that only a bug here could cause: that the checker reuses an
-allocator's records only once they're out of use.
-
-**Only tested:**
-- Allocators' names, wherever they're given, and the printed text of reports, surveys and tallies.
-- In a report: the call that it repeats, which problem it gives (but for `gone`, `foreign` and
-  `wrong_allocator` as above), whose chain `others` is, the size of a dead piece, and which piece it
-  says was freed or reset.
-- In a survey: its `allocator`, and that its rejection is just like a reset's.
-- What sites and surveys cost. test/surveys.stet checks that a million blocks take under a second,
-  and that a small pool isn't slowed by what's outside it.
-- That new Checkers get different ids, that no handle of another Checker's or a copy's causes a
-  panic, and what's in `others` when another Checker's handle is `foreign`.
-- That a dead piece is explained for exactly `history` carves, and that the default is 65,536.
-- That a reset or a free is quick. test/scale.stet times both on arenas of a million blocks or
-  pools, and test/pauses.stet does with new sites. tests/reset.tests checks that a reset allocates
-  only for a new site, and that neither builds a large table for one.
-- That calls on blocks don't slow down in step with the size of their arena. test/growth.stet times
-  the same calls among 500 blocks and among 500,000.
-- That depth doesn't slow a check. test/depth.stet times the same blocks 4 and 1,000 deep, in
-  drawn layouts and after drawn resets, frees and moves around them.
-- That good calls are quick, that memory is reused, and that good handles cause no panic.
+### Only tested
+- Allocators have the right names, and reports, surveys and tallies print the right text.
+- A report repeats the right call and gives the right problem, though `gone`, `foreign` and
+  `wrong_allocator` are proved as above. Its `others` is the right piece's chain, a dead piece has
+  the right size, and the right piece is said to have been freed or reset.
+- A survey has the right `allocator`, and is rejected just as a reset is.
+- New Checkers get different ids, no handle of another Checker's or a copy's causes a panic, and a
+  `foreign` report on another Checker's handle has the right `others`.
+- A dead piece is explained for exactly `history` carves, and the default is 65,536.
+- A reset or a free is quick. test/scale.stet times both on arenas of a million blocks or pools, and
+  test/pauses.stet does with new sites. tests/reset.tests checks that a reset allocates only for a
+  new site, and that neither builds a large table for one.
+- Calls on blocks don't slow down in step with the size of their arena. test/growth.stet times the
+  same calls among 500 blocks and among 500,000.
+- Depth doesn't slow a check, except as the next section says. test/depth.stet times the same blocks
+  4 and 1,000 deep, in drawn layouts and after drawn resets, frees and moves around them.
+- A survey of a million blocks takes under a second, and a small pool's isn't slowed by what's
+  outside it. test/surveys.stet checks both, and times what sites cost.
+- Good calls are quick, memory is reused, and good handles cause no panic.
 
 The tests use examples, compare random calls with a plain checker that looks at every byte
 (tests/plain.tests), and compare whole reports with a reference checker's on generated pools and
