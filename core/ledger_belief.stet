@@ -43,7 +43,6 @@ inline fn Ledger.is_believed_when_settled(self, id: u32) -> Bool {
   claim if result { @books().is_right(id) }
 
   proof catches_up(@books(), id)
-  proof shows_room(self, id)
   @rooms[id].state == :open
 }
 
