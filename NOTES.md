@@ -28,9 +28,9 @@
   Checker's.
 - **Allocators.** An allocator stays one until it's freed, and so `check_at` rejects its bytes even
   after a reset.
-- **Empty pieces.** Nothing may be read or written at an empty piece's address, though it's listed
-  among that address's owners. Where "runs into" would begin with the report's own empty piece,
-  `others` is empty. It takes none of its allocator's spare bytes, and a tally counts it as a piece.
+- **Empty pieces.** Nothing may be read or written at an empty piece's address, though the piece is
+  listed among its owners. It takes none of its allocator's spare bytes, and a tally counts it as a
+  piece. Where "runs into" would begin with the report's own empty piece, `others` is empty.
 - **Chains.** A chain of owners leaves out the address space, and gives no address for a piece
   that's gone. A survey's row of allocators has each one's `Piece`, as a chain does.
 - **The history.** As soon as more than `history` carves have followed a piece's end, it's reported
